@@ -1,0 +1,3 @@
+# Transfers that arrive in time
+
+A shaping relay that promises finishing times for maintenance transfers on a shared link.
