@@ -1,0 +1,119 @@
+// A span is a period, along with the bytes that each job is planned to move in it. It doesn't say
+// which second each byte goes in, since the seconds of a period are all alike.
+import ./parties { Scanner }
+import ./seconds { Second, turnaround }
+import ./timetable { Period }
+
+// What the planner knows of a transfer. Serial numbers rise in the order of acceptance.
+pub data Job { serial: Int, scanner: Scanner, deadline: Second }
+
+// The job's grants have to come before this second, to be confirmed by its deadline.
+pub fn Job.cutoff(self) -> Int { @deadline - turnaround + 1 }
+
+// A job with a lower urgency goes first.
+pub fn Job.urgency(self) -> (Second, Int) { (@deadline, @serial) }
+
+pub fn Job.may_use(self, period: Period) -> Bool {
+  period.end <= @cutoff() and not period.busy.has(@scanner)
+}
+
+// A number of bytes for each job.
+pub type Shares { pub readonly by_job: Map<Job, Size> = Map(), pub readonly total: Size = 0 }
+  claim @total == @by_job.values().sum()
+  claim every _, bytes in @by_job { bytes > 0 }
+
+pub fn Shares.new() -> Shares { Shares {} }
+
+pub fn Shares.of(self, job: Job) -> Size { @by_job.get(job) else 0 }
+
+pub fn Shares.add(edit self, job: Job, bytes: Size) {
+  claim @total == old @total + bytes
+  claim every other: Job {
+    @of(other) == (old self).of(other) + (if other == job { bytes } else { 0 })
+  }
+
+  if bytes == 0 { return }
+  @by_job[job] = @of(job) + bytes
+  @total += bytes
+}
+
+pub fn Shares.subtract(edit self, job: Job, bytes: Size) {
+  require bytes <= @of(job)
+  claim @total == old @total - bytes
+  claim every other: Job {
+    @of(other) == (old self).of(other) - (if other == job { bytes } else { 0 })
+  }
+
+  left = @of(job) - bytes
+  if left == 0 { @by_job.swap_remove(job) } else { @by_job[job] = left }
+  @total -= bytes
+}
+
+// Takes out this many bytes, beginning with the least urgent job's.
+fn Shares.split_off(edit self, bytes: Size) -> Shares {
+  require bytes <= @total
+  claim result.total == bytes and @total == old @total - bytes
+  claim every job: Job { @of(job) + result.of(job) == (old self).of(job) }
+
+  var taken = Shares.new()
+  while taken.total < bytes {
+    invariant taken.total <= bytes and @total + taken.total == old @total
+    invariant every job: Job { @of(job) + taken.of(job) == (old self).of(job) }
+
+    jobs = @by_job.keys()
+    last = jobs.max_by(job => job.urgency()) else panic("the total counts some job's bytes")
+    amount = min(@of(last), bytes - taken.total)
+    @subtract(last, amount)
+    taken.add(last, amount)
+  }
+
+  taken
+}
+
+pub type Span { pub readonly period: Period, pub readonly shares: Shares = Shares.new() }
+  // **Capacity.** A span never holds more than its seconds can carry.
+  claim @shares.total <= @period.rate * (@period.end - @period.start)
+  // **Sessions and deadlines.** A job has bytes only where its scanner is free, and in good time.
+  claim every job, _ in @shares.by_job { job.may_use(@period) }
+
+pub fn Span.new(take period: Period) -> Span { Span { period } }
+
+// How many more bytes it can hold. This may be more than fits in a Size.
+pub fn Span.room(self) -> Int { @period.rate * (@period.end - @period.start) - @shares.total }
+
+pub fn Span.add(edit self, job: Job, bytes: Size) {
+  require bytes <= @room() and job.may_use(@period)
+  claim @period == old @period and @shares.total == old @shares.total + bytes
+  claim every other: Job {
+    @shares.of(other) == (old @shares).of(other) + (if other == job { bytes } else { 0 })
+  }
+
+  @shares.add(job, bytes)
+}
+
+pub fn Span.subtract(edit self, job: Job, bytes: Size) {
+  require bytes <= @shares.of(job)
+  claim @period == old @period and @shares.total == old @shares.total - bytes
+  claim every other: Job {
+    @shares.of(other) == (old @shares).of(other) - (if other == job { bytes } else { 0 })
+  }
+
+  @shares.subtract(job, bytes)
+}
+
+// Returns the parts before and after `second`. The first is filled with the most urgent bytes.
+pub fn Span.split_at(self, second: Second) -> (Span, Span) {
+  require @period.start < second < @period.end
+  claim result.0.period == Period { ..@period, end: second }
+  claim result.1.period == Period { ..@period, start: second }
+  claim every job: Job {
+    result.0.shares.of(job) + result.1.shares.of(job) == @shares.of(job)
+  }
+
+  var early = @shares
+  late = early.split_off(max(@shares.total - @period.rate * (second - @period.start), 0))
+  (
+    Span { period: Period { ..@period, end: second }, shares: early },
+    Span { period: Period { ..@period, start: second }, shares: late },
+  )
+}
