@@ -1,6 +1,7 @@
 // A plan says how many bytes each job moves in each span, from the next second to the end of time.
 // It's the evidence that the promises can all be kept together.
-import ./seconds { end_of_time, Second }
+import ./chains { Move, Search }
+import ./seconds { end_of_time, Second, turnaround }
 import ./spans { Job, Span }
 import ./timetable { Timetable }
 
@@ -29,8 +30,9 @@ pub fn Plan.start(self) -> Second { @spans.first()?.period.start else end_of_tim
 
 pub spec fn Plan.bytes_for(self, job: Job) -> Int { @spans.sum(span => span.shares.of(job)) }
 
-// Plans as many as it can of `bytes` more for the job, and returns how many that is.
-pub fn Plan.fit(edit self, job: Job, bytes: Size) -> Size {
+// Plans as many as it can of `bytes` more for the job, and returns how many that is. It moves other
+// jobs only if the free room isn't enough. The `stalled` jobs get nothing more in the first span.
+pub fn Plan.fit(edit self, job: Job, bytes: Size, stalled: Set<Job> = Set()) -> Size {
   claim result <= bytes and @start() == (old self).start()
   claim identical(@timetable, old @timetable)
   claim every other: Job {
@@ -38,13 +40,45 @@ pub fn Plan.fit(edit self, job: Job, bytes: Size) -> Size {
   }
 
   @split_at(job.cutoff())
+  first_span = if stalled.has(job) { 1 } else { 0 }
   var left = bytes
-  for at in 0..@spans.size {
+  for at in first_span..@spans.size {
     if left == 0 { break }
     if job.may_use(@spans[at].period) { left -= @fill(at, job, left) }
   }
 
+  var search = Search(job, stalled, @spans.size)
+  for at in first_span..@spans.size {
+    if left == 0 { break }
+    if job.may_use(@spans[at].period) { left -= @push_in(at, job, left, edit search) }
+  }
+
   bytes - left
+}
+
+// Returns the earliest deadline by which a new job could move `bytes`, whatever its own is, or none
+// if no deadline is late enough.
+pub fn Plan.earliest_deadline(self, job: Job, bytes: Size) -> Second? {
+  require bytes > 0
+
+  // Taking all that each span can be made to give, in order, gets the most by every time.
+  patient = Job { ..job, deadline: end_of_time }
+  var trial = self, left = bytes
+  trial.split_at(patient.cutoff())
+  var search = Search(patient, Set(), trial.spans.size)
+  for at in 0..trial.spans.size {
+    if not patient.may_use(trial.spans[at].period) { continue }
+    taken = trial.push_in(at, patient, left, edit search)
+    left -= taken
+    if left == 0 {
+      // The others can have any of the span's seconds, so this job can have the first.
+      period = trial.spans[at].period
+      last_grant = period.start + taken.ceil_div(period.rate) - 1
+      return Second(last_grant + turnaround)
+    }
+  }
+
+  none
 }
 
 // Gives up all of the job's time.
@@ -65,6 +99,33 @@ pub fn Plan.release(edit self, job: Job) {
   }
 
   proof sum_bounds(@spans, span => span.shares.of(job), 0, 0)
+}
+
+// Gives the job up to `bytes` of a span, by moving others out of it, and returns how many that is.
+fn Plan.push_in(edit self, at: Size, job: Job, bytes: Size, edit search: Search) -> Size {
+  claim result <= bytes and @start() == (old self).start()
+  claim identical(@timetable, old @timetable)
+  claim every other: Job {
+    @bytes_for(other) == (old self).bytes_for(other) + (if other == job { result } else { 0 })
+  }
+
+  var taken = @fill(at, job, bytes)
+  while taken < bytes {
+    chain = search.chain_from(@spans, at) else break
+    amount: Size = min(chain.bytes, bytes - taken)
+    for move in chain.moves { @shift(move, amount) }
+    taken += @fill(at, job, amount)
+  }
+
+  taken
+}
+
+fn Plan.shift(edit self, move: Move, bytes: Size) {
+  claim @start() == (old self).start() and identical(@timetable, old @timetable)
+  claim every job: Job { @bytes_for(job) == (old self).bytes_for(job) }
+
+  @spans[move.from].subtract(move.job, bytes)
+  @spans[move.to].add(move.job, bytes)
 }
 
 // Gives the job up to `bytes` of a span's free room, and returns how many that is.
