@@ -3,7 +3,7 @@
 import ./chains { Move, Search }
 import ./seconds { end_of_time, Second, turnaround }
 import ./spans { Job, Span }
-import ./timetable { Timetable }
+import ./timetable { Period, Timetable }
 
 pub type Plan { pub readonly timetable: Frozen<Timetable>, pub readonly spans: List<Span> }
   // No second is planned twice.
@@ -143,4 +143,21 @@ fn Plan.split_at(edit self, second: Int) {
   (early, late) = @spans[at].split_at(Second(second))
   @spans[at] = early
   @spans.insert(at + 1, late)
+}
+
+// Undoes a split at `second`, unless the timetable changes there or some job's bytes rely on it.
+pub fn Plan.join_at(edit self, second: Int) {
+  claim @start() == (old self).start() and identical(@timetable, old @timetable)
+  claim every job: Job { @bytes_for(job) == (old self).bytes_for(job) }
+
+  at = @spans.find_where(span => span.period.start == second) else return
+  if at == 0 { return }
+  joined = @spans[at - 1].joined_with(@spans[at]) else return
+  whole = @timetable.period_from(joined.period.start)
+  if whole.end < joined.period.end or joined.period != Period { ..whole, end: joined.period.end } {
+    return
+  }
+
+  @spans[at - 1] = joined
+  _ = @spans.remove(at)
 }

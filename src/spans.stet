@@ -49,6 +49,23 @@ pub fn Shares.subtract(edit self, job: Job, bytes: Size) {
   @total -= bytes
 }
 
+fn Shares.plus(self, other: Shares) -> Shares {
+  claim result.total == @total + other.total
+  claim every job: Job { result.of(job) == @of(job) + other.of(job) }
+
+  var sum = self, rest = other
+  while not rest.by_job.is_empty() {
+    invariant sum.total + rest.total == @total + other.total
+    invariant every job: Job { sum.of(job) + rest.of(job) == @of(job) + other.of(job) }
+
+    next = rest.by_job.key_at(0)
+    sum.add(next, rest.of(next))
+    rest.subtract(next, rest.of(next))
+  }
+
+  sum
+}
+
 // Takes out this many bytes, beginning with the least urgent job's.
 fn Shares.split_off(edit self, bytes: Size) -> Shares {
   require bytes <= @total
@@ -116,4 +133,20 @@ pub fn Span.split_at(self, second: Second) -> (Span, Span) {
     Span { period: Period { ..@period, end: second }, shares: early },
     Span { period: Period { ..@period, start: second }, shares: late },
   )
+}
+
+// Returns one span in place of this and the next, if they're alike and every job may use it all.
+pub fn Span.joined_with(self, next: Span) -> Span? {
+  require @period.end == next.period.start
+  claim if result is some(joined) {
+    joined.period == Period { ..@period, end: next.period.end } and every job: Job {
+      joined.shares.of(job) == @shares.of(job) + next.shares.of(job)
+    }
+  }
+
+  period = Period { ..@period, end: next.period.end }
+  if next.period.rate != period.rate or next.period.busy != period.busy { return none }
+  if not @shares.by_job.all((job, _) => job.may_use(period)) { return none }
+
+  Span { period, shares: @shares.plus(next.shares) }
 }
