@@ -101,6 +101,49 @@ pub fn Plan.release(edit self, job: Job) {
   proof sum_bounds(@spans, span => span.shares.of(job), 0, 0)
 }
 
+// Moves a stalled job's bytes out of the first second. If they don't all fit later, it returns
+// false, and the job is left short.
+pub fn Plan.postpone(edit self, job: Job, stalled: Set<Job>) -> Bool {
+  claim @start() == (old self).start() and identical(@timetable, old @timetable)
+  claim every other: Job {
+    (other == job and not result) or @bytes_for(other) == (old self).bytes_for(other)
+  }
+
+  @split_at(@start() + 1)
+  share = @spans[0].shares.of(job)
+  if share == 0 { return true }
+  @subtract(0, job, share)
+  @fit(job, share, stalled) == share
+}
+
+// Fills the first second's free room with the job's last bytes, which frees their later time.
+pub fn Plan.bring_forward(edit self, job: Job) {
+  claim @start() == (old self).start() and identical(@timetable, old @timetable)
+  claim every other: Job { @bytes_for(other) == (old self).bytes_for(other) }
+
+  @split_at(@start() + 1)
+  if not job.may_use(@spans[0].period) { return }
+  for at in reverse 1..@spans.size {
+    if @spans[0].room() == 0 { break }
+    amount: Size = min(@spans[at].shares.of(job), @spans[0].room())
+    if amount > 0 { @shift(Move { job, from: at, to: 0 }, amount) }
+  }
+}
+
+// Removes the first second from the plan, and returns it.
+pub fn Plan.pop_second(edit self) -> Span {
+  require @start() < end_of_time
+  claim result.period.start == (old self).start() and result.period.end == result.period.start + 1
+  claim @timetable.allows(result.period) and identical(@timetable, old @timetable)
+  claim @start() >= result.period.end
+  claim every job: Job {
+    @bytes_for(job) + result.shares.of(job) == (old self).bytes_for(job)
+  }
+
+  @split_at(@start() + 1)
+  @spans.remove(0)
+}
+
 // Gives the job up to `bytes` of a span, by moving others out of it, and returns how many that is.
 fn Plan.push_in(edit self, at: Size, job: Job, bytes: Size, edit search: Search) -> Size {
   claim result <= bytes and @start() == (old self).start()
@@ -160,4 +203,22 @@ pub fn Plan.join_at(edit self, second: Int) {
 
   @spans[at - 1] = joined
   _ = @spans.remove(at)
+}
+
+pub proof fn nothing_is_planned_after_cutoff(plan: Plan, job: Job) {
+  require plan.start() >= job.cutoff()
+  claim plan.bytes_for(job) == 0
+
+  prove every at in 0..plan.spans.size { plan.spans[at].period.start >= plan.start() } by {
+    no_span_is_before_the_first(plan, at)
+  }
+
+  sum_bounds(plan.spans, span => span.shares.of(job), 0, 0)
+}
+
+proof fn no_span_is_before_the_first(plan: Plan, at: Int) {
+  require 0 <= at < plan.spans.size
+  claim plan.spans[at].period.start >= plan.start()
+
+  if at > 0 { no_span_is_before_the_first(plan, at - 1) }
 }

@@ -1,7 +1,7 @@
 // The promises that the relay has made, and the plan that keeps them.
 import ./plans { Plan }
-import ./seconds { Second }
-import ./spans { Job, Shares }
+import ./seconds { Second, turnaround }
+import ./spans { Job, Shares, Span }
 import ./timetable { Timetable }
 
 pub type Schedule {
@@ -13,6 +13,14 @@ pub type Schedule {
   claim every job: Job {
     @plan.bytes_for(job) == (if @promised.has(job) { @needs.of(job) } else { 0 })
   }
+
+// **Deadlines.** A job that still has its promise has been granted all of its bytes in good time.
+pub proof fn nothing_is_left_near_a_deadline(schedule: Schedule, job: Job) {
+  require schedule.promised.has(job) and schedule.plan.start() + turnaround > job.deadline
+  claim schedule.needs.of(job) == 0
+
+  plans.nothing_is_planned_after_cutoff(schedule.plan, job)
+}
 
 pub fn Schedule.new(take timetable: Frozen<Timetable>, start: Second) -> Schedule {
   Schedule { plan: Plan(timetable, start) }
@@ -85,6 +93,74 @@ pub fn Schedule.replan(edit self, take timetable: Frozen<Timetable>, start: Seco
 
   @plan = plan
   @promised = kept
+}
+
+// Uses up the plan's first second, and returns how many bytes each job may move in it. Only the
+// `ready` jobs get any. The others' time is lent to them.
+pub fn Schedule.grant_second(edit self, ready: Set<Job>) -> Shares {
+  spec second = old @plan.start()
+
+  // **Sessions.** Nothing is granted that could still be moving in its scanner's session.
+  claim every job: Job {
+    if result.of(job) > 0 {
+      not @plan.timetable.is_booked(job.scanner, second)
+        and not @plan.timetable.is_booked(job.scanner, second + 1)
+    }
+  }
+
+  // **Capacity.** All of the grants together fit the link.
+  claim @plan.timetable.can_carry(second, result.by_job.values().sum())
+
+  // **Stalls.** A job that's ready keeps its promise, whatever the others do.
+  claim every job: Job {
+    if ready.has(job) and (old @promised).has(job) { @promised.has(job) }
+  }
+
+  claim every job: Job { @needs.of(job) == (old @needs).of(job) - result.of(job) }
+  claim @plan.start() > second and identical(@plan.timetable, old @plan.timetable)
+
+  @postpone_all_but(ready)
+  borrowers = ready.keys().sorted_by(job => job.urgency())
+  for job in borrowers {
+    if @promised.has(job) { @plan.bring_forward(job) }
+  }
+
+  span = @plan.pop_second()
+  grants = with_spare_room(span, borrowers.filter(job => not @promised.has(job)), @needs)
+  @needs.subtract_all(grants)
+  grants
+}
+
+// Returns the shares of a span of one second, with its free room given to these jobs in turn.
+fn with_spare_room(span: Span, jobs: [Job], needs: Shares) -> Shares {
+  require span.period.end == span.period.start + 1
+  claim result.total <= span.period.rate
+  claim every job: Job { result.of(job) == 0 or not span.period.busy.has(job.scanner) }
+  claim every job: Job { jobs.has(job) or result.of(job) == span.shares.of(job) }
+
+  var shares = span.shares
+  for job in jobs {
+    if span.period.busy.has(job.scanner) { continue }
+    shares.add(job, min(needs.of(job), span.period.rate - shares.total))
+  }
+
+  shares
+}
+
+// Takes the stalled jobs out of the first second. One that can't make up for it loses its promise.
+fn Schedule.postpone_all_but(edit self, ready: Set<Job>) {
+  claim every job: Job {
+    if ready.has(job) and (old @promised).has(job) { @promised.has(job) }
+  }
+
+  claim @plan.start() == old @plan.start() and identical(@plan.timetable, old @plan.timetable)
+  claim identical(@needs, old @needs)
+
+  stalled = @promised.difference(ready)
+  for job in oldest_first(stalled) {
+    is_overdue = job.deadline <= @plan.start()
+    if is_overdue or not @plan.postpone(job, stalled) { withdraw(edit @plan, edit @promised, job) }
+  }
 }
 
 fn withdraw(edit plan: Plan, edit promised: Set<Job>, job: Job) {

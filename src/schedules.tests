@@ -1,5 +1,5 @@
 import ./timetable { Session }
-import ./worlds { all_fit, Bytes, FewScanners, steady, Time, World }
+import ./worlds { all_fit, Bytes, can_move, FewScanners, rate_at, steady, Time, World }
 
 const first = Job { serial: 1, scanner: 0, deadline: 11 }
 const second = Job { serial: 2, scanner: 1, deadline: 11 }
@@ -45,7 +45,72 @@ test "jobs that come and go leave the plan in no more pieces" {
   expect schedule.plan.spans.size == 2
 }
 
-type Step = admit(FewScanners, Time, Bytes) | set_need(u8, Bytes) | remove(u8) | replan(World)
+test "a stalled job's time is lent, and it gets the borrower's later time in return" {
+  var schedule = nearly_full()
+  for _ in 0..4 {
+    expect schedule.grant_second(Set.of([second])).by_job == Map.of_pairs([(second, 10)])
+  }
+
+  for _ in 0..5 {
+    expect schedule.grant_second(Set.of([first])).by_job == Map.of_pairs([(first, 10)])
+  }
+
+  expect schedule.needs.total == 0 and schedule.promised.has(first)
+}
+
+test "a job that stalls for too long loses its promise, and then gets only what's spare" {
+  var schedule = Schedule(steady([]), 0)
+  patient = Job { ..second, deadline: 100 }
+  expect schedule.admit(first, 100) and schedule.admit(patient, 25)
+  expect schedule.grant_second(Set.of([patient])).of(patient) == 10
+  expect schedule.promised == Set.of([patient])
+
+  both = Set.of([first, patient])
+  expect schedule.grant_second(both).by_job == Map.of_pairs([(patient, 10)])
+  expect schedule.grant_second(both).by_job == Map.of_pairs([(patient, 5), (first, 5)])
+}
+
+test "a job whose last bytes are never confirmed loses its promise at its deadline" {
+  var schedule = Schedule(steady([]), 9)
+  expect schedule.admit(first, 10) and schedule.grant_second(Set.of([first])).total == 10
+  _ = schedule.grant_second(Set())
+  expect schedule.promised.has(first)
+  _ = schedule.grant_second(Set())
+  expect not schedule.promised.has(first)
+}
+
+type Step =
+  | admit(FewScanners, Time, Bytes)
+  | set_need(u8, Bytes)
+  | remove(u8)
+  | replan(World)
+  | tick(stalls: [Bool; 4])
+
+// Grants a second, and checks it against the spec's words. Returns the promises that are left.
+fn check_second(edit schedule: Schedule, stalls: [Bool; 4]) -> List<(Job, Size)> {
+  before = schedule
+  timetable = before.plan.timetable
+  now = before.plan.start()
+  jobs = Set.of(before.needs.by_job.keys()).union(before.promised).keys()
+  absent = jobs.filter(job => stalls[job.serial % 4])
+  ready = jobs.filter(job => not absent.has(job))
+  grants = schedule.grant_second(Set.of(ready))
+
+  expect absent.all(job => grants.of(job) == 0)
+  expect ready.all(job => schedule.promised.has(job) == before.promised.has(job))
+
+  // The link is full, unless nobody who is ready and free has anything left.
+  free = ready.filter(job => can_move(timetable, Job { ..job, deadline: 100 }, now))
+  expect grants.total == min(rate_at(timetable, now), free.sum(job => before.needs.of(job)))
+  expect free.sum(job => grants.of(job)) == grants.total
+
+  // A stall costs a promise only if there was no way to keep them all.
+  is_overdue = absent.any(job => before.promised.has(job) and job.deadline <= now)
+  could_keep_all = all_fit(timetable, now, before.promises(), absent) and not is_overdue
+  expect (schedule.promised == before.promised) == could_keep_all
+  expect all_fit(timetable, now + 1, schedule.promises())
+  schedule.promises()
+}
 
 fn Schedule.promises(self) -> List<(Job, Size)> {
   oldest_first(@promised).map(job => (job, @needs.of(job)))
@@ -57,8 +122,8 @@ test "a promise is made or kept exactly when the model says that it fits" (
 ) {
   var timetable = world.timetable(), model = List<(Job, Size)>()
   var schedule = Schedule(timetable, 0)
-  now = 0
   for serial, step in steps {
+    now = schedule.plan.start()
     match step {
       :admit(scanner, deadline, bytes) => {
         job = Job { serial, scanner, deadline }
@@ -74,6 +139,7 @@ test "a promise is made or kept exactly when the model says that it fits" (
       }
       :remove(choice) if model.size > 0 => schedule.remove(model.remove(choice % model.size).0)
       :set_need(_, _) | :remove(_) => {}
+      :tick(stalls) => model = check_second(edit schedule, stalls)
       :replan(next) => {
         timetable = next.timetable()
         schedule.replan(timetable, now)
@@ -84,5 +150,22 @@ test "a promise is made or kept exactly when the model says that it fits" (
     }
 
     expect schedule.promises() == model
+  }
+}
+
+test "jobs that never stall are granted everything in time, whatever the others do" (
+  world: World,
+  requests: [(FewScanners, Time, Bytes); 6],
+  stalls: [[Bool; 2]; 14],
+) {
+  var schedule = Schedule(world.timetable(), 0), steady_jobs = List<Job>()
+  for now, stalled in stalls {
+    if requests.get(now) is some((scanner, deadline, bytes)) {
+      job = Job { serial: now, scanner, deadline }
+      if schedule.admit(job, bytes) and now % 2 == 1 { steady_jobs.push(job) }
+    }
+
+    _ = check_second(edit schedule, [stalled[0], false, stalled[1], false])
+    expect steady_jobs.all(job => job.deadline > now + 2 or schedule.needs.of(job) == 0)
   }
 }

@@ -66,6 +66,12 @@ fn Shares.plus(self, other: Shares) -> Shares {
   sum
 }
 
+pub fn Shares.subtract_all(edit self, other: Shares) {
+  claim every job: Job { @of(job) == (old self).of(job) - other.of(job) }
+
+  for job, bytes in other.by_job { @subtract(job, bytes) }
+}
+
 // Takes out this many bytes, beginning with the least urgent job's.
 fn Shares.split_off(edit self, bytes: Size) -> Shares {
   require bytes <= @total
