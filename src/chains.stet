@@ -5,7 +5,6 @@
 // Earliest deadline first isn't enough, since each scanner is free at different times.
 //
 // This only proposes moves. A Plan makes them, and can't break its rules whatever is proposed.
-import ./parties { Scanner }
 import ./spans { Job, Span }
 
 // `from` and `to` are positions in the list of spans.
@@ -14,95 +13,144 @@ pub data Move { job: Job, from: Size, to: Size }
 // Each move needs the room that the one before it leaves.
 pub data Chain { moves: List<Move>, bytes: Size }
 
-// The jobs in a lane can use the same spans, up to their own deadlines. So they share one scan.
-data Lane { scanner: Scanner, first_span: Size }
+// What a search knows of one job. Its fields refer to other jobs by their places in `movers`.
+type Mover {
+  job: Job,
+  first_span: Size,  // A stalled job can't use span 0.
+  held: List<Size>,  // the spans where it has had bytes, with each one that it gains added last
 
-// A job that could leave the span `from`, so that the step at `makes_way_for` could move in.
-data Step { job: Job, from: Size, makes_way_for: Size? }
+  // It can't use any of the first `passed[other]` spans that another job has held, or any of the
+  // first `passed_free` spans that had room.
+  passed: List<Size>,
+  passed_free: Size = 0,
 
-// A search serves one newcomer, who takes all the room that each chain makes. So a span that's full
-// stays full, and one that can't be cleared never can be, which saves looking at either again.
-pub type Search {
-  newcomer: Job,
-  stalled: Set<Job>,  // These can't use the first span.
-  is_stuck: List<Bool>,
-  full_before: Map<Lane, Size> = Map(),
+  displaces: Size? = none,  // the next job on the last route that was found to free room
+  is_stuck: Bool = false,   // There's no such route.
 }
 
-pub fn Search.new(newcomer: Job, take stalled: Set<Job>, span_count: Size) -> Search {
-  Search { newcomer, stalled, is_stuck: List.filled(span_count, false) }
+// There are far more spans than jobs, so the search goes from job to job, and keeps what it learns
+// from one chain to the next. That's sound because it serves one newcomer, who takes all the room
+// that a chain makes. So a full span stays full, and a job that's stuck stays stuck.
+pub type Search { movers: Map<Job, Mover>, free: List<Size> }
+
+pub fn Search.new(spans: [Span], newcomer: Job, stalled: Set<Job>) -> Search {
+  var holdings = Map<Job, List<Size>>(), free = List<Size>()
+  for at, span in spans {
+    if span.room() > 0 { free.push(at) }
+    for job, _ in span.shares.by_job {
+      if job != newcomer { holdings.get_or_insert(job, []).push(at) }
+    }
+  }
+
+  var movers = Map<Job, Mover>()
+  for job, held in holdings {
+    first_span: Size = if stalled.has(job) { 1 } else { 0 }
+    movers[job] = Mover { job, first_span, held, passed: List.filled(holdings.size, 0) }
+  }
+
+  Search { movers, free }
 }
 
-fn Search.lane(self, job: Job) -> Lane {
-  Lane { scanner: job.scanner, first_span: if @stalled.has(job) { 1 } else { 0 } }
-}
-
-// Returns a shortest chain that makes room in the full span at `origin`, if there is one.
+// Returns a chain that makes room in the full span at `origin`, if there is one. The caller has to
+// make its moves before it asks for another.
 pub fn Search.chain_from(edit self, spans: [Span], origin: Size) -> Chain? {
-  if @is_stuck[origin] { return none }
+  for job, _ in spans[origin].shares.by_job {
+    first = @movers.position(job) else continue
+    if @movers.value_at(first).is_stuck { continue }
 
-  var steps = List<Step>(), reached = Set.of([@newcomer])
-  if @visit(spans, origin, none, edit steps, edit reached) is some(chain) { return chain }
-
-  var visited: List<Size> = [origin], scanned = Map<Lane, Size>(), next: Size = 0
-  while next < steps.size {
-    job = steps[next].job
-    lane = @lane(job)
-    var at = scanned.get(lane) else lane.first_span
-    while at < spans.size and spans[at].period.end <= job.cutoff() {
-      if not @is_stuck[at] and job.may_use(spans[at].period) {
-        if @visit(spans, at, next, edit steps, edit reached) is some(chain) { return chain }
-        visited.push(at)
-      }
-
-      at += 1
+    var found = @follow_route(spans, first, origin)
+    if found is none and @find_route(spans, first) { found = @follow_route(spans, first, origin) }
+    chain = found else continue
+    for move in chain.moves {
+      if spans[move.to].shares.of(move.job) == 0 { @movers[move.job].held.push(move.to) }
     }
 
-    scanned[lane] = at
-    next += 1
-  }
-
-  for at in visited { @is_stuck[at] = true }
-  none
-}
-
-// Adds a step for each new job in a span, and returns a chain if one of them can reach free room.
-fn Search.visit(
-  edit self,
-  spans: [Span],
-  from: Size,
-  makes_way_for: Size?,
-  edit steps: List<Step>,
-  edit reached: Set<Job>,
-) -> Chain? {
-  for job, _ in spans[from].shares.by_job {
-    if not reached.add(job) { continue }
-    steps.push(Step { job, from, makes_way_for })
-    if @free_span(spans, job) is some(to) { return trace_back(spans, steps, to) }
+    return chain
   }
 
   none
 }
 
-// Returns the first span that has free room for the job.
-fn Search.free_span(edit self, spans: [Span], job: Job) -> Size? {
-  lane = @lane(job)
-  edit at = @full_before.get_or_insert(lane, lane.first_span)
-  while at < spans.size and spans[at].period.end <= job.cutoff() {
-    if spans[at].room() > 0 and job.may_use(spans[at].period) { return at }
-    at += 1
-  }
-
-  none
-}
-
-// Returns the chain in which the last step's job moves into the free room at `free`.
-fn trace_back(spans: [Span], steps: [Step], free: Size) -> Chain {
-  var moves = List<Move>(), bytes = spans[free].room(), to = free, step = steps[steps.size - 1]
+// Returns the chain that begins with a job leaving `origin`, unless its last route has closed.
+fn Search.follow_route(edit self, spans: [Span], first: Size, origin: Size) -> Chain? {
+  var moves = List<Move>(), bytes = Size.largest(), mover = first, from = origin
   loop {
-    moves.push(Move { job: step.job, from: step.from, to })
-    bytes = min(bytes, spans[step.from].shares.of(step.job))
-    to = step.from
-    step = steps[step.makes_way_for else return Chain { moves, bytes }]
+    job = @movers.key_at(mover)
+    bytes = min(bytes, spans[from].shares.of(job))
+    if @free_span(spans, mover) is some(to) {
+      moves.push(Move { job, from, to })
+      return Chain { moves: moves.reversed(), bytes: min(bytes, spans[to].room()) }
+    }
+
+    next = try @movers.value_at(mover).displaces
+    to = try @span_held_by(spans, next, mover)
+    moves.push(Move { job, from, to })
+    (mover, from) = (next, to)
   }
+}
+
+// Looks breadth first for a route from a job to free room, and records it in `displaces`. If
+// there's none, every job that was reached is stuck.
+fn Search.find_route(edit self, spans: [Span], first: Size) -> Bool {
+  var reached: List<Size> = [first], displaced_by = List<Size?>.filled(@movers.size, none)
+  var done: Size = 0
+  while done < reached.size {
+    mover = reached[done]
+    for other in 0..@movers.size {
+      is_new = other != first and displaced_by[other] is none
+      if not is_new or @movers.value_at(other).is_stuck { continue }
+      if @span_held_by(spans, other, mover) is none { continue }
+
+      displaced_by[other] = mover
+      reached.push(other)
+      if @free_span(spans, other) is not none {
+        @record_route(other, displaced_by)
+        return true
+      }
+    }
+
+    done += 1
+  }
+
+  for mover in reached { @movers.value_at(mover).is_stuck = true }
+  false
+}
+
+fn Search.record_route(edit self, last: Size, displaced_by: [Size?]) {
+  var next = last
+  @movers.value_at(last).displaces = none
+  while displaced_by[next] is some(mover) {
+    @movers.value_at(mover).displaces = next
+    next = mover
+  }
+}
+
+// Returns a span that has free room for the mover.
+fn Search.free_span(edit self, spans: [Span], mover: Size) -> Size? {
+  edit it = @movers.value_at(mover)
+  while @free.get(it.passed_free) is some(at) {
+    if spans[at].period.end > it.job.cutoff() { return none }
+    if spans[at].room() > 0 and it.may_use(spans, at) { return at }
+    it.passed_free += 1
+  }
+
+  none
+}
+
+// Returns a span where the holder has bytes, and that the mover may use.
+fn Search.span_held_by(edit self, spans: [Span], holder: Size, mover: Size) -> Size? {
+  holding = @movers.value_at(holder)
+  moving = @movers.value_at(mover)
+  var passed = moving.passed[holder], found: Size? = none
+  while found is none and holding.held.get(passed) is some(at) {
+    is_open = moving.may_use(spans, at) and spans[at].shares.of(holding.job) > 0
+    if is_open { found = at } else { passed += 1 }
+  }
+
+  @movers.value_at(mover).passed[holder] = passed
+  found
+}
+
+fn Mover.may_use(self, spans: [Span], at: Size) -> Bool {
+  at >= @first_span and @job.may_use(spans[at].period)
 }

@@ -47,7 +47,9 @@ pub fn Plan.fit(edit self, job: Job, bytes: Size, stalled: Set<Job> = Set()) -> 
     if job.may_use(@spans[at].period) { left -= @fill(at, job, left) }
   }
 
-  var search = Search(job, stalled, @spans.size)
+  if left == 0 { return bytes }
+
+  var search = Search(@spans, job, stalled)
   for at in first_span..@spans.size {
     if left == 0 { break }
     if job.may_use(@spans[at].period) { left -= @push_in(at, job, left, edit search) }
@@ -65,7 +67,7 @@ pub fn Plan.earliest_deadline(self, job: Job, bytes: Size) -> Second? {
   patient = Job { ..job, deadline: end_of_time }
   var trial = self, left = bytes
   trial.split_at(patient.cutoff())
-  var search = Search(patient, Set(), trial.spans.size)
+  var search = Search(trial.spans, patient, Set())
   for at in 0..trial.spans.size {
     if not patient.may_use(trial.spans[at].period) { continue }
     taken = trial.push_in(at, patient, left, edit search)
