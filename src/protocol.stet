@@ -1,0 +1,81 @@
+// The lines that clients and the relay send each other. README.md describes them.
+import ./parties { Name }
+import ./seconds { Second }
+
+const max_transfer_size = 1_000_000_000_000
+
+// A size, or a position in a transfer, in bytes.
+pub type Offset = Int where 0 <= it <= max_transfer_size
+
+// Identifies a transfer.
+pub data Route { sender: Name, receiver: Name, name: Name }
+
+// What both ends have to agree on.
+pub data Terms { size: Offset, deadline: Second }
+
+// A receiver says how many bytes it already has.
+pub type Role = sender | receiver(has: Offset)
+
+pub data Request { route: Route, terms: Terms, role: Role }
+
+// One end of the route is always `party`, so nobody can speak for someone else.
+pub fn parse_request(party: Name, line: Str) -> Request? {
+  claim if result is some(request) {
+    party == (if request.role is :sender { request.route.sender } else { request.route.receiver })
+  }
+
+  match line.words().list() {
+    ["SEND", peer, name, size, deadline] => Request {
+      route: try parse_route(party, peer, name),
+      terms: try parse_terms(size, deadline),
+      role: :sender,
+    }
+    ["RECEIVE", peer, name, size, deadline, has] => {
+      terms = try parse_terms(size, deadline)
+      offset = try parse_offset(has)
+      if offset > terms.size { return none }
+      Request { route: try parse_route(peer, party, name), terms, role: :receiver(offset) }
+    }
+    else => none
+  }
+}
+
+fn parse_route(sender: Str, receiver: Str, name: Str) -> Route? {
+  Route { sender: try Name.of(sender), receiver: try Name.of(receiver), name: try Name.of(name) }
+}
+
+fn parse_terms(size: Str, deadline: Str) -> Terms? {
+  Terms { size: try parse_offset(size), deadline: try seconds.parse(deadline) }
+}
+
+fn parse_offset(word: Str) -> Offset? { Offset.of(try word.parse_digits(10)) }
+
+// Why the relay closes a connection.
+pub type Problem =
+  | syntax
+  | token
+  | busy
+  | peer             // The two parties aren't a scanner and an engineer.
+  | mismatch(Terms)  // The other end, or an open transfer of that name, has these terms.
+  | full             // Too many transfers are open.
+  | replaced         // The same end has dialed in again.
+  | peer_left
+
+pub type Notice =
+  | waiting
+  | promised(deadline: Second)
+  | refused(earliest: Second?)
+  | done
+  | error(Problem)
+
+pub fn Notice.line(self) -> Text {
+  match self {
+    :waiting => "WAITING\n"
+    :promised(deadline) => "PROMISED {seconds.format(deadline)}\n"
+    :refused(some(earliest)) => "REFUSED {seconds.format(earliest)}\n"
+    :refused(none) => "REFUSED never\n"
+    :done => "DONE\n"
+    :error(:mismatch(terms)) => "ERR mismatch {terms.size} {seconds.format(terms.deadline)}\n"
+    :error(problem) => "ERR {problem}\n"
+  }
+}
