@@ -10,6 +10,10 @@ pub type Offset = Int where 0 <= it <= max_transfer_size
 // Identifies a transfer.
 pub data Route { sender: Name, receiver: Name, name: Name }
 
+pub Route is Shown {
+  fn text(self) -> LogLine { "{@name} from {@sender} to {@receiver}" }
+}
+
 // What both ends have to agree on.
 pub data Terms { size: Offset, deadline: Second }
 
@@ -61,10 +65,14 @@ pub type Problem =
   | replaced         // The same end has dialed in again.
   | peer_left
 
+// Why a promise was lost.
+pub type Cause = stalled | timetable | outage
+
 pub type Notice =
   | waiting
   | promised(deadline: Second)
   | refused(earliest: Second?)
+  | lost(Cause)
   | done
   | error(Problem)
 
@@ -74,6 +82,7 @@ pub fn Notice.line(self) -> Text {
     :promised(deadline) => "PROMISED {seconds.format(deadline)}\n"
     :refused(some(earliest)) => "REFUSED {seconds.format(earliest)}\n"
     :refused(none) => "REFUSED never\n"
+    :lost(cause) => "LOST {cause}\n"
     :done => "DONE\n"
     :error(:mismatch(terms)) => "ERR mismatch {terms.size} {seconds.format(terms.deadline)}\n"
     :error(problem) => "ERR {problem}\n"

@@ -1,0 +1,208 @@
+// The state that all connections share: who is dialed in, and which transfers have been accepted.
+// Nothing here waits. A change runs on a draft, so if it fails, the state stays as it was.
+import shared_state { SharedState, Table, Tx, Visitor }
+import tasks
+import ./parties { Scanner }
+import ./pipes { Pipe }
+import ./protocol { Cause, Notice, Offset, Request, Route, Terms }
+import ./schedules { Schedule }
+import ./seconds { Second }
+import ./spans { Job }
+import ./timetable { Timetable }
+
+const max_open_transfers = 200
+
+pub shared port Shared = SharedState<Relay>
+
+// An end is a connection that has made a request. Only its own task writes to its socket, so what
+// it has to be told waits in `notices`.
+pub type EndId = Int
+type End { request: Request, notices: List<Notice> = [] }
+
+const end_changed = tasks.Notify.new()
+
+// This is woken whenever there may be something new for the end's task to do.
+pub fn news_for(id: EndId) -> tasks.Notify { end_changed.derive(id) }
+
+pub type Standing = promised | lost(Cause)
+
+// A transfer outlives its connections, so that its ends can dial in again and resume.
+pub data Transfer { job: Job, size: Offset, confirmed: Offset, standing: Standing = :promised }
+
+fn Transfer.terms(self) -> Terms { Terms { size: @size, deadline: @job.deadline } }
+
+// Both ends of a transfer, while they're connected. If either leaves, the other is sent away too.
+type Line { sender: EndId, receiver: EndId, pipe: Pipe }
+
+pub type Relay {
+  schedule: Frozen<Schedule>,  // This is large, and most changes leave it alone.
+  transfers: Table<Route, Transfer> = Table(),
+  ends: Table<EndId, End> = Table(),
+  waiting: Table<Route, EndId> = Table(),  // an end whose partner hasn't dialed in
+  lines: Table<Route, Line> = Table(),
+  last_end: EndId = 0,
+  last_serial: Int = 0,
+}
+
+pub fn Relay.new(take timetable: Timetable, start: Second) -> Relay {
+  Relay { schedule: Frozen.of(Schedule(Frozen.of(timetable), start)) }
+}
+
+pub fn share(take relay: Relay) -> SharedState<Relay> {
+  shared_state.new(relay, Relay.visit_tables)
+}
+
+fn Relay.visit_tables(edit self, edit visitor: Visitor) {
+  @transfers.visit(edit visitor)
+  @ends.visit(edit visitor)
+  @waiting.visit(edit visitor)
+  @lines.visit(edit visitor)
+}
+
+// ## Notices
+
+fn Relay.tell(edit self, edit tx: Tx, ids: [EndId], notice: Notice) {
+  for id in ids {
+    // An end that has just left has nobody to tell.
+    edit end = @ends.get_to_edit(id) else continue
+    end.notices.push(notice)
+    tx.wake_all(news_for(id))
+  }
+}
+
+pub fn Relay.has_notices(self, id: EndId) -> Bool { not @ends.at(id).notices.is_empty() }
+
+pub fn Relay.take_notices(edit self, id: EndId) -> List<Notice> {
+  replace(edit @ends.at_to_edit(id).notices, [])
+}
+
+// ## Dialing in
+
+// Adds an end. `scanner` is whichever party of the route is one.
+pub fn Relay.join(edit self, edit tx: Tx, request: Request, scanner: Scanner) -> EndId {
+  @last_end += 1
+  id = @last_end
+  @ends.put(id, End { request })
+
+  route = request.route
+  if @transfers.get(route) is some(transfer) and transfer.terms() != request.terms {
+    @tell(edit tx, [id], :error(:mismatch(transfer.terms())))
+    return id
+  }
+
+  // An end's old connection may be dead without anyone knowing, so the new one takes over.
+  is_sender = request.role is :sender
+  if @lines.get(route) is some(line) {
+    @tell(edit tx, [if is_sender { line.sender } else { line.receiver }], :error(:replaced))
+    @hang_up(edit tx, route)
+  }
+
+  if @waiting.get(route) is some(other) {
+    theirs = @ends.at(other).request
+    if (theirs.role is :sender) == is_sender {
+      @tell(edit tx, [other], :error(:replaced))
+    } else if theirs.terms != request.terms {
+      @tell(edit tx, [id], :error(:mismatch(theirs.terms)))
+      return id
+    } else {
+      @waiting.remove(route)
+      (sender, receiver) = if is_sender { (id, other) } else { (other, id) }
+      @connect(edit tx, sender, receiver, scanner)
+      return id
+    }
+  }
+
+  @waiting.put(route, id)
+  @tell(edit tx, [id], :waiting)
+  id
+}
+
+// Starts or resumes the transfer that two ends agree on, or tells them why not.
+fn Relay.connect(edit self, edit tx: Tx, sender: EndId, receiver: EndId, scanner: Scanner) {
+  both = [sender, receiver]
+  Request { route, terms, role } = copy @ends.at(receiver).request
+  :receiver(has) = role else panic("the two ends have different roles")
+  if has == terms.size {
+    if @transfers.has(route) { @finish(route) }
+    return @tell(edit tx, both, :done)
+  }
+
+  if @transfers.has(route) {
+    @transfers.at_to_edit(route).confirmed = has
+    @resume_from(edit tx, route, has)
+  } else if @admit(route, terms, has, scanner) is some(refusal) {
+    return @tell(edit tx, both, refusal)
+  }
+
+  @lines.put(route, Line { sender, receiver, pipe: Pipe(has) })
+  @tell(edit tx, both, match @transfers.at(route).standing {
+    :promised => :promised(terms.deadline)
+    :lost(cause) => :lost(cause)
+  })
+}
+
+// Accepts a new transfer, or returns what to tell its ends instead.
+fn Relay.admit(edit self, route: Route, terms: Terms, has: Offset, scanner: Scanner) -> Notice? {
+  if @transfers.size() >= max_open_transfers { return :error(:full) }
+
+  job = Job { serial: @last_serial + 1, scanner, deadline: terms.deadline }
+  need: Size = terms.size - has
+  if not @schedule.edit_value(schedule => schedule.admit(job, need)) {
+    return :refused(@schedule.plan.earliest_deadline(job, need))
+  }
+
+  @last_serial = job.serial
+  @transfers.put(route, Transfer { job, size: terms.size, confirmed: has })
+  none
+}
+
+// ## Leaving
+
+// Forgets an end. It's safe to repeat.
+pub fn Relay.leave(edit self, edit tx: Tx, id: EndId) {
+  route = @ends.get(id)?.request.route else return
+  @ends.remove(id)
+  if @waiting.get(route) == id { @waiting.remove(route) }
+  if @lines.get(route) is some(line) and (line.sender == id or line.receiver == id) {
+    @hang_up(edit tx, route)
+  }
+}
+
+// Ends a line, and plans again for whatever it had been granted but hadn't confirmed.
+fn Relay.hang_up(edit self, edit tx: Tx, route: Route) {
+  line = copy @lines.at(route)
+  @resume_from(edit tx, route, line.pipe.confirmed)
+  @tell(edit tx, [line.sender, line.receiver], :error(:peer_left))
+  @lines.remove(route)
+}
+
+// Tells the schedule that a transfer still needs grants for all of its bytes from `offset` on.
+fn Relay.resume_from(edit self, edit tx: Tx, route: Route, offset: Offset) {
+  transfer = @transfers.at(route)
+  need: Size = transfer.size - offset
+  if @schedule.needs.of(transfer.job) == need { return }
+  @schedule.edit_value(schedule => schedule.set_need(transfer.job, need))
+  @report_lost_promises(edit tx, :stalled)
+}
+
+// Call this after any change that may have made the schedule withdraw a promise.
+fn Relay.report_lost_promises(edit self, edit tx: Tx, cause: Cause) {
+  lost = @transfers.keys_where((_, transfer) => {
+    transfer.standing is :promised and not @schedule.promised.has(transfer.job)
+  })
+
+  for route in lost {
+    @transfers.at_to_edit(route).standing = :lost(cause)
+    tx.log_after_commit("{route} lost its promise: {cause}")
+    if @lines.get(route) is some(line) {
+      @tell(edit tx, [line.sender, line.receiver], :lost(cause))
+    }
+  }
+}
+
+// The receiver has every byte.
+fn Relay.finish(edit self, route: Route) {
+  job = @transfers.at(route).job
+  @schedule.edit_value(schedule => schedule.remove(job))
+  @transfers.remove(route)
+}
