@@ -16,7 +16,7 @@ pub type Pipe {
   chunk: List<u8> = [],  // the bytes from `forwarded` on that the sender has sent
   late_bytes: Size = 0,  // what the sender still owes for grants that ran out, which is thrown away
   due: Offset,           // how much has to be confirmed by the next second
-  last_grant: Second? = none,
+  pub readonly last_grant: Second? = none,
 }
   // No byte is asked for or passed on unless it has been granted.
   claim @confirmed <= @forwarded and @forwarded + @chunk.size <= @requested <= @granted
@@ -35,12 +35,15 @@ pub fn Pipe.begin_second(edit self) -> Bool {
   not is_late and @late_bytes == 0
 }
 
-pub fn Pipe.take_back_grants(edit self) {
+// Returns how many granted bytes hadn't been passed on.
+pub fn Pipe.take_back_grants(edit self) -> ignorable Size {
+  unused = @granted - @forwarded
   @late_bytes += @requested - @forwarded - @chunk.size
   @chunk.clear()
   @requested = @forwarded
   @granted = @forwarded
   @due = min(@due, @forwarded)
+  unused
 }
 
 pub fn Pipe.grant(edit self, bytes: Size, now: Second) {

@@ -64,6 +64,8 @@ pub type Problem =
   | full             // Too many transfers are open.
   | replaced         // The same end has dialed in again.
   | peer_left
+  | unasked  // A sender has sent bytes that it wasn't asked for.
+  | receipt  // A receiver has confirmed bytes that it wasn't sent, or has gone back.
 
 // Why a promise was lost.
 pub type Cause = stalled | timetable | outage

@@ -1,13 +1,15 @@
 // The state that all connections share: who is dialed in, and which transfers have been accepted.
 // Nothing here waits. A change runs on a draft, so if it fails, the state stays as it was.
+part pacing
+
 import shared_state { SharedState, Table, Tx, Visitor }
 import tasks
 import ./parties { Scanner }
-import ./pipes { Pipe }
+import ./pipes { Ask, Chunk, Pipe }
 import ./protocol { Cause, Notice, Offset, Request, Route, Terms }
 import ./schedules { Schedule }
 import ./seconds { Second }
-import ./spans { Job }
+import ./spans { Job, Shares }
 import ./timetable { Timetable }
 
 const max_open_transfers = 200

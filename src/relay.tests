@@ -91,3 +91,76 @@ test "the number of open transfers is limited" {
   for n in 0..max_open_transfers { expect relay.ask("t{n}", 1, 100) == :promised(100) }
   expect relay.ask("extra", 1, 100) == :error(:full)
 }
+
+// ## Pacing
+
+// Runs one second, in which the named transfers' ends do all that they're asked. Returns how many
+// bytes each of them moved.
+fn Relay.run_second(edit self, now: Second, names: [Str]) -> List<Size> {
+  var tx = Tx.for_test(), moved = List<Size>()
+  @tick(edit tx, now)
+  for name in names {
+    Line { sender, receiver, .. } = copy @lines.at(route(name))
+    count = @next_ask(sender, now)?.count else 0
+    expect @accept(edit tx, sender, List.filled(count, u8(0))) == count
+    if @next_chunk(edit tx, receiver, now) is some(chunk) {
+      @confirm(edit tx, receiver, chunk.offset + chunk.bytes.size)
+    }
+
+    moved.push(count)
+  }
+
+  moved
+}
+
+fn Relay.standing(self, name: Str) -> Standing { @transfers.at(route(name)).standing }
+
+test "a transfer moves at the link's rate, and both ends hear when it's done" {
+  var relay = quiet_relay()
+  expect relay.ask("a", 25, 4) == :promised(4)
+  for now, bytes in [10, 10, 5] { expect relay.run_second(now, ["a"]) == [bytes] }
+  for id in relay.ends.keys() { expect relay.take_notices(id) == [:done] }
+  expect relay.schedule.promised.is_empty()
+}
+
+test "a second is granted only once" {
+  var relay = quiet_relay()
+  expect relay.ask("a", 25, 4) == :promised(4)
+  expect relay.run_second(0, ["a"]) == [10] and relay.run_second(0, ["a"]) == [0]
+}
+
+test "a silent sender's time is lent after two seconds, and it loses only its own promise" {
+  var relay = quiet_relay()
+  expect relay.ask("stuck", 50, 6) == :promised(6) and relay.ask("b", 50, 11) == :promised(11)
+  stuck = relay.lines.at(route("stuck")).sender
+  for now, bytes in [0, 0, 10, 10, 10, 10] {
+    expect relay.run_second(now, ["b"]) == [bytes]
+    _ = relay.next_ask(stuck, now)
+  }
+
+  expect relay.take_notices(stuck) == [:lost(:stalled)] and relay.standing("b") == :promised
+}
+
+test "when the relay loses time, the oldest promises are kept" {
+  var relay = quiet_relay()
+  expect relay.ask("a", 50, 11) == :promised(11) and relay.ask("b", 50, 11) == :promised(11)
+  expect relay.run_second(3, ["a", "b"]) == [10, 0]
+  expect relay.standing("a") == :promised and relay.standing("b") == :lost(:outage)
+}
+
+test "a clock that's set back costs no promise" {
+  var relay = Relay(Timetable { usual_rate: 10, changes: [], sessions: [] }, 100)
+  expect relay.ask("a", 50, 106) == :promised(106)
+  expect relay.run_second(100, ["a"]) == [10] and relay.run_second(50, ["a"]) == [10]
+  expect relay.standing("a") == :promised
+}
+
+test "an end that gets ahead of the relay is sent away" {
+  var relay = quiet_relay(), tx = Tx.for_test()
+  expect relay.ask("a", 25, 4) == :promised(4)
+  Line { sender, receiver, .. } = copy relay.lines.at(route("a"))
+  expect relay.accept(edit tx, sender, "early") == 0
+  relay.confirm(edit tx, receiver, 25)
+  expect relay.take_notices(sender) == [:error(:unasked)]
+  expect relay.take_notices(receiver) == [:error(:receipt)]
+}

@@ -79,11 +79,17 @@ pub fn Schedule.remove(edit self, job: Job) {
 }
 
 // Plans afresh, for a new timetable or after time has been lost. The oldest promises go first, and
-// any that no longer fits is withdrawn.
-pub fn Schedule.replan(edit self, take timetable: Frozen<Timetable>, start: Second) {
+// any that no longer fits is withdrawn. `returned` has grants that were taken back unused.
+pub fn Schedule.replan(
+  edit self,
+  take timetable: Frozen<Timetable>,
+  start: Second,
+  returned: Shares = Shares.new(),
+) {
   claim identical(@plan.timetable, timetable) and @plan.start() == start
-  claim identical(@needs, old @needs)
+  claim every job: Job { @needs.of(job) == (old @needs).of(job) + returned.of(job) }
 
+  @needs = @needs.plus(returned)
   var plan = Plan(timetable, start), kept = Set<Job>()
   for job in oldest_first(@promised) {
     need = @needs.of(job)

@@ -49,7 +49,7 @@ pub fn Shares.subtract(edit self, job: Job, bytes: Size) {
   @total -= bytes
 }
 
-fn Shares.plus(self, other: Shares) -> Shares {
+pub fn Shares.plus(self, other: Shares) -> Shares {
   claim result.total == @total + other.total
   claim every job: Job { result.of(job) == @of(job) + other.of(job) }
 

@@ -1,0 +1,103 @@
+// Hands out each second's grants, and moves the bytes between the ends of each line.
+part of relay
+
+// Call this as each second begins.
+pub fn Relay.tick(edit self, edit tx: Tx, now: Second) {
+  planned = @schedule.plan.start()
+  if now == planned - 1 { return }  // This second has had its grants.
+
+  // If the relay was held up or the clock was set, the plan is for the wrong time.
+  if now != planned {
+    @replan(copy @schedule.plan.timetable, now, @lines.keys())
+    @report_lost_promises(edit tx, :outage)
+  }
+
+  var ready = Set<Job>()
+  for route in @lines.keys() {
+    if @lines.at_to_edit(route).pipe.begin_second() { ready.add(@transfers.at(route).job) }
+    @resume_from(edit tx, route, @lines.at(route).pipe.granted)
+  }
+
+  grants = @schedule.edit_value(schedule => schedule.grant_second(ready))
+  @report_lost_promises(edit tx, if now == planned { :stalled } else { :outage })
+  for route in @lines.keys() {
+    bytes = grants.of(@transfers.at(route).job)
+    edit line = @lines.at_to_edit(route)
+    if bytes > 0 { line.pipe.grant(bytes, now) }
+    tx.wake_all(news_for(line.sender))
+    tx.wake_all(news_for(line.receiver))
+  }
+}
+
+// Plans afresh from `start`, and takes back the grants that the `interrupted` lines haven't used.
+fn Relay.replan(edit self, take timetable: Frozen<Timetable>, start: Second, interrupted: [Route]) {
+  var returned = Shares.new()
+  for route in interrupted {
+    returned.add(@transfers.at(route).job, @lines.at_to_edit(route).pipe.take_back_grants())
+  }
+
+  @schedule.edit_value(schedule => schedule.replan(timetable, start, returned))
+}
+
+// An end may still be at work for a moment after its line has ended, and then this is none.
+fn Relay.route_of(self, id: EndId) -> Route? {
+  route = @ends.at(id).request.route
+  line = try @lines.get(route)
+  if line.sender == id or line.receiver == id { route } else { none }
+}
+
+fn Relay.pipe_of(self, id: EndId) -> read Pipe? { @lines.at(try @route_of(id)).pipe }
+
+// ## The sender's side
+
+pub fn Relay.has_work_for_sender(self, id: EndId, now: Second) -> Bool {
+  @has_notices(id) or (@pipe_of(id) is some(pipe) and pipe.has_ask(now))
+}
+
+pub fn Relay.next_ask(edit self, id: EndId, now: Second) -> Ask? {
+  @lines.at_to_edit(try @route_of(id)).pipe.next_ask(now)
+}
+
+pub fn Relay.is_backed_up(self, id: EndId) -> Bool {
+  @pipe_of(id) is some(pipe) and not pipe.has_room()
+}
+
+// Takes in the first of these bytes from a sender, and returns how many.
+pub fn Relay.accept(edit self, edit tx: Tx, id: EndId, bytes: [u8]) -> Size {
+  {
+    edit line = @lines.at_to_edit(@route_of(id) else fail pipes.Unasked {})
+    tx.wake_all(news_for(line.receiver))
+    line.pipe.accept(bytes)
+  } catch _ {
+    @tell(edit tx, [id], :error(:unasked))
+    0
+  }
+}
+
+// ## The receiver's side
+
+pub fn Relay.has_work_for_receiver(self, id: EndId, now: Second) -> Bool {
+  @has_notices(id) or (@pipe_of(id) is some(pipe) and pipe.has_chunk(now))
+}
+
+pub fn Relay.next_chunk(edit self, edit tx: Tx, id: EndId, now: Second) -> Chunk? {
+  edit line = @lines.at_to_edit(try @route_of(id))
+  chunk = try line.pipe.next_chunk(now)
+  tx.wake_all(news_for(line.sender))
+  chunk
+}
+
+// The receiver has the transfer's first `total` bytes.
+pub fn Relay.confirm(edit self, edit tx: Tx, id: EndId, total: Offset) {
+  route = @route_of(id) else return @tell(edit tx, [id], :error(:receipt))
+  @lines.at_to_edit(route).pipe.confirm(total) catch _ {
+    return @tell(edit tx, [id], :error(:receipt))
+  }
+
+  @transfers.at_to_edit(route).confirmed = total
+  if total < @transfers.at(route).size { return }
+
+  @tell(edit tx, [@lines.at(route).sender, id], :done)
+  @lines.remove(route)
+  @finish(route)
+}
