@@ -1,21 +1,49 @@
 // These tests run the real main on a simulated network, disk and clock.
-import server/scenarios { checkpoint, send_sigterm, write_bytes }
+import tasks
+import server/scenarios { checkpoint, close, send_sigterm, start, write_bytes }
+import ./clients { at, Client, contents, dial, send, set_clock, wait_until }
 
 with scenarios
 
-const settings: [Str] = [
+const tokens: [Str] = [
   "SCANNERS=ct:ct-0123456789abcdef,mri:mri-0123456789abcdef",
   "ENGINEERS=ann:ann-0123456789abcdef,bo:bo-0123456789abcdef",
-  "--listen",
-  "127.0.0.1:8090",
 ]
 
-fn with_relay(scenario: fn()) { scenarios.run(main, settings: settings, scenario) }
+const arguments = "--listen 127.0.0.1:8090 --timetable timetable"
 
-// Sends text on the named connection, which stays open, and returns what arrives within a second.
-fn send(connection: Str, text: Str) -> Text {
-  write_bytes(connection, text, 1s).bytes().utf8_lossy()
+fn with_files(timetable: Str, scenario: fn()) {
+  files: List<(Str, [u8])> = [("timetable", timetable.bytes)]
+  scenarios.run(main, autostart: false, settings: tokens, files: files, scenario)
 }
+
+// The link carries 100 bytes a second, unless `entries` says otherwise. The scenario begins at
+// second 0, so second 1 is the first in which anything can move.
+fn with_relay(entries: Str = "", scenario: fn()) {
+  with_files("capacity 100\n{entries}", () => {
+    set_clock(-5)
+    start(arguments.words().map(word => copy word))
+    wait_until(0)
+    scenario()
+  })
+}
+
+// Dials in with both ends of a transfer.
+fn pair(
+  sender: Str,
+  receiver: Str,
+  name: Str,
+  size: Int,
+  deadline: Int,
+  has: Int = 0,
+) -> List<Client> {
+  [
+    dial(sender, "SEND {receiver} {name} {size} {at(deadline)}"),
+    dial(receiver, "RECEIVE {sender} {name} {size} {at(deadline)} {has}"),
+  ]
+}
+
+fn run(edit ends: [Client], until: Int) { tasks.each(edit ends, (_, end) => end.run(until)) }
 
 test "scanners and engineers sign in by their tokens" {
   with_relay(() => {
@@ -33,14 +61,133 @@ test "a wrong token or a stray line closes the connection" {
 }
 
 test "nobody can be both a scanner and an engineer" {
-  scenarios.run(main, autostart: false, settings: settings, () => {
+  with_files("capacity 100", () => {
     engineer = each("ct:other-0123456789abcdef", "ann:ct-0123456789abcdef")
-    expect scenarios.run_command("ENGINEERS={engineer} --listen 127.0.0.1:8090").exit_code == 2
+    expect scenarios.run_command("ENGINEERS={engineer} {arguments}").exit_code == 2
   })
 }
 
-test "a shutdown doesn't wait for an idle client" {
+test "the relay doesn't start with a bad timetable" {
+  with_files("capacity 100\nsession cat {at(0)} {at(9)}", () => {
+    outcome = scenarios.run_command(arguments)
+    expect outcome.exit_code == 2 and outcome.stderr.contains("line 2: that name isn't in SCANNERS")
+  })
+}
+
+test "a transfer has to be between a scanner and an engineer" {
   with_relay(() => {
+    var client = dial("ct", "SEND {each("mri", "ct", "stranger")} log 5 {at(9)}")
+    expect client.read_line(1) == "ERR peer"
+  })
+}
+
+test "a transfer is paced around a session and a dip in capacity, and arrives in time" {
+  with_relay("session ct {at(4)} {at(8)}\ncapacity 30 {at(9)} {at(11)}", () => {
+    var ends = pair("ann", "ct", "update", 400, 13)
+    run(edit ends, 13)
+    for end in ends {
+      expect end.moved == [(1, 100), (2, 100), (8, 100), (9, 30), (10, 30), (11, 40)]
+    }
+
+    expect ends[0].notices == ["WAITING", "PROMISED {at(13)}", "DONE"]
+    expect ends[1].notices == ["PROMISED {at(13)}", "DONE"] and ends[1].received == contents(0, 400)
+  })
+}
+
+test "ends that are refused can take the deadline that they're offered, and it's met" {
+  with_relay(() => {
+    var ends = pair("ct", "ann", "log", 250, 4)
+    run(edit ends, 1)
+    for end in ends { expect end.notices.last() == "REFUSED {at(5)}" }
+
+    ends[0].write("SEND ann log 250 {at(5)}\n")
+    ends[1].write("RECEIVE ct log 250 {at(5)} 0\n")
+    run(edit ends, 5)
+    for end in ends {
+      expect end.notices.last_items(2) == ["PROMISED {at(5)}", "DONE"]
+    }
+  })
+}
+
+test "an engineer can't receive what's meant for another" {
+  with_relay(() => {
+    var ends: List<Client> = [
+      dial("ct", "SEND ann log 50 {at(9)}"),
+      dial("bo", "RECEIVE ct log 50 {at(9)} 0"),
+    ]
+    run(edit ends, 9)
+    for end in ends { expect end.notices == ["WAITING"] and end.moved == [] }
+  })
+}
+
+test "a stalled end's time is lent, and only its own promise is lost" {
+  with_relay(() => {
+    var ends = pair("ct", "ann", "log", 500, 7) + pair("bo", "mri", "update", 500, 12)
+    stalled = each(0, 1)
+    tasks.each(edit ends, (index, end) => if index != stalled { end.run(9) })
+    expect ends[3].moved == [(3, 100), (4, 100), (5, 100), (6, 100), (7, 100)]
+    expect ends[3].notices == ["PROMISED {at(12)}", "DONE"]
+
+    // When it wakes up, it finishes in time that nobody else needs.
+    run(edit ends[..2], 20)
+    expect ends[1].notices == ["PROMISED {at(7)}", "LOST stalled", "DONE"]
+    expect ends[1].received == contents(0, 500)
+  })
+}
+
+test "bytes that a sender delays into a session aren't passed on until it's over" {
+  with_relay("session ct {at(3)} {at(10)}", () => {
+    var ends = pair("ann", "ct", "update", 100, 30)
+    ends[1].run(4)
+    run(edit ends, 30)
+    expect ends[1].moved == [(10, 100)] and ends[1].notices == ["PROMISED {at(30)}", "DONE"]
+  })
+}
+
+test "ends that hang up can dial in again, and resume under the same promise" {
+  with_relay(() => {
+    var ends = pair("ct", "ann", "log", 500, 20)
+    run(edit ends, 3)
+    gone = each(0, 1)
+    close(ends[gone].connection)
+    ends[1 - gone].run(10)
+    expect ends[1 - gone].notices.last() == "ERR peer_left"
+
+    close(ends[1 - gone].connection)
+    var resumed = pair("ct", "ann", "log", 500, 20, has: ends[1].received.size)
+    run(edit resumed, 20)
+    expect resumed[1].notices == ["PROMISED {at(20)}", "DONE"]
+    expect ends[1].received + resumed[1].received == contents(0, 500)
+  })
+}
+
+test "a sender that doesn't wait to be asked is sent away" {
+  with_relay("session ct {at(0)} {at(10)}", () => {
+    var ends = pair("ct", "ann", "log", 5, 20)
+    ends[0].write("hello")
+    run(edit ends, 5)
+    expect ends[0].notices.last() == "ERR unasked" and ends[1].received == []
+  })
+}
+
+test "of two requests that arrive together for the same time, exactly one is promised" {
+  with_relay("session ct {at(0)} {at(10)}", () => {
+    pairs = simulate(only: [], () => {
+      tasks.map(["ann", "bo"], engineer => {
+        var ends = pair("ct", engineer, "for-{engineer}", 200, 13)
+        run(edit ends, 13)
+        ends[1].notices
+      })
+    })
+
+    expect pairs.sorted() == [["PROMISED {at(13)}", "DONE"], ["REFUSED {at(15)}"]]
+  })
+}
+
+test "a shutdown doesn't wait for idle clients or open transfers" {
+  with_relay(() => {
+    var ends = pair("ct", "ann", "log", 5000, 100)
+    run(edit ends, 3)
     expect send("a", "") == ""
     since = checkpoint()
     send_sigterm()

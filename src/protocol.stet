@@ -44,6 +44,9 @@ pub fn parse_request(party: Name, line: Str) -> Request? {
   }
 }
 
+// Reads `GOT TOTAL`.
+pub fn parse_receipt(line: Str) -> Offset? { parse_offset(try line.strip_prefix("GOT ")) }
+
 fn parse_route(sender: Str, receiver: Str, name: Str) -> Route? {
   Route { sender: try Name.of(sender), receiver: try Name.of(receiver), name: try Name.of(name) }
 }

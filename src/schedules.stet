@@ -89,7 +89,7 @@ pub fn Schedule.replan(
   claim identical(@plan.timetable, timetable) and @plan.start() == start
   claim every job: Job { @needs.of(job) == (old @needs).of(job) + returned.of(job) }
 
-  @needs = @needs.plus(returned)
+  @needs.add_all(returned)
   var plan = Plan(timetable, start), kept = Set<Job>()
   for job in oldest_first(@promised) {
     need = @needs.of(job)

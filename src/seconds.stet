@@ -10,7 +10,9 @@ pub type Second = Int where 0 <= it <= end_of_time
 // passed on and confirmed. So the last grant comes this long before a session or a deadline.
 pub const turnaround = 2
 
-pub fn of(moment: Moment) -> Second { Second(moment.seconds()) }
+pub fn now() -> Second { Second(Clock.now().seconds()) }
+
+pub fn time_until(second: Int) -> Duration { Moment.from_seconds(second) - Clock.now() }
 
 // Reads an RFC 3339 time that has no fraction of a second.
 pub fn parse(text: Str) -> Second? {

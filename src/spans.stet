@@ -49,21 +49,21 @@ pub fn Shares.subtract(edit self, job: Job, bytes: Size) {
   @total -= bytes
 }
 
-pub fn Shares.plus(self, other: Shares) -> Shares {
-  claim result.total == @total + other.total
-  claim every job: Job { result.of(job) == @of(job) + other.of(job) }
+pub fn Shares.add_all(edit self, other: Shares) {
+  claim @total == old @total + other.total
+  claim every job: Job { @of(job) == (old self).of(job) + other.of(job) }
 
-  var sum = self, rest = other
+  var rest = other
   while not rest.by_job.is_empty() {
-    invariant sum.total + rest.total == @total + other.total
-    invariant every job: Job { sum.of(job) + rest.of(job) == @of(job) + other.of(job) }
+    invariant @total + rest.total == old @total + other.total
+    invariant every job: Job {
+      @of(job) + rest.of(job) == (old self).of(job) + other.of(job)
+    }
 
     next = rest.by_job.key_at(0)
-    sum.add(next, rest.of(next))
+    @add(next, rest.of(next))
     rest.subtract(next, rest.of(next))
   }
-
-  sum
 }
 
 pub fn Shares.subtract_all(edit self, other: Shares) {
@@ -154,5 +154,7 @@ pub fn Span.joined_with(self, next: Span) -> Span? {
   if next.period.rate != period.rate or next.period.busy != period.busy { return none }
   if not @shares.by_job.all((job, _) => job.may_use(period)) { return none }
 
-  Span { period, shares: @shares.plus(next.shares) }
+  var shares = @shares
+  shares.add_all(next.shares)
+  Span { period, shares }
 }

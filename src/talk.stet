@@ -1,36 +1,145 @@
-// Handles one connection.
+// Handles one connection: it signs in, and then takes part in one transfer at a time.
 import net
+import shared_state
+import tasks
 import server/listener
-import ./parties { Directory }
+import ./parties { Directory, Name, Scanner }
+import ./pipes { Chunk }
+import ./protocol { Notice, Problem, Request }
+import ./relay { EndId, Shared }
+import ./seconds
 
 const max_line_size = 1_024
+const idle_timeout = 60s
 
 pub const options: listener.Options = listener.Options {
   files_per_connection: 0,
-  request_read_timeout: 30s,
+  memory_per_connection: 4 * pipes.max_chunk_size,
+  idle_timeout,
+  read_timeout: 30s,
   shutdown_timeout: 4s,
 }
 
 pub fn handle_connection(edit connection: listener.Connection, directory: Directory) {
-  greeting = read_line(edit connection)
-  token = greeting.strip_prefix("HELLO ") else return connection.send("ERR syntax\n")
-  match directory.sign_in(connection.socket, token) {
-    :valid(party) => connection.send("OK {party}\n")
-    :invalid => connection.send("ERR token\n")
-    :try_later => connection.send("ERR busy\n")
+  {
+    party = sign_in(edit connection, directory)
+    loop { run_command(edit connection, party, directory) }
+  } catch Problem(problem) {
+    connection.send(Notice.error(problem).line())
   }
 }
 
 fn read_line(edit connection: listener.Connection) -> Text {
+  connection.idle_timeout = idle_timeout
   connection.mark_idle()  // A shutdown doesn't wait for a connection that is between requests.
   connection.read_line(max_line_size).utf8_lossy()
+}
+
+fn sign_in(edit connection: listener.Connection, directory: Directory) -> Name {
+  greeting = read_line(edit connection)
+  token = greeting.strip_prefix("HELLO ") else fail Problem.syntax
+  match directory.sign_in(connection.socket, token) {
+    :valid(party) => {
+      connection.send("OK {party}\n")
+      party
+    }
+    :invalid => fail Problem.token
+    :try_later => fail Problem.busy
+  }
+}
+
+fn run_command(edit connection: listener.Connection, party: Name, directory: Directory) {
+  request = protocol.parse_request(party, read_line(edit connection)) else fail Problem.syntax
+  scanner = directory.roster.scanner_between(request.route.sender, request.route.receiver)
+    else fail Problem.peer
+  take_part(edit connection, request, scanner)
+}
+
+// However the connection ends, even in a panic, its Seat is dropped, and that runs the cleanup.
+unique type Seat { id: EndId } cleanup leave(id)
+
+fn leave(id: EndId) {
+  shared_state.change(Shared, (state, tx) => state.leave(edit tx, id))
+}
+
+// Acts as one end of a transfer, until that's refused or done.
+fn take_part(edit connection: listener.Connection, request: Request, scanner: Scanner) {
+  seat = Seat {
+    id: shared_state.change(Shared, (state, tx) => state.join(edit tx, request, scanner)),
+  }
+
+  connection.idle_timeout = forever  // Its turn may be days away. TCP keepalive drops a dead end.
+  loop {
+    for notice in shared_state.change(Shared, (state, _) => state.take_notices(seat.id)) {
+      match notice {
+        :waiting | :promised(_) | :lost(_) => connection.send(notice.line())
+        :refused(_) | :done => return connection.send(notice.line())
+        :error(problem) => fail problem
+      }
+    }
+
+    match request.role {
+      :sender => serve_sender(edit connection, seat.id)
+      :receiver(_) => serve_receiver(edit connection, seat.id)
+    }
+  }
+}
+
+// Asks for any bytes that have been granted, and then waits for some of them or for other news.
+fn serve_sender(edit connection: listener.Connection, id: EndId) {
+  if shared_state.change(Shared, (state, _) => state.next_ask(id, seconds.now())) is some(ask) {
+    connection.send("GO {ask.offset} {ask.count}\n")
+  }
+
+  connection.flush()
+  connection.mark_idle()
+  has_work = shared_state.read(Shared, state => state.has_work_for_sender(id, seconds.now()))
+  if has_work { return }
+
+  // While the receiver's task has yet to take a chunk, the sender's bytes wait in its socket.
+  if shared_state.read(Shared, state => state.is_backed_up(id)) {
+    if relay.news_for(id).wait() is :canceled { fail listener.EndReason.draining }
+    return
+  }
+
+  outcome = connection.wait_for_input_or(relay.news_for(id), forever, () => {
+    shared_state.read(Shared, state => state.has_work_for_sender(id, seconds.now()))
+  })
+
+  if outcome is :input {
+    bytes = connection.buffered()
+    count = shared_state.change(Shared, (state, tx) => state.accept(edit tx, id, bytes))
+    connection.skip(count)
+  }
+}
+
+// Passes on a chunk if there is one, and then waits for a receipt or for other news.
+fn serve_receiver(edit connection: listener.Connection, id: EndId) {
+  next = shared_state.change(Shared, (state, tx) => state.next_chunk(edit tx, id, seconds.now()))
+  if next is some(chunk) { forward(edit connection, chunk) }
+
+  connection.mark_idle()
+  line = connection.read_line_or(max_line_size, relay.news_for(id), () => {
+    shared_state.read(Shared, state => state.has_work_for_receiver(id, seconds.now()))
+  }) else return
+
+  total = protocol.parse_receipt(line.utf8_lossy()) else fail Problem.syntax
+  shared_state.change(Shared, (state, tx) => state.confirm(edit tx, id, total))
+}
+
+// A write that outlasts its grant could run into a session, so it ends the connection instead.
+fn forward(edit connection: listener.Connection, chunk: Chunk) {
+  tasks.limit_waits(seconds.time_until(chunk.expires), () => {
+    connection.send(concat(["DATA {chunk.offset} {chunk.bytes.size}\n", chunk.bytes]))
+    connection.flush()
+  })
 }
 
 // The listener calls this whenever a connection ends, unless handle_connection returned normally.
 pub fn send_goodbye(socket: net.Conn, reason: listener.EndReason) {
   match reason {
-    :full => _ = Net.write(socket, "ERR busy\n")
-    :too_long => _ = Net.write(socket, "ERR syntax\n")
+    :full => _ = Net.write(socket, Notice.error(:busy).line())
+    :too_long => _ = Net.write(socket, Notice.error(:syntax).line())
     :draining | :idle | :stopped(_) | :closed | :aborted => {}
   }
 }

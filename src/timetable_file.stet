@@ -3,13 +3,15 @@
 //     capacity RATE              the link's usual rate, exactly once
 //     capacity RATE FROM TO      its rate for a while
 //     session SCANNER FROM TO    a booked session
+import io
+import settings
 import ./parties { Roster }
 import ./seconds { Second }
 import ./timetable { Rate, RateChange, Session, Timetable }
 
 const max_entries = 10_000
 
-pub table Flaw   | explanation: Literal {
+table Flaw       | explanation: Literal {
   unknown_line   | "expected `capacity RATE`, `capacity RATE FROM TO` or `session SCANNER FROM TO`"
   bad_rate       | "a rate is a number of bytes a second, from 0 to 125000000"
   bad_time       | "a time is written as 2027-01-09T10:00:00Z, and is in the years 1970 to 2199"
@@ -19,15 +21,21 @@ pub table Flaw   | explanation: Literal {
   too_many_lines | "there can't be more than 10000 sessions and changes of capacity"
 }
 
-pub data BadTimetable { line_number: Int, flaw: Flaw }
+data BadTimetable { line_number: Int, flaw: Flaw }
 
-pub BadTimetable is Shown {
-  fn text(self) -> LogLine { "the timetable, line {@line_number}: {@flaw.explanation}" }
+BadTimetable is Shown {
+  fn text(self) -> LogLine { "line {@line_number}: {@flaw.explanation}" }
 }
 
 type Entry = usual_rate(Rate) | change(RateChange) | session(Session)
 
-pub fn parse(text: Str, roster: Roster) -> Timetable fails BadTimetable {
+pub fn load(path: Path, roster: Roster) -> Timetable {
+  parse(io.read_text(path), roster) catch BadTimetable(bad) {
+    fail settings.invalid("--timetable", "{bad}")
+  }
+}
+
+fn parse(text: Str, roster: Roster) -> Timetable fails BadTimetable {
   var usual_rate: Rate? = none, changes = List<RateChange>(), sessions = List<Session>()
   lines = text.lines()
   for index, line in lines {
