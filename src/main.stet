@@ -4,11 +4,12 @@
 // The settings SCANNERS and ENGINEERS list who may sign in. README.md has the protocol.
 import cli
 import net
+import settings
 import shared_state
 import system
 import tasks
 import server/listener
-import ./parties
+import ./parties { Roster }
 import ./relay { Relay, Shared }
 import ./seconds
 import ./talk
@@ -30,12 +31,25 @@ fn pace() {
   }
 }
 
+// Takes up edits to the timetable. A bad one is logged, and the last good timetable stays in force.
+fn follow_timetable(path: Path, roster: Roster) {
+  settings.on_reload(
+    [path],
+    1s,
+    _ => Frozen.of(timetable_file.load(path, roster)),
+    timetable => {
+      shared_state.change(Shared, (state, tx) => state.change_timetable(edit tx, timetable))
+    },
+  )
+}
+
 // The exit code is 2 for a bad option or setting, and 1 for any other failure.
 fn main() {
   system.private_file_modes()  // so that this machine's other users can't read what it saves
   Options { listen: address, timetable: file } = cli.read<Options>("relay")
   directory = parties.from_settings()
-  timetable = timetable_file.load(file.path(), directory.roster)
+  path = file.path()
+  timetable = timetable_file.load(path, directory.roster)
   with Shared = relay.share(Relay(timetable, seconds.now() + 1)) {
     has_listened = listener.serve(
       address.host,
@@ -44,7 +58,7 @@ fn main() {
       port => Console.line("listening on {address.line_with_port(port)}"),
       connection => talk.handle_connection(edit connection, directory),
       talk.send_goodbye,
-      background: pace,
+      background: () => _ = tasks.all(pace, () => follow_timetable(path, directory.roster)),
     )
     if not has_listened { tasks.quit(1) }
   }

@@ -1,6 +1,6 @@
 // These tests run the real main on a simulated network, disk and clock.
 import tasks
-import server/scenarios { checkpoint, close, send_sigterm, start, write_bytes }
+import server/scenarios { checkpoint, close, reload_config, send_sigterm, start, write_bytes }
 import ./clients { at, Client, contents, dial, send, set_clock, wait_until }
 
 with scenarios
@@ -181,6 +181,60 @@ test "of two requests that arrive together for the same time, exactly one is pro
     })
 
     expect pairs.sorted() == [["PROMISED {at(13)}", "DONE"], ["REFUSED {at(15)}"]]
+  })
+}
+
+test "either party can cancel a transfer and free its time, but nobody else can" {
+  with_relay("session ct {at(0)} {at(10)}", () => {
+    var ends = pair("ct", "ann", "log", 200, 13)
+    expect send("bo", "HELLO bo-0123456789abcdef\nCANCEL ct ann log\n") == "OK bo\nERR syntax\n"
+
+    party = each("ct", "ann")
+    expect send(party, "HELLO {party}-0123456789abcdef\n") == "OK {party}\n"
+    expect send(party, "CANCEL ct ann log\n") == "CANCELED\n"
+    expect send(party, "CANCEL ct ann log\n") == "ERR unknown\n"
+    run(edit ends, 5)
+    for end in ends { expect end.notices.last() == "ERR canceled" }
+
+    var others = pair("ct", "bo", "other", 200, 13)
+    expect others[1].read_line(6) == "PROMISED {at(13)}"
+  })
+}
+
+fn change_timetable(entries: Str) {
+  reload_config([("timetable", "capacity 100\n{entries}".bytes)])
+}
+
+test "a session that's booked for right now stops the bytes that have been asked for" {
+  with_relay(() => {
+    var ends = pair("ann", "ct", "update", 200, 30)
+    wait_until(1)
+    change_timetable("session ct {at(1)} {at(10)}")
+    run(edit ends, 30)
+    expect ends[0].moved.first() == (1, 100) and ends[1].moved == [(10, 100), (11, 100)]
+    expect ends[1].notices == ["PROMISED {at(30)}", "DONE"]
+  })
+}
+
+test "when the link's capacity is cut, the newer promise is the one that's lost" {
+  with_relay("capacity 0 {at(0)} {at(5)}", () => {
+    var ends = pair("ct", "ann", "log", 200, 10) + pair("bo", "mri", "update", 200, 10)
+    change_timetable("capacity 0 {at(0)} {at(5)}\ncapacity 50 {at(5)} {at(20)}")
+    run(edit ends, 30)
+    expect ends[1].notices == ["PROMISED {at(10)}", "DONE"] and ends[1].moved.last() == (8, 50)
+    expect ends[3].notices == ["PROMISED {at(10)}", "LOST timetable", "DONE"]
+    expect ends[3].moved == [(9, 50), (10, 50), (11, 50), (12, 50)]
+  })
+}
+
+test "an edit to the timetable is noticed without a signal, and a bad one is ignored" {
+  with_relay("session ct {at(0)} {at(20)}", () => {
+    var ends = pair("ann", "ct", "update", 100, 30)
+    change_timetable("session ct never")
+    run(edit ends, 5)
+    scenarios.write_file("timetable", "capacity 100\nsession ct {at(0)} {at(15)}")
+    run(edit ends, 30)
+    expect ends[1].moved == [(15, 100)]
   })
 }
 

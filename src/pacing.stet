@@ -12,6 +12,7 @@ pub fn Relay.tick(edit self, edit tx: Tx, now: Second) {
     @report_lost_promises(edit tx, :outage)
   }
 
+  @drop_abandoned(edit tx, now)
   var ready = Set<Job>()
   for route in @lines.keys() {
     if @lines.at_to_edit(route).pipe.begin_second() { ready.add(@transfers.at(route).job) }
@@ -27,6 +28,20 @@ pub fn Relay.tick(edit self, edit tx: Tx, now: Second) {
     tx.wake_all(news_for(line.sender))
     tx.wake_all(news_for(line.receiver))
   }
+}
+
+// The timetable is obeyed at once, even if that costs promises.
+pub fn Relay.change_timetable(edit self, edit tx: Tx, timetable: Frozen<Timetable>) {
+  if timetable == @schedule.plan.timetable { return }
+
+  // A session that begins right now also stops the bytes that are on their way.
+  interrupted = @lines.keys_where((route, line) => {
+    line.pipe.last_grant is some(second)
+      and timetable.period_from(second).busy.has(@transfers.at(route).job.scanner)
+  })
+
+  @replan(timetable, @schedule.plan.start(), interrupted)
+  @report_lost_promises(edit tx, :timetable)
 }
 
 // Plans afresh from `start`, and takes back the grants that the `interrupted` lines haven't used.
@@ -98,6 +113,5 @@ pub fn Relay.confirm(edit self, edit tx: Tx, id: EndId, total: Offset) {
   if total < @transfers.at(route).size { return }
 
   @tell(edit tx, [@lines.at(route).sender, id], :done)
-  @lines.remove(route)
   @finish(route)
 }

@@ -44,6 +44,14 @@ pub fn parse_request(party: Name, line: Str) -> Request? {
   }
 }
 
+// Reads `CANCEL SENDER RECEIVER NAME`, where the party has to be one of the two.
+pub fn parse_cancel(party: Name, line: Str) -> Route? {
+  claim if result is some(route) { party == route.sender or party == route.receiver }
+
+  ["CANCEL", sender, receiver, name] = line.words().list() else return none
+  if party == sender or party == receiver { parse_route(sender, receiver, name) } else { none }
+}
+
 // Reads `GOT TOTAL`.
 pub fn parse_receipt(line: Str) -> Offset? { parse_offset(try line.strip_prefix("GOT ")) }
 
@@ -67,6 +75,8 @@ pub type Problem =
   | full             // Too many transfers are open.
   | replaced         // The same end has dialed in again.
   | peer_left
+  | canceled
+  | unknown  // There's no such transfer to cancel.
   | unasked  // A sender has sent bytes that it wasn't asked for.
   | receipt  // A receiver has confirmed bytes that it wasn't sent, or has gone back.
 

@@ -13,6 +13,8 @@ import ./spans { Job, Shares }
 import ./timetable { Timetable }
 
 const max_open_transfers = 200
+const max_remembered_arrivals = 1_000
+const abandoned_after = 24 * 60 * 60  // seconds after its deadline
 
 pub shared port Shared = SharedState<Relay>
 
@@ -39,6 +41,7 @@ type Line { sender: EndId, receiver: EndId, pipe: Pipe }
 pub type Relay {
   schedule: Frozen<Schedule>,  // This is large, and most changes leave it alone.
   transfers: Table<Route, Transfer> = Table(),
+  arrived: Table<Route, Transfer> = Table(),  // for an end that didn't hear that it was done
   ends: Table<EndId, End> = Table(),
   waiting: Table<Route, EndId> = Table(),  // an end whose partner hasn't dialed in
   lines: Table<Route, Line> = Table(),
@@ -56,6 +59,7 @@ pub fn share(take relay: Relay) -> SharedState<Relay> {
 
 fn Relay.visit_tables(edit self, edit visitor: Visitor) {
   @transfers.visit(edit visitor)
+  @arrived.visit(edit visitor)
   @ends.visit(edit visitor)
   @waiting.visit(edit visitor)
   @lines.visit(edit visitor)
@@ -90,6 +94,16 @@ pub fn Relay.join(edit self, edit tx: Tx, request: Request, scanner: Scanner) ->
   if @transfers.get(route) is some(transfer) and transfer.terms() != request.terms {
     @tell(edit tx, [id], :error(:mismatch(transfer.terms())))
     return id
+  }
+
+  if @arrived.get(route)?.terms() == request.terms {
+    wants_it_again = request.role is :receiver(has) and has < request.terms.size
+    if not wants_it_again {
+      @tell(edit tx, [id], :done)
+      return id
+    }
+
+    @arrived.remove(route)
   }
 
   // An end's old connection may be dead without anyone knowing, so the new one takes over.
@@ -154,6 +168,7 @@ fn Relay.admit(edit self, route: Route, terms: Terms, has: Offset, scanner: Scan
   }
 
   @last_serial = job.serial
+  @arrived.remove(route)
   @transfers.put(route, Transfer { job, size: terms.size, confirmed: has })
   none
 }
@@ -202,9 +217,48 @@ fn Relay.report_lost_promises(edit self, edit tx: Tx, cause: Cause) {
   }
 }
 
+// ## Ending a transfer
+
 // The receiver has every byte.
 fn Relay.finish(edit self, route: Route) {
+  if @arrived.size() >= max_remembered_arrivals {
+    routes = @arrived.keys()
+    oldest = routes.min_by(it => @arrived.at(it).job.serial) else panic("the limit isn't zero")
+    @arrived.remove(oldest)
+  }
+
+  @arrived.put(route, copy @transfers.at(route))
+  @forget(route)
+}
+
+// Returns false if there's no such transfer.
+pub fn Relay.cancel(edit self, edit tx: Tx, route: Route) -> Bool {
+  if not @transfers.has(route) { return false }
+  if @waiting.get(route) is some(id) { @tell(edit tx, [id], :error(:canceled)) }
+  if @lines.get(route) is some(line) {
+    @tell(edit tx, [line.sender, line.receiver], :error(:canceled))
+  }
+
+  @waiting.remove(route)
+  @forget(route)
+  true
+}
+
+// Without this, transfers whose ends never come back would use up all the places.
+fn Relay.drop_abandoned(edit self, edit tx: Tx, now: Second) {
+  abandoned = @transfers.keys_where((route, transfer) => {
+    now >= transfer.job.deadline + abandoned_after and not @lines.has(route)
+  })
+
+  for route in abandoned {
+    tx.log_after_commit("{route} was abandoned")
+    _ = @cancel(edit tx, route)
+  }
+}
+
+fn Relay.forget(edit self, route: Route) {
   job = @transfers.at(route).job
   @schedule.edit_value(schedule => schedule.remove(job))
+  @lines.remove(route)
   @transfers.remove(route)
 }

@@ -164,3 +164,43 @@ test "an end that gets ahead of the relay is sent away" {
   expect relay.take_notices(sender) == [:error(:unasked)]
   expect relay.take_notices(receiver) == [:error(:receipt)]
 }
+
+// ## Ending a transfer
+
+test "an end that missed the finish is told at once, unless it wants the bytes again" {
+  var relay = quiet_relay()
+  expect relay.ask("a", 5, 9) == :promised(9) and relay.run_second(0, ["a"]) == [5]
+  again = relay.dial("a", 5, 9, each(protocol.Role.sender, protocol.Role.receiver(5)))
+  expect relay.take_notices(again) == [:done]
+
+  receiver = relay.dial("a", 5, 9, :receiver(0))
+  _ = relay.dial("a", 5, 9, :sender)
+  expect relay.take_notices(receiver) == [:waiting, :promised(9)]
+}
+
+test "a name can be used again with other terms, once its transfer is done" {
+  var relay = quiet_relay()
+  expect relay.ask("a", 5, 9) == :promised(9) and relay.run_second(0, ["a"]) == [5]
+  expect relay.ask("a", 5, 10) == :promised(10)
+}
+
+test "only the latest arrivals are remembered" {
+  var relay = quiet_relay()
+  for n in 0..=max_remembered_arrivals {
+    expect relay.ask("t{n}", 1, 5000) == :promised(5000) and relay.run_second(n, ["t{n}"]) == [1]
+    relay.drop_ends()
+  }
+
+  expect relay.arrived.size() == max_remembered_arrivals and not relay.arrived.has(route("t0"))
+}
+
+test "a transfer is dropped a day after its deadline, unless its ends are connected" {
+  var relay = quiet_relay()
+  expect relay.ask("gone", 50, 20) == :promised(20)
+  relay.drop_ends()
+  expect relay.ask("slow", 50, 20) == :promised(20)
+  _ = relay.run_second(20 + 86_399, [])
+  expect relay.transfers.size() == 2
+  _ = relay.run_second(20 + 86_400, [])
+  expect relay.transfers.keys() == [route("slow")]
+}

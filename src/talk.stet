@@ -5,7 +5,7 @@ import tasks
 import server/listener
 import ./parties { Directory, Name, Scanner }
 import ./pipes { Chunk }
-import ./protocol { Notice, Problem, Request }
+import ./protocol { Notice, Problem, Request, Route }
 import ./relay { EndId, Shared }
 import ./seconds
 
@@ -49,10 +49,19 @@ fn sign_in(edit connection: listener.Connection, directory: Directory) -> Name {
 }
 
 fn run_command(edit connection: listener.Connection, party: Name, directory: Directory) {
-  request = protocol.parse_request(party, read_line(edit connection)) else fail Problem.syntax
+  line = read_line(edit connection)
+  if protocol.parse_cancel(party, line) is some(route) { return cancel(edit connection, route) }
+
+  request = protocol.parse_request(party, line) else fail Problem.syntax
   scanner = directory.roster.scanner_between(request.route.sender, request.route.receiver)
     else fail Problem.peer
   take_part(edit connection, request, scanner)
+}
+
+fn cancel(edit connection: listener.Connection, route: Route) {
+  was_open = shared_state.change(Shared, (state, tx) => state.cancel(edit tx, route))
+  if not was_open { fail Problem.unknown }
+  connection.send("CANCELED\n")
 }
 
 // However the connection ends, even in a panic, its Seat is dropped, and that runs the cleanup.
