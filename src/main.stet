@@ -1,4 +1,4 @@
-// relay --listen HOST:PORT --timetable FILE
+// relay --listen HOST:PORT --timetable FILE [--data DIR]
 //
 // Relays maintenance transfers between scanners and engineers, and promises when each will finish.
 // The settings SCANNERS and ENGINEERS list who may sign in. README.md has the protocol.
@@ -9,8 +9,10 @@ import shared_state
 import system
 import tasks
 import server/listener
-import ./parties { Roster }
+import server/saved_state
+import ./parties { Directory, Roster }
 import ./relay { Relay, Shared }
+import ./saving { database }
 import ./seconds
 import ./talk
 import ./timetable_file
@@ -18,6 +20,7 @@ import ./timetable_file
 data Options is cli.Cli {
   listen: net.Address,  // where scanners and engineers connect
   timetable: cli.File,  // the scanners' sessions and the link's capacity
+  data: cli.File?,      // the folder where promises are saved (data by default)
 }
 
 // Hands out the grants as each second begins.
@@ -43,23 +46,39 @@ fn follow_timetable(path: Path, roster: Roster) {
   )
 }
 
-// The exit code is 2 for a bad option or setting, and 1 for any other failure.
+fn serve(address: net.Address, directory: Directory, timetable_path: Path) {
+  has_listened = listener.serve(
+    address.host,
+    address.port,
+    talk.options,
+    port => Console.line("listening on {address.line_with_port(port)}"),
+    connection => talk.handle_connection(edit connection, directory),
+    talk.send_goodbye,
+    background: () => {
+      _ = tasks.all(
+        pace,
+        saving.keep_saving_progress,
+        () => follow_timetable(timetable_path, directory.roster),
+      )
+    },
+  )
+  if not has_listened { tasks.quit(1) }
+  saving.save_progress()
+}
+
+// The exit code is 2 for a bad setting, 3 if the data is in use, 4 if it's damaged, and 1 for any
+// other failure.
 fn main() {
   system.private_file_modes()  // so that this machine's other users can't read what it saves
-  Options { listen: address, timetable: file } = cli.read<Options>("relay")
+  options = cli.read<Options>("relay")
   directory = parties.from_settings()
-  path = file.path()
-  timetable = timetable_file.load(path, directory.roster)
-  with Shared = relay.share(Relay(timetable, seconds.now() + 1)) {
-    has_listened = listener.serve(
-      address.host,
-      address.port,
-      talk.options,
-      port => Console.line("listening on {address.line_with_port(port)}"),
-      connection => talk.handle_connection(edit connection, directory),
-      talk.send_goodbye,
-      background: () => _ = tasks.all(pace, () => follow_timetable(path, directory.roster)),
-    )
-    if not has_listened { tasks.quit(1) }
+  timetable_path = options.timetable.path()
+  timetable = timetable_file.load(timetable_path, directory.roster)
+  data: Path = options.data?.path() else "data"
+  with saved_state.Store = database.open_in(data) {
+    state = Relay.restore(saving.last_saved(), directory.roster, timetable, seconds.now() + 1)
+    with Shared = relay.share(state) {
+      database.upkeep().run(() => serve(options.listen, directory, timetable_path))
+    }
   }
 }

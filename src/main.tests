@@ -1,6 +1,8 @@
 // These tests run the real main on a simulated network, disk and clock.
 import tasks
-import server/scenarios { checkpoint, close, reload_config, send_sigterm, start, write_bytes }
+import server/scenarios {
+  checkpoint, close, power_loss, reload_config, send_sigterm, set_disk_fault, start, write_bytes,
+}
 import ./clients { at, Client, contents, dial, send, set_clock, wait_until }
 
 with scenarios
@@ -247,5 +249,82 @@ test "a shutdown doesn't wait for idle clients or open transfers" {
     send_sigterm()
     expect since.exit_codes() == [0]
     expect checkpoint().at - since.at < 1000
+  })
+}
+
+// ## Restarts
+
+test "a promise survives a power failure, and its transfer resumes" {
+  with_relay("session ct {at(4)} {at(20)}", () => {
+    var ends = pair("ct", "ann", "log", 400, 23)
+    run(edit ends, 5)
+    power_loss()
+    for end in ends { close(end.connection) }
+    start([])
+
+    // Only the 200 bytes that hadn't arrived still hold time.
+    var rivals = pair("ct", "bo", "other", 100, 23)
+    expect rivals[1].read_line(19) == "REFUSED {at(24)}"
+    var resumed = pair("ct", "ann", "log", 400, 23, has: 200)
+    run(edit resumed, 23)
+    expect resumed[1].notices == ["PROMISED {at(23)}", "DONE"]
+  })
+}
+
+test "a promise that an outage has made impossible is reported as lost" {
+  with_relay(() => {
+    var ends = pair("ct", "ann", "log", 500, 10)
+    run(edit ends, 3)
+    send_sigterm()
+    for end in ends { close(end.connection) }
+    wait_until(8)
+    start([])
+
+    var resumed = pair("ct", "ann", "log", 500, 10, has: 200)
+    run(edit resumed, 20)
+    expect resumed[1].notices == ["LOST outage", "DONE"]
+  })
+}
+
+test "a restart remembers what has arrived, and forgets what was canceled" {
+  with_relay("session mri {at(0)} {at(50)}", () => {
+    var ends = pair("ct", "ann", "log", 50, 10) + pair("mri", "ann", "trace", 100, 52)
+    run(edit ends, 3)
+    expect send("a", "HELLO ann-0123456789abcdef\n") == "OK ann\n"
+    expect send("a", "CANCEL mri ann trace\n") == "CANCELED\n"
+    power_loss()
+    close(ends[0].connection)
+    start([])
+
+    var sender = dial("ct", "SEND ann log 50 {at(10)}"), others = pair("mri", "bo", "new", 100, 52)
+    expect sender.read_line(20) == "DONE" and others[1].read_line(20) == "PROMISED {at(52)}"
+  })
+}
+
+test "while the disk is full, promises are kept but no new one is given" {
+  with_relay(() => {
+    var ends = pair("ct", "ann", "log", 500, 7)
+    set_disk_fault(:full)
+    ends += pair("bo", "mri", "update", 100, 30)
+    run(edit ends, 7)
+    expect ends[1].notices == ["PROMISED {at(7)}", "DONE"] and ends[3].notices == ["ERR down"]
+  })
+}
+
+// This runs many times, each with a different fault inside `simulate`: a crash, a power loss, a
+// full disk or a failed sync.
+test "whatever fails, a promise that an end has heard keeps its time" {
+  with_relay("session ct {at(0)} {at(9000)}", () => {
+    heard = simulate(() => {
+      _ = send("a", "HELLO ct-0123456789abcdef\nSEND ann log 200 {at(9003)}\n")
+      send("b", "HELLO ann-0123456789abcdef\nRECEIVE ct log 200 {at(9003)} 0\n")
+    })
+
+    power_loss()
+    start([])
+    var rivals = pair("ct", "bo", "other", 200, 9003)
+    answer = rivals[1].read_line(clients.now() + 5)
+    was_dropped = answer == "PROMISED {at(9003)}" and not heard.contains("PROMISED")
+    expect answer == "REFUSED {at(9005)}" or was_dropped
   })
 }

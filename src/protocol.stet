@@ -1,4 +1,5 @@
 // The lines that clients and the relay send each other. README.md describes them.
+import bytes { Bytes }
 import ./parties { Name }
 import ./seconds { Second }
 
@@ -9,6 +10,8 @@ pub type Offset = Int where 0 <= it <= max_transfer_size
 
 // Identifies a transfer.
 pub data Route { sender: Name, receiver: Name, name: Name }
+
+pub Route is Bytes, Ordered
 
 pub Route is Shown {
   fn text(self) -> LogLine { "{@name} from {@sender} to {@receiver}" }
@@ -75,6 +78,7 @@ pub type Problem =
   | full             // Too many transfers are open.
   | replaced         // The same end has dialed in again.
   | peer_left
+  | down  // A change couldn't be saved. It's in force for now, but may not survive a restart.
   | canceled
   | unknown  // There's no such transfer to cancel.
   | unasked  // A sender has sent bytes that it wasn't asked for.

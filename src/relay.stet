@@ -1,10 +1,10 @@
 // The state that all connections share: who is dialed in, and which transfers have been accepted.
 // Nothing here waits. A change runs on a draft, so if it fails, the state stays as it was.
-part pacing
+part pacing, snapshots
 
 import shared_state { SharedState, Table, Tx, Visitor }
 import tasks
-import ./parties { Scanner }
+import ./parties { Roster, Scanner }
 import ./pipes { Ask, Chunk, Pipe }
 import ./protocol { Cause, Notice, Offset, Request, Route, Terms }
 import ./schedules { Schedule }
@@ -31,7 +31,7 @@ pub fn news_for(id: EndId) -> tasks.Notify { end_changed.derive(id) }
 pub type Standing = promised | lost(Cause)
 
 // A transfer outlives its connections, so that its ends can dial in again and resume.
-pub data Transfer { job: Job, size: Offset, confirmed: Offset, standing: Standing = :promised }
+data Transfer { job: Job, size: Offset, confirmed: Offset, standing: Standing = :promised }
 
 fn Transfer.terms(self) -> Terms { Terms { size: @size, deadline: @job.deadline } }
 
@@ -47,9 +47,10 @@ pub type Relay {
   lines: Table<Route, Line> = Table(),
   last_end: EndId = 0,
   last_serial: Int = 0,
+  last_snapshot: Int = 0,
 }
 
-pub fn Relay.new(take timetable: Timetable, start: Second) -> Relay {
+fn Relay.new(take timetable: Timetable, start: Second) -> Relay {
   Relay { schedule: Frozen.of(Schedule(Frozen.of(timetable), start)) }
 }
 

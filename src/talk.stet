@@ -1,4 +1,5 @@
 // Handles one connection: it signs in, and then takes part in one transfer at a time.
+import error
 import net
 import shared_state
 import tasks
@@ -7,6 +8,7 @@ import ./parties { Directory, Name, Scanner }
 import ./pipes { Chunk }
 import ./protocol { Notice, Problem, Request, Route }
 import ./relay { EndId, Shared }
+import ./saving
 import ./seconds
 
 const max_line_size = 1_024
@@ -24,8 +26,15 @@ pub fn handle_connection(edit connection: listener.Connection, directory: Direct
   {
     party = sign_in(edit connection, directory)
     loop { run_command(edit connection, party, directory) }
-  } catch Problem(problem) {
-    connection.send(Notice.error(problem).line())
+  } catch e {
+    match e {
+      listener.EndReason(reason) => fail reason
+      Problem(problem) => connection.send(Notice.error(problem).line())
+      error.Error(failure) => {
+        Log.line("can't save a change: {failure}")
+        connection.send(Notice.error(:down).line())
+      }
+    }
   }
 }
 
@@ -61,6 +70,7 @@ fn run_command(edit connection: listener.Connection, party: Name, directory: Dir
 fn cancel(edit connection: listener.Connection, route: Route) {
   was_open = shared_state.change(Shared, (state, tx) => state.cancel(edit tx, route))
   if not was_open { fail Problem.unknown }
+  saving.save()
   connection.send("CANCELED\n")
 }
 
@@ -81,7 +91,11 @@ fn take_part(edit connection: listener.Connection, request: Request, scanner: Sc
   loop {
     for notice in shared_state.change(Shared, (state, _) => state.take_notices(seat.id)) {
       match notice {
-        :waiting | :promised(_) | :lost(_) => connection.send(notice.line())
+        :waiting | :lost(_) => connection.send(notice.line())
+        :promised(_) => {
+          saving.save_promise(request)  // Nobody hears of a promise that a crash could undo.
+          connection.send(notice.line())
+        }
         :refused(_) | :done => return connection.send(notice.line())
         :error(problem) => fail problem
       }

@@ -1,0 +1,68 @@
+// Keeps a copy of the relay's transfers in the store. The relay itself runs from memory, so that
+// transfers go on while the disk is full.
+import shared_state
+import tasks
+import server/rules
+import server/saved_state
+import server/store
+import ./protocol { Request, Route }
+import ./relay { Record, Shared, Snapshot }
+
+pub type State { snapshot_number: Int = 0, records: store.Table<Route, Record> = store.Table() }
+
+pub State is store.Tables
+
+pub const database = saved_state.Database<State>.new()
+
+pub State is saved_state.Stored {
+  fn rules(before: State, after: State, edit tx: saved_state.Tx) {
+    is_in_order = after.snapshot_number >= before.snapshot_number
+    tx.guard_rule("a snapshot never replaces a later one", is_in_order)
+  }
+}
+
+fn State.snapshot(self) -> Snapshot {
+  Snapshot { number: @snapshot_number, records: @records.all().to_map() }
+}
+
+fn State.update(edit self, snapshot: Snapshot) {
+  // Two saves that overlap may run in either order.
+  if snapshot.number < @snapshot_number { return }
+
+  @snapshot_number = snapshot.number
+  for route in @records.all().keys() {
+    if not snapshot.records.has(route) { @records.remove(route) }
+  }
+
+  for route, record in snapshot.records {
+    if @records.get(route) != record { @records.put(route, record) }
+  }
+}
+
+pub fn last_saved() -> Snapshot { database.state().snapshot() }
+
+fn take_snapshot() -> Snapshot { shared_state.change(Shared, (state, _) => state.snapshot()) }
+
+// Returns once everything that the relay has done so far is on disk.
+pub fn save() {
+  snapshot = take_snapshot()
+  database.change(rules.no_caller(), (state, _) => state.update(snapshot))
+}
+
+// Returns once the transfer that was accepted for this request is on disk.
+pub fn save_promise(request: Request) {
+  is_saved = database.state().records.get(request.route) is some(record)
+    and record.terms == request.terms
+    and record.confirmed < record.terms.size
+  if not is_saved { save() }
+}
+
+// A failure here is only logged, since the next save makes up for it.
+pub fn save_progress() {
+  if take_snapshot().records == last_saved().records { return }
+  save() catch e { Log.line("can't save the transfers' progress: {e}") }
+}
+
+pub fn keep_saving_progress() {
+  while tasks.sleep(1s) is :woke { save_progress() }
+}
