@@ -146,6 +146,14 @@ test "bytes that a sender delays into a session aren't passed on until it's over
   })
 }
 
+test "a write that a receiver holds up is cut off before a session" {
+  with_relay("capacity 500000 {at(0)} {at(30)}\nsession ct {at(3)} {at(10)}", () => {
+    var ends = pair("ann", "ct", "update", 500_000, 30)
+    ends[0].run(4)
+    expect ends[0].notices.last() == "ERR peer_left"
+  })
+}
+
 test "ends that hang up can dial in again, and resume under the same promise" {
   with_relay(() => {
     var ends = pair("ct", "ann", "log", 500, 20)
@@ -308,6 +316,15 @@ test "while the disk is full, promises are kept but no new one is given" {
     ends += pair("bo", "mri", "update", 100, 30)
     run(edit ends, 7)
     expect ends[1].notices == ["PROMISED {at(7)}", "DONE"] and ends[3].notices == ["ERR down"]
+  })
+}
+
+test "a slow disk doesn't hold up a transfer" {
+  with_relay(() => {
+    var ends = pair("ct", "ann", "log", 800, 10)
+    set_disk_fault(:slow(3s))
+    run(edit ends, 10)
+    expect ends[1].notices == ["PROMISED {at(10)}", "DONE"]
   })
 }
 
