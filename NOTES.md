@@ -19,3 +19,19 @@ SPEC.md is silent on these. Each says what the relay does until the owner decide
 5. I'm refused only if my transfer can't fit, and I'm then told the earliest deadline that would.
 6. The link doesn't sit idle for a stalled transfer while mine could use it.
 7. What arrives is exactly what was sent, and it goes only to the party that the sender named.
+
+## Other rules
+- Nothing is planned or held until both ends have dialed in with the same size and deadline. An end that disagrees is told the other's terms.
+- A transfer that's accepted can first move in the next whole second.
+- Time that the plan leaves spare goes first to promised transfers, and then to those that have lost their promises, each by earliest deadline.
+- To change a transfer's terms, or to get a new promise for a lost one, cancel it and ask again. The receiver's `has` keeps its progress.
+- If two transfers stall and there's time to save only one, either may be the one that's lost.
+- A restart hangs up on everyone, and the time that ends take to come back counts as their stall.
+- A jump of the relay's clock counts as an outage.
+- A transfer whose ends aren't both connected is dropped a day after its deadline.
+- The last 1,000 finished transfers are remembered, so an end that missed `DONE` hears it as soon as it asks again.
+- A transfer with nothing to move is done at once, whatever its deadline.
+- A second connection for the same end of a transfer replaces the first.
+- A receiver that holds up a write until its grant has run out is disconnected.
+- While the disk fails, promised transfers go on, and a new request or a cancel gets `ERR down`. It has still taken effect, but may not survive a restart.
+- A saved transfer is dropped at startup if its parties are no longer a scanner and an engineer.
