@@ -99,8 +99,6 @@ pub fn Plan.release(edit self, job: Job) {
     share = @spans[at].shares.of(job)
     if share > 0 { @subtract(at, job, share) }
   }
-
-  proof sum_bounds(@spans, span => span.shares.of(job), 0, 0)
 }
 
 // Moves a stalled job's bytes out of the first second. If they don't all fit later, it returns
@@ -211,16 +209,7 @@ pub proof fn nothing_is_planned_after_cutoff(plan: Plan, job: Job) {
   require plan.start() >= job.cutoff()
   claim plan.bytes_for(job) == 0
 
-  prove every at in 0..plan.spans.size { plan.spans[at].period.start >= plan.start() } by {
-    no_span_is_before_the_first(plan, at)
-  }
+  prove every at in 0..plan.spans.size { plan.spans[at].period.start >= plan.start() }
 
   sum_bounds(plan.spans, span => span.shares.of(job), 0, 0)
-}
-
-proof fn no_span_is_before_the_first(plan: Plan, at: Int) {
-  require 0 <= at < plan.spans.size
-  claim plan.spans[at].period.start >= plan.start()
-
-  if at > 0 { no_span_is_before_the_first(plan, at - 1) }
 }

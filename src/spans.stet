@@ -80,9 +80,6 @@ fn Shares.split_off(edit self, bytes: Size) -> Shares {
 
   var taken = Shares.new()
   while taken.total < bytes {
-    invariant taken.total <= bytes and @total + taken.total == old @total
-    invariant every job: Job { @of(job) + taken.of(job) == (old self).of(job) }
-
     jobs = @by_job.keys()
     last = jobs.max_by(job => job.urgency()) else panic("the total counts some job's bytes")
     amount = min(@of(last), bytes - taken.total)

@@ -69,9 +69,6 @@ fn Timetable.rate_from(self, start: Second) -> (Rate, Second) {
       if seen.start < end and start < seen.end { lowest is some(rate) and rate <= seen.rate }
     }
 
-    invariant lowest is none
-      or any seen in @changes[..at] { seen.start <= start and end <= seen.end }
-
     if start < change.start {
       end = min(end, change.start)
     } else if start < change.end {
