@@ -85,7 +85,8 @@ These hold of the schedule, which decides each second's grants (src/schedules.st
   stalls. Giving a stalled transfer more time never takes another's promise.
 
 It's also proved that a connected pair's bytes are asked for and handed on only if they were granted,
-and only within two seconds of its latest grant, and that a party can name only its own transfers.
+and only within two seconds of its latest grant. A request or a cancel is parsed only if the party that
+sent it is one of the transfer's two ends.
 
 The proofs are about calls that return. The planner's search only proposes moves, and each is
 checked as it's made, so a bad one would panic and not break a promise.

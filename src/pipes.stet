@@ -73,6 +73,10 @@ pub fn Pipe.next_ask(edit self, now: Second) -> Ask? {
     @last_grant is some(start) and start <= now < start + turnaround
   }
 
+  claim if result is some(ask) {
+    ask.offset == old @requested and ask.offset + ask.count <= @granted
+  }
+
   if not @has_ask(now) { return none }
   ask = Ask { offset: @requested, count: @granted - @requested }
   @requested = @granted
@@ -105,6 +109,10 @@ pub fn Pipe.has_chunk(self, now: Second) -> Bool {
 pub fn Pipe.next_chunk(edit self, now: Second) -> Chunk? {
   claim if result is some(chunk) {
     @last_grant is some(start) and start <= now < chunk.expires <= start + turnaround
+  }
+
+  claim if result is some(chunk) {
+    chunk.offset == old @forwarded and chunk.offset + chunk.bytes.size == @forwarded <= @granted
   }
 
   if @chunk.is_empty() { return none }
