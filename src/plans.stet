@@ -193,8 +193,10 @@ pub fn Plan.join_at(edit self, second: Int) {
   claim @start() == (old self).start() and identical(@timetable, old @timetable)
   claim every job: Job { @bytes_for(job) == (old self).bytes_for(job) }
 
+  // The first second stays apart, since stalled jobs may have just been moved out of it.
+  if second <= @start() + 1 { return }
+
   at = @spans.find_where(span => span.period.start == second) else return
-  if at == 0 { return }
   joined = @spans[at - 1].joined_with(@spans[at]) else return
   whole = @timetable.period_from(joined.period.start)
   if whole.end < joined.period.end or joined.period != Period { ..whole, end: joined.period.end } {

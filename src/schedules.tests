@@ -70,6 +70,13 @@ test "a job that stalls for too long loses its promise, and then gets only what'
   expect schedule.grant_second(both).by_job == Map.of_pairs([(patient, 5), (first, 5)])
 }
 
+test "when one stalled job loses its promise, another that's stalled isn't given its second" {
+  var schedule = Schedule(steady([]), 0)
+  doomed = Job { ..second, deadline: 2 }
+  expect schedule.admit(first, 90) and schedule.admit(doomed, 10)
+  expect schedule.grant_second(Set()).total == 0 and schedule.promised == Set.of([first])
+}
+
 test "a job whose last bytes are never confirmed loses its promise at its deadline" {
   var schedule = Schedule(steady([]), 9)
   expect schedule.admit(first, 10) and schedule.grant_second(Set.of([first])).total == 10
