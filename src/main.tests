@@ -1,4 +1,5 @@
 // These tests run the real main on a simulated network, disk and clock.
+import sim
 import tasks
 import server/scenarios {
   checkpoint, close, power_loss, reload_config, send_sigterm, set_disk_fault, start, write_bytes,
@@ -182,6 +183,8 @@ test "a sender that doesn't wait to be asked is sent away" {
 
 test "of two requests that arrive together for the same time, exactly one is promised" {
   with_relay("session ct {at(0)} {at(10)}", () => {
+    // A pacer that's woken a whole second late has had an outage, which rightly costs a promise.
+    sim.set_max_delay(100ms)
     pairs = simulate(only: [], () => {
       tasks.map(["ann", "bo"], engineer => {
         var ends = pair("ct", engineer, "for-{engineer}", 200, 13)
