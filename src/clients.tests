@@ -1,5 +1,5 @@
 // Clients for the tests that run the real main. They count seconds from `start_of_test`.
-import server/scenarios { checkpoint, wait, write_bytes, write_bytes_until }
+import server/scenarios { checkpoint, Reply, wait, write_bytes, write_bytes_until }
 import ./seconds
 
 const start_of_test = 1_800_000_000
@@ -26,6 +26,7 @@ pub type Client {
   pub readonly moved: List<(Int, Int)> = [],  // each GO or DATA, as its second and its size
   pub readonly received: List<u8> = [],
   pub readonly notices: List<Text> = [],
+  pub readonly closed_in: Int? = none,  // the second in which it found its connection ended
 }
 
 // Signs in and sends a request, such as `SEND ann log 50 …`.
@@ -42,15 +43,26 @@ pub fn contents(offset: Int, count: Int) -> List<u8> {
 }
 
 pub fn Client.write(edit self, bytes: [u8]) {
-  @unread.extend(write_bytes(@connection, bytes, 0s).bytes())
+  if @closed_in is none { @take_in(write_bytes(@connection, bytes, 0s)) }
+}
+
+fn Client.take_in(edit self, reply: Reply) {
+  @unread.extend(reply.bytes())
+  if reply.is_closed() { @closed_in = now() }
 }
 
 // Returns false if nothing arrives before the second `until`.
 fn Client.read_more(edit self, until: Int) -> Bool {
+  if @closed_in is not none { return false }
   limit = max(1s * until - elapsed(), 0s)
-  more = write_bytes_until(@connection, [], limit, reply => not reply.bytes().is_empty()).bytes()
-  @unread.extend(more)
-  not more.is_empty()
+  more = write_bytes_until(@connection, [], limit, reply => not reply.bytes().is_empty())
+  @take_in(more)
+  not more.bytes().is_empty()
+}
+
+// Answers nothing, until the connection ends or the second `until` begins.
+pub fn Client.freeze(edit self, until: Int) {
+  while now() < until and @read_more(until) {}
 }
 
 pub fn Client.read_line(edit self, until: Int) -> Text? {
@@ -67,6 +79,7 @@ pub fn Client.read_line(edit self, until: Int) -> Text? {
 pub fn Client.run(edit self, until: Int) {
   while now() < until and @read_line(until) is some(line) {
     match line.words().list() {
+      ["GO", ..] if @closed_in is not none => {}  // Its bytes can't leave.
       ["GO", offset, count] => {
         @moved.push((now(), number(count)))
         @write(contents(number(offset), number(count)))

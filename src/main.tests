@@ -263,6 +263,71 @@ test "a shutdown doesn't wait for idle clients or open transfers" {
   })
 }
 
+// ## Cuts
+
+// The link carries 50,000 bytes a second.
+fn with_thin_link(entries: Str = "", scenario: fn()) {
+  with_relay("capacity 50000 {at(0)} {at(100)}\n{entries}", scenario)
+}
+
+// Hangs up both ends of ct's log for ann, and dials in again.
+fn redial(ends: [Client], size: Int, deadline: Int, has: Int) -> List<Client> {
+  for end in ends { close(end.connection) }
+  pair("ct", "ann", "log", size, deadline, has)
+}
+
+// Returns mri's and bo's ends, which keep up while `scenario` runs.
+fn beside_rivals(take rivals: List<Client>, until: Int, scenario: fn()) -> List<Client> {
+  tasks.all(scenario, () => {
+    var ends = rivals
+    run(edit ends, until)
+    ends
+  }).1
+}
+
+test "a sender that freezes is cut before its session, and resumes after it" {
+  with_thin_link("session ct {at(5)} {at(13)}", () => {
+    var ends = pair("ct", "ann", "log", 300_000, 31)
+    tasks.each(edit ends, (index, end) => {
+      end.run(2)
+      if index == 0 { end.freeze(7) } else { end.run(7) }
+    })
+
+    wait_until(7)
+    run(edit ends, 8)
+    for end in ends { expect end.moved == [(1, 50_000)] and end.closed_in == 4 }
+
+    var resumed = redial(ends, 300_000, 31, has: 50_000)
+    run(edit resumed, 31)
+    expect resumed[0].moved == List.filled_by(5, n => (13 + n, 50_000))
+    for end in resumed {
+      expect end.notices.last_items(2) == ["PROMISED {at(31)}", "DONE"]
+    }
+
+    expect ends[1].received + resumed[1].received == contents(0, 300_000)
+  })
+}
+
+test "a sender that wakes up late takes nothing from another's time" {
+  with_thin_link(() => {
+    var ends = pair("ct", "ann", "log", 100_000, 4)
+    rivals = beside_rivals(pair("mri", "bo", "trace", 800_000, 20), 20, () => {
+      tasks.each(edit ends, (_, end) => end.freeze(11))
+      wait_until(11)
+      run(edit ends, 12)
+      for end in ends { expect end.moved == [] and end.closed_in == 3 }
+
+      ends = redial(ends, 100_000, 4, has: 0)
+      run(edit ends, 30)
+    })
+
+    expect rivals[0].moved == List.filled_by(16, n => (3 + n, 50_000))
+    expect rivals[0].notices == ["WAITING", "PROMISED {at(20)}", "DONE"]
+    expect ends[0].moved == [(19, 50_000), (20, 50_000)]
+    for end in ends { expect end.notices.last_items(2) == ["LOST stalled", "DONE"] }
+  })
+}
+
 // ## Restarts
 
 test "a promise survives a power failure, and its transfer resumes" {

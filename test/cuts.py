@@ -1,0 +1,135 @@
+#!/usr/bin/env python3
+"""Checks on real sockets that a stalled end's bytes don't outlive their two seconds.
+
+The simulated network has no send buffers, so only this shows what the system goes on delivering
+after the relay has finished with a connection. Each check has a relay of its own, and they all run
+at once. The test runner sets PROGRAM, and starts this in an empty folder.
+"""
+import contextlib
+import fcntl
+import os
+import select
+import socket
+import struct
+import subprocess
+import tempfile
+import termios
+import time
+from concurrent.futures import ThreadPoolExecutor
+
+
+def stamp(second):
+    return time.strftime("%Y-%m-%dT%H:%M:%SZ", time.gmtime(second))
+
+
+class End:
+    """A connection that reads only when it's told to, and has a receive buffer of 8 KB."""
+
+    def __init__(self, port, party, request):
+        self.socket = socket.socket()
+        self.socket.setsockopt(socket.SOL_SOCKET, socket.SO_RCVBUF, 8192)
+        self.socket.settimeout(15)
+        self.socket.connect(("127.0.0.1", port))
+        self.socket.sendall(f"HELLO {party}-0123456789abcdef\n{request}\n".encode())
+        assert self.line() == ["OK", party]
+
+    def line(self):
+        line = b""
+        while (byte := self.socket.recv(1)) not in (b"\n", b""):
+            line += byte
+        return line.decode().split()
+
+    def answer_go(self):
+        word, _, count = self.line()
+        assert word == "GO", word
+        self.socket.sendall(bytes(int(count)))
+
+    def is_cut(self):
+        """Whether a reset has come. Nothing can then cross the link in either direction."""
+        poll = select.poll()
+        poll.register(self.socket, select.POLLHUP)
+        return bool(poll.poll(0))
+
+    def bytes_held(self):
+        return struct.unpack("i", fcntl.ioctl(self.socket, termios.FIONREAD, bytes(4)))[0]
+
+    def read_all(self):
+        """Returns how many bytes come before the connection ends or falls silent."""
+        total = 0
+        self.socket.settimeout(1)
+        with contextlib.suppress(ConnectionResetError, socket.timeout):
+            while piece := self.socket.recv(1 << 16):
+                total += len(piece)
+        return total
+
+
+class Relay:
+    """A link of 50,000 bytes a second that opens at T. ct1 has a session from T+4 to T+12."""
+
+    def __init__(self):
+        self.t = int(time.time()) + 4
+        self.folder = tempfile.mkdtemp(dir=".")
+        self.book(4)
+        tokens = {"SCANNERS": "ct1:ct1-0123456789abcdef", "ENGINEERS": "ann:ann-0123456789abcdef"}
+        flags = ["--listen", "127.0.0.1:0", "--timetable", "timetable"]
+        self.process = subprocess.Popen(
+            [os.environ["PROGRAM"], *flags],
+            env=os.environ | tokens,
+            cwd=self.folder,
+            stdout=subprocess.PIPE,
+        )
+        self.port = int(self.process.stdout.readline().split(b":")[-1])
+
+    def book(self, session_start):
+        with open(f"{self.folder}/new", "w") as file:
+            print("capacity 50000", file=file)
+            print("capacity 0", stamp(0), stamp(self.t), file=file)
+            print("session ct1", stamp(self.t + session_start), stamp(self.t + 12), file=file)
+        os.rename(f"{self.folder}/new", f"{self.folder}/timetable")
+
+    def wait_until(self, seconds):
+        time.sleep(max(self.t + seconds - time.time(), 0))
+
+    def dial_sender(self):
+        return End(self.port, "ann", f"SEND ct1 update 300000 {stamp(self.t + 30)}")
+
+    def dial_receiver(self):
+        return End(self.port, "ct1", f"RECEIVE ann update 300000 {stamp(self.t + 30)} 0")
+
+    def pair(self):
+        sender = self.dial_sender()
+        assert sender.line() == ["WAITING"]
+        receiver = self.dial_receiver()
+        assert sender.line() == receiver.line() == ["PROMISED", stamp(self.t + 30)]
+        return sender, receiver
+
+
+def a_receiver_that_stalls_is_cut(relay):
+    ann, ct1 = relay.pair()
+    ann.answer_go()
+    ann.answer_go()
+    assert not ann.is_cut() and not ct1.is_cut()
+
+    relay.wait_until(2.7)
+    held, were_cut = ct1.bytes_held(), ann.is_cut() and ct1.is_cut()
+    relay.wait_until(6)
+    late = ct1.read_all() - held
+    assert late <= 0, f"{late} bytes reached ct1 in its session"
+    assert were_cut, "the ends weren't cut at T+2"
+
+
+def run(check, *arguments):
+    relay = Relay()
+    try:
+        check(relay, *arguments)
+    except Exception as error:
+        return f"{check.__name__}{list(arguments)}: {error!r}"
+    finally:
+        relay.process.kill()
+        relay.process.wait()
+
+
+checks = [(a_receiver_that_stalls_is_cut,)]
+with ThreadPoolExecutor(len(checks)) as pool:
+    failures = [failure for failure in pool.map(lambda check: run(*check), checks) if failure]
+assert not failures, "\n".join(failures)
