@@ -328,6 +328,55 @@ test "a sender that wakes up late takes nothing from another's time" {
   })
 }
 
+type Seconds = Int where 1 <= it <= 6
+data Stall { is_sender: Bool, after: Seconds, length: Seconds }
+
+// What crosses the link is what the senders write to open connections, whatever the relay then does
+// with it. The two transfers need every second until the rivals' deadline.
+test "however an end stalls, its bytes stay out of sessions and out of others' time" (
+  stalls: [Stall; 3],
+  session_start: Seconds,
+  slack: Seconds,
+) {
+  session = 2 + session_start
+  with_relay("session ct {at(session)} {at(session + 4)}", () => {
+    deadline = 12 + slack
+    var ends = pair("ct", "ann", "log", 600, deadline)
+    var sent = List<(Int, Int)>(), received = List<u8>()
+    rivals = beside_rivals(pair("mri", "bo", "trace", 1200, 20), 20, () => {
+      for stall in stalls {
+        run(edit ends, clients.now() + stall.after)
+        wakes = clients.now() + stall.length
+        tasks.each(edit ends, (index, end) => {
+          if (index == 0) != stall.is_sender { end.run(wakes) }
+        })
+
+        wait_until(wakes)
+        run(edit ends, wakes + 1)
+        if ends.any(end => end.closed_in is not none) {
+          sent += ends[0].moved
+          received += ends[1].received
+          ends = redial(ends, 600, deadline, has: received.size)
+        }
+      }
+
+      run(edit ends, 70)
+    })
+
+    sent += ends[0].moved
+    expect sent.all(((second, _)) => not (session <= second < session + 4))
+
+    // A second has at most its own bytes, and those of the one before.
+    sent += rivals[0].moved
+    for second in 0..70 {
+      expect sent.filter(it => it.0 == second).sum(it => it.1) <= 200
+    }
+
+    expect rivals[1].notices == ["PROMISED {at(20)}", "DONE"]
+    expect ends[1].notices.last() == "DONE" and received + ends[1].received == contents(0, 600)
+  })
+}
+
 // ## Restarts
 
 test "a promise survives a power failure, and its transfer resumes" {
