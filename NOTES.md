@@ -1,26 +1,23 @@
 # Notes
 
 ## Open questions
-SPEC.md is silent on these. Each says what the relay does until the owner decides.
-
-- **What if a new session, a cut in capacity or an outage of the relay leaves too little time?**
-  Patients and the real link come first, so the timetable is always obeyed. Promises are kept in the
-  order in which they were made, and the ends of one that no longer fits are told that it's lost.
-- **What happens to a transfer that has lost its promise?** It carries on in time that no promise needs.
-- **What if it's the receiver that stalls, or an end hangs up?** That counts as a stalled sender does.
-- **Is the earliest deadline held for the ends that were told it?** No. It's exact for the second in
-  which it's given, so ends that take longer to ask again should add some slack.
+None.
 
 ## Rules that must always hold
 1. Nothing moves to or from my scanner during its booked sessions.
 2. The relay never plans more for a second than the link can carry in it.
 3. Once I have a promise, no later request can take away the time that it needs.
-4. If I keep up, somebody else's stall can't cost me my promise.
+4. If I keep up, somebody else's stall can't cost me my promise, even when they wake up.
 5. I'm refused only if my transfer can't fit, and I'm then told the earliest deadline that would.
 6. The link doesn't sit idle for a stalled transfer while mine could use it.
-7. What arrives is exactly what was sent, and it goes only to the party that the sender named.
+7. However often I'm cut, what arrives is exactly what was sent, and it goes only to the party that the sender named.
+8. Once a grant's two seconds are over, the relay neither takes in nor sends any more of its bytes.
 
 ## Other rules
+- The timetable is always obeyed. If a new session, a cut in capacity or an outage leaves too little time, promises are kept in the order in which they were made, and the ends of one that no longer fits are told that it's lost.
+- A transfer that has lost its promise carries on in time that no promise needs.
+- A receiver that stalls, or an end that hangs up or is cut, counts as a stalled sender does.
+- The earliest deadline isn't held for the ends that were told it. It's exact for the second in which it's given, so ends that take longer to ask again should add some slack.
 - Nothing is planned or held until both ends have dialed in with the same size and deadline. An end that disagrees is told the other's terms.
 - A transfer that's accepted can first move in the next whole second.
 - Time that the plan leaves spare goes first to promised transfers, and then to those that have lost their promises, each by earliest deadline.
@@ -32,6 +29,8 @@ SPEC.md is silent on these. Each says what the relay does until the owner decide
 - The last 1,000 finished transfers are remembered, so an end that missed `DONE` hears it as soon as it asks again.
 - A transfer with nothing to move is done at once, whatever its deadline.
 - A second connection for the same end of a transfer replaces the first.
-- A receiver that holds up a write until its grant has run out is disconnected.
+- A grant's two seconds count from the start of its second, even if a slow disk holds up the first `GO`. One that's taken back before its `GO` cuts nobody.
+- A new session counts as booked for right now if it overlaps the two seconds of a transfer's latest grant.
+- Bytes that a session or an outage takes back after they were passed on, but before `GOT`, can cost only their own transfer its promise.
 - While the disk fails, promised transfers go on, and a new request or a cancel gets `ERR down`. It has still taken effect, but may not survive a restart.
 - A saved transfer is dropped at startup if its parties are no longer a scanner and an engineer.

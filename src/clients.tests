@@ -22,6 +22,8 @@ pub fn send(connection: Str, text: Str) -> Text {
 // One end of a transfer, whose connection is named for its party and the transfer.
 pub type Client {
   pub readonly connection: Text,
+  party: Text,
+  request: Text,
   unread: List<u8> = [],
   pub readonly moved: List<(Int, Int)> = [],  // each GO or DATA, as its second and its size
   pub readonly received: List<u8> = [],
@@ -31,10 +33,16 @@ pub type Client {
 
 // Signs in and sends a request, such as `SEND ann log 50 …`.
 pub fn dial(party: Str, request: Str) -> Client {
-  var client = Client { connection: "{party} {request.words().get(2) else ""}" }
+  var client = Client { connection: "{party} {request.words().get(2) else ""}", party, request }
   client.write("HELLO {party}-0123456789abcdef\n{request}\n")
-  expect client.read_line(now() + 5) == "OK {party}"
+  expect client.read_line(now() + 30) == "OK {party}"
   client
+}
+
+// Hangs up and sends the same request again. A receiver says how much it now `has`.
+pub fn Client.redial(self, has: Int? = none) -> Client {
+  scenarios.close(@connection)
+  dial(@party, if has is some(size) { "{@request.cut_last(' ').0} {size}" } else { @request })
 }
 
 // What every transfer in these tests holds.
@@ -75,18 +83,36 @@ pub fn Client.read_line(edit self, until: Int) -> Text? {
   line
 }
 
+// How a sender answers a GO: at once, that long into the GO's second, or at so many bytes a second.
+pub type Pace = prompt | late(Duration) | trickle(Int)
+
 // Does all that the relay asks, until the transfer ends or the second `until` begins.
-pub fn Client.run(edit self, until: Int) {
+pub fn Client.run(edit self, until: Int, pace: Pace = :prompt) {
   while now() < until and @read_line(until) is some(line) {
     match line.words().list() {
       ["GO", ..] if @closed_in is not none => {}  // Its bytes can't leave.
-      ["GO", offset, count] => {
-        @moved.push((now(), number(count)))
-        @write(contents(number(offset), number(count)))
-      }
+      ["GO", offset, count] => @send(contents(number(offset), number(count)), pace)
       ["DATA", offset, count] => @receive(number(offset), number(count))
       ["DONE"] | ["REFUSED", _] | ["ERR", ..] => return @notices.push(line)
       else => @notices.push(line)
+    }
+  }
+}
+
+fn Client.send(edit self, bytes: [u8], pace: Pace) {
+  @moved.push((now(), bytes.size))
+  match pace {
+    :prompt => @write(bytes)
+    :late(delay) => {
+      // A GO comes each second, even while the one before it is waiting for its answer.
+      wait(1s * (@moved[0].0 + @moved.size - 1) + delay - elapsed())
+      @write(bytes)
+    }
+    :trickle(rate) => for piece in bytes.chunks(rate / 4) {
+      if @closed_in is not none { return }
+      next = elapsed() + 250ms
+      @write(piece)
+      wait(next - elapsed())
     }
   }
 }

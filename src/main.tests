@@ -4,7 +4,7 @@ import tasks
 import server/scenarios {
   checkpoint, close, power_loss, reload_config, send_sigterm, set_disk_fault, start, write_bytes,
 }
-import ./clients { at, Client, contents, dial, send, set_clock, wait_until }
+import ./clients { at, Client, contents, dial, Pace, send, set_clock, wait_until }
 
 with scenarios
 
@@ -46,7 +46,12 @@ fn pair(
   ]
 }
 
-fn run(edit ends: [Client], until: Int) { tasks.each(edit ends, (_, end) => end.run(until)) }
+// Hangs up both ends of a transfer, and sends their requests again.
+fn redial(ends: [Client], has: Int) -> List<Client> { [ends[0].redial(), ends[1].redial(has)] }
+
+fn run(edit ends: [Client], until: Int, pace: Pace = :prompt) {
+  tasks.each(edit ends, (_, end) => end.run(until, pace))
+}
 
 test "scanners and engineers sign in by their tokens" {
   with_relay(() => {
@@ -133,8 +138,10 @@ test "a stalled end's time is lent, and only its own promise is lost" {
 
     // When it wakes up, it finishes in time that nobody else needs.
     run(edit ends[..2], 20)
-    expect ends[1].notices == ["PROMISED {at(7)}", "LOST stalled", "DONE"]
-    expect ends[1].received == contents(0, 500)
+    var resumed = redial(ends[..2], has: ends[1].received.size)
+    run(edit resumed, 20)
+    expect ends[1].notices + resumed[1].notices == ["PROMISED {at(7)}", "LOST stalled", "DONE"]
+    expect ends[1].received + resumed[1].received == contents(0, 500)
   })
 }
 
@@ -142,6 +149,9 @@ test "bytes that a sender delays into a session aren't passed on until it's over
   with_relay("session ct {at(3)} {at(10)}", () => {
     var ends = pair("ann", "ct", "update", 100, 30)
     ends[1].run(4)
+    run(edit ends, 30)
+    expect ends.all(end => end.moved == [])
+    ends = redial(ends, has: 0)
     run(edit ends, 30)
     expect ends[1].moved == [(10, 100)] and ends[1].notices == ["PROMISED {at(30)}", "DONE"]
   })
@@ -151,7 +161,7 @@ test "a write that a receiver holds up is cut off before a session" {
   with_relay("capacity 500000 {at(0)} {at(30)}\nsession ct {at(3)} {at(10)}", () => {
     var ends = pair("ann", "ct", "update", 500_000, 30)
     ends[0].run(4)
-    expect ends[0].notices.last() == "ERR peer_left"
+    expect ends[0].closed_in == 3
   })
 }
 
@@ -224,7 +234,10 @@ test "a session that's booked for right now stops the bytes that have been asked
     wait_until(1)
     change_timetable("session ct {at(1)} {at(10)}")
     run(edit ends, 30)
-    expect ends[0].moved.first() == (1, 100) and ends[1].moved == [(10, 100), (11, 100)]
+    expect ends.all(end => end.moved == [] and end.closed_in == 1)
+    ends = redial(ends, has: 0)
+    run(edit ends, 30)
+    expect ends[1].moved == [(10, 100), (11, 100)]
     expect ends[1].notices == ["PROMISED {at(30)}", "DONE"]
   })
 }
@@ -270,12 +283,6 @@ fn with_thin_link(entries: Str = "", scenario: fn()) {
   with_relay("capacity 50000 {at(0)} {at(100)}\n{entries}", scenario)
 }
 
-// Hangs up both ends of ct's log for ann, and dials in again.
-fn redial(ends: [Client], size: Int, deadline: Int, has: Int) -> List<Client> {
-  for end in ends { close(end.connection) }
-  pair("ct", "ann", "log", size, deadline, has)
-}
-
 // Returns mri's and bo's ends, which keep up while `scenario` runs.
 fn beside_rivals(take rivals: List<Client>, until: Int, scenario: fn()) -> List<Client> {
   tasks.all(scenario, () => {
@@ -297,7 +304,7 @@ test "a sender that freezes is cut before its session, and resumes after it" {
     run(edit ends, 8)
     for end in ends { expect end.moved == [(1, 50_000)] and end.closed_in == 4 }
 
-    var resumed = redial(ends, 300_000, 31, has: 50_000)
+    var resumed = redial(ends, has: 50_000)
     run(edit resumed, 31)
     expect resumed[0].moved == List.filled_by(5, n => (13 + n, 50_000))
     for end in resumed {
@@ -317,7 +324,7 @@ test "a sender that wakes up late takes nothing from another's time" {
       run(edit ends, 12)
       for end in ends { expect end.moved == [] and end.closed_in == 3 }
 
-      ends = redial(ends, 100_000, 4, has: 0)
+      ends = redial(ends, has: 0)
       run(edit ends, 30)
     })
 
@@ -325,6 +332,50 @@ test "a sender that wakes up late takes nothing from another's time" {
     expect rivals[0].notices == ["WAITING", "PROMISED {at(20)}", "DONE"]
     expect ends[0].moved == [(19, 50_000), (20, 50_000)]
     for end in ends { expect end.notices.last_items(2) == ["LOST stalled", "DONE"] }
+  })
+}
+
+test "a sender that takes a second and a half over each grant isn't cut" {
+  with_thin_link(() => {
+    var ends = pair("ann", "ct", "update", 150_000, 5)
+    run(edit ends, 5, :late(1500ms))
+
+    for end in ends {
+      expect end.notices.last_items(2) == ["PROMISED {at(5)}", "DONE"]
+    }
+
+    expect ends[1].received == contents(0, 150_000)
+  })
+}
+
+test "a sender that's too slow gets there by dialing in again after each cut" {
+  with_thin_link(() => {
+    var ends = pair("ann", "ct", "update", 100_000, 61), received = List<u8>()
+    loop {
+      run(edit ends, 26, :trickle(10_000))
+
+      // A cut may come just before the last receipt, and then there's nothing left to promise.
+      for end in ends {
+        expect end.notices.has("PROMISED {at(61)}") == (received.size < 100_000)
+      }
+
+      received += ends[1].received
+      if ends.all(end => end.notices.last() == "DONE") { break }
+      expect clients.now() < 26
+      ends = redial(ends, has: received.size)
+    }
+
+    expect received == contents(0, 100_000)
+  })
+}
+
+test "ends aren't cut for the grants that ran out while a slow disk held up their promise" {
+  with_relay(() => {
+    set_disk_fault(:slow(250ms * each(1..16)))
+    var ends = pair("ct", "ann", "log", 500, 60)
+    expect ends[1].read_line(60) == "PROMISED {at(60)}"
+    for line in ["WAITING", "PROMISED {at(60)}"] { expect ends[0].read_line(60) == line }
+    expect ends[0].read_line(60) is some(line) and line.starts_with("GO 0 ")
   })
 }
 
@@ -356,7 +407,7 @@ test "however an end stalls, its bytes stay out of sessions and out of others' t
         if ends.any(end => end.closed_in is not none) {
           sent += ends[0].moved
           received += ends[1].received
-          ends = redial(ends, 600, deadline, has: received.size)
+          ends = redial(ends, has: received.size)
         }
       }
 

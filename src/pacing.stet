@@ -8,15 +8,17 @@ pub fn Relay.tick(edit self, edit tx: Tx, now: Second) {
 
   // If the relay was held up or the clock was set, the plan is for the wrong time.
   if now != planned {
-    @replan(copy @schedule.plan.timetable, now, @lines.keys())
-    @report_lost_promises(edit tx, :outage)
+    @replan(edit tx, copy @schedule.plan.timetable, now, @lines.keys(), :outage)
   }
 
   @drop_abandoned(edit tx, now)
   var ready = Set<Job>()
   for route in @lines.keys() {
-    if @lines.at_to_edit(route).pipe.begin_second() { ready.add(@transfers.at(route).job) }
-    @resume_from(edit tx, route, @lines.at(route).pipe.granted)
+    if @lines.at(route).pipe.is_on_time(now) {
+      ready.add(@transfers.at(route).job)
+    } else {
+      @take_back_grants(edit tx, route, :stalled)
+    }
   }
 
   grants = @schedule.edit_value(schedule => schedule.grant_second(ready))
@@ -36,22 +38,46 @@ pub fn Relay.change_timetable(edit self, edit tx: Tx, timetable: Frozen<Timetabl
 
   // A session that begins right now also stops the bytes that are on their way.
   interrupted = @lines.keys_where((route, line) => {
-    line.pipe.last_grant is some(second)
-      and timetable.period_from(second).busy.has(@transfers.at(route).job.scanner)
+    line.pipe.grants.last() is some(grant)
+      and timetable.period_from(grant.second).busy.has(@transfers.at(route).job.scanner)
   })
 
-  @replan(timetable, @schedule.plan.start(), interrupted)
-  @report_lost_promises(edit tx, :timetable)
+  @replan(edit tx, timetable, @schedule.plan.start(), interrupted, :timetable)
 }
 
-// Plans afresh from `start`, and takes back the grants that the `interrupted` lines haven't used.
-fn Relay.replan(edit self, take timetable: Frozen<Timetable>, start: Second, interrupted: [Route]) {
+// Plans afresh from `start`, and takes back the `interrupted` lines' grants.
+fn Relay.replan(
+  edit self,
+  edit tx: Tx,
+  take timetable: Frozen<Timetable>,
+  start: Second,
+  interrupted: [Route],
+  cause: Cause,
+) {
+  // Bytes that a receiver is sitting on are left out, so that they can cost only its own promise.
   var returned = Shares.new()
   for route in interrupted {
-    returned.add(@transfers.at(route).job, @lines.at_to_edit(route).pipe.take_back_grants())
+    pipe = @lines.at(route).pipe
+    returned.add(@transfers.at(route).job, pipe.granted - pipe.forwarded)
   }
 
   @schedule.edit_value(schedule => schedule.replan(timetable, start, returned))
+  for route in interrupted { @take_back_grants(edit tx, route, cause) }
+  @report_lost_promises(edit tx, cause)
+}
+
+// Plans again for all that a line hasn't confirmed. If its sender has been asked for any of that,
+// both ends are cut, or the bytes would cross the link whenever a stalled end woke up.
+fn Relay.take_back_grants(edit self, edit tx: Tx, route: Route, cause: Cause) {
+  line = copy @lines.at(route)
+  if line.pipe.has_bytes_in_flight() {
+    tx.log_after_commit("{route} was cut: {cause}")
+    @cut(edit tx, [line.sender, line.receiver])
+    @hang_up(edit tx, route, cause)
+  } else {
+    @lines.at_to_edit(route).pipe = Pipe(line.pipe.confirmed)
+    @resume_from(edit tx, route, line.pipe.confirmed, cause)
+  }
 }
 
 // An end may still be at work for a moment after its line has ended, and then this is none.
@@ -73,16 +99,16 @@ pub fn Relay.next_ask(edit self, id: EndId, now: Second) -> Ask? {
   @lines.at_to_edit(try @route_of(id)).pipe.next_ask(now)
 }
 
-pub fn Relay.is_backed_up(self, id: EndId) -> Bool {
-  @pipe_of(id) is some(pipe) and not pipe.has_room()
+pub fn Relay.is_backed_up(self, id: EndId, now: Second) -> Bool {
+  @pipe_of(id) is some(pipe) and not pipe.can_accept(now)
 }
 
 // Takes in the first of these bytes from a sender, and returns how many.
-pub fn Relay.accept(edit self, edit tx: Tx, id: EndId, bytes: [u8]) -> Size {
+pub fn Relay.accept(edit self, edit tx: Tx, id: EndId, bytes: [u8], now: Second) -> Size {
   {
     edit line = @lines.at_to_edit(@route_of(id) else fail pipes.Unasked {})
     tx.wake_all(news_for(line.receiver))
-    line.pipe.accept(bytes)
+    line.pipe.accept(bytes, now)
   } catch _ {
     @tell(edit tx, [id], :error(:unasked))
     0

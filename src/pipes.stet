@@ -6,56 +6,42 @@ import ./seconds { Second, turnaround }
 
 pub const max_chunk_size = 64 << 10
 
+// In `second`, the pipe was granted more bytes, up to the offset `end`.
+pub data Grant { second: Second, end: Offset }
+
 // Each offset is how far the transfer has got in one stage.
 pub type Pipe {
   pub readonly granted: Offset,
-  requested: Offset,  // asked of the sender
-  forwarded: Offset,  // handed to the receiver
+  requested: Offset,               // asked of the sender
+  pub readonly forwarded: Offset,  // handed to the receiver
   pub readonly confirmed: Offset,
 
-  chunk: List<u8> = [],  // the bytes from `forwarded` on that the sender has sent
-  late_bytes: Size = 0,  // what the sender still owes for grants that ran out, which is thrown away
-  due: Offset,           // how much has to be confirmed by the next second
-  pub readonly last_grant: Second? = none,
+  chunk: List<u8> = [],                   // the bytes from `forwarded` on that the sender has sent
+  pub readonly grants: List<Grant> = [],  // those that aren't confirmed in full, oldest first
 }
   // No byte is asked for or passed on unless it has been granted.
   claim @confirmed <= @forwarded and @forwarded + @chunk.size <= @requested <= @granted
-  claim @due <= @granted
 
 pub fn Pipe.new(at: Offset) -> Pipe {
-  Pipe { granted: at, requested: at, forwarded: at, confirmed: at, due: at }
-}
-
-// Call this as each second begins. It returns whether the ends are keeping up, and so are ready for
-// a grant. If they're late, it takes back the grants that haven't been used.
-pub fn Pipe.begin_second(edit self) -> Bool {
-  is_late = @confirmed < @due
-  if is_late { @take_back_grants() }
-  @due = @granted
-  not is_late and @late_bytes == 0
-}
-
-// Returns how many granted bytes hadn't been passed on.
-pub fn Pipe.take_back_grants(edit self) -> ignorable Size {
-  unused = @granted - @forwarded
-  @late_bytes += @requested - @forwarded - @chunk.size
-  @chunk.clear()
-  @requested = @forwarded
-  @granted = @forwarded
-  @due = min(@due, @forwarded)
-  unused
+  Pipe { granted: at, requested: at, forwarded: at, confirmed: at }
 }
 
 pub fn Pipe.grant(edit self, bytes: Size, now: Second) {
   @granted += bytes
-  @last_grant = now
+  @grants.push(Grant { second: now, end: @granted })
 }
 
-// Returns when the last grant runs out, or none if bytes may not move now. Looking at the clock,
-// and not just at what's been granted, keeps a session safe even if the pacer is held up.
-fn Pipe.open_until(self, now: Second) -> Int? {
-  start = try @last_grant
-  if start <= now < start + turnaround { start + turnaround } else { none }
+// Whether the ends are keeping up, so that bytes may move. Looking at the clock, and not just at
+// what's been granted, keeps a session safe even if the pacer is held up.
+pub fn Pipe.is_on_time(self, now: Second) -> Bool {
+  @grants.all(grant => grant.second <= now < grant.second + turnaround)
+}
+
+// Whether any bytes have been asked for and not confirmed. Only a reset can stop those.
+pub fn Pipe.has_bytes_in_flight(self) -> Bool { @confirmed < @requested }
+
+spec fn Pipe.has_no_expired_grant(self, now: Second) -> Bool {
+  every grant in @grants { grant.second <= now < grant.second + turnaround }
 }
 
 // ## The sender's side
@@ -63,16 +49,11 @@ fn Pipe.open_until(self, now: Second) -> Int? {
 pub data Ask { offset: Offset, count: Size }
 pub data Unasked {}
 
-pub fn Pipe.has_ask(self, now: Second) -> Bool {
-  @requested < @granted and @open_until(now) is not none
-}
+pub fn Pipe.has_ask(self, now: Second) -> Bool { @requested < @granted and @is_on_time(now) }
 
 // Returns the bytes that the sender should be asked for next.
 pub fn Pipe.next_ask(edit self, now: Second) -> Ask? {
-  claim if result is not none {
-    @last_grant is some(start) and start <= now < start + turnaround
-  }
-
+  claim if result is not none { @has_no_expired_grant(now) }
   claim if result is some(ask) {
     ask.offset == old @requested and ask.offset + ask.count <= @granted
   }
@@ -83,17 +64,20 @@ pub fn Pipe.next_ask(edit self, now: Second) -> Ask? {
   ask
 }
 
-pub fn Pipe.has_room(self) -> Bool { @chunk.size < max_chunk_size }
+pub fn Pipe.can_accept(self, now: Second) -> Bool {
+  @chunk.size < max_chunk_size and @is_on_time(now)
+}
 
 // Takes in the first of these bytes from the sender, and returns how many.
-pub fn Pipe.accept(edit self, bytes: [u8]) -> Size fails Unasked {
-  if bytes.size > @late_bytes + @requested - @forwarded - @chunk.size { fail Unasked {} }
+pub fn Pipe.accept(edit self, bytes: [u8], now: Second) -> Size fails Unasked {
+  claim if not @has_no_expired_grant(now) { identical(self, old self) }
 
-  late = min(bytes.size, @late_bytes)
-  @late_bytes -= late
-  taken = bytes[late..].first_items(max_chunk_size - @chunk.size)
+  if bytes.size > @requested - @forwarded - @chunk.size { fail Unasked {} }
+  if not @can_accept(now) { return 0 }
+
+  taken = bytes.first_items(max_chunk_size - @chunk.size)
   @chunk.extend(taken)
-  late + taken.size
+  taken.size
 }
 
 // ## The receiver's side
@@ -102,28 +86,35 @@ pub fn Pipe.accept(edit self, bytes: [u8]) -> Size fails Unasked {
 pub data Chunk { offset: Offset, bytes: List<u8>, expires: Int }
 pub data BadReceipt {}
 
-pub fn Pipe.has_chunk(self, now: Second) -> Bool {
-  not @chunk.is_empty() and @open_until(now) is not none
-}
+pub fn Pipe.has_chunk(self, now: Second) -> Bool { not @chunk.is_empty() and @is_on_time(now) }
 
+// A chunk ends where its grant does, since the receiver can only confirm it whole.
 pub fn Pipe.next_chunk(edit self, now: Second) -> Chunk? {
   claim if result is some(chunk) {
-    @last_grant is some(start) and start <= now < chunk.expires <= start + turnaround
+    @has_no_expired_grant(now) and any grant in @grants {
+      chunk.offset < grant.end
+        and @forwarded <= grant.end
+        and chunk.expires == grant.second + turnaround
+    }
   }
 
   claim if result is some(chunk) {
     chunk.offset == old @forwarded and chunk.offset + chunk.bytes.size == @forwarded <= @granted
   }
 
-  if @chunk.is_empty() { return none }
-  expires = try @open_until(now)
+  if not @has_chunk(now) { return none }
   offset = @forwarded
+  grant = @grants.first_where(it => offset < it.end) else panic("each byte has a grant")
+  rest = @chunk.split_off(min(@chunk.size, grant.end - offset))
   @forwarded += @chunk.size
-  Chunk { offset, bytes: replace(edit @chunk, []), expires }
+  Chunk { offset, bytes: replace(edit @chunk, rest), expires: grant.second + turnaround }
 }
 
 // The receiver has the transfer's first `total` bytes.
 pub fn Pipe.confirm(edit self, total: Offset) fails BadReceipt {
+  claim every grant in old @grants { grant.end <= @confirmed or @grants.has(grant) }
+
   if not (@confirmed <= total <= @forwarded) { fail BadReceipt {} }
   @confirmed = total
+  @grants.retain(grant => total < grant.end)
 }

@@ -21,12 +21,15 @@ pub shared port Shared = SharedState<Relay>
 // An end is a connection that has made a request. Only its own task writes to its socket, so what
 // it has to be told waits in `notices`.
 pub type EndId = Int
-type End { request: Request, notices: List<Notice> = [] }
+type End { request: Request, notices: List<Notice> = [], is_cut: Bool = false }
 
 const end_changed = tasks.Notify.new()
+const end_was_cut = tasks.Notify.new()
 
 // This is woken whenever there may be something new for the end's task to do.
 pub fn news_for(id: EndId) -> tasks.Notify { end_changed.derive(id) }
+
+pub fn cut_of(id: EndId) -> tasks.Notify { end_was_cut.derive(id) }
 
 pub type Standing = promised | lost(Cause)
 
@@ -82,6 +85,16 @@ pub fn Relay.has_notices(self, id: EndId) -> Bool { not @ends.at(id).notices.is_
 pub fn Relay.take_notices(edit self, id: EndId) -> List<Notice> {
   replace(edit @ends.at_to_edit(id).notices, [])
 }
+
+// Has these ends' connections reset at once, with no last line.
+fn Relay.cut(edit self, edit tx: Tx, ids: [EndId]) {
+  for id in ids {
+    @ends.at_to_edit(id).is_cut = true
+    tx.wake_all(cut_of(id))
+  }
+}
+
+pub fn Relay.is_cut(self, id: EndId) -> Bool { @ends.get(id) is some(end) and end.is_cut }
 
 // ## Dialing in
 
@@ -146,7 +159,7 @@ fn Relay.connect(edit self, edit tx: Tx, sender: EndId, receiver: EndId, scanner
 
   if @transfers.has(route) {
     @transfers.at_to_edit(route).confirmed = has
-    @resume_from(edit tx, route, has)
+    @resume_from(edit tx, route, has, :stalled)
   } else if @admit(route, terms, has, scanner) is some(refusal) {
     return @tell(edit tx, both, refusal)
   }
@@ -187,20 +200,20 @@ pub fn Relay.leave(edit self, edit tx: Tx, id: EndId) {
 }
 
 // Ends a line, and plans again for whatever it had been granted but hadn't confirmed.
-fn Relay.hang_up(edit self, edit tx: Tx, route: Route) {
+fn Relay.hang_up(edit self, edit tx: Tx, route: Route, cause: Cause = :stalled) {
   line = copy @lines.at(route)
-  @resume_from(edit tx, route, line.pipe.confirmed)
+  @resume_from(edit tx, route, line.pipe.confirmed, cause)
   @tell(edit tx, [line.sender, line.receiver], :error(:peer_left))
   @lines.remove(route)
 }
 
 // Tells the schedule that a transfer still needs grants for all of its bytes from `offset` on.
-fn Relay.resume_from(edit self, edit tx: Tx, route: Route, offset: Offset) {
+fn Relay.resume_from(edit self, edit tx: Tx, route: Route, offset: Offset, cause: Cause) {
   transfer = @transfers.at(route)
   need: Size = transfer.size - offset
   if @schedule.needs.of(transfer.job) == need { return }
   @schedule.edit_value(schedule => schedule.set_need(transfer.job, need))
-  @report_lost_promises(edit tx, :stalled)
+  @report_lost_promises(edit tx, cause)
 }
 
 // Call this after any change that may have made the schedule withdraw a promise.

@@ -1,6 +1,6 @@
-// A link of ten bytes a second, with no sessions, just before second 0.
-fn quiet_relay() -> Relay {
-  Relay(Timetable { usual_rate: 10, changes: [], sessions: [] }, 0)
+// A link of ten bytes a second, with no sessions, just before the second `start`.
+fn quiet_relay(start: Second = 0) -> Relay {
+  Relay(Timetable { usual_rate: 10, changes: [], sessions: [] }, start)
 }
 
 fn route(name: Str) -> Route { Route { sender: "ct", receiver: "ann", name: copy name } }
@@ -102,7 +102,7 @@ fn Relay.run_second(edit self, now: Second, names: [Str]) -> List<Size> {
   for name in names {
     Line { sender, receiver, .. } = copy @lines.at(route(name))
     count = @next_ask(sender, now)?.count else 0
-    expect @accept(edit tx, sender, List.filled(count, u8(0))) == count
+    expect @accept(edit tx, sender, List.filled(count, u8(0)), now) == count
     if @next_chunk(edit tx, receiver, now) is some(chunk) {
       @confirm(edit tx, receiver, chunk.offset + chunk.bytes.size)
     }
@@ -138,7 +138,60 @@ test "a silent sender's time is lent after two seconds, and it loses only its ow
     _ = relay.next_ask(stuck, now)
   }
 
-  expect relay.take_notices(stuck) == [:lost(:stalled)] and relay.standing("b") == :promised
+  expect relay.is_cut(stuck) and relay.ask("stuck", 50, 6) == :lost(:stalled)
+  expect relay.standing("b") == :promised
+}
+
+// Grants a second, and has the named transfer's bytes get as far as `stage`. Returns its ends.
+fn Relay.run_up_to(edit self, now: Second, name: Str, stage: Stage) -> List<EndId> {
+  var tx = Tx.for_test()
+  Line { sender, receiver, .. } = copy @lines.at(route(name))
+  @tick(edit tx, now)
+  if stage is not :granted {
+    ask = @next_ask(sender, now) else panic("it has a grant")
+    if stage is not :asked {
+      _ = @accept(edit tx, sender, List.filled(ask.count, u8(0)), now)
+      _ = @next_chunk(edit tx, receiver, now)
+      if stage is :confirmed { @confirm(edit tx, receiver, ask.offset + ask.count) }
+    }
+  }
+
+  [sender, receiver]
+}
+
+type Stage = granted | asked | forwarded | confirmed
+type Interruption = expiry | session | outage | clock_set_back
+
+// Ends the time of the grants of second 10.
+fn Relay.interrupt(edit self, interruption: Interruption) {
+  var tx = Tx.for_test()
+  match interruption {
+    :expiry => for now in [11, 12] { @tick(edit tx, now) }
+    :session => {
+      sessions: List<timetable.Session> = [timetable.Session { scanner: 0, start: 10, end: 12 }]
+      @change_timetable(edit tx, Frozen.of(Timetable { usual_rate: 10, changes: [], sessions }))
+    }
+    :outage => @tick(edit tx, 12)
+    :clock_set_back => @tick(edit tx, 9)
+  }
+}
+
+test "ends are cut exactly when bytes that were asked for are taken back" {
+  var relay = quiet_relay(10)
+  expect relay.ask("a", 100, 50) == :promised(50)
+  stage = each(Stage.all)
+  ends = relay.run_up_to(10, "a", stage)
+  relay.interrupt(each(Interruption.all))
+  for id in ends { expect relay.is_cut(id) == (stage is :asked | :forwarded) }
+  expect relay.standing("a") == :promised
+}
+
+test "bytes that a session takes back from a stalled receiver cost only its own promise" {
+  var relay = quiet_relay(10)
+  expect relay.ask("a", 20, 15) == :promised(15) and relay.ask("b", 10, 15) == :promised(15)
+  _ = relay.run_up_to(10, "a", :forwarded)
+  relay.interrupt(:session)
+  expect relay.standing("a") == :lost(:timetable) and relay.standing("b") == :promised
 }
 
 test "when the relay loses time, the oldest promises are kept" {
@@ -149,7 +202,7 @@ test "when the relay loses time, the oldest promises are kept" {
 }
 
 test "a clock that's set back costs no promise" {
-  var relay = Relay(Timetable { usual_rate: 10, changes: [], sessions: [] }, 100)
+  var relay = quiet_relay(100)
   expect relay.ask("a", 50, 106) == :promised(106)
   expect relay.run_second(100, ["a"]) == [10] and relay.run_second(50, ["a"]) == [10]
   expect relay.standing("a") == :promised
@@ -159,7 +212,7 @@ test "an end that gets ahead of the relay is sent away" {
   var relay = quiet_relay(), tx = Tx.for_test()
   expect relay.ask("a", 25, 4) == :promised(4)
   Line { sender, receiver, .. } = copy relay.lines.at(route("a"))
-  expect relay.accept(edit tx, sender, "early") == 0
+  expect relay.accept(edit tx, sender, "early", 0) == 0
   relay.confirm(edit tx, receiver, 25)
   expect relay.take_notices(sender) == [:error(:unasked)]
   expect relay.take_notices(receiver) == [:error(:receipt)]

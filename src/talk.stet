@@ -75,21 +75,36 @@ fn cancel(edit connection: listener.Connection, route: Route) {
 }
 
 // However the connection ends, even in a panic, its Seat is dropped, and that runs the cleanup.
-unique type Seat { id: EndId } cleanup leave(id)
+unique type Seat { id: EndId, socket: net.ConnId } cleanup leave(id, socket)
 
-fn leave(id: EndId) {
+fn leave(id: EndId, socket: net.ConnId) {
+  if is_cut(id) { net.reset(socket) }
   shared_state.change(Shared, (state, tx) => state.leave(edit tx, id))
 }
+
+fn is_cut(id: EndId) -> Bool { shared_state.read(Shared, state => state.is_cut(id)) }
 
 // Acts as one end of a transfer, until that's refused or done.
 fn take_part(edit connection: listener.Connection, request: Request, scanner: Scanner) {
   seat = Seat {
     id: shared_state.change(Shared, (state, tx) => state.join(edit tx, request, scanner)),
+    socket: connection.socket,
   }
 
+  // A second task makes the cut, since this one may be held up by its peer or by the disk.
+  tasks.cancel_when(
+    () => serve(edit connection, seat.id, request),
+    () => {
+      if relay.cut_of(seat.id).wait_until(() => is_cut(seat.id)) { net.reset(seat.socket) }
+    },
+  )
+}
+
+fn serve(edit connection: listener.Connection, id: EndId, request: Request) {
   connection.idle_timeout = forever  // Its turn may be days away. TCP keepalive drops a dead end.
   loop {
-    for notice in shared_state.change(Shared, (state, _) => state.take_notices(seat.id)) {
+    if is_cut(id) { fail listener.EndReason.aborted }
+    for notice in shared_state.change(Shared, (state, _) => state.take_notices(id)) {
       match notice {
         :waiting | :lost(_) => connection.send(notice.line())
         :promised(_) => {
@@ -102,8 +117,8 @@ fn take_part(edit connection: listener.Connection, request: Request, scanner: Sc
     }
 
     match request.role {
-      :sender => serve_sender(edit connection, seat.id)
-      :receiver(_) => serve_receiver(edit connection, seat.id)
+      :sender => serve_sender(edit connection, id)
+      :receiver(_) => serve_receiver(edit connection, id)
     }
   }
 }
@@ -119,8 +134,9 @@ fn serve_sender(edit connection: listener.Connection, id: EndId) {
   has_work = shared_state.read(Shared, state => state.has_work_for_sender(id, seconds.now()))
   if has_work { return }
 
-  // While the receiver's task has yet to take a chunk, the sender's bytes wait in its socket.
-  if shared_state.read(Shared, state => state.is_backed_up(id)) {
+  // While the receiver's task has yet to take a chunk, or the pacer has yet to cut a line that's
+  // late, the sender's bytes wait in its socket.
+  if shared_state.read(Shared, state => state.is_backed_up(id, seconds.now())) {
     if relay.news_for(id).wait() is :canceled { fail listener.EndReason.draining }
     return
   }
@@ -131,7 +147,8 @@ fn serve_sender(edit connection: listener.Connection, id: EndId) {
 
   if outcome is :input {
     bytes = connection.buffered()
-    count = shared_state.change(Shared, (state, tx) => state.accept(edit tx, id, bytes))
+    count =
+      shared_state.change(Shared, (state, tx) => state.accept(edit tx, id, bytes, seconds.now()))
     connection.skip(count)
   }
 }
