@@ -118,6 +118,20 @@ def a_receiver_that_stalls_is_cut(relay):
     assert were_cut, "the ends weren't cut at T+2"
 
 
+def a_cancel_doesnt_leave_bytes_on_their_way(relay):
+    ann, ct1 = relay.pair()
+    ann.answer_go()
+    ann.answer_go()
+    relay.wait_until(1.5)
+    assert End(relay.port, "ann", "CANCEL ann ct1 update").line() == ["CANCELED"]
+
+    relay.wait_until(3)
+    held = ct1.bytes_held()
+    relay.wait_until(6)
+    late = ct1.read_all() - held
+    assert late <= 0, f"{late} bytes reached ct1 in its session"
+
+
 def run(check, *arguments):
     relay = Relay()
     try:
@@ -129,7 +143,7 @@ def run(check, *arguments):
         relay.process.wait()
 
 
-checks = [(a_receiver_that_stalls_is_cut,)]
+checks = [(a_receiver_that_stalls_is_cut,), (a_cancel_doesnt_leave_bytes_on_their_way,)]
 with ThreadPoolExecutor(len(checks)) as pool:
     failures = [failure for failure in pool.map(lambda check: run(*check), checks) if failure]
 assert not failures, "\n".join(failures)
