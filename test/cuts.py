@@ -9,6 +9,7 @@ import contextlib
 import fcntl
 import os
 import select
+import signal
 import socket
 import struct
 import subprocess
@@ -77,6 +78,7 @@ class Relay:
             env=os.environ | tokens,
             cwd=self.folder,
             stdout=subprocess.PIPE,
+            stderr=subprocess.DEVNULL,
         )
         self.port = int(self.process.stdout.readline().split(b":")[-1])
 
@@ -123,13 +125,53 @@ def a_cancel_doesnt_leave_bytes_on_their_way(relay):
     ann.answer_go()
     ann.answer_go()
     relay.wait_until(1.5)
-    assert End(relay.port, "ann", "CANCEL ann ct1 update").line() == ["CANCELED"]
+    cancel(relay)
 
     relay.wait_until(3)
     held = ct1.bytes_held()
     relay.wait_until(6)
     late = ct1.read_all() - held
     assert late <= 0, f"{late} bytes reached ct1 in its session"
+
+
+def cancel(relay):
+    assert End(relay.port, "ann", "CANCEL ann ct1 update").line() == ["CANCELED"]
+
+
+def book_a_session_for_now(relay):
+    relay.book(0)
+    relay.process.send_signal(signal.SIGHUP)
+
+
+# Each way for a transfer's connections to end, given the relay, the stalled end and the other one.
+ENDINGS = {
+    "nothing": lambda relay, stalled, other: None,
+    "cancel": lambda relay, stalled, other: cancel(relay),
+    "new sender": lambda relay, stalled, other: relay.dial_sender(),
+    "new receiver": lambda relay, stalled, other: relay.dial_receiver(),
+    "other end leaves": lambda relay, stalled, other: other.socket.close(),
+    "half close": lambda relay, stalled, other: stalled.socket.shutdown(socket.SHUT_WR),
+    "bad line": lambda relay, stalled, other: stalled.socket.sendall(b"nonsense\n"),
+    "long line": lambda relay, stalled, other: stalled.socket.sendall(bytes(2000)),
+    "bad receipt": lambda relay, stalled, other: stalled.socket.sendall(b"GOT 300000\n"),
+    "shutdown": lambda relay, stalled, other: relay.process.terminate(),
+    "crash": lambda relay, stalled, other: relay.process.kill(),
+    "session": lambda relay, stalled, other: book_a_session_for_now(relay),
+}
+AFTER_A_CANCEL = ["shutdown", "crash", "session"]
+
+
+def a_stalled_end_is_cut_in_time(relay, role, endings):
+    ann, ct1 = relay.pair()
+    if role == "receiver":
+        ann.answer_go()
+    stalled, other = (ct1, ann) if role == "receiver" else (ann, ct1)
+    for n, ending in enumerate(endings):
+        relay.wait_until(0.3 + n * 0.3)
+        ENDINGS[ending](relay, stalled, other)
+
+    relay.wait_until(1.7 if "session" in endings else 2.7)
+    assert stalled.is_cut()
 
 
 def run(check, *arguments):
@@ -144,6 +186,9 @@ def run(check, *arguments):
 
 
 checks = [(a_receiver_that_stalls_is_cut,), (a_cancel_doesnt_leave_bytes_on_their_way,)]
+for role in ["sender", "receiver"]:
+    for endings in [[it] for it in ENDINGS] + [["cancel", it] for it in AFTER_A_CANCEL]:
+        checks.append((a_stalled_end_is_cut_in_time, role, endings))
 with ThreadPoolExecutor(len(checks)) as pool:
     failures = [failure for failure in pool.map(lambda check: run(*check), checks) if failure]
 assert not failures, "\n".join(failures)
