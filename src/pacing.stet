@@ -11,6 +11,7 @@ pub fn Relay.tick(edit self, edit tx: Tx, now: Second) {
     @replan(edit tx, copy @schedule.plan.timetable, now, @lines.keys(), :outage)
   }
 
+  @cut_debtors(edit tx, (_, second) => now != planned or now >= second + turnaround)
   @drop_abandoned(edit tx, now)
   var ready = Set<Job>()
   for route in @lines.keys() {
@@ -37,6 +38,7 @@ pub fn Relay.change_timetable(edit self, edit tx: Tx, timetable: Frozen<Timetabl
   if timetable == @schedule.plan.timetable { return }
 
   // A session that begins right now also stops the bytes that are on their way.
+  @cut_debtors(edit tx, (scanner, second) => timetable.period_from(second).busy.has(scanner))
   interrupted = @lines.keys_where((route, line) => {
     line.pipe.grants.last() is some(grant)
       and timetable.period_from(grant.second).busy.has(@transfers.at(route).job.scanner)
@@ -80,6 +82,13 @@ fn Relay.take_back_grants(edit self, edit tx: Tx, route: Route, cause: Cause) {
   }
 }
 
+// `must_stop` is given an end's scanner, and a second whose grant that end still owes bytes of.
+fn Relay.cut_debtors(edit self, edit tx: Tx, must_stop: fn(Scanner, Second) -> Bool) {
+  @cut(edit tx, @ends.keys_where((_, end) => {
+    end.debt.seconds().any(second => must_stop(end.scanner, second))
+  }))
+}
+
 // An end may still be at work for a moment after its line has ended, and then this is none.
 fn Relay.route_of(self, id: EndId) -> Route? {
   route = @ends.at(id).request.route
@@ -105,6 +114,11 @@ pub fn Relay.is_backed_up(self, id: EndId, now: Second) -> Bool {
 
 // Takes in the first of these bytes from a sender, and returns how many.
 pub fn Relay.accept(edit self, edit tx: Tx, id: EndId, bytes: [u8], now: Second) -> Size {
+  if @is_in_debt(id) {
+    @ends.at_to_edit(id).debt.accept(bytes.size)
+    return bytes.size
+  }
+
   {
     edit line = @lines.at_to_edit(@route_of(id) else fail pipes.Unasked {})
     tx.wake_all(news_for(line.receiver))
@@ -130,6 +144,8 @@ pub fn Relay.next_chunk(edit self, edit tx: Tx, id: EndId, now: Second) -> Chunk
 
 // The receiver has the transfer's first `total` bytes.
 pub fn Relay.confirm(edit self, edit tx: Tx, id: EndId, total: Offset) {
+  if @is_in_debt(id) { return @ends.at_to_edit(id).debt.confirm(total) }
+
   route = @route_of(id) else return @tell(edit tx, [id], :error(:receipt))
   @lines.at_to_edit(route).pipe.confirm(total) catch _ {
     return @tell(edit tx, [id], :error(:receipt))

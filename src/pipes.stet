@@ -118,3 +118,27 @@ pub fn Pipe.confirm(edit self, total: Offset) fails BadReceipt {
   @confirmed = total
   @grants.retain(grant => total < grant.end)
 }
+
+// ## After a line has ended
+
+// The bytes that one end still has to send or confirm. Each is due by the end of its own grant.
+pub type Debt { paid: Int = 0, grants: List<Grant> = [] }
+
+pub fn no_debt() -> Debt { Debt {} }
+
+pub fn Pipe.senders_debt(self) -> Debt { @debt(@forwarded + @chunk.size, @requested) }
+
+pub fn Pipe.receivers_debt(self) -> Debt { @debt(@confirmed, @forwarded) }
+
+fn Pipe.debt(self, paid: Int, end: Offset) -> Debt {
+  Debt { paid, grants: @grants.map(grant => Grant { ..grant, end: min(grant.end, end) }) }
+}
+
+// Returns the seconds in which the bytes that are still owed were granted.
+pub fn Debt.seconds(self) -> List<Second> {
+  @grants.filter(grant => @paid < grant.end).map(grant => grant.second)
+}
+
+pub fn Debt.accept(edit self, count: Size) { @paid += count }
+
+pub fn Debt.confirm(edit self, total: Offset) { @paid = max(@paid, total) }

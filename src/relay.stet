@@ -5,10 +5,10 @@ part pacing, snapshots
 import shared_state { SharedState, Table, Tx, Visitor }
 import tasks
 import ./parties { Roster, Scanner }
-import ./pipes { Ask, Chunk, Pipe }
+import ./pipes { Ask, Chunk, Debt, Pipe }
 import ./protocol { Cause, Notice, Offset, Request, Route, Terms }
 import ./schedules { Schedule }
-import ./seconds { Second }
+import ./seconds { Second, turnaround }
 import ./spans { Job, Shares }
 import ./timetable { Timetable }
 
@@ -21,7 +21,14 @@ pub shared port Shared = SharedState<Relay>
 // An end is a connection that has made a request. Only its own task writes to its socket, so what
 // it has to be told waits in `notices`.
 pub type EndId = Int
-type End { request: Request, notices: List<Notice> = [], is_cut: Bool = false }
+
+type End {
+  request: Request,
+  scanner: Scanner,
+  notices: List<Notice> = [],
+  debt: Debt = pipes.no_debt(),  // what it had in flight when its line ended
+  is_cut: Bool = false,
+}
 
 const end_changed = tasks.Notify.new()
 const end_was_cut = tasks.Notify.new()
@@ -73,9 +80,7 @@ fn Relay.visit_tables(edit self, edit visitor: Visitor) {
 
 fn Relay.tell(edit self, edit tx: Tx, ids: [EndId], notice: Notice) {
   for id in ids {
-    // An end that has just left has nobody to tell.
-    edit end = @ends.get_to_edit(id) else continue
-    end.notices.push(notice)
+    @ends.at_to_edit(id).notices.push(notice)
     tx.wake_all(news_for(id))
   }
 }
@@ -94,7 +99,7 @@ fn Relay.cut(edit self, edit tx: Tx, ids: [EndId]) {
   }
 }
 
-pub fn Relay.is_cut(self, id: EndId) -> Bool { @ends.get(id) is some(end) and end.is_cut }
+pub fn Relay.is_cut(self, id: EndId) -> Bool { @ends.at(id).is_cut }
 
 // ## Dialing in
 
@@ -102,7 +107,7 @@ pub fn Relay.is_cut(self, id: EndId) -> Bool { @ends.get(id) is some(end) and en
 pub fn Relay.join(edit self, edit tx: Tx, request: Request, scanner: Scanner) -> EndId {
   @last_end += 1
   id = @last_end
-  @ends.put(id, End { request })
+  @ends.put(id, End { request, scanner })
 
   route = request.route
   if @transfers.get(route) is some(transfer) and transfer.terms() != request.terms {
@@ -189,14 +194,20 @@ fn Relay.admit(edit self, route: Route, terms: Terms, has: Offset, scanner: Scan
 
 // ## Leaving
 
-// Forgets an end. It's safe to repeat.
-pub fn Relay.leave(edit self, edit tx: Tx, id: EndId) {
-  route = @ends.get(id)?.request.route else return
-  @ends.remove(id)
+// Takes an end out of its transfer, though it's still connected.
+pub fn Relay.step_out(edit self, edit tx: Tx, id: EndId) {
+  route = @ends.at(id).request.route
   if @waiting.get(route) == id { @waiting.remove(route) }
-  if @lines.get(route) is some(line) and (line.sender == id or line.receiver == id) {
-    @hang_up(edit tx, route)
-  }
+  if @route_of(id) is not none { @hang_up(edit tx, route) }
+}
+
+// Forgets an end, and returns whether its connection has to be reset. It's safe to repeat.
+pub fn Relay.leave(edit self, edit tx: Tx, id: EndId) -> ignorable Bool {
+  if not @ends.has(id) { return false }
+  @step_out(edit tx, id)
+  needs_reset = @is_cut(id) or @is_in_debt(id)
+  @ends.remove(id)
+  needs_reset
 }
 
 // Ends a line, and plans again for whatever it had been granted but hadn't confirmed.
@@ -204,8 +215,17 @@ fn Relay.hang_up(edit self, edit tx: Tx, route: Route, cause: Cause = :stalled) 
   line = copy @lines.at(route)
   @resume_from(edit tx, route, line.pipe.confirmed, cause)
   @tell(edit tx, [line.sender, line.receiver], :error(:peer_left))
+  @remove_line(route)
+}
+
+fn Relay.remove_line(edit self, route: Route) {
+  line = copy (@lines.get(route) else return)
+  @ends.at_to_edit(line.sender).debt = line.pipe.senders_debt()
+  @ends.at_to_edit(line.receiver).debt = line.pipe.receivers_debt()
   @lines.remove(route)
 }
+
+pub fn Relay.is_in_debt(self, id: EndId) -> Bool { not @ends.at(id).debt.seconds().is_empty() }
 
 // Tells the schedule that a transfer still needs grants for all of its bytes from `offset` on.
 fn Relay.resume_from(edit self, edit tx: Tx, route: Route, offset: Offset, cause: Cause) {
@@ -273,6 +293,6 @@ fn Relay.drop_abandoned(edit self, edit tx: Tx, now: Second) {
 fn Relay.forget(edit self, route: Route) {
   job = @transfers.at(route).job
   @schedule.edit_value(schedule => schedule.remove(job))
-  @lines.remove(route)
+  @remove_line(route)
   @transfers.remove(route)
 }

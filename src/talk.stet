@@ -6,7 +6,7 @@ import tasks
 import server/listener
 import ./parties { Directory, Name, Scanner }
 import ./pipes { Chunk }
-import ./protocol { Notice, Problem, Request, Route }
+import ./protocol { Notice, Problem, Request, Role, Route }
 import ./relay { EndId, Shared }
 import ./saving
 import ./seconds
@@ -77,15 +77,16 @@ fn cancel(edit connection: listener.Connection, route: Route) {
 // However the connection ends, even in a panic, its Seat is dropped, and that runs the cleanup.
 unique type Seat { id: EndId, socket: net.ConnId } cleanup leave(id, socket)
 
+// After an ordinary close, the system would go on delivering bytes for as long as that takes.
 fn leave(id: EndId, socket: net.ConnId) {
-  if is_cut(id) { net.reset(socket) }
-  shared_state.change(Shared, (state, tx) => state.leave(edit tx, id))
+  if shared_state.change(Shared, (state, tx) => state.leave(edit tx, id)) { net.reset(socket) }
 }
 
 fn is_cut(id: EndId) -> Bool { shared_state.read(Shared, state => state.is_cut(id)) }
 
 // Acts as one end of a transfer, until that's refused or done.
 fn take_part(edit connection: listener.Connection, request: Request, scanner: Scanner) {
+  Net.reset_on_close(connection.socket)  // so that a crash leaves no bytes on their way either
   seat = Seat {
     id: shared_state.change(Shared, (state, tx) => state.join(edit tx, request, scanner)),
     socket: connection.socket,
@@ -93,12 +94,40 @@ fn take_part(edit connection: listener.Connection, request: Request, scanner: Sc
 
   // A second task makes the cut, since this one may be held up by its peer or by the disk.
   tasks.cancel_when(
-    () => serve(edit connection, seat.id, request),
+    () => serve(edit connection, seat.id, request) catch Problem(problem) {
+      send_away(edit connection, seat.id, request.role, problem)
+    },
     () => {
       if relay.cut_of(seat.id).wait_until(() => is_cut(seat.id)) { net.reset(seat.socket) }
     },
   )
 }
+
+// An end that has bytes in flight hears its last line at once. But it stays connected until it has
+// sent or confirmed them, so that it can still be cut.
+fn send_away(edit connection: listener.Connection, id: EndId, role: Role, problem: Problem) {
+  shared_state.change(Shared, (state, tx) => state.step_out(edit tx, id))
+  if not is_in_debt(id) { fail problem }
+
+  connection.send(Notice.error(problem).line())
+  connection.flush()
+  Net.shutdown(connection.socket)
+  Net.reset_on_close(connection.socket)  // The shutdown has undone this.
+  while is_in_debt(id) {
+    connection.mark_idle()
+    match role {
+      :sender => {
+        if connection.buffered_size() == 0 { connection.fill_buffer() }
+        take_bytes(edit connection, id)
+      }
+      :receiver(_) => take_receipt(id, connection.read_line(max_line_size))
+    }
+  }
+
+  fail listener.EndReason.closed
+}
+
+fn is_in_debt(id: EndId) -> Bool { shared_state.read(Shared, state => state.is_in_debt(id)) }
 
 fn serve(edit connection: listener.Connection, id: EndId, request: Request) {
   connection.idle_timeout = forever  // Its turn may be days away. TCP keepalive drops a dead end.
@@ -145,12 +174,14 @@ fn serve_sender(edit connection: listener.Connection, id: EndId) {
     shared_state.read(Shared, state => state.has_work_for_sender(id, seconds.now()))
   })
 
-  if outcome is :input {
-    bytes = connection.buffered()
-    count =
-      shared_state.change(Shared, (state, tx) => state.accept(edit tx, id, bytes, seconds.now()))
-    connection.skip(count)
-  }
+  if outcome is :input { take_bytes(edit connection, id) }
+}
+
+fn take_bytes(edit connection: listener.Connection, id: EndId) {
+  bytes = connection.buffered()
+  count =
+    shared_state.change(Shared, (state, tx) => state.accept(edit tx, id, bytes, seconds.now()))
+  connection.skip(count)
 }
 
 // Passes on a chunk if there is one, and then waits for a receipt or for other news.
@@ -163,6 +194,10 @@ fn serve_receiver(edit connection: listener.Connection, id: EndId) {
     shared_state.read(Shared, state => state.has_work_for_receiver(id, seconds.now()))
   }) else return
 
+  take_receipt(id, line)
+}
+
+fn take_receipt(id: EndId, line: [u8]) {
   total = protocol.parse_receipt(line.utf8_lossy()) else fail Problem.syntax
   shared_state.change(Shared, (state, tx) => state.confirm(edit tx, id, total))
 }

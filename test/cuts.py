@@ -45,6 +45,18 @@ class End:
         assert word == "GO", word
         self.socket.sendall(bytes(int(count)))
 
+    def receive_up_to(self, total):
+        held = 0
+        while held < total:
+            word, offset, count = self.line()
+            assert word == "DATA", word
+            held = int(offset)
+            while held < int(offset) + int(count):
+                piece = self.socket.recv(int(offset) + int(count) - held)
+                assert piece, "the connection has ended"
+                held += len(piece)
+            self.socket.sendall(f"GOT {held}\n".encode())
+
     def is_cut(self):
         """Whether a reset has come. Nothing can then cross the link in either direction."""
         poll = select.poll()
@@ -138,6 +150,25 @@ def cancel(relay):
     assert End(relay.port, "ann", "CANCEL ann ct1 update").line() == ["CANCELED"]
 
 
+def an_end_that_keeps_up_still_hears_why_it_is_sent_away(relay, role):
+    """It takes a second and a half over each grant, and a cancel comes while it has two."""
+    ann, ct1 = relay.pair()
+    if role == "receiver":
+        ann.answer_go()
+        ann.answer_go()
+    relay.wait_until(1.2)
+    cancel(relay)
+    for second in [0, 1]:
+        relay.wait_until(second + 1.5)
+        if role == "sender":
+            ann.answer_go()
+        else:
+            ct1.receive_up_to((second + 1) * 50_000)
+
+    end = ann if role == "sender" else ct1
+    assert end.line() == ["ERR", "canceled"] and end.socket.recv(1) == b""
+
+
 def book_a_session_for_now(relay):
     relay.book(0)
     relay.process.send_signal(signal.SIGHUP)
@@ -185,8 +216,12 @@ def run(check, *arguments):
         relay.process.wait()
 
 
-checks = [(a_receiver_that_stalls_is_cut,), (a_cancel_doesnt_leave_bytes_on_their_way,)]
+checks = [
+    (a_receiver_that_stalls_is_cut,),
+    (a_cancel_doesnt_leave_bytes_on_their_way,),
+]
 for role in ["sender", "receiver"]:
+    checks.append((an_end_that_keeps_up_still_hears_why_it_is_sent_away, role))
     for endings in [[it] for it in ENDINGS] + [["cancel", it] for it in AFTER_A_CANCEL]:
         checks.append((a_stalled_end_is_cut_in_time, role, endings))
 with ThreadPoolExecutor(len(checks)) as pool:
