@@ -77,9 +77,10 @@ class End:
 
 
 class Relay:
-    """A link of 50,000 bytes a second that opens at T. ct1 has a session from T+4 to T+12."""
+    """A link that opens at T. ct1 has a session from T+4 to T+12, and six seconds' bytes to get."""
 
-    def __init__(self):
+    def __init__(self, rate):
+        self.rate = rate
         self.t = int(time.time()) + 4
         self.folder = tempfile.mkdtemp(dir=".")
         self.book(4)
@@ -96,7 +97,7 @@ class Relay:
 
     def book(self, session_start):
         with open(f"{self.folder}/new", "w") as file:
-            print("capacity 50000", file=file)
+            print("capacity", self.rate, file=file)
             print("capacity 0", stamp(0), stamp(self.t), file=file)
             print("session ct1", stamp(self.t + session_start), stamp(self.t + 12), file=file)
         os.rename(f"{self.folder}/new", f"{self.folder}/timetable")
@@ -105,10 +106,10 @@ class Relay:
         time.sleep(max(self.t + seconds - time.time(), 0))
 
     def dial_sender(self):
-        return End(self.port, "ann", f"SEND ct1 update 300000 {stamp(self.t + 30)}")
+        return End(self.port, "ann", f"SEND ct1 update {6 * self.rate} {stamp(self.t + 30)}")
 
     def dial_receiver(self):
-        return End(self.port, "ct1", f"RECEIVE ann update 300000 {stamp(self.t + 30)} 0")
+        return End(self.port, "ct1", f"RECEIVE ann update {6 * self.rate} {stamp(self.t + 30)} 0")
 
     def pair(self):
         sender = self.dial_sender()
@@ -169,6 +170,17 @@ def an_end_that_keeps_up_still_hears_why_it_is_sent_away(relay, role):
     assert end.line() == ["ERR", "canceled"] and end.socket.recv(1) == b""
 
 
+def a_receiver_that_keeps_up_isnt_cut(relay):
+    """It reads each second's bytes late, so the next second's are waiting behind them."""
+    ann, ct1 = relay.pair()
+    with ThreadPoolExecutor(1) as pool:
+        pool.submit(lambda: [ann.answer_go() for _ in range(3)])
+        for second in range(3):
+            relay.wait_until(second + 1.2)
+            ct1.receive_up_to((second + 1) * relay.rate)
+    assert not ann.is_cut() and not ct1.is_cut()
+
+
 def book_a_session_for_now(relay):
     relay.book(0)
     relay.process.send_signal(signal.SIGHUP)
@@ -205,25 +217,28 @@ def a_stalled_end_is_cut_in_time(relay, role, endings):
     assert stalled.is_cut()
 
 
-def run(check, *arguments):
-    relay = Relay()
+def run(check, *arguments, rate=50_000):
+    relay = Relay(rate)
     try:
         check(relay, *arguments)
     except Exception as error:
-        return f"{check.__name__}{list(arguments)}: {error!r}"
+        return f"{check.__name__}{list(arguments)} at {rate}: {error!r}"
     finally:
         relay.process.kill()
         relay.process.wait()
 
 
-checks = [
-    (a_receiver_that_stalls_is_cut,),
-    (a_cancel_doesnt_leave_bytes_on_their_way,),
-]
-for role in ["sender", "receiver"]:
-    checks.append((an_end_that_keeps_up_still_hears_why_it_is_sent_away, role))
-    for endings in [[it] for it in ENDINGS] + [["cancel", it] for it in AFTER_A_CANCEL]:
-        checks.append((a_stalled_end_is_cut_in_time, role, endings))
-with ThreadPoolExecutor(len(checks)) as pool:
-    failures = [failure for failure in pool.map(lambda check: run(*check), checks) if failure]
+with ThreadPoolExecutor(100) as pool:
+    results = [
+        pool.submit(run, a_receiver_that_stalls_is_cut),
+        pool.submit(run, a_cancel_doesnt_leave_bytes_on_their_way),
+    ]
+    for role in ["sender", "receiver"]:
+        results.append(pool.submit(run, an_end_that_keeps_up_still_hears_why_it_is_sent_away, role))
+        for endings in [[it] for it in ENDINGS] + [["cancel", it] for it in AFTER_A_CANCEL]:
+            results.append(pool.submit(run, a_stalled_end_is_cut_in_time, role, endings))
+    for rate in [1_000_000]:
+        results.append(pool.submit(run, a_receiver_that_keeps_up_isnt_cut, rate=rate))
+
+failures = [result.result() for result in results if result.result()]
 assert not failures, "\n".join(failures)
