@@ -170,13 +170,13 @@ def an_end_that_keeps_up_still_hears_why_it_is_sent_away(relay, role):
     assert end.line() == ["ERR", "canceled"] and end.socket.recv(1) == b""
 
 
-def a_receiver_that_keeps_up_isnt_cut(relay):
+def a_receiver_that_keeps_up_isnt_cut(relay, delay):
     """It reads each second's bytes late, so the next second's are waiting behind them."""
     ann, ct1 = relay.pair()
     with ThreadPoolExecutor(1) as pool:
         pool.submit(lambda: [ann.answer_go() for _ in range(3)])
         for second in range(3):
-            relay.wait_until(second + 1.2)
+            relay.wait_until(second + delay)
             ct1.receive_up_to((second + 1) * relay.rate)
     assert not ann.is_cut() and not ct1.is_cut()
 
@@ -237,8 +237,9 @@ with ThreadPoolExecutor(100) as pool:
         results.append(pool.submit(run, an_end_that_keeps_up_still_hears_why_it_is_sent_away, role))
         for endings in [[it] for it in ENDINGS] + [["cancel", it] for it in AFTER_A_CANCEL]:
             results.append(pool.submit(run, a_stalled_end_is_cut_in_time, role, endings))
-    for rate in [1_000_000]:
-        results.append(pool.submit(run, a_receiver_that_keeps_up_isnt_cut, rate=rate))
+    for rate in [1_000, 50_000, 250_000, 500_000, 1_000_000, 2_000_000, 4_000_000]:
+        for delay in [0.6, 1.2]:
+            results.append(pool.submit(run, a_receiver_that_keeps_up_isnt_cut, delay, rate=rate))
 
 failures = [result.result() for result in results if result.result()]
 assert not failures, "\n".join(failures)
