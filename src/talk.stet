@@ -187,7 +187,7 @@ fn take_bytes(edit connection: listener.Connection, id: EndId) {
 // Passes on a chunk if there is one, and then waits for a receipt or for other news.
 fn serve_receiver(edit connection: listener.Connection, id: EndId) {
   next = shared_state.change(Shared, (state, tx) => state.next_chunk(edit tx, id, seconds.now()))
-  if next is some(chunk) { forward(edit connection, chunk) }
+  if next is some(chunk) { forward(edit connection, id, chunk) }
 
   connection.mark_idle()
   line = connection.read_line_or(max_line_size, relay.news_for(id), () => {
@@ -202,12 +202,27 @@ fn take_receipt(id: EndId, line: [u8]) {
   shared_state.change(Shared, (state, tx) => state.confirm(edit tx, id, total))
 }
 
-// A write that outlasts its grant could run into a session, so it ends the connection instead.
-fn forward(edit connection: listener.Connection, chunk: Chunk) {
-  tasks.limit_waits(seconds.time_until(chunk.expires), () => {
-    connection.send(concat(["DATA {chunk.offset} {chunk.bytes.size}\n", chunk.bytes]))
-    connection.flush()
-  })
+// Writes a chunk, and takes the receipts that come meanwhile. If those had to wait for the write, a
+// receiver that has confirmed the second before would look late.
+fn forward(edit connection: listener.Connection, id: EndId, chunk: Chunk) {
+  connection.flush()
+  socket = connection.socket
+  frame = concat(["DATA {chunk.offset} {chunk.bytes.size}\n", chunk.bytes])
+  var sent = 0
+  loop {
+    while connection.buffered_size() > 0 or Net.peek(socket) is not :quiet {
+      take_receipt(id, connection.read_line(max_line_size)) catch Problem(problem) {
+        if sent == 0 { fail problem }
+        fail listener.EndReason.aborted  // An ERR line would be taken for the chunk's bytes.
+      }
+    }
+
+    if seconds.now() >= chunk.expires { fail listener.EndReason.aborted }
+    :sent(count) = Net.write_some(socket, frame[sent..]) else fail listener.EndReason.aborted
+    sent += count
+    if sent == frame.size { return }
+    if Net.wait_for_any([socket], [socket]) is not :ready(_) { fail listener.EndReason.aborted }
+  }
 }
 
 // The listener calls this whenever a connection ends, unless handle_connection returned normally.
