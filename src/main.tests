@@ -477,6 +477,21 @@ test "a restart remembers what has arrived, and forgets what was canceled" {
   })
 }
 
+test "a transfer whose last receipt was cut off is still done after a restart" {
+  with_relay(() => {
+    var ends = pair("ct", "ann", "log", 100, 20)
+    ends[0].run(4)
+    ends = redial(ends, has: 100)
+    run(edit ends, 6)
+    for end in ends { expect end.notices.last() == "DONE" }
+
+    send_sigterm()
+    start([])
+    var sender = ends[0].redial()
+    expect sender.read_line(20) == "DONE"
+  })
+}
+
 test "while the disk is full, promises are kept but no new one is given" {
   with_relay(() => {
     var ends = pair("ct", "ann", "log", 500, 7)
