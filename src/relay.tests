@@ -298,3 +298,32 @@ test "a transfer is dropped a day after its deadline, unless its ends are connec
   _ = relay.run_second(20 + 86_400, [])
   expect relay.transfers.keys() == [route("slow")]
 }
+
+// ## Restarts
+
+type Progress = Int where 0 <= it <= 3
+type Step = dial(Progress) | run | drop_ends | cancel
+
+test "whatever has happened, a restart keeps open transfers open and finished ones finished" (
+  steps: [Step; 8],
+) {
+  roster = Roster { scanners: ["ct"], engineers: ["ann"] }
+  var relay = quiet_relay(), tx = Tx.for_test()
+  for step in steps {
+    now = relay.schedule.plan.start()
+    match step {
+      :dial(tens) => {
+        _ = relay.dial("a", 30, 50, :receiver(tens * 10))
+        _ = relay.dial("a", 30, 50, :sender)
+      }
+      :run => _ = relay.run_second(now, if relay.lines.is_empty() { [] } else { ["a"] })
+      :drop_ends => relay.drop_ends()
+      :cancel => _ = relay.cancel(edit tx, route("a"))
+    }
+
+    timetable = Timetable { usual_rate: 10, changes: [], sessions: [] }
+    restored = Relay.restore(relay.snapshot(), roster, timetable, now)
+    expect restored.transfers.keys() == relay.transfers.keys()
+    expect restored.arrived.keys() == relay.arrived.keys()
+  }
+}
