@@ -261,7 +261,8 @@ fn Relay.finish(edit self, route: Route) {
     @arrived.remove(oldest)
   }
 
-  @arrived.put(route, copy @transfers.at(route))
+  transfer = @transfers.at(route)
+  @arrived.put(route, Transfer { ..transfer, confirmed: transfer.size })
   @forget(route)
 }
 
