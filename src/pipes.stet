@@ -27,6 +27,8 @@ pub fn Pipe.new(at: Offset) -> Pipe {
 }
 
 pub fn Pipe.grant(edit self, bytes: Size, now: Second) {
+  claim @grants == old @grants + [Grant { second: now, end: old @granted + bytes }]
+
   @granted += bytes
   @grants.push(Grant { second: now, end: @granted })
 }
