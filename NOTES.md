@@ -30,7 +30,7 @@ None.
 - A transfer with nothing to move is done at once, whatever its deadline.
 - A second connection for the same end of a transfer replaces the first.
 - A grant's two seconds count from the start of its second, even if a slow disk holds up the first `GO`. One that's taken back before its `GO` cuts nobody.
-- An end that's sent `ERR` with bytes in flight still has to send or confirm them in their two seconds, unless it hangs up, or it's cut. A shutdown, a crash or a line that's too long cuts it at once.
+- An end that hangs up with bytes in flight, even by a half close, or that sends a line that's too long, is cut at once.
 - A new session counts as booked for right now if it overlaps the two seconds of a transfer's latest grant.
 - Bytes that a session or an outage takes back after they were passed on, but before `GOT`, can cost only their own transfer its promise.
 - While the disk fails, promised transfers go on, and a new request or a cancel gets `ERR down`. It has still taken effect, but may not survive a restart.
