@@ -9,6 +9,11 @@ pub const max_chunk_size = 64 << 10
 // In `second`, the pipe was granted more bytes, up to the offset `end`.
 pub data Grant { second: Second, end: Offset }
 
+// The second in which the byte at `offset` was granted, if it's under one of these grants.
+pub spec fn second_of(grants: [Grant], offset: Int) -> Second? {
+  grants.first_where(grant => offset < grant.end)?.second
+}
+
 // Each offset is how far the transfer has got in one stage.
 pub type Pipe {
   pub readonly granted: Offset,
@@ -21,13 +26,34 @@ pub type Pipe {
 }
   // No byte is asked for or passed on unless it has been granted.
   claim @confirmed <= @forwarded and @forwarded + @chunk.size <= @requested <= @granted
+  // **Deadlines.** Every unconfirmed byte is under a grant, and every grant has such a byte.
+  claim @granted == (@grants.last()?.end else @confirmed)
+  claim every grant in @grants { @confirmed < grant.end }
+  claim every later in 0..@grants.size {
+    every earlier in 0..later {
+      @grants[earlier].end < @grants[later].end and @grants[earlier].second <= @grants[later].second
+    }
+  }
+  // Until it's confirmed, a byte stays under the second in which it was granted.
+  claim every method {
+    every offset in @confirmed..old @granted {
+      second_of(@grants, offset) == second_of(old @grants, offset)
+    }
+  }
+
+// Whether `now` is one of the two seconds of this byte's own grant.
+pub spec fn Pipe.may_move(self, offset: Int, now: Second) -> Bool {
+  second_of(@grants, offset) is some(second) and second <= now < second + turnaround
+}
 
 pub fn Pipe.new(at: Offset) -> Pipe {
   Pipe { granted: at, requested: at, forwarded: at, confirmed: at }
 }
 
 pub fn Pipe.grant(edit self, bytes: Size, now: Second) {
+  require bytes > 0 and @is_on_time(now)
   claim @grants == old @grants + [Grant { second: now, end: old @granted + bytes }]
+  claim every offset in old @granted..@granted { second_of(@grants, offset) == now }
 
   @granted += bytes
   @grants.push(Grant { second: now, end: @granted })
@@ -36,11 +62,23 @@ pub fn Pipe.grant(edit self, bytes: Size, now: Second) {
 // Whether the ends are keeping up, so that bytes may move. Looking at the clock, and not just at
 // what's been granted, keeps a session safe even if the pacer is held up.
 pub fn Pipe.is_on_time(self, now: Second) -> Bool {
+  claim result == @has_no_expired_grant(now)
+  claim if result {
+    every offset in @confirmed..@granted { @may_move(offset, now) }
+  } else {
+    any grant in @grants {
+      @confirmed <= grant.end - 1 and not @may_move(grant.end - 1, now)
+    }
+  }
+
   @grants.all(grant => grant.second <= now < grant.second + turnaround)
 }
 
 // Whether any bytes have been asked for and not confirmed. Only a reset can stop those.
 pub fn Pipe.has_bytes_in_flight(self) -> Bool { @confirmed < @requested }
+
+// The offset of the next byte that the sender will send.
+pub spec fn Pipe.taken_in(self) -> Int { @forwarded + @chunk.size }
 
 spec fn Pipe.has_no_expired_grant(self, now: Second) -> Bool {
   every grant in @grants { grant.second <= now < grant.second + turnaround }
@@ -60,6 +98,10 @@ pub fn Pipe.next_ask(edit self, now: Second) -> Ask? {
     ask.offset == old @requested and ask.offset + ask.count <= @granted
   }
 
+  claim if result is some(ask) {
+    every offset in ask.offset..ask.offset + ask.count { @may_move(offset, now) }
+  }
+
   if not @has_ask(now) { return none }
   ask = Ask { offset: @requested, count: @granted - @requested }
   @requested = @granted
@@ -73,6 +115,7 @@ pub fn Pipe.can_accept(self, now: Second) -> Bool {
 // Takes in the first of these bytes from the sender, and returns how many.
 pub fn Pipe.accept(edit self, bytes: [u8], now: Second) -> Size fails Unasked {
   claim if not @has_no_expired_grant(now) { identical(self, old self) }
+  claim every offset in (old self).taken_in()..@taken_in() { @may_move(offset, now) }
 
   if bytes.size > @requested - @forwarded - @chunk.size { fail Unasked {} }
   if not @can_accept(now) { return 0 }
@@ -103,6 +146,14 @@ pub fn Pipe.next_chunk(edit self, now: Second) -> Chunk? {
   claim if result is some(chunk) {
     chunk.offset == old @forwarded and chunk.offset + chunk.bytes.size == @forwarded <= @granted
   }
+
+  claim if result is some(chunk) {
+    every offset in chunk.offset..@forwarded {
+      @may_move(offset, now) and second_of(@grants, offset) == chunk.expires - turnaround
+    }
+  }
+
+  claim never panics
 
   if not @has_chunk(now) { return none }
   offset = @forwarded
