@@ -23,9 +23,19 @@ pub type Pipe {
 
   chunk: List<u8> = [],                   // the bytes from `forwarded` on that the sender has sent
   pub readonly grants: List<Grant> = [],  // those that aren't confirmed in full, oldest first
+
+  // Every byte that the sender has sent, from the offset at which the pipe was made.
+  pub readonly origin: ProofOnly<Offset>,
+  pub readonly sent: ProofOnly<List<u8>> = proof_only([]),
 }
   // No byte is asked for or passed on unless it has been granted.
   claim @confirmed <= @forwarded and @forwarded + @chunk.size <= @requested <= @granted
+  // **Contents.** The pipe holds exactly the bytes that were sent and haven't been handed on.
+  claim @origin <= @confirmed and @origin + @sent.size == @taken_in()
+  claim @chunk == @sent[@forwarded - @origin..]
+  claim every method except [accept] { @sent == old @sent }
+  claim every method except [next_chunk] { @forwarded == old @forwarded }
+  claim every method { @origin == old @origin }
   // **Deadlines.** Every unconfirmed byte is under a grant, and every grant has such a byte.
   claim @granted == (@grants.last()?.end else @confirmed)
   claim every grant in @grants { @confirmed < grant.end }
@@ -47,7 +57,9 @@ pub spec fn Pipe.may_move(self, offset: Int, now: Second) -> Bool {
 }
 
 pub fn Pipe.new(at: Offset) -> Pipe {
-  Pipe { granted: at, requested: at, forwarded: at, confirmed: at }
+  claim result.origin == at and result.granted == at
+
+  Pipe { granted: at, requested: at, forwarded: at, confirmed: at, origin: proof_only(at) }
 }
 
 pub fn Pipe.grant(edit self, bytes: Size, now: Second) {
@@ -102,6 +114,10 @@ pub fn Pipe.next_ask(edit self, now: Second) -> Ask? {
     every offset in ask.offset..ask.offset + ask.count { @may_move(offset, now) }
   }
 
+  // Each granted byte is asked for once, in order, and as soon as it can be.
+  claim (result is not none) == (old @requested < @granted and @has_no_expired_grant(now))
+  claim @requested == old @requested + (result?.count else 0)
+
   if not @has_ask(now) { return none }
   ask = Ask { offset: @requested, count: @granted - @requested }
   @requested = @granted
@@ -116,12 +132,21 @@ pub fn Pipe.can_accept(self, now: Second) -> Bool {
 pub fn Pipe.accept(edit self, bytes: [u8], now: Second) -> Size fails Unasked {
   claim if not @has_no_expired_grant(now) { identical(self, old self) }
   claim every offset in (old self).taken_in()..@taken_in() { @may_move(offset, now) }
+  claim fails == ((old self).taken_in() + bytes.size > @requested)
+  claim if succeeds {
+    result <= bytes.size and @sent == old @sent + bytes[..result]
+  } else {
+    identical(self, old self)
+  }
+
+  claim if succeeds and (old self).can_accept(now) and bytes.size > 0 { result > 0 }
 
   if bytes.size > @requested - @forwarded - @chunk.size { fail Unasked {} }
   if not @can_accept(now) { return 0 }
 
   taken = bytes.first_items(max_chunk_size - @chunk.size)
   @chunk.extend(taken)
+  @sent = proof_only(@sent + taken)
   taken.size
 }
 
@@ -153,6 +178,14 @@ pub fn Pipe.next_chunk(edit self, now: Second) -> Chunk? {
     }
   }
 
+  // **Contents.** The receiver is handed the very bytes that the sender sent for those offsets.
+  claim if result is some(chunk) {
+    chunk.bytes.size > 0 and chunk.bytes == @sent[chunk.offset - @origin..@forwarded - @origin]
+  } else {
+    identical(self, old self)
+  }
+
+  claim (result is not none) == (old @forwarded < @taken_in() and @has_no_expired_grant(now))
   claim never panics
 
   if not @has_chunk(now) { return none }
@@ -166,6 +199,8 @@ pub fn Pipe.next_chunk(edit self, now: Second) -> Chunk? {
 // The receiver has the transfer's first `total` bytes.
 pub fn Pipe.confirm(edit self, total: Offset) fails BadReceipt {
   claim every grant in old @grants { grant.end <= @confirmed or @grants.has(grant) }
+  claim succeeds == (old @confirmed <= total <= @forwarded)
+  claim if succeeds { @confirmed == total } else { identical(self, old self) }
 
   if not (@confirmed <= total <= @forwarded) { fail BadReceipt {} }
   @confirmed = total
