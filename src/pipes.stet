@@ -211,22 +211,86 @@ pub fn Pipe.confirm(edit self, total: Offset) fails BadReceipt {
 
 // The bytes that one end still has to send or confirm. Each is due by the end of its own grant.
 pub type Debt { paid: Int = 0, grants: List<Grant> = [] }
+  claim every later in 0..@grants.size {
+    every earlier in 0..later { @grants[earlier].second <= @grants[later].second }
+  }
 
-pub fn no_debt() -> Debt { Debt {} }
+// The second in which the byte at `offset` was granted, if that byte is still owed.
+pub spec fn Debt.second_owed(self, offset: Int) -> Second? {
+  if offset < @paid { none } else { second_of(@grants, offset) }
+}
 
-pub fn Pipe.senders_debt(self) -> Debt { @debt(@forwarded + @chunk.size, @requested) }
+pub spec fn Debt.is_paid(self) -> Bool {
+  every offset: Int { @second_owed(offset) is none }
+}
 
-pub fn Pipe.receivers_debt(self) -> Debt { @debt(@confirmed, @forwarded) }
+// Whether the debt is for just the pipe's bytes from `start` to `end`, each with its own deadline.
+pub spec fn Debt.is_for(self, pipe: Pipe, start: Int, end: Int) -> Bool {
+  every offset: Int {
+    if start <= offset < end {
+      @second_owed(offset) is some(second) and second == second_of(pipe.grants, offset)
+    } else {
+      @second_owed(offset) is none
+    }
+  }
+}
+
+pub fn no_debt() -> Debt {
+  claim result.is_paid()
+
+  Debt {}
+}
+
+// A sender owes the bytes that it was asked for and hasn't sent.
+pub fn Pipe.senders_debt(self) -> Debt {
+  claim result.is_for(self, @taken_in(), @requested)
+
+  @debt(@forwarded + @chunk.size, @requested)
+}
+
+// A receiver owes a receipt for the bytes that it was handed.
+pub fn Pipe.receivers_debt(self) -> Debt {
+  claim result.is_for(self, @confirmed, @forwarded)
+
+  @debt(@confirmed, @forwarded)
+}
 
 fn Pipe.debt(self, paid: Int, end: Offset) -> Debt {
+  claim if end <= @granted and @confirmed <= paid { result.is_for(self, paid, end) }
+
   Debt { paid, grants: @grants.map(grant => Grant { ..grant, end: min(grant.end, end) }) }
 }
 
-// Returns the seconds in which the bytes that are still owed were granted.
+// Returns the seconds in which the bytes that are still owed were granted. While any are, it also
+// has those of the line's later grants, since a session that overlaps the latest one cuts its ends.
 pub fn Debt.seconds(self) -> List<Second> {
+  claim result.is_empty() == @is_paid()
+  claim every offset: Int {
+    if @second_owed(offset) is some(second) { result.has(second) }
+  }
+
+  // None runs out before the first byte that's owed does, so an end that keeps up isn't cut.
+  claim every second in result { @second_owed(@paid) is some(first) and first <= second }
+
+  prove (@second_owed(@paid) is not none) == any grant in @grants { @paid < grant.end }
   @grants.filter(grant => @paid < grant.end).map(grant => grant.second)
 }
 
-pub fn Debt.accept(edit self, count: Size) { @paid += count }
+// The sender has sent the next `count` bytes.
+pub fn Debt.accept(edit self, count: Size) {
+  claim every offset: Int {
+    @second_owed(offset)
+      == (if offset < old @paid + count { none } else { (old self).second_owed(offset) })
+  }
 
-pub fn Debt.confirm(edit self, total: Offset) { @paid = max(@paid, total) }
+  @paid += count
+}
+
+// The receiver has the transfer's first `total` bytes.
+pub fn Debt.confirm(edit self, total: Offset) {
+  claim every offset: Int {
+    @second_owed(offset) == (if offset < total { none } else { (old self).second_owed(offset) })
+  }
+
+  @paid = max(@paid, total)
+}
