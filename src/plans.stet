@@ -10,6 +10,9 @@ pub type Plan { pub readonly timetable: Frozen<Timetable>, pub readonly spans: L
   claim every at in 1..@spans.size { @spans[at - 1].period.end == @spans[at].period.start }
   // So what's proved of a span's period holds of the timetable too.
   claim every span in @spans { @timetable.allows(span.period) }
+  // None of the link's time is left out, so a plan that's full means a link that's full.
+  claim every span in @spans { @timetable.is_fully_offered_by(span.period) }
+  claim @spans.size == 0 or @spans[@spans.size - 1].period.end == end_of_time
 
 pub fn Plan.new(take timetable: Frozen<Timetable>, start: Second) -> Plan {
   claim result.start() == start and identical(result.timetable, timetable)
@@ -135,7 +138,7 @@ pub fn Plan.pop_second(edit self) -> Span {
   require @start() < end_of_time
   claim result.period.start == (old self).start() and result.period.end == result.period.start + 1
   claim @timetable.allows(result.period) and identical(@timetable, old @timetable)
-  claim @start() >= result.period.end
+  claim @start() == result.period.end and @timetable.is_fully_offered_by(result.period)
   claim every job: Job {
     @bytes_for(job) + result.shares.of(job) == (old self).bytes_for(job)
   }

@@ -123,7 +123,7 @@ pub fn Schedule.grant_second(edit self, ready: Set<Job>) -> Shares {
   }
 
   claim every job: Job { @needs.of(job) == (old @needs).of(job) - result.of(job) }
-  claim @plan.start() > second and identical(@plan.timetable, old @plan.timetable)
+  claim @plan.start() == second + 1 and identical(@plan.timetable, old @plan.timetable)
 
   @postpone_all_but(ready)
   borrowers = ready.keys().sorted_by(job => job.urgency())

@@ -20,10 +20,22 @@ pub spec fn Timetable.is_booked(self, scanner: Scanner, second: Int) -> Bool {
   }
 }
 
+// Whether a grant in this second could still be moving in one of the scanner's sessions.
+pub spec fn Timetable.is_closed(self, scanner: Scanner, second: Int) -> Bool {
+  @is_booked(scanner, second) or @is_booked(scanner, second + 1)
+}
+
 pub spec fn Timetable.can_carry(self, second: Int, bytes: Int) -> Bool {
   (every change in @changes {
     if change.start <= second < change.end { bytes <= change.rate }
   }) and (bytes <= @usual_rate or any change in @changes { change.start <= second < change.end })
+}
+
+// The most that the link can carry in a second.
+pub spec fn Timetable.rate_at(self, second: Int) -> Int {
+  claim result >= 0 and @can_carry(second, result) and not @can_carry(second, result + 1)
+
+  @changes.filter(it => it.start <= second < it.end).map(it => Int(it.rate)).min() else @usual_rate
 }
 
 // A run of seconds that are all alike. In each, up to `rate` bytes may be granted, but none to the
@@ -44,10 +56,17 @@ pub spec fn Timetable.allows(self, period: Period) -> Bool {
       or any change in @changes { change.start <= period.start and period.end <= change.end })
 }
 
+// Whether the period has all of the link's rate, and holds no scanner back without a session.
+pub spec fn Timetable.is_fully_offered_by(self, period: Period) -> Bool {
+  every second in period.start..period.end {
+    @rate_at(second) <= period.rate and every scanner in period.busy { @is_closed(scanner, second) }
+  }
+}
+
 // Returns the period that begins at `start`, and lasts until something in the timetable changes.
 pub fn Timetable.period_from(self, start: Second) -> Period {
   require start < end_of_time
-  claim result.start == start and @allows(result)
+  claim result.start == start and @allows(result) and @is_fully_offered_by(result)
 
   (rate, rate_end) = @rate_from(start)
   (busy, busy_end) = @busy_from(start)
@@ -62,6 +81,8 @@ fn Timetable.rate_from(self, start: Second) -> (Rate, Second) {
 
   claim result.0 == @usual_rate
     or any change in @changes { change.start <= start and result.1 <= change.end }
+
+  claim every second in start..result.1 { not @can_carry(second, result.0 + 1) }
 
   var lowest: Rate? = none, end: Second = end_of_time
   for at, change in @changes {
@@ -85,6 +106,14 @@ fn Timetable.busy_from(self, start: Second) -> (List<Scanner>, Second) {
   claim every session in @sessions {
     if session.start - turnaround + 1 < result.1 and start < session.end {
       result.0.has(session.scanner)
+    }
+  }
+
+  claim every scanner in result.0 {
+    any session in @sessions {
+      session.scanner == scanner
+        and session.start - turnaround + 1 <= start
+        and result.1 <= session.end
     }
   }
 
