@@ -1,4 +1,5 @@
 // The promises that the relay has made, and the plan that keeps them.
+import ./bottlenecks { supply }
 import ./plans { Plan }
 import ./seconds { Second, turnaround }
 import ./spans { Job, Shares, Span }
@@ -14,12 +15,45 @@ pub type Schedule {
     @plan.bytes_for(job) == (if @promised.has(job) { @needs.of(job) } else { 0 })
   }
 
+// **Promises can be kept.** No group of them needs more than the timetable has for that group.
+pub proof fn promises_fit(schedule: Schedule, jobs: [Job]) {
+  require jobs.all_distinct(job => job) and every job in jobs { schedule.promised.has(job) }
+  claim jobs.sum(job => schedule.needs.of(job))
+    <= supply(schedule.plan.timetable, schedule.plan.start(), jobs)
+
+  bottlenecks.a_plan_is_within_the_supply(schedule.plan, jobs)
+  sum_same(jobs, job => schedule.needs.of(job), job => schedule.plan.bytes_for(job))
+}
+
 // **Deadlines.** A job that still has its promise has been granted all of its bytes in good time.
 pub proof fn nothing_is_left_near_a_deadline(schedule: Schedule, job: Job) {
   require schedule.promised.has(job) and schedule.plan.start() + turnaround > job.deadline
   claim schedule.needs.of(job) == 0
 
   plans.nothing_is_planned_after_cutoff(schedule.plan, job)
+}
+
+// Whether `bytes` for the job and all that its rivals need are more than the link can carry for
+// them.
+pub spec fn crowd_out(
+  rivals: Set<Job>,
+  job: Job,
+  bytes: Int,
+  needs: Shares,
+  timetable: Timetable,
+  start: Second,
+) -> Bool {
+  jobs = rivals.keys()
+  not rivals.has(job)
+    and bytes + jobs.sum(rival => needs.of(rival)) > supply(timetable, start, jobs + [job])
+}
+
+// Whether no plan at all could give the job `bytes` and keep the other promises.
+pub spec fn Schedule.has_no_time_for(self, job: Job, bytes: Int) -> Bool {
+  any rivals: Set<Job> {
+    (every rival in rivals { @promised.has(rival) })
+      and crowd_out(rivals, job, bytes, @needs, @plan.timetable, @plan.start())
+  }
 }
 
 pub fn Schedule.new(take timetable: Frozen<Timetable>, start: Second) -> Schedule {
@@ -38,8 +72,11 @@ pub fn Schedule.admit(edit self, job: Job, bytes: Size) -> Bool {
     identical(self, old self)
   }
 
+  // **Refusals.** It's refused only if it can't fit.
+  claim result or @has_no_time_for(job, bytes)
+
   var trial = @plan
-  if trial.fit(job, bytes) < bytes { return false }
+  if not plan_in_full(edit trial, job, bytes, proof_only(@needs)) { return false }
   @plan = trial
   @needs.add(job, bytes)
   @promised.add(job)
@@ -58,6 +95,14 @@ pub spec fn Schedule.leaves_others_as_in(self, before: Schedule, job: Job) -> Bo
 // if there's no time for them.
 pub fn Schedule.set_need(edit self, job: Job, bytes: Size) {
   claim @leaves_others_as_in(old self, job) and @needs.of(job) == bytes
+  claim @plan.start() == old @plan.start() and identical(@plan.timetable, old @plan.timetable)
+
+  // **A promise that still fits is kept,** and one that has been lost stays lost.
+  claim if (old @promised).has(job) {
+    @promised.has(job) or (old self).has_no_time_for(job, bytes)
+  } else {
+    not @promised.has(job)
+  }
 
   before = @needs.of(job)
   if bytes == before { return }
@@ -67,7 +112,9 @@ pub fn Schedule.set_need(edit self, job: Job, bytes: Size) {
 
   if bytes < before { @plan.release(job) }
   missing: Size = if bytes < before { bytes } else { bytes - before }
-  if @plan.fit(job, missing) < missing { withdraw(edit @plan, edit @promised, job) }
+  if not plan_in_full(edit @plan, job, missing, proof_only(old @needs)) {
+    withdraw(edit @plan, edit @promised, job)
+  }
 }
 
 // Forgets a job that has arrived or been canceled.
@@ -88,17 +135,59 @@ pub fn Schedule.replan(
 ) {
   claim identical(@plan.timetable, timetable) and @plan.start() == start
   claim every job: Job { @needs.of(job) == (old @needs).of(job) + returned.of(job) }
+  claim every job in @promised { (old @promised).has(job) }
+
+  // **A promise that still fits is kept.** Only older ones that are kept can take its time.
+  claim every job in old @promised {
+    @promised.has(job) or is_crowded_out_by_older(job, @promised, @needs, timetable, start)
+  }
 
   @needs.add_all(returned)
   var plan = Plan(timetable, start), kept = Set<Job>()
-  for job in oldest_first(@promised) {
+  jobs = oldest_first(@promised)
+  for at, job in jobs {
+    invariant identical(plan.timetable, old timetable) and plan.start() == start
+    invariant every it: Job {
+      plan.bytes_for(it) == (if kept.has(it) { @needs.of(it) } else { 0 })
+    }
+
+    invariant every it in kept { jobs[..at].has(it) }
+    invariant every it in jobs[..at] {
+      kept.has(it) or is_crowded_out_by_older(it, kept, @needs, plan.timetable, start)
+    }
+
+    prove every it in kept { it.serial <= job.serial }
+    spec older = kept
     need = @needs.of(job)
     if not kept.add(job) { panic("a set has each job once") }
-    if plan.fit(job, need) < need { withdraw(edit plan, edit kept, job) }
+    if not plan_in_full(edit plan, job, need, proof_only(@needs)) {
+      prove is_crowded_out_by_older(job, older, @needs, plan.timetable, start)
+      withdraw(edit plan, edit kept, job)
+    }
+
+    prove every it in older { kept.has(it) }
+    prove every it: Job {
+      if is_crowded_out_by_older(it, older, @needs, plan.timetable, start) {
+        is_crowded_out_by_older(it, kept, @needs, plan.timetable, start)
+      }
+    }
   }
 
   @plan = plan
   @promised = kept
+}
+
+pub spec fn is_crowded_out_by_older(
+  job: Job,
+  promised: Set<Job>,
+  needs: Shares,
+  timetable: Timetable,
+  start: Second,
+) -> Bool {
+  any rivals: Set<Job> {
+    (every rival in rivals { promised.has(rival) and rival.serial <= job.serial })
+      and crowd_out(rivals, job, needs.of(job), needs, timetable, start)
+  }
 }
 
 // Uses up the plan's first second, and returns how many bytes each job may move in it. Only the
@@ -167,6 +256,37 @@ fn Schedule.postpone_all_but(edit self, ready: Set<Job>) {
     is_overdue = job.deadline <= @plan.start()
     if is_overdue or not @plan.postpone(job, stalled) { withdraw(edit @plan, edit @promised, job) }
   }
+}
+
+// Plans `bytes` more for the job. If they can't all fit, it returns false, and the job is left
+// short.
+fn plan_in_full(edit plan: Plan, job: Job, bytes: Size, needs: ProofOnly<Shares>) -> Bool {
+  proved require every other: Job {
+    other == job or plan.bytes_for(other) == 0 or plan.bytes_for(other) == needs.of(other)
+  }
+
+  claim plan.start() == (old plan).start() and identical(plan.timetable, (old plan).timetable)
+  claim every other: Job {
+    other == job or plan.bytes_for(other) == (old plan).bytes_for(other)
+  }
+
+  spec wanted = (old plan).bytes_for(job) + bytes
+  claim if result {
+    plan.bytes_for(job) == wanted
+  } else {
+    any rivals: Set<Job> {
+      (every rival in rivals { plan.bytes_for(rival) > 0 })
+        and crowd_out(rivals, job, wanted, needs, plan.timetable, plan.start())
+    }
+  }
+
+  if plan.fit(job, bytes) == bytes { return true }
+
+  // This checks the search, so that a gap in it can't cost anyone a promise unnoticed.
+  _rivals = bottlenecks.rivals_of(plan, job)
+  proof sum_same(_rivals.keys(), rival => plan.bytes_for(rival), rival => needs.of(rival))
+  prove crowd_out(_rivals, job, wanted, needs, plan.timetable, plan.start())
+  false
 }
 
 fn withdraw(edit plan: Plan, edit promised: Set<Job>, job: Job) {

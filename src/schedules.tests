@@ -1,4 +1,5 @@
-import ./timetable { Session }
+import random
+import ./timetable { RateChange, Session }
 import ./worlds { all_fit, Bytes, can_move, FewScanners, rate_at, steady, Time, World }
 
 const first = Job { serial: 1, scanner: 0, deadline: 11 }
@@ -175,4 +176,42 @@ test "jobs that never stall are granted everything in time, whatever the others 
     _ = check_second(edit schedule, [stalled[0], false, stalled[1], false])
     expect steady_jobs.all(job => job.deadline > now + 2 or schedule.needs.of(job) == 0)
   }
+}
+
+fn crowded_timetable(edit rng: random.Rng) -> Frozen<Timetable> {
+  var changes = List<RateChange>(), sessions = List<Session>()
+  for n in 0..60 {
+    start = rng.below(150)
+    end = start + 1 + rng.below(30)
+    if n % 6 == 0 {
+      changes.push(RateChange { rate: rng.below(30), start, end })
+    } else {
+      sessions.push(Session { scanner: u8(rng.below(8)), start, end })
+    }
+  }
+
+  Frozen.of(Timetable { usual_rate: 20, changes, sessions })
+}
+
+// The model is too slow for this many jobs. But the schedule checks each refusal and each lost
+// promise as it runs, and panics at one that's wrong.
+test "the search misses no room among dozens of jobs" (seed: u64) {
+  var rng = random.new(seed), refusals = 0
+  var schedule = Schedule(crowded_timetable(edit rng), 0)
+  for serial in 0..300 {
+    now = schedule.plan.start()
+    promised = schedule.promised.keys()
+    match rng.below(12) {
+      0 => schedule.replan(crowded_timetable(edit rng), now)
+      1 => if rng.choice(promised) is some(job) { schedule.remove(job) }
+      2 | 3 => if rng.choice(promised) is some(job) { schedule.set_need(job, rng.below(150)) }
+      4 | 5 => _ = schedule.grant_second(Set.of(promised.filter(_ => rng.below(3) > 0)))
+      else => {
+        job = Job { serial, scanner: u8(rng.below(8)), deadline: now + rng.below(100) }
+        if not schedule.admit(job, 1 + rng.below(120)) { refusals += 1 }
+      }
+    }
+  }
+
+  expect refusals > 0
 }

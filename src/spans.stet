@@ -90,6 +90,40 @@ fn Shares.split_off(edit self, bytes: Size) -> Shares {
   taken
 }
 
+// Some of the jobs have at most the total between them, and all of it if they include every holder.
+pub proof fn shares_add_up(shares: Shares, jobs: [Job]) {
+  require jobs.all_distinct(job => job)
+  claim 0 <= jobs.sum(job => shares.of(job)) <= shares.total
+  claim if every holder, _ in shares.by_job { jobs.has(holder) } {
+    jobs.sum(job => shares.of(job)) == shares.total
+  }
+
+  spec entries = shares.by_job.entry_list()
+  shares_add_up_by_entry(shares, jobs)
+  sum_le(entries, entry => if jobs.has(entry.key) { entry.value } else { 0 }, entry => entry.value)
+}
+
+proof fn shares_add_up_by_entry(shares: Shares, jobs: [Job]) {
+  require jobs.all_distinct(job => job)
+  decreases jobs.size
+  claim jobs.sum(job => shares.of(job))
+    == shares.by_job.entry_list().sum(entry => if jobs.has(entry.key) { entry.value } else { 0 })
+
+  spec entries = shares.by_job.entry_list()
+  if jobs.last() is some(last) {
+    spec rest = jobs[..jobs.size - 1]
+    shares_add_up_by_entry(shares, rest)
+    if entries.find_where(entry => entry.key == last) is some(at) {
+      sum_differs_at(
+        entries,
+        at,
+        entry => if jobs.has(entry.key) { entry.value } else { 0 },
+        entry => if rest.has(entry.key) { entry.value } else { 0 },
+      )
+    }
+  }
+}
+
 pub type Span { pub readonly period: Period, pub readonly shares: Shares = Shares.new() }
   // **Capacity.** A span never holds more than its seconds can carry.
   claim @shares.total <= @period.rate * (@period.end - @period.start)
