@@ -48,35 +48,29 @@ pub fn rivals_of(plan: Plan, job: Job) -> Set<Job> {
     >= supply(plan.timetable, plan.start(), result.keys() + [job])
 
   var rivals = Set<Job>(), pending: List<Job> = [job]
-  var is_reached = List.filled(plan.spans.size, false)
-  while pending.pop() is some(next) {
-    invariant is_reached.size == plan.spans.size and not rivals.has(job)
-    invariant every rival in rivals { plan.bytes_for(rival) > 0 }
-    invariant every at, span in plan.spans {
-      if is_reached[at] { is_filled_by(span, rivals, job) }
-    }
 
+  // The spans that none of the jobs so far can use. Most are reached by the first few jobs.
+  var unreached = List.filled_by(plan.spans.size, at => at)
+  while pending.pop() is some(next) {
+    invariant not rivals.has(job) and every rival in rivals { plan.bytes_for(rival) > 0 }
+    invariant every at in unreached { 0 <= at < plan.spans.size }
+    invariant every at, span in plan.spans { unreached.has(at) or is_filled_by(span, rivals, job) }
     invariant every member: Job {
       if (member == job or rivals.has(member)) and not pending.has(member) {
-        every at, span in plan.spans { is_reached[at] or is_closed_to(span.period, member) }
+        every at in unreached { is_closed_to(plan.spans[at].period, member) }
       }
     }
 
-    for at, span in plan.spans {
-      invariant is_reached.size == plan.spans.size and not rivals.has(job)
-      invariant every rival in rivals { plan.bytes_for(rival) > 0 }
-      invariant every i, it in plan.spans {
-        if is_reached[i] { is_filled_by(it, rivals, job) }
-      }
+    spec (known, waiting) = (rivals, pending)
+    reached = unreached.filter(at => not is_closed_to(plan.spans[at].period, next))
+    for done, at in reached {
+      invariant not rivals.has(job) and every rival in rivals { plan.bytes_for(rival) > 0 }
+      invariant every it in reached[..done] { is_filled_by(plan.spans[it], rivals, job) }
+      invariant every it in known { rivals.has(it) }
+      invariant every it in waiting { pending.has(it) }
+      invariant every it in rivals { known.has(it) or pending.has(it) }
 
-      invariant every i in 0..at { is_reached[i] or is_closed_to(plan.spans[i].period, next) }
-      invariant every member: Job {
-        if (member == job or rivals.has(member)) and not pending.has(member) and member != next {
-          every i, it in plan.spans { is_reached[i] or is_closed_to(it.period, member) }
-        }
-      }
-
-      if is_reached[at] or is_closed_to(span.period, next) { continue }
+      span = plan.spans[at]
       if span.room() > 0 { panic("the planner's search has missed some room") }
 
       prove every holder, _ in span.shares.by_job { plan.bytes_for(holder) > 0 } by {
@@ -84,8 +78,9 @@ pub fn rivals_of(plan: Plan, job: Job) -> Set<Job> {
       }
 
       add_holders(span, job, edit rivals, edit pending)
-      is_reached[at] = true
     }
+
+    unreached.retain(at => is_closed_to(plan.spans[at].period, next))
   }
 
   proof full_spans_use_up_the_supply(plan, rivals.keys() + [job])
