@@ -33,6 +33,20 @@ pub fn Plan.start(self) -> Second { @spans.first()?.period.start else end_of_tim
 
 pub spec fn Plan.bytes_for(self, job: Job) -> Int { @spans.sum(span => span.shares.of(job)) }
 
+// Whether the first second is a span of its own, in which the job has nothing.
+pub spec fn Plan.is_postponed(self, job: Job) -> Bool {
+  @spans.first() is some(span)
+    and span.period.end == span.period.start + 1
+    and span.shares.of(job) == 0
+}
+
+// Whether the first second is a span of its own, which can take no more of the job's bytes.
+pub spec fn Plan.is_brought_forward(self, job: Job) -> Bool {
+  @spans.first() is some(span)
+    and span.period.end == span.period.start + 1
+    and (span.room() == 0 or not job.may_use(span.period) or span.shares.of(job) == @bytes_for(job))
+}
+
 // Plans as many as it can of `bytes` more for the job, and returns how many that is. It moves other
 // jobs only if the free room isn't enough. The `stalled` jobs get nothing more in the first span.
 pub fn Plan.fit(edit self, job: Job, bytes: Size, stalled: Set<Job> = Set()) -> Size {
@@ -40,6 +54,10 @@ pub fn Plan.fit(edit self, job: Job, bytes: Size, stalled: Set<Job> = Set()) -> 
   claim identical(@timetable, old @timetable)
   claim every other: Job {
     @bytes_for(other) == (old self).bytes_for(other) + (if other == job { result } else { 0 })
+  }
+
+  claim every other in stalled {
+    if (old self).is_postponed(other) { @is_postponed(other) }
   }
 
   @split_at(job.cutoff())
@@ -55,7 +73,7 @@ pub fn Plan.fit(edit self, job: Job, bytes: Size, stalled: Set<Job> = Set()) -> 
   var search = Search(@spans, job, stalled)
   for at in first_span..@spans.size {
     if left == 0 { break }
-    if job.may_use(@spans[at].period) { left -= @push_in(at, job, left, edit search) }
+    if job.may_use(@spans[at].period) { left -= @push_in(at, job, left, stalled, edit search) }
   }
 
   bytes - left
@@ -73,7 +91,7 @@ pub fn Plan.earliest_deadline(self, job: Job, bytes: Size) -> Second? {
   var search = Search(trial.spans, patient, Set())
   for at in 0..trial.spans.size {
     if not patient.may_use(trial.spans[at].period) { continue }
-    taken = trial.push_in(at, patient, left, edit search)
+    taken = trial.push_in(at, patient, left, Set(), edit search)
     left -= taken
     if left == 0 {
       // The others can have any of the span's seconds, so this job can have the first.
@@ -91,6 +109,10 @@ pub fn Plan.release(edit self, job: Job) {
   claim @start() == (old self).start() and identical(@timetable, old @timetable)
   claim every other: Job {
     @bytes_for(other) == (if other == job { 0 } else { (old self).bytes_for(other) })
+  }
+
+  claim every other: Job {
+    if (old self).is_postponed(other) { @is_postponed(other) }
   }
 
   for at in 0..@spans.size {
@@ -112,6 +134,10 @@ pub fn Plan.postpone(edit self, job: Job, stalled: Set<Job>) -> Bool {
     (other == job and not result) or @bytes_for(other) == (old self).bytes_for(other)
   }
 
+  claim every other in stalled {
+    if other == job or (old self).is_postponed(other) { @is_postponed(other) }
+  }
+
   @split_at(@start() + 1)
   share = @spans[0].shares.of(job)
   if share == 0 { return true }
@@ -124,9 +150,28 @@ pub fn Plan.bring_forward(edit self, job: Job) {
   claim @start() == (old self).start() and identical(@timetable, old @timetable)
   claim every other: Job { @bytes_for(other) == (old self).bytes_for(other) }
 
+  claim every other: Job {
+    if other != job and (old self).is_postponed(other) { @is_postponed(other) }
+  }
+
+  claim every other: Job {
+    if other == job or (old self).is_brought_forward(other) { @is_brought_forward(other) }
+  }
+
   @split_at(@start() + 1)
   if not job.may_use(@spans[0].period) { return }
   for at in reverse 1..@spans.size {
+    invariant @spans[0].period.end == @spans[0].period.start + 1
+    invariant @spans[0].room() == 0
+      or every done in at..@spans.size { @spans[done].shares.of(job) == 0 }
+    invariant every other: Job {
+      if other != job and (old self).is_postponed(other) { @is_postponed(other) }
+    }
+
+    invariant every other: Job {
+      if (old self).is_brought_forward(other) { @is_brought_forward(other) }
+    }
+
     if @spans[0].room() == 0 { break }
     amount: Size = min(@spans[at].shares.of(job), @spans[0].room())
     if amount > 0 { @shift(Move { job, from: at, to: 0 }, amount) }
@@ -143,23 +188,58 @@ pub fn Plan.pop_second(edit self) -> Span {
     @bytes_for(job) + result.shares.of(job) == (old self).bytes_for(job)
   }
 
+  claim every job: Job {
+    if (old self).is_postponed(job) { result.shares.of(job) == 0 }
+  }
+
+  claim every job: Job {
+    if (old self).is_brought_forward(job) and job.may_use(result.period) {
+      result.room() == 0 or @bytes_for(job) == 0
+    }
+  }
+
+  claim every job: Job { @bytes_for(job) >= 0 }
+
   @split_at(@start() + 1)
   @spans.remove(0)
 }
 
 // Gives the job up to `bytes` of a span, by moving others out of it, and returns how many that is.
-fn Plan.push_in(edit self, at: Size, job: Job, bytes: Size, edit search: Search) -> Size {
+fn Plan.push_in(
+  edit self,
+  at: Size,
+  job: Job,
+  bytes: Size,
+  stalled: Set<Job>,
+  edit search: Search,
+) -> Size {
   claim result <= bytes and @start() == (old self).start()
   claim identical(@timetable, old @timetable)
   claim every other: Job {
     @bytes_for(other) == (old self).bytes_for(other) + (if other == job { result } else { 0 })
   }
 
+  claim every other in stalled {
+    if (old self).is_postponed(other) and (other != job or at > 0) { @is_postponed(other) }
+  }
+
   var taken = @fill(at, job, bytes)
   while taken < bytes {
+    invariant every other in stalled {
+      if (old self).is_postponed(other) and (other != job or at > 0) { @is_postponed(other) }
+    }
+
     chain = search.chain_from(@spans, at) else break
     amount: Size = min(chain.bytes, bytes - taken)
-    for move in chain.moves { @shift(move, amount) }
+    for move in chain.moves {
+      invariant every other in stalled {
+        if (old self).is_postponed(other) and (other != job or at > 0) { @is_postponed(other) }
+      }
+
+      if move.to == 0 and stalled.has(move.job) { panic("the search has moved a stalled job up") }
+      @shift(move, amount)
+    }
+
     taken += @fill(at, job, amount)
   }
 
@@ -169,6 +249,10 @@ fn Plan.push_in(edit self, at: Size, job: Job, bytes: Size, edit search: Search)
 fn Plan.shift(edit self, move: Move, bytes: Size) {
   claim @start() == (old self).start() and identical(@timetable, old @timetable)
   claim every job: Job { @bytes_for(job) == (old self).bytes_for(job) }
+
+  claim every job: Job {
+    if (old self).is_postponed(job) and (job != move.job or move.to > 0) { @is_postponed(job) }
+  }
 
   @spans[move.from].subtract(move.job, bytes)
   @spans[move.to].add(move.job, bytes)
@@ -195,6 +279,10 @@ fn Plan.split_at(edit self, second: Int) {
 pub fn Plan.join_at(edit self, second: Int) {
   claim @start() == (old self).start() and identical(@timetable, old @timetable)
   claim every job: Job { @bytes_for(job) == (old self).bytes_for(job) }
+
+  claim every other: Job {
+    if (old self).is_postponed(other) { @is_postponed(other) }
+  }
 
   // The first second stays apart, since stalled jobs may have just been moved out of it.
   if second <= @start() + 1 { return }

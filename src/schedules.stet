@@ -211,16 +211,36 @@ pub fn Schedule.grant_second(edit self, ready: Set<Job>) -> Shares {
     if ready.has(job) and (old @promised).has(job) { @promised.has(job) }
   }
 
+  // **Lending.** Only those that are ready get anything, and none of them waits on an idle link.
+  claim every job: Job { ready.has(job) or result.of(job) == 0 }
+  claim every job in ready {
+    if @needs.of(job) > 0 and not @plan.timetable.is_closed(job.scanner, second) {
+      result.total >= @plan.timetable.rate_at(second)
+    }
+  }
+
+  claim every job in @promised { (old @promised).has(job) }
   claim every job: Job { @needs.of(job) == (old @needs).of(job) - result.of(job) }
   claim @plan.start() == second + 1 and identical(@plan.timetable, old @plan.timetable)
 
   @postpone_all_but(ready)
   borrowers = ready.keys().sorted_by(job => job.urgency())
-  for job in borrowers {
+  for at, job in borrowers {
+    invariant every it in @promised { ready.has(it) or @plan.is_postponed(it) }
+    invariant every it in borrowers[..at] {
+      if @promised.has(it) { @plan.is_brought_forward(it) }
+    }
+
     if @promised.has(job) { @plan.bring_forward(job) }
   }
 
   span = @plan.pop_second()
+  prove every job: Job {
+    if @plan.bytes_for(job) > 0 { @plan.start() < job.cutoff() }
+  } by {
+    if @plan.start() >= job.cutoff() { plans.nothing_is_planned_after_cutoff(@plan, job) }
+  }
+
   grants = with_spare_room(span, borrowers.filter(job => not @promised.has(job)), @needs)
   @needs.subtract_all(grants)
   grants
@@ -232,6 +252,10 @@ fn with_spare_room(span: Span, jobs: [Job], needs: Shares) -> Shares {
   claim result.total <= span.period.rate
   claim every job: Job { result.of(job) == 0 or not span.period.busy.has(job.scanner) }
   claim every job: Job { jobs.has(job) or result.of(job) == span.shares.of(job) }
+  claim result.total >= span.shares.total
+  claim result.total == span.period.rate or every job in jobs {
+    span.period.busy.has(job.scanner) or result.of(job) >= needs.of(job)
+  }
 
   var shares = span.shares
   for job in jobs {
@@ -250,9 +274,18 @@ fn Schedule.postpone_all_but(edit self, ready: Set<Job>) {
 
   claim @plan.start() == old @plan.start() and identical(@plan.timetable, old @plan.timetable)
   claim identical(@needs, old @needs)
+  claim every job in @promised {
+    (old @promised).has(job) and (ready.has(job) or @plan.is_postponed(job))
+  }
 
   stalled = @promised.difference(ready)
-  for job in oldest_first(stalled) {
+  jobs = oldest_first(stalled)
+  for at, job in jobs {
+    invariant every it in @promised { (old @promised).has(it) }
+    invariant every it in jobs[..at] {
+      if @promised.has(it) { @plan.is_postponed(it) }
+    }
+
     is_overdue = job.deadline <= @plan.start()
     if is_overdue or not @plan.postpone(job, stalled) { withdraw(edit @plan, edit @promised, job) }
   }
@@ -297,6 +330,10 @@ fn withdraw(edit plan: Plan, edit promised: Set<Job>, job: Job) {
 
   claim every other: Job {
     promised.has(other) == (other != job and (old promised).has(other))
+  }
+
+  claim every other: Job {
+    if (old plan).is_postponed(other) { plan.is_postponed(other) }
   }
 
   promised.swap_remove(job)
