@@ -261,8 +261,11 @@ fn Relay.finish(edit self, route: Route) {
     @arrived.remove(oldest)
   }
 
+  // A new serial puts it after those that finished before it, whenever they were accepted.
   transfer = @transfers.at(route)
-  @arrived.put(route, Transfer { ..transfer, confirmed: transfer.size })
+  @last_serial += 1
+  job = Job { ..transfer.job, serial: @last_serial }
+  @arrived.put(route, Transfer { ..transfer, job, confirmed: transfer.size })
   @forget(route)
 }
 

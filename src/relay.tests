@@ -288,6 +288,26 @@ test "only the latest arrivals are remembered" {
   expect relay.arrived.size() == max_remembered_arrivals and not relay.arrived.has(route("t0"))
 }
 
+test "an arrival is remembered by when it finished, and not by when it was accepted" {
+  var relay = quiet_relay()
+  expect relay.ask("long", 1, 5000) == :promised(5000)
+  relay.drop_ends()
+  for n in 0..max_remembered_arrivals {
+    expect relay.ask("t{n}", 1, 5000) == :promised(5000) and relay.run_second(n, ["t{n}"]) == [1]
+    relay.drop_ends()
+  }
+
+  now = max_remembered_arrivals
+  expect relay.ask("long", 1, 5000) == :promised(5000) and relay.run_second(now, ["long"]) == [1]
+  if each(false, true) { relay = relay.restarted() }
+  expect relay.ask("next", 1, 5000) == :promised(5000)
+    and relay.run_second(now + 1, ["next"]) == [1]
+
+  again = relay.dial("long", 1, 5000, :sender)
+  expect relay.take_notices(again) == [:done]
+  expect not relay.arrived.has(route("t1")) and relay.arrived.has(route("t2"))
+}
+
 test "a transfer is dropped a day after its deadline, unless its ends are connected" {
   var relay = quiet_relay()
   expect relay.ask("gone", 50, 20) == :promised(20)
@@ -301,13 +321,18 @@ test "a transfer is dropped a day after its deadline, unless its ends are connec
 
 // ## Restarts
 
+fn Relay.restarted(edit self) -> Relay {
+  roster = Roster { scanners: ["ct"], engineers: ["ann"] }
+  timetable = Timetable { usual_rate: 10, changes: [], sessions: [] }
+  Relay.restore(@snapshot(), roster, timetable, @schedule.plan.start())
+}
+
 type Progress = Int where 0 <= it <= 3
 type Step = dial(Progress) | run | drop_ends | cancel
 
 test "whatever has happened, a restart keeps open transfers open and finished ones finished" (
   steps: [Step; 8],
 ) {
-  roster = Roster { scanners: ["ct"], engineers: ["ann"] }
   var relay = quiet_relay(), tx = Tx.for_test()
   for step in steps {
     now = relay.schedule.plan.start()
@@ -321,8 +346,7 @@ test "whatever has happened, a restart keeps open transfers open and finished on
       :cancel => _ = relay.cancel(edit tx, route("a"))
     }
 
-    timetable = Timetable { usual_rate: 10, changes: [], sessions: [] }
-    restored = Relay.restore(relay.snapshot(), roster, timetable, now)
+    restored = relay.restarted()
     expect restored.transfers.keys() == relay.transfers.keys()
     expect restored.arrived.keys() == relay.arrived.keys()
   }
