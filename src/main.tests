@@ -511,6 +511,34 @@ test "a slow disk doesn't hold up a transfer" {
   })
 }
 
+test "a new promise isn't taken for saved because a canceled one had its name and terms" {
+  with_relay("session ct {at(0)} {at(100)}", () => {
+    var ends = pair("ct", "ann", "log", 200, 103)
+    expect ends[1].read_line(5) == "PROMISED {at(103)}"
+    set_disk_fault(:full)
+    expect send("a", "HELLO ann-0123456789abcdef\n") == "OK ann\n"
+    expect send("a", "CANCEL ct ann log\n") == "ERR down\n"
+
+    ends = redial(ends, has: 0)
+    expect ends[1].read_line(30) == "ERR down"
+  })
+}
+
+test "ends that dial in again while the disk is full still hear their promise" {
+  with_relay("session ct {at(0)} {at(100)}", () => {
+    var ends = pair("ct", "ann", "log", 200, 103)
+    expect ends[1].read_line(5) == "PROMISED {at(103)}"
+    if each(false, true) {
+      power_loss()
+      start([])
+    }
+
+    set_disk_fault(:full, optional: true)
+    ends = redial(ends, has: 50)
+    expect ends[1].read_line(30) == "PROMISED {at(103)}"
+  })
+}
+
 // This runs many times, each with a different fault inside `simulate`: a crash, a power loss, a
 // full disk or a failed sync.
 test "whatever fails, a promise that an end has heard keeps its time" {

@@ -5,7 +5,7 @@ import tasks
 import server/rules
 import server/saved_state
 import server/store
-import ./protocol { Request, Route }
+import ./protocol { Route }
 import ./relay { Record, Shared, Snapshot }
 
 pub type State { snapshot_number: Int = 0, records: store.Table<Route, Record> = store.Table() }
@@ -49,11 +49,11 @@ pub fn save() {
   database.change(rules.no_caller(), (state, _) => state.update(snapshot))
 }
 
-// Returns once the transfer that was accepted for this request is on disk.
-pub fn save_promise(request: Request) {
-  is_saved = database.state().records.get(request.route) is some(record)
-    and record.terms == request.terms
-    and record.confirmed < record.terms.size
+// Returns once the transfer that's open on this route is on disk. The serial tells it from an
+// earlier one, which may have had the same terms.
+pub fn save_promise(route: Route) {
+  serial = shared_state.read(Shared, state => state.serial_of(route))
+  is_saved = database.state().records.get(route) is some(record) and record.serial == serial
   if not is_saved { save() }
 }
 

@@ -12,6 +12,8 @@ fn Transfer.record(self) -> Record {
   Record { serial: @job.serial, terms: @terms(), confirmed: @confirmed, standing: @standing }
 }
 
+pub fn Relay.serial_of(self, route: Route) -> Int? { @transfers.get(route)?.job.serial }
+
 pub fn Relay.snapshot(edit self) -> Snapshot {
   var records = Map<Route, Record>()
   for route in @arrived.keys() { records[route] = @arrived.at(route).record() }

@@ -137,7 +137,7 @@ fn serve(edit connection: listener.Connection, id: EndId, request: Request) {
       match notice {
         :waiting | :lost(_) => connection.send(notice.line())
         :promised(_) => {
-          saving.save_promise(request)  // Nobody hears of a promise that a crash could undo.
+          saving.save_promise(request.route)  // Nobody hears of a promise that a crash could undo.
           connection.send(notice.line())
         }
         :refused(_) | :done => return connection.send(notice.line())
