@@ -3,48 +3,64 @@ part of relay
 
 // Call this as each second begins.
 pub fn Relay.tick(edit self, edit tx: Tx, now: Second) {
-  planned = @schedule.plan.start()
+  planned = @ledger.schedule.plan.start()
   if now == planned - 1 { return }  // This second has had its grants.
 
   // If the relay was held up or the clock was set, the plan is for the wrong time.
   if now != planned {
-    @replan(edit tx, copy @schedule.plan.timetable, now, @lines.keys(), :outage)
+    @replan(edit tx, copy @ledger.schedule.plan.timetable, now, @lines.keys(), :outage)
   }
 
   @cut_debtors(edit tx, (_, second) => now != planned or now >= second + turnaround)
   @drop_abandoned(edit tx, now)
+  ready = @drop_late_grants(edit tx, now)
+  @grant_second(edit tx, ready, if now == planned { :stalled } else { :outage })
+}
+
+// Takes back the grants of the lines that are late, and returns the jobs of the others.
+fn Relay.drop_late_grants(edit self, edit tx: Tx, now: Second) -> Set<Job> {
   var ready = Set<Job>()
   for route in @lines.keys() {
     if @lines.at(route).pipe.is_on_time(now) {
-      ready.add(@transfers.at(route).job)
+      ready.add(@ledger.job_of(route))
     } else {
-      @take_back_grants(edit tx, route, :stalled)
+      stop_line(edit @lines, edit @ends, edit tx, route, :stalled)
+      if @ledger.rewind(edit tx, route, :stalled) {
+        @report_lost_promises(edit tx, [route], :stalled)
+      }
     }
   }
 
-  grants = @schedule.edit_value(schedule => schedule.grant_second(ready))
-  @report_lost_promises(edit tx, if now == planned { :stalled } else { :outage })
+  ready
+}
+
+// Uses up the plan's first second, and gives each line its share of that.
+fn Relay.grant_second(edit self, edit tx: Tx, ready: Set<Job>, cause: Cause) {
+  now = @ledger.schedule.plan.start()
+  (grants, lost) = @ledger.grant_second(edit tx, ready, cause)
   for route in @lines.keys() {
-    bytes = grants.of(@transfers.at(route).job)
+    bytes = grants.of(@ledger.job_of(route))
     edit line = @lines.at_to_edit(route)
     if bytes > 0 { line.pipe.grant(bytes, now) }
     tx.wake_all(news_for(line.sender))
     tx.wake_all(news_for(line.receiver))
   }
+
+  @report_lost_promises(edit tx, lost, cause)
 }
 
 // The timetable is obeyed at once, even if that costs promises.
 pub fn Relay.change_timetable(edit self, edit tx: Tx, timetable: Frozen<Timetable>) {
-  if timetable == @schedule.plan.timetable { return }
+  if timetable == @ledger.schedule.plan.timetable { return }
 
   // A session that begins right now also stops the bytes that are on their way.
-  @cut_debtors(edit tx, (scanner, second) => timetable.period_from(second).busy.has(scanner))
-  interrupted = @lines.keys_where((route, line) => {
-    line.pipe.grants.last() is some(grant)
-      and timetable.period_from(grant.second).busy.has(@transfers.at(route).job.scanner)
+  @cut_debtors(edit tx, (scanner, second) => timetable.closes(scanner, second))
+  interrupted = @lines.keys().filter(route => {
+    @lines.at(route).pipe.grants.last() is some(grant)
+      and timetable.closes(@ledger.job_of(route).scanner, grant.second)
   })
 
-  @replan(edit tx, timetable, @schedule.plan.start(), interrupted, :timetable)
+  @replan(edit tx, timetable, @ledger.schedule.plan.start(), interrupted, :timetable)
 }
 
 // Plans afresh from `start`, and takes back the `interrupted` lines' grants.
@@ -60,33 +76,45 @@ fn Relay.replan(
   var returned = Shares.new()
   for route in interrupted {
     pipe = @lines.at(route).pipe
-    returned.add(@transfers.at(route).job, pipe.granted - pipe.forwarded)
+    returned.add(@ledger.job_of(route), pipe.granted - pipe.forwarded)
+    stop_line(edit @lines, edit @ends, edit tx, route, cause)
   }
 
-  @schedule.edit_value(schedule => schedule.replan(timetable, start, returned))
-  for route in interrupted { @take_back_grants(edit tx, route, cause) }
-  @report_lost_promises(edit tx, cause)
+  var lost = @ledger.replan(edit tx, timetable, start, returned, cause)
+  for route in interrupted {
+    if @ledger.rewind(edit tx, route, cause) { lost.push(route) }
+  }
+
+  @report_lost_promises(edit tx, lost, cause)
 }
 
-// Plans again for all that a line hasn't confirmed. If its sender has been asked for any of that,
-// both ends are cut, or the bytes would cross the link whenever a stalled end woke up.
-fn Relay.take_back_grants(edit self, edit tx: Tx, route: Route, cause: Cause) {
-  line = copy @lines.at(route)
+// Takes back all that a line hasn't confirmed. If its sender has been asked for any of that, both
+// ends are cut, or the bytes would cross the link whenever a stalled end woke up.
+fn stop_line(
+  edit lines: Table<Route, Line>,
+  edit ends: Table<EndId, End>,
+  edit tx: Tx,
+  route: Route,
+  cause: Cause,
+) {
+  edit line = lines.at_to_edit(route)
   if line.pipe.has_bytes_in_flight() {
     tx.log_after_commit("{route} was cut: {cause}")
-    @cut(edit tx, [line.sender, line.receiver])
-    @hang_up(edit tx, route, cause)
+    cut(edit ends, edit tx, line.ends())
+    remove_line(edit lines, edit ends, route)
   } else {
-    @lines.at_to_edit(route).pipe = Pipe(line.pipe.confirmed)
-    @resume_from(edit tx, route, line.pipe.confirmed, cause)
+    line.pipe = Pipe(line.pipe.confirmed)
   }
 }
 
 // `must_stop` is given an end's scanner, and a second whose grant that end still owes bytes of.
 fn Relay.cut_debtors(edit self, edit tx: Tx, must_stop: fn(Scanner, Second) -> Bool) {
-  @cut(edit tx, @ends.keys_where((_, end) => {
+  debtors = @ends.keys().filter(id => {
+    end = @ends.at(id)
     end.debt.seconds().any(second => must_stop(end.scanner, second))
-  }))
+  })
+
+  cut(edit @ends, edit tx, debtors)
 }
 
 // An end may still be at work for a moment after its line has ended, and then this is none.
@@ -151,9 +179,10 @@ pub fn Relay.confirm(edit self, edit tx: Tx, id: EndId, total: Offset) {
     return @tell(edit tx, [id], :error(:receipt))
   }
 
-  @transfers.at_to_edit(route).confirmed = total
-  if total < @transfers.at(route).size { return }
+  if total < @ledger.transfers.at(route).size { return @ledger.confirm(route, total) }
 
-  @tell(edit tx, [@lines.at(route).sender, id], :done)
-  @finish(route)
+  both = @lines.at(route).ends()
+  remove_line(edit @lines, edit @ends, route)
+  @ledger.finish(route)
+  @tell(edit tx, both, :done)
 }

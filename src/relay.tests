@@ -1,6 +1,8 @@
+import ./ledgers { max_open_transfers, max_remembered_arrivals }
+
 // A link of ten bytes a second, with no sessions, just before the second `start`.
 fn quiet_relay(start: Second = 0) -> Relay {
-  Relay(Timetable { usual_rate: 10, changes: [], sessions: [] }, start)
+  Relay { ledger: Ledger(Timetable { usual_rate: 10, changes: [], sessions: [] }, start) }
 }
 
 fn route(name: Str) -> Route { Route { sender: "ct", receiver: "ann", name: copy name } }
@@ -113,14 +115,14 @@ fn Relay.run_second(edit self, now: Second, names: [Str]) -> List<Size> {
   moved
 }
 
-fn Relay.standing(self, name: Str) -> Standing { @transfers.at(route(name)).standing }
+fn Relay.standing(self, name: Str) -> Standing { @ledger.transfers.at(route(name)).standing }
 
 test "a transfer moves at the link's rate, and both ends hear when it's done" {
   var relay = quiet_relay()
   expect relay.ask("a", 25, 4) == :promised(4)
   for now, bytes in [10, 10, 5] { expect relay.run_second(now, ["a"]) == [bytes] }
   for id in relay.ends.keys() { expect relay.take_notices(id) == [:done] }
-  expect relay.schedule.promised.is_empty()
+  expect relay.ledger.schedule.promised.is_empty()
 }
 
 test "a second is granted only once" {
@@ -285,7 +287,8 @@ test "only the latest arrivals are remembered" {
     relay.drop_ends()
   }
 
-  expect relay.arrived.size() == max_remembered_arrivals and not relay.arrived.has(route("t0"))
+  expect relay.ledger.arrived.size() == max_remembered_arrivals
+    and not relay.ledger.arrived.has(route("t0"))
 }
 
 test "an arrival is remembered by when it finished, and not by when it was accepted" {
@@ -305,7 +308,7 @@ test "an arrival is remembered by when it finished, and not by when it was accep
 
   again = relay.dial("long", 1, 5000, :sender)
   expect relay.take_notices(again) == [:done]
-  expect not relay.arrived.has(route("t1")) and relay.arrived.has(route("t2"))
+  expect not relay.ledger.arrived.has(route("t1")) and relay.ledger.arrived.has(route("t2"))
 }
 
 test "a transfer is dropped a day after its deadline, unless its ends are connected" {
@@ -314,9 +317,9 @@ test "a transfer is dropped a day after its deadline, unless its ends are connec
   relay.drop_ends()
   expect relay.ask("slow", 50, 20) == :promised(20)
   _ = relay.run_second(20 + 86_399, [])
-  expect relay.transfers.size() == 2
+  expect relay.ledger.transfers.size() == 2
   _ = relay.run_second(20 + 86_400, [])
-  expect relay.transfers.keys() == [route("slow")]
+  expect relay.ledger.transfers.keys() == [route("slow")]
 }
 
 // ## Restarts
@@ -324,7 +327,7 @@ test "a transfer is dropped a day after its deadline, unless its ends are connec
 fn Relay.restarted(edit self) -> Relay {
   roster = Roster { scanners: ["ct"], engineers: ["ann"] }
   timetable = Timetable { usual_rate: 10, changes: [], sessions: [] }
-  Relay.restore(@snapshot(), roster, timetable, @schedule.plan.start())
+  Relay.restore(@snapshot(), roster, timetable, @ledger.schedule.plan.start())
 }
 
 type Progress = Int where 0 <= it <= 3
@@ -335,7 +338,7 @@ test "whatever has happened, a restart keeps open transfers open and finished on
 ) {
   var relay = quiet_relay(), tx = Tx.for_test()
   for step in steps {
-    now = relay.schedule.plan.start()
+    now = relay.ledger.schedule.plan.start()
     match step {
       :dial(tens) => {
         _ = relay.dial("a", 30, 50, :receiver(tens * 10))
@@ -347,7 +350,7 @@ test "whatever has happened, a restart keeps open transfers open and finished on
     }
 
     restored = relay.restarted()
-    expect restored.transfers.keys() == relay.transfers.keys()
-    expect restored.arrived.keys() == relay.arrived.keys()
+    expect restored.ledger.transfers.keys() == relay.ledger.transfers.keys()
+    expect restored.ledger.arrived.keys() == relay.ledger.arrived.keys()
   }
 }

@@ -8,16 +8,22 @@ pub data Record { serial: Int, terms: Terms, confirmed: Offset, standing: Standi
 // A later snapshot has a higher number.
 pub data Snapshot { number: Int, records: Map<Route, Record> }
 
-fn Transfer.record(self) -> Record {
-  Record { serial: @job.serial, terms: @terms(), confirmed: @confirmed, standing: @standing }
+fn Record.of(transfer: Transfer) -> Record {
+  Transfer { job, confirmed, standing, .. } = transfer
+  Record { serial: job.serial, terms: transfer.terms(), confirmed, standing }
 }
 
-pub fn Relay.serial_of(self, route: Route) -> Int? { @transfers.get(route)?.job.serial }
+fn Record.transfer(self, scanner: Scanner) -> Transfer {
+  job = Job { serial: @serial, scanner, deadline: @terms.deadline }
+  Transfer { job, size: @terms.size, confirmed: @confirmed, standing: @standing }
+}
+
+pub fn Relay.serial_of(self, route: Route) -> Int? { @ledger.transfers.get(route)?.job.serial }
 
 pub fn Relay.snapshot(edit self) -> Snapshot {
   var records = Map<Route, Record>()
-  for route in @arrived.keys() { records[route] = @arrived.at(route).record() }
-  for route in @transfers.keys() { records[route] = @transfers.at(route).record() }
+  for route in @ledger.arrived.keys() { records[route] = Record.of(@ledger.arrived.at(route)) }
+  for route in @ledger.transfers.keys() { records[route] = Record.of(@ledger.transfers.at(route)) }
   @last_snapshot += 1
   Snapshot { number: @last_snapshot, records }
 }
@@ -29,32 +35,14 @@ pub fn Relay.restore(
   take timetable: Timetable,
   start: Second,
 ) -> Relay {
-  var relay = Relay(timetable, start)
-  relay.last_snapshot = snapshot.number
+  var ledger = Ledger(timetable, start)
   for route in snapshot.records.keys().sorted_by(it => snapshot.records[it].serial) {
     if roster.scanner_between(route.sender, route.receiver) is some(scanner) {
-      relay.restore_transfer(route, snapshot.records[route], scanner)
+      ledger.restore(route, snapshot.records[route].transfer(scanner))
     } else {
       Log.line("{route} is dropped, since its parties have changed")
     }
   }
 
-  relay
-}
-
-fn Relay.restore_transfer(edit self, route: Route, record: Record, scanner: Scanner) {
-  Record { serial, terms, confirmed, standing } = record
-  job = Job { serial, scanner, deadline: terms.deadline }
-  var transfer = Transfer { job, size: terms.size, confirmed, standing }
-  @last_serial = serial
-  if confirmed == terms.size { return @arrived.put(route, transfer) }
-
-  need: Size = terms.size - confirmed
-  if standing is :promised and not @schedule.edit_value(schedule => schedule.admit(job, need)) {
-    Log.line("{route} lost its promise: outage")
-    transfer.standing = :lost(:outage)
-  }
-
-  @schedule.edit_value(schedule => schedule.set_need(job, need))
-  @transfers.put(route, transfer)
+  Relay { ledger, last_snapshot: snapshot.number }
 }

@@ -63,6 +63,13 @@ pub spec fn Timetable.is_fully_offered_by(self, period: Period) -> Bool {
   }
 }
 
+// Whether one of the scanner's sessions overlaps the two seconds of a grant in `second`.
+pub fn Timetable.closes(self, scanner: Scanner, second: Second) -> Bool {
+  claim result == @is_closed(scanner, second)
+
+  @sessions.any(it => it.scanner == scanner and it.start < second + turnaround and second < it.end)
+}
+
 // Returns the period that begins at `start`, and lasts until something in the timetable changes.
 pub fn Timetable.period_from(self, start: Second) -> Period {
   require start < end_of_time
