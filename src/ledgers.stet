@@ -6,6 +6,7 @@ import ./protocol { Cause, Notice, Offset, Route, Terms }
 import ./schedules { Schedule }
 import ./seconds { Second }
 import ./spans { Job, Shares }
+import ./tables
 import ./timetable { Timetable }
 
 pub const max_open_transfers = 200
@@ -23,12 +24,87 @@ pub type Ledger {
   pub readonly arrived: Table<Route, Transfer> = Table(),  // for an end that missed its DONE
   last_serial: Int = 0,
 }
+  // **Standing.** A transfer stands as promised exactly when the schedule holds time for it.
+  claim every route: Route {
+    if @transfers.get(route) is some(transfer) {
+      (transfer.standing is :promised) == @schedule.promised.has(transfer.job)
+    }
+  }
+  // No two transfers share a job, and no time is held for a transfer that's gone.
+  claim every route: Route {
+    every other: Route {
+      if @transfers.get(route) is some(mine) and @transfers.get(other) is some(theirs) {
+        route == other or mine.job != theirs.job
+      }
+    }
+  }
+  claim every job: Job {
+    if @schedule.promised.has(job) or @schedule.needs.of(job) > 0 {
+      any route: Route { @transfers.get(route)?.job == job }
+    }
+  }
+  claim every route: Route {
+    if @transfers.get(route) is some(transfer) {
+      transfer.job.serial <= @last_serial and transfer.confirmed < transfer.size
+    }
+  }
+  // A restart tells the finished transfers from the open ones by this.
+  claim every route: Route {
+    if @arrived.get(route) is some(transfer) {
+      transfer.confirmed == transfer.size and not @transfers.has(route)
+    }
+  }
+
+// How many bytes the transfer on this route has yet to be granted.
+pub spec fn Ledger.need_of(self, route: Route) -> Int {
+  if @transfers.get(route) is some(transfer) { @schedule.needs.of(transfer.job) } else { 0 }
+}
+
+pub spec fn Ledger.has_the_time_of(self, before: Ledger) -> Bool {
+  @schedule.plan.start() == before.schedule.plan.start()
+    and identical(@schedule.plan.timetable, before.schedule.plan.timetable)
+}
+
+// Whether every other transfer has the standing, the progress and the need that it had.
+pub spec fn Ledger.leaves_others_as_in(self, before: Ledger, route: Route) -> Bool {
+  @has_the_time_of(before) and every other: Route {
+    other == route
+      or (@transfers.get(other) == before.transfers.get(other)
+        and @need_of(other) == before.need_of(other))
+  }
+}
+
+// Whether the transfers are as they were, except that just the `lost` ones have lost their
+// promises.
+pub spec fn has_lost(
+  after: Table<Route, Transfer>,
+  before: Table<Route, Transfer>,
+  lost: [Route],
+  cause: Cause,
+) -> Bool {
+  every route: Route {
+    if lost.has(route) {
+      before.get(route) is some(transfer)
+        and transfer.standing is :promised
+        and after.get(route) == Transfer { ..transfer, standing: :lost(cause) }
+    } else {
+      after.get(route) == before.get(route)
+    }
+  }
+}
 
 pub fn Ledger.new(take timetable: Timetable, start: Second) -> Ledger {
+  claim every route: Route {
+    not result.transfers.has(route) and not result.arrived.has(route)
+  }
+
   Ledger { schedule: Frozen.of(Schedule(Frozen.of(timetable), start)) }
 }
 
 pub fn Ledger.visit_tables(edit self, edit visitor: Visitor) {
+  claim identical(@schedule, old @schedule)
+  claim every route: Route { @transfers.get(route) == (old @transfers).get(route) }
+
   @transfers.visit(edit visitor)
   @arrived.visit(edit visitor)
 }
@@ -45,6 +121,25 @@ pub fn Ledger.admit(
   has: Offset,
   scanner: Scanner,
 ) -> Notice? {
+  require not @transfers.has(route) and has < terms.size
+  claim @leaves_others_as_in(old self, route)
+  claim match result {
+    none => @transfers.get(route) is some(transfer)
+      and transfer.terms() == terms
+      and transfer.job.scanner == scanner
+      and transfer.confirmed == has
+      and transfer.standing is :promised
+      and @need_of(route) == terms.size - has
+    some(:refused(_)) => not @transfers.has(route)
+      and @schedule.has_no_time_for(
+        Job { serial: @last_serial + 1, scanner, deadline: terms.deadline },
+        terms.size - has,
+      )
+    some(notice) => not @transfers.has(route)
+      and notice == :error(:full)
+      and @transfers.size() >= max_open_transfers
+  }
+
   if @transfers.size() >= max_open_transfers { return :error(:full) }
 
   job = Job { serial: @last_serial + 1, scanner, deadline: terms.deadline }
@@ -62,6 +157,23 @@ pub fn Ledger.admit(
 // Takes up a transfer that was saved, and keeps its promise if that still fits. Call this in the
 // order of their serials.
 pub fn Ledger.restore(edit self, route: Route, take transfer: Transfer) {
+  require transfer.job.serial > @last_serial
+    and not @transfers.has(route)
+    and not @arrived.has(route)
+  claim @leaves_others_as_in(old self, route)
+  claim every other: Route {
+    other == route or @arrived.get(other) == (old @arrived).get(other)
+  }
+
+  claim if @transfers.get(route) is some(restored) {
+    restored == Transfer { ..transfer, standing: restored.standing }
+      and @need_of(route) == transfer.size - transfer.confirmed
+      and (restored.standing == transfer.standing
+        or (old @schedule).has_no_time_for(transfer.job, @need_of(route)))
+  } else {
+    @arrived.get(route) == transfer
+  }
+
   job = transfer.job
   @last_serial = job.serial
   if transfer.confirmed == transfer.size { return @arrived.put(route, transfer) }
@@ -79,11 +191,25 @@ pub fn Ledger.restore(edit self, route: Route, take transfer: Transfer) {
 
 // The receiver has the transfer's first `total` bytes, and there are more to come.
 pub fn Ledger.confirm(edit self, route: Route, total: Offset) {
+  require total < @transfers.at(route).size
+  claim @leaves_others_as_in(old self, route) and @need_of(route) == (old self).need_of(route)
+  claim @transfers.get(route) == Transfer { ..(old @transfers).at(route), confirmed: total }
+
   @transfers.at_to_edit(route).confirmed = total
 }
 
 // Plans again for all of the bytes that aren't confirmed. Returns whether that cost the promise.
 pub fn Ledger.rewind(edit self, edit tx: Tx, route: Route, cause: Cause) -> Bool {
+  spec before = (old @transfers).at(route)
+  claim @leaves_others_as_in(old self, route) and @need_of(route) == before.size - before.confirmed
+  claim if result {
+    before.standing is :promised
+      and @transfers.get(route) == Transfer { ..before, standing: :lost(cause) }
+      and (old @schedule).has_no_time_for(before.job, @need_of(route))
+  } else {
+    @transfers.get(route) == before
+  }
+
   Transfer { job, size, confirmed, standing } = copy @transfers.at(route)
   need: Size = size - confirmed
   if @schedule.needs.of(job) == need { return false }
@@ -96,6 +222,9 @@ pub fn Ledger.rewind(edit self, edit tx: Tx, route: Route, cause: Cause) -> Bool
 
 // The receiver has every byte.
 pub fn Ledger.finish(edit self, route: Route) {
+  claim @leaves_others_as_in(old self, route) and not @transfers.has(route)
+  claim @arrived.get(route)?.terms() == (old @transfers).at(route).terms()
+
   if @arrived.size() >= max_remembered_arrivals {
     routes = @arrived.keys()
     oldest = routes.min_by(it => @arrived.at(it).job.serial) else panic("the limit isn't zero")
@@ -112,12 +241,18 @@ pub fn Ledger.finish(edit self, route: Route) {
 }
 
 pub fn Ledger.forget(edit self, route: Route) {
+  claim @leaves_others_as_in(old self, route) and not @transfers.has(route)
+
   job = @job_of(route)
   @schedule.edit_value(schedule => schedule.remove(job))
   @transfers.remove(route)
 }
 
-pub fn Ledger.forget_arrival(edit self, route: Route) { @arrived.remove(route) }
+pub fn Ledger.forget_arrival(edit self, route: Route) {
+  claim identical(@schedule, old @schedule) and identical(@transfers, old @transfers)
+
+  @arrived.remove(route)
+}
 
 // ## All of the transfers
 
@@ -130,6 +265,28 @@ pub fn Ledger.replan(
   returned: Shares,
   cause: Cause,
 ) -> List<Route> {
+  proved require every job: Job {
+    if returned.of(job) > 0 {
+      any route: Route { @transfers.get(route)?.job == job }
+    }
+  }
+
+  claim identical(@schedule.plan.timetable, timetable) and @schedule.plan.start() == start
+  claim has_lost(@transfers, old @transfers, result, cause)
+  claim every job: Job {
+    @schedule.needs.of(job) == (old @schedule).needs.of(job) + returned.of(job)
+  }
+
+  claim every route in result {
+    schedules.is_crowded_out_by_older(
+      @transfers.at(route).job,
+      @schedule.promised,
+      @schedule.needs,
+      timetable,
+      start,
+    )
+  }
+
   @schedule.edit_value(schedule => schedule.replan(timetable, start, returned))
   mark_withdrawn(edit @transfers, edit tx, @schedule.promised, cause)
 }
@@ -141,6 +298,24 @@ pub fn Ledger.grant_second(
   ready: Set<Job>,
   cause: Cause,
 ) -> (Shares, List<Route>) {
+  spec second = old @schedule.plan.start()
+  spec timetable = old @schedule.plan.timetable
+  claim @schedule.plan.start() == second + 1 and identical(@schedule.plan.timetable, timetable)
+  claim has_lost(@transfers, old @transfers, result.1, cause)
+  claim every route in result.1 { not ready.has(@transfers.at(route).job) }
+  claim timetable.can_carry(second, result.0.total)
+  claim every job: Job {
+    @schedule.needs.of(job) == (old @schedule).needs.of(job) - result.0.of(job)
+      and (result.0.of(job) == 0
+        or (ready.has(job) and not timetable.is_closed(job.scanner, second)))
+  }
+
+  claim every job in ready {
+    if @schedule.needs.of(job) > 0 and not timetable.is_closed(job.scanner, second) {
+      result.0.total >= timetable.rate_at(second)
+    }
+  }
+
   grants = @schedule.edit_value(schedule => schedule.grant_second(ready))
   (grants, mark_withdrawn(edit @transfers, edit tx, @schedule.promised, cause))
 }
@@ -152,11 +327,24 @@ fn mark_withdrawn(
   promised: Set<Job>,
   cause: Cause,
 ) -> List<Route> {
-  lost = transfers.keys().filter(route => {
+  claim has_lost(transfers, old transfers, result, cause)
+  claim every route: Route {
+    result.has(route)
+      == ((old transfers).get(route) is some(transfer)
+        and transfer.standing is :promised
+        and not promised.has(transfer.job))
+  }
+
+  lost = tables.keys(transfers).filter(route => {
     transfers.at(route).standing is :promised and not promised.has(transfers.at(route).job)
   })
 
-  for route in lost { mark_lost(edit transfers, edit tx, route, cause) }
+  for at, route in lost {
+    invariant has_lost(transfers, old transfers, lost[..at], cause)
+
+    mark_lost(edit transfers, edit tx, route, cause)
+  }
+
   lost
 }
 

@@ -66,6 +66,7 @@ pub fn Schedule.admit(edit self, job: Job, bytes: Size) -> Bool {
 
   // **Earlier promises.** Whether or not it's accepted, every other promise stands in full.
   claim @leaves_others_as_in(old self, job)
+  claim @plan.start() == old @plan.start() and identical(@plan.timetable, old @plan.timetable)
   claim if result {
     @promised.has(job) and @needs.of(job) == bytes
   } else {
@@ -120,6 +121,7 @@ pub fn Schedule.set_need(edit self, job: Job, bytes: Size) {
 // Forgets a job that has arrived or been canceled.
 pub fn Schedule.remove(edit self, job: Job) {
   claim @leaves_others_as_in(old self, job) and @needs.of(job) == 0 and not @promised.has(job)
+  claim @plan.start() == old @plan.start() and identical(@plan.timetable, old @plan.timetable)
 
   @needs.subtract(job, @needs.of(job))
   withdraw(edit @plan, edit @promised, job)
