@@ -335,8 +335,8 @@ fn mark_withdrawn(
         and not promised.has(transfer.job))
   }
 
-  lost = tables.keys(transfers).filter(route => {
-    transfers.at(route).standing is :promised and not promised.has(transfers.at(route).job)
+  lost = tables.keys_where(transfers, (_, transfer) => {
+    transfer.standing is :promised and not promised.has(transfer.job)
   })
 
   for at, route in lost {

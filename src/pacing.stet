@@ -8,7 +8,7 @@ pub fn Relay.tick(edit self, edit tx: Tx, now: Second) {
 
   // If the relay was held up or the clock was set, the plan is for the wrong time.
   if now != planned {
-    @replan(edit tx, copy @ledger.schedule.plan.timetable, now, @lines.keys(), :outage)
+    @replan(edit tx, copy @ledger.schedule.plan.timetable, now, tables.keys(@lines), :outage)
   }
 
   @cut_debtors(edit tx, (_, second) => now != planned or now >= second + turnaround)
@@ -20,25 +20,39 @@ pub fn Relay.tick(edit self, edit tx: Tx, now: Second) {
 // Takes back the grants of the lines that are late, and returns the jobs of the others.
 fn Relay.drop_late_grants(edit self, edit tx: Tx, now: Second) -> Set<Job> {
   var ready = Set<Job>()
-  for route in @lines.keys() {
+  for route in tables.keys(@lines) {
     if @lines.at(route).pipe.is_on_time(now) {
       ready.add(@ledger.job_of(route))
     } else {
-      stop_line(edit @lines, edit @ends, edit tx, route, :stalled)
-      if @ledger.rewind(edit tx, route, :stalled) {
-        @report_lost_promises(edit tx, [route], :stalled)
-      }
+      @take_back_grants(edit tx, route)
     }
   }
 
   ready
 }
 
+// Plans again for all that a late line hasn't confirmed.
+fn Relay.take_back_grants(edit self, edit tx: Tx, route: Route) {
+  require @lines.has(route)
+  claim has_stopped(@lines, @ends, route, (old @lines).at(route))
+  claim @leaves_others_as_in(old self, route) and has_the_ends_of(@ends, old @ends)
+
+  stop_line(edit @lines, edit @ends, edit tx, route, :stalled)
+  prove every id: EndId {
+    if (old @ends).get(id) is some(end) and end.request.route != route {
+      identical(@ends.get(id), some(end))
+    }
+  }
+
+  prove are_matched(@lines, @waiting, @ends)
+  if @ledger.rewind(edit tx, route, :stalled) { @report_lost_promises(edit tx, [route], :stalled) }
+}
+
 // Uses up the plan's first second, and gives each line its share of that.
 fn Relay.grant_second(edit self, edit tx: Tx, ready: Set<Job>, cause: Cause) {
   now = @ledger.schedule.plan.start()
   (grants, lost) = @ledger.grant_second(edit tx, ready, cause)
-  for route in @lines.keys() {
+  for route in tables.keys(@lines) {
     bytes = grants.of(@ledger.job_of(route))
     edit line = @lines.at_to_edit(route)
     if bytes > 0 { line.pipe.grant(bytes, now) }
@@ -55,8 +69,8 @@ pub fn Relay.change_timetable(edit self, edit tx: Tx, timetable: Frozen<Timetabl
 
   // A session that begins right now also stops the bytes that are on their way.
   @cut_debtors(edit tx, (scanner, second) => timetable.closes(scanner, second))
-  interrupted = @lines.keys().filter(route => {
-    @lines.at(route).pipe.grants.last() is some(grant)
+  interrupted = tables.keys_where(@lines, (route, line) => {
+    line.pipe.grants.last() is some(grant)
       and timetable.closes(@ledger.job_of(route).scanner, grant.second)
   })
 
@@ -72,9 +86,21 @@ fn Relay.replan(
   interrupted: [Route],
   cause: Cause,
 ) {
+  proved require interrupted.all_distinct(route => route)
+    and every route in interrupted { @lines.has(route) }
+
   // Bytes that a receiver is sitting on are left out, so that they can cost only its own promise.
   var returned = Shares.new()
-  for route in interrupted {
+  for at, route in interrupted {
+    invariant are_matched(@lines, @waiting, @ends) and has_the_ends_of(@ends, old @ends)
+    invariant every it: Route {
+      if interrupted[..at].has(it) {
+        has_stopped(@lines, @ends, it, (old @lines).at(it))
+      } else {
+        identical(@lines.get(it), (old @lines).get(it))
+      }
+    }
+
     pipe = @lines.at(route).pipe
     returned.add(@ledger.job_of(route), pipe.granted - pipe.forwarded)
     stop_line(edit @lines, edit @ends, edit tx, route, cause)
@@ -82,6 +108,10 @@ fn Relay.replan(
 
   var lost = @ledger.replan(edit tx, timetable, start, returned, cause)
   for route in interrupted {
+    invariant every it: Route {
+      @ledger.transfers.get(it)?.terms() == (old @ledger).transfers.get(it)?.terms()
+    }
+
     if @ledger.rewind(edit tx, route, cause) { lost.push(route) }
   }
 
@@ -97,6 +127,21 @@ fn stop_line(
   route: Route,
   cause: Cause,
 ) {
+  proved require lines.has(route)
+  spec was = (old lines).at(route)
+  claim has_stopped(lines, ends, route, was)
+  claim every other: Route {
+    other == route or identical(lines.get(other), (old lines).get(other))
+  }
+
+  claim every id: EndId {
+    if was.pipe.has_bytes_in_flight() and (id == was.sender or id == was.receiver) {
+      (old ends).has(id) and ends.get(id)?.request == (old ends).at(id).request
+    } else {
+      identical(ends.get(id), (old ends).get(id))
+    }
+  }
+
   edit line = lines.at_to_edit(route)
   if line.pipe.has_bytes_in_flight() {
     tx.log_after_commit("{route} was cut: {cause}")
@@ -107,14 +152,67 @@ fn stop_line(
   }
 }
 
+// Whether a line that had bytes in flight has been cut, or one that had none has lost its grants.
+spec fn has_stopped(
+  lines: Table<Route, Line>,
+  ends: Table<EndId, End>,
+  route: Route,
+  was: Line,
+) -> Bool {
+  if was.pipe.has_bytes_in_flight() {
+    not lines.has(route)
+      and ends.get(was.sender)?.is_cut == true
+      and ends.get(was.receiver)?.is_cut == true
+  } else {
+    lines.get(route) is some(line)
+      and line.sender == was.sender
+      and line.receiver == was.receiver
+      and line.pipe.confirmed == was.pipe.confirmed
+      and line.pipe.grants.is_empty()
+  }
+}
+
 // `must_stop` is given an end's scanner, and a second whose grant that end still owes bytes of.
 fn Relay.cut_debtors(edit self, edit tx: Tx, must_stop: fn(Scanner, Second) -> Bool) {
-  debtors = @ends.keys().filter(id => {
-    end = @ends.at(id)
-    end.debt.seconds().any(second => must_stop(end.scanner, second))
-  })
+  claim identical(self, Relay { ..old self, ends: @ends })
+  claim every id: EndId {
+    if (old @ends).get(id) is some(was) {
+      @ends.get(id) is some(end) and is_judged(end, was, must_stop)
+    } else {
+      not @ends.has(id)
+    }
+  }
 
-  cut(edit @ends, edit tx, debtors)
+  ids = tables.keys(@ends)
+  for at, id in ids {
+    invariant every it: EndId {
+      if ids[..at].has(it) {
+        @ends.get(it) is some(end) and is_judged(end, (old @ends).at(it), must_stop)
+      } else {
+        identical(@ends.get(it), (old @ends).get(it))
+      }
+    }
+
+    end = @ends.at(id)
+    if end.debt.seconds().any(second => must_stop(end.scanner, second)) {
+      cut(edit @ends, edit tx, [id])
+    }
+  }
+}
+
+// Whether an end is as it was, except that it has been cut if it owes a byte that has to stop. It
+// may also be cut for a later grant than the first that it owes, but for nothing else.
+spec fn is_judged(end: End, was: End, must_stop: fn(Scanner, Second) -> Bool) -> Bool {
+  identical(end, End { ..was, is_cut: end.is_cut })
+    and if end.is_cut {
+      was.is_cut
+        or (was.debt.first_second() is some(first)
+          and any second: Second { first <= second and must_stop(was.scanner, second) })
+    } else {
+      not was.is_cut and every offset: Int {
+        if was.debt.second_owed(offset) is some(second) { not must_stop(was.scanner, second) }
+      }
+    }
 }
 
 // An end may still be at work for a moment after its line has ended, and then this is none.

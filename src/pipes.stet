@@ -57,7 +57,7 @@ pub spec fn Pipe.may_move(self, offset: Int, now: Second) -> Bool {
 }
 
 pub fn Pipe.new(at: Offset) -> Pipe {
-  claim result.origin == at and result.granted == at
+  claim result.origin == at and result.granted == at and result.grants.is_empty()
 
   Pipe { granted: at, requested: at, forwarded: at, confirmed: at, origin: proof_only(at) }
 }
@@ -220,6 +220,8 @@ pub spec fn Debt.second_owed(self, offset: Int) -> Second? {
   if offset < @paid { none } else { second_of(@grants, offset) }
 }
 
+pub spec fn Debt.first_second(self) -> Second? { @second_owed(@paid) }
+
 pub spec fn Debt.is_paid(self) -> Bool {
   every offset: Int { @second_owed(offset) is none }
 }
@@ -270,7 +272,7 @@ pub fn Debt.seconds(self) -> List<Second> {
   }
 
   // None runs out before the first byte that's owed does, so an end that keeps up isn't cut.
-  claim every second in result { @second_owed(@paid) is some(first) and first <= second }
+  claim every second in result { @first_second() is some(first) and first <= second }
 
   prove (@second_owed(@paid) is not none) == any grant in @grants { @paid < grant.end }
   @grants.filter(grant => @paid < grant.end).map(grant => grant.second)

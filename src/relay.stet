@@ -10,6 +10,7 @@ import ./pipes { Ask, Chunk, Debt, Pipe }
 import ./protocol { Cause, Notice, Offset, Request, Route, Terms }
 import ./seconds { Second, turnaround }
 import ./spans { Job, Shares }
+import ./tables
 import ./timetable { Timetable }
 
 const abandoned_after = 24 * 60 * 60  // seconds after its deadline
@@ -49,6 +50,74 @@ pub type Relay {
   last_end: EndId = 0,
   last_snapshot: Int = 0,
 }
+  // **Parties.** A line joins a sender and a receiver who both asked for its route, on its terms.
+  claim are_matched(@lines, @waiting, @ends)
+  claim every route: Route {
+    if @lines.get(route) is some(line) {
+      @ledger.transfers.get(route) is some(transfer)
+        and @ends.get(line.sender)?.request.terms == transfer.terms()
+    }
+  }
+  claim every id: EndId {
+    if @ends.has(id) { id <= @last_end }
+  }
+
+spec fn are_matched(
+  lines: Table<Route, Line>,
+  waiting: Table<Route, EndId>,
+  ends: Table<EndId, End>,
+) -> Bool {
+  (every route: Route {
+    if lines.get(route) is some(line) {
+      is_seated(ends, line.sender, route)
+        and is_seated(ends, line.receiver, route)
+        and ends.at(line.sender).request.role is :sender
+        and ends.at(line.receiver).request.role is :receiver(_)
+        and ends.at(line.sender).request.terms == ends.at(line.receiver).request.terms
+    }
+  })
+    and every route: Route {
+      if waiting.get(route) is some(id) { is_seated(ends, id, route) and not lines.has(route) }
+    }
+}
+
+// Whether this end has asked for the route, and hasn't been cut or left with a debt.
+spec fn is_seated(ends: Table<EndId, End>, id: EndId, route: Route) -> Bool {
+  ends.get(id) is some(end) and end.request.route == route and not end.is_cut and end.debt.is_paid()
+}
+
+// Whether no end has come, gone or changed, apart from its notices.
+spec fn only_notices_differ(after: Table<EndId, End>, before: Table<EndId, End>) -> Bool {
+  every id: EndId {
+    if before.get(id) is some(was) {
+      after.get(id) is some(end) and identical(end, End { ..was, notices: end.notices })
+    } else {
+      not after.has(id)
+    }
+  }
+}
+
+// Whether the same ends are there with the same requests, and any that was cut or in debt still is.
+spec fn has_the_ends_of(after: Table<EndId, End>, before: Table<EndId, End>) -> Bool {
+  every id: EndId {
+    if before.get(id) is some(was) {
+      after.get(id) is some(end)
+        and end.request == was.request
+        and if was.is_cut or not was.debt.is_paid() {
+          end.is_cut == was.is_cut and identical(end.debt, was.debt)
+        }
+    } else {
+      not after.has(id)
+    }
+  }
+}
+
+// Whether every other transfer has the promise, the progress and the line that it had.
+spec fn Relay.leaves_others_as_in(self, before: Relay, route: Route) -> Bool {
+  @ledger.leaves_others_as_in(before.ledger, route) and every other: Route {
+    other == route or identical(@lines.get(other), before.lines.get(other))
+  }
+}
 
 pub fn share(take relay: Relay) -> SharedState<Relay> {
   shared_state.new(relay, Relay.visit_tables)
@@ -64,14 +133,23 @@ fn Relay.visit_tables(edit self, edit visitor: Visitor) {
 // ## Notices
 
 fn Relay.tell(edit self, edit tx: Tx, ids: [EndId], notice: Notice) {
+  claim identical(self, Relay { ..old self, ends: @ends }) and only_notices_differ(@ends, old @ends)
+
   for id in ids {
+    invariant only_notices_differ(@ends, old @ends)
+
     @ends.at_to_edit(id).notices.push(notice)
     tx.wake_all(news_for(id))
   }
 }
 
 fn Relay.report_lost_promises(edit self, edit tx: Tx, routes: [Route], cause: Cause) {
+  claim identical(self, Relay { ..old self, ends: @ends }) and only_notices_differ(@ends, old @ends)
+
   for route in routes {
+    invariant identical(self, Relay { ..old self, ends: @ends })
+      and only_notices_differ(@ends, old @ends)
+
     if @lines.get(route) is some(line) { @tell(edit tx, line.ends(), :lost(cause)) }
   }
 }
@@ -84,9 +162,23 @@ pub fn Relay.take_notices(edit self, id: EndId) -> List<Notice> {
 
 // Has these ends' connections reset at once, with no last line.
 fn cut(edit ends: Table<EndId, End>, edit tx: Tx, ids: [EndId]) {
-  for id in ids {
+  claim has_cut(ends, old ends, ids)
+
+  for at, id in ids {
+    invariant has_cut(ends, old ends, ids[..at])
+
     ends.at_to_edit(id).is_cut = true
     tx.wake_all(cut_of(id))
+  }
+}
+
+spec fn has_cut(after: Table<EndId, End>, before: Table<EndId, End>, ids: [EndId]) -> Bool {
+  every id: EndId {
+    if ids.has(id) {
+      before.get(id) is some(was) and identical(after.get(id), some(End { ..was, is_cut: true }))
+    } else {
+      identical(after.get(id), before.get(id))
+    }
   }
 }
 
@@ -145,6 +237,18 @@ pub fn Relay.join(edit self, edit tx: Tx, request: Request, scanner: Scanner) ->
 
 // Starts or resumes the transfer that two ends agree on, or tells them why not.
 fn Relay.connect(edit self, edit tx: Tx, sender: EndId, receiver: EndId, scanner: Scanner) {
+  proved require @ends.get(receiver) is some(theirs)
+    and @ends.get(sender) is some(mine)
+    and is_seated(@ends, sender, theirs.request.route)
+    and is_seated(@ends, receiver, theirs.request.route)
+    and mine.request.role is :sender
+    and mine.request.terms == theirs.request.terms
+    and not @lines.has(theirs.request.route)
+    and not @waiting.has(theirs.request.route)
+    and if @ledger.transfers.get(theirs.request.route) is some(transfer) {
+      transfer.terms() == theirs.request.terms
+    }
+
   both = [sender, receiver]
   Request { route, terms, role } = copy @ends.at(receiver).request
   :receiver(has) = role else panic("the two ends have different roles")
@@ -171,6 +275,10 @@ fn Relay.connect(edit self, edit tx: Tx, sender: EndId, receiver: EndId, scanner
 
 // Takes an end out of its transfer, though it's still connected.
 pub fn Relay.step_out(edit self, edit tx: Tx, id: EndId) {
+  spec its_route = (old @ends).at(id).request.route
+  claim @leaves_others_as_in(old self, its_route) and has_the_ends_of(@ends, old @ends)
+  claim @waiting.get(its_route) != id and @route_of(id) is none
+
   route = @ends.at(id).request.route
   if @waiting.get(route) == id { @waiting.remove(route) }
   if @route_of(id) is not none { @hang_up(edit tx, route) }
@@ -187,6 +295,15 @@ pub fn Relay.leave(edit self, edit tx: Tx, id: EndId) -> ignorable Bool {
 
 // Ends a line, and plans again for whatever it had been granted but hadn't confirmed.
 fn Relay.hang_up(edit self, edit tx: Tx, route: Route) {
+  claim @leaves_others_as_in(old self, route) and has_the_ends_of(@ends, old @ends)
+  claim not @lines.has(route) and identical(@waiting, old @waiting) and @last_end == old @last_end
+  claim @ledger.transfers.get(route)?.terms() == (old @ledger).transfers.get(route)?.terms()
+  claim every id: EndId {
+    if is_seated(old @ends, id, route) and not (old @lines).at(route).ends().has(id) {
+      is_seated(@ends, id, route)
+    }
+  }
+
   both = @lines.at(route).ends()
   remove_line(edit @lines, edit @ends, route)
   if @ledger.rewind(edit tx, route, :stalled) { @tell(edit tx, both, :lost(:stalled)) }
@@ -194,6 +311,20 @@ fn Relay.hang_up(edit self, edit tx: Tx, route: Route) {
 }
 
 fn remove_line(edit lines: Table<Route, Line>, edit ends: Table<EndId, End>, route: Route) {
+  claim not lines.has(route) and every other: Route {
+    other == route or identical(lines.get(other), (old lines).get(other))
+  }
+
+  claim every id: EndId {
+    if (old lines).get(route) is some(line) and (id == line.sender or id == line.receiver) {
+      (old ends).get(id) is some(was)
+        and ends.get(id) is some(end)
+        and identical(end, End { ..was, debt: end.debt })
+    } else {
+      identical(ends.get(id), (old ends).get(id))
+    }
+  }
+
   line = lines.get(route) else return
   ends.at_to_edit(line.sender).debt = line.pipe.senders_debt()
   ends.at_to_edit(line.receiver).debt = line.pipe.receivers_debt()
@@ -218,8 +349,8 @@ pub fn Relay.cancel(edit self, edit tx: Tx, route: Route) -> Bool {
 
 // Without this, transfers whose ends never come back would use up all the places.
 fn Relay.drop_abandoned(edit self, edit tx: Tx, now: Second) {
-  abandoned = @ledger.transfers.keys().filter(route => {
-    now >= @ledger.job_of(route).deadline + abandoned_after and not @lines.has(route)
+  abandoned = tables.keys_where(@ledger.transfers, (route, transfer) => {
+    now >= transfer.job.deadline + abandoned_after and not @lines.has(route)
   })
 
   for route in abandoned {

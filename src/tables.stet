@@ -9,3 +9,28 @@ pub fn keys<K: Key + Copy + Owned, V: Copy + Owned>(table: Table<K, V>) -> List<
 
   table.keys()
 }
+
+pub fn keys_where<K: Key + Copy + Owned, V: Copy + Owned>(
+  table: Table<K, V>,
+  matches: fn(K, V) -> Bool,
+) -> List<K> {
+  claim every key: K {
+    result.has(key) == (table.get(key) is some(row) and matches(key, row))
+  }
+
+  claim result.all_distinct(key => key)
+
+  all = keys(table)
+  var found = List<K>()
+  for at, key in all {
+    invariant every it: K {
+      found.has(it) == (all[..at].has(it) and matches(it, table.at(it)))
+    }
+
+    invariant found.all_distinct(it => it)
+
+    if matches(key, table.at(key)) { found.push(key) }
+  }
+
+  found
+}
