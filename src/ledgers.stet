@@ -65,6 +65,18 @@ pub spec fn Ledger.has_the_time_of(self, before: Ledger) -> Bool {
     and identical(@schedule.plan.timetable, before.schedule.plan.timetable)
 }
 
+// Whether the same transfers are open, with the same progress, whatever their standings.
+pub spec fn Ledger.has_the_transfers_of(self, before: Ledger) -> Bool {
+  every route: Route {
+    if before.transfers.get(route) is some(was) {
+      @transfers.get(route) is some(transfer)
+        and transfer == Transfer { ..was, standing: transfer.standing }
+    } else {
+      not @transfers.has(route)
+    }
+  }
+}
+
 // Whether every other transfer has the standing, the progress and the need that it had.
 pub spec fn Ledger.leaves_others_as_in(self, before: Ledger, route: Route) -> Bool {
   @has_the_time_of(before) and every other: Route {

@@ -19,8 +19,38 @@ pub fn Relay.tick(edit self, edit tx: Tx, now: Second) {
 
 // Takes back the grants of the lines that are late, and returns the jobs of the others.
 fn Relay.drop_late_grants(edit self, edit tx: Tx, now: Second) -> Set<Job> {
+  claim @ledger.has_the_time_of(old @ledger) and @ledger.has_the_transfers_of(old @ledger)
+  claim has_the_ends_of(@ends, old @ends)
+  claim every route: Route { @is_sorted_out(old self, route, now) }
+  claim are_jobs_of_lines(result, old @ledger, old @lines, now)
+  claim every route: Route {
+    if (old @lines).get(route) is some(line)
+        and (old @ledger).transfers.get(route) is some(transfer) {
+      result.has(transfer.job) == line.pipe.has_no_expired_grant(now)
+    }
+  }
+
   var ready = Set<Job>()
-  for route in tables.keys(@lines) {
+  routes = tables.keys(@lines)
+  for at, route in routes {
+    invariant @ledger.has_the_time_of(old @ledger) and @ledger.has_the_transfers_of(old @ledger)
+    invariant has_the_ends_of(@ends, old @ends)
+    invariant every it: Route {
+      if routes[..at].has(it) {
+        @is_sorted_out(old self, it, now)
+      } else {
+        identical(@lines.get(it), (old @lines).get(it))
+          and @ledger.transfers.get(it) == (old @ledger).transfers.get(it)
+      }
+    }
+
+    invariant are_jobs_of_lines(ready, old @ledger, old @lines, now)
+    invariant every it in routes[..at] {
+      if (old @lines).get(it) is some(line) and (old @ledger).transfers.get(it) is some(transfer) {
+        if line.pipe.has_no_expired_grant(now) { ready.has(transfer.job) }
+      }
+    }
+
     if @lines.at(route).pipe.is_on_time(now) {
       ready.add(@ledger.job_of(route))
     } else {
@@ -31,11 +61,38 @@ fn Relay.drop_late_grants(edit self, edit tx: Tx, now: Second) -> Set<Job> {
   ready
 }
 
+// Whether the route's line has been stopped if it was late, and otherwise left alone.
+spec fn Relay.is_sorted_out(self, before: Relay, route: Route, now: Second) -> Bool {
+  if before.lines.get(route) is some(was) and not was.pipe.has_no_expired_grant(now) {
+    has_stopped(@lines, @ends, route, was)
+  } else {
+    identical(@lines.get(route), before.lines.get(route))
+      and @ledger.transfers.get(route) == before.ledger.transfers.get(route)
+  }
+}
+
+// Whether each of these jobs belongs to a line that's keeping up.
+spec fn are_jobs_of_lines(
+  jobs: Set<Job>,
+  ledger: Ledger,
+  lines: Table<Route, Line>,
+  now: Second,
+) -> Bool {
+  every job in jobs {
+    any route: Route {
+      ledger.transfers.get(route)?.job == job
+        and lines.get(route) is some(line)
+        and line.pipe.has_no_expired_grant(now)
+    }
+  }
+}
+
 // Plans again for all that a late line hasn't confirmed.
 fn Relay.take_back_grants(edit self, edit tx: Tx, route: Route) {
   require @lines.has(route)
   claim has_stopped(@lines, @ends, route, (old @lines).at(route))
   claim @leaves_others_as_in(old self, route) and has_the_ends_of(@ends, old @ends)
+  claim @ledger.has_the_transfers_of(old @ledger)
 
   stop_line(edit @lines, edit @ends, edit tx, route, :stalled)
   prove every id: EndId {
@@ -50,9 +107,20 @@ fn Relay.take_back_grants(edit self, edit tx: Tx, route: Route) {
 
 // Uses up the plan's first second, and gives each line its share of that.
 fn Relay.grant_second(edit self, edit tx: Tx, ready: Set<Job>, cause: Cause) {
+  proved require are_jobs_of_lines(ready, @ledger, @lines, @ledger.schedule.plan.start())
+
   now = @ledger.schedule.plan.start()
   (grants, lost) = @ledger.grant_second(edit tx, ready, cause)
-  for route in tables.keys(@lines) {
+  routes = tables.keys(@lines)
+  for at, route in routes {
+    invariant every it: Route {
+      if routes[..at].has(it) {
+        has_been_granted(@lines, old @lines, @ledger, it, grants, now)
+      } else {
+        identical(@lines.get(it), (old @lines).get(it))
+      }
+    }
+
     bytes = grants.of(@ledger.job_of(route))
     edit line = @lines.at_to_edit(route)
     if bytes > 0 { line.pipe.grant(bytes, now) }
@@ -61,6 +129,23 @@ fn Relay.grant_second(edit self, edit tx: Tx, ready: Set<Job>, cause: Cause) {
   }
 
   @report_lost_promises(edit tx, lost, cause)
+}
+
+// Whether the route's line is as it was, but for a grant in `now` of its own job's share.
+spec fn has_been_granted(
+  after: Table<Route, Line>,
+  before: Table<Route, Line>,
+  ledger: Ledger,
+  route: Route,
+  shares: Shares,
+  now: Second,
+) -> Bool {
+  was = before.get(route) else return not after.has(route)
+  after.get(route) is some(line)
+    and ledger.transfers.get(route) is some(transfer)
+    and line.sender == was.sender
+    and line.receiver == was.receiver
+    and line.pipe.extends(was.pipe, shares.of(transfer.job), now)
 }
 
 // The timetable is obeyed at once, even if that costs promises.
@@ -89,15 +174,25 @@ fn Relay.replan(
   proved require interrupted.all_distinct(route => route)
     and every route in interrupted { @lines.has(route) }
 
+  proved require every route: Route {
+    if @lines.get(route) is some(line) and @ledger.transfers.get(route) is some(transfer) {
+      interrupted.has(route) or is_clear(line.pipe, transfer.job.scanner, timetable, start)
+    }
+  }
+
+  claim identical(@ledger.schedule.plan.timetable, timetable)
+    and @ledger.schedule.plan.start() == start
+  claim @ledger.has_the_transfers_of(old @ledger) and has_the_ends_of(@ends, old @ends)
+  claim have_stopped(@lines, @ends, old @lines, interrupted)
+
   // Bytes that a receiver is sitting on are left out, so that they can cost only its own promise.
   var returned = Shares.new()
   for at, route in interrupted {
     invariant are_matched(@lines, @waiting, @ends) and has_the_ends_of(@ends, old @ends)
-    invariant every it: Route {
-      if interrupted[..at].has(it) {
-        has_stopped(@lines, @ends, it, (old @lines).at(it))
-      } else {
-        identical(@lines.get(it), (old @lines).get(it))
+    invariant have_stopped(@lines, @ends, old @lines, interrupted[..at])
+    invariant every job: Job {
+      if returned.of(job) > 0 {
+        any it in interrupted { @ledger.transfers.get(it)?.job == job }
       }
     }
 
@@ -107,10 +202,11 @@ fn Relay.replan(
   }
 
   var lost = @ledger.replan(edit tx, timetable, start, returned, cause)
-  for route in interrupted {
-    invariant every it: Route {
-      @ledger.transfers.get(it)?.terms() == (old @ledger).transfers.get(it)?.terms()
-    }
+  for at, route in interrupted {
+    invariant identical(@ledger.schedule.plan.timetable, old timetable)
+      and @ledger.schedule.plan.start() == start
+    invariant @ledger.has_the_transfers_of(old @ledger)
+    invariant every it: Route { interrupted[at..].has(it) or is_in_step(@ledger, @lines, it) }
 
     if @ledger.rewind(edit tx, route, cause) { lost.push(route) }
   }
@@ -169,6 +265,22 @@ spec fn has_stopped(
       and line.receiver == was.receiver
       and line.pipe.confirmed == was.pipe.confirmed
       and line.pipe.grants.is_empty()
+  }
+}
+
+// Whether the lines on these routes have stopped, and the others are as they were.
+spec fn have_stopped(
+  lines: Table<Route, Line>,
+  ends: Table<EndId, End>,
+  before: Table<Route, Line>,
+  routes: [Route],
+) -> Bool {
+  every route: Route {
+    if routes.has(route) and before.get(route) is some(was) {
+      has_stopped(lines, ends, route, was)
+    } else {
+      identical(lines.get(route), before.get(route))
+    }
   }
 }
 

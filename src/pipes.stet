@@ -35,6 +35,9 @@ pub type Pipe {
   claim @chunk == @sent[@forwarded - @origin..]
   claim every method except [accept] { @sent == old @sent }
   claim every method except [next_chunk] { @forwarded == old @forwarded }
+  claim every method except [confirm] { @confirmed == old @confirmed }
+  claim every method except [grant] { @granted == old @granted }
+  claim every method except [grant, confirm] { @grants == old @grants }
   claim every method { @origin == old @origin }
   // **Deadlines.** Every unconfirmed byte is under a grant, and every grant has such a byte.
   claim @granted == (@grants.last()?.end else @confirmed)
@@ -62,9 +65,22 @@ pub fn Pipe.new(at: Offset) -> Pipe {
   Pipe { granted: at, requested: at, forwarded: at, confirmed: at, origin: proof_only(at) }
 }
 
+// Whether this is the pipe `before` with `bytes` more granted in `second`, and no other change.
+pub spec fn Pipe.extends(self, before: Pipe, bytes: Int, second: Second) -> Bool {
+  if bytes == 0 { return identical(self, before) }
+  @granted == before.granted + bytes
+    and @grants == before.grants + [Grant { second, end: @granted }]
+    and @requested == before.requested
+    and @forwarded == before.forwarded
+    and @confirmed == before.confirmed
+    and @origin == before.origin
+    and @sent == before.sent
+}
+
 pub fn Pipe.grant(edit self, bytes: Size, now: Second) {
-  require bytes > 0 and @is_on_time(now)
+  proved require bytes > 0 and @has_no_expired_grant(now)
   claim @grants == old @grants + [Grant { second: now, end: old @granted + bytes }]
+  claim @extends(old self, bytes, now)
   claim every offset in old @granted..@granted { second_of(@grants, offset) == now }
 
   @granted += bytes
@@ -92,7 +108,7 @@ pub fn Pipe.has_bytes_in_flight(self) -> Bool { @confirmed < @requested }
 // The offset of the next byte that the sender will send.
 pub spec fn Pipe.taken_in(self) -> Int { @forwarded + @chunk.size }
 
-spec fn Pipe.has_no_expired_grant(self, now: Second) -> Bool {
+pub spec fn Pipe.has_no_expired_grant(self, now: Second) -> Bool {
   every grant in @grants { grant.second <= now < grant.second + turnaround }
 }
 
@@ -199,6 +215,7 @@ pub fn Pipe.next_chunk(edit self, now: Second) -> Chunk? {
 // The receiver has the transfer's first `total` bytes.
 pub fn Pipe.confirm(edit self, total: Offset) fails BadReceipt {
   claim every grant in old @grants { grant.end <= @confirmed or @grants.has(grant) }
+  claim @grants.is_empty() or @grants.last() == (old @grants).last()
   claim succeeds == (old @confirmed <= total <= @forwarded)
   claim if succeeds { @confirmed == total } else { identical(self, old self) }
 

@@ -8,6 +8,7 @@ import ./ledgers { Ledger, Standing, Transfer }
 import ./parties { Roster, Scanner }
 import ./pipes { Ask, Chunk, Debt, Pipe }
 import ./protocol { Cause, Notice, Offset, Request, Route, Terms }
+import ./schedules
 import ./seconds { Second, turnaround }
 import ./spans { Job, Shares }
 import ./tables
@@ -58,9 +59,56 @@ pub type Relay {
         and @ends.get(line.sender)?.request.terms == transfer.terms()
     }
   }
+  // **Needs.** The schedule counts just the bytes of a transfer that its own pipe hasn't been
+  // granted.
+  claim every route: Route { is_in_step(@ledger, @lines, route) }
+  // **Sessions.** A pipe's latest grant is for a second that has begun, and is clear of the
+  // sessions.
+  claim every route: Route {
+    if @lines.get(route) is some(line) and @ledger.transfers.get(route) is some(transfer) {
+      is_clear(
+        line.pipe,
+        transfer.job.scanner,
+        @ledger.schedule.plan.timetable,
+        @ledger.schedule.plan.start(),
+      )
+    }
+  }
   claim every id: EndId {
     if @ends.has(id) { id <= @last_end }
   }
+
+// **Deadlines.** A pipe whose transfer still has its promise has been granted it all in good time.
+pub proof fn a_promised_pipe_is_granted_in_time(relay: Relay, route: Route) {
+  claim if relay.lines.get(route) is some(line)
+      and relay.ledger.transfers.get(route) is some(transfer) {
+    if transfer.standing is :promised
+        and relay.ledger.schedule.plan.start() + turnaround > transfer.job.deadline {
+      line.pipe.granted == transfer.size
+    }
+  }
+
+  if relay.ledger.transfers.get(route) is some(transfer)
+      and transfer.standing is :promised
+      and relay.ledger.schedule.plan.start() + turnaround > transfer.job.deadline {
+    schedules.nothing_is_left_near_a_deadline(relay.ledger.schedule, transfer.job)
+  }
+}
+
+spec fn is_in_step(ledger: Ledger, lines: Table<Route, Line>, route: Route) -> Bool {
+  transfer = ledger.transfers.get(route) else return true
+  if lines.get(route) is some(line) {
+    line.pipe.confirmed == transfer.confirmed
+      and ledger.need_of(route) == transfer.size - line.pipe.granted
+  } else {
+    ledger.need_of(route) == transfer.size - transfer.confirmed
+  }
+}
+
+spec fn is_clear(pipe: Pipe, scanner: Scanner, timetable: Timetable, start: Second) -> Bool {
+  grant = pipe.grants.last() else return true
+  grant.second < start and not timetable.is_closed(scanner, grant.second)
+}
 
 spec fn are_matched(
   lines: Table<Route, Line>,
@@ -306,6 +354,13 @@ fn Relay.hang_up(edit self, edit tx: Tx, route: Route) {
 
   both = @lines.at(route).ends()
   remove_line(edit @lines, edit @ends, route)
+  prove every id: EndId {
+    if (old @ends).get(id) is some(end) and end.request.route != route {
+      identical(@ends.get(id), some(end))
+    }
+  }
+
+  prove are_matched(@lines, @waiting, @ends)
   if @ledger.rewind(edit tx, route, :stalled) { @tell(edit tx, both, :lost(:stalled)) }
   @tell(edit tx, both, :error(:peer_left))
 }
@@ -337,6 +392,11 @@ pub fn Relay.is_in_debt(self, id: EndId) -> Bool { not @ends.at(id).debt.seconds
 
 // Returns false if there's no such transfer.
 pub fn Relay.cancel(edit self, edit tx: Tx, route: Route) -> Bool {
+  claim @leaves_others_as_in(old self, route) and has_the_ends_of(@ends, old @ends)
+  claim result == (old @ledger).transfers.has(route)
+    and not @ledger.transfers.has(route)
+    and not @lines.has(route)
+
   if not @ledger.transfers.has(route) { return false }
   if @waiting.get(route) is some(id) { @tell(edit tx, [id], :error(:canceled)) }
   if @lines.get(route) is some(line) { @tell(edit tx, line.ends(), :error(:canceled)) }
@@ -349,12 +409,31 @@ pub fn Relay.cancel(edit self, edit tx: Tx, route: Route) -> Bool {
 
 // Without this, transfers whose ends never come back would use up all the places.
 fn Relay.drop_abandoned(edit self, edit tx: Tx, now: Second) {
+  claim @ledger.has_the_time_of(old @ledger) and has_the_ends_of(@ends, old @ends)
+  claim every route: Route {
+    identical(@lines.get(route), (old @lines).get(route))
+      and (@ledger.transfers.get(route) == (old @ledger).transfers.get(route)
+        or (old self).is_abandoned(route, now))
+  }
+
   abandoned = tables.keys_where(@ledger.transfers, (route, transfer) => {
     now >= transfer.job.deadline + abandoned_after and not @lines.has(route)
   })
 
   for route in abandoned {
+    invariant @ledger.has_the_time_of(old @ledger) and has_the_ends_of(@ends, old @ends)
+    invariant every it: Route {
+      identical(@lines.get(it), (old @lines).get(it))
+        and (@ledger.transfers.get(it) == (old @ledger).transfers.get(it) or abandoned.has(it))
+    }
+
     tx.log_after_commit("{route} was abandoned")
     _ = @cancel(edit tx, route)
   }
+}
+
+spec fn Relay.is_abandoned(self, route: Route, now: Second) -> Bool {
+  @ledger.transfers.get(route) is some(transfer)
+    and now >= transfer.job.deadline + abandoned_after
+    and not @lines.has(route)
 }

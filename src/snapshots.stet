@@ -37,6 +37,12 @@ pub fn Relay.restore(
 ) -> Relay {
   var ledger = Ledger(timetable, start)
   for route in snapshot.records.keys().sorted_by(it => snapshot.records[it].serial) {
+    invariant every it: Route {
+      if ledger.transfers.get(it) is some(transfer) {
+        ledger.need_of(it) == transfer.size - transfer.confirmed
+      }
+    }
+
     if roster.scanner_between(route.sender, route.receiver) is some(scanner) {
       ledger.restore(route, snapshot.records[route].transfer(scanner))
     } else {
