@@ -3,6 +3,50 @@ part of relay
 
 // Call this as each second begins.
 pub fn Relay.tick(edit self, edit tx: Tx, now: Second) {
+  spec timetable = old @ledger.schedule.plan.timetable
+  spec is_repeat = now == old @ledger.schedule.plan.start() - 1
+  spec is_next = now == old @ledger.schedule.plan.start()
+  claim @ledger.schedule.plan.start() == now + 1
+    and identical(@ledger.schedule.plan.timetable, timetable)
+  claim if is_repeat { identical(self, old self) }
+
+  // **Stalls.** A line that's keeping up keeps its ends, its bytes and its promise, whatever the
+  // others do. All that it gains is a grant for this second.
+  claim every route: Route {
+    if is_next and (old self).is_keeping_up(route, now) {
+      @has_only_been_granted(old self, route, now)
+    }
+  }
+
+  // **Capacity.** This second's grants fit the link, and fill it if such a line could use more.
+  claim if not is_repeat { @is_within_capacity(now) }
+  claim every route: Route {
+    if is_next and (old self).is_keeping_up(route, now) and @could_use_more(route, now) {
+      @is_at_capacity(now)
+    }
+  }
+
+  // **Cuts.** Every other line is stopped, as is an end that still owes bytes whose time is over.
+  claim every route: Route {
+    if not is_repeat
+        and (old @lines).get(route) is some(was)
+        and not (is_next and was.pipe.has_no_expired_grant(now)) {
+      if was.pipe.has_bytes_in_flight() {
+        is_cut_off(@ends, was)
+      } else {
+        @is_keeping_up(route, now)
+      }
+    }
+  }
+
+  claim every id: EndId {
+    if not is_repeat
+        and (old @ends).get(id) is some(was)
+        and was.debt.first_second() is some(first) {
+      @ends.get(id)?.is_cut == (was.is_cut or not is_next or now >= first + turnaround)
+    }
+  }
+
   planned = @ledger.schedule.plan.start()
   if now == planned - 1 { return }  // This second has had its grants.
 
@@ -15,6 +59,55 @@ pub fn Relay.tick(edit self, edit tx: Tx, now: Second) {
   @drop_abandoned(edit tx, now)
   ready = @drop_late_grants(edit tx, now)
   @grant_second(edit tx, ready, if now == planned { :stalled } else { :outage })
+}
+
+spec fn Relay.is_keeping_up(self, route: Route, now: Second) -> Bool {
+  @lines.get(route) is some(line) and line.pipe.has_no_expired_grant(now)
+}
+
+spec fn Relay.has_only_been_granted(self, before: Relay, route: Route, now: Second) -> Bool {
+  @ledger.transfers.get(route) == before.ledger.transfers.get(route)
+    and before.lines.get(route) is some(was)
+    and @lines.get(route) is some(line)
+    and line.sender == was.sender
+    and line.receiver == was.receiver
+    and line.pipe.extends(was.pipe, line.pipe.granted - was.pipe.granted, now)
+}
+
+spec fn Relay.could_use_more(self, route: Route, now: Second) -> Bool {
+  @lines.get(route) is some(line)
+    and @ledger.transfers.get(route) is some(transfer)
+    and line.pipe.granted < transfer.size
+    and not @ledger.schedule.plan.timetable.is_closed(transfer.job.scanner, now)
+}
+
+spec fn Relay.is_within_capacity(self, now: Second) -> Bool {
+  every routes: List<Route> {
+    if lists_each_once(routes, @lines) {
+      granted_in(@lines, routes, now) <= @ledger.schedule.plan.timetable.rate_at(now)
+    }
+  }
+}
+
+spec fn Relay.is_at_capacity(self, now: Second) -> Bool {
+  every routes: List<Route> {
+    if lists_each_once(routes, @lines) {
+      granted_in(@lines, routes, now) >= @ledger.schedule.plan.timetable.rate_at(now)
+    }
+  }
+}
+
+spec fn lists_each_once(routes: [Route], lines: Table<Route, Line>) -> Bool {
+  routes.all_distinct(route => route)
+    and every route: Route { routes.has(route) == lines.has(route) }
+}
+
+spec fn granted_in(lines: Table<Route, Line>, routes: [Route], second: Second) -> Int {
+  routes.sum(route => lines.get(route)?.pipe.granted_in(second) else 0)
+}
+
+spec fn is_cut_off(ends: Table<EndId, End>, line: Line) -> Bool {
+  ends.get(line.sender)?.is_cut == true and ends.get(line.receiver)?.is_cut == true
 }
 
 // Takes back the grants of the lines that are late, and returns the jobs of the others.
@@ -109,6 +202,24 @@ fn Relay.take_back_grants(edit self, edit tx: Tx, route: Route) {
 fn Relay.grant_second(edit self, edit tx: Tx, ready: Set<Job>, cause: Cause) {
   proved require are_jobs_of_lines(ready, @ledger, @lines, @ledger.schedule.plan.start())
 
+  spec second = old @ledger.schedule.plan.start()
+  claim @ledger.schedule.plan.start() == second + 1
+  claim identical(@ledger.schedule.plan.timetable, old @ledger.schedule.plan.timetable)
+  claim only_notices_differ(@ends, old @ends) and @is_within_capacity(second)
+  claim every route: Route {
+    @lines.has(route) == (old @lines).has(route)
+      and @is_keeping_up(route, second) == (old self).is_keeping_up(route, second)
+  }
+
+  claim every route: Route {
+    if @lines.has(route)
+        and (old @ledger).transfers.get(route) is some(transfer)
+        and ready.has(transfer.job) {
+      @has_only_been_granted(old self, route, second)
+        and if @could_use_more(route, second) { @is_at_capacity(second) }
+    }
+  }
+
   now = @ledger.schedule.plan.start()
   (grants, lost) = @ledger.grant_second(edit tx, ready, cause)
   routes = tables.keys(@lines)
@@ -126,6 +237,24 @@ fn Relay.grant_second(edit self, edit tx: Tx, ready: Set<Job>, cause: Cause) {
     if bytes > 0 { line.pipe.grant(bytes, now) }
     tx.wake_all(news_for(line.sender))
     tx.wake_all(news_for(line.receiver))
+  }
+
+  prove every route: Route {
+    has_been_granted(@lines, old @lines, @ledger, route, grants, now)
+  }
+
+  prove every job: Job {
+    if grants.of(job) > 0 {
+      any route: Route {
+        @lines.has(route) and @ledger.transfers.get(route)?.job == job
+      }
+    }
+  }
+
+  prove every it: List<Route> {
+    if lists_each_once(it, @lines) { granted_in(@lines, it, now) == grants.total }
+  } by {
+    the_lines_have_all_of_the_grants(old self, @lines, @ledger, it, grants)
   }
 
   @report_lost_promises(edit tx, lost, cause)
@@ -150,6 +279,41 @@ spec fn has_been_granted(
 
 // The timetable is obeyed at once, even if that costs promises.
 pub fn Relay.change_timetable(edit self, edit tx: Tx, timetable: Frozen<Timetable>) {
+  spec is_new = timetable != old @ledger.schedule.plan.timetable
+  claim if is_new {
+    identical(@ledger.schedule.plan.timetable, timetable)
+  } else {
+    identical(self, old self)
+  }
+
+  claim @ledger.schedule.plan.start() == old @ledger.schedule.plan.start()
+  claim @ledger.has_the_transfers_of(old @ledger)
+
+  // **Sessions.** A line is stopped just if a session overlaps its latest grant.
+  claim every route: Route {
+    if is_new
+        and (old @lines).get(route) is some(was)
+        and (old @ledger).transfers.get(route) is some(transfer) {
+      if was.pipe.grants.last() is some(grant)
+          and timetable.is_closed(transfer.job.scanner, grant.second) {
+        has_stopped(@lines, @ends, route, was)
+      } else {
+        identical(@lines.get(route), some(was))
+      }
+    }
+  }
+
+  // An end whose line has ended is cut if it still owes a byte that could cross in a session.
+  claim every id: EndId {
+    every offset: Int {
+      if is_new
+          and (old @ends).get(id) is some(was)
+          and was.debt.second_owed(offset) is some(second) {
+        if timetable.is_closed(was.scanner, second) { @ends.get(id)?.is_cut == true }
+      }
+    }
+  }
+
   if timetable == @ledger.schedule.plan.timetable { return }
 
   // A session that begins right now also stops the bytes that are on their way.
@@ -256,9 +420,7 @@ spec fn has_stopped(
   was: Line,
 ) -> Bool {
   if was.pipe.has_bytes_in_flight() {
-    not lines.has(route)
-      and ends.get(was.sender)?.is_cut == true
-      and ends.get(was.receiver)?.is_cut == true
+    not lines.has(route) and is_cut_off(ends, was)
   } else {
     lines.get(route) is some(line)
       and line.sender == was.sender

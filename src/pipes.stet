@@ -77,6 +77,28 @@ pub spec fn Pipe.extends(self, before: Pipe, bytes: Int, second: Second) -> Bool
     and @sent == before.sent
 }
 
+// How many of its unconfirmed bytes were granted in this second.
+pub spec fn Pipe.granted_in(self, second: Second) -> Int {
+  range_list(@confirmed, @granted).count(offset => second_of(@grants, offset) == second)
+}
+
+pub proof fn a_grant_is_counted_in_its_second(
+  pipe: Pipe,
+  before: Pipe,
+  bytes: Int,
+  second: Second,
+) {
+  require bytes >= 0 and pipe.extends(before, bytes, second)
+  require if before.grants.last() is some(last) { last.second < second }
+  claim pipe.granted_in(second) == bytes
+
+  spec earlier = range_list(pipe.confirmed, before.granted)
+  spec added = range_list(before.granted, pipe.granted)
+  prove range_list(pipe.confirmed, pipe.granted) == earlier + added
+  prove every offset in earlier { second_of(pipe.grants, offset) != second }
+  prove every offset in added { second_of(pipe.grants, offset) == second }
+}
+
 pub fn Pipe.grant(edit self, bytes: Size, now: Second) {
   proved require bytes > 0 and @has_no_expired_grant(now)
   claim @grants == old @grants + [Grant { second: now, end: old @granted + bytes }]

@@ -1,6 +1,6 @@
 // The state that all connections share: who is dialed in, and which transfers have been accepted.
 // Nothing here waits. A change runs on a draft, so if it fails, the state stays as it was.
-part pacing, snapshots
+part pacing, snapshots, proofs/relay
 
 import shared_state { SharedState, Table, Tx, Visitor }
 import tasks
