@@ -498,6 +498,22 @@ fn Relay.route_of(self, id: EndId) -> Route? {
 
 fn Relay.pipe_of(self, id: EndId) -> read Pipe? { @lines.at(try @route_of(id)).pipe }
 
+// Whether the scanner on this route has no session in any second from `start` until `end`.
+spec fn Relay.is_unbooked(self, route: Route, start: Int, end: Int) -> Bool {
+  @ledger.transfers.get(route) is some(transfer) and every second in start..end {
+    not @ledger.schedule.plan.timetable.is_booked(transfer.job.scanner, second)
+  }
+}
+
+// Whether the pipe may move these bytes now, and none of the time that they have left is booked.
+spec fn Relay.may_move(self, route: Route, start: Int, end: Int, now: Second) -> Bool {
+  @lines.get(route) is some(line) and every offset in start..end {
+    line.pipe.may_move(offset, now)
+      and pipes.second_of(line.pipe.grants, offset) is some(second)
+      and @is_unbooked(route, now, second + turnaround)
+  }
+}
+
 // ## The sender's side
 
 pub fn Relay.has_work_for_sender(self, id: EndId, now: Second) -> Bool {
@@ -505,6 +521,17 @@ pub fn Relay.has_work_for_sender(self, id: EndId, now: Second) -> Bool {
 }
 
 pub fn Relay.next_ask(edit self, id: EndId, now: Second) -> Ask? {
+  require @ends.get(id) is some(end) and end.request.role is :sender
+  spec route = (old @ends).at(id).request.route
+  claim identical(@ledger, old @ledger) and @leaves_others_as_in(old self, route)
+
+  // **Sessions.** A sender is asked only for bytes of its own transfer that have time to arrive.
+  claim if result is some(ask) {
+    @lines.get(route)?.sender == id
+      and @may_move(route, ask.offset, ask.offset + ask.count, now)
+      and ask.offset + ask.count <= (old @ends).at(id).request.terms.size
+  }
+
   @lines.at_to_edit(try @route_of(id)).pipe.next_ask(now)
 }
 
@@ -514,6 +541,20 @@ pub fn Relay.is_backed_up(self, id: EndId, now: Second) -> Bool {
 
 // Takes in the first of these bytes from a sender, and returns how many.
 pub fn Relay.accept(edit self, edit tx: Tx, id: EndId, bytes: [u8], now: Second) -> Size {
+  require @ends.get(id) is some(end) and end.request.role is :sender
+  spec route = (old @ends).at(id).request.route
+  claim identical(@ledger, old @ledger) and @leaves_others_as_in(old self, route)
+
+  // **Contents.** Only a line's own sender adds to its pipe, and just the bytes that are taken in.
+  claim if (old @lines).get(route) is some(was) and was.sender == id {
+    @lines.get(route) is some(line)
+      and result <= bytes.size
+      and line.pipe.sent == was.pipe.sent + bytes[..result]
+      and @may_move(route, was.pipe.taken_in(), line.pipe.taken_in(), now)
+  } else {
+    identical(@lines.get(route), (old @lines).get(route))
+  }
+
   if @is_in_debt(id) {
     @ends.at_to_edit(id).debt.accept(bytes.size)
     return bytes.size
@@ -536,6 +577,22 @@ pub fn Relay.has_work_for_receiver(self, id: EndId, now: Second) -> Bool {
 }
 
 pub fn Relay.next_chunk(edit self, edit tx: Tx, id: EndId, now: Second) -> Chunk? {
+  require @ends.get(id) is some(end) and end.request.role is :receiver(_)
+  spec route = (old @ends).at(id).request.route
+  claim identical(@ledger, old @ledger) and @leaves_others_as_in(old self, route)
+
+  // **Contents.** A receiver is handed the next bytes that its own sender sent, outside any
+  // session.
+  claim if result is some(chunk) {
+    (old @lines).get(route) is some(was)
+      and was.receiver == id
+      and chunk.offset == was.pipe.forwarded
+      and appears_at(was.pipe.sent, chunk.bytes, chunk.offset - was.pipe.origin)
+      and @lines.get(route)?.pipe.forwarded == chunk.offset + chunk.bytes.size
+      and @may_move(route, chunk.offset, chunk.offset + chunk.bytes.size, now)
+      and @is_unbooked(route, now, chunk.expires)
+  }
+
   edit line = @lines.at_to_edit(try @route_of(id))
   chunk = try line.pipe.next_chunk(now)
   tx.wake_all(news_for(line.sender))
@@ -544,6 +601,23 @@ pub fn Relay.next_chunk(edit self, edit tx: Tx, id: EndId, now: Second) -> Chunk
 
 // The receiver has the transfer's first `total` bytes.
 pub fn Relay.confirm(edit self, edit tx: Tx, id: EndId, total: Offset) {
+  require @ends.get(id) is some(end) and end.request.role is :receiver(_)
+  spec its_route = (old @ends).at(id).request.route
+  claim @leaves_others_as_in(old self, its_route)
+
+  // A transfer is finished just when its own receiver confirms that it was handed the last byte.
+  claim if (old @ledger).transfers.get(its_route) is some(transfer) {
+    is_last = (old @lines).get(its_route) is some(line)
+      and line.receiver == id
+      and total == transfer.size
+      and total == line.pipe.forwarded
+    if is_last {
+      @ledger.arrived.has(its_route)
+    } else {
+      @ledger.transfers.get(its_route)?.standing == transfer.standing
+    }
+  }
+
   if @is_in_debt(id) { return @ends.at_to_edit(id).debt.confirm(total) }
 
   route = @route_of(id) else return @tell(edit tx, [id], :error(:receipt))

@@ -17,7 +17,7 @@ pub spec fn second_of(grants: [Grant], offset: Int) -> Second? {
 // Each offset is how far the transfer has got in one stage.
 pub type Pipe {
   pub readonly granted: Offset,
-  requested: Offset,               // asked of the sender
+  pub readonly requested: Offset,  // asked of the sender
   pub readonly forwarded: Offset,  // handed to the receiver
   pub readonly confirmed: Offset,
 
@@ -267,7 +267,7 @@ pub spec fn Debt.is_paid(self) -> Bool {
 
 // Whether the debt is for just the pipe's bytes from `start` to `end`, each with its own deadline.
 pub spec fn Debt.is_for(self, pipe: Pipe, start: Int, end: Int) -> Bool {
-  every offset: Int {
+  @is_paid() == (start >= end) and every offset: Int {
     if start <= offset < end {
       @second_owed(offset) is some(second) and second == second_of(pipe.grants, offset)
     } else {
@@ -299,7 +299,10 @@ pub fn Pipe.receivers_debt(self) -> Debt {
 fn Pipe.debt(self, paid: Int, end: Offset) -> Debt {
   claim if end <= @granted and @confirmed <= paid { result.is_for(self, paid, end) }
 
-  Debt { paid, grants: @grants.map(grant => Grant { ..grant, end: min(grant.end, end) }) }
+  prove if @confirmed <= paid < end <= @granted { second_of(@grants, paid) is not none }
+  debt = Debt { paid, grants: @grants.map(grant => Grant { ..grant, end: min(grant.end, end) }) }
+  prove if @confirmed <= paid < end <= @granted { debt.second_owed(paid) is not none }
+  debt
 }
 
 // Returns the seconds in which the bytes that are still owed were granted. While any are, it also

@@ -43,6 +43,12 @@ type Line { sender: EndId, receiver: EndId, pipe: Pipe }
 
 fn Line.ends(self) -> [EndId; 2] { [@sender, @receiver] }
 
+// Whether this is one of its ends, and has yet to send or confirm some bytes.
+spec fn Line.has_in_flight(self, id: EndId) -> Bool {
+  (id == @sender and @pipe.taken_in() < @pipe.requested)
+    or (id == @receiver and @pipe.confirmed < @pipe.forwarded)
+}
+
 pub type Relay {
   ledger: Ledger,
   ends: Table<EndId, End> = Table(),
@@ -181,6 +187,17 @@ fn Relay.visit_tables(edit self, edit visitor: Visitor) {
 // ## Notices
 
 fn Relay.tell(edit self, edit tx: Tx, ids: [EndId], notice: Notice) {
+  // Nobody is told of a promise that the ledger doesn't hold.
+  proved require if notice is :promised(deadline) {
+    every id in ids {
+      @ends.get(id) is some(end)
+        and @ledger.transfers.get(end.request.route) is some(transfer)
+        and transfer.standing is :promised
+        and transfer.terms() == end.request.terms
+        and deadline == end.request.terms.deadline
+    }
+  }
+
   claim identical(self, Relay { ..old self, ends: @ends }) and only_notices_differ(@ends, old @ends)
 
   for id in ids {
@@ -236,6 +253,10 @@ pub fn Relay.is_cut(self, id: EndId) -> Bool { @ends.at(id).is_cut }
 
 // Adds an end. `scanner` is whichever party of the route is one.
 pub fn Relay.join(edit self, edit tx: Tx, request: Request, scanner: Scanner) -> EndId {
+  // **Earlier promises.** Whatever becomes of a request, it changes no other transfer.
+  claim @leaves_others_as_in(old self, request.route)
+  claim not (old @ends).has(result) and @ends.get(result)?.request == request
+
   @last_end += 1
   id = @last_end
   @ends.put(id, End { request, scanner })
@@ -297,6 +318,14 @@ fn Relay.connect(edit self, edit tx: Tx, sender: EndId, receiver: EndId, scanner
       transfer.terms() == theirs.request.terms
     }
 
+  spec asked = (old @ends).at(receiver).request
+  claim @leaves_others_as_in(old self, asked.route) and only_notices_differ(@ends, old @ends)
+
+  // The bytes resume from what the receiver says that it has.
+  claim if @lines.get(asked.route) is some(line) {
+    asked.role is :receiver(offset) and line.pipe.origin == offset and line.pipe.granted == offset
+  }
+
   both = [sender, receiver]
   Request { route, terms, role } = copy @ends.at(receiver).request
   :receiver(has) = role else panic("the two ends have different roles")
@@ -327,6 +356,12 @@ pub fn Relay.step_out(edit self, edit tx: Tx, id: EndId) {
   claim @leaves_others_as_in(old self, its_route) and has_the_ends_of(@ends, old @ends)
   claim @waiting.get(its_route) != id and @route_of(id) is none
 
+  claim if (old @lines).get(its_route) is some(line) and line.ends().has(id) {
+    @ends.get(id) is some(end) and not end.is_cut and end.debt.is_paid() != line.has_in_flight(id)
+  } else {
+    identical(@ends, old @ends)
+  }
+
   route = @ends.at(id).request.route
   if @waiting.get(route) == id { @waiting.remove(route) }
   if @route_of(id) is not none { @hang_up(edit tx, route) }
@@ -334,6 +369,21 @@ pub fn Relay.step_out(edit self, edit tx: Tx, id: EndId) {
 
 // Forgets an end, and returns whether its connection has to be reset. It's safe to repeat.
 pub fn Relay.leave(edit self, edit tx: Tx, id: EndId) -> ignorable Bool {
+  claim not @ends.has(id)
+  claim if (old @ends).get(id) is some(end) {
+    @leaves_others_as_in(old self, end.request.route)
+  } else {
+    identical(self, old self)
+  }
+
+  // **Cuts.** An end that was cut, or that leaves with bytes in flight, is reset.
+  claim if (old @ends).get(id) is some(end) {
+    result
+      == (end.is_cut
+        or not end.debt.is_paid()
+        or ((old @lines).get(end.request.route) is some(line) and line.has_in_flight(id)))
+  }
+
   if not @ends.has(id) { return false }
   @step_out(edit tx, id)
   needs_reset = @is_cut(id) or @is_in_debt(id)
@@ -349,6 +399,12 @@ fn Relay.hang_up(edit self, edit tx: Tx, route: Route) {
   claim every id: EndId {
     if is_seated(old @ends, id, route) and not (old @lines).at(route).ends().has(id) {
       is_seated(@ends, id, route)
+    }
+  }
+
+  claim if (old @lines).get(route) is some(line) {
+    every id in line.ends() {
+      @ends.get(id) is some(end) and not end.is_cut and end.debt.is_paid() != line.has_in_flight(id)
     }
   }
 
@@ -378,6 +434,13 @@ fn remove_line(edit lines: Table<Route, Line>, edit ends: Table<EndId, End>, rou
     } else {
       identical(ends.get(id), (old ends).get(id))
     }
+  }
+
+  claim if (old lines).get(route) is some(line) and line.sender != line.receiver {
+    ends.get(line.sender) is some(sender)
+      and sender.debt.is_for(line.pipe, line.pipe.taken_in(), line.pipe.requested)
+      and ends.get(line.receiver) is some(receiver)
+      and receiver.debt.is_for(line.pipe, line.pipe.confirmed, line.pipe.forwarded)
   }
 
   line = lines.get(route) else return
