@@ -154,32 +154,6 @@ fn Relay.drop_late_grants(edit self, edit tx: Tx, now: Second) -> Set<Job> {
   ready
 }
 
-// Whether the route's line has been stopped if it was late, and otherwise left alone.
-spec fn Relay.is_sorted_out(self, before: Relay, route: Route, now: Second) -> Bool {
-  if before.lines.get(route) is some(was) and not was.pipe.has_no_expired_grant(now) {
-    has_stopped(@lines, @ends, route, was)
-  } else {
-    identical(@lines.get(route), before.lines.get(route))
-      and @ledger.transfers.get(route) == before.ledger.transfers.get(route)
-  }
-}
-
-// Whether each of these jobs belongs to a line that's keeping up.
-spec fn are_jobs_of_lines(
-  jobs: Set<Job>,
-  ledger: Ledger,
-  lines: Table<Route, Line>,
-  now: Second,
-) -> Bool {
-  every job in jobs {
-    any route: Route {
-      ledger.transfers.get(route)?.job == job
-        and lines.get(route) is some(line)
-        and line.pipe.has_no_expired_grant(now)
-    }
-  }
-}
-
 // Plans again for all that a late line hasn't confirmed.
 fn Relay.take_back_grants(edit self, edit tx: Tx, route: Route) {
   require @lines.has(route)
@@ -258,23 +232,6 @@ fn Relay.grant_second(edit self, edit tx: Tx, ready: Set<Job>, cause: Cause) {
   }
 
   @report_lost_promises(edit tx, lost, cause)
-}
-
-// Whether the route's line is as it was, but for a grant in `now` of its own job's share.
-spec fn has_been_granted(
-  after: Table<Route, Line>,
-  before: Table<Route, Line>,
-  ledger: Ledger,
-  route: Route,
-  shares: Shares,
-  now: Second,
-) -> Bool {
-  was = before.get(route) else return not after.has(route)
-  after.get(route) is some(line)
-    and ledger.transfers.get(route) is some(transfer)
-    and line.sender == was.sender
-    and line.receiver == was.receiver
-    and line.pipe.extends(was.pipe, shares.of(transfer.job), now)
 }
 
 // The timetable is obeyed at once, even if that costs promises.
@@ -430,22 +387,6 @@ spec fn has_stopped(
   }
 }
 
-// Whether the lines on these routes have stopped, and the others are as they were.
-spec fn have_stopped(
-  lines: Table<Route, Line>,
-  ends: Table<EndId, End>,
-  before: Table<Route, Line>,
-  routes: [Route],
-) -> Bool {
-  every route: Route {
-    if routes.has(route) and before.get(route) is some(was) {
-      has_stopped(lines, ends, route, was)
-    } else {
-      identical(lines.get(route), before.get(route))
-    }
-  }
-}
-
 // `must_stop` is given an end's scanner, and a second whose grant that end still owes bytes of.
 fn Relay.cut_debtors(edit self, edit tx: Tx, must_stop: fn(Scanner, Second) -> Bool) {
   claim identical(self, Relay { ..old self, ends: @ends })
@@ -472,21 +413,6 @@ fn Relay.cut_debtors(edit self, edit tx: Tx, must_stop: fn(Scanner, Second) -> B
       cut(edit @ends, edit tx, [id])
     }
   }
-}
-
-// Whether an end is as it was, except that it has been cut if it owes a byte that has to stop. It
-// may also be cut for a later grant than the first that it owes, but for nothing else.
-spec fn is_judged(end: End, was: End, must_stop: fn(Scanner, Second) -> Bool) -> Bool {
-  identical(end, End { ..was, is_cut: end.is_cut })
-    and if end.is_cut {
-      was.is_cut
-        or (was.debt.first_second() is some(first)
-          and any second: Second { first <= second and must_stop(was.scanner, second) })
-    } else {
-      not was.is_cut and every offset: Int {
-        if was.debt.second_owed(offset) is some(second) { not must_stop(was.scanner, second) }
-      }
-    }
 }
 
 // An end may still be at work for a moment after its line has ended, and then this is none.

@@ -125,9 +125,11 @@ spec fn are_matched(
     if lines.get(route) is some(line) {
       is_seated(ends, line.sender, route)
         and is_seated(ends, line.receiver, route)
-        and ends.at(line.sender).request.role is :sender
-        and ends.at(line.receiver).request.role is :receiver(_)
-        and ends.at(line.sender).request.terms == ends.at(line.receiver).request.terms
+        and ends.get(line.sender) is some(sender)
+        and ends.get(line.receiver) is some(receiver)
+        and sender.request.role is :sender
+        and receiver.request.role is :receiver(_)
+        and sender.request.terms == receiver.request.terms
     }
   })
     and every route: Route {
@@ -138,32 +140,6 @@ spec fn are_matched(
 // Whether this end has asked for the route, and hasn't been cut or left with a debt.
 spec fn is_seated(ends: Table<EndId, End>, id: EndId, route: Route) -> Bool {
   ends.get(id) is some(end) and end.request.route == route and not end.is_cut and end.debt.is_paid()
-}
-
-// Whether no end has come, gone or changed, apart from its notices.
-spec fn only_notices_differ(after: Table<EndId, End>, before: Table<EndId, End>) -> Bool {
-  every id: EndId {
-    if before.get(id) is some(was) {
-      after.get(id) is some(end) and identical(end, End { ..was, notices: end.notices })
-    } else {
-      not after.has(id)
-    }
-  }
-}
-
-// Whether the same ends are there with the same requests, and any that was cut or in debt still is.
-spec fn has_the_ends_of(after: Table<EndId, End>, before: Table<EndId, End>) -> Bool {
-  every id: EndId {
-    if before.get(id) is some(was) {
-      after.get(id) is some(end)
-        and end.request == was.request
-        and if was.is_cut or not was.debt.is_paid() {
-          end.is_cut == was.is_cut and identical(end.debt, was.debt)
-        }
-    } else {
-      not after.has(id)
-    }
-  }
 }
 
 // Whether every other transfer has the promise, the progress and the line that it had.
@@ -234,16 +210,6 @@ fn cut(edit ends: Table<EndId, End>, edit tx: Tx, ids: [EndId]) {
 
     ends.at_to_edit(id).is_cut = true
     tx.wake_all(cut_of(id))
-  }
-}
-
-spec fn has_cut(after: Table<EndId, End>, before: Table<EndId, End>, ids: [EndId]) -> Bool {
-  every id: EndId {
-    if ids.has(id) {
-      before.get(id) is some(was) and identical(after.get(id), some(End { ..was, is_cut: true }))
-    } else {
-      identical(after.get(id), before.get(id))
-    }
   }
 }
 
@@ -354,7 +320,8 @@ fn Relay.connect(edit self, edit tx: Tx, sender: EndId, receiver: EndId, scanner
 pub fn Relay.step_out(edit self, edit tx: Tx, id: EndId) {
   spec its_route = (old @ends).at(id).request.route
   claim @leaves_others_as_in(old self, its_route) and has_the_ends_of(@ends, old @ends)
-  claim @waiting.get(its_route) != id and @route_of(id) is none
+  claim @waiting.get(its_route) != id
+  claim if @lines.get(its_route) is some(line) { line.sender != id and line.receiver != id }
 
   claim if (old @lines).get(its_route) is some(line) and line.ends().has(id) {
     @ends.get(id) is some(end) and not end.is_cut and end.debt.is_paid() != line.has_in_flight(id)
@@ -493,10 +460,4 @@ fn Relay.drop_abandoned(edit self, edit tx: Tx, now: Second) {
     tx.log_after_commit("{route} was abandoned")
     _ = @cancel(edit tx, route)
   }
-}
-
-spec fn Relay.is_abandoned(self, route: Route, now: Second) -> Bool {
-  @ledger.transfers.get(route) is some(transfer)
-    and now >= transfer.job.deadline + abandoned_after
-    and not @lines.has(route)
 }

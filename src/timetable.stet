@@ -66,6 +66,7 @@ pub spec fn Timetable.is_fully_offered_by(self, period: Period) -> Bool {
 // Whether one of the scanner's sessions overlaps the two seconds of a grant in `second`.
 pub fn Timetable.closes(self, scanner: Scanner, second: Second) -> Bool {
   claim result == @is_closed(scanner, second)
+  claim never panics
 
   @sessions.any(it => it.scanner == scanner and it.start < second + turnaround and second < it.end)
 }
