@@ -32,12 +32,6 @@ pub proof fn a_plan_is_within_the_supply(plan: Plan, jobs: [Job]) {
   } by {
     a_span_is_within_its_supply(plan.timetable, span, jobs)
   }
-
-  sum_le(
-    plan.spans,
-    span => held_by(span, jobs),
-    span => supply_of(plan.timetable, span.period, jobs),
-  )
 }
 
 // Returns the jobs that, together with this one, fill every second that any of them could use. Call

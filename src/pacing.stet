@@ -137,7 +137,6 @@ fn Relay.drop_late_grants(edit self, edit tx: Tx, now: Second) -> Set<Job> {
       }
     }
 
-    invariant are_jobs_of_lines(ready, old @ledger, old @lines, now)
     invariant every it in routes[..at] {
       if (old @lines).get(it) is some(line) and (old @ledger).transfers.get(it) is some(transfer) {
         if line.pipe.has_no_expired_grant(now) { ready.has(transfer.job) }

@@ -300,9 +300,7 @@ fn Pipe.debt(self, paid: Int, end: Offset) -> Debt {
   claim if end <= @granted and @confirmed <= paid { result.is_for(self, paid, end) }
 
   prove if @confirmed <= paid < end <= @granted { second_of(@grants, paid) is not none }
-  debt = Debt { paid, grants: @grants.map(grant => Grant { ..grant, end: min(grant.end, end) }) }
-  prove if @confirmed <= paid < end <= @granted { debt.second_owed(paid) is not none }
-  debt
+  Debt { paid, grants: @grants.map(grant => Grant { ..grant, end: min(grant.end, end) }) }
 }
 
 // Returns the seconds in which the bytes that are still owed were granted. While any are, it also

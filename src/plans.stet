@@ -164,9 +164,6 @@ pub fn Plan.bring_forward(edit self, job: Job) {
     invariant @spans[0].period.end == @spans[0].period.start + 1
     invariant @spans[0].room() == 0
       or every done in at..@spans.size { @spans[done].shares.of(job) == 0 }
-    invariant every other: Job {
-      if other != job and (old self).is_postponed(other) { @is_postponed(other) }
-    }
 
     invariant every other: Job {
       if (old self).is_brought_forward(other) { @is_brought_forward(other) }
@@ -232,10 +229,6 @@ fn Plan.push_in(
     chain = search.chain_from(@spans, at) else break
     amount: Size = min(chain.bytes, bytes - taken)
     for move in chain.moves {
-      invariant every other in stalled {
-        if (old self).is_postponed(other) and (other != job or at > 0) { @is_postponed(other) }
-      }
-
       if move.to == 0 and stalled.has(move.job) { panic("the search has moved a stalled job up") }
       @shift(move, amount)
     }

@@ -188,9 +188,6 @@ fn Relay.report_lost_promises(edit self, edit tx: Tx, routes: [Route], cause: Ca
   claim identical(self, Relay { ..old self, ends: @ends }) and only_notices_differ(@ends, old @ends)
 
   for route in routes {
-    invariant identical(self, Relay { ..old self, ends: @ends })
-      and only_notices_differ(@ends, old @ends)
-
     if @lines.get(route) is some(line) { @tell(edit tx, line.ends(), :lost(cause)) }
   }
 }

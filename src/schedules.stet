@@ -22,7 +22,6 @@ pub proof fn promises_fit(schedule: Schedule, jobs: [Job]) {
     <= supply(schedule.plan.timetable, schedule.plan.start(), jobs)
 
   bottlenecks.a_plan_is_within_the_supply(schedule.plan, jobs)
-  sum_same(jobs, job => schedule.needs.of(job), job => schedule.plan.bytes_for(job))
 }
 
 // **Deadlines.** A job that still has its promise has been granted all of its bytes in good time.
@@ -158,6 +157,7 @@ pub fn Schedule.replan(
       kept.has(it) or is_crowded_out_by_older(it, kept, @needs, plan.timetable, start)
     }
 
+    // Only older jobs are in the plan so far, so only they can be this one's rivals.
     prove every it in kept { it.serial <= job.serial }
     spec older = kept
     need = @needs.of(job)
@@ -320,7 +320,6 @@ fn plan_in_full(edit plan: Plan, job: Job, bytes: Size, needs: ProofOnly<Shares>
   // This checks the search, so that a gap in it can't cost anyone a promise unnoticed.
   _rivals = bottlenecks.rivals_of(plan, job)
   proof sum_same(_rivals.keys(), rival => plan.bytes_for(rival), rival => needs.of(rival))
-  prove crowd_out(_rivals, job, wanted, needs, plan.timetable, plan.start())
   false
 }
 

@@ -98,9 +98,7 @@ pub proof fn shares_add_up(shares: Shares, jobs: [Job]) {
     jobs.sum(job => shares.of(job)) == shares.total
   }
 
-  spec entries = shares.by_job.entry_list()
   shares_add_up_by_entry(shares, jobs)
-  sum_le(entries, entry => if jobs.has(entry.key) { entry.value } else { 0 }, entry => entry.value)
 }
 
 proof fn shares_add_up_by_entry(shares: Shares, jobs: [Job]) {

@@ -27,8 +27,6 @@ pub fn keys_where<K: Key + Copy + Owned, V: Copy + Owned>(
       found.has(it) == (all[..at].has(it) and matches(it, table.at(it)))
     }
 
-    invariant found.all_distinct(it => it)
-
     if matches(key, table.at(key)) { found.push(key) }
   }
 

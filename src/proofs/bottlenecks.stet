@@ -4,9 +4,6 @@ part of bottlenecks
 proof fn a_share_is_planned(plan: Plan, at: Int, job: Job) {
   require 0 <= at < plan.spans.size
   claim plan.bytes_for(job) >= plan.spans[at].shares.of(job)
-
-  sum_without(plan.spans, at, span => span.shares.of(job))
-  sum_bounds(plan.spans.without(at), span => span.shares.of(job), 0, 1 << 56)
 }
 
 spec fn held_by(span: Span, jobs: [Job]) -> Int { jobs.sum(job => span.shares.of(job)) }
@@ -54,13 +51,6 @@ proof fn a_closed_period_supplies_nothing(timetable: Timetable, period: Period, 
   require timetable.is_fully_offered_by(period)
   require every job in jobs { is_closed_to(period, job) }
   claim supply_of(timetable, period, jobs) == 0
-
-  sum_bounds(
-    range_list(period.start, period.end),
-    second => supply_in(timetable, second, jobs),
-    0,
-    0,
-  )
 }
 
 proof fn a_span_is_within_its_supply(timetable: Timetable, span: Span, jobs: [Job]) {
@@ -70,19 +60,11 @@ proof fn a_span_is_within_its_supply(timetable: Timetable, span: Span, jobs: [Jo
   spec seconds = range_list(span.period.start, span.period.end)
   spans.shares_add_up(span.shares, jobs)
   if jobs.first_where(job => span.shares.of(job) > 0) is some(holder) {
-    prove every second in seconds { span.period.rate <= supply_in(timetable, second, jobs) } by {
-      prove holder.may_use(span.period) and not timetable.is_closed(holder.scanner, second)
-      prove timetable.can_carry(second, span.period.rate)
-    }
-
-    sum_le(seconds, _ => span.period.rate, second => supply_in(timetable, second, jobs))
-    sum_bounds(seconds, _ => span.period.rate, span.period.rate, span.period.rate)
-  } else {
-    sum_bounds(jobs, job => span.shares.of(job), 0, 0)
-    sum_le(seconds, _ => 0, second => supply_in(timetable, second, jobs))
+    prove every second in seconds { span.period.rate <= supply_in(timetable, second, jobs) }
   }
 }
 
+// Each span either supplies these jobs nothing, or is filled by them.
 proof fn full_spans_use_up_the_supply(plan: Plan, jobs: [Job]) {
   require jobs.all_distinct(job => job)
   require every span in plan.spans {
@@ -104,10 +86,4 @@ proof fn full_spans_use_up_the_supply(plan: Plan, jobs: [Job]) {
       a_period_supplies_its_rate(plan.timetable, span.period, jobs)
     }
   }
-
-  sum_le(
-    plan.spans,
-    span => supply_of(plan.timetable, span.period, jobs),
-    span => held_by(span, jobs),
-  )
 }
