@@ -180,6 +180,12 @@ fn Relay.grant_second(edit self, edit tx: Tx, ready: Set<Job>, cause: Cause) {
   claim identical(@ledger.schedule.plan.timetable, old @ledger.schedule.plan.timetable)
   claim only_notices_differ(@ends, old @ends) and @is_within_capacity(second)
   claim every route: Route {
+    if (old @lines).get(route) is some(was) {
+      @lines.get(route) is some(line) and line.carries_on_from(was)
+    }
+  }
+
+  claim every route: Route {
     @lines.has(route) == (old @lines).has(route)
       and @is_keeping_up(route, second) == (old self).is_keeping_up(route, second)
   }
@@ -383,6 +389,7 @@ spec fn has_stopped(
       and line.receiver == was.receiver
       and line.pipe.confirmed == was.pipe.confirmed
       and line.pipe.grants.is_empty()
+      and line.pipe.sent.is_empty()
   }
 }
 
@@ -474,6 +481,8 @@ pub fn Relay.accept(edit self, edit tx: Tx, id: EndId, bytes: [u8], now: Second)
   claim if (old @lines).get(route) is some(was) and was.sender == id {
     @lines.get(route) is some(line)
       and result <= bytes.size
+      and line.pipe.origin == was.pipe.origin
+      and line.pipe.forwarded == was.pipe.forwarded
       and line.pipe.sent == was.pipe.sent + bytes[..result]
       and @may_move(route, was.pipe.taken_in(), line.pipe.taken_in(), now)
   } else {
@@ -513,9 +522,14 @@ pub fn Relay.next_chunk(edit self, edit tx: Tx, id: EndId, now: Second) -> Chunk
       and was.receiver == id
       and chunk.offset == was.pipe.forwarded
       and appears_at(was.pipe.sent, chunk.bytes, chunk.offset - was.pipe.origin)
-      and @lines.get(route)?.pipe.forwarded == chunk.offset + chunk.bytes.size
+      and @lines.get(route) is some(line)
+      and line.pipe.forwarded == chunk.offset + chunk.bytes.size
+      and line.pipe.origin == was.pipe.origin
+      and line.pipe.sent == was.pipe.sent
       and @may_move(route, chunk.offset, chunk.offset + chunk.bytes.size, now)
       and @is_unbooked(route, now, chunk.expires)
+  } else {
+    identical(@lines.get(route), (old @lines).get(route))
   }
 
   edit line = @lines.at_to_edit(try @route_of(id))

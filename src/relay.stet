@@ -49,6 +49,14 @@ spec fn Line.has_in_flight(self, id: EndId) -> Bool {
     or (id == @receiver and @pipe.confirmed < @pipe.forwarded)
 }
 
+// Whether it has the same ends, has handed on as much, and has been sent nothing new.
+spec fn Line.carries_on_from(self, was: Line) -> Bool {
+  @sender == was.sender
+    and @receiver == was.receiver
+    and @pipe.forwarded == was.pipe.forwarded
+    and (@pipe.sent.is_empty() or (@pipe.origin == was.pipe.origin and @pipe.sent == was.pipe.sent))
+}
+
 pub type Relay {
   ledger: Ledger,
   ends: Table<EndId, End> = Table(),
@@ -82,6 +90,23 @@ pub type Relay {
   }
   claim every id: EndId {
     if @ends.has(id) { id <= @last_end }
+  }
+  // **Contents.** No other change adds to a line's bytes, or makes its receiver skip or repeat any.
+  claim every pub method except [accept, next_chunk] {
+    every route: Route {
+      if (old @lines).get(route) is some(was) and @lines.get(route) is some(line) {
+        line.carries_on_from(was)
+      }
+    }
+  }
+  // **Cuts.** However a line ends, its ends owe what they had in flight, unless they're cut or
+  // gone.
+  claim every pub method except [confirm] {
+    every route: Route {
+      if (old @lines).get(route) is some(was) and not @lines.has(route) {
+        has_left_its_debts(@ends, was)
+      }
+    }
   }
 
 // **Deadlines.** A pipe whose transfer still has its promise has been granted it all in good time.
@@ -135,6 +160,16 @@ spec fn are_matched(
     and every route: Route {
       if waiting.get(route) is some(id) { is_seated(ends, id, route) and not lines.has(route) }
     }
+}
+
+spec fn has_left_its_debts(ends: Table<EndId, End>, line: Line) -> Bool {
+  owes(ends, line.sender, line.pipe, line.pipe.taken_in(), line.pipe.requested)
+    and owes(ends, line.receiver, line.pipe, line.pipe.confirmed, line.pipe.forwarded)
+}
+
+spec fn owes(ends: Table<EndId, End>, id: EndId, pipe: Pipe, from: Int, to: Int) -> Bool {
+  end = ends.get(id) else return true
+  end.is_cut or end.debt.is_for(pipe, from, to)
 }
 
 // Whether this end has asked for the route, and hasn't been cut or left with a debt.
@@ -367,7 +402,7 @@ fn Relay.hang_up(edit self, edit tx: Tx, route: Route) {
   }
 
   claim if (old @lines).get(route) is some(line) {
-    every id in line.ends() {
+    has_left_its_debts(@ends, line) and every id in line.ends() {
       @ends.get(id) is some(end) and not end.is_cut and end.debt.is_paid() != line.has_in_flight(id)
     }
   }
