@@ -26,12 +26,12 @@ None.
 - A restart hangs up on everyone, and the time that ends take to come back counts as their stall.
 - A jump of the relay's clock counts as an outage.
 - A transfer whose ends aren't both connected is dropped a day after its deadline.
-- The last 1,000 finished transfers are remembered, so an end that missed `DONE` hears it as soon as it asks again.
+- The last 1,000 transfers to finish are remembered, so an end that missed `DONE` hears it as soon as it asks again.
 - A transfer with nothing to move is done at once, whatever its deadline.
 - A second connection for the same end of a transfer replaces the first.
 - A grant's two seconds count from the start of its second, even if a slow disk holds up the first `GO`. One that's taken back before its `GO` cuts nobody.
 - An end that hangs up with bytes in flight, even by a half close, or that sends a line that's too long, is cut at once.
 - A new session counts as booked for right now if it overlaps the two seconds of a transfer's latest grant.
 - Bytes that a session or an outage takes back after they were passed on, but before `GOT`, can cost only their own transfer its promise.
-- While the disk fails, promised transfers go on, and a new request or a cancel gets `ERR down`. It has still taken effect, but may not survive a restart.
+- While the disk fails, promised transfers go on, and a new request or a cancel gets `ERR down`, even a request with the name and terms of an earlier one. It has still taken effect, but may not survive a restart.
 - A saved transfer is dropped at startup if its parties are no longer a scanner and an engineer.

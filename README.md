@@ -102,33 +102,74 @@ The limits are 200 open transfers of up to 1 TB, 256 scanners, 10,000 timetable 
 
 ## What's proved
 
-These hold of the schedule, which decides each second's grants (src/schedules.stet):
+The proofs cover the relay's state and each change that a connection, the clock or a new timetable
+makes to it (src/relay.stet, src/pacing.stet and all that they use). They stop where that meets the
+sockets, the clock and the disk. They take on trust the time that a change is given, and which
+scanner an end belongs to. They're about calls that return.
 
-- No bytes are granted in a scanner's session, or in the second before one.
-- One second's grants never add up to more than the timetable's capacity for that second.
-- The plan always has time for every byte that a promised transfer still needs, and a transfer that
-  still has its promise has been granted all of them two seconds before its deadline.
-- Accepting, refusing or canceling a transfer leaves every other promise in place.
-- A transfer that's ready for a second's grant keeps its promise through that second, whoever else
-  stalls. Giving a stalled transfer more time never takes another's promise.
+**Sessions and capacity**
 
-These hold of the pipe that holds a connected pair's bytes (src/pipes.stet): it asks for, takes in and
-hands on bytes only if they were granted, and none at all while it has an unconfirmed grant whose two
-seconds are over. Cutting the connections is only tested.
+- Nothing is granted in a scanner's session, or in the second before one. A sender is asked for a
+  byte, and that byte is taken in or handed on, only if no session overlaps the time that it has left.
+- One second's grants to all the connected pairs never add up to more than the timetable's capacity
+  for that second, as it stood when they were granted.
+- The link's whole capacity is granted whenever a pair that's keeping up could use more, unless the
+  relay has just had an outage.
 
-A request or a cancel is parsed only if the party that sent it is one of the transfer's two ends.
+**Promises**
 
-The proofs are about calls that return. The planner's search only proposes moves, and each is
-checked as it's made, so a bad one would panic and not break a promise.
+- The promises can all be kept together: no group of them needs more than the link can carry in the
+  seconds that the group may use.
+- A transfer stands as promised exactly when the plan holds time for all that it has yet to be
+  granted. `PROMISED` is only queued for such a transfer, and has the deadline that the end asked for.
+- A connected pair that still has its promise has been granted every byte two seconds before its
+  deadline. Each pair is given its own transfer's grant, for the present second.
+- A request, a cancel, a hang-up or a receipt changes no other transfer's promise, progress or bytes.
+- A pair that's keeping up isn't cut, and keeps its promise, whoever else stalls. Only a cancel, an
+  outage or a new timetable can take that away.
+
+**Bytes**
+
+- A pair is a sender and a receiver who asked for the same route and terms. A request or a cancel is
+  parsed only if the party that sent it is one of the route's two ends.
+- The receiver is handed exactly the bytes that were taken in from its own sender, once each and in
+  order, beginning at its `has`. A receipt finishes a transfer only if its last byte was handed on.
+- Each byte is asked for, taken in and handed on only within the two seconds of its own grant.
+
+**Cuts**
+
+- As each second begins, both ends of a pair are marked to be cut if it's late with bytes in flight.
+  That also happens to a pair with bytes in flight after an outage, or when a new session overlaps
+  its latest grant.
+- An end whose pair has broken up owes just the bytes that it had in flight, each with its own
+  deadline. It's marked to be cut if one of those runs out or meets a new session, and to be reset if
+  it leaves before they're paid.
+
+## What's checked on every call
+
+The planner's search isn't proved. What it finds is checked by code that is, so a mistake in it would
+panic, and not break one of these rules. A panic as a second begins ends the relay's process, which
+keeps its saved promises when it's started again.
+
+- Each move that the search proposes respects the sessions, the capacity and the deadlines, and gives
+  a stalled transfer nothing in the present second.
+- A request is refused only if it can't fit. A promise is withdrawn for bytes that were taken back
+  only if it no longer fits, and for a new timetable or an outage only if it doesn't fit beside the
+  older ones that are kept. Each time, src/bottlenecks.stet finds a group of transfers that needs more
+  than the link can carry for it.
 
 ## What's only tested
 
-- That a request is refused only when it can't fit, that the deadline offered is the earliest, that a
-  stall costs a promise only when they can't all be kept, and that the link is never idle while a
-  ready transfer could use it. These are compared with a brute-force model.
-- Everything around the schedule: reading the timetable, signing in, matching ends, deciding who is
-  ready, giving each pair its grant at the right time, and delivering the right bytes.
-- Cuts: that a stalled end's bytes stay out of sessions and out of others' time, that ends that keep
-  up aren't cut, and that a transfer resumes exactly. test/cuts.py ends a stalled end's connection in
-  each way, on real sockets.
+- That the deadline offered is the earliest, and that sitting out a second costs a stalled transfer
+  its promise only when they can't all be kept. These are compared with a brute-force model. That the
+  search passes its checks is also tried on dozens of transfers at once.
+- That the right number of bytes is given back to the schedule before it plans afresh for a new
+  timetable or an outage. That decides which promises still fit.
+- That ends are woken, and hear `LOST`, `DONE` and each `ERR` when they should, and that what an end
+  sends or confirms after its pair has broken up counts against what it owes.
+- Reading the timetable, signing in, telling which party is the scanner, starting each second on
+  time, and moving the bytes between the sockets and the relay's state.
+- The resets themselves, and that a transfer resumes exactly after one. test/cuts.py ends a stalled
+  end's connection in each way, on real sockets.
 - Saving and restarts, under simulated crashes and disk faults, and the limits, on the built program.
+  That a snapshot never replaces a later one is checked at each save.
