@@ -55,9 +55,9 @@ def stop(server):
 
 
 class End:
-    async def dial(self, party, request):
+    async def dial(self, party, *request):
         self.reader, self.writer = await asyncio.open_connection("127.0.0.1", PORT)
-        self.writer.write(f"HELLO {token(party)}\n{request}\n".encode())
+        self.writer.write("\n".join([f"HELLO {token(party)}", *request, ""]).encode())
         assert await self.line() == ["OK", party]
         self.arrivals = []  # when each piece came, and its size
         return self
@@ -161,6 +161,58 @@ async def the_most_transfers_fit_around_the_longest_timetable():
     stop(server)
 
 
+async def crowded_relay(data):
+    """Returns a relay with as much to plan as it can have, and its transfers that are away."""
+    now, rng = int(time.time()), random.Random(3)
+    timetable = ["capacity 1000000"]
+    for n in range(10_000):
+        begins = now + 600 + n // 256 * 25_000 + n % 256 * 97
+        timetable.append(f"session {SCANNERS[n % 256]} {stamp(begins)} {stamp(begins + 22_000)}")
+    server = start(data, timetable)
+
+    away = [(SCANNERS[n], f"big{n}", 3 * 10**9, now + 10**6 - n * 1000) for n in range(1, 191)]
+    for transfer in away:
+        answer, ends = await request(*transfer)
+        assert answer[0] == "PROMISED", answer
+        for end in ends:
+            end.writer.close()
+    return server, away
+
+
+async def ready_to_ask(scanner, name, size, deadline, has=0):
+    """Has a sender wait. Returns its receiver, and the request that would make the relay plan."""
+    sender = await End().dial("ann", f"SEND {scanner} {name} {size} {stamp(deadline)}")
+    assert await sender.line() == ["WAITING"]
+    receiver = await End().dial(scanner)
+    receiver.partner = sender
+    return receiver, f"RECEIVE ann {name} {size} {stamp(deadline)} {has}"
+
+
+async def all_at_once(burst):
+    """Has each end send its line just before a second begins. Returns the answers' first words."""
+    await asyncio.sleep(1.9 - time.time() % 1)
+    for end, line in burst:
+        end.writer.write(f"{line}\n".encode())
+    return {(await end.line())[0] for end, _ in burst}
+
+
+async def with_no_time_to_spare(name):
+    """Returns the two ends of a transfer that needs all of the next four seconds."""
+    await asyncio.sleep(1.1 - time.time() % 1)
+    answer, ends = await request("scanner0", name, 4_000_000, int(time.time()) + 6)
+    assert answer[0] == "PROMISED", answer
+    return ends
+
+
+async def a_burst_of_requests_costs_nobody_a_promise():
+    server, away = await crowded_relay("burst")
+    burst = [await ready_to_ask(scanner, "new", 10**12, deadline) for scanner, _, _, deadline in away]
+    ends = await with_no_time_to_spare("tight")
+    answers, _ = await asyncio.gather(all_at_once(burst), finish(ends))
+    assert answers == {"REFUSED"}
+    stop(server)
+
+
 async def the_fastest_link_is_carried():
     server = start("fast", ["capacity 125000000"])
     _, ends = await request("scanner0", "image", 375_000_000, int(time.time()) + 100)
@@ -173,6 +225,7 @@ try:
     for check in [
         a_promise_survives_a_kill_and_waits_for_a_session,
         the_most_transfers_fit_around_the_longest_timetable,
+        a_burst_of_requests_costs_nobody_a_promise,
         the_fastest_link_is_carried,
     ]:
         asyncio.run(asyncio.wait_for(check(), 100))
