@@ -60,6 +60,7 @@ class End:
         self.writer.write("\n".join([f"HELLO {token(party)}", *request, ""]).encode())
         assert await self.line() == ["OK", party]
         self.arrivals = []  # when each piece came, and its size
+        self.partners = []  # ends that are only kept connected for its sake
         return self
 
     async def line(self):
@@ -184,8 +185,14 @@ async def ready_to_ask(scanner, name, size, deadline, has=0):
     sender = await End().dial("ann", f"SEND {scanner} {name} {size} {stamp(deadline)}")
     assert await sender.line() == ["WAITING"]
     receiver = await End().dial(scanner)
-    receiver.partner = sender
+    receiver.partners.append(sender)
     return receiver, f"RECEIVE ann {name} {size} {stamp(deadline)} {has}"
+
+
+def hang_up(burst):
+    for end, _ in burst:
+        for it in [end, *end.partners]:
+            it.writer.close()
 
 
 async def all_at_once(burst):
@@ -196,20 +203,55 @@ async def all_at_once(burst):
     return {(await end.line())[0] for end, _ in burst}
 
 
-async def with_no_time_to_spare(name):
-    """Returns the two ends of a transfer that needs all of the next four seconds."""
+async def beside(burst, name):
+    """Runs a transfer with no time to spare through a burst, and returns the burst's answers."""
     await asyncio.sleep(1.1 - time.time() % 1)
-    answer, ends = await request("scanner0", name, 4_000_000, int(time.time()) + 6)
+    answer, ends = await request("scanner0", name, 3_000_000, int(time.time()) + 5)
     assert answer[0] == "PROMISED", answer
-    return ends
+    answers, _ = await asyncio.gather(all_at_once(burst), finish(ends))
+
+    # A real link needs most of a grant's two seconds, so the relay mustn't use them up.
+    delay = max(when % 1 for when, _ in ends[1].arrivals)
+    assert delay < 0.5, f"{name} was held up for {delay:.2f} s"
+    return answers
 
 
 async def a_burst_of_requests_costs_nobody_a_promise():
+    """It tries each kind of request that makes the relay plan."""
     server, away = await crowded_relay("burst")
-    burst = [await ready_to_ask(scanner, "new", 10**12, deadline) for scanner, _, _, deadline in away]
-    ends = await with_no_time_to_spare("tight")
-    answers, _ = await asyncio.gather(all_at_once(burst), finish(ends))
-    assert answers == {"REFUSED"}
+    too_large = [await ready_to_ask(scanner, "new", 10**12, due) for scanner, _, _, due in away]
+    assert await beside(too_large, "beside-refusals") == {"REFUSED"}
+    hang_up(too_large)
+
+    resumed = [await ready_to_ask(*transfer, has=1) for transfer in away]
+    assert await beside(resumed, "beside-resumptions") == {"PROMISED"}
+    hang_up(resumed)
+
+    cancels = [(await End().dial("ann"), f"CANCEL ann {it[0]} {it[1]}") for it in away]
+    assert await beside(cancels, "beside-cancels") == {"CANCELED"}
+    hang_up(cancels)
+
+    renewed = [await ready_to_ask(*transfer) for transfer in away]
+    assert await beside(renewed, "beside-acceptances") == {"PROMISED"}
+    stop(server)
+
+
+async def a_promised_pair_that_dials_in_again_doesnt_wait_behind_new_requests():
+    server, away = await crowded_relay("redial")
+    burst = [await ready_to_ask(scanner, "new", 10**12, due) for scanner, _, _, due in away]
+    await asyncio.sleep(1.1 - time.time() % 1)
+    transfer = ("scanner0", "urgent", 1_000_000, int(time.time()) + 5)
+    promised, ends = await request(*transfer)
+    for end in ends:
+        end.writer.close()
+
+    async def come_back():
+        await asyncio.sleep(2.1 - time.time() % 1)
+        answer, ends = await request(*transfer)
+        assert answer == promised and answer[0] == "PROMISED", answer
+        await finish(ends)
+
+    await asyncio.gather(all_at_once(burst), come_back())
     stop(server)
 
 
@@ -226,6 +268,7 @@ try:
         a_promise_survives_a_kill_and_waits_for_a_session,
         the_most_transfers_fit_around_the_longest_timetable,
         a_burst_of_requests_costs_nobody_a_promise,
+        a_promised_pair_that_dials_in_again_doesnt_wait_behind_new_requests,
         the_fastest_link_is_carried,
     ]:
         asyncio.run(asyncio.wait_for(check(), 100))
