@@ -19,6 +19,7 @@ None.
 - A receiver that stalls, or an end that hangs up or is cut, counts as a stalled sender does.
 - The earliest deadline isn't held for the ends that were told it. It's exact for the second in which it's given, so ends that take longer to ask again should add some slack.
 - Nothing is planned or held until both ends have dialed in with the same size and deadline. An end that disagrees is told the other's terms.
+- Requests and cancels that arrive together are answered in turn, so a large burst can take some seconds. Those about an open transfer don't wait behind new ones.
 - A transfer that's accepted can first move in the next whole second.
 - Time that the plan leaves spare goes first to promised transfers, and then to those that have lost their promises, each by earliest deadline.
 - To change a transfer's terms, or to get a new promise for a lost one, cancel it and ask again. The receiver's `has` keeps its progress.

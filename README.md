@@ -169,6 +169,8 @@ keeps its saved promises when it's started again.
   sends or confirms after its pair has broken up counts against what it owes.
 - Reading the timetable, signing in, telling which party is the scanner, starting each second on
   time, and moving the bytes between the sockets and the relay's state.
+- That a burst of requests doesn't hold up the transfers that are running. The proofs would count that
+  as an outage.
 - The resets themselves, and that a transfer resumes exactly after one. test/cuts.py ends a stalled
   end's connection in each way, on real sockets.
 - Saving and restarts, under simulated crashes and disk faults, and the limits, on the built program.

@@ -4,6 +4,7 @@
 // The settings SCANNERS and ENGINEERS list who may sign in. README.md has the protocol.
 import cli
 import net
+import semaphore { Semaphore }
 import settings
 import shared_state
 import system
@@ -16,6 +17,7 @@ import ./saving { database }
 import ./seconds
 import ./talk
 import ./timetable_file
+import ./turns { NewTransfers, OpenTransfers }
 
 data Options is cli.Cli {
   listen: net.Address,  // where scanners and engineers connect
@@ -77,7 +79,7 @@ fn main() {
   data: Path = options.data?.path() else "data"
   with saved_state.Store = database.open_in(data) {
     state = Relay.restore(saving.last_saved(), directory.roster, timetable, seconds.now() + 1)
-    with Shared = relay.share(state) {
+    with Shared = relay.share(state), NewTransfers = Semaphore(1), OpenTransfers = Semaphore(1) {
       database.upkeep().run(() => serve(options.listen, directory, timetable_path))
     }
   }

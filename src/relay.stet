@@ -249,6 +249,8 @@ pub fn Relay.is_cut(self, id: EndId) -> Bool { @ends.at(id).is_cut }
 
 // ## Dialing in
 
+pub fn Relay.is_open(self, route: Route) -> Bool { @ledger.transfers.has(route) }
+
 // Adds an end. `scanner` is whichever party of the route is one.
 pub fn Relay.join(edit self, edit tx: Tx, request: Request, scanner: Scanner) -> EndId {
   // **Earlier promises.** Whatever becomes of a request, it changes no other transfer.

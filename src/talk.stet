@@ -10,6 +10,7 @@ import ./protocol { Notice, Problem, Request, Role, Route }
 import ./relay { EndId, Shared }
 import ./saving
 import ./seconds
+import ./turns { in_turn }
 
 const max_line_size = 1_024
 const idle_timeout = 60s
@@ -68,7 +69,10 @@ fn run_command(edit connection: listener.Connection, party: Name, directory: Dir
 }
 
 fn cancel(edit connection: listener.Connection, route: Route) {
-  was_open = shared_state.change(Shared, (state, tx) => state.cancel(edit tx, route))
+  was_open = in_turn(route, () => {
+    shared_state.change(Shared, (state, tx) => state.cancel(edit tx, route))
+  })
+
   if not was_open { fail Problem.unknown }
   saving.save()
   connection.send("CANCELED\n")
@@ -87,10 +91,10 @@ fn is_cut(id: EndId) -> Bool { shared_state.read(Shared, state => state.is_cut(i
 // Acts as one end of a transfer, until that's refused or done.
 fn take_part(edit connection: listener.Connection, request: Request, scanner: Scanner) {
   Net.reset_on_close(connection.socket)  // so that a crash leaves no bytes on their way either
-  seat = Seat {
+  seat = in_turn(request.route, () => Seat {
     id: shared_state.change(Shared, (state, tx) => state.join(edit tx, request, scanner)),
     socket: connection.socket,
-  }
+  })
 
   // A second task makes the cut, since this one may be held up by its peer or by the disk.
   tasks.cancel_when(

@@ -189,6 +189,11 @@ async def ready_to_ask(scanner, name, size, deadline, has=0):
     return receiver, f"RECEIVE ann {name} {size} {stamp(deadline)} {has}"
 
 
+async def requests_that_are_too_large():
+    deadline = int(time.time()) + 10**6
+    return [await ready_to_ask(scanner, "new", 10**12, deadline) for scanner in SCANNERS[1:61]]
+
+
 def hang_up(burst):
     for end, _ in burst:
         for it in [end, *end.partners]:
@@ -219,7 +224,7 @@ async def beside(burst, name):
 async def a_burst_of_requests_costs_nobody_a_promise():
     """It tries each kind of request that makes the relay plan."""
     server, away = await crowded_relay("burst")
-    too_large = [await ready_to_ask(scanner, "new", 10**12, due) for scanner, _, _, due in away]
+    too_large = await requests_that_are_too_large()
     assert await beside(too_large, "beside-refusals") == {"REFUSED"}
     hang_up(too_large)
 
@@ -237,8 +242,8 @@ async def a_burst_of_requests_costs_nobody_a_promise():
 
 
 async def a_promised_pair_that_dials_in_again_doesnt_wait_behind_new_requests():
-    server, away = await crowded_relay("redial")
-    burst = [await ready_to_ask(scanner, "new", 10**12, due) for scanner, _, _, due in away]
+    server, _ = await crowded_relay("redial")
+    burst = await requests_that_are_too_large()
     await asyncio.sleep(1.1 - time.time() % 1)
     transfer = ("scanner0", "urgent", 1_000_000, int(time.time()) + 5)
     promised, ends = await request(*transfer)

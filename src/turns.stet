@@ -1,0 +1,33 @@
+// Planning for one request can take many milliseconds, and nothing else runs meanwhile. If a burst
+// of them ran back to back, the pacer would miss its second, and others would lose their promises.
+// So requests take turns, and leave the core to the transfers in between.
+import semaphore { Semaphore }
+import shared_state
+import tasks
+import server/listener
+import ./protocol { Route }
+import ./relay { Shared }
+
+// Open transfers have a line of their own, since a wait behind new ones would count as a stall.
+pub shared port NewTransfers = Semaphore
+pub shared port OpenTransfers = Semaphore
+
+// Calls `plan` when it's the turn of a request about this route.
+pub fn in_turn<R: Any>(route: Route, plan: fn() -> R) -> R {
+  {
+    if shared_state.read(Shared, state => state.is_open(route)) {
+      semaphore.with_permit(OpenTransfers, () => then_rest(plan))
+    } else {
+      semaphore.with_permit(NewTransfers, () => then_rest(plan))
+    }
+  } catch _ {
+    fail listener.EndReason.draining
+  }
+}
+
+fn then_rest<R: Any>(plan: fn() -> R) -> R {
+  began = Clock.monotonic()
+  outcome = plan()
+  _ = tasks.sleep(Clock.monotonic() - began)
+  outcome
+}
