@@ -66,7 +66,7 @@ seconds, counted from the start of that second. So the last `GO` comes two secon
 or a deadline. Ends that keep up aren't cut for waiting, however long their turn takes.
 
 If either end drops, the other gets `ERR peer_left`. The promise stands for as long as it still fits,
-so both should send the same request again until they hear `DONE`. `End` in test/run.py shows one
+so both should send the same request again until they hear `DONE`. `End` in test/ends.py shows one
 connection's part in 30 lines.
 
 ### Cuts
