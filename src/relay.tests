@@ -237,6 +237,30 @@ test "bytes that a session takes back from a stalled receiver cost only its own 
   expect relay.standing("a") == :lost(:timetable) and relay.standing("b") == :promised
 }
 
+test "a promise isn't lost to an older one that the same session ends" {
+  var relay = quiet_relay(10)
+  expect relay.ask("a", 30, 15) == :promised(15) and relay.ask("b", 10, 15) == :promised(15)
+  _ = relay.run_up_to(10, "a", :forwarded)
+  relay.interrupt(:session)
+  expect relay.standing("a") == :lost(:timetable) and relay.standing("b") == :promised
+}
+
+test "a promise isn't lost to an older one that the same outage ends" {
+  var relay = quiet_relay(10)
+  expect relay.ask("a", 20, 15) == :promised(15) and relay.ask("b", 20, 15) == :promised(15)
+  _ = relay.run_up_to(10, "a", :asked)
+  expect relay.run_second(12, ["b"]) == [10]
+  expect relay.standing("a") == :lost(:outage) and relay.standing("b") == :promised
+}
+
+test "when two transfers stall and there's time to save one, they aren't both lost" {
+  var relay = quiet_relay()
+  expect relay.ask("a", 5, 3) == :promised(3) and relay.ask("b", 15, 3) == :promised(3)
+  relay.drop_ends()
+  _ = relay.run_second(0, [])
+  expect relay.standing("a") == :promised and relay.standing("b") == :lost(:stalled)
+}
+
 test "when the relay loses time, the oldest promises are kept" {
   var relay = quiet_relay()
   expect relay.ask("a", 50, 11) == :promised(11) and relay.ask("b", 50, 11) == :promised(11)
