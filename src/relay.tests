@@ -1,4 +1,5 @@
 import ./ledgers { max_open_transfers, max_remembered_arrivals }
+import ./worlds { all_fit, Bytes, FewScanners, World }
 
 // A link of ten bytes a second, with no sessions, just before the second `start`.
 fn quiet_relay(start: Second = 0) -> Relay {
@@ -266,6 +267,85 @@ test "when the relay loses time, the oldest promises are kept" {
   expect relay.ask("a", 50, 11) == :promised(11) and relay.ask("b", 50, 11) == :promised(11)
   expect relay.run_second(3, ["a", "b"]) == [10, 0]
   expect relay.standing("a") == :promised and relay.standing("b") == :lost(:outage)
+}
+
+// Promises a transfer the earliest deadline that it can have, plus `slack`, if there's one.
+fn Relay.ask_for_earliest(edit self, name: Str, scanner: Scanner, size: Offset, slack: Int) {
+  var tx = Tx.for_test()
+  job = Job { serial: 0, scanner, deadline: 0 }
+  earliest = @ledger.schedule.plan.earliest_deadline(job, size) else return
+  terms = Terms { size, deadline: earliest + slack }
+  for role in [protocol.Role.sender, :receiver(0)] {
+    _ = @join(edit tx, Request { route: route(name), terms, role }, scanner)
+  }
+}
+
+// Expects that none of the promises that were lost since `before` would fit beside those that are
+// left. It looks at the time from `start` on, whose first second the `absent` can't use.
+fn Relay.expect_no_needless_loss(self, before: Relay, start: Second, absent: [Route]) {
+  var kept = List<(Job, Size)>(), lost = List<(Job, Size)>()
+  for route in @ledger.transfers.keys() {
+    Transfer { job, size, confirmed, standing } = copy @ledger.transfers.at(route)
+    earlier = @lines.get(route)?.pipe.grants.last_where(it => it.second < start)?.end
+    need: Size = size - (earlier else confirmed)
+    if standing is :promised {
+      expect before.ledger.transfers.at(route).standing == :promised
+      kept.push((job, need))
+    } else if before.ledger.transfers.at(route).standing is :promised {
+      lost.push((job, need))
+    }
+  }
+
+  timetable = @ledger.schedule.plan.timetable
+  absent_jobs = absent.map(route => @ledger.job_of(route))
+  for promise in lost {
+    expect not all_fit(timetable, start, kept + [promise], absent_jobs)
+  }
+}
+
+// Has all of the bytes that a pair has been granted get as far as `stage`, if it's connected.
+fn Relay.catch_up_to(edit self, now: Second, name: Str, stage: Stage) {
+  var tx = Tx.for_test()
+  Line { sender, receiver, pipe } = copy (@lines.get(route(name)) else return)
+  if stage is :granted { return }
+  _ = @next_ask(sender, now)
+  if stage is :asked { return }
+  _ = @accept(edit tx, sender, List.filled(pipe.granted - pipe.forwarded, u8(0)), now)
+  while @next_chunk(edit tx, receiver, now) is not none {}
+  if stage is :confirmed { @confirm(edit tx, receiver, pipe.granted) }
+}
+
+type Slack = Int where 0 <= it <= 2
+
+// After the relay has lost so many seconds, each pair's bytes get as far as its stage.
+data Turn { seconds_lost: Slack, stages: [Stage; 4], new_world: World? }
+
+test "whatever takes a promise away, it doesn't fit beside those that are kept" (
+  world: World,
+  requests: [(FewScanners, Bytes, Slack); 4],
+  turns: [Turn; 6],
+) {
+  var relay = Relay { ledger: Ledger(copy world.timetable().value, 0) }, tx = Tx.for_test()
+  for n, (scanner, size, slack) in requests { relay.ask_for_earliest("t{n}", scanner, size, slack) }
+
+  for turn in turns {
+    var before = copy relay
+    now: Second = relay.ledger.schedule.plan.start() + turn.seconds_lost
+    relay.tick(edit tx, now)
+    absent = relay.ledger.transfers.keys().filter(route => {
+      not relay.lines.has(route)
+        or (turn.seconds_lost == 0 and not before.lines.at(route).pipe.is_on_time(now))
+    })
+
+    relay.expect_no_needless_loss(before, now, absent)
+    for n, stage in turn.stages { relay.catch_up_to(now, "t{n}", stage) }
+
+    if turn.new_world is some(next) {
+      before = relay
+      relay.change_timetable(edit tx, next.timetable())
+      relay.expect_no_needless_loss(before, now + 1, [])
+    }
+  }
 }
 
 test "a clock that's set back costs no promise" {

@@ -116,6 +116,13 @@ fn check_second(edit schedule: Schedule, stalls: [Bool; 4]) -> List<(Job, Size)>
   is_overdue = absent.any(job => before.promised.has(job) and job.deadline <= now)
   could_keep_all = all_fit(timetable, now, before.promises(), absent) and not is_overdue
   expect (schedule.promised == before.promised) == could_keep_all
+  kept = before.promises().filter(((job, _)) => schedule.promised.has(job))
+  for (job, need) in before.promises() {
+    if not schedule.promised.has(job) and now < job.deadline {
+      expect not all_fit(timetable, now, kept + [(job, need)], absent)
+    }
+  }
+
   expect all_fit(timetable, now + 1, schedule.promises())
   schedule.promises()
 }
