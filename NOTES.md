@@ -15,6 +15,7 @@ None.
 
 ## Other rules
 - The timetable is always obeyed. If a new session, a cut in capacity or an outage leaves too little time, promises are kept in the order in which they were made, and the ends of one that no longer fits are told that it's lost.
+- If a promise would be lost to another that's then lost at the same moment, it's kept if it fits beside all that are left, even newer ones.
 - A transfer that has lost its promise carries on in time that no promise needs.
 - A receiver that stalls, or an end that hangs up or is cut, counts as a stalled sender does.
 - The earliest deadline isn't held for the ends that were told it. It's exact for the second in which it's given, so ends that take longer to ask again should add some slack.

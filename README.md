@@ -154,17 +154,17 @@ keeps its saved promises when it's started again.
 - Each move that the search proposes respects the sessions, the capacity and the deadlines, and gives
   a stalled transfer nothing in the present second.
 - A request is refused only if it can't fit. A promise is withdrawn for bytes that were taken back
-  only if it no longer fits, and for a new timetable or an outage only if it doesn't fit beside the
-  older ones that are kept. Each time, src/bottlenecks.stet finds a group of transfers that needs more
-  than the link can carry for it.
+  only if it doesn't fit beside the others at that step, and for a new timetable or an outage only if
+  it doesn't fit beside the older ones. Each time, src/bottlenecks.stet finds a group of transfers
+  that needs more than the link can carry for it.
 
 ## What's only tested
 
-- That the deadline offered is the earliest, and that sitting out a second costs a stalled transfer
-  its promise only when they can't all be kept. These are compared with a brute-force model. That the
-  search passes its checks is also tried on dozens of transfers at once.
+- That the deadline offered is the earliest, and that no promise that's lost to a stall, an outage or
+  a new timetable would fit beside those that are kept. These are compared with a brute-force model.
+  That the search passes its checks is also tried on dozens of transfers at once.
 - That the right number of bytes is given back to the schedule before it plans afresh for a new
-  timetable or an outage. That decides which promises still fit.
+  timetable or an outage, which decides whose promise goes. And that a lost promise stays lost.
 - That ends are woken, and hear `LOST`, `DONE` and each `ERR` when they should, and that what an end
   sends or confirms after its pair has broken up counts against what it owes.
 - Reading the timetable, signing in, telling which party is the scanner, starting each second on

@@ -1,6 +1,6 @@
 // The transfers that the relay has accepted, and the schedule that keeps their promises. A transfer
 // outlives its connections, so that its ends can dial in again and resume.
-import shared_state { Table, Tx, Visitor }
+import shared_state { Table, Visitor }
 import ./parties { Scanner }
 import ./protocol { Cause, Notice, Offset, Route, Terms }
 import ./schedules { Schedule }
@@ -86,21 +86,24 @@ pub spec fn Ledger.leaves_others_as_in(self, before: Ledger, route: Route) -> Bo
   }
 }
 
-// Whether the transfers are as they were, except that just the `lost` ones have lost their
-// promises.
-pub spec fn has_lost(
+// Whether the transfers are as they were, except that just the `promised` ones stand as promised.
+// Any that has just lost its promise has this cause.
+spec fn have_new_standings(
   after: Table<Route, Transfer>,
   before: Table<Route, Transfer>,
-  lost: [Route],
+  promised: Set<Job>,
   cause: Cause,
 ) -> Bool {
   every route: Route {
-    if lost.has(route) {
-      before.get(route) is some(transfer)
-        and transfer.standing is :promised
-        and after.get(route) == Transfer { ..transfer, standing: :lost(cause) }
+    if before.get(route) is some(was) {
+      after.get(route) is some(transfer)
+        and transfer == Transfer { ..was, standing: transfer.standing }
+        and (transfer.standing is :promised) == promised.has(was.job)
+        and (promised.has(was.job)
+          or transfer.standing
+            == (if was.standing is :promised { :lost(cause) } else { was.standing }))
     } else {
-      after.get(route) == before.get(route)
+      not after.has(route)
     }
   }
 }
@@ -211,7 +214,7 @@ pub fn Ledger.confirm(edit self, route: Route, total: Offset) {
 }
 
 // Plans again for all of the bytes that aren't confirmed. Returns whether that cost the promise.
-pub fn Ledger.rewind(edit self, edit tx: Tx, route: Route, cause: Cause) -> Bool {
+pub fn Ledger.rewind(edit self, route: Route, cause: Cause) -> Bool {
   spec before = (old @transfers).at(route)
   claim @leaves_others_as_in(old self, route) and @need_of(route) == before.size - before.confirmed
   claim if result {
@@ -228,7 +231,7 @@ pub fn Ledger.rewind(edit self, edit tx: Tx, route: Route, cause: Cause) -> Bool
 
   @schedule.edit_value(schedule => schedule.set_need(job, need))
   is_lost = standing is :promised and not @schedule.promised.has(job)
-  if is_lost { mark_lost(edit @transfers, edit tx, route, cause) }
+  if is_lost { @transfers.at_to_edit(route).standing = :lost(cause) }
   is_lost
 }
 
@@ -268,15 +271,14 @@ pub fn Ledger.forget_arrival(edit self, route: Route) {
 
 // ## All of the transfers
 
-// Like `Schedule.replan`. Returns the transfers that have just lost their promises.
+// Like `Schedule.replan`.
 pub fn Ledger.replan(
   edit self,
-  edit tx: Tx,
   take timetable: Frozen<Timetable>,
   start: Second,
   returned: Shares,
   cause: Cause,
-) -> List<Route> {
+) {
   proved require every job: Job {
     if returned.of(job) > 0 {
       any route: Route { @transfers.get(route)?.job == job }
@@ -284,83 +286,83 @@ pub fn Ledger.replan(
   }
 
   claim identical(@schedule.plan.timetable, timetable) and @schedule.plan.start() == start
-  claim has_lost(@transfers, old @transfers, result, cause)
+  claim have_new_standings(@transfers, old @transfers, @schedule.promised, cause)
+  claim every job in @schedule.promised { (old @schedule).promised.has(job) }
   claim every job: Job {
     @schedule.needs.of(job) == (old @schedule).needs.of(job) + returned.of(job)
   }
 
-  claim every route in result {
-    schedules.is_crowded_out_by_older(
-      @transfers.at(route).job,
-      @schedule.promised,
-      @schedule.needs,
-      timetable,
-      start,
-    )
+  claim every job in (old @schedule).promised {
+    @schedule.promised.has(job)
+      or schedules.is_crowded_out_by_older(
+        job, @schedule.promised, @schedule.needs, timetable, start,
+      )
   }
 
   @schedule.edit_value(schedule => schedule.replan(timetable, start, returned))
-  mark_withdrawn(edit @transfers, edit tx, @schedule.promised, cause)
+  update_standings(edit @transfers, @schedule.promised, cause)
 }
 
-// Like `Schedule.grant_second`. Also returns the transfers that have just lost their promises.
-pub fn Ledger.grant_second(
-  edit self,
-  edit tx: Tx,
-  ready: Set<Job>,
-  cause: Cause,
-) -> (Shares, List<Route>) {
+// Like `Schedule.reinstate`.
+pub fn Ledger.reinstate(edit self, held: Set<Job>, cause: Cause) {
+  claim @has_the_time_of(old self) and @has_the_transfers_of(old self)
+  claim identical(@schedule.needs, old @schedule.needs)
+
+  @schedule.edit_value(schedule => schedule.reinstate(held))
+  update_standings(edit @transfers, @schedule.promised, cause)
+}
+
+// Like `Schedule.grant_second`.
+pub fn Ledger.grant_second(edit self, ready: Set<Job>, held: Set<Job>, cause: Cause) -> Shares {
   spec second = old @schedule.plan.start()
   spec timetable = old @schedule.plan.timetable
   claim @schedule.plan.start() == second + 1 and identical(@schedule.plan.timetable, timetable)
-  claim has_lost(@transfers, old @transfers, result.1, cause)
-  claim every route in result.1 { not ready.has(@transfers.at(route).job) }
-  claim timetable.can_carry(second, result.0.total)
+  claim have_new_standings(@transfers, old @transfers, @schedule.promised, cause)
+  claim every job in @schedule.promised { (old @schedule).promised.has(job) or held.has(job) }
+  claim every job in ready {
+    if (old @schedule).promised.has(job) { @schedule.promised.has(job) }
+  }
+
+  claim timetable.can_carry(second, result.total)
   claim every job: Job {
-    @schedule.needs.of(job) == (old @schedule).needs.of(job) - result.0.of(job)
-      and (result.0.of(job) == 0
-        or (ready.has(job) and not timetable.is_closed(job.scanner, second)))
+    @schedule.needs.of(job) == (old @schedule).needs.of(job) - result.of(job)
+      and (result.of(job) == 0 or (ready.has(job) and not timetable.is_closed(job.scanner, second)))
   }
 
   claim every job in ready {
     if @schedule.needs.of(job) > 0 and not timetable.is_closed(job.scanner, second) {
-      result.0.total >= timetable.rate_at(second)
+      result.total >= timetable.rate_at(second)
     }
   }
 
-  grants = @schedule.edit_value(schedule => schedule.grant_second(ready))
-  (grants, mark_withdrawn(edit @transfers, edit tx, @schedule.promised, cause))
+  grants = @schedule.edit_value(schedule => schedule.grant_second(ready, held))
+  update_standings(edit @transfers, @schedule.promised, cause)
+  grants
 }
 
-// Marks the transfers whose promises the schedule has withdrawn, and returns them.
-fn mark_withdrawn(
-  edit transfers: Table<Route, Transfer>,
-  edit tx: Tx,
-  promised: Set<Job>,
-  cause: Cause,
-) -> List<Route> {
-  claim has_lost(transfers, old transfers, result, cause)
-  claim every route: Route {
-    result.has(route)
-      == ((old transfers).get(route) is some(transfer)
-        and transfer.standing is :promised
-        and not promised.has(transfer.job))
-  }
+fn update_standings(edit transfers: Table<Route, Transfer>, promised: Set<Job>, cause: Cause) {
+  claim have_new_standings(transfers, old transfers, promised, cause)
 
-  lost = tables.keys_where(transfers, (_, transfer) => {
-    transfer.standing is :promised and not promised.has(transfer.job)
+  changed = tables.keys_where(transfers, (_, transfer) => {
+    (transfer.standing is :promised) != promised.has(transfer.job)
   })
 
-  for at, route in lost {
-    invariant has_lost(transfers, old transfers, lost[..at], cause)
+  for at, route in changed {
+    invariant every it: Route {
+      if changed[..at].has(it) {
+        (old transfers).get(it) is some(was)
+          and transfers.get(it)
+            == Transfer { ..was, standing: standing_of(was.job, promised, cause) }
+      } else {
+        transfers.get(it) == (old transfers).get(it)
+      }
+    }
 
-    mark_lost(edit transfers, edit tx, route, cause)
+    edit transfer = transfers.at_to_edit(route)
+    transfer.standing = standing_of(transfer.job, promised, cause)
   }
-
-  lost
 }
 
-fn mark_lost(edit transfers: Table<Route, Transfer>, edit tx: Tx, route: Route, cause: Cause) {
-  transfers.at_to_edit(route).standing = :lost(cause)
-  tx.log_after_commit("{route} lost its promise: {cause}")
+fn standing_of(job: Job, promised: Set<Job>, cause: Cause) -> Standing {
+  if promised.has(job) { :promised } else { :lost(cause) }
 }

@@ -50,6 +50,8 @@ pub fn Relay.tick(edit self, edit tx: Tx, now: Second) {
   planned = @ledger.schedule.plan.start()
   if now == planned - 1 { return }  // This second has had its grants.
 
+  held = copy @ledger.schedule.promised
+
   // If the relay was held up or the clock was set, the plan is for the wrong time.
   if now != planned {
     @replan(edit tx, copy @ledger.schedule.plan.timetable, now, tables.keys(@lines), :outage)
@@ -58,7 +60,7 @@ pub fn Relay.tick(edit self, edit tx: Tx, now: Second) {
   @cut_debtors(edit tx, (_, second) => now != planned or now >= second + turnaround)
   @drop_abandoned(edit tx, now)
   ready = @drop_late_grants(edit tx, now)
-  @grant_second(edit tx, ready, if now == planned { :stalled } else { :outage })
+  @grant_second(edit tx, ready, held, if now == planned { :stalled } else { :outage })
 }
 
 spec fn Relay.is_keeping_up(self, route: Route, now: Second) -> Bool {
@@ -168,11 +170,12 @@ fn Relay.take_back_grants(edit self, edit tx: Tx, route: Route) {
   }
 
   prove are_matched(@lines, @waiting, @ends)
-  if @ledger.rewind(edit tx, route, :stalled) { @report_lost_promises(edit tx, [route], :stalled) }
+  _ = @ledger.rewind(route, :stalled)
 }
 
-// Uses up the plan's first second, and gives each line its share of that.
-fn Relay.grant_second(edit self, edit tx: Tx, ready: Set<Job>, cause: Cause) {
+// Uses up the plan's first second, and gives each line its share of that. `held` has the promises
+// as they stood before this second.
+fn Relay.grant_second(edit self, edit tx: Tx, ready: Set<Job>, held: Set<Job>, cause: Cause) {
   proved require are_jobs_of_lines(ready, @ledger, @lines, @ledger.schedule.plan.start())
 
   spec second = old @ledger.schedule.plan.start()
@@ -193,14 +196,15 @@ fn Relay.grant_second(edit self, edit tx: Tx, ready: Set<Job>, cause: Cause) {
   claim every route: Route {
     if @lines.has(route)
         and (old @ledger).transfers.get(route) is some(transfer)
-        and ready.has(transfer.job) {
+        and ready.has(transfer.job)
+        and (transfer.standing is :promised or not held.has(transfer.job)) {
       @has_only_been_granted(old self, route, second)
         and if @could_use_more(route, second) { @is_at_capacity(second) }
     }
   }
 
   now = @ledger.schedule.plan.start()
-  (grants, lost) = @ledger.grant_second(edit tx, ready, cause)
+  grants = @ledger.grant_second(ready, held, cause)
   routes = tables.keys(@lines)
   for at, route in routes {
     invariant every it: Route {
@@ -236,7 +240,7 @@ fn Relay.grant_second(edit self, edit tx: Tx, ready: Set<Job>, cause: Cause) {
     the_lines_have_all_of_the_grants(old self, @lines, @ledger, it, grants)
   }
 
-  @report_lost_promises(edit tx, lost, cause)
+  @report_lost_promises(edit tx, held)
 }
 
 // The timetable is obeyed at once, even if that costs promises.
@@ -285,7 +289,10 @@ pub fn Relay.change_timetable(edit self, edit tx: Tx, timetable: Frozen<Timetabl
       and timetable.closes(@ledger.job_of(route).scanner, grant.second)
   })
 
+  held = copy @ledger.schedule.promised
   @replan(edit tx, timetable, @ledger.schedule.plan.start(), interrupted, :timetable)
+  if not interrupted.is_empty() { @ledger.reinstate(held, :timetable) }
+  @report_lost_promises(edit tx, held)
 }
 
 // Plans afresh from `start`, and takes back the `interrupted` lines' grants.
@@ -327,17 +334,15 @@ fn Relay.replan(
     stop_line(edit @lines, edit @ends, edit tx, route, cause)
   }
 
-  var lost = @ledger.replan(edit tx, timetable, start, returned, cause)
+  @ledger.replan(timetable, start, returned, cause)
   for at, route in interrupted {
     invariant identical(@ledger.schedule.plan.timetable, old timetable)
       and @ledger.schedule.plan.start() == start
     invariant @ledger.has_the_transfers_of(old @ledger)
     invariant every it: Route { interrupted[at..].has(it) or is_in_step(@ledger, @lines, it) }
 
-    if @ledger.rewind(edit tx, route, cause) { lost.push(route) }
+    _ = @ledger.rewind(route, cause)
   }
-
-  @report_lost_promises(edit tx, lost, cause)
 }
 
 // Takes back all that a line hasn't confirmed. If its sender has been asked for any of that, both

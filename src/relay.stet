@@ -219,12 +219,22 @@ fn Relay.tell(edit self, edit tx: Tx, ids: [EndId], notice: Notice) {
   }
 }
 
-fn Relay.report_lost_promises(edit self, edit tx: Tx, routes: [Route], cause: Cause) {
+// Call this last, with the promises that were `held` before the change. Until then, one that has
+// been withdrawn may be given back.
+fn Relay.report_lost_promises(edit self, edit tx: Tx, held: Set<Job>) {
   claim identical(self, Relay { ..old self, ends: @ends }) and only_notices_differ(@ends, old @ends)
 
-  for route in routes {
-    if @lines.get(route) is some(line) { @tell(edit tx, line.ends(), :lost(cause)) }
+  for route in @ledger.transfers.keys() {
+    Transfer { job, standing, .. } = copy @ledger.transfers.at(route)
+    if standing is :lost(cause) and held.has(job) {
+      log_loss(edit tx, route, cause)
+      if @lines.get(route) is some(line) { @tell(edit tx, line.ends(), :lost(cause)) }
+    }
   }
+}
+
+fn log_loss(edit tx: Tx, route: Route, cause: Cause) {
+  tx.log_after_commit("{route} lost its promise: {cause}")
 }
 
 pub fn Relay.has_notices(self, id: EndId) -> Bool { not @ends.at(id).notices.is_empty() }
@@ -336,7 +346,7 @@ fn Relay.connect(edit self, edit tx: Tx, sender: EndId, receiver: EndId, scanner
 
   if @ledger.transfers.has(route) {
     @ledger.confirm(route, has)
-    _ = @ledger.rewind(edit tx, route, :stalled)
+    if @ledger.rewind(route, :stalled) { log_loss(edit tx, route, :stalled) }
   } else if @ledger.admit(route, terms, has, scanner) is some(refusal) {
     return @tell(edit tx, both, refusal)
   }
@@ -418,7 +428,11 @@ fn Relay.hang_up(edit self, edit tx: Tx, route: Route) {
   }
 
   prove are_matched(@lines, @waiting, @ends)
-  if @ledger.rewind(edit tx, route, :stalled) { @tell(edit tx, both, :lost(:stalled)) }
+  if @ledger.rewind(route, :stalled) {
+    log_loss(edit tx, route, :stalled)
+    @tell(edit tx, both, :lost(:stalled))
+  }
+
   @tell(edit tx, both, :error(:peer_left))
 }
 

@@ -192,9 +192,50 @@ pub spec fn is_crowded_out_by_older(
   }
 }
 
+// A promise may have been withdrawn to make way for one that was then withdrawn too. So this gives
+// back each of the `held` ones that fits after all, oldest first. The `stalled` jobs can't use the
+// first second.
+pub fn Schedule.reinstate(edit self, held: Set<Job>, stalled: Set<Job> = Set()) {
+  claim @plan.start() == old @plan.start() and identical(@plan.timetable, old @plan.timetable)
+  claim identical(@needs, old @needs)
+  claim every job in old @promised { @promised.has(job) }
+  claim every job in @promised {
+    (old @promised).has(job) or (held.has(job) and @needs.of(job) > 0)
+  }
+
+  claim every job in stalled {
+    if @promised.has(job) and (not (old @promised).has(job) or (old @plan).is_postponed(job)) {
+      @plan.is_postponed(job)
+    }
+  }
+
+  for job in oldest_first(held) {
+    invariant every it in old @promised { @promised.has(it) }
+    invariant every it in @promised {
+      (old @promised).has(it) or (held.has(it) and @needs.of(it) > 0)
+    }
+
+    invariant every it in stalled {
+      if @promised.has(it) and (not (old @promised).has(it) or (old @plan).is_postponed(it)) {
+        @plan.is_postponed(it)
+      }
+    }
+
+    // A withdrawn job that needs nothing is overdue, or gone.
+    need = @needs.of(job)
+    if need == 0 or not @promised.add(job) { continue }
+
+    can_begin = not stalled.has(job) or @plan.postpone(job, stalled)
+    if not can_begin or @plan.fit(job, need, stalled) < need {
+      withdraw(edit @plan, edit @promised, job)
+    }
+  }
+}
+
 // Uses up the plan's first second, and returns how many bytes each job may move in it. Only the
-// `ready` jobs get any. The others' time is lent to them.
-pub fn Schedule.grant_second(edit self, ready: Set<Job>) -> Shares {
+// `ready` jobs get any. The others' time is lent to them. `held` has the promises as they stood
+// before any were withdrawn for this second.
+pub fn Schedule.grant_second(edit self, ready: Set<Job>, held: Set<Job> = Set()) -> Shares {
   spec second = old @plan.start()
 
   // **Sessions.** Nothing is granted that could still be moving in its scanner's session.
@@ -221,11 +262,14 @@ pub fn Schedule.grant_second(edit self, ready: Set<Job>) -> Shares {
     }
   }
 
-  claim every job in @promised { (old @promised).has(job) }
+  claim every job in @promised {
+    (old @promised).has(job) or (held.has(job) and (old @needs).of(job) > 0)
+  }
+
   claim every job: Job { @needs.of(job) == (old @needs).of(job) - result.of(job) }
   claim @plan.start() == second + 1 and identical(@plan.timetable, old @plan.timetable)
 
-  @postpone_all_but(ready)
+  @postpone_all_but(ready, held)
   borrowers = ready.keys().sorted_by(job => job.urgency())
   for at, job in borrowers {
     invariant every it in @promised { ready.has(it) or @plan.is_postponed(it) }
@@ -269,17 +313,19 @@ fn with_spare_room(span: Span, jobs: [Job], needs: Shares) -> Shares {
 }
 
 // Takes the stalled jobs out of the first second. One that can't make up for it loses its promise.
-fn Schedule.postpone_all_but(edit self, ready: Set<Job>) {
+fn Schedule.postpone_all_but(edit self, ready: Set<Job>, held: Set<Job>) {
   claim every job: Job {
     if ready.has(job) and (old @promised).has(job) { @promised.has(job) }
   }
 
   claim @plan.start() == old @plan.start() and identical(@plan.timetable, old @plan.timetable)
   claim identical(@needs, old @needs)
+  claim every job in @promised { ready.has(job) or @plan.is_postponed(job) }
   claim every job in @promised {
-    (old @promised).has(job) and (ready.has(job) or @plan.is_postponed(job))
+    (old @promised).has(job) or (held.has(job) and @needs.of(job) > 0)
   }
 
+  at_stake = held.union(@promised)
   stalled = @promised.difference(ready)
   jobs = oldest_first(stalled)
   for at, job in jobs {
@@ -291,6 +337,8 @@ fn Schedule.postpone_all_but(edit self, ready: Set<Job>) {
     is_overdue = job.deadline <= @plan.start()
     if is_overdue or not @plan.postpone(job, stalled) { withdraw(edit @plan, edit @promised, job) }
   }
+
+  @reinstate(at_stake, at_stake.difference(ready))
 }
 
 // Plans `bytes` more for the job. If they can't all fit, it returns false, and the job is left
