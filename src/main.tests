@@ -539,6 +539,20 @@ test "ends that dial in again while the disk is full still hear their promise" {
   })
 }
 
+test "a promise to a receiver that has lost its bytes survives a power failure" {
+  with_relay("session ct {at(0)} {at(100)}", () => {
+    var ends = pair("ct", "ann", "log", 200, 103, has: 100)
+    wait_until(5)
+    ends = redial(ends, has: 0)
+    expect ends[1].read_line(30) == "PROMISED {at(103)}"
+    power_loss()
+    start([])
+
+    var rivals = pair("ct", "bo", "other", 100, 103)
+    expect rivals[1].read_line(60) == "REFUSED {at(104)}"
+  })
+}
+
 // This runs many times, each with a different fault inside `simulate`: a crash, a power loss, a
 // full disk or a failed sync.
 test "whatever fails, a promise that an end has heard keeps its time" {
