@@ -553,6 +553,41 @@ test "a promise to a receiver that has lost its bytes survives a power failure" 
   })
 }
 
+type Held = Int where 0 <= it < 3
+type Tenths = Int where 0 <= it <= 15
+
+// After a pause, the ends dial in again, with so many hundreds of bytes held.
+data Resumption { pause: Tenths, hundreds: Held, cancels_first: Bool }
+
+// A slow disk may still be saving an earlier resumption when the last one comes.
+test "however its ends have resumed, the last promise that they heard survives a power failure" (
+  resumptions: [Resumption; 3],
+  disk_delay: Tenths,
+) {
+  with_relay("session ct {at(0)} {at(1000)}", () => {
+    set_disk_fault(:slow(100ms * disk_delay), optional: true)
+    var ends = pair("ct", "ann", "log", 300, 1004)
+    expect ends[1].read_line(60) == "PROMISED {at(1004)}"
+    for Resumption { pause, hundreds, cancels_first } in resumptions {
+      scenarios.wait(100ms * pause)
+      if cancels_first {
+        var canceler = dial("ann", "CANCEL ct ann log")
+        expect canceler.read_line(200) == "CANCELED"
+        close(canceler.connection)
+      }
+
+      ends = redial(ends, has: hundreds * 100)
+      expect ends[1].read_line(200) == "PROMISED {at(1004)}"
+    }
+
+    power_loss()
+    set_disk_fault(:ok)
+    start([])
+    var rivals = pair("ct", "bo", "other", resumptions[2].hundreds * 100 + 1, 1004)
+    expect rivals[1].read_line(300) == "REFUSED {at(1005)}"
+  })
+}
+
 // This runs many times, each with a different fault inside `simulate`: a crash, a power loss, a
 // full disk or a failed sync.
 test "whatever fails, a promise that an end has heard keeps its time" {
