@@ -14,7 +14,13 @@ pub const max_remembered_arrivals = 1_000
 
 pub type Standing = promised | lost(Cause)
 
-pub data Transfer { job: Job, size: Offset, confirmed: Offset, standing: Standing = :promised }
+pub data Transfer {
+  job: Job,
+  size: Offset,
+  confirmed: Offset,
+  standing: Standing = :promised,
+  first_snapshot: Int = 0,  // An earlier snapshot would hold too little time for it.
+}
 
 pub fn Transfer.terms(self) -> Terms { Terms { size: @size, deadline: @job.deadline } }
 
@@ -213,6 +219,13 @@ pub fn Ledger.confirm(edit self, route: Route, total: Offset) {
   @transfers.at_to_edit(route).confirmed = total
 }
 
+pub fn Ledger.set_first_snapshot(edit self, route: Route, number: Int) {
+  claim @leaves_others_as_in(old self, route) and @need_of(route) == (old self).need_of(route)
+  claim @transfers.get(route) == Transfer { ..(old @transfers).at(route), first_snapshot: number }
+
+  @transfers.at_to_edit(route).first_snapshot = number
+}
+
 // Plans again for all of the bytes that aren't confirmed. Returns whether that cost the promise.
 pub fn Ledger.rewind(edit self, route: Route, cause: Cause) -> Bool {
   spec before = (old @transfers).at(route)
@@ -225,7 +238,7 @@ pub fn Ledger.rewind(edit self, route: Route, cause: Cause) -> Bool {
     @transfers.get(route) == before
   }
 
-  Transfer { job, size, confirmed, standing } = copy @transfers.at(route)
+  Transfer { job, size, confirmed, standing, .. } = copy @transfers.at(route)
   need: Size = size - confirmed
   if @schedule.needs.of(job) == need { return false }
 

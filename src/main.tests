@@ -539,6 +539,18 @@ test "ends that dial in again while the disk is full still hear their promise" {
   })
 }
 
+test "while the disk is full, a receiver that has lost its bytes isn't promised more time" {
+  with_relay("session ct {at(0)} {at(100)}", () => {
+    var ends = pair("ct", "ann", "log", 200, 103, has: 100)
+    expect ends[1].read_line(5) == "PROMISED {at(103)}"
+    set_disk_fault(:full)
+    for _ in 0..2 {
+      ends = redial(ends, has: 0)
+      expect ends[1].read_line(30) == "ERR down"
+    }
+  })
+}
+
 test "a promise to a receiver that has lost its bytes survives a power failure" {
   with_relay("session ct {at(0)} {at(100)}", () => {
     var ends = pair("ct", "ann", "log", 200, 103, has: 100)
@@ -583,7 +595,15 @@ test "however its ends have resumed, the last promise that they heard survives a
     power_loss()
     set_disk_fault(:ok)
     start([])
-    var rivals = pair("ct", "bo", "other", resumptions[2].hundreds * 100 + 1, 1004)
+    has = resumptions[2].hundreds * 100
+    var rivals = pair("ct", "bo", "other", has + 1, 1004)
+    expect rivals[1].read_line(300) is some(line) and line.starts_with("REFUSED")
+
+    // The latest progress may not have been saved, so the offer is exact only once the ends are
+    // back.
+    ends = redial(ends, has)
+    expect ends[1].read_line(300) == "PROMISED {at(1004)}"
+    rivals = redial(rivals, has: 0)
     expect rivals[1].read_line(300) == "REFUSED {at(1005)}"
   })
 }

@@ -344,6 +344,7 @@ fn Relay.connect(edit self, edit tx: Tx, sender: EndId, receiver: EndId, scanner
     return @tell(edit tx, both, :done)
   }
 
+  needs_more_time = has < (@ledger.transfers.get(route)?.confirmed else terms.size)
   if @ledger.transfers.has(route) {
     @ledger.confirm(route, has)
     if @ledger.rewind(route, :stalled) { log_loss(edit tx, route, :stalled) }
@@ -351,6 +352,7 @@ fn Relay.connect(edit self, edit tx: Tx, sender: EndId, receiver: EndId, scanner
     return @tell(edit tx, both, refusal)
   }
 
+  if needs_more_time { @ledger.set_first_snapshot(route, @last_snapshot + 1) }
   @lines.put(route, Line { sender, receiver, pipe: Pipe(has) })
   @tell(edit tx, both, match @ledger.transfers.at(route).standing {
     :promised => :promised(terms.deadline)

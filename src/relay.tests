@@ -285,7 +285,7 @@ fn Relay.ask_for_earliest(edit self, name: Str, scanner: Scanner, size: Offset, 
 fn Relay.expect_no_needless_loss(self, before: Relay, start: Second, absent: [Route]) {
   var kept = List<(Job, Size)>(), lost = List<(Job, Size)>()
   for route in @ledger.transfers.keys() {
-    Transfer { job, size, confirmed, standing } = copy @ledger.transfers.at(route)
+    Transfer { job, size, confirmed, standing, .. } = copy @ledger.transfers.at(route)
     earlier = @lines.get(route)?.pipe.grants.last_where(it => it.second < start)?.end
     need: Size = size - (earlier else confirmed)
     if standing is :promised {

@@ -49,12 +49,10 @@ pub fn save() {
   database.change(rules.no_caller(), (state, _) => state.update(snapshot))
 }
 
-// Returns once the transfer that's open on this route is on disk. The serial tells it from an
-// earlier one, which may have had the same terms.
+// Returns once the promise to the transfer that's open on this route is on disk.
 pub fn save_promise(route: Route) {
-  serial = shared_state.read(Shared, state => state.serial_of(route))
-  is_saved = database.state().records.get(route) is some(record) and record.serial == serial
-  if not is_saved { save() }
+  saved = database.state().snapshot_number
+  if not shared_state.read(Shared, state => state.is_covered_by(route, saved)) { save() }
 }
 
 // A failure here is only logged, since the next save makes up for it.

@@ -18,7 +18,10 @@ fn Record.transfer(self, scanner: Scanner) -> Transfer {
   Transfer { job, size: @terms.size, confirmed: @confirmed, standing: @standing }
 }
 
-pub fn Relay.serial_of(self, route: Route) -> Int? { @ledger.transfers.get(route)?.job.serial }
+// Whether a restart from the snapshot with this number would hold all of the transfer's time.
+pub fn Relay.is_covered_by(self, route: Route, snapshot_number: Int) -> Bool {
+  @ledger.transfers.get(route) is some(transfer) and transfer.first_snapshot <= snapshot_number
+}
 
 pub fn Relay.snapshot(edit self) -> Snapshot {
   var records = Map<Route, Record>()
