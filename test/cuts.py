@@ -181,6 +181,17 @@ def a_receiver_that_keeps_up_isnt_cut(relay, delay):
     assert not ann.is_cut() and not ct1.is_cut()
 
 
+def an_end_that_wont_stop_sending_is_cut(relay):
+    """ct1 writes in its session without being asked, and reads nothing."""
+    relay.wait_until(4)
+    ct1 = End(relay.port, "ct1", f"SEND ann log 1000000000 {stamp(relay.t + 10**6)}")
+    with contextlib.suppress(ConnectionError):
+        while time.time() < relay.t + 6:
+            ct1.socket.sendall(bytes(10_000))
+            time.sleep(0.02)
+    assert ct1.is_cut(), "it was still sending after two seconds"
+
+
 def book_a_session_for_now(relay):
     relay.book(0)
     relay.process.send_signal(signal.SIGHUP)
@@ -232,6 +243,7 @@ with ThreadPoolExecutor(100) as pool:
     results = [
         pool.submit(run, a_receiver_that_stalls_is_cut),
         pool.submit(run, a_cancel_doesnt_leave_bytes_on_their_way),
+        pool.submit(run, an_end_that_wont_stop_sending_is_cut),
     ]
     for role in ["sender", "receiver"]:
         results.append(pool.submit(run, an_end_that_keeps_up_still_hears_why_it_is_sent_away, role))
