@@ -181,15 +181,27 @@ def a_receiver_that_keeps_up_isnt_cut(relay, delay):
     assert not ann.is_cut() and not ct1.is_cut()
 
 
-def an_end_that_wont_stop_sending_is_cut(relay):
-    """ct1 writes in its session without being asked, and reads nothing."""
+# Each way for the relay to be done with an end that has nothing in flight, and its last line.
+MISSTEPS = {
+    "SEND ann log 1000000000 2199-01-01T00:00:00Z": ["ERR", "unasked"],
+    "RECEIVE ann log 5 2199-01-01T00:00:00Z 0\nGOT 5": ["ERR", "receipt"],
+    "RECEIVE ann log 5 2199-01-01T00:00:00Z 0": ["ERR", "syntax"],  # a line that's too long
+    "SEND nobody log 5 2199-01-01T00:00:00Z": ["ERR", "peer"],
+    "CANCEL ct1 ann log": ["ERR", "unknown"],
+    "nonsense": ["ERR", "syntax"],
+}
+
+
+def an_end_that_wont_stop_sending_is_cut(relay, request):
+    """ct1 writes in its session without being asked, and reads nothing until it's cut."""
     relay.wait_until(4)
-    ct1 = End(relay.port, "ct1", f"SEND ann log 1000000000 {stamp(relay.t + 10**6)}")
+    ct1 = End(relay.port, "ct1", request)
     with contextlib.suppress(ConnectionError):
         while time.time() < relay.t + 6:
             ct1.socket.sendall(bytes(10_000))
             time.sleep(0.02)
     assert ct1.is_cut(), "it was still sending after two seconds"
+    assert MISSTEPS[request] in [ct1.line(), ct1.line()]
 
 
 def book_a_session_for_now(relay):
@@ -243,8 +255,9 @@ with ThreadPoolExecutor(100) as pool:
     results = [
         pool.submit(run, a_receiver_that_stalls_is_cut),
         pool.submit(run, a_cancel_doesnt_leave_bytes_on_their_way),
-        pool.submit(run, an_end_that_wont_stop_sending_is_cut),
     ]
+    for request in MISSTEPS:
+        results.append(pool.submit(run, an_end_that_wont_stop_sending_is_cut, request))
     for role in ["sender", "receiver"]:
         results.append(pool.submit(run, an_end_that_keeps_up_still_hears_why_it_is_sent_away, role))
         for endings in [[it] for it in ENDINGS] + [["cancel", it] for it in AFTER_A_CANCEL]:
