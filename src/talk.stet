@@ -20,6 +20,7 @@ pub const options: listener.Options = listener.Options {
   memory_per_connection: 4 * pipes.max_chunk_size,
   idle_timeout,
   read_timeout: 30s,
+  close_wait: 250ms,  // After an ERR, a peer that goes on sending is read for four times this long.
   shutdown_timeout: 4s,
 }
 
