@@ -378,6 +378,15 @@ test "an end that missed the finish is told at once, unless it wants the bytes a
   expect relay.take_notices(receiver) == [:waiting, :promised(9)]
 }
 
+test "a sender that missed the finish of a transfer with nothing to move is told at once" {
+  var relay = quiet_relay()
+  size = each(0, 5)
+  expect relay.ask("a", size, 9, has: size) == :done
+  relay.drop_ends()
+  again = relay.dial("a", size, 9, :sender)
+  expect relay.take_notices(again) == [:done]
+}
+
 test "a name can be used again with other terms, once its transfer is done" {
   var relay = quiet_relay()
   expect relay.ask("a", 5, 9) == :promised(9) and relay.run_second(0, ["a"]) == [5]
