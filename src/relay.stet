@@ -209,6 +209,14 @@ fn Relay.tell(edit self, edit tx: Tx, ids: [EndId], notice: Notice) {
     }
   }
 
+  // Nobody is told that a transfer is done unless that's remembered, for an end that misses it.
+  proved require if notice is :done {
+    every id in ids {
+      @ends.get(id) is some(end)
+        and @ledger.arrived.get(end.request.route)?.terms() == end.request.terms
+    }
+  }
+
   claim identical(self, Relay { ..old self, ends: @ends }) and only_notices_differ(@ends, old @ends)
 
   for id in ids {
