@@ -134,6 +134,7 @@ scanner an end belongs to. They're about calls that return.
   parsed only if the party that sent it is one of the route's two ends.
 - The receiver is handed exactly the bytes that were taken in from its own sender, once each and in
   order, beginning at its `has`. A receipt finishes a transfer only if its last byte was handed on.
+- `DONE` is only queued for a transfer that's recorded as arrived, with the terms that the end asked for.
 - Each byte is asked for, taken in and handed on only within the two seconds of its own grant.
 
 **Cuts**

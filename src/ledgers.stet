@@ -248,24 +248,23 @@ pub fn Ledger.rewind(edit self, route: Route, cause: Cause) -> Bool {
   is_lost
 }
 
-// The receiver has every byte.
-pub fn Ledger.finish(edit self, route: Route) {
+// The receiver has every byte. The transfer needn't be open, since it may have had nothing to move.
+pub fn Ledger.finish(edit self, route: Route, terms: Terms, scanner: Scanner) {
   claim @leaves_others_as_in(old self, route) and not @transfers.has(route)
-  claim @arrived.get(route)?.terms() == (old @transfers).at(route).terms()
+  claim @arrived.get(route)?.terms() == terms
 
+  if @transfers.has(route) { @forget(route) }
+  @arrived.remove(route)
   if @arrived.size() >= max_remembered_arrivals {
     routes = @arrived.keys()
     oldest = routes.min_by(it => @arrived.at(it).job.serial) else panic("the limit isn't zero")
     @arrived.remove(oldest)
   }
 
-  transfer = copy @transfers.at(route)
-  @forget(route)
-
   // A new serial puts it after those that finished before it, whenever they were accepted.
   @last_serial += 1
-  job = Job { ..transfer.job, serial: @last_serial }
-  @arrived.put(route, Transfer { ..transfer, job, confirmed: transfer.size })
+  job = Job { serial: @last_serial, scanner, deadline: terms.deadline }
+  @arrived.put(route, Transfer { job, size: terms.size, confirmed: terms.size })
 }
 
 pub fn Ledger.forget(edit self, route: Route) {

@@ -569,10 +569,11 @@ pub fn Relay.confirm(edit self, edit tx: Tx, id: EndId, total: Offset) {
     return @tell(edit tx, [id], :error(:receipt))
   }
 
-  if total < @ledger.transfers.at(route).size { return @ledger.confirm(route, total) }
+  transfer = copy @ledger.transfers.at(route)
+  if total < transfer.size { return @ledger.confirm(route, total) }
 
   both = @lines.at(route).ends()
   remove_line(edit @lines, edit @ends, route)
-  @ledger.finish(route)
+  @ledger.finish(route, transfer.terms(), transfer.job.scanner)
   @tell(edit tx, both, :done)
 }

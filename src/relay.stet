@@ -348,7 +348,7 @@ fn Relay.connect(edit self, edit tx: Tx, sender: EndId, receiver: EndId, scanner
   Request { route, terms, role } = copy @ends.at(receiver).request
   :receiver(has) = role else panic("the two ends have different roles")
   if has == terms.size {
-    if @ledger.transfers.has(route) { @ledger.finish(route) }
+    @ledger.finish(route, terms, scanner)
     return @tell(edit tx, both, :done)
   }
 

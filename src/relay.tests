@@ -383,6 +383,7 @@ test "a sender that missed the finish of a transfer with nothing to move is told
   size = each(0, 5)
   expect relay.ask("a", size, 9, has: size) == :done
   relay.drop_ends()
+  if each(false, true) { relay = relay.restarted() }
   again = relay.dial("a", size, 9, :sender)
   expect relay.take_notices(again) == [:done]
 }
