@@ -238,6 +238,14 @@ test "bytes that a session takes back from a stalled receiver cost only its own 
   expect relay.standing("a") == :lost(:timetable) and relay.standing("b") == :promised
 }
 
+test "bytes that a session takes back from a stalled sender cost only its own promise" {
+  var relay = quiet_relay(10)
+  expect relay.ask("a", 20, 15) == :promised(15) and relay.ask("b", 10, 15) == :promised(15)
+  _ = relay.run_up_to(10, "a", :asked)
+  relay.interrupt(:session)
+  expect relay.standing("a") == :lost(:timetable) and relay.standing("b") == :promised
+}
+
 test "a promise isn't lost to an older one that the same session ends" {
   var relay = quiet_relay(10)
   expect relay.ask("a", 30, 15) == :promised(15) and relay.ask("b", 10, 15) == :promised(15)
