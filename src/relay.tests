@@ -356,6 +356,41 @@ test "whatever takes a promise away, it doesn't fit beside those that are kept" 
   }
 }
 
+test "a promise that would outlast a change if the others kept up, outlasts it if they stall" (
+  world: World,
+  requests: [(FewScanners, Bytes, Slack); 4],
+  stages: [Stage; 4],
+  new_world: World?,
+) {
+  var relay = Relay { ledger: Ledger(copy world.timetable().value, 0) }, tx = Tx.for_test()
+  for n, (scanner, size, slack) in requests { relay.ask_for_earliest("t{n}", scanner, size, slack) }
+
+  for now in 0..2 {
+    relay.tick(edit tx, now)
+    for n, stage in stages { relay.catch_up_to(now, "t{n}", stage) }
+  }
+
+  var unstalled = copy relay
+  for n, stage in stages {
+    if stage is :asked | :forwarded { unstalled.catch_up_to(1, "t{n}", :confirmed) }
+  }
+
+  if new_world is some(next) {
+    relay.change_timetable(edit tx, next.timetable())
+    unstalled.change_timetable(edit tx, next.timetable())
+  } else {
+    relay.tick(edit tx, 3)
+    unstalled.tick(edit tx, 3)
+  }
+
+  for n, stage in stages {
+    would_be_kept = unstalled.ledger.transfers.get(route("t{n}"))?.standing == :promised
+    if would_be_kept and stage is :granted | :confirmed {
+      expect relay.standing("t{n}") == :promised
+    }
+  }
+}
+
 test "a clock that's set back costs no promise" {
   var relay = quiet_relay(100)
   expect relay.ask("a", 50, 106) == :promised(106)
