@@ -35,6 +35,6 @@ None.
 - An end that hangs up with bytes in flight, even by a half close, or that sends a line that's too long, is cut at once.
 - An end that goes on sending after an `ERR` is cut within a second.
 - A new session counts as booked for right now if it overlaps the two seconds of a transfer's latest grant.
-- Bytes that a session or an outage takes back after they were passed on, but before `GOT`, can cost only their own transfer its promise.
+- Bytes that a session or an outage takes back after their `GO`, but before their `GOT`, can cost only their own transfer its promise.
 - While the disk fails, promised transfers go on, and a new request or a cancel gets `ERR down`, even a request with the name and terms of an earlier one. So does a receiver that resumes with less than it had confirmed, since that's a request for more time. It has still taken effect, but may not survive a restart.
 - A saved transfer is dropped at startup if its parties are no longer a scanner and an engineer.

@@ -318,7 +318,7 @@ fn Relay.replan(
   claim @ledger.has_the_transfers_of(old @ledger) and has_the_ends_of(@ends, old @ends)
   claim have_stopped(@lines, @ends, old @lines, interrupted)
 
-  // Bytes that a receiver is sitting on are left out, so that they can cost only its own promise.
+  // Bytes that either end is sitting on are left out, so that they can cost only its own promise.
   var returned = Shares.new()
   for at, route in interrupted {
     invariant are_matched(@lines, @waiting, @ends) and has_the_ends_of(@ends, old @ends)
@@ -330,7 +330,7 @@ fn Relay.replan(
     }
 
     pipe = @lines.at(route).pipe
-    returned.add(@ledger.job_of(route), pipe.granted - pipe.forwarded)
+    returned.add(@ledger.job_of(route), pipe.granted - pipe.requested)
     stop_line(edit @lines, edit @ends, edit tx, route, cause)
   }
 
