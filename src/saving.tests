@@ -1,0 +1,46 @@
+import server/scenarios
+import ./parties { Roster }
+import ./protocol { Request, Role, Terms }
+import ./relay { Relay }
+import ./timetable { Timetable }
+
+with scenarios
+
+// Makes a promise, which its two ends save `gap` apart. Prints how far apart they're done.
+fn save_for_both_ends(gap: Duration) -> u8 {
+  route = Route { sender: "ct", receiver: "ann", name: "log" }
+  roster = Roster { scanners: ["ct"], engineers: ["ann"] }
+  timetable = Timetable { usual_rate: 10, changes: [], sessions: [] }
+  {
+    with saved_state.Store = database.open_in("data") {
+      with Shared = relay.share(Relay.restore(last_saved(), roster, timetable, 0)) {
+        for role in [Role.sender, :receiver(0)] {
+          request = Request { route, terms: Terms { size: 5, deadline: 9 }, role }
+          _ = shared_state.change(Shared, (state, tx) => state.join(edit tx, request, 0))
+        }
+
+        done_at = tasks.map([0s, gap], delay => {
+          _ = tasks.sleep(delay)
+          save_promise(route)
+          expect last_saved().records.has(route)
+          Clock.monotonic()
+        })
+
+        Console.print("{(done_at[1] - done_at[0]).seconds()} s")
+      }
+    }
+  } catch e {
+    panic("{e}")
+  }
+
+  0
+}
+
+// Otherwise one end could be asked for bytes that the other isn't there for, and both be cut.
+test "however slow the disk, a promise is saved for both of its ends at the same moment" {
+  gap = each(0s, 10ms, 1s)
+  scenarios.run(() => save_for_both_ends(gap), autostart: false, () => {
+    scenarios.set_disk_fault(:slow(each(1500ms, 3s)))
+    expect scenarios.run_command("").stdout == "0 s\n"
+  })
+}
