@@ -502,6 +502,16 @@ test "while the disk is full, promises are kept but no new one is given" {
   })
 }
 
+test "if a promise can't be saved, neither end hears of it" {
+  with_relay(() => {
+    wait_until(2)
+    set_disk_fault(each(scenarios.DiskFault.full, scenarios.DiskFault.error))
+    var ends = pair("ct", "ann", "log", 500, 30)
+    run(edit ends, 30)
+    expect ends[0].notices == ["WAITING", "ERR down"] and ends[1].notices == ["ERR down"]
+  })
+}
+
 test "a slow disk doesn't hold up a transfer" {
   with_relay(() => {
     var ends = pair("ct", "ann", "log", 800, 10)

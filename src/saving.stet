@@ -51,8 +51,14 @@ pub fn save() {
 
 // Returns once the promise to the transfer that's open on this route is on disk.
 pub fn save_promise(route: Route) {
-  saved = database.state().snapshot_number
-  if not shared_state.read(Shared, state => state.is_covered_by(route, saved)) { save() }
+  needed = shared_state.read(Shared, state => state.first_snapshot_of(route)) else return save()
+  if database.state().snapshot_number >= needed { return }
+
+  // If the other end's save is under way, this changes nothing, and only waits for that one.
+  snapshot = take_snapshot()
+  database.change(rules.no_caller(), (state, _) => {
+    if state.snapshot_number < needed { state.update(snapshot) }
+  })
 }
 
 // A failure here is only logged, since the next save makes up for it.

@@ -18,9 +18,9 @@ fn Record.transfer(self, scanner: Scanner) -> Transfer {
   Transfer { job, size: @terms.size, confirmed: @confirmed, standing: @standing }
 }
 
-// Whether a restart from the snapshot with this number would hold all of the transfer's time.
-pub fn Relay.is_covered_by(self, route: Route, snapshot_number: Int) -> Bool {
-  @ledger.transfers.get(route) is some(transfer) and transfer.first_snapshot <= snapshot_number
+// The number of the first snapshot that holds all of an open transfer's time.
+pub fn Relay.first_snapshot_of(self, route: Route) -> Int? {
+  @ledger.transfers.get(route)?.first_snapshot
 }
 
 pub fn Relay.snapshot(edit self) -> Snapshot {
