@@ -30,7 +30,6 @@
 - Time that the plan leaves spare goes first to promised transfers, and then to those that have lost their promises, each by earliest deadline.
 - To change a transfer's terms, or to get a new promise for a lost one, cancel it and ask again. The receiver's `has` keeps its progress.
 - If two transfers stall and there's time to save only one, either may be the one that's lost.
-- Progress, `DONE` and `LOST` are saved once a second, and a crash undoes any that weren't.
 - A restart hangs up on everyone, and the time that ends take to come back counts as their stall.
 - A jump of the relay's clock counts as an outage.
 - A transfer whose ends aren't both connected is dropped a day after its deadline.

@@ -24,7 +24,8 @@ Where changes of capacity overlap, the lowest holds. Give the rate that's left f
 network's overhead. To edit the timetable while the relay runs, rename a new file over it. That takes
 effect in about a second, or at once on SIGHUP. A file with a mistake is logged and ignored.
 
-Promises are saved in the data folder before they're given, and survive a crash.
+Promises are saved in the data folder before they're given, and survive a crash. Progress, `DONE` and
+`LOST` are saved once a second, so a crash can undo the latest of those.
 
 ## The protocol
 
@@ -134,7 +135,8 @@ scanner an end belongs to. They're about calls that return.
   parsed only if the party that sent it is one of the route's two ends.
 - The receiver is handed exactly the bytes that were taken in from its own sender, once each and in
   order, beginning at its `has`. A receipt finishes a transfer only if its last byte was handed on.
-- `DONE` is only queued for a transfer that's recorded as arrived, with the terms that the end asked for.
+- `DONE` is only queued for a transfer that's recorded as arrived, with the terms that the end asked
+  for. That record is in memory until the next save.
 - Each byte is asked for, taken in and handed on only within the two seconds of its own grant.
 
 **Cuts**
