@@ -2,7 +2,8 @@
 import sim
 import tasks
 import server/scenarios {
-  checkpoint, close, power_loss, reload_config, send_sigterm, set_disk_fault, start, write_bytes,
+  checkpoint, close, kill, power_loss, reload_config, send_sigterm, set_disk_fault, start,
+  write_bytes,
 }
 import ./clients { at, Client, contents, dial, Pace, send, set_clock, wait_until }
 
@@ -278,9 +279,10 @@ test "a shutdown doesn't wait for idle clients or open transfers" {
 
 // ## Cuts
 
-// The link carries 50,000 bytes a second.
+fn thin_link() -> Text { "capacity 50000 {at(0)} {at(3600)}" }
+
 fn with_thin_link(entries: Str = "", scenario: fn()) {
-  with_relay("capacity 50000 {at(0)} {at(100)}\n{entries}", scenario)
+  with_relay("{thin_link()}\n{entries}", scenario)
 }
 
 // Returns mri's and bo's ends, which keep up while `scenario` runs.
@@ -425,6 +427,48 @@ test "however an end stalls, its bytes stay out of sessions and out of others' t
 
     expect rivals[1].notices == ["PROMISED {at(20)}", "DONE"]
     expect ends[1].notices.last() == "DONE" and received + ends[1].received == contents(0, 600)
+  })
+}
+
+// ## Cancels
+
+fn cancel(party: Str, route: Str) {
+  var canceler = dial(party, "CANCEL {route}")
+  expect canceler.read_line(clients.now() + 30) == "CANCELED"
+  close(canceler.connection)
+}
+
+// Each end of ann's patch asks on a connection of its own, and is sent away at once.
+fn expect_patch_is_canceled(deadline: Int) {
+  terms = "patch 200000 {at(deadline)}"
+  for (party, request) in [("ann", "SEND ct {terms}"), ("ct", "RECEIVE ann {terms} 0")] {
+    reply = write_bytes("late", "HELLO {party}-0123456789abcdef\n{request}\n", 500ms)
+    expect reply.bytes() == "OK {party}\nERR canceled\n"
+    close("late")
+  }
+}
+
+test "a canceled transfer can't be started again, though its name can be used with other terms" {
+  with_thin_link(() => {
+    var ends = pair("ann", "ct", "patch", 200_000, 600)
+    tasks.each(edit ends, (_, end) => end.freeze(9))
+    for end in ends { expect end.closed_in == 3 }
+    cancel("ann", "ann ct patch")
+    expect_patch_is_canceled(600)
+    kill()
+    start([])
+    expect_patch_is_canceled(600)
+
+    for end in ends { close(end.connection) }
+    wait_until(10)
+    ends = pair("ann", "ct", "patch", 200_000, 601)
+    expect_patch_is_canceled(600)
+    run(edit ends, 13)
+    expect ends[0].notices == ["WAITING", "PROMISED {at(601)}"]
+    expect ends[1].moved == [(11, 50_000), (12, 50_000)]
+
+    cancel("ann", "ann ct patch")
+    for deadline in [600, 601] { expect_patch_is_canceled(deadline) }
   })
 }
 
