@@ -511,3 +511,42 @@ test "whatever has happened, a restart keeps open transfers open and finished on
     expect restored.ledger.arrived.keys() == relay.ledger.arrived.keys()
   }
 }
+
+type Choice = Int where 0 <= it <= 1
+
+// Each choice picks one of two names, sizes or deadlines.
+type Event = ask(Choice, Choice, Choice, has: Progress) | cancel(Choice) | run | drop_ends | restart
+
+test "whatever else happens, an end hears ERR canceled at once just if its transfer was canceled" (
+  events: [Event; 16],
+) {
+  var relay = quiet_relay(), tx = Tx.for_test(), canceled = List<(Route, Terms)>()
+  for event in events {
+    match event {
+      :ask(name, size, deadline, tens) => for role in [protocol.Role.sender, :receiver(tens * 10)] {
+        terms = Terms { size: 30 + size, deadline: 50 + deadline }
+        before = copy relay
+        id = relay.dial("t{name}", terms.size, terms.deadline, role)
+        is_canceled = canceled.has((route("t{name}"), terms))
+        expect (relay.take_notices(id) == [:error(:canceled)]) == is_canceled
+        if is_canceled {
+          expect relay.lines.keys() == before.lines.keys()
+          for other in before.ends.keys() { expect relay.ends.at(other) == before.ends.at(other) }
+        }
+      }
+      :cancel(name) => {
+        it = route("t{name}")
+        if relay.ledger.transfers.get(it) is some(open) { canceled.push((it, open.terms())) }
+        _ = relay.cancel(edit tx, it)
+      }
+      :run => {
+        now = relay.ledger.schedule.plan.start()
+        _ = relay.run_second(now, relay.lines.keys().map(it => it.name))
+      }
+      :drop_ends => relay.drop_ends()
+      :restart => relay = relay.restarted()
+    }
+
+    for (it, terms) in canceled { expect relay.ledger.transfers.get(it)?.terms() != terms }
+  }
+}
