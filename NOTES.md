@@ -6,7 +6,6 @@
 3. **Should `DONE` and `LOST` wait for the disk, as `PROMISED` does?** Today they don't, so a slow disk holds nothing up. But a crash in the next second undoes them. A finished transfer is then open again: it holds its time and its name, and an end that missed `DONE` waits for a partner that has gone, until someone cancels it or it's dropped.
 4. **Should a new transfer be planned from a few seconds ahead?** Today it's planned from the next second, even while its promise is being saved. If that takes about two seconds, prompt ends can be cut, or hear `PROMISED` and then `LOST`. Leaving a margin would make every earliest deadline that much later.
 5. **Is a timetable of 10,000 entries really needed?** With one, each edit stops the relay for 0.2 to 0.6 s, which comes out of the running transfers' two seconds. It's up to 2 s if dozens of promises are lost at once with 256 busy scanners, or if thousands of sessions overlap, and that can be an outage for everyone. The alternatives are a lower limit, or planning on another core while the old plan runs, which would delay a session that's booked for right now.
-6. **Should a cancel be remembered?** Today ends that are cut before they read `ERR canceled` dial in again, and if both do, that's a new transfer. Remembering it would stop that, but also the way to get a new promise on the same terms.
 
 ## Rules that must always hold
 1. Nothing moves to or from my scanner during its booked sessions.
@@ -17,6 +16,7 @@
 6. The link doesn't sit idle for a stalled transfer while mine could use it.
 7. However often I'm cut, what arrives is exactly what was sent, and it goes only to the party that the sender named.
 8. Once a grant's two seconds are over, the relay neither takes in nor sends any more of its bytes.
+9. Once I've heard `CANCELED`, no end can start that transfer again while the cancel is remembered, even after a crash.
 
 ## Other rules
 - The timetable is always obeyed. If a new session, a cut in capacity or an outage leaves too little time, promises are kept in the order in which they were made, and the ends of one that no longer fits are told that it's lost.
@@ -28,11 +28,12 @@
 - Requests and cancels that arrive together are answered in turn, so a large burst can take some seconds. Those about an open transfer don't wait behind new ones.
 - A transfer that's accepted can first move in the next whole second.
 - Time that the plan leaves spare goes first to promised transfers, and then to those that have lost their promises, each by earliest deadline.
-- To change a transfer's terms, or to get a new promise for a lost one, cancel it and ask again. The receiver's `has` keeps its progress.
+- To change a transfer's terms, or to get a new promise for a lost one, cancel it and ask again with other terms, such as a different deadline. The receiver's `has` keeps its progress.
 - If two transfers stall and there's time to save only one, either may be the one that's lost.
 - A restart hangs up on everyone, and the time that ends take to come back counts as their stall.
 - A jump of the relay's clock counts as an outage.
-- A transfer whose ends aren't both connected is dropped a day after its deadline.
+- A transfer whose ends aren't both connected is dropped a day after its deadline. That isn't remembered as a cancel.
+- Only an open transfer can be canceled, so a second cancel hears `ERR unknown`.
 - The last 1,000 transfers to finish are remembered, so an end that missed `DONE` hears it as soon as it asks again.
 - A transfer with nothing to move is done at once, whatever its deadline.
 - A second connection for the same end of a transfer replaces the first.
@@ -41,5 +42,5 @@
 - An end that goes on sending after an `ERR` is cut within a second.
 - A new session counts as booked for right now if it overlaps the two seconds of a transfer's latest grant.
 - Bytes that a session or an outage takes back after their `GO`, but before their `GOT`, can cost only their own transfer its promise.
-- While the disk fails, promised transfers go on, and a new request or a cancel gets `ERR down`, even a request with the name and terms of an earlier one. So does a receiver that resumes with less than it had confirmed, since that's a request for more time. It has still taken effect, but may not survive a restart.
+- While the disk fails, promised transfers go on, and a new request or a cancel gets `ERR down`, even a request with the name of an earlier one. So does a receiver that resumes with less than it had confirmed, since that's a request for more time. It has still taken effect, but may not survive a restart.
 - A saved transfer is dropped at startup if its parties are no longer a scanner and an engineer.

@@ -24,8 +24,8 @@ Where changes of capacity overlap, the lowest holds. Give the rate that's left f
 network's overhead. To edit the timetable while the relay runs, rename a new file over it. That takes
 effect in about a second, or at once on SIGHUP. A file with a mistake is logged and ignored.
 
-Promises are saved in the data folder before they're given, and survive a crash. Progress, `DONE` and
-`LOST` are saved once a second, so a crash can undo the latest of those.
+Promises and cancels are saved in the data folder before they're answered, and survive a crash.
+Progress, `DONE` and `LOST` are saved once a second, so a crash can undo the latest of those.
 
 ## The protocol
 
@@ -49,7 +49,7 @@ Lines end in a newline, and times are RFC 3339 in whole seconds. Here ann sends 
 | `SEND peer name size deadline` | One of the two parties has to be a scanner, and the other an engineer. |
 | `RECEIVE peer name size deadline has` | `has` is how many bytes it already holds, which is 0 unless it's resuming. |
 | `GOT total` | The receiver sends this after each `DATA`, with how many bytes it now holds. |
-| `CANCEL sender receiver name` | Either party may send this, on a connection that isn't in a transfer. The answer is `CANCELED`. |
+| `CANCEL sender receiver name` | Either party may send this, on a connection that isn't in a transfer. The answer is `CANCELED`. From then on, a request with that transfer's parties, name, size and deadline hears `ERR canceled` at once. Other terms make a new transfer. |
 
 | The relay sends | |
 |-|-|
@@ -99,7 +99,7 @@ held. While the relay's process is frozen, its cuts wait too.
 ### Limits
 
 The limits are 200 open transfers of up to 1 TB, 256 scanners, 10,000 timetable entries and
-125 MB a second.
+125 MB a second. The last 1,000 cancels are remembered.
 
 ## What's proved
 

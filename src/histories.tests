@@ -100,7 +100,8 @@ test "whatever the other pairs do, one that keeps up has its bytes by its deadli
 ) {
   timetable: Timetable = copy world.timetable().value
   roster = Roster { scanners: [], engineers: [] }
-  var relay = Relay.restore(Snapshot { number: 0, records: Map() }, roster, timetable, 0)
+  nothing = Snapshot { number: 0, records: Map(), cancels: Frozen.of(Map()) }
+  var relay = Relay.restore(nothing, roster, timetable, 0)
   var tx = Tx.for_test(), pairs = List<Pair>()
   for index, (scanner, deadline, size) in requests {
     pairs.push(Pair { index, scanner, terms: Terms { size, deadline } })

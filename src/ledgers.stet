@@ -11,6 +11,7 @@ import ./timetable { Timetable }
 
 pub const max_open_transfers = 200
 pub const max_remembered_arrivals = 1_000
+pub const max_remembered_cancels = 1_000
 
 pub type Standing = promised | lost(Cause)
 
@@ -24,10 +25,14 @@ pub data Transfer {
 
 pub fn Transfer.terms(self) -> Terms { Terms { size: @size, deadline: @job.deadline } }
 
+// The latest transfers to be canceled, numbered in that order.
+pub type Cancels = Map<(Route, Terms), Int>
+
 pub type Ledger {
   pub readonly schedule: Frozen<Schedule>,  // This is large, and most changes leave it alone.
   pub readonly transfers: Table<Route, Transfer> = Table(),
   pub readonly arrived: Table<Route, Transfer> = Table(),  // for an end that missed its DONE
+  pub readonly cancels: Frozen<Cancels>,
   last_serial: Int = 0,
 }
   // **Standing.** A transfer stands as promised exactly when the schedule holds time for it.
@@ -59,6 +64,10 @@ pub type Ledger {
     if @arrived.get(route) is some(transfer) {
       transfer.confirmed == transfer.size and not @transfers.has(route)
     }
+  }
+  // **Cancels.** No transfer is open while a cancel of it is remembered.
+  claim every route: Route {
+    if @transfers.get(route) is some(transfer) { not @cancels.has((route, transfer.terms())) }
   }
 
 // How many bytes the transfer on this route has yet to be granted.
@@ -114,12 +123,17 @@ spec fn have_new_standings(
   }
 }
 
-pub fn Ledger.new(take timetable: Timetable, start: Second) -> Ledger {
+pub fn Ledger.new(
+  take timetable: Timetable,
+  start: Second,
+  take cancels: Frozen<Cancels> = Frozen.of(Map()),
+) -> Ledger {
+  claim identical(result.cancels, cancels)
   claim every route: Route {
     not result.transfers.has(route) and not result.arrived.has(route)
   }
 
-  Ledger { schedule: Frozen.of(Schedule(Frozen.of(timetable), start)) }
+  Ledger { schedule: Frozen.of(Schedule(Frozen.of(timetable), start)), cancels }
 }
 
 pub fn Ledger.visit_tables(edit self, edit visitor: Visitor) {
@@ -132,6 +146,8 @@ pub fn Ledger.visit_tables(edit self, edit visitor: Visitor) {
 
 pub fn Ledger.job_of(self, route: Route) -> Job { @transfers.at(route).job }
 
+pub fn Ledger.is_canceled(self, route: Route, terms: Terms) -> Bool { @cancels.has((route, terms)) }
+
 // ## One transfer
 
 // Accepts a new transfer, or returns what to tell its ends instead.
@@ -143,6 +159,7 @@ pub fn Ledger.admit(
   scanner: Scanner,
 ) -> Notice? {
   require not @transfers.has(route) and has < terms.size
+  proved require not @is_canceled(route, terms)
   claim @leaves_others_as_in(old self, route)
   claim match result {
     none => @transfers.get(route) is some(transfer)
@@ -181,6 +198,7 @@ pub fn Ledger.restore(edit self, route: Route, take transfer: Transfer) {
   require transfer.job.serial > @last_serial
     and not @transfers.has(route)
     and not @arrived.has(route)
+    and not @is_canceled(route, transfer.terms())
   claim @leaves_others_as_in(old self, route)
   claim every other: Route {
     other == route or @arrived.get(other) == (old @arrived).get(other)
@@ -273,6 +291,32 @@ pub fn Ledger.forget(edit self, route: Route) {
   job = @job_of(route)
   @schedule.edit_value(schedule => schedule.remove(job))
   @transfers.remove(route)
+}
+
+pub fn Ledger.remember_cancel(edit self, route: Route, terms: Terms) {
+  require not @transfers.has(route)
+  claim identical(self, Ledger { ..old self, cancels: @cancels })
+  claim adds_cancel(@cancels, old @cancels, route, terms)
+
+  number = (@cancels.values().max() else 0) + 1
+  @cancels.edit_value(cancels => {
+    cancels.retain((_, earlier) => number - earlier < max_remembered_cancels)
+    cancels[(route, terms)] = number
+  })
+}
+
+// Whether this cancel is the newest, and just those that are too many cancels ago are forgotten.
+pub spec fn adds_cancel(after: Cancels, before: Cancels, route: Route, terms: Terms) -> Bool {
+  after.get((route, terms)) is some(newest)
+    and newest == (before.values().max() else 0) + 1
+    and every other: (Route, Terms) {
+      other == (route, terms)
+        or if before.get(other) is some(number) and newest - number < max_remembered_cancels {
+          after.get(other) == number
+        } else {
+          not after.has(other)
+        }
+    }
 }
 
 pub fn Ledger.forget_arrival(edit self, route: Route) {

@@ -565,7 +565,7 @@ test "a slow disk doesn't hold up a transfer" {
   })
 }
 
-test "a new promise isn't taken for saved because a canceled one had its name and terms" {
+test "a new promise isn't taken for saved because a canceled one had its name" {
   with_relay("session ct {at(0)} {at(100)}", () => {
     var ends = pair("ct", "ann", "log", 200, 103)
     expect ends[1].read_line(5) == "PROMISED {at(103)}"
@@ -574,7 +574,26 @@ test "a new promise isn't taken for saved because a canceled one had its name an
     expect send("a", "CANCEL ct ann log\n") == "ERR down\n"
 
     ends = redial(ends, has: 0)
+    expect ends[1].read_line(30) == "ERR canceled"
+    for end in ends { close(end.connection) }
+    ends = pair("ct", "ann", "log", 200, 104)
     expect ends[1].read_line(30) == "ERR down"
+  })
+}
+
+test "a cancel that couldn't be saved is saved once the disk works again" {
+  with_thin_link("session ct {at(0)} {at(100)}", () => {
+    set_disk_fault(:full)
+    var ends = pair("ann", "ct", "patch", 200_000, 600)
+    expect ends[1].read_line(5) == "ERR down"
+    var canceler = dial("ann", "CANCEL ann ct patch")
+    expect canceler.read_line(5) == "ERR down"
+
+    set_disk_fault(:ok)
+    wait_until(60)
+    power_loss()
+    start([])
+    expect_patch_is_canceled(600)
   })
 }
 
@@ -632,17 +651,17 @@ test "however its ends have resumed, the last promise that they heard survives a
 ) {
   with_relay("session ct {at(0)} {at(1000)}", () => {
     set_disk_fault(:slow(100ms * disk_delay), optional: true)
-    var ends = pair("ct", "ann", "log", 300, 1004)
+    var size = 300, ends = pair("ct", "ann", "log", size, 1004)
     expect ends[1].read_line(60) == "PROMISED {at(1004)}"
     for Resumption { pause, hundreds, cancels_first } in resumptions {
       scenarios.wait(100ms * pause)
       if cancels_first {
-        var canceler = dial("ann", "CANCEL ct ann log")
-        expect canceler.read_line(200) == "CANCELED"
-        close(canceler.connection)
+        cancel("ann", "ct ann log")
+        size -= 1  // A new transfer needs other terms.
       }
 
-      ends = redial(ends, has: hundreds * 100)
+      for end in ends { close(end.connection) }
+      ends = pair("ct", "ann", "log", size, 1004, has: hundreds * 100)
       expect ends[1].read_line(200) == "PROMISED {at(1004)}"
     }
 
@@ -650,7 +669,7 @@ test "however its ends have resumed, the last promise that they heard survives a
     set_disk_fault(:ok)
     start([])
     has = resumptions[2].hundreds * 100
-    var rivals = pair("ct", "bo", "other", has + 1, 1004)
+    var rivals = pair("ct", "bo", "other", 300 - (size - has) + 1, 1004)
     expect rivals[1].read_line(300) is some(line) and line.starts_with("REFUSED")
 
     // The latest progress may not have been saved, so the offer is exact only once the ends are
@@ -677,5 +696,18 @@ test "whatever fails, a promise that an end has heard keeps its time" {
     answer = rivals[1].read_line(clients.now() + 5)
     was_dropped = answer == "PROMISED {at(9003)}" and not heard.contains("PROMISED")
     expect answer == "REFUSED {at(9005)}" or was_dropped
+  })
+}
+
+test "whatever fails, a cancel that has been heard is remembered" {
+  with_thin_link("session ct {at(0)} {at(100)}", () => {
+    var ends = pair("ann", "ct", "patch", 200_000, 600)
+    expect ends[1].read_line(5) == "PROMISED {at(600)}"
+    expect send("a", "HELLO ann-0123456789abcdef\n") == "OK ann\n"
+    heard = simulate(() => send("a", "CANCEL ann ct patch\n"))
+
+    power_loss()
+    start([])
+    if heard == "CANCELED\n" { expect_patch_is_canceled(600) }
   })
 }

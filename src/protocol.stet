@@ -20,6 +20,8 @@ pub Route is Shown {
 // What both ends have to agree on.
 pub data Terms { size: Offset, deadline: Second }
 
+pub Terms is Bytes, Ordered
+
 // A receiver says how many bytes it already has.
 pub type Role = sender | receiver(has: Offset)
 

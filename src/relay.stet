@@ -4,7 +4,7 @@ part pacing, snapshots, proofs/relay
 
 import shared_state { SharedState, Table, Tx, Visitor }
 import tasks
-import ./ledgers { Ledger, Standing, Transfer }
+import ./ledgers { Cancels, Ledger, Standing, Transfer }
 import ./parties { Roster, Scanner }
 import ./pipes { Ask, Chunk, Debt, Pipe }
 import ./protocol { Cause, Notice, Offset, Request, Route, Terms }
@@ -108,6 +108,8 @@ pub type Relay {
       }
     }
   }
+  // **Cancels.** Only later cancels can make the relay forget one.
+  claim every pub method except [cancel] { identical(@ledger.cancels, old @ledger.cancels) }
 
 // **Deadlines.** A pipe whose transfer still has its promise has been granted it all in good time.
 pub proof fn a_promised_pipe_is_granted_in_time(relay: Relay, route: Route) {
@@ -275,11 +277,23 @@ pub fn Relay.join(edit self, edit tx: Tx, request: Request, scanner: Scanner) ->
   claim @leaves_others_as_in(old self, request.route)
   claim not (old @ends).has(result) and @ends.get(result)?.request == request
 
+  // **Cancels.** A request for a canceled transfer is told just that, and disturbs nobody.
+  claim if (old @ledger).is_canceled(request.route, request.terms) {
+    @ends.get(result) is some(end)
+      and end.notices == [:error(:canceled)]
+      and identical(self, Relay { ..old self, ends: @ends, last_end: result })
+  }
+
   @last_end += 1
   id = @last_end
   @ends.put(id, End { request, scanner })
 
   route = request.route
+  if @ledger.is_canceled(route, request.terms) {
+    @tell(edit tx, [id], :error(:canceled))
+    return id
+  }
+
   if @ledger.transfers.get(route) is some(transfer) and transfer.terms() != request.terms {
     @tell(edit tx, [id], :error(:mismatch(transfer.terms())))
     return id
@@ -332,6 +346,7 @@ fn Relay.connect(edit self, edit tx: Tx, sender: EndId, receiver: EndId, scanner
     and mine.request.terms == theirs.request.terms
     and not @lines.has(theirs.request.route)
     and not @waiting.has(theirs.request.route)
+    and not @ledger.is_canceled(theirs.request.route, theirs.request.terms)
     and if @ledger.transfers.get(theirs.request.route) is some(transfer) {
       transfer.terms() == theirs.request.terms
     }
@@ -484,15 +499,30 @@ pub fn Relay.cancel(edit self, edit tx: Tx, route: Route) -> Bool {
   claim result == (old @ledger).transfers.has(route)
     and not @ledger.transfers.has(route)
     and not @lines.has(route)
+  claim if (old @ledger).transfers.get(route) is some(transfer) {
+    ledgers.adds_cancel(@ledger.cancels, old @ledger.cancels, route, transfer.terms())
+  } else {
+    identical(self, old self)
+  }
 
-  if not @ledger.transfers.has(route) { return false }
+  terms = @ledger.transfers.get(route)?.terms() else return false
+  @drop_transfer(edit tx, route)
+  @ledger.remember_cancel(route, terms)
+  true
+}
+
+// Forgets an open transfer, and sends its ends away.
+fn Relay.drop_transfer(edit self, edit tx: Tx, route: Route) {
+  claim @leaves_others_as_in(old self, route) and has_the_ends_of(@ends, old @ends)
+  claim not @ledger.transfers.has(route) and not @lines.has(route)
+  claim if (old @lines).get(route) is some(line) { has_left_its_debts(@ends, line) }
+
   if @waiting.get(route) is some(id) { @tell(edit tx, [id], :error(:canceled)) }
   if @lines.get(route) is some(line) { @tell(edit tx, line.ends(), :error(:canceled)) }
 
   @waiting.remove(route)
   remove_line(edit @lines, edit @ends, route)
   @ledger.forget(route)
-  true
 }
 
 // Without this, transfers whose ends never come back would use up all the places.
@@ -516,6 +546,6 @@ fn Relay.drop_abandoned(edit self, edit tx: Tx, now: Second) {
     }
 
     tx.log_after_commit("{route} was abandoned")
-    _ = @cancel(edit tx, route)
+    @drop_transfer(edit tx, route)
   }
 }

@@ -1,4 +1,4 @@
-import ./ledgers { max_open_transfers, max_remembered_arrivals }
+import ./ledgers { max_open_transfers, max_remembered_arrivals, max_remembered_cancels }
 import ./worlds { all_fit, Bytes, FewScanners, World }
 
 // A link of ten bytes a second, with no sessions, just before the second `start`.
@@ -468,6 +468,23 @@ test "an arrival is remembered by when it finished, and not by when it was accep
   expect not relay.ledger.arrived.has(route("t1")) and relay.ledger.arrived.has(route("t2"))
 }
 
+test "only the latest cancels are remembered" {
+  var relay = quiet_relay(), tx = Tx.for_test()
+  restarts = each(false, true)
+  for n in 0..=max_remembered_cancels {
+    if restarts and n == max_remembered_cancels { relay = relay.restarted() }
+    expect relay.ask("a", 1, 5000 - n) == :promised(5000 - n) and relay.cancel(edit tx, route("a"))
+    relay.drop_ends()
+  }
+
+  for n in 1..=max_remembered_cancels {
+    late = relay.dial("a", 1, 5000 - n, :sender)
+    expect relay.take_notices(late) == [:error(:canceled)]
+  }
+
+  expect relay.ask("a", 1, 5000) == :promised(5000)
+}
+
 test "a transfer is dropped a day after its deadline, unless its ends are connected" {
   var relay = quiet_relay()
   expect relay.ask("gone", 50, 20) == :promised(20)
@@ -477,6 +494,9 @@ test "a transfer is dropped a day after its deadline, unless its ends are connec
   expect relay.ledger.transfers.size() == 2
   _ = relay.run_second(20 + 86_400, [])
   expect relay.ledger.transfers.keys() == [route("slow")]
+
+  // Nobody canceled it, so its terms are judged afresh.
+  expect relay.ask("gone", 50, 20) is :refused(_)
 }
 
 // ## Restarts

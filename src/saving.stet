@@ -5,10 +5,14 @@ import tasks
 import server/rules
 import server/saved_state
 import server/store
-import ./protocol { Route }
+import ./protocol { Route, Terms }
 import ./relay { Record, Shared, Snapshot }
 
-pub type State { snapshot_number: Int = 0, records: store.Table<Route, Record> = store.Table() }
+pub type State {
+  snapshot_number: Int = 0,
+  records: store.Table<Route, Record> = store.Table(),
+  cancels: store.Table<(Route, Terms), Int> = store.Table(),
+}
 
 pub State is store.Tables
 
@@ -22,7 +26,11 @@ pub State is saved_state.Stored {
 }
 
 fn State.snapshot(self) -> Snapshot {
-  Snapshot { number: @snapshot_number, records: @records.all().to_map() }
+  Snapshot {
+    number: @snapshot_number,
+    records: @records.all().to_map(),
+    cancels: Frozen.of(@cancels.all().to_map()),
+  }
 }
 
 fn State.update(edit self, snapshot: Snapshot) {
@@ -30,12 +38,21 @@ fn State.update(edit self, snapshot: Snapshot) {
   if snapshot.number < @snapshot_number { return }
 
   @snapshot_number = snapshot.number
-  for route in @records.all().keys() {
-    if not snapshot.records.has(route) { @records.remove(route) }
+  match_rows(edit @records, snapshot.records)
+  match_rows(edit @cancels, snapshot.cancels)
+}
+
+// Leaves alone the rows that are already right, since each one that's put is written to the disk.
+fn match_rows<K: store.SavedKey + Key, V: Copy + Owned + Equal>(
+  edit saved: store.Table<K, V>,
+  rows: Map<K, V>,
+) {
+  for key in saved.all().keys() {
+    if not rows.has(key) { saved.remove(key) }
   }
 
-  for route, record in snapshot.records {
-    if @records.get(route) != record { @records.put(route, record) }
+  for key, row in rows {
+    if saved.get(key) != row { saved.put(key, row) }
   }
 }
 
@@ -63,7 +80,8 @@ pub fn save_promise(route: Route) {
 
 // A failure here is only logged, since the next save makes up for it.
 pub fn save_progress() {
-  if take_snapshot().records == last_saved().records { return }
+  saved = last_saved()
+  if Snapshot { ..take_snapshot(), number: saved.number } == saved { return }
   save() catch e { Log.line("can't save the transfers' progress: {e}") }
 }
 

@@ -6,7 +6,7 @@ part of relay
 pub data Record { serial: Int, terms: Terms, confirmed: Offset, standing: Standing }
 
 // A later snapshot has a higher number.
-pub data Snapshot { number: Int, records: Map<Route, Record> }
+pub data Snapshot { number: Int, records: Map<Route, Record>, cancels: Frozen<Cancels> }
 
 fn Record.of(transfer: Transfer) -> Record {
   Transfer { job, confirmed, standing, .. } = transfer
@@ -28,7 +28,7 @@ pub fn Relay.snapshot(edit self) -> Snapshot {
   for route in @ledger.arrived.keys() { records[route] = Record.of(@ledger.arrived.at(route)) }
   for route in @ledger.transfers.keys() { records[route] = Record.of(@ledger.transfers.at(route)) }
   @last_snapshot += 1
-  Snapshot { number: @last_snapshot, records }
+  Snapshot { number: @last_snapshot, records, cancels: @ledger.cancels }
 }
 
 // Keeps the promises that still fit, oldest first.
@@ -38,7 +38,7 @@ pub fn Relay.restore(
   take timetable: Timetable,
   start: Second,
 ) -> Relay {
-  var ledger = Ledger(timetable, start)
+  var ledger = Ledger(timetable, start, snapshot.cancels)
   for route in snapshot.records.keys().sorted_by(it => snapshot.records[it].serial) {
     invariant every it: Route {
       if ledger.transfers.get(it) is some(transfer) {

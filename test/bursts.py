@@ -83,7 +83,7 @@ async def a_burst_of_requests_costs_nobody_a_promise():
     assert await beside(cancels, "beside-cancels") == {"CANCELED"}
     hang_up(cancels)
 
-    renewed = [await ready_to_ask(*transfer) for transfer in away]
+    renewed = [await ready_to_ask(*terms, deadline + 1) for *terms, deadline in away]
     assert await beside(renewed, "beside-acceptances") == {"PROMISED"}
     stop(server)
 
