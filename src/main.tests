@@ -10,7 +10,7 @@ import ./clients { at, Client, contents, dial, Pace, send, set_clock, wait_until
 with scenarios
 
 const tokens: [Str] = [
-  "SCANNERS=ct:ct-0123456789abcdef,mri:mri-0123456789abcdef",
+  "SCANNERS=ct:ct-0123456789abcdef,mri:mri-0123456789abcdef,pet:pet-0123456789abcdef",
   "ENGINEERS=ann:ann-0123456789abcdef,bo:bo-0123456789abcdef",
 ]
 
@@ -427,6 +427,58 @@ test "however an end stalls, its bytes stay out of sessions and out of others' t
 
     expect rivals[1].notices == ["PROMISED {at(20)}", "DONE"]
     expect ends[1].notices.last() == "DONE" and received + ends[1].received == contents(0, 600)
+  })
+}
+
+// ## Trials
+
+// Answers nothing until both ends have been cut, and then dials in again.
+fn freeze_and_redial(edit ends: List<Client>, until: Int) {
+  tasks.each(edit ends, (_, end) => end.freeze(until))
+  ends = redial(ends, has: 0)
+}
+
+test "frozen senders that keep dialing in don't starve one that works" {
+  with_thin_link(() => {
+    var frozen =
+      ["ct", "pet"].map(scanner => pair(scanner, "ann", "{scanner}-log", 5_000_000, 1800))
+    rivals = beside_rivals(pair("mri", "bo", "trace", 1_000_000, 3600), 30, () => {
+      tasks.each(edit frozen, (_, ends) => {
+        while clients.now() < 30 { freeze_and_redial(edit ends, 30) }
+      })
+    })
+
+    for end in rivals {
+      expect end.notices.last() == "DONE" and end.closed_in is none
+    }
+  })
+}
+
+test "a pair that was cut has a hundredth of the link until it confirms that, or all that's idle" {
+  with_thin_link(() => {
+    has_rival = each(true, false)
+    var ends = pair("ct", "ann", "log", 500_000, 600)
+    others = if has_rival { pair("mri", "bo", "trace", 5_000_000, 3600) } else { [] }
+    rivals = beside_rivals(others, 6, () => {
+      freeze_and_redial(edit ends, 6)
+      run(edit ends, 6)
+    })
+
+    expect ends[0].moved == [(4, if has_rival { 500 } else { 50_000 }), (5, 50_000)]
+    if has_rival { expect rivals[0].moved == [(3, 50_000), (4, 49_500)] }
+  })
+}
+
+test "a pair that was cut still gets all that its promise can't do without" {
+  with_thin_link(() => {
+    var ends = pair("ct", "ann", "log", 200_000, 9)
+    _ = beside_rivals(pair("mri", "bo", "trace", 5_000_000, 3600), 9, () => {
+      freeze_and_redial(edit ends, 9)
+      run(edit ends, 9)
+    })
+
+    expect ends[0].moved == List.filled_by(4, n => (4 + n, 50_000))
+    expect ends[0].notices == ["WAITING", "PROMISED {at(9)}", "DONE"]
   })
 }
 
