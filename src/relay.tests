@@ -1,5 +1,5 @@
 import ./ledgers { max_open_transfers, max_remembered_arrivals, max_remembered_cancels }
-import ./worlds { all_fit, Bytes, FewScanners, World }
+import ./worlds { all_fit, Bytes, can_move, FewScanners, rate_at, shortfall, Time, World }
 
 // A link of ten bytes a second, with no sessions, just before the second `start`.
 fn quiet_relay(start: Second = 0) -> Relay {
@@ -387,6 +387,82 @@ test "a promise that would outlast a change if the others kept up, outlasts it i
     would_be_kept = unstalled.ledger.transfers.get(route("t{n}"))?.standing == :promised
     if would_be_kept and stage is :granted | :confirmed {
       expect relay.standing("t{n}") == :promised
+    }
+  }
+}
+
+// Hangs up a transfer's ends, and dials in again. Returns whether either of them was cut.
+fn Relay.redial(edit self, it: Route) -> Bool {
+  var tx = Tx.for_test(), was_cut = false
+  for id in @ends.keys_where((_, end) => end.request.route == it) {
+    if @leave(edit tx, id) { was_cut = true }
+  }
+
+  transfer = copy @ledger.transfers.at(it)
+  for role in [protocol.Role.sender, :receiver(transfer.confirmed)] {
+    _ = @join(edit tx, Request { route: it, terms: transfer.terms(), role }, transfer.job.scanner)
+  }
+
+  was_cut
+}
+
+// Grants a second. Expects that while anyone is short of their turn, those `on_trial` get no more
+// than a hundredth each, and what their promises can't do without.
+fn Relay.expect_fair_second(edit self, now: Second, on_trial: Set<Route>) {
+  var tx = Tx.for_test()
+  ready = @lines.keys_where((_, line) => line.pipe.is_on_time(now))
+  before = copy self
+  @tick(edit tx, now)
+
+  timetable = @ledger.schedule.plan.timetable
+  hundredth = (rate_at(timetable, now) + 99) / 100
+  var promises = List<(Job, Size)>(), held_back = List<Job>(), excess = 0, is_anyone_short = false
+  for it in @ledger.transfers.keys() {
+    Transfer { job, standing, .. } = copy @ledger.transfers.at(it)
+    grant = if ready.has(it) {
+      @lines.at(it).pipe.granted - before.lines.at(it).pipe.granted
+    } else {
+      0
+    }
+
+    need: Size = @ledger.schedule.needs.of(job) + grant
+    if standing is :promised { promises.push((job, need)) }
+    if on_trial.has(it) or not ready.has(it) { held_back.push(job) }
+    if on_trial.has(it) { excess += max(grant - hundredth, 0) }
+
+    turn = if on_trial.has(it) { min(need, hundredth) } else { need }
+    is_free = ready.has(it) and can_move(timetable, Job { ..job, deadline: 100 }, now)
+    if is_free and grant < turn { is_anyone_short = true }
+  }
+
+  if is_anyone_short {
+    expect excess <= shortfall(timetable, now, promises, held_back)
+  }
+}
+
+// In one second, a pair's bytes get as far as a stage. It dials in again if it has been cut.
+data Conduct { stage: Stage, hangs_up: Bool }
+
+test "however a pair was cut, it takes no more than it must from others until it has kept up" (
+  world: World,
+  requests: [(FewScanners, Bytes, Time); 4],
+  conducts: [[Conduct; 4]; 10],
+) {
+  var relay = Relay { ledger: Ledger(copy world.timetable().value, 0) }, on_trial = Set<Route>()
+  for n, (scanner, size, slack) in requests {
+    relay.ask_for_earliest("t{n}", scanner, 2 * size, slack)
+  }
+
+  for now, pairs in conducts {
+    relay.expect_fair_second(now, on_trial)
+    for n, Conduct { stage, hangs_up } in pairs {
+      it = route("t{n}")
+      has_grant = relay.lines.get(it) is some(line) and not line.pipe.grants.is_empty()
+      relay.catch_up_to(now, "t{n}", stage)
+      if has_grant and stage is :confirmed { on_trial.swap_remove(it) }
+      if relay.is_open(it) and (hangs_up or not relay.lines.has(it)) and relay.redial(it) {
+        on_trial.add(it)
+      }
     }
   }
 }

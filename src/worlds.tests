@@ -40,15 +40,21 @@ pub fn can_move(timetable: Timetable, job: Job, second: Int) -> Bool {
   })
 }
 
-// Hall's condition: the needs can all be met unless some group of jobs needs more than the link can
-// carry in the seconds that any of them can use. The `absent` jobs can't use the first second.
+// The `absent` jobs can't use the first second.
 pub fn all_fit(
   timetable: Timetable,
   start: Second,
   needs: [(Job, Size)],
   absent: [Job] = [],
 ) -> Bool {
+  shortfall(timetable, start, needs, absent) == 0
+}
+
+// How many bytes can't fit. By Hall's condition, that's the most by which any group of jobs needs
+// more than the link can carry in the seconds that any of them can use.
+pub fn shortfall(timetable: Timetable, start: Second, needs: [(Job, Size)], absent: [Job]) -> Int {
   latest = needs.map(((job, _)) => job.deadline).max() else start
+  var worst = 0
   for group in 1..(1 << needs.size) {
     var members = List<Job>(), demand = 0, supply = 0
     for at, (job, bytes) in needs {
@@ -65,8 +71,8 @@ pub fn all_fit(
       }
     }
 
-    if demand > supply { return false }
+    worst = max(worst, demand - supply)
   }
 
-  true
+  worst
 }
