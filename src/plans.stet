@@ -40,13 +40,6 @@ pub spec fn Plan.is_postponed(self, job: Job) -> Bool {
     and span.shares.of(job) == 0
 }
 
-// Whether the first second is a span of its own, which can take no more of the job's bytes.
-pub spec fn Plan.is_brought_forward(self, job: Job) -> Bool {
-  @spans.first() is some(span)
-    and span.period.end == span.period.start + 1
-    and (span.room() == 0 or not job.may_use(span.period) or span.shares.of(job) == @bytes_for(job))
-}
-
 // Plans as many as it can of `bytes` more for the job, and returns how many that is. It moves other
 // jobs only if the free room isn't enough. The `stalled` jobs get nothing more in the first span.
 pub fn Plan.fit(edit self, job: Job, bytes: Size, stalled: Set<Job> = Set()) -> Size {
@@ -145,33 +138,26 @@ pub fn Plan.postpone(edit self, job: Job, stalled: Set<Job>) -> Bool {
   @fit(job, share, stalled) == share
 }
 
-// Fills the first second's free room with the job's last bytes, which frees their later time.
-pub fn Plan.bring_forward(edit self, job: Job) {
+// Gives up the job's last `bytes`, once they've been granted ahead of their time.
+pub fn Plan.release_last(edit self, job: Job, bytes: Size) {
+  proved require bytes <= @bytes_for(job)
   claim @start() == (old self).start() and identical(@timetable, old @timetable)
-  claim every other: Job { @bytes_for(other) == (old self).bytes_for(other) }
-
   claim every other: Job {
-    if other != job and (old self).is_postponed(other) { @is_postponed(other) }
+    @bytes_for(other) == (old self).bytes_for(other) - (if other == job { bytes } else { 0 })
   }
 
-  claim every other: Job {
-    if other == job or (old self).is_brought_forward(other) { @is_brought_forward(other) }
-  }
-
-  @split_at(@start() + 1)
-  if not job.may_use(@spans[0].period) { return }
-  for at in reverse 1..@spans.size {
-    invariant @spans[0].period.end == @spans[0].period.start + 1
-    invariant @spans[0].room() == 0
-      or every done in at..@spans.size { @spans[done].shares.of(job) == 0 }
-
+  var left = bytes
+  for at in reverse 0..@spans.size {
+    invariant left == 0 or every done in at..@spans.size { @spans[done].shares.of(job) == 0 }
     invariant every other: Job {
-      if (old self).is_brought_forward(other) { @is_brought_forward(other) }
+      @bytes_for(other)
+        == (old self).bytes_for(other) - (if other == job { bytes - left } else { 0 })
     }
 
-    if @spans[0].room() == 0 { break }
-    amount: Size = min(@spans[at].shares.of(job), @spans[0].room())
-    if amount > 0 { @shift(Move { job, from: at, to: 0 }, amount) }
+    if left == 0 { break }
+    amount = min(@spans[at].shares.of(job), left)
+    if amount > 0 { @subtract(at, job, amount) }
+    left -= amount
   }
 }
 
@@ -187,12 +173,6 @@ pub fn Plan.pop_second(edit self) -> Span {
 
   claim every job: Job {
     if (old self).is_postponed(job) { result.shares.of(job) == 0 }
-  }
-
-  claim every job: Job {
-    if (old self).is_brought_forward(job) and job.may_use(result.period) {
-      result.room() == 0 or @bytes_for(job) == 0
-    }
   }
 
   claim every job: Job { @bytes_for(job) >= 0 }

@@ -3,7 +3,7 @@ import ./bottlenecks { supply }
 import ./plans { Plan }
 import ./seconds { Second, turnaround }
 import ./spans { Job, Shares, Span }
-import ./timetable { Timetable }
+import ./timetable { Period, Timetable }
 
 pub type Schedule {
   pub readonly plan: Plan,
@@ -270,24 +270,24 @@ pub fn Schedule.grant_second(edit self, ready: Set<Job>, held: Set<Job> = Set())
   claim @plan.start() == second + 1 and identical(@plan.timetable, old @plan.timetable)
 
   @postpone_all_but(ready, held)
-  borrowers = ready.keys().sorted_by(job => job.urgency())
-  for at, job in borrowers {
-    invariant every it in @promised { ready.has(it) or @plan.is_postponed(it) }
-    invariant every it in borrowers[..at] {
-      if @promised.has(it) { @plan.is_brought_forward(it) }
+  span = @plan.pop_second()
+  borrowers = ready.keys().sorted_by(job => (not @promised.has(job), job.urgency()))
+  grants = with_spare_room(span, borrowers, @needs)
+  spec planned = @plan
+  for job, bytes in grants.by_job {
+    invariant @plan.start() == planned.start() and identical(@plan.timetable, planned.timetable)
+    invariant every it: Job {
+      @plan.bytes_for(it)
+        == if @promised.has(it) and not _rest.has(it) {
+          @needs.of(it) - grants.of(it)
+        } else {
+          planned.bytes_for(it)
+        }
     }
 
-    if @promised.has(job) { @plan.bring_forward(job) }
+    if @promised.has(job) { @plan.release_last(job, bytes - span.shares.of(job)) }
   }
 
-  span = @plan.pop_second()
-  prove every job: Job {
-    if @plan.bytes_for(job) > 0 { @plan.start() < job.cutoff() }
-  } by {
-    if @plan.start() >= job.cutoff() { plans.nothing_is_planned_after_cutoff(@plan, job) }
-  }
-
-  grants = with_spare_room(span, borrowers.filter(job => not @promised.has(job)), @needs)
   @needs.subtract_all(grants)
   grants
 }
@@ -298,18 +298,24 @@ fn with_spare_room(span: Span, jobs: [Job], needs: Shares) -> Shares {
   claim result.total <= span.period.rate
   claim every job: Job { result.of(job) == 0 or not span.period.busy.has(job.scanner) }
   claim every job: Job { jobs.has(job) or result.of(job) == span.shares.of(job) }
+  claim every job: Job {
+    span.shares.of(job) <= result.of(job) <= max(span.shares.of(job), needs.of(job))
+  }
+
   claim result.total >= span.shares.total
   claim result.total == span.period.rate or every job in jobs {
     span.period.busy.has(job.scanner) or result.of(job) >= needs.of(job)
   }
 
   var shares = span.shares
-  for job in jobs {
-    if span.period.busy.has(job.scanner) { continue }
-    shares.add(job, min(needs.of(job), span.period.rate - shares.total))
-  }
-
+  for job in jobs { top_up(edit shares, span.period, job, needs.of(job)) }
   shares
+}
+
+// Brings the job's share of one second up to `bytes`, as far as there's room.
+fn top_up(edit shares: Shares, period: Period, job: Job, bytes: Size) {
+  if period.busy.has(job.scanner) or shares.of(job) >= bytes { return }
+  shares.add(job, min(bytes - shares.of(job), period.rate - shares.total))
 }
 
 // Takes the stalled jobs out of the first second. One that can't make up for it loses its promise.
