@@ -1,11 +1,10 @@
 # Notes
 
 ## Open questions
-1. **Should a pair that keeps stalling get less of the spare time?** Today it gets two more seconds of grants each time that it dials in. A frozen sender that always dials in again at once wastes two seconds in three, against rule 6, though it costs nobody else a promise. The alternative is to put it last for spare time until it has confirmed some bytes, which would slow a good pair after one cut.
-2. **Should each party have a quota?** Today one party can take every connection with ends that wait forever, and a promised pair that has to dial in again then gets `ERR busy`. One scanner and one engineer can also take all 200 places. A quota needs to know the most that one engineer really sends at once.
-3. **Should `DONE` and `LOST` wait for the disk, as `PROMISED` does?** Today they don't, so a slow disk holds nothing up. But a crash in the next second undoes them. A finished transfer is then open again: it holds its time and its name, and an end that missed `DONE` waits for a partner that has gone, until someone cancels it or it's dropped.
-4. **Should a new transfer be planned from a few seconds ahead?** Today it's planned from the next second, even while its promise is being saved. If that takes about two seconds, prompt ends can be cut, or hear `PROMISED` and then `LOST`. Leaving a margin would make every earliest deadline that much later.
-5. **Is a timetable of 10,000 entries really needed?** With one, each edit stops the relay for 0.2 to 0.6 s, which comes out of the running transfers' two seconds. It's up to 2 s if dozens of promises are lost at once with 256 busy scanners, or if thousands of sessions overlap, and that can be an outage for everyone. The alternatives are a lower limit, or planning on another core while the old plan runs, which would delay a session that's booked for right now.
+1. **Should each party have a quota?** Today one party can take every connection with ends that wait forever, and a promised pair that has to dial in again then gets `ERR busy`. One scanner and one engineer can also take all 200 places. A quota needs to know the most that one engineer really sends at once.
+2. **Should `DONE` and `LOST` wait for the disk, as `PROMISED` does?** Today they don't, so a slow disk holds nothing up. But a crash in the next second undoes them. A finished transfer is then open again: it holds its time and its name, and an end that missed `DONE` waits for a partner that has gone, until someone cancels it or it's dropped.
+3. **Should a new transfer be planned from a few seconds ahead?** Today it's planned from the next second, even while its promise is being saved. If that takes about two seconds, prompt ends can be cut, or hear `PROMISED` and then `LOST`. Leaving a margin would make every earliest deadline that much later.
+4. **Is a timetable of 10,000 entries really needed?** With one, each edit stops the relay for 0.2 to 0.6 s, which comes out of the running transfers' two seconds. It's up to 2 s if dozens of promises are lost at once with 256 busy scanners, or if thousands of sessions overlap, and that can be an outage for everyone. The alternatives are a lower limit, or planning on another core while the old plan runs, which would delay a session that's booked for right now.
 
 ## Rules that must always hold
 1. Nothing moves to or from my scanner during its booked sessions.
@@ -17,6 +16,7 @@
 7. However often I'm cut, what arrives is exactly what was sent, and it goes only to the party that the sender named.
 8. Once a grant's two seconds are over, the relay neither takes in nor sends any more of its bytes.
 9. Once I've heard `CANCELED`, no end can start that transfer again while the cancel is remembered, even after a crash.
+10. Being on trial never costs me a promise if I keep up, and never leaves the link idle.
 
 ## Other rules
 - The timetable is always obeyed. If a new session, a cut in capacity or an outage leaves too little time, promises are kept in the order in which they were made, and the ends of one that no longer fits are told that it's lost.
@@ -28,6 +28,9 @@
 - Requests and cancels that arrive together are answered in turn, so a large burst can take some seconds. Those about an open transfer don't wait behind new ones.
 - A transfer that's accepted can first move in the next whole second.
 - Time that the plan leaves spare goes first to promised transfers, and then to those that have lost their promises, each by earliest deadline.
+- A cut of either end puts its transfer on trial, whatever the cause, and even if the pair had already broken up. A hang-up after which nobody is cut doesn't.
+- Only a `GOT` from a pair that's still connected ends a trial. Resuming with a higher `has` doesn't.
+- If transfers on trial can't all do without a second, the one with the latest deadline gives way first.
 - To change a transfer's terms, or to get a new promise for a lost one, cancel it and ask again with other terms, such as a different deadline. The receiver's `has` keeps its progress.
 - If two transfers stall and there's time to save only one, either may be the one that's lost.
 - A restart hangs up on everyone, and the time that ends take to come back counts as their stall.

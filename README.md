@@ -87,6 +87,11 @@ or through a `DATA`'s bytes. When a connection ends with no `DONE`, `REFUSED` or
 4. You'll hear `PROMISED` if the promise still fits and `LOST` if not, and the transfer resumes from
    `has`. If the receiver already holds everything, you'll hear `DONE`.
 
+A transfer whose pair has been cut is **on trial**, until its receiver confirms a whole grant in time
+or the relay restarts. It still gets whatever its promise can't do without. Beyond that, its usual
+turn for spare time brings its grant up to a hundredth of that second's capacity at most, rounded up.
+What's left after everybody's turn goes to those on trial, in the usual order.
+
 The two seconds also hold when a connection ends for another reason. An end that's sent `ERR` with
 bytes in flight is cut unless it sends or confirms them in time, so a stalled end may never see that
 line, even for a cancel. A shutdown or a crash cuts such ends at once.

@@ -33,6 +33,7 @@ pub type Ledger {
   pub readonly transfers: Table<Route, Transfer> = Table(),
   pub readonly arrived: Table<Route, Transfer> = Table(),  // for an end that missed its DONE
   pub readonly cancels: Frozen<Cancels>,
+  pub readonly on_trial: Set<Job> = Set(),  // These have been cut, and haven't kept up since.
   last_serial: Int = 0,
 }
   // **Standing.** A transfer stands as promised exactly when the schedule holds time for it.
@@ -99,6 +100,10 @@ pub spec fn Ledger.leaves_others_as_in(self, before: Ledger, route: Route) -> Bo
       or (@transfers.get(other) == before.transfers.get(other)
         and @need_of(other) == before.need_of(other))
   }
+}
+
+pub spec fn Ledger.differs_only_in_trials(self, before: Ledger) -> Bool {
+  identical(self, Ledger { ..before, on_trial: @on_trial })
 }
 
 // Whether the transfers are as they were, except that just the `promised` ones stand as promised.
@@ -244,6 +249,19 @@ pub fn Ledger.set_first_snapshot(edit self, route: Route, number: Int) {
   @transfers.at_to_edit(route).first_snapshot = number
 }
 
+// An end that asked for this route on these terms has been cut. Its transfer may be gone by now.
+pub fn Ledger.begin_trial(edit self, route: Route, terms: Terms) {
+  claim @differs_only_in_trials(old self)
+
+  if @transfers.get(route)?.terms() == terms { @on_trial.add(@job_of(route)) }
+}
+
+pub fn Ledger.end_trial(edit self, route: Route) {
+  claim @differs_only_in_trials(old self)
+
+  @on_trial.swap_remove(@job_of(route))
+}
+
 // Plans again for all of the bytes that aren't confirmed. Returns whether that cost the promise.
 pub fn Ledger.rewind(edit self, route: Route, cause: Cause) -> Bool {
   spec before = (old @transfers).at(route)
@@ -290,6 +308,7 @@ pub fn Ledger.forget(edit self, route: Route) {
 
   job = @job_of(route)
   @schedule.edit_value(schedule => schedule.remove(job))
+  @on_trial.swap_remove(job)
   @transfers.remove(route)
 }
 
@@ -391,7 +410,7 @@ pub fn Ledger.grant_second(edit self, ready: Set<Job>, held: Set<Job>, cause: Ca
     }
   }
 
-  grants = @schedule.edit_value(schedule => schedule.grant_second(ready, held))
+  grants = @schedule.edit_value(schedule => schedule.grant_second(ready, held, @on_trial))
   update_standings(edit @transfers, @schedule.promised, cause)
   grants
 }

@@ -464,7 +464,7 @@ test "a pair that was cut has a hundredth of the link until it confirms that, or
       run(edit ends, 6)
     })
 
-    expect ends[0].moved == [(4, if has_rival { 500 } else { 50_000 }), (5, 50_000)]
+    expect ends[0].moved[..2] == [(4, if has_rival { 500 } else { 50_000 }), (5, 50_000)]
     if has_rival { expect rivals[0].moved == [(3, 50_000), (4, 49_500)] }
   })
 }

@@ -162,7 +162,7 @@ fn Relay.take_back_grants(edit self, edit tx: Tx, route: Route) {
   claim @leaves_others_as_in(old self, route) and has_the_ends_of(@ends, old @ends)
   claim @ledger.has_the_transfers_of(old @ledger)
 
-  stop_line(edit @lines, edit @ends, edit tx, route, :stalled)
+  stop_line(edit @lines, edit @ends, edit @ledger, edit tx, route, :stalled)
   prove every id: EndId {
     if (old @ends).get(id) is some(end) and end.request.route != route {
       identical(@ends.get(id), some(end))
@@ -323,6 +323,7 @@ fn Relay.replan(
   for at, route in interrupted {
     invariant are_matched(@lines, @waiting, @ends) and has_the_ends_of(@ends, old @ends)
     invariant have_stopped(@lines, @ends, old @lines, interrupted[..at])
+    invariant @ledger.differs_only_in_trials(old @ledger)
     invariant every job: Job {
       if returned.of(job) > 0 {
         any it in interrupted { @ledger.transfers.get(it)?.job == job }
@@ -331,7 +332,7 @@ fn Relay.replan(
 
     pipe = @lines.at(route).pipe
     returned.add(@ledger.job_of(route), pipe.granted - pipe.requested)
-    stop_line(edit @lines, edit @ends, edit tx, route, cause)
+    stop_line(edit @lines, edit @ends, edit @ledger, edit tx, route, cause)
   }
 
   @ledger.replan(timetable, start, returned, cause)
@@ -350,13 +351,14 @@ fn Relay.replan(
 fn stop_line(
   edit lines: Table<Route, Line>,
   edit ends: Table<EndId, End>,
+  edit ledger: Ledger,
   edit tx: Tx,
   route: Route,
   cause: Cause,
 ) {
   proved require lines.has(route)
   spec was = (old lines).at(route)
-  claim has_stopped(lines, ends, route, was)
+  claim has_stopped(lines, ends, route, was) and ledger.differs_only_in_trials(old ledger)
   claim every other: Route {
     other == route or identical(lines.get(other), (old lines).get(other))
   }
@@ -372,7 +374,7 @@ fn stop_line(
   edit line = lines.at_to_edit(route)
   if line.pipe.has_bytes_in_flight() {
     tx.log_after_commit("{route} was cut: {cause}")
-    cut(edit ends, edit tx, line.ends())
+    cut(edit ends, edit ledger, edit tx, line.ends())
     remove_line(edit lines, edit ends, route)
   } else {
     line.pipe = Pipe(line.pipe.confirmed)
@@ -400,7 +402,8 @@ spec fn has_stopped(
 
 // `must_stop` is given an end's scanner, and a second whose grant that end still owes bytes of.
 fn Relay.cut_debtors(edit self, edit tx: Tx, must_stop: fn(Scanner, Second) -> Bool) {
-  claim identical(self, Relay { ..old self, ends: @ends })
+  claim identical(self, Relay { ..old self, ends: @ends, ledger: @ledger })
+  claim @ledger.differs_only_in_trials(old @ledger)
   claim every id: EndId {
     if (old @ends).get(id) is some(was) {
       @ends.get(id) is some(end) and is_judged(end, was, must_stop)
@@ -411,6 +414,7 @@ fn Relay.cut_debtors(edit self, edit tx: Tx, must_stop: fn(Scanner, Second) -> B
 
   ids = tables.keys(@ends)
   for at, id in ids {
+    invariant @ledger.differs_only_in_trials(old @ledger)
     invariant every it: EndId {
       if ids[..at].has(it) {
         @ends.get(it) is some(end) and is_judged(end, (old @ends).at(it), must_stop)
@@ -421,7 +425,7 @@ fn Relay.cut_debtors(edit self, edit tx: Tx, must_stop: fn(Scanner, Second) -> B
 
     end = @ends.at(id)
     if end.debt.seconds().any(second => must_stop(end.scanner, second)) {
-      cut(edit @ends, edit tx, [id])
+      cut(edit @ends, edit @ledger, edit tx, [id])
     }
   }
 }
@@ -565,10 +569,12 @@ pub fn Relay.confirm(edit self, edit tx: Tx, id: EndId, total: Offset) {
   if @is_in_debt(id) { return @ends.at_to_edit(id).debt.confirm(total) }
 
   route = @route_of(id) else return @tell(edit tx, [id], :error(:receipt))
+  completes_a_grant = @lines.at(route).pipe.grants.any(grant => grant.end <= total)
   @lines.at_to_edit(route).pipe.confirm(total) catch _ {
     return @tell(edit tx, [id], :error(:receipt))
   }
 
+  if completes_a_grant { @ledger.end_trial(route) }
   transfer = copy @ledger.transfers.at(route)
   if total < transfer.size { return @ledger.confirm(route, total) }
 

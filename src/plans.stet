@@ -119,23 +119,23 @@ pub fn Plan.release(edit self, job: Job) {
   }
 }
 
-// Moves a stalled job's bytes out of the first second. If they don't all fit later, it returns
-// false, and the job is left short.
+// Moves as many as it can of the job's bytes out of the first second, and returns whether that's
+// all of them. It has to be one of the `stalled` jobs, none of which is moved into that second.
 pub fn Plan.postpone(edit self, job: Job, stalled: Set<Job>) -> Bool {
   claim @start() == (old self).start() and identical(@timetable, old @timetable)
-  claim every other: Job {
-    (other == job and not result) or @bytes_for(other) == (old self).bytes_for(other)
-  }
+  claim every other: Job { @bytes_for(other) == (old self).bytes_for(other) }
 
   claim every other in stalled {
-    if other == job or (old self).is_postponed(other) { @is_postponed(other) }
+    if (other == job and result) or (old self).is_postponed(other) { @is_postponed(other) }
   }
 
   @split_at(@start() + 1)
   share = @spans[0].shares.of(job)
   if share == 0 { return true }
   @subtract(0, job, share)
-  @fit(job, share, stalled) == share
+  left: Size = share - @fit(job, share, stalled)
+  if left > 0 { @spans[0].add(job, left) }
+  left == 0
 }
 
 // Gives up the job's last `bytes`, once they've been granted ahead of their time.

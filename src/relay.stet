@@ -253,14 +253,16 @@ pub fn Relay.take_notices(edit self, id: EndId) -> List<Notice> {
   replace(edit @ends.at_to_edit(id).notices, [])
 }
 
-// Has these ends' connections reset at once, with no last line.
-fn cut(edit ends: Table<EndId, End>, edit tx: Tx, ids: [EndId]) {
-  claim has_cut(ends, old ends, ids)
+// Has these ends' connections reset at once, with no last line, and puts their transfer on trial.
+fn cut(edit ends: Table<EndId, End>, edit ledger: Ledger, edit tx: Tx, ids: [EndId]) {
+  claim has_cut(ends, old ends, ids) and ledger.differs_only_in_trials(old ledger)
 
   for at, id in ids {
-    invariant has_cut(ends, old ends, ids[..at])
+    invariant has_cut(ends, old ends, ids[..at]) and ledger.differs_only_in_trials(old ledger)
 
-    ends.at_to_edit(id).is_cut = true
+    edit end = ends.at_to_edit(id)
+    if not end.is_cut { ledger.begin_trial(end.request.route, end.request.terms) }
+    end.is_cut = true
     tx.wake_all(cut_of(id))
   }
 }
@@ -422,7 +424,8 @@ pub fn Relay.leave(edit self, edit tx: Tx, id: EndId) -> ignorable Bool {
 
   if not @ends.has(id) { return false }
   @step_out(edit tx, id)
-  needs_reset = @is_cut(id) or @is_in_debt(id)
+  if @is_in_debt(id) { cut(edit @ends, edit @ledger, edit tx, [id]) }
+  needs_reset = @is_cut(id)
   @ends.remove(id)
   needs_reset
 }

@@ -189,6 +189,45 @@ test "ends are cut exactly when bytes that were asked for are taken back" {
   expect relay.standing("a") == :promised
 }
 
+fn Relay.is_on_trial(self, name: Str) -> Bool { @ledger.on_trial.has(@ledger.job_of(route(name))) }
+
+test "a transfer goes on trial just if an end is cut, even after their line has ended" {
+  var relay = quiet_relay(10), tx = Tx.for_test()
+  expect relay.ask("a", 100, 50) == :promised(50)
+  ends = relay.run_up_to(10, "a", each(Stage.all))
+  if each(false, true) { _ = relay.dial("a", 100, 50, :sender) }
+  expect not relay.is_on_trial("a")
+  relay.interrupt(each(Interruption.all))
+  expect relay.is_on_trial("a") == ends.any(id => relay.is_cut(id))
+
+  expect not relay.restarted().is_on_trial("a")
+  expect relay.cancel(edit tx, route("a")) and relay.ledger.on_trial.is_empty()
+}
+
+test "a trial ends only with a whole grant, and the ends that were cut can't begin it again" {
+  var relay = quiet_relay(10), tx = Tx.for_test()
+  expect relay.ask("a", 100, 50) == :promised(50)
+  cut_ends = relay.run_up_to(10, "a", :forwarded)
+  relay.interrupt(:expiry)
+  expect relay.ask("a", 100, 50, has: 10) == :promised(50)
+
+  receiver = relay.run_up_to(13, "a", :forwarded)[1]
+  for total in [19, 21] { relay.confirm(edit tx, receiver, total) }
+  expect relay.is_on_trial("a")
+  relay.confirm(edit tx, receiver, 20)
+  relay.tick(edit tx, 14)
+  for id in cut_ends { relay.leave(edit tx, id) }
+  expect not relay.is_on_trial("a")
+}
+
+test "a canceled transfer's cut doesn't put the next one of its name on trial" {
+  var relay = quiet_relay(10), tx = Tx.for_test()
+  expect relay.ask("a", 100, 50) == :promised(50)
+  sender = relay.run_up_to(10, "a", :asked)[0]
+  expect relay.cancel(edit tx, route("a")) and relay.ask("a", 100, 51) == :promised(51)
+  expect relay.leave(edit tx, sender) and not relay.is_on_trial("a")
+}
+
 test "an end whose line has ended is cut only when bytes that it has in flight have to stop" {
   var relay = quiet_relay(10), tx = Tx.for_test()
   expect relay.ask("a", 100, 50) == :promised(50)
@@ -464,6 +503,8 @@ test "however a pair was cut, it takes no more than it must from others until it
         on_trial.add(it)
       }
     }
+
+    expect relay.ledger.on_trial == Set.of(on_trial.keys().map(it => relay.ledger.job_of(it)))
   }
 }
 

@@ -5,6 +5,9 @@ import ./seconds { Second, turnaround }
 import ./spans { Job, Shares, Span }
 import ./timetable { Period, Timetable }
 
+// A job that's on trial has a hundredth of a second's capacity for its turn.
+const trial_divisor = 100
+
 pub type Schedule {
   pub readonly plan: Plan,
   pub readonly needs: Shares = Shares.new(),  // the bytes that each job has yet to be granted
@@ -234,8 +237,14 @@ pub fn Schedule.reinstate(edit self, held: Set<Job>, stalled: Set<Job> = Set()) 
 
 // Uses up the plan's first second, and returns how many bytes each job may move in it. Only the
 // `ready` jobs get any. The others' time is lent to them. `held` has the promises as they stood
-// before any were withdrawn for this second.
-pub fn Schedule.grant_second(edit self, ready: Set<Job>, held: Set<Job> = Set()) -> Shares {
+// before any were withdrawn for this second. Those `on_trial` get as little as they can, while
+// others have a use for it.
+pub fn Schedule.grant_second(
+  edit self,
+  ready: Set<Job>,
+  held: Set<Job> = Set(),
+  on_trial: Set<Job> = Set(),
+) -> Shares {
   spec second = old @plan.start()
 
   // **Sessions.** Nothing is granted that could still be moving in its scanner's session.
@@ -270,9 +279,10 @@ pub fn Schedule.grant_second(edit self, ready: Set<Job>, held: Set<Job> = Set())
   claim @plan.start() == second + 1 and identical(@plan.timetable, old @plan.timetable)
 
   @postpone_all_but(ready, held)
+  @hold_back(ready, on_trial)
   span = @plan.pop_second()
   borrowers = ready.keys().sorted_by(job => (not @promised.has(job), job.urgency()))
-  grants = with_spare_room(span, borrowers, @needs)
+  grants = with_spare_room(span, borrowers, @needs, on_trial)
   spec planned = @plan
   for job, bytes in grants.by_job {
     invariant @plan.start() == planned.start() and identical(@plan.timetable, planned.timetable)
@@ -293,7 +303,7 @@ pub fn Schedule.grant_second(edit self, ready: Set<Job>, held: Set<Job> = Set())
 }
 
 // Returns the shares of a span of one second, with its free room given to these jobs in turn.
-fn with_spare_room(span: Span, jobs: [Job], needs: Shares) -> Shares {
+fn with_spare_room(span: Span, jobs: [Job], needs: Shares, on_trial: Set<Job>) -> Shares {
   require span.period.end == span.period.start + 1
   claim result.total <= span.period.rate
   claim every job: Job { result.of(job) == 0 or not span.period.busy.has(job.scanner) }
@@ -307,7 +317,29 @@ fn with_spare_room(span: Span, jobs: [Job], needs: Shares) -> Shares {
     span.period.busy.has(job.scanner) or result.of(job) >= needs.of(job)
   }
 
+  // **Trials.** The free room takes a job on trial past a hundredth only once everybody else has
+  // had a whole turn.
+  spec hundredth = (span.period.rate + 99) / 100
+  claim every job in on_trial {
+    result.of(job) <= max(span.shares.of(job), hundredth) or every other in jobs {
+      span.period.busy.has(other.scanner)
+        or result.of(other) >= needs.of(other)
+        or (on_trial.has(other) and result.of(other) >= hundredth)
+    }
+  }
+
   var shares = span.shares
+  for job in jobs {
+    turn = if on_trial.has(job) {
+      span.period.rate.ceil_div(trial_divisor)
+    } else {
+      span.period.rate
+    }
+
+    top_up(edit shares, span.period, job, min(needs.of(job), turn))
+  }
+
+  // Only those on trial can want more.
   for job in jobs { top_up(edit shares, span.period, job, needs.of(job)) }
   shares
 }
@@ -345,6 +377,22 @@ fn Schedule.postpone_all_but(edit self, ready: Set<Job>, held: Set<Job>) {
   }
 
   @reinstate(at_stake, at_stake.difference(ready))
+}
+
+// Leaves the jobs on trial only as much of the first second as their promises can't do without.
+fn Schedule.hold_back(edit self, ready: Set<Job>, on_trial: Set<Job>) {
+  claim @plan.start() == old @plan.start() and identical(@plan.timetable, old @plan.timetable)
+  claim identical(@needs, old @needs) and identical(@promised, old @promised)
+  claim every job in @promised {
+    if not ready.has(job) and (old @plan).is_postponed(job) { @plan.is_postponed(job) }
+  }
+
+  jobs = @promised.intersection(on_trial).keys().sorted_by(job => job.urgency())
+
+  // Moving another job into that second is a last resort, since it then goes out of its turn.
+  for job in reverse jobs { _ = @plan.postpone(job, @promised) }
+  kept_out = @promised.difference(ready).union(on_trial)
+  for job in reverse jobs { _ = @plan.postpone(job, kept_out) }
 }
 
 // Plans `bytes` more for the job. If they can't all fit, it returns false, and the job is left

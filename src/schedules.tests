@@ -1,3 +1,4 @@
+import arrays
 import random
 import ./timetable { RateChange, Session }
 import ./worlds { all_fit, Bytes, can_move, FewScanners, rate_at, steady, Time, World }
@@ -87,22 +88,76 @@ test "a job whose last bytes are never confirmed loses its promise at its deadli
   expect not schedule.promised.has(first)
 }
 
+// ## Trials
+
+// A link of 250 bytes a second, a hundredth of which rounds up to 3.
+fn wider_link() -> Schedule {
+  Schedule(Frozen.of(Timetable { usual_rate: 250, changes: [], sessions: [] }), 0)
+}
+
+test "a job on trial has its turn even if a later one has filled all the time until its deadline" {
+  var schedule = wider_link()
+  patient = Job { ..second, deadline: 100 }
+  expect schedule.admit(patient, 10_000) and schedule.admit(first, 500)
+  grants = schedule.grant_second(Set.of([first, patient]), on_trial: Set.of([first]))
+  expect grants.of(first) == 3 and grants.of(patient) == 247
+}
+
+test "a job on trial gets what its promise can't do without, and its turn only tops that up" {
+  var schedule = wider_link()
+  patient = Job { ..second, deadline: 100 }
+  (vital, granted) = each((0, 3), (2, 3), (4, 4), (250, 250))
+  expect schedule.admit(first, 9 * 250 + vital) and schedule.admit(patient, 10_000)
+  grants = schedule.grant_second(Set.of([first, patient]), on_trial: Set.of([first]))
+  expect grants.of(first) == granted and grants.of(patient) == 250 - granted
+}
+
+test "a job on trial does without the first second if another can trade places with it" {
+  var schedule = wider_link()
+  expect schedule.admit(first, 1250) and schedule.admit(second, 1240)
+  grants = schedule.grant_second(Set.of([first, second]), on_trial: Set.of([first]))
+  expect grants.of(first) == 3 and grants.of(second) == 247
+}
+
+test "what's left after everybody's turn goes to those on trial, the promised ones first" {
+  var schedule = wider_link()
+  [later, sooner, lost_on_trial, lost] = arrays.map(
+    [(1, 60), (2, 50), (3, 5), (4, 6)],
+    ((serial, deadline)) => { Job { serial, scanner: 0, deadline } },
+  )
+
+  expect schedule.admit(later, 100) and schedule.admit(sooner, 100)
+  schedule.set_need(lost_on_trial, 100)
+  (need, expected) = each((20, [100, 100, 30]), (100, [100, 47, 3]), (500, [3, 3, 3]))
+  schedule.set_need(lost, need)
+  on_trial = [sooner, later, lost_on_trial]
+  grants = schedule.grant_second(Set.of(on_trial + [lost]), on_trial: Set.of(on_trial))
+  expect on_trial.map(job => grants.of(job)) == expected and grants.total == 250
+}
+
+// ## Against the model
+
 type Step =
   | admit(FewScanners, Time, Bytes)
   | set_need(u8, Bytes)
   | remove(u8)
   | replan(World)
-  | tick(stalls: [Bool; 4])
+  | tick(stalls: [Bool; 4], trials: [Bool; 4])
 
 // Grants a second, and checks it against the spec's words. Returns the promises that are left.
-fn check_second(edit schedule: Schedule, stalls: [Bool; 4]) -> List<(Job, Size)> {
+fn check_second(
+  edit schedule: Schedule,
+  stalls: [Bool; 4],
+  trials: [Bool; 4],
+) -> List<(Job, Size)> {
   before = schedule
   timetable = before.plan.timetable
   now = before.plan.start()
   jobs = Set.of(before.needs.by_job.keys()).union(before.promised).keys()
   absent = jobs.filter(job => stalls[job.serial % 4])
   ready = jobs.filter(job => not absent.has(job))
-  grants = schedule.grant_second(Set.of(ready))
+  on_trial = Set.of(jobs.filter(job => trials[job.serial % 4]))
+  grants = schedule.grant_second(Set.of(ready), on_trial: on_trial)
 
   expect absent.all(job => grants.of(job) == 0)
   expect ready.all(job => schedule.promised.has(job) == before.promised.has(job))
@@ -154,7 +209,7 @@ test "a promise is made or kept exactly when the model says that it fits" (
       }
       :remove(choice) if model.size > 0 => schedule.remove(model.remove(choice % model.size).0)
       :set_need(_, _) | :remove(_) => {}
-      :tick(stalls) => model = check_second(edit schedule, stalls)
+      :tick(stalls, trials) => model = check_second(edit schedule, stalls, trials)
       :replan(next) => {
         timetable = next.timetable()
         schedule.replan(timetable, now)
@@ -172,6 +227,7 @@ test "jobs that never stall are granted everything in time, whatever the others 
   world: World,
   requests: [(FewScanners, Time, Bytes); 6],
   stalls: [[Bool; 2]; 14],
+  trials: [Bool; 4],
 ) {
   var schedule = Schedule(world.timetable(), 0), steady_jobs = List<Job>()
   for now, stalled in stalls {
@@ -180,7 +236,7 @@ test "jobs that never stall are granted everything in time, whatever the others 
       if schedule.admit(job, bytes) and now % 2 == 1 { steady_jobs.push(job) }
     }
 
-    _ = check_second(edit schedule, [stalled[0], false, stalled[1], false])
+    _ = check_second(edit schedule, [stalled[0], false, stalled[1], false], trials)
     expect steady_jobs.all(job => job.deadline > now + 2 or schedule.needs.of(job) == 0)
   }
 }
@@ -212,7 +268,10 @@ test "the search misses no room among dozens of jobs" (seed: u64) {
       0 => schedule.replan(crowded_timetable(edit rng), now)
       1 => if rng.choice(promised) is some(job) { schedule.remove(job) }
       2 | 3 => if rng.choice(promised) is some(job) { schedule.set_need(job, rng.below(150)) }
-      4 | 5 => _ = schedule.grant_second(Set.of(promised.filter(_ => rng.below(3) > 0)))
+      4 | 5 => {
+        ready = Set.of(promised.filter(_ => rng.below(3) > 0))
+        _ = schedule.grant_second(ready, on_trial: Set.of(promised.filter(_ => rng.below(3) == 0)))
+      }
       else => {
         job = Job { serial, scanner: u8(rng.below(8)), deadline: now + rng.below(100) }
         if not schedule.admit(job, 1 + rng.below(120)) { refusals += 1 }
