@@ -88,15 +88,24 @@ pub type Pace = prompt | late(Duration) | trickle(Int)
 
 // Does all that the relay asks, until the transfer ends or the second `until` begins.
 pub fn Client.run(edit self, until: Int, pace: Pace = :prompt) {
-  while now() < until and @read_line(until) is some(line) {
-    match line.words().list() {
-      ["GO", ..] if @closed_in is not none => {}  // Its bytes can't leave.
-      ["GO", offset, count] => @send(contents(number(offset), number(count)), pace)
-      ["DATA", offset, count] => @receive(number(offset), number(count))
-      ["DONE"] | ["REFUSED", _] | ["ERR", ..] => return @notices.push(line)
-      else => @notices.push(line)
-    }
+  while now() < until and @read_line(until) is some(line) and @answer(line, pace) {}
+}
+
+// Answers a line if there's one, and otherwise lets a moment pass.
+pub fn Client.step(edit self) {
+  if @read_line(now()) is some(line) { _ = @answer(line, :prompt) } else { wait(20ms) }
+}
+
+// Returns false if the line ends the transfer.
+fn Client.answer(edit self, line: Str, pace: Pace) -> Bool {
+  match line.words().list() {
+    ["GO", ..] if @closed_in is not none => {}  // Its bytes can't leave.
+    ["GO", offset, count] => @send(contents(number(offset), number(count)), pace)
+    ["DATA", offset, count] => @receive(number(offset), number(count))
+    else => @notices.push(line)
   }
+
+  line.words().first() is not some("DONE" | "REFUSED" | "ERR")
 }
 
 fn Client.send(edit self, bytes: [u8], pace: Pace) {

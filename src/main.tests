@@ -573,6 +573,28 @@ test "a restart remembers what has arrived, and forgets what was canceled" {
   })
 }
 
+// Runs the ends until one of them has heard DONE.
+fn run_until_done(edit ends: [Client], until: Int) {
+  while not ends.any(end => end.notices.has("DONE")) {
+    expect clients.now() < until
+    for edit end in ends { end.step() }
+  }
+}
+
+test "a crash doesn't undo a DONE that an end has heard" {
+  with_thin_link(() => {
+    var ends = pair("ct", "ann", "log", 50_000, 600)
+    run_until_done(edit ends, 5)
+    kill()
+    start([])
+
+    var sender = ends[0].redial()
+    expect sender.read_line(20) == "DONE"
+    sender.write("SEND ann log 70000 {at(900)}\n")
+    expect sender.read_line(20) == "WAITING"
+  })
+}
+
 test "a transfer whose last receipt was cut off is still done after a restart" {
   with_relay(() => {
     var ends = pair("ct", "ann", "log", 100, 20)
