@@ -755,6 +755,51 @@ test "however its ends have resumed, the last promise that they heard survives a
   })
 }
 
+type Finish = last_receipt | nothing_to_move | resumed_with_all | sent_again
+
+// Brings ct's log to its finish, with a disk that's slow for the last step. Returns its ends, which
+// have yet to read DONE.
+fn finish_log(finish: Finish, disk_delay: Duration) -> List<Client> {
+  var ends = List<Client>()
+  if finish is not :nothing_to_move { ends = pair("ct", "ann", "log", 100, 600) }
+  if finish is :sent_again {
+    run(edit ends, 5)
+    ends = [ends[1].redial(0), ends[0].redial()].reversed()
+  }
+
+  set_disk_fault(:slow(disk_delay), optional: true)
+  match finish {
+    :nothing_to_move => ends = pair("ct", "ann", "log", 100, 600, has: 100)
+    :resumed_with_all => ends = redial(ends, has: 100)
+    :last_receipt | :sent_again => while ends[1].received.size < 100 {
+      expect clients.now() < 10
+      for edit end in ends { end.step() }
+    }
+  }
+
+  ends
+}
+
+test "however a transfer finishes, and whoever hears DONE first, that survives a power failure" (
+  finish: Finish,
+  disk_delay: Tenths,
+  pause: Tenths,
+  sender_asks_again: Bool,
+) {
+  with_relay(() => {
+    scenarios.wait(50ms * pause)
+    var ends = finish_log(finish, 200ms * disk_delay)
+    if sender_asks_again { ends[0] = ends[0].redial() }
+    run_until_done(edit ends, 30)
+    power_loss()
+    set_disk_fault(:ok)
+    start([])
+
+    var sender = ends[0].redial()
+    expect sender.read_line(60) == "DONE"
+  })
+}
+
 // This runs many times, each with a different fault inside `simulate`: a crash, a power loss, a
 // full disk or a failed sync.
 test "whatever fails, a promise that an end has heard keeps its time" {
