@@ -2,9 +2,8 @@
 
 ## Open questions
 1. **Should each party have a quota?** Today one party can take every connection with ends that wait forever, and a promised pair that has to dial in again then gets `ERR busy`. One scanner and one engineer can also take all 200 places. A quota needs to know the most that one engineer really sends at once.
-2. **Should `DONE` and `LOST` wait for the disk, as `PROMISED` does?** Today they don't, so a slow disk holds nothing up. But a crash in the next second undoes them. A finished transfer is then open again: it holds its time and its name, and an end that missed `DONE` waits for a partner that has gone, until someone cancels it or it's dropped.
-3. **Should a new transfer be planned from a few seconds ahead?** Today it's planned from the next second, even while its promise is being saved. If that takes about two seconds, prompt ends can be cut, or hear `PROMISED` and then `LOST`. Leaving a margin would make every earliest deadline that much later.
-4. **Is a timetable of 10,000 entries really needed?** With one, each edit stops the relay for 0.2 to 0.6 s, which comes out of the running transfers' two seconds. It's up to 2 s if dozens of promises are lost at once with 256 busy scanners, or if thousands of sessions overlap, and that can be an outage for everyone. The alternatives are a lower limit, or planning on another core while the old plan runs, which would delay a session that's booked for right now.
+2. **Should a new transfer be planned from a few seconds ahead?** Today it's planned from the next second, even while its promise is being saved. If that takes about two seconds, prompt ends can be cut, or hear `PROMISED` and then `LOST`. Leaving a margin would make every earliest deadline that much later.
+3. **Is a timetable of 10,000 entries really needed?** With one, each edit stops the relay for 0.2 to 0.6 s, which comes out of the running transfers' two seconds. It's up to 2 s if dozens of promises are lost at once with 256 busy scanners, or if thousands of sessions overlap, and that can be an outage for everyone. The alternatives are a lower limit, or planning on another core while the old plan runs, which would delay a session that's booked for right now.
 
 ## Rules that must always hold
 1. Nothing moves to or from my scanner during its booked sessions.
@@ -17,6 +16,7 @@
 8. Once a grant's two seconds are over, the relay neither takes in nor sends any more of its bytes.
 9. Once I've heard `CANCELED`, no end can start that transfer again while the cancel is remembered, even after a crash.
 10. Being on trial never costs me a promise if I keep up, and never leaves the link idle.
+11. With a working disk, a crash never undoes a `DONE` that I've heard.
 
 ## Other rules
 - The timetable is always obeyed. If a new session, a cut in capacity or an outage leaves too little time, promises are kept in the order in which they were made, and the ends of one that no longer fits are told that it's lost.
@@ -46,4 +46,5 @@
 - A new session counts as booked for right now if it overlaps the two seconds of a transfer's latest grant.
 - Bytes that a session or an outage takes back after their `GO`, but before their `GOT`, can cost only their own transfer its promise.
 - While the disk fails, promised transfers go on, and a new request or a cancel gets `ERR down`, even a request with the name of an earlier one. So does a receiver that resumes with less than it had confirmed, since that's a request for more time. It has still taken effect, but may not survive a restart.
+- `DONE` waits for as long as a save takes, even past the deadline, and even for an end that's asking again. A shutdown meanwhile hangs up without it.
 - A saved transfer is dropped at startup if its parties are no longer a scanner and an engineer.

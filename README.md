@@ -25,7 +25,8 @@ network's overhead. To edit the timetable while the relay runs, rename a new fil
 effect in about a second, or at once on SIGHUP. A file with a mistake is logged and ignored.
 
 Promises and cancels are saved in the data folder before they're answered, and survive a crash.
-Progress, `DONE` and `LOST` are saved once a second, so a crash can undo the latest of those.
+`DONE` waits for its save too. If that fails, it's sent anyway, and the failure is logged. Progress
+and `LOST` are saved once a second, so a crash can undo the latest of those.
 
 ## The protocol
 
@@ -141,7 +142,7 @@ scanner an end belongs to. They're about calls that return.
 - The receiver is handed exactly the bytes that were taken in from its own sender, once each and in
   order, beginning at its `has`. A receipt finishes a transfer only if its last byte was handed on.
 - `DONE` is only queued for a transfer that's recorded as arrived, with the terms that the end asked
-  for. That record is in memory until the next save.
+  for. That it then waits for the save is only tested.
 - Each byte is asked for, taken in and handed on only within the two seconds of its own grant.
 
 **Cuts**

@@ -20,7 +20,8 @@ pub data Transfer {
   size: Offset,
   confirmed: Offset,
   standing: Standing = :promised,
-  first_snapshot: Int = 0,  // An earlier snapshot would hold too little time for it.
+  // An earlier snapshot would hold too little time for it, or miss its arrival.
+  first_snapshot: Int = 0,
 }
 
 pub fn Transfer.terms(self) -> Terms { Terms { size: @size, deadline: @job.deadline } }
@@ -285,9 +286,10 @@ pub fn Ledger.rewind(edit self, route: Route, cause: Cause) -> Bool {
 }
 
 // The receiver has every byte. The transfer needn't be open, since it may have had nothing to move.
-pub fn Ledger.finish(edit self, route: Route, terms: Terms, scanner: Scanner) {
+pub fn Ledger.finish(edit self, route: Route, terms: Terms, scanner: Scanner, first_snapshot: Int) {
   claim @leaves_others_as_in(old self, route) and not @transfers.has(route)
   claim @arrived.get(route)?.terms() == terms
+  claim @arrived.get(route)?.first_snapshot == first_snapshot
 
   if @transfers.has(route) { @forget(route) }
   @arrived.remove(route)
@@ -300,7 +302,7 @@ pub fn Ledger.finish(edit self, route: Route, terms: Terms, scanner: Scanner) {
   // A new serial puts it after those that finished before it, whenever they were accepted.
   @last_serial += 1
   job = Job { serial: @last_serial, scanner, deadline: terms.deadline }
-  @arrived.put(route, Transfer { job, size: terms.size, confirmed: terms.size })
+  @arrived.put(route, Transfer { job, size: terms.size, confirmed: terms.size, first_snapshot })
 }
 
 pub fn Ledger.forget(edit self, route: Route) {

@@ -635,6 +635,8 @@ test "a slow disk doesn't hold up a transfer" {
     var ends = pair("ct", "ann", "log", 800, 10)
     set_disk_fault(:slow(3s))
     run(edit ends, 10)
+    expect ends[1].received == contents(0, 800)
+    run(edit ends, 15)  // DONE may wait for two syncs.
     expect ends[1].notices == ["PROMISED {at(10)}", "DONE"]
   })
 }
@@ -797,6 +799,47 @@ test "however a transfer finishes, and whoever hears DONE first, that survives a
 
     var sender = ends[0].redial()
     expect sender.read_line(60) == "DONE"
+  })
+}
+
+test "a shutdown doesn't let out a DONE that's still waiting for the disk" {
+  with_relay(() => {
+    var ends = finish_log(:last_receipt, each(1s, 3s, 20s))
+    _ = tasks.all(() => {
+      ends[0].run(60)
+      if ends[0].notices.has("DONE") { power_loss() }
+    }, send_sigterm)
+
+    set_disk_fault(:ok)
+    start([])
+    var sender = ends[0].redial()
+    expect sender.read_line(90) == "DONE" or not ends[0].notices.has("DONE")
+  })
+}
+
+test "the wait for DONE cuts nobody, and holds up no other transfer" {
+  with_relay(() => {
+    var ends = pair("ct", "ann", "log", 100, 3) + pair("bo", "mri", "update", 500, 8)
+    set_disk_fault(:slow(each(5s, 29s)))
+    run(edit ends, 5)
+    for end in ends { expect not end.notices.has("DONE") }
+
+    run(edit ends, 200)
+    expect ends[3].moved == List.filled_by(5, n => (2 + n, 100))
+    for end in ends {
+      expect end.notices.last() == "DONE" and end.closed_in is none
+    }
+  })
+}
+
+test "if an arrival can't be saved, that's logged, and its ends still hear DONE" {
+  with_relay(() => {
+    var ends = pair("ct", "ann", "log", 100, 3)
+    since = checkpoint()
+    set_disk_fault(each(scenarios.DiskFault.full, scenarios.DiskFault.error))
+    run(edit ends, 30)
+    for end in ends { expect end.notices.last() == "DONE" }
+    expect since.was_logged("can't save the arrival of")
   })
 }
 

@@ -580,6 +580,6 @@ pub fn Relay.confirm(edit self, edit tx: Tx, id: EndId, total: Offset) {
 
   both = @lines.at(route).ends()
   remove_line(edit @lines, edit @ends, route)
-  @ledger.finish(route, transfer.terms(), transfer.job.scanner)
+  @ledger.finish(route, transfer.terms(), transfer.job.scanner, @last_snapshot + 1)
   @tell(edit tx, both, :done)
 }

@@ -365,7 +365,7 @@ fn Relay.connect(edit self, edit tx: Tx, sender: EndId, receiver: EndId, scanner
   Request { route, terms, role } = copy @ends.at(receiver).request
   :receiver(has) = role else panic("the two ends have different roles")
   if has == terms.size {
-    @ledger.finish(route, terms, scanner)
+    @ledger.finish(route, terms, scanner, @last_snapshot + 1)
     return @tell(edit tx, both, :done)
   }
 

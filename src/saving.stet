@@ -66,8 +66,8 @@ pub fn save() {
   database.change(rules.no_caller(), (state, _) => state.update(snapshot))
 }
 
-// Returns once the promise to the transfer that's open on this route is on disk.
-pub fn save_promise(route: Route) {
+// Returns once the latest promise or arrival on this route is on disk.
+pub fn save_transfer(route: Route) {
   needed = shared_state.read(Shared, state => state.first_snapshot_of(route)) else return save()
   if database.state().snapshot_number >= needed { return }
 

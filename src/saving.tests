@@ -21,7 +21,7 @@ fn save_for_both_ends(gap: Duration) -> u8 {
 
         done_at = tasks.map([0s, gap], delay => {
           _ = tasks.sleep(delay)
-          save_promise(route)
+          save_transfer(route)
           expect last_saved().records.has(route)
           Clock.monotonic()
         })

@@ -18,9 +18,9 @@ fn Record.transfer(self, scanner: Scanner) -> Transfer {
   Transfer { job, size: @terms.size, confirmed: @confirmed, standing: @standing }
 }
 
-// The number of the first snapshot that holds all of an open transfer's time.
+// The number of the first snapshot that holds all of an open transfer's time, or else its arrival.
 pub fn Relay.first_snapshot_of(self, route: Route) -> Int? {
-  @ledger.transfers.get(route)?.first_snapshot
+  @ledger.transfers.get(route)?.first_snapshot else @ledger.arrived.get(route)?.first_snapshot
 }
 
 pub fn Relay.snapshot(edit self) -> Snapshot {

@@ -142,10 +142,14 @@ fn serve(edit connection: listener.Connection, id: EndId, request: Request) {
       match notice {
         :waiting | :lost(_) => connection.send(notice.line())
         :promised(_) => {
-          saving.save_promise(request.route)  // Nobody hears of a promise that a crash could undo.
+          saving.save_transfer(request.route)  // Nobody hears of a promise that a crash could undo.
           connection.send(notice.line())
         }
-        :refused(_) | :done => return connection.send(notice.line())
+        :refused(_) => return connection.send(notice.line())
+        :done => {
+          save_arrival(edit connection, request.route)
+          return connection.send(notice.line())
+        }
         :error(problem) => fail problem
       }
     }
@@ -154,6 +158,15 @@ fn serve(edit connection: listener.Connection, id: EndId, request: Request) {
       :sender => serve_sender(edit connection, id)
       :receiver(_) => serve_receiver(edit connection, id)
     }
+  }
+}
+
+// The bytes have arrived whether or not that can be saved, so a failure is only logged.
+fn save_arrival(edit connection: listener.Connection, route: Route) {
+  connection.flush()  // so that a LOST doesn't wait for the disk too
+  saving.save_transfer(route) catch e {
+    if tasks.is_canceled() { fail listener.EndReason.draining }  // The disk isn't at fault.
+    Log.line("can't save the arrival of {route}: {e}")
   }
 }
 
