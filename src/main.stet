@@ -13,7 +13,7 @@ import server/listener
 import server/saved_state
 import ./parties { Directory, Roster }
 import ./relay { Relay, Shared }
-import ./saving { database }
+import ./saving { ArrivalSaves, database }
 import ./seconds
 import ./talk
 import ./timetable_file
@@ -79,7 +79,10 @@ fn main() {
   data: Path = options.data?.path() else "data"
   with saved_state.Store = database.open_in(data) {
     state = Relay.restore(saving.last_saved(), directory.roster, timetable, seconds.now() + 1)
-    with Shared = relay.share(state), NewTransfers = Semaphore(1), OpenTransfers = Semaphore(1) {
+    with Shared = relay.share(state),
+        NewTransfers = Semaphore(1),
+        OpenTransfers = Semaphore(1),
+        ArrivalSaves = Semaphore(1) {
       database.upkeep().run(() => serve(options.listen, directory, timetable_path))
     }
   }

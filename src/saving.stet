@@ -1,5 +1,6 @@
 // Keeps a copy of the relay's transfers in the store. The relay itself runs from memory, so that
 // transfers go on while the disk is full.
+import semaphore { Semaphore }
 import shared_state
 import tasks
 import server/rules
@@ -76,6 +77,16 @@ pub fn save_transfer(route: Route) {
   database.change(rules.no_caller(), (state, _) => {
     if state.snapshot_number < needed { state.update(snapshot) }
   })
+}
+
+pub shared port ArrivalSaves = Semaphore
+
+// Hundreds of transfers can finish in one second, and a snapshot for each end would hold up the
+// others. So they take turns, and most find that the save before theirs has covered them.
+pub fn save_arrival(route: Route) {
+  needed = shared_state.read(Shared, state => state.first_snapshot_of(route))
+  if needed is some(number) and database.state().snapshot_number >= number { return }
+  semaphore.with_permit(ArrivalSaves, () => save_transfer(route))
 }
 
 // A failure here is only logged, since the next save makes up for it.

@@ -147,7 +147,7 @@ fn serve(edit connection: listener.Connection, id: EndId, request: Request) {
         }
         :refused(_) => return connection.send(notice.line())
         :done => {
-          save_arrival(edit connection, request.route)
+          wait_until_saved(edit connection, request.route)
           return connection.send(notice.line())
         }
         :error(problem) => fail problem
@@ -162,9 +162,9 @@ fn serve(edit connection: listener.Connection, id: EndId, request: Request) {
 }
 
 // The bytes have arrived whether or not that can be saved, so a failure is only logged.
-fn save_arrival(edit connection: listener.Connection, route: Route) {
+fn wait_until_saved(edit connection: listener.Connection, route: Route) {
   connection.flush()  // so that a LOST doesn't wait for the disk too
-  saving.save_transfer(route) catch e {
+  saving.save_arrival(route) catch e {
     if tasks.is_canceled() { fail listener.EndReason.draining }  // The disk isn't at fault.
     Log.line("can't save the arrival of {route}: {e}")
   }
