@@ -524,6 +524,24 @@ test "a canceled transfer can't be started again, though its name can be used wi
   })
 }
 
+// ## Connections
+
+fn hello(connection: Str, party: Str) -> Text {
+  send(connection, "HELLO {party}-0123456789abcdef\n")
+}
+
+test "a party can't have more than 500 connections, and that doesn't keep another out" {
+  with_relay(() => {
+    for answer in tasks.map_index(500, n => hello("ct {n}", "ct")) { expect answer == "OK ct\n" }
+    reply = write_bytes("extra", "HELLO ct-0123456789abcdef\n", 1s)
+    expect reply.bytes() == "ERR busy\n" and reply.is_closed()
+    expect hello("mri", "mri") == "OK mri\n"
+
+    close("ct 7")
+    expect hello("next", "ct") == "OK ct\n" and hello("last", "ct") == "ERR busy\n"
+  })
+}
+
 // ## Restarts
 
 test "a promise survives a power failure, and its transfer resumes" {
