@@ -542,6 +542,56 @@ test "a party can't have more than 500 connections, and that doesn't keep anothe
   })
 }
 
+// What becomes of a connection after it has signed in.
+type Fate = hangs_up | falls_silent | bad_line | long_line | waits | dials_again | is_cut | finishes
+
+// Takes the party's last place, and expects it to be held until the connection has met its fate.
+fn use_last_place(party: Str, peer: Str, name: Str, fate: Fate) {
+  request = "SEND {peer} {name} 100 {at(9000)}\n"
+  expect hello(name, party) == "OK {party}\n"
+  if fate is :waits | :dials_again | :is_cut | :finishes {
+    expect send(name, request) == "WAITING\n"
+  }
+
+  if fate is :finishes {
+    var receiver = dial(peer, "RECEIVE {party} {name} 100 {at(9000)} 100")
+    expect receiver.read_line(clients.now() + 5) == "DONE"
+  }
+
+  expect hello("{name} extra", party) == "ERR busy\n"
+  match fate {
+    :hangs_up | :waits | :finishes => close(name)
+    :falls_silent => scenarios.wait(61s)
+    :bad_line => expect send(name, "nonsense\n") == "ERR syntax\n"
+    :long_line => expect send(name, "x".repeat(2000)) == "ERR syntax\n"
+    :dials_again => {
+      // An end that's turned away replaces nobody.
+      expect send("{name} again", "HELLO {party}-0123456789abcdef\n{request}") == "ERR busy\n"
+      expect send(name, "") == ""
+      close(name)
+    }
+    :is_cut => {
+      var receiver = dial(peer, "RECEIVE {party} {name} 100 {at(9000)} 0")
+      receiver.freeze(clients.now() + 5)
+      expect receiver.closed_in is not none
+    }
+  }
+}
+
+test "whatever a party's connections do, each has one of its 500 places until it ends" (
+  is_scanner: Bool,
+  fates: [Fate; 8],
+) {
+  with_relay(() => {
+    (party, peer) = if is_scanner { ("ct", "ann") } else { ("ann", "ct") }
+    _ = tasks.map_index(499, n => {
+      send("{n}", "HELLO {party}-0123456789abcdef\nSEND {peer} waiting{n} 1 {at(9000)}\n")
+    })
+
+    for n, fate in fates[..] + [Fate.hangs_up] { use_last_place(party, peer, "log{n}", fate) }
+  })
+}
+
 // ## Restarts
 
 test "a promise survives a power failure, and its transfer resumes" {
