@@ -1,9 +1,8 @@
 # Notes
 
 ## Open questions
-1. **Should each party have a quota?** Today one party can take every connection with ends that wait forever, and a promised pair that has to dial in again then gets `ERR busy`. One scanner and one engineer can also take all 200 places. A quota needs to know the most that one engineer really sends at once.
-2. **Should a new transfer be planned from a few seconds ahead?** Today it's planned from the next second, even while its promise is being saved. If that takes about two seconds, prompt ends can be cut, or hear `PROMISED` and then `LOST`. Leaving a margin would make every earliest deadline that much later.
-3. **Is a timetable of 10,000 entries really needed?** With one, each edit stops the relay for 0.2 to 0.6 s, which comes out of the running transfers' two seconds. It's up to 2 s if dozens of promises are lost at once with 256 busy scanners, or if thousands of sessions overlap, and that can be an outage for everyone. The alternatives are a lower limit, or planning on another core while the old plan runs, which would delay a session that's booked for right now.
+1. **Should a new transfer be planned from a few seconds ahead?** Today it's planned from the next second, even while its promise is being saved. If that takes about two seconds, prompt ends can be cut, or hear `PROMISED` and then `LOST`. Leaving a margin would make every earliest deadline that much later.
+2. **Is a timetable of 10,000 entries really needed?** With one, each edit stops the relay for 0.2 to 0.6 s, which comes out of the running transfers' two seconds. It's up to 2 s if dozens of promises are lost at once with 256 busy scanners, or if thousands of sessions overlap, and that can be an outage for everyone. The alternatives are a lower limit, or planning on another core while the old plan runs, which would delay a session that's booked for right now.
 
 ## Rules that must always hold
 1. Nothing moves to or from my scanner during its booked sessions.
@@ -39,7 +38,7 @@
 - Only an open transfer can be canceled, so a second cancel hears `ERR unknown`.
 - The last 1,000 transfers to finish are remembered, so an end that missed `DONE` hears it as soon as it asks again.
 - A transfer with nothing to move is done at once, whatever its deadline.
-- A second connection for the same end of a transfer replaces the first.
+- A second connection for the same end of a transfer replaces the first. It needs one of its party's 500 places to do that.
 - A grant's two seconds count from the start of its second, even if a slow disk holds up the first `GO`. One that's taken back before its `GO` cuts nobody.
 - An end that hangs up with bytes in flight, even by a half close, or that sends a line that's too long, is cut at once.
 - An end that goes on sending after an `ERR` is cut within a second.

@@ -107,6 +107,9 @@ held. While the relay's process is frozen, its cuts wait too.
 The limits are 200 open transfers of up to 1 TB, 256 scanners, 10,000 timetable entries and
 125 MB a second. The last 1,000 cancels are remembered.
 
+A party may have 500 signed-in connections at once, and one more hears `ERR busy` in place of `OK`.
+There's no quota on the open transfers.
+
 ## What's proved
 
 The proofs cover the relay's state and each change that a connection, the clock or a new timetable

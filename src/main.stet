@@ -12,6 +12,7 @@ import tasks
 import server/listener
 import server/saved_state
 import ./parties { Directory, Roster }
+import ./quotas { Places, Quotas }
 import ./relay { Relay, Shared }
 import ./saving { ArrivalSaves, database }
 import ./seconds
@@ -82,7 +83,8 @@ fn main() {
     with Shared = relay.share(state),
         NewTransfers = Semaphore(1),
         OpenTransfers = Semaphore(1),
-        ArrivalSaves = Semaphore(1) {
+        ArrivalSaves = Semaphore(1),
+        Places = Quotas() {
       database.upkeep().run(() => serve(options.listen, directory, timetable_path))
     }
   }

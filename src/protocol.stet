@@ -74,7 +74,7 @@ fn parse_offset(word: Str) -> Offset? { Offset.of(try word.parse_digits(10)) }
 pub type Problem =
   | syntax
   | token
-  | busy
+  | busy             // The relay or this party has too many connections, or sign-ins are throttled.
   | peer             // The two parties aren't a scanner and an engineer.
   | mismatch(Terms)  // The other end, or an open transfer of that name, has these terms.
   | full             // Too many transfers are open.

@@ -7,6 +7,7 @@ import server/listener
 import ./parties { Directory, Name, Scanner }
 import ./pipes { Chunk }
 import ./protocol { Notice, Problem, Request, Role, Route }
+import ./quotas { Places }
 import ./relay { EndId, Shared }
 import ./saving
 import ./seconds
@@ -27,6 +28,8 @@ pub const options: listener.Options = listener.Options {
 pub fn handle_connection(edit connection: listener.Connection, directory: Directory) {
   {
     party = sign_in(edit connection, directory)
+    _place = Places.take_place(party) else fail Problem.busy
+    connection.send("OK {party}\n")
     loop { run_command(edit connection, party, directory) }
   } catch e {
     match e {
@@ -50,10 +53,7 @@ fn sign_in(edit connection: listener.Connection, directory: Directory) -> Name {
   greeting = read_line(edit connection)
   token = greeting.strip_prefix("HELLO ") else fail Problem.syntax
   match directory.sign_in(connection.socket, token) {
-    :valid(party) => {
-      connection.send("OK {party}\n")
-      party
-    }
+    :valid(party) => party
     :invalid => fail Problem.token
     :try_later => fail Problem.busy
   }
