@@ -322,30 +322,61 @@ fn with_spare_room(span: Span, jobs: [Job], needs: Shares, on_trial: Set<Job>) -
   spec hundredth = (span.period.rate + 99) / 100
   claim every job in on_trial {
     result.of(job) <= max(span.shares.of(job), hundredth) or every other in jobs {
-      span.period.busy.has(other.scanner)
-        or result.of(other) >= needs.of(other)
-        or (on_trial.has(other) and result.of(other) >= hundredth)
+      has_had_its_turn(other, result, span.period, needs, on_trial)
     }
   }
 
+  trial_turn = span.period.rate.ceil_div(trial_divisor)
   var shares = span.shares
-  for job in jobs {
-    turn = if on_trial.has(job) {
-      span.period.rate.ceil_div(trial_divisor)
-    } else {
-      span.period.rate
-    }
+  for at, job in jobs {
+    invariant every it in on_trial { shares.of(it) <= max(span.shares.of(it), hundredth) }
+    invariant shares.total == span.period.rate
+      or every it in jobs[..at] { has_had_its_turn(it, shares, span.period, needs, on_trial) }
 
-    top_up(edit shares, span.period, job, min(needs.of(job), turn))
+    turn = if on_trial.has(job) { min(needs.of(job), trial_turn) } else { needs.of(job) }
+    top_up(edit shares, span.period, job, turn)
   }
 
   // Only those on trial can want more.
-  for job in jobs { top_up(edit shares, span.period, job, needs.of(job)) }
+  spec after_turns = shares
+  for at, job in jobs {
+    invariant shares.total == span.period.rate or every it in jobs[..at] {
+      span.period.busy.has(it.scanner) or shares.of(it) >= needs.of(it)
+    }
+
+    invariant every it: Job { shares.of(it) >= after_turns.of(it) }
+    invariant if after_turns.total == span.period.rate { identical(shares, after_turns) }
+
+    top_up(edit shares, span.period, job, needs.of(job))
+  }
+
   shares
+}
+
+spec fn has_had_its_turn(
+  job: Job,
+  shares: Shares,
+  period: Period,
+  needs: Shares,
+  on_trial: Set<Job>,
+) -> Bool {
+  period.busy.has(job.scanner)
+    or shares.of(job) >= needs.of(job)
+    or (on_trial.has(job) and shares.of(job) * 100 >= period.rate)
 }
 
 // Brings the job's share of one second up to `bytes`, as far as there's room.
 fn top_up(edit shares: Shares, period: Period, job: Job, bytes: Size) {
+  require shares.total <= period.rate
+  claim (old shares).total <= shares.total <= period.rate
+  claim every other: Job { other == job or shares.of(other) == (old shares).of(other) }
+  claim (old shares).of(job) <= shares.of(job) <= max((old shares).of(job), bytes)
+  claim if period.busy.has(job.scanner) or (old shares).total == period.rate {
+    identical(shares, old shares)
+  } else {
+    shares.total == period.rate or shares.of(job) >= bytes
+  }
+
   if period.busy.has(job.scanner) or shares.of(job) >= bytes { return }
   shares.add(job, min(bytes - shares.of(job), period.rate - shares.total))
 }
