@@ -430,6 +430,29 @@ test "however an end stalls, its bytes stay out of sessions and out of others' t
   })
 }
 
+test "a promise that one timetable has ended isn't given back by the next" {
+  with_thin_link(() => {
+    var ends = pair("ann", "ct", "update", 500_000, 30) + pair("bo", "mri", "patch", 500_000, 600)
+    change_timetable("{thin_link()}\nsession ct {at(0)} {at(60)}")
+    run(edit ends[..2], 1)
+    for end in ends[..2] { expect end.notices.last() == "LOST timetable" }
+
+    for line in ["WAITING", "PROMISED {at(600)}", "GO 0 50000"] {
+      expect ends[2].read_line(2) == line
+    }
+
+    change_timetable("{thin_link()}\nsession mri {at(0)} {at(60)}")
+    ends[2].freeze(2)
+    expect ends[2].closed_in == 1
+
+    var resumed = redial(ends[..2], has: 0)
+    run(edit resumed, 30)
+    for end in resumed {
+      expect end.notices.last_items(2) == ["LOST timetable", "DONE"]
+    }
+  })
+}
+
 // ## Trials
 
 // Answers nothing until both ends have been cut, and then dials in again.
