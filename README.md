@@ -137,6 +137,7 @@ scanner an end belongs to. They're about calls that return.
 - A request, a cancel, a hang-up or a receipt changes no other transfer's promise, progress or bytes.
 - A pair that's keeping up isn't cut, and keeps its promise, whoever else stalls. Only a cancel, an
   outage or a new timetable can take that away.
+- A promise that has been lost stays lost, for the same cause, for as long as the relay runs.
 
 **Bytes**
 
@@ -176,7 +177,7 @@ keeps its saved promises when it's started again.
   a new timetable would fit beside those that are kept. These are compared with a brute-force model.
   That the search passes its checks is also tried on dozens of transfers at once.
 - That the right number of bytes is given back to the schedule before it plans afresh for a new
-  timetable or an outage, which decides whose promise goes. And that a lost promise stays lost.
+  timetable or an outage, which decides whose promise goes.
 - That ends are woken, and hear `LOST`, `DONE` and each `ERR` when they should, and that what an end
   sends or confirms after its pair has broken up counts against what it owes.
 - Reading the timetable, signing in, telling which party is the scanner, starting each second on

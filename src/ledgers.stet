@@ -103,6 +103,15 @@ pub spec fn Ledger.leaves_others_as_in(self, before: Ledger, route: Route) -> Bo
   }
 }
 
+// Whether each transfer that had lost its promise, and is still open, is lost for the same cause.
+pub spec fn Ledger.keeps_the_losses_of(self, before: Ledger) -> Bool {
+  every route: Route {
+    if before.transfers.get(route) is some(was) and @transfers.get(route) is some(transfer) {
+      was.standing is :promised or transfer.standing == was.standing
+    }
+  }
+}
+
 pub spec fn Ledger.differs_only_in_trials(self, before: Ledger) -> Bool {
   identical(self, Ledger { ..before, on_trial: @on_trial })
 }
@@ -384,6 +393,8 @@ pub fn Ledger.replan(
 pub fn Ledger.reinstate(edit self, held: Set<Job>, cause: Cause) {
   claim @has_the_time_of(old self) and @has_the_transfers_of(old self)
   claim identical(@schedule.needs, old @schedule.needs)
+  claim have_new_standings(@transfers, old @transfers, @schedule.promised, cause)
+  claim every job in @schedule.promised { (old @schedule).promised.has(job) or held.has(job) }
 
   @schedule.edit_value(schedule => schedule.reinstate(held))
   update_standings(edit @transfers, @schedule.promised, cause)

@@ -115,7 +115,7 @@ spec fn is_cut_off(ends: Table<EndId, End>, line: Line) -> Bool {
 // Takes back the grants of the lines that are late, and returns the jobs of the others.
 fn Relay.drop_late_grants(edit self, edit tx: Tx, now: Second) -> Set<Job> {
   claim @ledger.has_the_time_of(old @ledger) and @ledger.has_the_transfers_of(old @ledger)
-  claim has_the_ends_of(@ends, old @ends)
+  claim has_the_ends_of(@ends, old @ends) and @ledger.keeps_the_losses_of(old @ledger)
   claim every route: Route { @is_sorted_out(old self, route, now) }
   claim are_jobs_of_lines(result, old @ledger, old @lines, now)
   claim every route: Route {
@@ -129,7 +129,7 @@ fn Relay.drop_late_grants(edit self, edit tx: Tx, now: Second) -> Set<Job> {
   routes = tables.keys(@lines)
   for at, route in routes {
     invariant @ledger.has_the_time_of(old @ledger) and @ledger.has_the_transfers_of(old @ledger)
-    invariant has_the_ends_of(@ends, old @ends)
+    invariant has_the_ends_of(@ends, old @ends) and @ledger.keeps_the_losses_of(old @ledger)
     invariant every it: Route {
       if routes[..at].has(it) {
         @is_sorted_out(old self, it, now)
@@ -160,7 +160,7 @@ fn Relay.take_back_grants(edit self, edit tx: Tx, route: Route) {
   require @lines.has(route)
   claim has_stopped(@lines, @ends, route, (old @lines).at(route))
   claim @leaves_others_as_in(old self, route) and has_the_ends_of(@ends, old @ends)
-  claim @ledger.has_the_transfers_of(old @ledger)
+  claim @ledger.has_the_transfers_of(old @ledger) and @ledger.keeps_the_losses_of(old @ledger)
 
   stop_line(edit @lines, edit @ends, edit @ledger, edit tx, route, :stalled)
   prove every id: EndId {
@@ -182,6 +182,13 @@ fn Relay.grant_second(edit self, edit tx: Tx, ready: Set<Job>, held: Set<Job>, c
   claim @ledger.schedule.plan.start() == second + 1
   claim identical(@ledger.schedule.plan.timetable, old @ledger.schedule.plan.timetable)
   claim only_notices_differ(@ends, old @ends) and @is_within_capacity(second)
+  claim @ledger.has_the_transfers_of(old @ledger)
+  claim every route: Route {
+    if (old @ledger).transfers.get(route) is some(was) and was.standing is :lost(_) {
+      held.has(was.job) or @ledger.transfers.get(route) == was
+    }
+  }
+
   claim every route: Route {
     if (old @lines).get(route) is some(was) {
       @lines.get(route) is some(line) and line.carries_on_from(was)
@@ -317,6 +324,7 @@ fn Relay.replan(
     and @ledger.schedule.plan.start() == start
   claim @ledger.has_the_transfers_of(old @ledger) and has_the_ends_of(@ends, old @ends)
   claim have_stopped(@lines, @ends, old @lines, interrupted)
+  claim @ledger.keeps_the_losses_of(old @ledger)
 
   // Bytes that either end is sitting on are left out, so that they can cost only its own promise.
   var returned = Shares.new()
@@ -339,7 +347,7 @@ fn Relay.replan(
   for at, route in interrupted {
     invariant identical(@ledger.schedule.plan.timetable, old timetable)
       and @ledger.schedule.plan.start() == start
-    invariant @ledger.has_the_transfers_of(old @ledger)
+    invariant @ledger.has_the_transfers_of(old @ledger) and @ledger.keeps_the_losses_of(old @ledger)
     invariant every it: Route { interrupted[at..].has(it) or is_in_step(@ledger, @lines, it) }
 
     _ = @ledger.rewind(route, cause)

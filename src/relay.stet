@@ -108,6 +108,8 @@ pub type Relay {
       }
     }
   }
+  // **Losses.** A promise that was lost before a change began isn't given back by it.
+  claim every pub method { @ledger.keeps_the_losses_of(old @ledger) }
   // **Cancels.** Only later cancels can make the relay forget one.
   claim every pub method except [cancel] { identical(@ledger.cancels, old @ledger.cancels) }
 
@@ -220,9 +222,15 @@ fn Relay.tell(edit self, edit tx: Tx, ids: [EndId], notice: Notice) {
   }
 
   claim identical(self, Relay { ..old self, ends: @ends }) and only_notices_differ(@ends, old @ends)
+  claim if ids is [id] and (old @ends).get(id) is some(was) {
+    @ends.get(id)?.notices == was.notices + [notice]
+  }
 
-  for id in ids {
+  for at, id in ids {
     invariant only_notices_differ(@ends, old @ends)
+    invariant if ids is [only] and (old @ends).get(only) is some(was) {
+      @ends.get(only)?.notices == if at == 0 { was.notices } else { was.notices + [notice] }
+    }
 
     @ends.at_to_edit(id).notices.push(notice)
     tx.wake_all(news_for(id))
@@ -355,6 +363,7 @@ fn Relay.connect(edit self, edit tx: Tx, sender: EndId, receiver: EndId, scanner
 
   spec asked = (old @ends).at(receiver).request
   claim @leaves_others_as_in(old self, asked.route) and only_notices_differ(@ends, old @ends)
+  claim @ledger.keeps_the_losses_of(old @ledger)
 
   // The bytes resume from what the receiver says that it has.
   claim if @lines.get(asked.route) is some(line) {
@@ -435,6 +444,7 @@ fn Relay.hang_up(edit self, edit tx: Tx, route: Route) {
   claim @leaves_others_as_in(old self, route) and has_the_ends_of(@ends, old @ends)
   claim not @lines.has(route) and identical(@waiting, old @waiting) and @last_end == old @last_end
   claim @ledger.transfers.get(route)?.terms() == (old @ledger).transfers.get(route)?.terms()
+  claim @ledger.keeps_the_losses_of(old @ledger)
   claim every id: EndId {
     if is_seated(old @ends, id, route) and not (old @lines).at(route).ends().has(id) {
       is_seated(@ends, id, route)
@@ -534,7 +544,7 @@ fn Relay.drop_abandoned(edit self, edit tx: Tx, now: Second) {
   claim every route: Route {
     identical(@lines.get(route), (old @lines).get(route))
       and (@ledger.transfers.get(route) == (old @ledger).transfers.get(route)
-        or (old self).is_abandoned(route, now))
+        or ((old self).is_abandoned(route, now) and not @ledger.transfers.has(route)))
   }
 
   abandoned = tables.keys_where(@ledger.transfers, (route, transfer) => {
@@ -545,7 +555,8 @@ fn Relay.drop_abandoned(edit self, edit tx: Tx, now: Second) {
     invariant @ledger.has_the_time_of(old @ledger) and has_the_ends_of(@ends, old @ends)
     invariant every it: Route {
       identical(@lines.get(it), (old @lines).get(it))
-        and (@ledger.transfers.get(it) == (old @ledger).transfers.get(it) or abandoned.has(it))
+        and (@ledger.transfers.get(it) == (old @ledger).transfers.get(it)
+          or (abandoned.has(it) and not @ledger.transfers.has(it)))
     }
 
     tx.log_after_commit("{route} was abandoned")
