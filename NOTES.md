@@ -1,8 +1,7 @@
 # Notes
 
 ## Open questions
-1. **Should a new transfer be planned from a few seconds ahead?** Today it's planned from the next second, even while its promise is being saved. If that takes about two seconds, prompt ends can be cut, or hear `PROMISED` and then `LOST`. Leaving a margin would make every earliest deadline that much later.
-2. **Is a timetable of 10,000 entries really needed?** With one, each edit stops the relay for 0.2 to 0.6 s, which comes out of the running transfers' two seconds. It's up to 2 s if dozens of promises are lost at once with 256 busy scanners, or if thousands of sessions overlap, and that can be an outage for everyone. The alternatives are a lower limit, or planning on another core while the old plan runs, which would delay a session that's booked for right now.
+None.
 
 ## Rules that must always hold
 1. Nothing moves to or from my scanner during its booked sessions.

@@ -110,6 +110,17 @@ The limits are 200 open transfers of up to 1 TB, 256 scanners, 10,000 timetable 
 A party may have 500 signed-in connections at once, and one more hears `ERR busy` in place of `OK`.
 There's no quota on the open transfers.
 
+**A slow disk can harm a new pair.** Its transfer is planned from the next second, but it hears
+nothing until its promise is saved, so that wait can come out of its first grant's two seconds. A
+save that takes about two seconds can cut even ends that answer at once, or cost them a promise that
+has no slack. A save may have to wait for one that's under way, so keep the disk's syncs well under a
+second.
+
+**An edit of a large timetable stops the relay** while it plans afresh, and that comes out of the
+running transfers' two seconds. With 10,000 entries, it takes 0.2 to 0.6 s. We've measured 4 s when
+dozens of promises were lost at once with 256 busy scanners, and when thousands of sessions
+overlapped. A stop of over a second can be an outage for everyone.
+
 ## What's proved
 
 The proofs cover the relay's state and each change that a connection, the clock or a new timetable
