@@ -1,11 +1,12 @@
 #!/usr/bin/env python3
 """Runs the built relay on real sockets and the real clock, at the largest sizes that it allows."""
+import asyncio
 import calendar
 import os
 import random
 import time
 
-from ends import SCANNERS, finish, request, run_checks, stamp, start, stop
+from ends import PORT, SCANNERS, End, finish, request, run_checks, stamp, start, stop, token
 
 
 async def a_promise_survives_a_kill_and_waits_for_a_session():
@@ -80,8 +81,70 @@ async def the_fastest_link_is_carried():
     stop(server)
 
 
+async def answer_to(line):
+    end = await End().dial("ann", line)
+    answer = await end.line()
+    end.writer.close()
+    return answer
+
+
+async def the_most_cancels_and_arrivals_survive_a_kill():
+    now = int(time.time())
+    timetable = ["capacity 1000000", f"session scanner0 {stamp(now)} {stamp(now + 1000)}"]
+    server = start("remembered", timetable)
+    names, deadline = [f"{n:0128}" for n in range(1001)], now + 2000
+
+    async def cancel_and_reuse(name):
+        _, canceled = await request("scanner0", name, 1, deadline)
+        assert await answer_to(f"CANCEL ann scanner0 {name}") == ["CANCELED"]
+        answer, arrived = await request("scanner0", name, 0, deadline)
+        assert answer == ["DONE"], answer
+        for end in canceled + arrived:
+            end.writer.close()
+
+    await cancel_and_reuse(names[0])
+    for at in range(1, 1001, 20):
+        await asyncio.gather(*map(cancel_and_reuse, names[at : at + 20]))
+
+    # A session holds these back, so that they finish together and all wait for the disk at once.
+    last = [await request("scanner0", name, 2, deadline) for name in names[:200]]
+    with open("timetable.new", "w") as file:
+        file.write(timetable[0])
+    os.rename("timetable.new", "timetable")
+    await finish([end for _, ends in last for end in ends])
+    server.kill()
+    server.wait()
+    for _, ends in last:
+        for end in ends:
+            end.writer.close()
+
+    server = start("remembered", timetable)
+    for name in names:
+        answer = await answer_to(f"SEND scanner0 {name} 1 {stamp(deadline)}")
+        assert answer == (["WAITING"] if name == names[0] else ["ERR", "canceled"]), answer
+    for name in names[:200]:
+        assert await answer_to(f"SEND scanner0 {name} 2 {stamp(deadline)}") == ["DONE"]
+    stop(server)
+
+
+async def a_party_has_500_connections():
+    server = start("quota", ["capacity 1000"])
+    held = [await End().dial("scanner0") for _ in range(500)]
+    reader, writer = await asyncio.open_connection("127.0.0.1", PORT)
+    writer.write(f"HELLO {token('scanner0')}\n".encode())
+    assert await reader.read() == b"ERR busy\n"
+    await End().dial("scanner1")
+
+    held[0].writer.write_eof()
+    await held[0].reader.read()
+    await End().dial("scanner0")
+    stop(server)
+
+
 run_checks(
     a_promise_survives_a_kill_and_waits_for_a_session,
     the_most_transfers_fit_around_the_longest_timetable,
     the_fastest_link_is_carried,
+    the_most_cancels_and_arrivals_survive_a_kill,
+    a_party_has_500_connections,
 )
