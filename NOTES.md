@@ -1,7 +1,8 @@
 # Notes
 
 ## Open questions
-None.
+1. **Is a cut of one end enough for a trial?** The ticket says "a transfer whose pair has been cut". Today it is, even if the pair had already broken up, or a frozen sender could dodge its trial by hanging up or dialing in again just before each cut. So an end that drops with bytes in flight also costs its transfer a second at a hundredth.
+2. **Should those on trial have a limit between them?** Today each has its own hundredth, so a hundred frozen senders with earlier deadlines can still take all of the spare time. And a sender that confirms its hundredth and then freezes again has two whole seconds each time. Neither costs anyone else a promise.
 
 ## Rules that must always hold
 1. Nothing moves to or from my scanner during its booked sessions.
@@ -26,7 +27,7 @@ None.
 - Requests and cancels that arrive together are answered in turn, so a large burst can take some seconds. Those about an open transfer don't wait behind new ones.
 - A transfer that's accepted can first move in the next whole second.
 - Time that the plan leaves spare goes first to promised transfers, and then to those that have lost their promises, each by earliest deadline.
-- A cut of either end puts its transfer on trial, whatever the cause, and even if the pair had already broken up. A hang-up after which nobody is cut doesn't.
+- A cut of either end puts its transfer on trial, even if it's for a session or an outage. A hang-up after which nobody is cut doesn't.
 - Only a `GOT` from a pair that's still connected ends a trial. Resuming with a higher `has` doesn't.
 - If transfers on trial can't all do without a second, the one with the latest deadline gives way first.
 - To change a transfer's terms, or to get a new promise for a lost one, cancel it and ask again with other terms, such as a different deadline. The receiver's `has` keeps its progress.

@@ -68,8 +68,8 @@ seconds, counted from the start of that second. So the last `GO` comes two secon
 or a deadline. Ends that keep up aren't cut for waiting, however long their turn takes.
 
 If either end drops, the other gets `ERR peer_left`. The promise stands for as long as it still fits,
-so both should send the same request again until they hear `DONE`. `End` in test/ends.py shows one
-connection's part in 30 lines.
+so both should send the same request again until they hear `DONE` or `ERR canceled`. `End` in
+test/ends.py shows one connection's part in 30 lines.
 
 ### Cuts
 
@@ -134,8 +134,8 @@ scanner an end belongs to. They're about calls that return.
   byte, and that byte is taken in or handed on, only if no session overlaps the time that it has left.
 - One second's grants to all the connected pairs never add up to more than the timetable's capacity
   for that second, as it stood when they were granted.
-- The link's whole capacity is granted whenever a pair that's keeping up could use more, unless the
-  relay has just had an outage.
+- The link's whole capacity is granted whenever a pair that's keeping up could use more, even one
+  that's on trial, unless the relay has just had an outage.
 
 **Promises**
 
@@ -146,9 +146,15 @@ scanner an end belongs to. They're about calls that return.
 - A connected pair that still has its promise has been granted every byte two seconds before its
   deadline. Each pair is given its own transfer's grant, for the present second.
 - A request, a cancel, a hang-up or a receipt changes no other transfer's promise, progress or bytes.
-- A pair that's keeping up isn't cut, and keeps its promise, whoever else stalls. Only a cancel, an
-  outage or a new timetable can take that away.
+- A pair that's keeping up isn't cut, and keeps its promise, whoever else stalls and even if it's on
+  trial. Only a cancel, an outage or a new timetable can take that away.
 - A promise that has been lost stays lost, for the same cause, for as long as the relay runs.
+
+**Cancels**
+
+- No transfer is open while a cancel of it is remembered. A request for one has just `ERR canceled`
+  queued for it, and changes no transfer.
+- While the relay runs, each cancel is remembered until later ones have taken all of the places.
 
 **Bytes**
 
@@ -189,13 +195,18 @@ keeps its saved promises when it's started again.
   That the search passes its checks is also tried on dozens of transfers at once.
 - That the right number of bytes is given back to the schedule before it plans afresh for a new
   timetable or an outage, which decides whose promise goes.
+- When a trial begins and ends, and that a transfer on trial is planned no more of a second than its
+  promise can't do without. Given those, it's proved that spare time takes it past a hundredth only
+  after everybody's turn. The order of the turns is only tested.
 - That ends are woken, and hear `LOST`, `DONE` and each `ERR` when they should, and that what an end
   sends or confirms after its pair has broken up counts against what it owes.
-- Reading the timetable, signing in, telling which party is the scanner, starting each second on
-  time, and moving the bytes between the sockets and the relay's state.
+- Reading the timetable, signing in, counting a party's connections, telling which party is the
+  scanner, starting each second on time, and moving the bytes between the sockets and the relay's
+  state.
 - That a burst of requests doesn't hold up the transfers that are running. The proofs would count that
   as an outage.
 - The resets themselves, and that a transfer resumes exactly after one. test/cuts.py ends a stalled
   end's connection in each way, on real sockets.
 - Saving and restarts, under simulated crashes and disk faults, and the limits, on the built program.
+  That includes that a crash undoes no `PROMISED`, `CANCELED` or `DONE` that an end has heard.
   That a snapshot never replaces a later one is checked at each save.
