@@ -911,7 +911,7 @@ test "a shutdown doesn't let out a DONE that's still waiting for the disk" {
 test "the wait for DONE cuts nobody, and holds up no other transfer" {
   with_relay(() => {
     var ends = pair("ct", "ann", "log", 100, 3) + pair("bo", "mri", "update", 500, 8)
-    set_disk_fault(:slow(each(5s, 29s)))
+    set_disk_fault(:slow(each(5s, 29s)))  // A simulated sync of over 30 s never ends.
     run(edit ends, 5)
     for end in ends { expect not end.notices.has("DONE") }
 

@@ -1,4 +1,3 @@
-import arrays
 import random
 import ./timetable { RateChange, Session }
 import ./worlds { all_fit, Bytes, can_move, FewScanners, rate_at, steady, Time, World }
@@ -121,11 +120,10 @@ test "a job on trial does without the first second if another can trade places w
 
 test "what's left after everybody's turn goes to those on trial, the promised ones first" {
   var schedule = wider_link()
-  [later, sooner, lost_on_trial, lost] = arrays.map(
-    [(1, 60), (2, 50), (3, 5), (4, 6)],
-    ((serial, deadline)) => { Job { serial, scanner: 0, deadline } },
-  )
-
+  later = Job { ..first, deadline: 60 }
+  sooner = Job { ..second, deadline: 50 }
+  lost_on_trial = Job { serial: 3, scanner: 0, deadline: 5 }
+  lost = Job { serial: 4, scanner: 0, deadline: 6 }
   expect schedule.admit(later, 100) and schedule.admit(sooner, 100)
   schedule.set_need(lost_on_trial, 100)
   (need, expected) = each((20, [100, 100, 30]), (100, [100, 47, 3]), (500, [3, 3, 3]))
