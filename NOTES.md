@@ -1,8 +1,7 @@
 # Notes
 
 ## Open questions
-1. **Is a cut of one end enough for a trial?** The ticket says "a transfer whose pair has been cut". Today it is, even if the pair had already broken up, or a frozen sender could dodge its trial by hanging up or dialing in again just before each cut. So an end that drops with bytes in flight also costs its transfer a second at a hundredth.
-2. **Should those on trial have a limit between them?** Today each has its own hundredth, so a hundred frozen senders with earlier deadlines can still take all of the spare time. And a sender that confirms its hundredth and then freezes again has two whole seconds each time. Neither costs anyone else a promise.
+None.
 
 ## Rules that must always hold
 1. Nothing moves to or from my scanner during its booked sessions.
@@ -16,6 +15,9 @@
 9. Once I've heard `CANCELED`, no end can start that transfer again while the cancel is remembered, even after a crash.
 10. Being on trial never costs me a promise if I keep up, and never leaves the link idle.
 11. With a working disk, a crash never undoes a `DONE` that I've heard.
+12. No byte of my booked transfer is asked for or moved before its start.
+13. If both ends are there by the start and keep up, my booking is kept, whatever others ask for and whoever stalls. Only a cancel, an outage or a new timetable can take it away.
+14. I can book and list only transfers that I'm a party to.
 
 ## Other rules
 - The timetable is always obeyed. If a new session, a cut in capacity or an outage leaves too little time, promises are kept in the order in which they were made, and the ends of one that no longer fits are told that it's lost.
@@ -23,16 +25,19 @@
 - A transfer that has lost its promise carries on in time that no promise needs.
 - A receiver that stalls, or an end that hangs up or is cut, counts as a stalled sender does.
 - The earliest deadline isn't held for the ends that were told it. It's exact for the second in which it's given, so ends that take longer to ask again should add some slack.
-- Nothing is planned or held until both ends have dialed in with the same size and deadline. An end that disagrees is told the other's terms.
+- Unless a transfer is booked, nothing is planned or held until both ends have dialed in with the same size and deadline. An end that disagrees is told the other's terms.
 - Requests and cancels that arrive together are answered in turn, so a large burst can take some seconds. Those about an open transfer don't wait behind new ones.
-- A transfer that's accepted can first move in the next whole second.
+- A transfer that's accepted can first move in the next whole second, or at its booked start if that's later.
+- A booking's promise dates from its `BOOK`, and it counts against the 50 of whoever sent that first, for as long as it's open, even once it's lost.
+- A `BOOK` is judged in this order: a remembered cancel, the open transfer of that name, a remembered arrival, a waiting end, a size of 0, the limits, and then whether it fits.
+- An end that's waiting to move 0 bytes goes on waiting when that's booked. It hears `DONE` when an end next dials in on those terms.
 - Time that the plan leaves spare goes first to promised transfers, and then to those that have lost their promises, each by earliest deadline.
-- A cut of either end puts its transfer on trial, even if it's for a session or an outage. A hang-up after which nobody is cut doesn't.
+- A cut puts its transfer on trial even if it's for a session or an outage. A hang-up after which nobody is cut doesn't, and nor does being away at a booked start.
 - Only a `GOT` from a pair that's still connected ends a trial. Resuming with a higher `has` doesn't.
 - If transfers on trial can't all do without a second, the one with the latest deadline gives way first.
 - To change a transfer's terms, or to get a new promise for a lost one, cancel it and ask again with other terms, such as a different deadline. The receiver's `has` keeps its progress.
 - If two transfers stall and there's time to save only one, either may be the one that's lost.
-- A restart hangs up on everyone, and the time that ends take to come back counts as their stall.
+- A restart hangs up on everyone, and the time that ends take to come back counts as their stall, unless it's before their booked start.
 - A jump of the relay's clock counts as an outage.
 - A transfer whose ends aren't both connected is dropped a day after its deadline. That isn't remembered as a cancel.
 - Only an open transfer can be canceled, so a second cancel hears `ERR unknown`.

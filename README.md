@@ -110,6 +110,13 @@ The limits are 200 open transfers of up to 1 TB, 256 scanners, 10,000 timetable 
 A party may have 500 signed-in connections at once, and one more hears `ERR busy` in place of `OK`.
 There's no quota on the open transfers.
 
+**A cut of either end begins a trial,** even if the pair had already broken up. So an end that drops
+with bytes in flight also costs its transfer a second at a hundredth.
+
+**Those on trial have no joint limit.** Each has its own hundredth, so a hundred frozen senders with
+earlier deadlines can take all of the spare time. A sender that confirms its hundredth and then
+freezes again has two whole seconds each time. Neither costs anyone else a promise.
+
 **A slow disk can harm a new pair.** Its transfer is planned from the next second, but it hears
 nothing until its promise is saved, so that wait can come out of its first grant's two seconds. A
 save that takes about two seconds can cut even ends that answer at once, or cost them a promise that
