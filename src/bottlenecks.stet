@@ -14,7 +14,9 @@ pub spec fn supply(timetable: Timetable, start: Int, jobs: [Job]) -> Int {
 
 spec fn supply_in(timetable: Timetable, second: Int, jobs: [Job]) -> Int {
   is_usable = any job in jobs {
-    second + turnaround <= job.deadline and not timetable.is_closed(job.scanner, second)
+    job.start <= second
+      and second + turnaround <= job.deadline
+      and not timetable.is_closed(job.scanner, second)
   }
 
   if is_usable { timetable.rate_at(second) } else { 0 }
@@ -82,7 +84,7 @@ pub fn rivals_of(plan: Plan, job: Job) -> Set<Job> {
 }
 
 fn is_closed_to(period: Period, job: Job) -> Bool {
-  period.start >= job.cutoff() or period.busy.has(job.scanner)
+  period.end <= job.start or period.start >= job.cutoff() or period.busy.has(job.scanner)
 }
 
 spec fn is_filled_by(span: Span, rivals: Set<Job>, job: Job) -> Bool {

@@ -414,11 +414,16 @@ pub fn Ledger.grant_second(edit self, ready: Set<Job>, held: Set<Job>, cause: Ca
   claim timetable.can_carry(second, result.total)
   claim every job: Job {
     @schedule.needs.of(job) == (old @schedule).needs.of(job) - result.of(job)
-      and (result.of(job) == 0 or (ready.has(job) and not timetable.is_closed(job.scanner, second)))
+      and (result.of(job) == 0
+        or (ready.has(job)
+          and job.start <= second
+          and not timetable.is_closed(job.scanner, second)))
   }
 
   claim every job in ready {
-    if @schedule.needs.of(job) > 0 and not timetable.is_closed(job.scanner, second) {
+    if @schedule.needs.of(job) > 0
+        and job.start <= second
+        and not timetable.is_closed(job.scanner, second) {
       result.total >= timetable.rate_at(second)
     }
   }

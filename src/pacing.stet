@@ -80,6 +80,7 @@ spec fn Relay.could_use_more(self, route: Route, now: Second) -> Bool {
   @lines.get(route) is some(line)
     and @ledger.transfers.get(route) is some(transfer)
     and line.pipe.granted < transfer.size
+    and transfer.job.start <= now
     and not @ledger.schedule.plan.timetable.is_closed(transfer.job.scanner, now)
 }
 

@@ -53,7 +53,7 @@ pub fn Plan.fit(edit self, job: Job, bytes: Size, stalled: Set<Job> = Set()) -> 
     if (old self).is_postponed(other) { @is_postponed(other) }
   }
 
-  @split_at(job.cutoff())
+  @split_around(job)
   first_span = if stalled.has(job) { 1 } else { 0 }
   var left = bytes
   for at in first_span..@spans.size {
@@ -80,7 +80,7 @@ pub fn Plan.earliest_deadline(self, job: Job, bytes: Size) -> Second? {
   // Taking all that each span can be made to give, in order, gets the most by every time.
   patient = Job { ..job, deadline: end_of_time }
   var trial = self, left = bytes
-  trial.split_at(patient.cutoff())
+  trial.split_around(patient)
   var search = Search(trial.spans, patient, Set())
   for at in 0..trial.spans.size {
     if not patient.may_use(trial.spans[at].period) { continue }
@@ -239,6 +239,12 @@ fn Plan.fill(edit self, at: Size, job: Job, bytes: Size) -> Size {
 }
 
 fn Plan.subtract(edit self, at: Size, job: Job, bytes: Size) { @spans[at].subtract(job, bytes) }
+
+// Leaves no span that the job may use only a part of.
+fn Plan.split_around(edit self, job: Job) {
+  if job.start > @start() { @split_at(job.start) }
+  @split_at(job.cutoff())
+}
 
 // Makes a span begin at `second`, if that's inside the plan.
 fn Plan.split_at(edit self, second: Int) {

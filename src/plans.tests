@@ -1,5 +1,5 @@
 import ./timetable { Session }
-import ./worlds { all_fit, Bytes, FewScanners, steady, Time, World }
+import ./worlds { all_fit, Bytes, FewScanners, Start, steady, Time, World }
 
 fn Plan.shares_of(self, job: Job) -> List<(Second, Size)> {
   @spans.map(span => (span.period.start, span.shares.of(job))).filter(((_, bytes)) => bytes > 0)
@@ -41,6 +41,26 @@ test "a later deadline goes first if its scanner is about to be booked" {
   expect plan.shares_of(later) == [(0, 20)] and plan.shares_of(sooner) == [(2, 20)]
 }
 
+test "a job is planned from its start on, and an earlier one moves aside for it" {
+  var plan = Plan(steady([]), 0)
+  booked = Job { serial: 1, scanner: 0, start: 2, deadline: 7 }
+  narrow = Job { serial: 2, scanner: 0, start: 2, deadline: 5 }
+  expect plan.fit(booked, 20) == 20 and plan.fit(narrow, 30) == 20
+  expect plan.shares_of(narrow) == [(2, 20)] and plan.shares_of(booked) == [(4, 20)]
+}
+
+test "a start may be after the deadline, or so late that no deadline would do" {
+  var plan = Plan(steady([]), 0)
+  (start, earliest) = each(
+    (60, some(62)),
+    (end_of_time - 2, end_of_time),
+    (end_of_time - 1, none),
+    (end_of_time, none),
+  )
+  job = Job { serial: 1, scanner: 0, start, deadline: 50 }
+  expect plan.fit(job, 10) == 0 and plan.earliest_deadline(job, 10) == earliest
+}
+
 test "a deadline may be at the end of time, but not after it" {
   plan = Plan(steady([]), end_of_time - 3)
   job = Job { serial: 1, scanner: 0, deadline: 0 }
@@ -59,12 +79,12 @@ fn fits_by(
 
 test "a job fits exactly when the model says so, and no earlier deadline would do" (
   world: World,
-  requests: [(FewScanners, Time, Bytes); 6],
+  requests: [(FewScanners, Start?, Time, Bytes); 6],
 ) {
   timetable = world.timetable()
   var plan = Plan(timetable, 0), accepted = List<(Job, Size)>()
-  for serial, (scanner, deadline, bytes) in requests {
-    job = Job { serial, scanner, deadline }
+  for serial, (scanner, start, deadline, bytes) in requests {
+    job = Job { serial, scanner, start: start else 0, deadline }
     if plan.earliest_deadline(job, bytes) is some(earliest) {
       expect fits_by(timetable, accepted, job, bytes, earliest)
         and not fits_by(timetable, accepted, job, bytes, earliest - 1)

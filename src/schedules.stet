@@ -236,9 +236,9 @@ pub fn Schedule.reinstate(edit self, held: Set<Job>, stalled: Set<Job> = Set()) 
 }
 
 // Uses up the plan's first second, and returns how many bytes each job may move in it. Only the
-// `ready` jobs get any. The others' time is lent to them. `held` has the promises as they stood
-// before any were withdrawn for this second. Those `on_trial` get as little as they can, while
-// others have a use for it.
+// `ready` jobs get any, once their start has come. The others' time is lent to them. `held` has the
+// promises as they stood before any were withdrawn for this second. Those `on_trial` get as little
+// as they can, while others have a use for it.
 pub fn Schedule.grant_second(
   edit self,
   ready: Set<Job>,
@@ -255,6 +255,9 @@ pub fn Schedule.grant_second(
     }
   }
 
+  // **Starts.** Nothing is granted to a job before its start, even on an idle link.
+  claim every job: Job { result.of(job) == 0 or job.start <= second }
+
   // **Capacity.** All of the grants together fit the link.
   claim @plan.timetable.can_carry(second, result.by_job.values().sum())
 
@@ -266,7 +269,9 @@ pub fn Schedule.grant_second(
   // **Lending.** Only those that are ready get anything, and none of them waits on an idle link.
   claim every job: Job { ready.has(job) or result.of(job) == 0 }
   claim every job in ready {
-    if @needs.of(job) > 0 and not @plan.timetable.is_closed(job.scanner, second) {
+    if @needs.of(job) > 0
+        and job.start <= second
+        and not @plan.timetable.is_closed(job.scanner, second) {
       result.total >= @plan.timetable.rate_at(second)
     }
   }
@@ -281,7 +286,8 @@ pub fn Schedule.grant_second(
   @postpone_all_but(ready, held)
   @hold_back(ready, on_trial)
   span = @plan.pop_second()
-  borrowers = ready.keys().sorted_by(job => (not @promised.has(job), job.urgency()))
+  started = ready.keys().filter(job => job.start <= span.period.start)
+  borrowers = started.sorted_by(job => (not @promised.has(job), job.urgency()))
   grants = with_spare_room(span, borrowers, @needs, on_trial)
   spec planned = @plan
   for job, bytes in grants.by_job {
@@ -474,7 +480,13 @@ fn withdraw(edit plan: Plan, edit promised: Set<Job>, job: Job) {
   plan.release(job)
 
   // Otherwise jobs that come and go would leave the plan in ever more pieces.
-  if not promised.any(other => other.cutoff() == job.cutoff()) { plan.join_at(job.cutoff()) }
+  join_unless_needed(edit plan, promised, job.start)
+  join_unless_needed(edit plan, promised, job.cutoff())
+}
+
+// One job's start may be another's cutoff.
+fn join_unless_needed(edit plan: Plan, promised: Set<Job>, second: Int) {
+  if not promised.any(job => job.start == second or job.cutoff() == second) { plan.join_at(second) }
 }
 
 fn oldest_first(jobs: Set<Job>) -> List<Job> { jobs.keys().sorted_by(job => job.serial) }

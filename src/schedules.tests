@@ -1,6 +1,6 @@
 import random
 import ./timetable { RateChange, Session }
-import ./worlds { all_fit, Bytes, can_move, FewScanners, rate_at, steady, Time, World }
+import ./worlds { all_fit, Bytes, can_move, FewScanners, rate_at, Start, steady, Time, World }
 
 const first = Job { serial: 1, scanner: 0, deadline: 11 }
 const second = Job { serial: 2, scanner: 1, deadline: 11 }
@@ -37,8 +37,10 @@ test "when a new timetable leaves too little time, the newer promise goes" {
 
 test "jobs that come and go leave the plan in no more pieces" {
   var schedule = nearly_full()
+  has_starts = each(false, true)
   for serial in 3..100 {
-    job = Job { serial, scanner: 0, deadline: serial }
+    (start, deadline) = if has_starts { (serial, serial + 5) } else { (0, serial) }
+    job = Job { serial, scanner: 0, start, deadline }
     expect schedule.admit(job, 1)
     schedule.remove(job)
   }
@@ -85,6 +87,37 @@ test "a job whose last bytes are never confirmed loses its promise at its deadli
   expect schedule.promised.has(first)
   _ = schedule.grant_second(Set())
   expect not schedule.promised.has(first)
+}
+
+// ## Starts
+
+test "a job gets nothing before its start, even on an idle link or once its promise is lost" {
+  var schedule = Schedule(steady([]), 0)
+  booked = Job { ..first, start: 3 }
+  expect schedule.admit(booked, 70)
+  if each(false, true) { schedule.set_need(booked, 71) }
+  for bytes in [0, 0, 0, 10] {
+    expect schedule.grant_second(Set.of([booked])).total == bytes
+  }
+}
+
+test "a job with no slack can be away until its start, and no longer" {
+  var schedule = Schedule(steady([]), 0)
+  booked = Job { ..first, start: 3 }
+  expect schedule.admit(booked, 70)
+  for now in 0..=3 {
+    _ = schedule.grant_second(Set())
+    expect schedule.promised.has(booked) == (now < 3)
+  }
+}
+
+test "a job that goes leaves the split that another's start or cutoff needs" {
+  var schedule = Schedule(steady([]), 0)
+  early = Job { serial: 1, scanner: 0, deadline: 6 }
+  late = Job { serial: 2, scanner: 0, start: 5, deadline: 20 }
+  expect schedule.admit(early, 1) and schedule.admit(late, 1)
+  schedule.remove(each(early, late))
+  expect schedule.plan.spans.any(span => span.period.start == 5)
 }
 
 // ## Trials
@@ -136,7 +169,7 @@ test "what's left after everybody's turn goes to those on trial, the promised on
 // ## Against the model
 
 type Step =
-  | admit(FewScanners, Time, Bytes)
+  | admit(FewScanners, Start?, Time, Bytes)
   | set_need(u8, Bytes)
   | remove(u8)
   | replan(World)
@@ -193,8 +226,8 @@ test "a promise is made or kept exactly when the model says that it fits" (
   for serial, step in steps {
     now = schedule.plan.start()
     match step {
-      :admit(scanner, deadline, bytes) => {
-        job = Job { serial, scanner, deadline }
+      :admit(scanner, start, deadline, bytes) => {
+        job = Job { serial, scanner, start: start else 0, deadline }
         fits = all_fit(timetable, now, model + [(job, bytes)])
         expect schedule.admit(job, bytes) == fits
         if fits { model.push((job, bytes)) }
@@ -223,14 +256,14 @@ test "a promise is made or kept exactly when the model says that it fits" (
 
 test "jobs that never stall are granted everything in time, whatever the others do" (
   world: World,
-  requests: [(FewScanners, Time, Bytes); 6],
+  requests: [(FewScanners, Start?, Time, Bytes); 6],
   stalls: [[Bool; 2]; 14],
   trials: [Bool; 4],
 ) {
   var schedule = Schedule(world.timetable(), 0), steady_jobs = List<Job>()
   for now, stalled in stalls {
-    if requests.get(now) is some((scanner, deadline, bytes)) {
-      job = Job { serial: now, scanner, deadline }
+    if requests.get(now) is some((scanner, start, deadline, bytes)) {
+      job = Job { serial: now, scanner, start: start else 0, deadline }
       if schedule.admit(job, bytes) and now % 2 == 1 { steady_jobs.push(job) }
     }
 
@@ -256,7 +289,7 @@ fn crowded_timetable(edit rng: random.Rng) -> Frozen<Timetable> {
 
 // The model is too slow for this many jobs. But the schedule checks each refusal and each lost
 // promise as it runs, and panics at one that's wrong.
-test "the search misses no room among dozens of jobs" (seed: u64) {
+test "the search misses no room among dozens of jobs" (seed: u64, has_starts: Bool) {
   var rng = random.new(seed), refusals = 0
   var schedule = Schedule(crowded_timetable(edit rng), 0)
   for serial in 0..300 {
@@ -271,7 +304,8 @@ test "the search misses no room among dozens of jobs" (seed: u64) {
         _ = schedule.grant_second(ready, on_trial: Set.of(promised.filter(_ => rng.below(3) == 0)))
       }
       else => {
-        job = Job { serial, scanner: u8(rng.below(8)), deadline: now + rng.below(100) }
+        start = if has_starts and rng.below(2) == 0 { now + rng.below(60) } else { 0 }
+        job = Job { serial, scanner: u8(rng.below(8)), start, deadline: now + rng.below(100) }
         if not schedule.admit(job, 1 + rng.below(120)) { refusals += 1 }
       }
     }

@@ -4,8 +4,9 @@ import ./parties { Scanner }
 import ./seconds { Second, turnaround }
 import ./timetable { Period }
 
-// What the planner knows of a transfer. Serial numbers rise in the order of acceptance.
-pub data Job { serial: Int, scanner: Scanner, deadline: Second }
+// What the planner knows of a transfer. Serial numbers rise in the order of acceptance. It can't be
+// granted anything before the second `start`.
+pub data Job { serial: Int, scanner: Scanner, start: Second = 0, deadline: Second }
 
 // The job's grants have to come before this second, to be confirmed by its deadline.
 pub fn Job.cutoff(self) -> Int { @deadline - turnaround + 1 }
@@ -14,7 +15,7 @@ pub fn Job.cutoff(self) -> Int { @deadline - turnaround + 1 }
 pub fn Job.urgency(self) -> (Second, Int) { (@deadline, @serial) }
 
 pub fn Job.may_use(self, period: Period) -> Bool {
-  period.end <= @cutoff() and not period.busy.has(@scanner)
+  @start <= period.start and period.end <= @cutoff() and not period.busy.has(@scanner)
 }
 
 // A number of bytes for each job.
@@ -125,7 +126,8 @@ proof fn shares_add_up_by_entry(shares: Shares, jobs: [Job]) {
 pub type Span { pub readonly period: Period, pub readonly shares: Shares = Shares.new() }
   // **Capacity.** A span never holds more than its seconds can carry.
   claim @shares.total <= @period.rate * (@period.end - @period.start)
-  // **Sessions and deadlines.** A job has bytes only where its scanner is free, and in good time.
+  // **Sessions, starts and deadlines.** A job has bytes only where its scanner is free, from its
+  // start on, and in good time.
   claim every job, _ in @shares.by_job { job.may_use(@period) }
 
 pub fn Span.new(take period: Period) -> Span { Span { period } }
@@ -181,9 +183,9 @@ pub fn Span.joined_with(self, next: Span) -> Span? {
 
   period = Period { ..@period, end: next.period.end }
   if next.period.rate != period.rate or next.period.busy != period.busy { return none }
-  if not @shares.by_job.all((job, _) => job.may_use(period)) { return none }
 
   var shares = @shares
   shares.add_all(next.shares)
+  if not shares.by_job.all((job, _) => job.may_use(period)) { return none }
   Span { period, shares }
 }

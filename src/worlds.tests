@@ -4,6 +4,7 @@ import ./spans { Job }
 import ./timetable { RateChange, Session, Timetable }
 
 pub type Time = Int where 0 <= it <= 14
+pub type Start = Int where 0 <= it <= 8
 pub type Length = Int where 1 <= it <= 5
 pub type SmallRate = Int where 0 <= it <= 4
 pub type FewScanners = u8 where it < 3
@@ -33,9 +34,10 @@ pub fn rate_at(timetable: Timetable, second: Int) -> Int {
   rates.min() else timetable.usual_rate
 }
 
-// A grant takes up to two seconds, which have to be before the deadline and outside the sessions.
+// A grant takes up to two seconds, which have to be from the start on, before the deadline and
+// outside the sessions.
 pub fn can_move(timetable: Timetable, job: Job, second: Int) -> Bool {
-  second + 2 <= job.deadline and not timetable.sessions.any(it => {
+  second >= job.start and second + 2 <= job.deadline and not timetable.sessions.any(it => {
     it.scanner == job.scanner and it.start <= second + 1 and second < it.end
   })
 }
