@@ -1,7 +1,7 @@
 // The transfers that the relay has accepted, and the schedule that keeps their promises. A transfer
 // outlives its connections, so that its ends can dial in again and resume.
 import shared_state { Table, Visitor }
-import ./parties { Scanner }
+import ./parties { Name, Scanner }
 import ./protocol { Cause, Notice, Offset, Route, Terms }
 import ./schedules { Schedule }
 import ./seconds { Second }
@@ -10,6 +10,7 @@ import ./tables
 import ./timetable { Timetable }
 
 pub const max_open_transfers = 200
+pub const max_bookings = 50  // of those, by one party
 pub const max_remembered_arrivals = 1_000
 pub const max_remembered_cancels = 1_000
 
@@ -20,11 +21,24 @@ pub data Transfer {
   size: Offset,
   confirmed: Offset,
   standing: Standing = :promised,
+  booked_by: Name? = none,
   // An earlier snapshot would hold too little time for it, or miss its arrival.
   first_snapshot: Int = 0,
 }
 
 pub fn Transfer.terms(self) -> Terms { Terms { size: @size, deadline: @job.deadline } }
+
+pub fn Transfer.booked_start(self) -> Second? {
+  if @booked_by is none { none } else { @job.start }
+}
+
+// What an end or a repeated booking is told of its promise.
+pub fn Transfer.notice(self) -> Notice {
+  match @standing {
+    :promised => :promised(@job.deadline)
+    :lost(cause) => :lost(cause)
+  }
+}
 
 // The latest transfers to be canceled, numbered in that order.
 pub type Cancels = Map<(Route, Terms), Int>
@@ -163,6 +177,10 @@ pub fn Ledger.job_of(self, route: Route) -> Job { @transfers.at(route).job }
 
 pub fn Ledger.is_canceled(self, route: Route, terms: Terms) -> Bool { @cancels.has((route, terms)) }
 
+pub fn Ledger.count_bookings(self, party: Name) -> Int {
+  @transfers.count((_, transfer) => transfer.booked_by == party)
+}
+
 // ## One transfer
 
 // Accepts a new transfer, or returns what to tell its ends instead.
@@ -172,6 +190,8 @@ pub fn Ledger.admit(
   terms: Terms,
   has: Offset,
   scanner: Scanner,
+  start: Second = 0,
+  booked_by: Name? = none,
 ) -> Notice? {
   require not @transfers.has(route) and has < terms.size
   proved require not @is_canceled(route, terms)
@@ -180,12 +200,14 @@ pub fn Ledger.admit(
     none => @transfers.get(route) is some(transfer)
       and transfer.terms() == terms
       and transfer.job.scanner == scanner
+      and transfer.job.start == start
+      and transfer.booked_by == booked_by
       and transfer.confirmed == has
       and transfer.standing is :promised
       and @need_of(route) == terms.size - has
     some(:refused(_)) => not @transfers.has(route)
       and @schedule.has_no_time_for(
-        Job { serial: @last_serial + 1, scanner, deadline: terms.deadline },
+        Job { serial: @last_serial + 1, scanner, start, deadline: terms.deadline },
         terms.size - has,
       )
     some(notice) => not @transfers.has(route)
@@ -195,7 +217,7 @@ pub fn Ledger.admit(
 
   if @transfers.size() >= max_open_transfers { return :error(:full) }
 
-  job = Job { serial: @last_serial + 1, scanner, deadline: terms.deadline }
+  job = Job { serial: @last_serial + 1, scanner, start, deadline: terms.deadline }
   need: Size = terms.size - has
   if not @schedule.edit_value(schedule => schedule.admit(job, need)) {
     return :refused(@schedule.plan.earliest_deadline(job, need))
@@ -203,7 +225,7 @@ pub fn Ledger.admit(
 
   @last_serial = job.serial
   @arrived.remove(route)
-  @transfers.put(route, Transfer { job, size: terms.size, confirmed: has })
+  @transfers.put(route, Transfer { job, size: terms.size, confirmed: has, booked_by })
   none
 }
 

@@ -27,6 +27,9 @@ pub type Role = sender | receiver(has: Offset)
 
 pub data Request { route: Route, terms: Terms, role: Role }
 
+// Opens a transfer ahead of its ends. `party` is the one that asks.
+pub data Booking { route: Route, terms: Terms, start: Second, party: Name }
+
 // One end of the route is always `party`, so nobody can speak for someone else.
 pub fn parse_request(party: Name, line: Str) -> Request? {
   claim if result is some(request) {
@@ -77,7 +80,7 @@ pub type Problem =
   | busy             // The relay or this party has too many connections, or sign-ins are throttled.
   | peer             // The two parties aren't a scanner and an engineer.
   | mismatch(Terms)  // The other end, or an open transfer of that name, has these terms.
-  | full             // Too many transfers are open.
+  | full             // Too many transfers are open, or this party has booked too many of them.
   | replaced         // The same end has dialed in again.
   | peer_left
   | down  // A change couldn't be saved. It's in force for now, but may not survive a restart.

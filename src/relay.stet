@@ -5,9 +5,9 @@ part pacing, snapshots, proofs/relay
 import shared_state { SharedState, Table, Tx, Visitor }
 import tasks
 import ./ledgers { Cancels, Ledger, Standing, Transfer }
-import ./parties { Roster, Scanner }
+import ./parties { Name, Roster, Scanner }
 import ./pipes { Ask, Chunk, Debt, Pipe }
-import ./protocol { Cause, Notice, Offset, Request, Route, Terms }
+import ./protocol { Booking, Cause, Notice, Offset, Request, Route, Terms }
 import ./schedules
 import ./seconds { Second, turnaround }
 import ./spans { Job, Shares }
@@ -312,6 +312,12 @@ pub fn Relay.join(edit self, edit tx: Tx, request: Request, scanner: Scanner) ->
   if @ledger.arrived.get(route)?.terms() == request.terms {
     wants_it_again = request.role is :receiver(has) and has < request.terms.size
     if not wants_it_again {
+      // Its partner may have been waiting since before a booking that had nothing to move.
+      if @waiting.get(route) is some(other) and @ends.at(other).request.terms == request.terms {
+        @waiting.remove(route)
+        @tell(edit tx, [other], :done)
+      }
+
       @tell(edit tx, [id], :done)
       return id
     }
@@ -388,10 +394,36 @@ fn Relay.connect(edit self, edit tx: Tx, sender: EndId, receiver: EndId, scanner
 
   if needs_more_time { @ledger.set_first_snapshot(route, @last_snapshot + 1) }
   @lines.put(route, Line { sender, receiver, pipe: Pipe(has) })
-  @tell(edit tx, both, match @ledger.transfers.at(route).standing {
-    :promised => :promised(terms.deadline)
-    :lost(cause) => :lost(cause)
-  })
+  @tell(edit tx, both, @ledger.transfers.at(route).notice())
+}
+
+// ## Booking ahead
+
+// Opens a transfer without its ends, or says how it stands or why not. The caller has to save a
+// promise or an arrival before it passes that on.
+pub fn Relay.book(edit self, booking: Booking, scanner: Scanner) -> Notice {
+  Booking { route, terms, start, party } = booking
+  if @ledger.is_canceled(route, terms) { return :error(:canceled) }
+  if @ledger.transfers.get(route) is some(transfer) {
+    is_repeat = transfer.terms() == terms and transfer.booked_start() == start
+    return if is_repeat { transfer.notice() } else { :error(:mismatch(transfer.terms())) }
+  }
+
+  if @ledger.arrived.get(route)?.terms() == terms { return :done }
+  if @waiting.get(route) is some(id) {
+    theirs = @ends.at(id).request.terms
+    if theirs != terms { return :error(:mismatch(theirs)) }
+  }
+
+  if terms.size == 0 {
+    @ledger.finish(route, terms, scanner, @last_snapshot + 1)
+    return :done
+  }
+
+  if @ledger.count_bookings(party) >= ledgers.max_bookings { return :error(:full) }
+  if @ledger.admit(route, terms, 0, scanner, start, party) is some(refusal) { return refusal }
+  @ledger.set_first_snapshot(route, @last_snapshot + 1)
+  :promised(terms.deadline)
 }
 
 // ## Leaving

@@ -3,19 +3,39 @@
 part of relay
 
 // A transfer has arrived if all of its bytes are confirmed.
-pub data Record { serial: Int, terms: Terms, confirmed: Offset, standing: Standing }
+pub data Record {
+  serial: Int,
+  terms: Terms,
+  confirmed: Offset,
+  standing: Standing,
+  start: Second = 0,
+  booked_by: Name? = none,
+}
 
 // A later snapshot has a higher number.
 pub data Snapshot { number: Int, records: Map<Route, Record>, cancels: Frozen<Cancels> }
 
 fn Record.of(transfer: Transfer) -> Record {
-  Transfer { job, confirmed, standing, .. } = transfer
-  Record { serial: job.serial, terms: transfer.terms(), confirmed, standing }
+  Transfer { job, confirmed, standing, booked_by, .. } = transfer
+  Record {
+    serial: job.serial,
+    terms: transfer.terms(),
+    confirmed,
+    standing,
+    start: job.start,
+    booked_by,
+  }
 }
 
 fn Record.transfer(self, scanner: Scanner) -> Transfer {
-  job = Job { serial: @serial, scanner, deadline: @terms.deadline }
-  Transfer { job, size: @terms.size, confirmed: @confirmed, standing: @standing }
+  job = Job { serial: @serial, scanner, start: @start, deadline: @terms.deadline }
+  Transfer {
+    job,
+    size: @terms.size,
+    confirmed: @confirmed,
+    standing: @standing,
+    booked_by: @booked_by,
+  }
 }
 
 // The number of the first snapshot that holds all of an open transfer's time, or else its arrival.
