@@ -39,6 +39,13 @@ pub fn dial(party: Str, request: Str) -> Client {
   client
 }
 
+// Signs in, for requests that aren't about being an end.
+pub fn sign_in(party: Str) -> Client {
+  var client = Client { connection: party, party, request: "" }
+  expect client.ask("HELLO {party}-0123456789abcdef") == "OK {party}"
+  client
+}
+
 // Hangs up and sends the same request again. A receiver says how much it now `has`.
 pub fn Client.redial(self, has: Int? = none) -> Client {
   scenarios.close(@connection)
@@ -81,6 +88,12 @@ pub fn Client.read_line(edit self, until: Int) -> Text? {
   line = @unread.cut('\n').0.utf8_lossy()
   @unread.remove_range(0, line.size + 1)
   line
+}
+
+// Sends another request on the same connection, and returns the first line of its answer.
+pub fn Client.ask(edit self, request: Str) -> Text? {
+  @write("{request}\n")
+  @read_line(now() + 30)
 }
 
 // How a sender answers a GO: at once, that long into the GO's second, or at so many bytes a second.

@@ -5,7 +5,7 @@ import server/scenarios {
   checkpoint, close, kill, power_loss, reload_config, send_sigterm, set_disk_fault, start,
   write_bytes,
 }
-import ./clients { at, Client, contents, dial, Pace, send, set_clock, wait_until }
+import ./clients { at, Client, contents, dial, Pace, send, set_clock, sign_in, wait_until }
 
 with scenarios
 
@@ -544,6 +544,172 @@ test "a canceled transfer can't be started again, though its name can be used wi
 
     cancel("ann", "ann ct patch")
     for deadline in [600, 601] { expect_patch_is_canceled(deadline) }
+  })
+}
+
+// ## Bookings
+
+fn booking(route: Str, size: Int, start: Int, deadline: Int) -> Text {
+  "BOOK {route} {size} {at(start)} {at(deadline)}"
+}
+
+// Sends one request on a connection of its own, and returns the answer.
+fn ask(party: Str, request: Str) -> Text? {
+  var client = sign_in(party)
+  answer = client.ask(request)
+  close(client.connection)
+  answer
+}
+
+test "a booking outlives its connection and a crash, and its ends take it up before the start" {
+  with_thin_link(() => {
+    var ann = sign_in("ann")
+    patch = booking("ann ct patch", 500_000, 20, 31)
+    expect ann.ask(booking("ann ct patch", 500_000, 20, 30)) == "REFUSED {at(31)}"
+    expect ann.ask(patch) == "PROMISED {at(31)}"
+    close(ann.connection)
+    kill()
+    start([])
+
+    wait_until(10)
+    var ends: List<Client> = [
+      dial("ct", "RECEIVE ann patch 500000 {at(31)} 0"),
+      dial("ann", "SEND ct patch 500000 {at(31)}"),
+    ]
+    run(edit ends, 31)
+    expect ends[0].notices == ["WAITING", "PROMISED {at(31)}", "DONE"]
+    expect ends[1].notices == ["PROMISED {at(31)}", "DONE"]
+    for end in ends {
+      expect end.moved == List.filled_by(10, n => (20 + n, 50_000))
+    }
+
+    expect ask("ann", patch) == "DONE"
+  })
+}
+
+test "a booking is kept from later requests and from a pair that stalls" {
+  with_thin_link("session mri {at(0)} {at(20)}", () => {
+    expect ask("ann", booking("ann ct patch", 500_000, 20, 31)) == "PROMISED {at(31)}"
+    var refused = pair("bo", "mri", "update", 500_000, 31)
+    run(edit refused, 1)
+    for end in refused { expect end.notices.last() == "REFUSED {at(41)}" }
+
+    var stalled = pair("bo", "pet", "image", 950_000, 21)
+    expect stalled[1].read_line(1) == "PROMISED {at(21)}"
+    wait_until(19)
+    var ends = pair("ann", "ct", "patch", 500_000, 31)
+    run(edit ends, 31)
+    expect ends[0].notices == ["WAITING", "PROMISED {at(31)}", "DONE"]
+    expect ends[1].notices == ["PROMISED {at(31)}", "DONE"]
+  })
+}
+
+test "a booking that won't fit is told the earliest deadline for its own start" {
+  with_thin_link("session ct {at(25)} {at(35)}", () => {
+    var ann = sign_in("ann")
+    expect ann.ask(booking("ann ct patch", 500_000, 20, 31)) == "REFUSED {at(42)}"
+    expect ann.ask(booking("ann ct patch", 50_000, 60, 50)) == "REFUSED {at(62)}"
+    expect ann.ask(booking("ann ct patch", 50_000, -100, 2)) == "REFUSED {at(3)}"
+  })
+}
+
+test "when a timetable leaves too little time, the earlier booking is kept" {
+  with_thin_link(() => {
+    first = booking("ann ct patch", 250_000, 100, 111)
+    second = booking("bo mri patch", 250_000, 100, 111)
+    expect ask("ann", first) == "PROMISED {at(111)}" and ask("bo", second) == "PROMISED {at(111)}"
+
+    // It dates from its BOOK, and not from when its ends took it up.
+    if each(false, true) { _ = pair("bo", "mri", "patch", 250_000, 111) }
+    change_timetable("{thin_link()}\ncapacity 25000 {at(100)} {at(200)}")
+    expect ask("ann", first) == "PROMISED {at(111)}" and ask("bo", second) == "LOST timetable"
+  })
+}
+
+test "only its parties can book a transfer, on the same terms, until it's canceled" {
+  with_thin_link(() => {
+    patch = booking("ann ct patch", 100_000, 100, 200)
+    for party in ["ann", "ct"] { expect ask(party, patch) == "PROMISED {at(200)}" }
+    expect ask("ct", booking("ann ct patch", 100_000, 101, 200)) == "ERR mismatch 100000 {at(200)}"
+    expect ask("bo", patch) == "ERR syntax"
+    expect ask("ann", booking("ann bo patch", 100_000, 100, 200)) == "ERR peer"
+
+    cancel("ct", "ann ct patch")
+    expect ask("ct", booking("ann ct patch", 100_000, 150, 200)) == "ERR canceled"
+    expect ask("ct", booking("ann ct patch", 100_000, 150, 201)) == "PROMISED {at(201)}"
+  })
+}
+
+test "a party can have booked 50 of the open transfers, even across a crash" {
+  with_thin_link(() => {
+    bookings = List.filled_by(53, n => booking("ann ct p{n}", 1, 100, 200))
+    promised = "PROMISED {at(200)}"
+    for request in bookings[1..=50] { expect ask("ann", request) == promised }
+    expect ask("ann", bookings[51]) == "ERR full"
+    kill()
+    start([])
+    expect ask("ann", bookings[51]) == "ERR full" and ask("ann", bookings[1]) == promised
+    expect ask("ct", bookings[51]) == promised
+
+    cancel("ann", "ann ct p1")
+    expect ask("ann", bookings[52]) == promised
+  })
+}
+
+test "of a booking and a pair that ask for the same time together, exactly one is promised" {
+  with_relay("session mri {at(0)} {at(10)}", () => {
+    sim.set_max_delay(100ms)
+    answers = simulate(only: [], () => {
+      tasks.map(["ann", "ct", "bo"], party => {
+        if party == "bo" {
+          var ends = pair("bo", "mri", "update", 200, 13)
+          ends[1].read_line(9)
+        } else {
+          ask(party, booking("ann ct patch", 200, 10, 13))
+        }
+      })
+    })
+
+    (promised, refused) = (some("PROMISED {at(13)}"), some("REFUSED {at(15)}"))
+    expect answers == [promised, promised, refused] or answers == [refused, refused, promised]
+  })
+}
+
+test "a booking that can't be saved isn't promised, even when it's repeated" {
+  with_relay(() => {
+    saved = booking("ann ct saved", 100, 100, 200)
+    expect ask("ann", saved) == "PROMISED {at(200)}"
+    set_disk_fault(each(scenarios.DiskFault.full, scenarios.DiskFault.error))
+    for party in ["ann", "ct"] {
+      expect ask(party, booking("ann ct new", 100, 100, 200)) == "ERR down"
+    }
+
+    var ends = pair("ann", "ct", "new", 100, 200)
+    expect ends[1].read_line(30) == "ERR down" and ask("ct", saved) == "PROMISED {at(200)}"
+  })
+}
+
+test "whatever fails, a booking that has been promised keeps its time and its start" {
+  with_relay(() => {
+    expect hello("a", "ann") == "OK ann\n"
+    heard = simulate(() => send("a", "{booking("ann ct patch", 200, 9000, 9003)}\n"))
+
+    power_loss()
+    start([])
+    if heard == "PROMISED {at(9003)}\n" {
+      expect ask("bo", booking("bo mri update", 1, 9000, 9003)) == "REFUSED {at(9004)}"
+    }
+  })
+}
+
+test "a booking with nothing to move is done, and that survives a power failure" {
+  with_relay(() => {
+    set_disk_fault(:slow(2s), optional: true)
+    expect ask("ann", booking("ann ct patch", 0, 60, 50)) == "DONE"
+    power_loss()
+    set_disk_fault(:ok)
+    start([])
+    expect ask("ann", "SEND ct patch 0 {at(50)}") == "DONE"
   })
 }
 

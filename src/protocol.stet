@@ -60,6 +60,22 @@ pub fn parse_cancel(party: Name, line: Str) -> Route? {
   if party == sender or party == receiver { parse_route(sender, receiver, name) } else { none }
 }
 
+// Reads `BOOK SENDER RECEIVER NAME SIZE START DEADLINE`, where the party has to be one of the two.
+pub fn parse_booking(party: Name, line: Str) -> Booking? {
+  claim if result is some(booking) {
+    booking.party == party and (party == booking.route.sender or party == booking.route.receiver)
+  }
+
+  ["BOOK", sender, receiver, name, size, start, deadline] = line.words().list() else return none
+  if party != sender and party != receiver { return none }
+  Booking {
+    route: try parse_route(sender, receiver, name),
+    terms: try parse_terms(size, deadline),
+    start: try seconds.parse(start),
+    party,
+  }
+}
+
 // Reads `GOT TOTAL`.
 pub fn parse_receipt(line: Str) -> Offset? { parse_offset(try line.strip_prefix("GOT ")) }
 

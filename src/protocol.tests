@@ -28,6 +28,27 @@ test "a request with a bad part is refused" {
 
 expect parse_request("ct", "SEND ann {"x".repeat(128)} 1000000000000 {minute}") is not none
 
+test "either party can book a transfer, but nobody else can" {
+  line = "BOOK ann ct patch 500 1970-01-01T00:00:10Z {minute}"
+  route = Route { sender: "ann", receiver: "ct", name: "patch" }
+  party: Name = each("ann", "ct")
+  expect parse_booking(party, line)
+    == Booking { route, terms: Terms { size: 500, deadline: 60 }, start: 10, party }
+  expect parse_booking(each("bo", "patch"), line) is none
+}
+
+test "a booking with a bad part is refused" {
+  rest = each(
+    "patch 5 {minute}",
+    "patch 5 - {minute}",
+    "patch 5 {minute} soon",
+    "patch 5 {minute} {minute} 0",
+    "patch 1000000000001 {minute} {minute}",
+    "pätch 5 {minute} {minute}",
+  )
+  expect parse_booking("ann", "BOOK ann ct {rest}") is none
+}
+
 expect Notice.refused(60).line() == "REFUSED {minute}\n"
 expect Notice.refused(none).line() == "REFUSED never\n"
 expect Notice.error(:peer_left).line() == "ERR peer_left\n"

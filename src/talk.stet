@@ -6,7 +6,7 @@ import tasks
 import server/listener
 import ./parties { Directory, Name, Scanner }
 import ./pipes { Chunk }
-import ./protocol { Notice, Problem, Request, Role, Route }
+import ./protocol { Booking, Notice, Problem, Request, Role, Route }
 import ./quotas { Places }
 import ./relay { EndId, Shared }
 import ./saving
@@ -62,11 +62,33 @@ fn sign_in(edit connection: listener.Connection, directory: Directory) -> Name {
 fn run_command(edit connection: listener.Connection, party: Name, directory: Directory) {
   line = read_line(edit connection)
   if protocol.parse_cancel(party, line) is some(route) { return cancel(edit connection, route) }
+  if protocol.parse_booking(party, line) is some(booking) {
+    return book(edit connection, booking, scanner_on(booking.route, directory))
+  }
 
   request = protocol.parse_request(party, line) else fail Problem.syntax
-  scanner = directory.roster.scanner_between(request.route.sender, request.route.receiver)
-    else fail Problem.peer
-  take_part(edit connection, request, scanner)
+  take_part(edit connection, request, scanner_on(request.route, directory))
+}
+
+fn scanner_on(route: Route, directory: Directory) -> Scanner {
+  directory.roster.scanner_between(route.sender, route.receiver) else fail Problem.peer
+}
+
+fn book(edit connection: listener.Connection, booking: Booking, scanner: Scanner) {
+  route = booking.route
+  answer = in_turn(route, () => {
+    shared_state.change(Shared, (state, _) => state.book(booking, scanner))
+  })
+
+  match answer {
+    :promised(_) => saving.save_transfer(route)
+    :done => wait_until_saved(edit connection, route)
+    :error(problem) => fail problem
+    :waiting | :refused(_) | :lost(_) => {}
+  }
+
+  connection.send(answer.line())
+  connection.flush()  // so that it doesn't wait for the next request's save
 }
 
 fn cancel(edit connection: listener.Connection, route: Route) {
