@@ -630,6 +630,7 @@ test "only its parties can book a transfer, on the same terms, until it's cancel
   with_thin_link(() => {
     patch = booking("ann ct patch", 100_000, 100, 200)
     for party in ["ann", "ct"] { expect ask(party, patch) == "PROMISED {at(200)}" }
+    expect list("ct") == ["TRANSFER ann ct patch 100000 {at(100)} {at(200)} 0 none promised"]
     expect ask("ct", booking("ann ct patch", 100_000, 101, 200)) == "ERR mismatch 100000 {at(200)}"
     expect ask("bo", patch) == "ERR syntax"
     expect ask("ann", booking("ann bo patch", 100_000, 100, 200)) == "ERR peer"
@@ -710,6 +711,90 @@ test "a booking with nothing to move is done, and that survives a power failure"
     set_disk_fault(:ok)
     start([])
     expect ask("ann", "SEND ct patch 0 {at(50)}") == "DONE"
+  })
+}
+
+// ## Listings
+
+// Returns the lines before END.
+fn list(party: Str) -> List<Text> {
+  var client = sign_in(party), lines = List<Text>()
+  client.write("LIST\n")
+  loop {
+    line = client.read_line(clients.now() + 1) else panic("the answer comes at once")
+    if line == "END" { break }
+    lines.push(line)
+  }
+
+  close(client.connection)
+  lines
+}
+
+test "each party lists just its own transfers and waiting requests" {
+  with_thin_link(() => {
+    expect ask("ann", booking("ann ct patch", 100_000, 100, 200)) == "PROMISED {at(200)}"
+    var sender = dial("ct", "SEND bo log 7000 {at(150)}")
+    log = "TRANSFER ct bo log 7000 - {at(150)} 0 sender waiting"
+    patch = "TRANSFER ann ct patch 100000 {at(100)} {at(200)} 0 none promised"
+    expect list("ct") == [log, patch] and list("bo") == [log] and list("ann") == [patch]
+    expect list("mri") == []
+
+    expect ask("bo", booking("ct bo log", 7000, 50, 160)) == "ERR mismatch 7000 {at(150)}"
+    expect ask("bo", booking("ct bo log", 7000, 50, 150)) == "PROMISED {at(150)}"
+    sender.run(10)
+    expect sender.notices == ["WAITING"]
+    expect list("ct") == ["TRANSFER ct bo log 7000 {at(50)} {at(150)} 0 sender promised", patch]
+  })
+}
+
+test "a booking that nobody takes up is lent, and is listed as lost once it no longer fits" {
+  with_thin_link(() => {
+    expect ask("ann", booking("ann ct patch", 100_000, 3, 8)) == "PROMISED {at(8)}"
+    var ends = List<Client>()
+    rivals = beside_rivals(pair("bo", "mri", "update", 1_000_000, 600), 30, () => {
+      for (second, standing) in [(4, "promised"), (5, "lost stalled")] {
+        wait_until(second)
+        scenarios.wait(500ms)
+        expect list("ann") == ["TRANSFER ann ct patch 100000 {at(3)} {at(8)} 0 none {standing}"]
+      }
+
+      wait_until(6)
+      ends = pair("ann", "ct", "patch", 100_000, 8)
+      run(edit ends, 30)
+    })
+
+    expect rivals[0].moved == List.filled_by(20, n => (1 + n, 50_000))
+    expect ends[0].moved == [(21, 50_000), (22, 50_000)]
+    for end in ends { expect end.notices.last_items(2) == ["LOST stalled", "DONE"] }
+  })
+}
+
+test "a listing shows who is dialed in and what's confirmed, until the transfer is done" {
+  with_relay(() => {
+    log = "TRANSFER ct ann log 500 - {at(20)}"
+    var receiver = dial("ann", "RECEIVE ct log 500 {at(20)} 100")
+    expect list("ct") == ["{log} 0 receiver waiting"]
+    var ends: List<Client> = [dial("ct", "SEND ann log 500 {at(20)}"), receiver]
+    run(edit ends, 3)
+    expect list("ann") == ["{log} 300 both promised"]
+
+    for end in ends { close(end.connection) }
+    expect list("ann") == ["{log} 300 none promised"]
+    ends = pair("ct", "ann", "log", 500, 20, has: 300)
+    run(edit ends, 20)
+    expect list("ann") == []
+  })
+}
+
+test "a listing doesn't wait for the disk, even for the request that comes after it" {
+  with_relay(() => {
+    var ann = sign_in("ann")
+    set_disk_fault(:slow(5s))
+    expect ann.ask("LIST\n{booking("ann ct patch", 100, 100, 200)}") == "END"
+    expect list("ct") == ["TRANSFER ann ct patch 100 {at(100)} {at(200)} 0 none promised"]
+    expect clients.now() == 0
+      and ann.read_line(4) is none
+      and ann.read_line(30) == "PROMISED {at(200)}"
   })
 }
 

@@ -13,6 +13,8 @@ pub data Route { sender: Name, receiver: Name, name: Name }
 
 pub Route is Bytes, Ordered
 
+pub fn Route.has_party(self, party: Name) -> Bool { party == @sender or party == @receiver }
+
 pub Route is Shown {
   fn text(self) -> LogLine { "{@name} from {@sender} to {@receiver}" }
 }
@@ -76,6 +78,8 @@ pub fn parse_booking(party: Name, line: Str) -> Booking? {
   }
 }
 
+pub fn is_list_request(line: Str) -> Bool { line.words().list() is ["LIST"] }
+
 // Reads `GOT TOTAL`.
 pub fn parse_receipt(line: Str) -> Offset? { parse_offset(try line.strip_prefix("GOT ")) }
 
@@ -128,3 +132,33 @@ pub fn Notice.line(self) -> Text {
     :error(problem) => "ERR {problem}\n"
   }
 }
+
+// Which of a transfer's ends are dialed in.
+pub table Dialed | word: Str {
+  neither        | "none"
+  sender         | "sender"
+  receiver       | "receiver"
+  both           | "both"
+}
+
+pub type Status = waiting | promised | lost(Cause)
+
+// One line of the answer to LIST. `start` is none unless the transfer was booked.
+pub data Entry {
+  route: Route,
+  terms: Terms,
+  start: Second?,
+  confirmed: Offset,
+  dialed: Dialed,
+  status: Status,
+}
+
+fn Entry.line(self) -> Text {
+  Route { sender, receiver, name } = @route
+  start: Text = if @start is some(second) { seconds.format(second) } else { "-" }
+  terms = "{@terms.size} {start} {seconds.format(@terms.deadline)}"
+  status: Text = if @status is :lost(cause) { "lost {cause}" } else { "{@status}" }
+  "TRANSFER {sender} {receiver} {name} {terms} {@confirmed} {@dialed.word} {status}\n"
+}
+
+pub fn listing(entries: [Entry]) -> Text { entries.map(entry => entry.line()).join("") + "END\n" }

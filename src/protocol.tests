@@ -49,6 +49,8 @@ test "a booking with a bad part is refused" {
   expect parse_booking("ann", "BOOK ann ct {rest}") is none
 }
 
+expect is_list_request("LIST") and not is_list_request("LIST ann") and not is_list_request("list")
+
 expect Notice.refused(60).line() == "REFUSED {minute}\n"
 expect Notice.refused(none).line() == "REFUSED never\n"
 expect Notice.error(:peer_left).line() == "ERR peer_left\n"

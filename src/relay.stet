@@ -1,13 +1,13 @@
 // The state that all connections share: who is dialed in, and which transfers have been accepted.
 // Nothing here waits. A change runs on a draft, so if it fails, the state stays as it was.
-part pacing, snapshots, proofs/relay
+part listings, pacing, snapshots, proofs/relay
 
 import shared_state { SharedState, Table, Tx, Visitor }
 import tasks
 import ./ledgers { Cancels, Ledger, Standing, Transfer }
 import ./parties { Name, Roster, Scanner }
 import ./pipes { Ask, Chunk, Debt, Pipe }
-import ./protocol { Booking, Cause, Notice, Offset, Request, Route, Terms }
+import ./protocol { Booking, Cause, Dialed, Entry, Notice, Offset, Request, Route, Status, Terms }
 import ./schedules
 import ./seconds { Second, turnaround }
 import ./spans { Job, Shares }

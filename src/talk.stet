@@ -11,10 +11,11 @@ import ./quotas { Places }
 import ./relay { EndId, Shared }
 import ./saving
 import ./seconds
-import ./turns { in_turn }
+import ./turns { in_inquiry_turn, in_turn }
 
 const max_line_size = 1_024
 const idle_timeout = 60s
+const memory_per_entry = 2_048  // while a listing is built, with the longest names
 
 pub const options: listener.Options = listener.Options {
   files_per_connection: 0,
@@ -61,6 +62,7 @@ fn sign_in(edit connection: listener.Connection, directory: Directory) -> Name {
 
 fn run_command(edit connection: listener.Connection, party: Name, directory: Directory) {
   line = read_line(edit connection)
+  if protocol.is_list_request(line) { return list(edit connection, party) }
   if protocol.parse_cancel(party, line) is some(route) { return cancel(edit connection, route) }
   if protocol.parse_booking(party, line) is some(booking) {
     return book(edit connection, booking, scanner_on(booking.route, directory))
@@ -88,6 +90,17 @@ fn book(edit connection: listener.Connection, booking: Booking, scanner: Scanner
   }
 
   connection.send(answer.line())
+  connection.flush()  // so that it doesn't wait for the next request's save
+}
+
+// The answer is sent after its turn, so that a caller that doesn't read it holds up nobody.
+fn list(edit connection: listener.Connection, party: Name) {
+  connection.reserve_memory(
+    memory_per_entry * shared_state.read(Shared, state => state.count_routes())
+  )
+  answer =
+    in_inquiry_turn(() => protocol.listing(shared_state.read(Shared, state => state.list(party))))
+  connection.send(answer)
   connection.flush()  // so that it doesn't wait for the next request's save
 }
 

@@ -12,17 +12,22 @@ import ./relay { Shared }
 pub shared port NewTransfers = Semaphore
 pub shared port OpenTransfers = Semaphore
 
+// So do requests that change nothing, since a caller can repeat those as often as it likes.
+pub shared port Inquiries = Semaphore
+
 // Calls `plan` when it's the turn of a request about this route.
 pub fn in_turn<R: Any>(route: Route, plan: fn() -> R) -> R {
-  {
-    if shared_state.read(Shared, state => state.is_open(route)) {
-      semaphore.with_permit(OpenTransfers, () => then_rest(plan))
-    } else {
-      semaphore.with_permit(NewTransfers, () => then_rest(plan))
-    }
-  } catch _ {
-    fail listener.EndReason.draining
+  if shared_state.read(Shared, state => state.is_open(route)) {
+    in_line(OpenTransfers, plan)
+  } else {
+    in_line(NewTransfers, plan)
   }
+}
+
+pub fn in_inquiry_turn<R: Any>(answer: fn() -> R) -> R { in_line(Inquiries, answer) }
+
+fn in_line<R: Any>(line: port Semaphore, plan: fn() -> R) -> R {
+  semaphore.with_permit(line, () => then_rest(plan)) catch _ { fail listener.EndReason.draining }
 }
 
 fn then_rest<R: Any>(plan: fn() -> R) -> R {

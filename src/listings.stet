@@ -1,0 +1,39 @@
+// What a party is shown of its own transfers, and of the requests that are waiting to become one.
+part of relay
+
+// No party's listing has more entries than this.
+pub fn Relay.count_routes(self) -> Int { @ledger.transfers.size() + @waiting.size() }
+
+// Returns the entries by deadline, and then by route.
+pub fn Relay.list(self, party: Name) -> List<Entry> {
+  open = tables.keys_where(@ledger.transfers, (route, _) => route.has_party(party))
+  unopened =
+    tables.keys_where(@waiting, (route, _) => route.has_party(party) and not @is_open(route))
+  var entries = (open + unopened).map(route => @entry_for(route))
+  entries.sort_by(entry => (entry.terms.deadline, entry.route))
+  entries
+}
+
+fn Relay.entry_for(self, route: Route) -> Entry {
+  waiter = @waiting.get(route).map(id => @ends.at(id).request)
+  dialed: Dialed = match waiter?.role {
+    some(:sender) => :sender
+    some(:receiver(_)) => :receiver
+    none => if @lines.has(route) { :both } else { :neither }
+  }
+
+  transfer = @ledger.transfers.get(route) else {
+    terms = waiter?.terms else panic("a listed route is open or has a waiting end")
+    return Entry { route, terms, start: none, confirmed: 0, dialed, status: :waiting }
+  }
+
+  status: Status = if transfer.standing is :lost(cause) { :lost(cause) } else { :promised }
+  Entry {
+    route,
+    terms: transfer.terms(),
+    start: transfer.booked_start(),
+    confirmed: transfer.confirmed,
+    dialed,
+    status,
+  }
+}
