@@ -1,11 +1,11 @@
 // Plays three pairs of ends against the relay, a second at a time, and judges what they hear.
 import shared_state { Tx }
 import ./parties { Roster }
-import ./protocol { Notice, Request, Route, Terms }
+import ./protocol { Booking, Notice, Request, Route, Terms }
 import ./relay { EndId, Relay, Snapshot }
 import ./seconds { Second }
 import ./timetable { Timetable }
-import ./worlds { Bytes, can_move, FewScanners, rate_at, World }
+import ./worlds { Bytes, can_move, FewScanners, rate_at, Start, World }
 import ./spans { Job }
 
 // What a pair does in one second. Each dials in again first, if it has to.
@@ -15,6 +15,7 @@ type Pair {
   index: Int,
   scanner: u8,
   terms: Terms,
+  start: Second? = none,  // if it's booked
   ends: (EndId, EndId)? = none,
   answer: Notice? = none,  // the last PROMISED, LOST, REFUSED or DONE
   owed: List<u8> = [],
@@ -29,9 +30,18 @@ fn Pair.contents(self, offset: Int, count: Int) -> List<u8> {
 
 fn Pair.is_over(self) -> Bool { @answer is some(:done | :refused(_)) }
 
+fn Pair.route(self) -> Route { Route { sender: "ct", receiver: "ann", name: "t{@index}" } }
+
+// Books the transfer, or repeats that, if it has a start.
+fn Pair.book(edit self, edit relay: Relay) {
+  start = @start else return
+  answer = relay.book(Booking { route: @route(), terms: @terms, start, party: "ann" }, @scanner)
+  expect answer is not :error(_) and not (answer is :promised(_) and @answer is some(:lost(_)))
+  @answer = answer
+}
+
 fn Pair.dial(edit self, edit relay: Relay, edit tx: Tx) {
-  route = Route { sender: "ct", receiver: "ann", name: "t{@index}" }
-  request = Request { route, terms: @terms, role: :sender }
+  request = Request { route: @route(), terms: @terms, role: :sender }
   sender = relay.join(edit tx, request, @scanner)
   receiver = relay.join(edit tx, Request { ..request, role: :receiver(@received.size) }, @scanner)
   @ends = (sender, receiver)
@@ -90,10 +100,12 @@ fn Pair.act(edit self, edit relay: Relay, edit tx: Tx, conduct: Conduct, now: Se
 
 type Deadline = Int where 0 <= it <= 20
 
-// The first pair always keeps up, though it may take both of its seconds to confirm a grant.
+// The first pair always keeps up, though it may take both of its seconds to confirm a grant. If
+// it's booked, it does as it likes until its start.
 test "whatever the other pairs do, one that keeps up has its bytes by its deadline" (
   world: World,
-  requests: [(FewScanners, Deadline, Bytes); 3],
+  requests: [(FewScanners, Start?, Deadline, Bytes); 3],
+  before_start: [Conduct; 8],
   first_is_slow: Bool,
   dials_last: Bool,
   others: [[Conduct; 2]; 21],
@@ -103,14 +115,17 @@ test "whatever the other pairs do, one that keeps up has its bytes by its deadli
   nothing = Snapshot { number: 0, records: Map(), cancels: Frozen.of(Map()) }
   var relay = Relay.restore(nothing, roster, timetable, 0)
   var tx = Tx.for_test(), pairs = List<Pair>()
-  for index, (scanner, deadline, size) in requests {
-    pairs.push(Pair { index, scanner, terms: Terms { size, deadline } })
+  for index, (scanner, start, deadline, size) in requests {
+    pairs.push(Pair { index, scanner, terms: Terms { size, deadline }, start })
   }
 
   for now, [second, third] in others {
-    conducts = [if first_is_slow { Conduct.slow_receipt } else { :prompt }, second, third]
+    keeping_up: Conduct = if first_is_slow { :slow_receipt } else { :prompt }
+    first = if now < (pairs[0].start else 0) { before_start[now] } else { keeping_up }
+    conducts = [first, second, third]
     for index in if dials_last { [2, 1, 0] } else { [0, 1, 2] } {
       edit pair = pairs[index]
+      if not pair.is_over() { pair.book(edit relay) }
       if pair.ends is none and not pair.is_over() and conducts[index] is not :stay_away {
         pair.dial(edit relay, edit tx)
       }
@@ -125,7 +140,7 @@ test "whatever the other pairs do, one that keeps up has its bytes by its deadli
       expect pair.ends is none or now < pair.terms.deadline or pair.answer is some(:lost(_))
 
       count = pair.act(edit relay, edit tx, conducts[pair.index], now)
-      job = Job { serial: 0, scanner: pair.scanner, deadline: 100 }
+      job = Job { serial: 0, scanner: pair.scanner, start: pair.start else 0, deadline: 100 }
       expect count == 0 or can_move(timetable, job, now)
       expect pair.received == pair.contents(0, pair.received.size)
       expect pair.answer != :done or pair.received.size == pair.terms.size

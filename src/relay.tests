@@ -1,5 +1,5 @@
 import ./ledgers { max_open_transfers, max_remembered_arrivals, max_remembered_cancels }
-import ./worlds { all_fit, Bytes, can_move, FewScanners, rate_at, shortfall, Time, World }
+import ./worlds { all_fit, Bytes, can_move, FewScanners, rate_at, shortfall, Start, Time, World }
 
 // A link of ten bytes a second, with no sessions, just before the second `start`.
 fn quiet_relay(start: Second = 0) -> Relay {
@@ -316,12 +316,25 @@ test "when the relay loses time, the oldest promises are kept" {
   expect relay.standing("a") == :promised and relay.standing("b") == :lost(:outage)
 }
 
-// Promises a transfer the earliest deadline that it can have, plus `slack`, if there's one.
-fn Relay.ask_for_earliest(edit self, name: Str, scanner: Scanner, size: Offset, slack: Int) {
+// Promises a transfer the earliest deadline that it can have, plus `slack`, if there's one. With a
+// `start`, it's booked before its ends dial in.
+fn Relay.ask_for_earliest(
+  edit self,
+  name: Str,
+  scanner: Scanner,
+  size: Offset,
+  slack: Int,
+  start: Start?,
+) {
   var tx = Tx.for_test()
-  job = Job { serial: 0, scanner, deadline: 0 }
+  job = Job { serial: 0, scanner, start: start else 0, deadline: 0 }
   earliest = @ledger.schedule.plan.earliest_deadline(job, size) else return
   terms = Terms { size, deadline: earliest + slack }
+  if start is some(second) {
+    booking = Booking { route: route(name), terms, start: second, party: "ann" }
+    expect @book(booking, scanner) == :promised(terms.deadline)
+  }
+
   for role in [protocol.Role.sender, :receiver(0)] {
     _ = @join(edit tx, Request { route: route(name), terms, role }, scanner)
   }
@@ -369,11 +382,13 @@ data Turn { seconds_lost: Slack, stages: [Stage; 4], new_world: World? }
 
 test "whatever takes a promise away, it doesn't fit beside those that are kept" (
   world: World,
-  requests: [(FewScanners, Bytes, Slack); 4],
+  requests: [(FewScanners, Bytes, Slack, Start?); 4],
   turns: [Turn; 6],
 ) {
   var relay = Relay { ledger: Ledger(copy world.timetable().value, 0) }, tx = Tx.for_test()
-  for n, (scanner, size, slack) in requests { relay.ask_for_earliest("t{n}", scanner, size, slack) }
+  for n, (scanner, size, slack, start) in requests {
+    relay.ask_for_earliest("t{n}", scanner, size, slack, start)
+  }
 
   for turn in turns {
     var before = copy relay
@@ -397,12 +412,14 @@ test "whatever takes a promise away, it doesn't fit beside those that are kept" 
 
 test "a promise that would outlast a change if the others kept up, outlasts it if they stall" (
   world: World,
-  requests: [(FewScanners, Bytes, Slack); 4],
+  requests: [(FewScanners, Bytes, Slack, Start?); 4],
   stages: [Stage; 4],
   new_world: World?,
 ) {
   var relay = Relay { ledger: Ledger(copy world.timetable().value, 0) }, tx = Tx.for_test()
-  for n, (scanner, size, slack) in requests { relay.ask_for_earliest("t{n}", scanner, size, slack) }
+  for n, (scanner, size, slack, start) in requests {
+    relay.ask_for_earliest("t{n}", scanner, size, slack, start)
+  }
 
   for now in 0..2 {
     relay.tick(edit tx, now)
@@ -484,12 +501,12 @@ data Conduct { stage: Stage, hangs_up: Bool }
 
 test "however a pair was cut, it takes no more than it must from others until it has kept up" (
   world: World,
-  requests: [(FewScanners, Bytes, Time); 4],
+  requests: [(FewScanners, Bytes, Time, Start?); 4],
   conducts: [[Conduct; 4]; 10],
 ) {
   var relay = Relay { ledger: Ledger(copy world.timetable().value, 0) }, on_trial = Set<Route>()
-  for n, (scanner, size, slack) in requests {
-    relay.ask_for_earliest("t{n}", scanner, 2 * size, slack)
+  for n, (scanner, size, slack, start) in requests {
+    relay.ask_for_earliest("t{n}", scanner, 2 * size, slack, start)
   }
 
   for now, pairs in conducts {
