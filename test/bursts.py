@@ -6,7 +6,7 @@ Work takes no time in the simulated tests, so only the built program shows this.
 import asyncio
 import time
 
-from ends import SCANNERS, End, finish, request, run_checks, stamp, start, stop
+from ends import SCANNERS, End, booking, finish, request, run_checks, stamp, start, stop
 
 
 async def crowded_relay(data):
@@ -85,6 +85,12 @@ async def a_burst_of_requests_costs_nobody_a_promise():
 
     renewed = [await ready_to_ask(*terms, deadline + 1) for *terms, deadline in away]
     assert await beside(renewed, "beside-acceptances") == {"PROMISED"}
+    hang_up(renewed)
+
+    now = int(time.time())
+    lines = [booking(it, "booked", 10**12, now + 10**5, now + 10**6) for it in SCANNERS[1:61]]
+    bookings = [(await End().dial("ann"), line) for line in lines]
+    assert await beside(bookings, "beside-bookings") == {"REFUSED"}
     stop(server)
 
 

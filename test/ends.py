@@ -91,6 +91,17 @@ async def request(scanner, name, size, deadline):
     return answer, [sender, receiver]
 
 
+def booking(scanner, name, size, start, deadline):
+    return f"BOOK ann {scanner} {name} {size} {stamp(start)} {stamp(deadline)}"
+
+
+async def answer_to(line, party="ann"):
+    end = await End().dial(party, line)
+    answer = await end.line()
+    end.writer.close()
+    return answer
+
+
 async def finish(ends):
     for last in await asyncio.gather(*(end.run() for end in ends)):
         assert last == ["DONE"], last

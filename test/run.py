@@ -6,7 +6,8 @@ import os
 import random
 import time
 
-from ends import PORT, SCANNERS, End, finish, request, run_checks, stamp, start, stop, token
+from ends import PORT, SCANNERS, End, answer_to, booking, finish, request, run_checks, stamp
+from ends import start, stop, token
 
 
 async def a_promise_survives_a_kill_and_waits_for_a_session():
@@ -81,13 +82,6 @@ async def the_fastest_link_is_carried():
     stop(server)
 
 
-async def answer_to(line):
-    end = await End().dial("ann", line)
-    answer = await end.line()
-    end.writer.close()
-    return answer
-
-
 async def the_most_cancels_and_arrivals_survive_a_kill():
     now = int(time.time())
     timetable = ["capacity 1000000", f"session scanner0 {stamp(now)} {stamp(now + 1000)}"]
@@ -127,6 +121,34 @@ async def the_most_cancels_and_arrivals_survive_a_kill():
     stop(server)
 
 
+async def the_most_bookings_survive_a_kill_and_are_listed():
+    now = int(time.time())
+    timetable = ["capacity 125000000"]
+    for n in range(10_000):
+        begins = now + 600 + n * 100
+        timetable.append(f"session {SCANNERS[n % 23]} {stamp(begins)} {stamp(begins + 1000)}")
+    server = start("booked", timetable)
+
+    # Each overlaps a hundred others, and the later ones are due sooner.
+    lines, slowest = [], 0
+    for n in range(201):
+        scanner, begins = SCANNERS[n // 50], now + 10**6 - n * 5000
+        line = booking(scanner, f"{n:0128}", 5 * 10**11, begins, begins + 500_000)
+        began = time.time()
+        answer = await answer_to(line, scanner)
+        slowest = max(slowest, time.time() - began)
+        assert answer == (["PROMISED", line.split()[-1]] if n < 200 else ["ERR", "full"]), answer
+        lines.append(["TRANSFER", *line.split()[1:], "0", "none", "promised"])
+    print(f"the slowest booking took {slowest:.3f} s")
+
+    server.kill()
+    server.wait()
+    server = start("booked", timetable)
+    ann = await End().dial("ann", "LIST")
+    assert [await ann.line() for _ in range(201)] == lines[199::-1] + [["END"]]
+    stop(server)
+
+
 async def a_party_has_500_connections():
     server = start("quota", ["capacity 1000"])
     held = [await End().dial("scanner0") for _ in range(500)]
@@ -146,5 +168,6 @@ run_checks(
     the_most_transfers_fit_around_the_longest_timetable,
     the_fastest_link_is_carried,
     the_most_cancels_and_arrivals_survive_a_kill,
+    the_most_bookings_survive_a_kill_and_are_listed,
     a_party_has_500_connections,
 )
