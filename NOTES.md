@@ -27,6 +27,8 @@ None.
 - The earliest deadline isn't held for the ends that were told it. It's exact for the second in which it's given, so ends that take longer to ask again should add some slack.
 - Unless a transfer is booked, nothing is planned or held until both ends have dialed in with the same size and deadline. An end that disagrees is told the other's terms.
 - Requests and cancels that arrive together are answered in turn, so a large burst can take some seconds. Those about an open transfer don't wait behind new ones.
+- The ends of a booking don't wait for a turn, unless the relay has to plan again for them, as when the receiver's `has` isn't what it had confirmed.
+- `LIST`s and repeated `BOOK`s take turns among themselves, and no other request waits behind them.
 - A transfer that's accepted can first move in the next whole second, or at its booked start if that's later.
 - A booking's promise dates from its `BOOK`, and it counts against the 50 of whoever sent that first, for as long as it's open, even once it's lost.
 - A `BOOK` is judged in this order: a remembered cancel, the open transfer of that name, a remembered arrival, a waiting end, a size of 0, the limits, and then whether it fits.

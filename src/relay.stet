@@ -426,6 +426,17 @@ pub fn Relay.book(edit self, booking: Booking, scanner: Scanner) -> Notice {
   :promised(terms.deadline)
 }
 
+// Whether this request is for a booked transfer, and leaves it needing just what's planned for it.
+pub fn Relay.takes_up_booking_as_planned(self, request: Request) -> Bool {
+  Transfer { job, size, confirmed, booked_by, .. } =
+    @ledger.transfers.get(request.route) else return false
+  if booked_by is none or @ledger.schedule.needs.of(job) != size - confirmed { return false }
+  if request.role is :receiver(has) { return has == confirmed }
+
+  other = @waiting.get(request.route) else return true
+  if @ends.at(other).request.role is :receiver(has) { has == confirmed } else { true }
+}
+
 // ## Leaving
 
 // Takes an end out of its transfer, though it's still connected.

@@ -656,6 +656,35 @@ test "bookings share the limit on open transfers" {
     and relay.ask("extra", 1, 100) == :error(:full)
 }
 
+type Visit = send | receive(Progress) | grant | drop_ends
+
+test "an end that takes up a booking as planned leaves the schedule alone" (visits: [Visit; 8]) {
+  var relay = quiet_relay(), tx = Tx.for_test()
+  terms = Terms { size: 30, deadline: 50 }
+  expect relay.book_for("a", 30, 1, 50) == :promised(50)
+  for visit in visits {
+    role: protocol.Role = match visit {
+      :send => :sender
+      :receive(tens) => :receiver(tens * 10)
+      :grant => {
+        relay.tick(edit tx, relay.ledger.schedule.plan.start())
+        continue
+      }
+      :drop_ends => {
+        relay.drop_ends()
+        continue
+      }
+    }
+
+    request = Request { route: route("a"), terms, role }
+    before = copy relay
+    _ = relay.join(edit tx, request, 0)
+    if before.takes_up_booking_as_planned(request) {
+      expect relay.ledger.schedule.needs.by_job == before.ledger.schedule.needs.by_job
+    }
+  }
+}
+
 test "a listing goes by deadline, and then by sender, receiver and name in byte order" {
   var relay = quiet_relay(), tx = Tx.for_test()
   rows: List<(Second, Name, Name, Name)> = [

@@ -11,7 +11,7 @@ import ./quotas { Places }
 import ./relay { EndId, Shared }
 import ./saving
 import ./seconds
-import ./turns { in_inquiry_turn, in_turn }
+import ./turns { in_inquiry_turn, in_turn, in_turn_to_book, in_turn_to_join }
 
 const max_line_size = 1_024
 const idle_timeout = 60s
@@ -78,7 +78,7 @@ fn scanner_on(route: Route, directory: Directory) -> Scanner {
 
 fn book(edit connection: listener.Connection, booking: Booking, scanner: Scanner) {
   route = booking.route
-  answer = in_turn(route, () => {
+  answer = in_turn_to_book(route, () => {
     shared_state.change(Shared, (state, _) => state.book(booking, scanner))
   })
 
@@ -127,7 +127,7 @@ fn is_cut(id: EndId) -> Bool { shared_state.read(Shared, state => state.is_cut(i
 // Acts as one end of a transfer, until that's refused or done.
 fn take_part(edit connection: listener.Connection, request: Request, scanner: Scanner) {
   Net.reset_on_close(connection.socket)  // so that a crash leaves no bytes on their way either
-  seat = in_turn(request.route, () => Seat {
+  seat = in_turn_to_join(request, () => Seat {
     id: shared_state.change(Shared, (state, tx) => state.join(edit tx, request, scanner)),
     socket: connection.socket,
   })

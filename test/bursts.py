@@ -6,7 +6,7 @@ Work takes no time in the simulated tests, so only the built program shows this.
 import asyncio
 import time
 
-from ends import SCANNERS, End, booking, finish, request, run_checks, stamp, start, stop
+from ends import SCANNERS, End, answer_to, booking, finish, request, run_checks, stamp, start, stop
 
 
 async def crowded_relay(data):
@@ -113,8 +113,73 @@ async def a_promised_pair_that_dials_in_again_doesnt_wait_behind_new_requests():
     stop(server)
 
 
+async def ends_that_take_up_a_booking_dont_wait_behind_other_requests():
+    server, away = await crowded_relay("take-up")
+    burst = [await ready_to_ask(*transfer, has=1) for transfer in away]
+    begins = int(time.time()) + 3
+    promised = await answer_to(booking("scanner0", "urgent", 1_000_000, begins, begins + 2))
+    assert promised[0] == "PROMISED", promised
+
+    await asyncio.sleep(begins - 0.5 - time.time())
+    for end, line in burst:
+        end.writer.write(f"{line}\n".encode())
+    await asyncio.sleep(0.05)
+    answer, ends = await request("scanner0", "urgent", 1_000_000, begins + 2)
+    assert answer == promised, answer
+    await finish(ends)
+    stop(server)
+
+
+async def repeat(party, line, reads):
+    """Sends the line over and over, without waiting for its answers."""
+    end = await End().dial(party, *[line] * 1000)
+    try:
+        while reads:
+            assert await end.reader.read(1 << 20)
+        await asyncio.Future()
+    finally:
+        end.writer.transport.abort()
+
+
+async def callers_that_repeat_a_request_or_dont_read_hold_up_no_transfer():
+    server = start("repeats", ["capacity 1000000"])
+    later = int(time.time()) + 1000
+    booked = [booking(SCANNERS[1 + n // 50], f"{n:0128}", 1, later, later + 9) for n in range(190)]
+    for line in booked:
+        assert (await answer_to(line, line.split()[2]))[0] == "PROMISED"
+    waiting = []
+    for n in range(2000):
+        end = await End().dial(SCANNERS[100 + n // 500], f"SEND ann {n:0128} 1 {stamp(later)}")
+        assert await end.line() == ["WAITING"]
+        waiting.append(end)
+
+    callers = [repeat("ann", "LIST", reads=n % 2 == 0) for n in range(480)]
+    callers += [repeat(line.split()[2], line, reads=True) for line in booked * 9]
+    flood = asyncio.gather(*callers)
+    await asyncio.sleep(2)
+    await beside([], "beside-repeats")
+
+    # A pair that dials in again has no time to wait behind them either.
+    await asyncio.sleep(1.1 - time.time() % 1)
+    transfer = ("scanner0", "urgent", 1_000_000, int(time.time()) + 3)
+    promised, ends = await request(*transfer)
+    for end in ends:
+        end.writer.close()
+    await asyncio.sleep(0.1)
+    answer, ends = await request(*transfer)
+    assert answer == promised and answer[0] == "PROMISED", answer
+    await finish(ends)
+
+    assert not flood.done()
+    flood.cancel()
+    await asyncio.gather(flood, return_exceptions=True)
+    stop(server)
+
+
 run_checks(
     a_burst_of_requests_costs_nobody_a_promise,
     a_promised_pair_that_dials_in_again_doesnt_wait_behind_new_requests,
+    ends_that_take_up_a_booking_dont_wait_behind_other_requests,
+    callers_that_repeat_a_request_or_dont_read_hold_up_no_transfer,
     seconds_for_each=200,
 )
