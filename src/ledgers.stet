@@ -126,6 +126,15 @@ pub spec fn Ledger.keeps_the_losses_of(self, before: Ledger) -> Bool {
   }
 }
 
+// Whether each transfer that's still open has the start, the age and the booker that it had.
+pub spec fn Ledger.keeps_the_bookings_of(self, before: Ledger) -> Bool {
+  every route: Route {
+    if before.transfers.get(route) is some(was) and @transfers.get(route) is some(transfer) {
+      transfer.job == was.job and transfer.booked_by == was.booked_by
+    }
+  }
+}
+
 pub spec fn Ledger.differs_only_in_trials(self, before: Ledger) -> Bool {
   identical(self, Ledger { ..before, on_trial: @on_trial })
 }
@@ -298,6 +307,7 @@ pub fn Ledger.end_trial(edit self, route: Route) {
 pub fn Ledger.rewind(edit self, route: Route, cause: Cause) -> Bool {
   spec before = (old @transfers).at(route)
   claim @leaves_others_as_in(old self, route) and @need_of(route) == before.size - before.confirmed
+  claim if (old self).need_of(route) == before.size - before.confirmed { not result }
   claim if result {
     before.standing is :promised
       and @transfers.get(route) == Transfer { ..before, standing: :lost(cause) }
@@ -429,8 +439,8 @@ pub fn Ledger.grant_second(edit self, ready: Set<Job>, held: Set<Job>, cause: Ca
   claim @schedule.plan.start() == second + 1 and identical(@schedule.plan.timetable, timetable)
   claim have_new_standings(@transfers, old @transfers, @schedule.promised, cause)
   claim every job in @schedule.promised { (old @schedule).promised.has(job) or held.has(job) }
-  claim every job in ready {
-    if (old @schedule).promised.has(job) { @schedule.promised.has(job) }
+  claim every job in (old @schedule).promised {
+    if ready.has(job) or job.is_still_ahead(second) { @schedule.promised.has(job) }
   }
 
   claim timetable.can_carry(second, result.total)

@@ -6,6 +6,19 @@ pub fn Relay.count_routes(self) -> Int { @ledger.transfers.size() + @waiting.siz
 
 // Returns the entries by deadline, and then by route.
 pub fn Relay.list(self, party: Name) -> List<Entry> {
+  // **Parties.** It has all of the party's own routes, and no others.
+  claim every entry in result {
+    (party == entry.route.sender or party == entry.route.receiver)
+      and (@is_open(entry.route) or @waiting.has(entry.route))
+  }
+
+  claim every route: Route {
+    if (party == route.sender or party == route.receiver)
+        and (@is_open(route) or @waiting.has(route)) {
+      any entry in result { entry.route == route }
+    }
+  }
+
   open = tables.keys_where(@ledger.transfers, (route, _) => route.has_party(party))
   unopened =
     tables.keys_where(@waiting, (route, _) => route.has_party(party) and not @is_open(route))
@@ -15,6 +28,8 @@ pub fn Relay.list(self, party: Name) -> List<Entry> {
 }
 
 fn Relay.entry_for(self, route: Route) -> Entry {
+  claim result.route == route
+
   waiter = @waiting.get(route).map(id => @ends.at(id).request)
   dialed: Dialed = match waiter?.role {
     some(:sender) => :sender

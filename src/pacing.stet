@@ -18,6 +18,13 @@ pub fn Relay.tick(edit self, edit tx: Tx, now: Second) {
     }
   }
 
+  // **Bookings.** Before its start, a transfer is left as it is, whether or not its ends are there.
+  claim every route: Route {
+    if is_next and (old @ledger).transfers.get(route) is some(was) and was.job.is_still_ahead(now) {
+      @ledger.transfers.get(route) == was
+    }
+  }
+
   // **Capacity.** This second's grants fit the link, and fill it if such a line could use more.
   claim if not is_repeat { @is_within_capacity(now) }
   claim every route: Route {
@@ -191,6 +198,12 @@ fn Relay.grant_second(edit self, edit tx: Tx, ready: Set<Job>, held: Set<Job>, c
   }
 
   claim every route: Route {
+    if (old @ledger).transfers.get(route) is some(was) and was.standing is :promised {
+      if was.job.is_still_ahead(second) { @ledger.transfers.get(route) == was }
+    }
+  }
+
+  claim every route: Route {
     if (old @lines).get(route) is some(was) {
       @lines.get(route) is some(line) and line.carries_on_from(was)
     }
@@ -317,7 +330,7 @@ fn Relay.replan(
 
   proved require every route: Route {
     if @lines.get(route) is some(line) and @ledger.transfers.get(route) is some(transfer) {
-      interrupted.has(route) or is_clear(line.pipe, transfer.job.scanner, timetable, start)
+      interrupted.has(route) or is_clear(line.pipe, transfer.job, timetable, start)
     }
   }
 
@@ -455,10 +468,13 @@ spec fn Relay.is_unbooked(self, route: Route, start: Int, end: Int) -> Bool {
   }
 }
 
-// Whether the pipe may move these bytes now, and none of the time that they have left is booked.
+// Whether the pipe may move these bytes now, its transfer's start has come, and no session overlaps
+// the time that they have left.
 spec fn Relay.may_move(self, route: Route, start: Int, end: Int, now: Second) -> Bool {
   @lines.get(route) is some(line) and every offset in start..end {
     line.pipe.may_move(offset, now)
+      and @ledger.transfers.get(route) is some(transfer)
+      and transfer.job.start <= now
       and pipes.second_of(line.pipe.grants, offset) is some(second)
       and @is_unbooked(route, now, second + turnaround)
   }

@@ -129,6 +129,8 @@ pub fn Plan.postpone(edit self, job: Job, stalled: Set<Job>) -> Bool {
     if (other == job and result) or (old self).is_postponed(other) { @is_postponed(other) }
   }
 
+  claim result or job.start <= @start()
+
   @split_at(@start() + 1)
   share = @spans[0].shares.of(job)
   if share == 0 { return true }
@@ -242,6 +244,13 @@ fn Plan.subtract(edit self, at: Size, job: Job, bytes: Size) { @spans[at].subtra
 
 // Leaves no span that the job may use only a part of.
 fn Plan.split_around(edit self, job: Job) {
+  claim @start() == (old self).start() and identical(@timetable, old @timetable)
+  claim every other: Job { @bytes_for(other) == (old self).bytes_for(other) }
+
+  claim every other: Job {
+    if (old self).is_postponed(other) { @is_postponed(other) }
+  }
+
   if job.start > @start() { @split_at(job.start) }
   @split_at(job.cutoff())
 }

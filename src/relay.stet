@@ -76,13 +76,13 @@ pub type Relay {
   // **Needs.** The schedule counts just the bytes of a transfer that its own pipe hasn't been
   // granted.
   claim every route: Route { is_in_step(@ledger, @lines, route) }
-  // **Sessions.** A pipe's latest grant is for a second that has begun, and is clear of the
-  // sessions.
+  // **Sessions and starts.** A pipe's latest grant is for a second that has begun, isn't before its
+  // transfer's start, and is clear of the sessions.
   claim every route: Route {
     if @lines.get(route) is some(line) and @ledger.transfers.get(route) is some(transfer) {
       is_clear(
         line.pipe,
-        transfer.job.scanner,
+        transfer.job,
         @ledger.schedule.plan.timetable,
         @ledger.schedule.plan.start(),
       )
@@ -110,6 +110,8 @@ pub type Relay {
   }
   // **Losses.** A promise that was lost before a change began isn't given back by it.
   claim every pub method { @ledger.keeps_the_losses_of(old @ledger) }
+  // **Bookings.** Nothing changes an open transfer's start, or whose booking it is.
+  claim every pub method { @ledger.keeps_the_bookings_of(old @ledger) }
   // **Cancels.** Only later cancels can make the relay forget one.
   claim every pub method except [cancel] { identical(@ledger.cancels, old @ledger.cancels) }
 
@@ -140,9 +142,9 @@ spec fn is_in_step(ledger: Ledger, lines: Table<Route, Line>, route: Route) -> B
   }
 }
 
-spec fn is_clear(pipe: Pipe, scanner: Scanner, timetable: Timetable, start: Second) -> Bool {
+spec fn is_clear(pipe: Pipe, job: Job, timetable: Timetable, start: Second) -> Bool {
   grant = pipe.grants.last() else return true
-  grant.second < start and not timetable.is_closed(scanner, grant.second)
+  job.start <= grant.second < start and not timetable.is_closed(job.scanner, grant.second)
 }
 
 spec fn are_matched(
@@ -186,6 +188,12 @@ spec fn Relay.leaves_others_as_in(self, before: Relay, route: Route) -> Bool {
   @ledger.leaves_others_as_in(before.ledger, route) and every other: Route {
     other == route or identical(@lines.get(other), before.lines.get(other))
   }
+}
+
+// Whether the transfer on this route is as it was, if nothing could yet have been granted to it.
+spec fn Relay.spares_unstarted(self, before: Relay, route: Route) -> Bool {
+  was = before.ledger.transfers.get(route) else return true
+  was.job.start < before.ledger.schedule.plan.start() or @ledger.transfers.get(route) == was
 }
 
 pub fn share(take relay: Relay) -> SharedState<Relay> {
@@ -287,6 +295,12 @@ pub fn Relay.join(edit self, edit tx: Tx, request: Request, scanner: Scanner) ->
   claim @leaves_others_as_in(old self, request.route)
   claim not (old @ends).has(result) and @ends.get(result)?.request == request
 
+  // **Bookings.** Dialing in before the start costs nothing, unless the receiver's `has` is new.
+  claim if (old @ledger).transfers.get(request.route) is some(was) {
+    (old self).brings_new_offset(request, was.confirmed)
+      or @spares_unstarted(old self, request.route)
+  }
+
   // **Cancels.** A request for a canceled transfer is told just that, and disturbs nobody.
   claim if (old @ledger).is_canceled(request.route, request.terms) {
     @ends.get(result) is some(end)
@@ -352,6 +366,14 @@ pub fn Relay.join(edit self, edit tx: Tx, request: Request, scanner: Scanner) ->
   id
 }
 
+// Whether this end, or one that's waiting for it, is a receiver whose `has` isn't `confirmed`.
+spec fn Relay.brings_new_offset(self, request: Request, confirmed: Offset) -> Bool {
+  (request.role is :receiver(has) and has != confirmed)
+    or (@waiting.get(request.route) is some(id)
+      and @ends.get(id)?.request.role is some(:receiver(theirs))
+      and theirs != confirmed)
+}
+
 // Starts or resumes the transfer that two ends agree on, or tells them why not.
 fn Relay.connect(edit self, edit tx: Tx, sender: EndId, receiver: EndId, scanner: Scanner) {
   proved require @ends.get(receiver) is some(theirs)
@@ -369,7 +391,11 @@ fn Relay.connect(edit self, edit tx: Tx, sender: EndId, receiver: EndId, scanner
 
   spec asked = (old @ends).at(receiver).request
   claim @leaves_others_as_in(old self, asked.route) and only_notices_differ(@ends, old @ends)
-  claim @ledger.keeps_the_losses_of(old @ledger)
+  claim @ledger.keeps_the_losses_of(old @ledger) and @ledger.keeps_the_bookings_of(old @ledger)
+  claim if (old @ledger).transfers.get(asked.route) is some(was)
+      and asked.role == :receiver(was.confirmed) {
+    @ledger.transfers.get(asked.route) == was
+  }
 
   // The bytes resume from what the receiver says that it has.
   claim if @lines.get(asked.route) is some(line) {
@@ -402,6 +428,32 @@ fn Relay.connect(edit self, edit tx: Tx, sender: EndId, receiver: EndId, scanner
 // Opens a transfer without its ends, or says how it stands or why not. The caller has to save a
 // promise or an arrival before it passes that on.
 pub fn Relay.book(edit self, booking: Booking, scanner: Scanner) -> Notice {
+  // **Earlier promises.** It changes no other transfer, and disturbs no end.
+  claim @leaves_others_as_in(old self, booking.route)
+  claim identical(self, Relay { ..old self, ledger: @ledger })
+
+  // **Repeats.** If a transfer of that name is open, or this one was canceled, nothing changes.
+  claim if (old self).is_open(booking.route) { identical(self, old self) }
+  claim if (old @ledger).is_canceled(booking.route, booking.terms) {
+    result == :error(:canceled) and identical(self, old self)
+  }
+
+  // **Answers.** Each one is true of the transfer that was asked for.
+  claim match result {
+    :promised(deadline) => deadline == booking.terms.deadline and @holds(booking, :promised)
+    :lost(cause) => @holds(booking, :lost(cause))
+    :done => @ledger.arrived.get(booking.route)?.terms() == booking.terms
+      and (booking.terms.size == 0 or identical(self, old self))
+    :refused(_) => not @is_open(booking.route) and any serial: Int {
+      @ledger.schedule.has_no_time_for(
+        Job { serial, scanner, start: booking.start, deadline: booking.terms.deadline },
+        booking.terms.size,
+      )
+    }
+    :error(_) => @is_open(booking.route) == (old self).is_open(booking.route)
+    :waiting => false
+  }
+
   Booking { route, terms, start, party } = booking
   if @ledger.is_canceled(route, terms) { return :error(:canceled) }
   if @ledger.transfers.get(route) is some(transfer) {
@@ -426,6 +478,13 @@ pub fn Relay.book(edit self, booking: Booking, scanner: Scanner) -> Notice {
   :promised(terms.deadline)
 }
 
+spec fn Relay.holds(self, booking: Booking, standing: Standing) -> Bool {
+  @ledger.transfers.get(booking.route) is some(transfer)
+    and transfer.terms() == booking.terms
+    and transfer.job.start == booking.start
+    and transfer.standing == standing
+}
+
 // Whether this request is for a booked transfer, and leaves it needing just what's planned for it.
 pub fn Relay.takes_up_booking_as_planned(self, request: Request) -> Bool {
   Transfer { job, size, confirmed, booked_by, .. } =
@@ -443,7 +502,7 @@ pub fn Relay.takes_up_booking_as_planned(self, request: Request) -> Bool {
 pub fn Relay.step_out(edit self, edit tx: Tx, id: EndId) {
   spec its_route = (old @ends).at(id).request.route
   claim @leaves_others_as_in(old self, its_route) and has_the_ends_of(@ends, old @ends)
-  claim @waiting.get(its_route) != id
+  claim @waiting.get(its_route) != id and @spares_unstarted(old self, its_route)
   claim if @lines.get(its_route) is some(line) { line.sender != id and line.receiver != id }
 
   claim if (old @lines).get(its_route) is some(line) and line.ends().has(id) {
@@ -462,6 +521,7 @@ pub fn Relay.leave(edit self, edit tx: Tx, id: EndId) -> ignorable Bool {
   claim not @ends.has(id)
   claim if (old @ends).get(id) is some(end) {
     @leaves_others_as_in(old self, end.request.route)
+      and @spares_unstarted(old self, end.request.route)
   } else {
     identical(self, old self)
   }
@@ -487,7 +547,8 @@ fn Relay.hang_up(edit self, edit tx: Tx, route: Route) {
   claim @leaves_others_as_in(old self, route) and has_the_ends_of(@ends, old @ends)
   claim not @lines.has(route) and identical(@waiting, old @waiting) and @last_end == old @last_end
   claim @ledger.transfers.get(route)?.terms() == (old @ledger).transfers.get(route)?.terms()
-  claim @ledger.keeps_the_losses_of(old @ledger)
+  claim @ledger.keeps_the_losses_of(old @ledger) and @ledger.keeps_the_bookings_of(old @ledger)
+  claim @spares_unstarted(old self, route)
   claim every id: EndId {
     if is_seated(old @ends, id, route) and not (old @lines).at(route).ends().has(id) {
       is_seated(@ends, id, route)

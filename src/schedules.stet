@@ -261,9 +261,11 @@ pub fn Schedule.grant_second(
   // **Capacity.** All of the grants together fit the link.
   claim @plan.timetable.can_carry(second, result.by_job.values().sum())
 
-  // **Stalls.** A job that's ready keeps its promise, whatever the others do.
+  // **Stalls.** A job that's ready or still ahead keeps its promise, whatever the others do.
   claim every job: Job {
-    if ready.has(job) and (old @promised).has(job) { @promised.has(job) }
+    if (ready.has(job) or job.is_still_ahead(second)) and (old @promised).has(job) {
+      @promised.has(job)
+    }
   }
 
   // **Lending.** Only those that are ready get anything, and none of them waits on an idle link.
@@ -390,7 +392,9 @@ fn top_up(edit shares: Shares, period: Period, job: Job, bytes: Size) {
 // Takes the stalled jobs out of the first second. One that can't make up for it loses its promise.
 fn Schedule.postpone_all_but(edit self, ready: Set<Job>, held: Set<Job>) {
   claim every job: Job {
-    if ready.has(job) and (old @promised).has(job) { @promised.has(job) }
+    if (ready.has(job) or job.is_still_ahead(@plan.start())) and (old @promised).has(job) {
+      @promised.has(job)
+    }
   }
 
   claim @plan.start() == old @plan.start() and identical(@plan.timetable, old @plan.timetable)
@@ -405,6 +409,10 @@ fn Schedule.postpone_all_but(edit self, ready: Set<Job>, held: Set<Job>) {
   jobs = oldest_first(stalled)
   for at, job in jobs {
     invariant every it in @promised { (old @promised).has(it) }
+    invariant every it in old @promised {
+      if ready.has(it) or it.is_still_ahead(@plan.start()) { @promised.has(it) }
+    }
+
     invariant every it in jobs[..at] {
       if @promised.has(it) { @plan.is_postponed(it) }
     }

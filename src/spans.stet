@@ -11,6 +11,9 @@ pub data Job { serial: Int, scanner: Scanner, start: Second = 0, deadline: Secon
 // The job's grants have to come before this second, to be confirmed by its deadline.
 pub fn Job.cutoff(self) -> Int { @deadline - turnaround + 1 }
 
+// Whether neither its start nor its deadline has come by this second.
+pub spec fn Job.is_still_ahead(self, second: Int) -> Bool { second < @start and second < @deadline }
+
 // A job with a lower urgency goes first.
 pub fn Job.urgency(self) -> (Second, Int) { (@deadline, @serial) }
 
