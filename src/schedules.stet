@@ -337,6 +337,7 @@ fn with_spare_room(span: Span, jobs: [Job], needs: Shares, on_trial: Set<Job>) -
   trial_turn = span.period.rate.ceil_div(trial_divisor)
   var shares = span.shares
   for at, job in jobs {
+    // In this first round, nobody on trial is taken past a hundredth.
     invariant every it in on_trial { shares.of(it) <= max(span.shares.of(it), hundredth) }
     invariant shares.total == span.period.rate
       or every it in jobs[..at] { has_had_its_turn(it, shares, span.period, needs, on_trial) }
