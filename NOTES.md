@@ -1,7 +1,7 @@
 # Notes
 
 ## Open questions
-None.
+1. **Is a receiver that takes up a booking with bytes in hand "there" once it has dialed in?** Today it's there only once it has had its turn, since the relay has to plan again for its `has`, and planning out of turn would let a burst of such ends stop everyone. So on a very large timetable, others' cancels or resumptions can make it late if it dials in within the last seconds. It never waits if its `has` is what it had confirmed, which at first is 0.
 
 ## Rules that must always hold
 1. Nothing moves to or from my scanner during its booked sessions.

@@ -4,7 +4,7 @@ A TCP relay for maintenance transfers between scanners and service engineers, wh
 link. Both ends dial in and state a size and a deadline. If that fits around the scanner's sessions,
 the link's capacity and every earlier promise, the relay promises it and paces the bytes to match.
 If not, it answers with the earliest deadline that would fit. A stalled transfer's time is lent to
-the others.
+the others. Either party can also book a transfer ahead, before the ends dial in.
 
 ## Running it
 
@@ -24,7 +24,7 @@ Where changes of capacity overlap, the lowest holds. Give the rate that's left f
 network's overhead. To edit the timetable while the relay runs, rename a new file over it. That takes
 effect in about a second, or at once on SIGHUP. A file with a mistake is logged and ignored.
 
-Promises and cancels are saved in the data folder before they're answered, and survive a crash.
+Promises, bookings and cancels are saved in the data folder before they're answered, and survive a crash.
 `DONE` waits for its save too. If that fails, it's sent anyway, and the failure is logged. Progress
 and `LOST` are saved once a second, so a crash can undo the latest of those.
 
@@ -51,6 +51,8 @@ Lines end in a newline, and times are RFC 3339 in whole seconds. Here ann sends 
 | `RECEIVE peer name size deadline has` | `has` is how many bytes it already holds, which is 0 unless it's resuming. |
 | `GOT total` | The receiver sends this after each `DATA`, with how many bytes it now holds. |
 | `CANCEL sender receiver name` | Either party may send this, on a connection that isn't in a transfer. The answer is `CANCELED`. From then on, a request with that transfer's parties, name, size and deadline hears `ERR canceled` at once. Other terms make a new transfer. |
+| `BOOK sender receiver name size start deadline` | Opens a transfer ahead of its ends. Either party may send this, wherever `CANCEL` is allowed. |
+| `LIST` | Shows this party's transfers. It's allowed wherever `CANCEL` is. |
 
 | The relay sends | |
 |-|-|
@@ -70,6 +72,35 @@ or a deadline. Ends that keep up aren't cut for waiting, however long their turn
 If either end drops, the other gets `ERR peer_left`. The promise stands for as long as it still fits,
 so both should send the same request again until they hear `DONE` or `ERR canceled`. `End` in
 test/ends.py shows one connection's part in 30 lines.
+
+### Booking ahead
+
+A booked transfer can first move in the second `start`, or in the next second if that's later.
+Nothing moves earlier, even on an idle link. `BOOK` hears `PROMISED` once that's saved, `REFUSED`
+with the earliest deadline for the same start, or `DONE` for a size of 0. The connection can then
+take another request, or close.
+
+The ends take it up with their usual `SEND` and `RECEIVE`, before or after the start, and hear what
+resuming ends hear. Being away before the start is no stall, even across a restart. From the start
+on, it's a stall like any other, but begins no trial.
+
+Either party may repeat the `BOOK`. That changes nothing, and hears `PROMISED`, `LOST cause` or `DONE`,
+as the transfer stands. It hears `ERR mismatch size deadline` if that name's open transfer has another
+size, start or deadline or wasn't booked, or if an end is waiting with another size or deadline.
+Cancels and arrivals are remembered by size and deadline, whatever the start.
+
+`LIST` gives a line for each of the caller's open transfers, and for each request to or from it that's
+only waiting for its other end, and then `END`:
+
+    TRANSFER sender receiver name size start deadline confirmed dialed standing
+
+- `start` is as booked, or `-`.
+- `confirmed` is how many bytes the receiver has confirmed, or 0 if the transfer isn't open.
+- `dialed` says which ends are dialed in: `none`, `sender`, `receiver` or `both`.
+- `standing` is `promised`, `lost cause`, or `waiting` if it isn't open.
+
+Lines go by deadline, and then by sender, receiver and name, in byte order. `LIST` never waits for the
+disk, so it can show a promise that isn't saved yet.
 
 ### Cuts
 
@@ -108,7 +139,16 @@ The limits are 200 open transfers of up to 1 TB, 256 scanners, 10,000 timetable 
 125 MB a second. The last 1,000 cancels are remembered.
 
 A party may have 500 signed-in connections at once, and one more hears `ERR busy` in place of `OK`.
-There's no quota on the open transfers.
+A party may have booked 50 of the open transfers, and one more hears `ERR full`. There's no quota on
+those that weren't booked.
+
+**A receiver that takes up a booking with bytes in hand should dial in early.** If its `has` isn't
+what it had confirmed, the relay has to plan again, so the pair waits its turn behind others' cancels
+and resumptions. With 10,000 timetable entries, a burst of those can take a second or more.
+
+**A long `LIST` takes memory until it's read.** With 14,000 ends waiting for one party, its answer took
+about 25 ms to build, and 490 connections that didn't read theirs held 1.3 GB. If memory is short,
+`LIST` waits for some, and may hear `ERR busy`.
 
 **A cut of either end begins a trial,** even if the pair had already broken up. So an end that drops
 with bytes in flight also costs its transfer a second at a hundredth.
@@ -142,7 +182,7 @@ scanner an end belongs to. They're about calls that return.
 - One second's grants to all the connected pairs never add up to more than the timetable's capacity
   for that second, as it stood when they were granted.
 - The link's whole capacity is granted whenever a pair that's keeping up could use more, even one
-  that's on trial, unless the relay has just had an outage.
+  that's on trial, unless the relay has just had an outage. A booking can't use any before its start.
 
 **Promises**
 
@@ -152,10 +192,24 @@ scanner an end belongs to. They're about calls that return.
   granted. `PROMISED` is only queued for such a transfer, and has the deadline that the end asked for.
 - A connected pair that still has its promise has been granted every byte two seconds before its
   deadline. Each pair is given its own transfer's grant, for the present second.
-- A request, a cancel, a hang-up or a receipt changes no other transfer's promise, progress or bytes.
+- A request, a booking, a cancel, a hang-up or a receipt changes no other transfer's promise, progress
+  or bytes.
 - A pair that's keeping up isn't cut, and keeps its promise, whoever else stalls and even if it's on
   trial. Only a cancel, an outage or a new timetable can take that away.
 - A promise that has been lost stays lost, for the same cause, for as long as the relay runs.
+
+**Bookings**
+
+- No byte is granted, asked for, taken in or handed on before its transfer's start. While the relay
+  runs, nothing changes an open transfer's start.
+- Until its start, a booking keeps its promise whether its ends are away, dial in or hang up. Only a
+  cancel, an outage, a new timetable or a receiver whose `has` isn't what it had confirmed can take it
+  away. From then on, the rule for a pair that's keeping up applies.
+- `BOOK` disturbs no end, and changes nothing if that name's transfer is open. It's answered `PROMISED`
+  or `LOST` only if a transfer with that size, start and deadline stands so, and `DONE` only if it has
+  arrived or has nothing to move. Which `ERR` it hears, and when, is only tested.
+- A booking is parsed only if the party that sent it is one of its two ends. A party's listing has all
+  of its own open transfers and waiting requests, and nobody else's.
 
 **Cancels**
 
@@ -190,7 +244,7 @@ keeps its saved promises when it's started again.
 
 - Each move that the search proposes respects the sessions, the capacity and the deadlines, and gives
   a stalled transfer nothing in the present second.
-- A request is refused only if it can't fit. A promise is withdrawn for bytes that were taken back
+- A request or a booking is refused only if it can't fit. A promise is withdrawn for bytes that were taken back
   only if it doesn't fit beside the others at that step, and for a new timetable or an outage only if
   it doesn't fit beside the older ones. Each time, src/bottlenecks.stet finds a group of transfers
   that needs more than the link can carry for it.
@@ -205,15 +259,17 @@ keeps its saved promises when it's started again.
 - When a trial begins and ends, and that a transfer on trial is planned no more of a second than its
   promise can't do without. Given those, it's proved that spare time takes it past a hundredth only
   after everybody's turn. The order of the turns is only tested.
+- The limit of 50 bookings, and the order and the columns of a listing.
 - That ends are woken, and hear `LOST`, `DONE` and each `ERR` when they should, and that what an end
   sends or confirms after its pair has broken up counts against what it owes.
 - Reading the timetable, signing in, counting a party's connections, telling which party is the
   scanner, starting each second on time, and moving the bytes between the sockets and the relay's
   state.
-- That a burst of requests doesn't hold up the transfers that are running. The proofs would count that
-  as an outage.
+- That a burst of requests or of `LIST`s doesn't hold up the transfers that are running, or the ends
+  that take up a booking. The proofs would count that as an outage or a stall.
 - The resets themselves, and that a transfer resumes exactly after one. test/cuts.py ends a stalled
   end's connection in each way, on real sockets.
 - Saving and restarts, under simulated crashes and disk faults, and the limits, on the built program.
-  That includes that a crash undoes no `PROMISED`, `CANCELED` or `DONE` that an end has heard.
+  That includes that a crash undoes no `PROMISED`, `CANCELED` or `DONE` that an end has heard,
+  and that a booking keeps its start and its booker.
   That a snapshot never replaces a later one is checked at each save.
