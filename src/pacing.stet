@@ -605,6 +605,15 @@ pub fn Relay.confirm(edit self, edit tx: Tx, id: EndId, total: Offset) {
 
   both = @lines.at(route).ends()
   remove_line(edit @lines, edit @ends, route)
+
+  // Without these steps, the prover needs its longer search.
+  prove every other: EndId {
+    if (old @ends).get(other) is some(end) and end.request.route != route {
+      identical(@ends.get(other), some(end))
+    }
+  }
+
+  prove are_matched(@lines, @waiting, @ends)
   @ledger.finish(route, transfer.terms(), transfer.job.scanner, @last_snapshot + 1)
   @tell(edit tx, both, :done)
 }
