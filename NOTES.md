@@ -1,12 +1,13 @@
 # Notes
 
 ## Open questions
-1. **Is a receiver that takes up a booking with bytes in hand "there" once it has dialed in?** Today it's there only once it has had its turn, since the relay has to plan again for its `has`, and planning out of turn would let a burst of such ends stop everyone. So on a very large timetable, others' cancels or resumptions can make it late if it dials in within the last seconds. It never waits if its `has` is what it had confirmed, which at first is 0.
+1. **Should a move to a canceled transfer's terms be allowed?** Say that `patch` was canceled when it was due at noon, and booked again with the same size for one o'clock. Today a `MOVE` back to noon hears `ERR canceled` and changes nothing, even if it fits. Otherwise the canceled transfer's ends could start it again, against rule 9. Any other deadline works.
+2. **Should canceling a moved booking also shut out its earlier deadlines?** Today a cancel, like an arrival, is remembered only by the last one. So if both ends missed the move, and first dial in with the old deadline once the booking has gone, they open a new transfer.
 
 ## Rules that must always hold
 1. Nothing moves to or from my scanner during its booked sessions.
 2. The relay never plans more for a second than the link can carry in it.
-3. Once I have a promise, no later request can take away the time that it needs.
+3. Once I have a promise, no later request can take away the time that it needs. Moving my booking trades that promise for a new one.
 4. If I keep up, somebody else's stall can't cost me my promise, even when they wake up.
 5. I'm refused only if my transfer can't fit, and I'm then told the earliest deadline that would.
 6. The link doesn't sit idle for a stalled transfer while mine could use it.
@@ -17,7 +18,9 @@
 11. With a working disk, a crash never undoes a `DONE` that I've heard.
 12. No byte of my booked transfer is asked for or moved before its start.
 13. If both ends are there by the start and keep up, my booking is kept, whatever others ask for and whoever stalls. Only a cancel, an outage or a new timetable can take it away.
-14. I can book and list only transfers that I'm a party to.
+14. I can book, move and list only transfers that I'm a party to.
+15. A refused move leaves my booking exactly as it was.
+16. Once my move is promised, no byte is asked for before its new start, even after a crash.
 
 ## Other rules
 - The timetable is always obeyed. If a new session, a cut in capacity or an outage leaves too little time, promises are kept in the order in which they were made, and the ends of one that no longer fits are told that it's lost.
@@ -29,15 +32,20 @@
 - Requests and cancels that arrive together are answered in turn, so a large burst can take some seconds. Those about an open transfer don't wait behind new ones.
 - The ends of a booking don't wait for a turn, unless the relay has to plan again for them, as when the receiver's `has` isn't what it had confirmed.
 - `LIST`s and repeated `BOOK`s take turns among themselves, and no other request waits behind them.
+- `MOVE`s take turns among themselves too, so they neither wait behind other requests nor hold them up.
 - A transfer that's accepted can first move in the next whole second, or at its booked start if that's later.
-- A booking's promise dates from its `BOOK`, and it counts against the 50 of whoever sent that first, for as long as it's open, even once it's lost.
+- A booking's promise dates from its `BOOK`, or from the last `MOVE` that changed it. It counts against the 50 of whoever first sent the `BOOK`, for as long as it's open, even once it's lost or moved.
 - A `BOOK` is judged in this order: a remembered cancel, the open transfer of that name, a remembered arrival, a waiting end, a size of 0, the limits, and then whether it fits.
+- A `MOVE` is judged when its turn comes, in this order: no such booking, a start that has begun, the times that it's already promised, a remembered cancel, and then whether it fits. So even a repeat hears `ERR started` once the new start has begun.
+- A `MOVE` between parties that aren't a scanner and an engineer hears `ERR unknown`, as a cancel does.
+- A move needs time only for the bytes that aren't confirmed, and doesn't end a trial.
+- A move takes effect before it's saved, so its ends may hear `ERR mismatch`, or a `GO` for an earlier start, before the mover hears `PROMISED`.
 - An end that's waiting to move 0 bytes goes on waiting when that's booked. It hears `DONE` when an end next dials in on those terms.
 - Time that the plan leaves spare goes first to promised transfers, and then to those that have lost their promises, each by earliest deadline.
 - A cut puts its transfer on trial even if it's for a session or an outage. A hang-up after which nobody is cut doesn't, and nor does being away at a booked start.
 - Only a `GOT` from a pair that's still connected ends a trial. Resuming with a higher `has` doesn't.
 - If transfers on trial can't all do without a second, the one with the latest deadline gives way first.
-- To change a transfer's terms, or to get a new promise for a lost one, cancel it and ask again with other terms, such as a different deadline. The receiver's `has` keeps its progress.
+- To change a transfer's terms, or to get a new promise for a lost one, where `MOVE` can't, cancel it and ask again with other terms, such as a different deadline. The receiver's `has` keeps its progress.
 - If two transfers stall and there's time to save only one, either may be the one that's lost.
 - A restart hangs up on everyone, and the time that ends take to come back counts as their stall, unless it's before their booked start.
 - A jump of the relay's clock counts as an outage.
@@ -51,6 +59,6 @@
 - An end that goes on sending after an `ERR` is cut within a second.
 - A new session counts as booked for right now if it overlaps the two seconds of a transfer's latest grant.
 - Bytes that a session or an outage takes back after their `GO`, but before their `GOT`, can cost only their own transfer its promise.
-- While the disk fails, promised transfers go on, and a new request or a cancel gets `ERR down`, even a request with the name of an earlier one. So does a receiver that resumes with less than it had confirmed, since that's a request for more time. It has still taken effect, but may not survive a restart.
+- While the disk fails, promised transfers go on, and a new request, a move that fits or a cancel gets `ERR down`, even a request with the name of an earlier one. So does a receiver that resumes with less than it had confirmed, since that's a request for more time. It has still taken effect, but may not survive a restart.
 - `DONE` waits for as long as a save takes, even past the deadline, and even for an end that's asking again. A shutdown meanwhile hangs up without it.
 - A saved transfer is dropped at startup if its parties are no longer a scanner and an engineer.
