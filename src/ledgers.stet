@@ -238,6 +238,28 @@ pub fn Ledger.admit(
   none
 }
 
+// Gives an open transfer a new promise for these times, or returns the refusal. Its own old time
+// counts as free.
+pub fn Ledger.move(edit self, route: Route, start: Second, deadline: Second) -> Notice? {
+  proved require @transfers.get(route) is some(transfer)
+    and not @is_canceled(route, Terms { size: transfer.size, deadline })
+
+  was = copy @transfers.at(route)
+  job = Job { serial: @last_serial + 1, scanner: was.job.scanner, start, deadline }
+  need = @schedule.needs.of(was.job)
+  var draft = @schedule
+  draft.edit_value(schedule => schedule.remove(was.job))
+  if not draft.edit_value(schedule => schedule.admit(job, need)) {
+    return :refused(draft.plan.earliest_deadline(job, need))
+  }
+
+  @schedule = draft
+  @last_serial = job.serial
+  if @on_trial.swap_remove(was.job) { @on_trial.add(job) }
+  @transfers.put(route, Transfer { ..was, job, standing: :promised })
+  none
+}
+
 // Takes up a transfer that was saved, and keeps its promise if that still fits. Call this in the
 // order of their serials.
 pub fn Ledger.restore(edit self, route: Route, take transfer: Transfer) {

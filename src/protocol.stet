@@ -32,6 +32,9 @@ pub data Request { route: Route, terms: Terms, role: Role }
 // Opens a transfer ahead of its ends. `party` is the one that asks.
 pub data Booking { route: Route, terms: Terms, start: Second, party: Name }
 
+// Gives a booking new times.
+pub data Move { route: Route, start: Second, deadline: Second }
+
 // One end of the route is always `party`, so nobody can speak for someone else.
 pub fn parse_request(party: Name, line: Str) -> Request? {
   claim if result is some(request) {
@@ -105,7 +108,8 @@ pub type Problem =
   | peer_left
   | down  // A change couldn't be saved. It's in force for now, but may not survive a restart.
   | canceled
-  | unknown  // There's no such transfer to cancel.
+  | unknown  // There's no such transfer to cancel, or no such booking to move.
+  | started  // It's too late to move the booking.
   | unasked  // A sender has sent bytes that it wasn't asked for.
   | receipt  // A receiver has confirmed bytes that it wasn't sent, or has gone back.
 

@@ -7,7 +7,9 @@ import tasks
 import ./ledgers { Cancels, Ledger, Standing, Transfer }
 import ./parties { Name, Roster, Scanner }
 import ./pipes { Ask, Chunk, Debt, Pipe }
-import ./protocol { Booking, Cause, Dialed, Entry, Notice, Offset, Request, Route, Status, Terms }
+import ./protocol {
+  Booking, Cause, Dialed, Entry, Move, Notice, Offset, Request, Route, Status, Terms,
+}
 import ./schedules
 import ./seconds { Second, turnaround }
 import ./spans { Job, Shares }
@@ -108,10 +110,11 @@ pub type Relay {
       }
     }
   }
-  // **Losses.** A promise that was lost before a change began isn't given back by it.
-  claim every pub method { @ledger.keeps_the_losses_of(old @ledger) }
-  // **Bookings.** Nothing changes an open transfer's start, or whose booking it is.
-  claim every pub method { @ledger.keeps_the_bookings_of(old @ledger) }
+  // **Losses.** A promise that was lost before a change began isn't given back by it. Only a
+  // move makes a new one.
+  claim every pub method except [move] { @ledger.keeps_the_losses_of(old @ledger) }
+  // **Bookings.** Nothing else changes an open transfer's start, or whose booking it is.
+  claim every pub method except [move] { @ledger.keeps_the_bookings_of(old @ledger) }
   // **Cancels.** Only later cancels can make the relay forget one.
   claim every pub method except [cancel] { identical(@ledger.cancels, old @ledger.cancels) }
 
@@ -483,6 +486,42 @@ spec fn Relay.holds(self, booking: Booking, standing: Standing) -> Bool {
     and transfer.terms() == booking.terms
     and transfer.job.start == booking.start
     and transfer.standing == standing
+}
+
+// Gives a booking new times, or says why not. The caller has to save a promise before it passes
+// that on.
+pub fn Relay.move(edit self, edit tx: Tx, request: Move, now: Second) -> Notice {
+  Move { route, start, deadline } = request
+  was = copy (@ledger.transfers.get(route) else return :error(:unknown))
+  old_start = was.booked_start() else return :error(:unknown)
+
+  // The plan is ahead of the clock if that has just been set back.
+  if old_start <= now or old_start < @ledger.schedule.plan.start() { return :error(:started) }
+
+  has_same_deadline = deadline == was.job.deadline
+  if was.standing is :promised and start == old_start and has_same_deadline { return was.notice() }
+
+  terms = Terms { size: was.size, deadline }
+  if @ledger.is_canceled(route, terms) { return :error(:canceled) }
+
+  dialed_in = @ends_on(route)
+  if @ledger.move(route, start, deadline) is some(refusal) { return refusal }
+  @ledger.set_first_snapshot(route, @last_snapshot + 1)
+
+  if not has_same_deadline {
+    @waiting.remove(route)
+    remove_line(edit @lines, edit @ends, route)
+    @tell(edit tx, dialed_in, :error(:mismatch(terms)))
+  } else if was.standing is :lost(_) and @lines.has(route) {
+    @tell(edit tx, dialed_in, :promised(deadline))
+  }
+
+  :promised(deadline)
+}
+
+fn Relay.ends_on(self, route: Route) -> List<EndId> {
+  if @lines.get(route) is some(line) { return [line.sender, line.receiver] }
+  if @waiting.get(route) is some(id) { [id] } else { [] }
 }
 
 // Whether this request is for a booked transfer, and leaves it needing just what's planned for it.
