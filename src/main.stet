@@ -18,7 +18,7 @@ import ./saving { ArrivalSaves, database }
 import ./seconds
 import ./talk
 import ./timetable_file
-import ./turns { Inquiries, NewTransfers, OpenTransfers }
+import ./turns { Inquiries, Moves, NewTransfers, OpenTransfers }
 
 data Options is cli.Cli {
   listen: net.Address,  // where scanners and engineers connect
@@ -84,6 +84,7 @@ fn main() {
         NewTransfers = Semaphore(1),
         OpenTransfers = Semaphore(1),
         Inquiries = Semaphore(1),
+        Moves = Semaphore(1),
         ArrivalSaves = Semaphore(1),
         Places = Quotas() {
       database.upkeep().run(() => serve(options.listen, directory, timetable_path))

@@ -798,6 +798,146 @@ test "a listing doesn't wait for the disk, even for the request that comes after
   })
 }
 
+// ## Moves
+
+fn move(route: Str, start: Int, deadline: Int) -> Text { "MOVE {route} {at(start)} {at(deadline)}" }
+
+fn move_patch(start: Int, deadline: Int) -> Text { move("ann ct patch", start, deadline) }
+
+fn listed_patch(start: Int, deadline: Int, rest: Str) -> Text {
+  "TRANSFER ann ct patch 500000 {at(start)} {at(deadline)} 0 {rest}"
+}
+
+// The scenario begins with ann's patch booked from second 100, with no time to spare.
+fn with_booked_patch(scenario: fn()) {
+  with_thin_link(() => {
+    expect ask("ann", booking("ann ct patch", 500_000, 100, 111)) == "PROMISED {at(111)}"
+    scenario()
+  })
+}
+
+test "a refused move changes nothing, and one that's promised outlives a crash" {
+  with_booked_patch(() => {
+    var ann = sign_in("ann")
+    expect ann.ask(move_patch(10, 20)) == "REFUSED {at(21)}"
+    expect ann.ask("LIST") == listed_patch(100, 111, "none promised")
+    close(ann.connection)
+    expect ask("ct", move_patch(10, 21)) == "PROMISED {at(21)}"
+    kill()
+    start([])
+
+    wait_until(8)
+    var ends = pair("ann", "ct", "patch", 500_000, 21)
+    run(edit ends, 21)
+    for end in ends {
+      expect end.notices.last_items(2) == ["PROMISED {at(21)}", "DONE"]
+      expect end.moved == List.filled_by(10, n => (10 + n, 50_000))
+    }
+  })
+}
+
+test "a move frees the booking's old time, and can be repeated" {
+  with_booked_patch(() => {
+    var ann = sign_in("ann")
+    for _ in 0..2 { expect ann.ask(move_patch(105, 116)) == "PROMISED {at(116)}" }
+    expect ask("bo", booking("bo mri log", 250_000, 100, 106)) == "PROMISED {at(106)}"
+    expect ann.ask(booking("ann ct patch", 500_000, 105, 116)) == "PROMISED {at(116)}"
+    expect ann.ask(booking("ann ct patch", 500_000, 100, 111)) == "ERR mismatch 500000 {at(116)}"
+  })
+}
+
+test "a move takes no time from another's booking, and keeps its own if it's refused" {
+  with_booked_patch(() => {
+    expect ask("bo", booking("bo mri update", 500_000, 200, 211)) == "PROMISED {at(211)}"
+    expect ask("ann", move_patch(200, 211)) == "REFUSED {at(221)}"
+    expect ask("bo", booking("bo pet log", 50_000, 100, 111)) == "REFUSED {at(112)}"
+  })
+}
+
+test "ends stay through a move of the start, and are sent away by a new deadline" {
+  with_booked_patch(() => {
+    var ends = pair("ann", "ct", "patch", 500_000, 111)
+    run(edit ends, 1)
+    expect ask("ann", move_patch(50, 111)) == "PROMISED {at(111)}"
+    run(edit ends, 2)
+    for end in ends {
+      expect end.notices.filter(it => it != "WAITING") == ["PROMISED {at(111)}"]
+    }
+
+    expect list("ann") == [listed_patch(50, 111, "both promised")]
+
+    expect ask("ann", move_patch(50, 120)) == "PROMISED {at(120)}"
+    for edit end in ends {
+      expect end.read_line(3) == "ERR mismatch 500000 {at(120)}"
+      close(end.connection)
+    }
+
+    ends = pair("ann", "ct", "patch", 500_000, 120)
+    run(edit ends, 120)
+    for end in ends {
+      expect end.notices.last_items(2) == ["PROMISED {at(120)}", "DONE"] and end.moved[0].0 == 50
+    }
+  })
+}
+
+test "a lost booking gets a new promise by a move that fits" {
+  with_booked_patch(() => {
+    change_timetable("{thin_link()}\nsession ct {at(100)} {at(150)}")
+    lost = listed_patch(100, 111, "none lost timetable")
+    expect list("ann") == [lost]
+    expect ask("ann", move_patch(100, 160)) == "REFUSED {at(161)}" and list("ann") == [lost]
+    expect ask("ann", move_patch(100, 161)) == "PROMISED {at(161)}"
+    expect list("ann") == [listed_patch(100, 161, "none promised")]
+  })
+}
+
+test "a moved booking's promise dates from the move, but not from one that changed nothing" {
+  with_thin_link(() => {
+    expect ask("ann", booking("ann ct patch", 250_000, 300, 311)) == "PROMISED {at(311)}"
+    expect ask("bo", booking("bo mri patch", 250_000, 100, 111)) == "PROMISED {at(111)}"
+    expect ask("ann", move_patch(100, 111)) == "PROMISED {at(111)}"
+    if each(false, true) {
+      expect ask("bo", move("bo mri patch", 100, 111)) == "PROMISED {at(111)}"
+      kill()
+      start([])
+    }
+
+    change_timetable("{thin_link()}\ncapacity 25000 {at(100)} {at(200)}")
+    terms = "patch 250000 {at(100)} {at(111)} 0 none"
+    expect list("bo") == ["TRANSFER bo mri {terms} promised"]
+    expect list("ann") == ["TRANSFER ann ct {terms} lost timetable"]
+  })
+}
+
+test "only its parties can move a booking, and only until its start" {
+  with_thin_link(() => {
+    expect ask("ann", booking("ann ct patch", 50_000, 3, 100)) == "PROMISED {at(100)}"
+    expect ask("bo", move_patch(50, 100)) == "ERR syntax"
+    wait_until(3)
+    scenarios.wait(500ms)
+    expect ask("ann", move_patch(50, 100)) == "ERR started"
+    for route in ["ann ct other", "ann bo patch"] {
+      expect ask("ann", move(route, 50, 100)) == "ERR unknown"
+    }
+
+    var ends = pair("bo", "mri", "update", 500_000, 100)
+    expect ends[1].read_line(9) == "PROMISED {at(100)}"
+    expect ask("bo", move("bo mri update", 50, 100)) == "ERR unknown"
+  })
+}
+
+test "a moved booking still counts against whoever made it" {
+  with_thin_link(() => {
+    for n in 1..=50 {
+      expect ask("ann", booking("ann ct p{n}", 1, 100, 200)) == "PROMISED {at(200)}"
+    }
+
+    expect ask("ann", move("ann ct p1", 150, 250)) == "PROMISED {at(250)}"
+    expect ask("ct", move("ann ct p2", 150, 250)) == "PROMISED {at(250)}"
+    expect ask("ann", booking("ann ct p51", 1, 100, 200)) == "ERR full"
+  })
+}
+
 // ## Connections
 
 fn hello(connection: Str, party: Str) -> Text {

@@ -81,6 +81,19 @@ pub fn parse_booking(party: Name, line: Str) -> Booking? {
   }
 }
 
+// Reads `MOVE SENDER RECEIVER NAME START DEADLINE`, where the party has to be one of the two.
+pub fn parse_move(party: Name, line: Str) -> Move? {
+  claim if result is some(move) { party == move.route.sender or party == move.route.receiver }
+
+  ["MOVE", sender, receiver, name, start, deadline] = line.words().list() else return none
+  if party != sender and party != receiver { return none }
+  Move {
+    route: try parse_route(sender, receiver, name),
+    start: try seconds.parse(start),
+    deadline: try seconds.parse(deadline),
+  }
+}
+
 pub fn is_list_request(line: Str) -> Bool { line.words().list() is ["LIST"] }
 
 // Reads `GOT TOTAL`.

@@ -49,6 +49,24 @@ test "a booking with a bad part is refused" {
   expect parse_booking("ann", "BOOK ann ct {rest}") is none
 }
 
+test "either party can move a booking, but nobody else can" {
+  line = "MOVE ann ct patch 1970-01-01T00:00:10Z {minute}"
+  route = Route { sender: "ann", receiver: "ct", name: "patch" }
+  expect parse_move(each("ann", "ct"), line) == Move { route, start: 10, deadline: 60 }
+  expect parse_move(each("bo", "patch"), line) is none
+}
+
+test "a move with a bad part is refused" {
+  rest = each(
+    "patch {minute}",
+    "patch - {minute}",
+    "patch {minute} soon",
+    "patch 5 {minute} {minute}",
+    "pätch {minute} {minute}",
+  )
+  expect parse_move("ann", "MOVE ann ct {rest}") is none
+}
+
 expect is_list_request("LIST") and not is_list_request("LIST ann") and not is_list_request("list")
 
 expect Notice.refused(60).line() == "REFUSED {minute}\n"

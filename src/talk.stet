@@ -6,12 +6,12 @@ import tasks
 import server/listener
 import ./parties { Directory, Name, Scanner }
 import ./pipes { Chunk }
-import ./protocol { Booking, Notice, Problem, Request, Role, Route }
+import ./protocol { Booking, Move, Notice, Problem, Request, Role, Route }
 import ./quotas { Places }
 import ./relay { EndId, Shared }
 import ./saving
 import ./seconds
-import ./turns { in_inquiry_turn, in_turn, in_turn_to_book, in_turn_to_join }
+import ./turns { in_inquiry_turn, in_turn, in_turn_to_book, in_turn_to_join, in_turn_to_move }
 
 const max_line_size = 1_024
 const idle_timeout = 60s
@@ -64,6 +64,7 @@ fn run_command(edit connection: listener.Connection, party: Name, directory: Dir
   line = read_line(edit connection)
   if protocol.is_list_request(line) { return list(edit connection, party) }
   if protocol.parse_cancel(party, line) is some(route) { return cancel(edit connection, route) }
+  if protocol.parse_move(party, line) is some(request) { return move(edit connection, request) }
   if protocol.parse_booking(party, line) is some(booking) {
     return book(edit connection, booking, scanner_on(booking.route, directory))
   }
@@ -82,6 +83,18 @@ fn book(edit connection: listener.Connection, booking: Booking, scanner: Scanner
     shared_state.change(Shared, (state, _) => state.book(booking, scanner))
   })
 
+  send_once_saved(edit connection, route, answer)
+}
+
+fn move(edit connection: listener.Connection, request: Move) {
+  answer = in_turn_to_move(() => {
+    shared_state.change(Shared, (state, tx) => state.move(edit tx, request, seconds.now()))
+  })
+
+  send_once_saved(edit connection, request.route, answer)
+}
+
+fn send_once_saved(edit connection: listener.Connection, route: Route, answer: Notice) {
   match answer {
     :promised(_) => saving.save_transfer(route)
     :done => wait_until_saved(edit connection, route)

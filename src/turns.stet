@@ -15,6 +15,10 @@ pub shared port OpenTransfers = Semaphore
 // So do requests that change nothing, since a caller can repeat those as often as it likes.
 pub shared port Inquiries = Semaphore
 
+// A move can be repeated like that too, and takes planning each time. It has to be made before its
+// booking starts, so it can't wait behind any of those.
+pub shared port Moves = Semaphore
+
 // Calls `plan` when it's the turn of a request about this route.
 pub fn in_turn<R: Any>(route: Route, plan: fn() -> R) -> R {
   if is_open(route) { in_line(OpenTransfers, plan) } else { in_line(NewTransfers, plan) }
@@ -30,6 +34,8 @@ pub fn in_turn_to_join<R: Any>(request: Request, join: fn() -> R) -> R {
 pub fn in_turn_to_book<R: Any>(route: Route, book: fn() -> R) -> R {
   if is_open(route) { in_inquiry_turn(book) } else { in_line(NewTransfers, book) }
 }
+
+pub fn in_turn_to_move<R: Any>(move: fn() -> R) -> R { in_line(Moves, move) }
 
 pub fn in_inquiry_turn<R: Any>(answer: fn() -> R) -> R { in_line(Inquiries, answer) }
 
