@@ -938,6 +938,113 @@ test "a moved booking still counts against whoever made it" {
   })
 }
 
+test "of a move and a booking that ask for the same time together, exactly one is promised" {
+  with_booked_patch(() => {
+    sim.set_max_delay(100ms)
+    answers = simulate(only: [], () => {
+      tasks.map(["ann", "ct", "bo"], party => {
+        ask(
+          party,
+          if party == "bo" {
+            booking("bo mri log", 500_000, 200, 211)
+          } else {
+            move_patch(200, 211)
+          },
+        )
+      })
+    })
+
+    (promised, refused) = (some("PROMISED {at(211)}"), some("REFUSED {at(221)}"))
+    expect answers == [promised, promised, refused] or answers == [refused, refused, promised]
+    (start, deadline) = if answers[0] == promised { (200, 211) } else { (100, 111) }
+    expect list("ann") == [listed_patch(start, deadline, "none promised")]
+  })
+}
+
+test "a move that meets its booking's start is either too late, or stops every byte" {
+  with_relay(() => {
+    expect ask("ann", booking("ann ct patch", 100, 3, 20)) == "PROMISED {at(20)}"
+    var ends = pair("ann", "ct", "patch", 100, 20), mover = sign_in("ann")
+    wait_until(2)
+    scenarios.wait(each(900ms, 999ms, 1s))
+    sim.set_max_delay(100ms)
+    answer = simulate(only: [], () => {
+      mover.write("{move_patch(10, 20)}\n")
+      run(edit ends, 20)
+      mover.read_line(20)
+    })
+
+    expect answer == "ERR started" or answer == "PROMISED {at(20)}"
+    expect ends[0].moved == [(if answer == "ERR started" { 3 } else { 10 }, 100)]
+  })
+}
+
+test "a pair that had heard LOST hears PROMISED once a move is saved, and keeps to it" {
+  with_booked_patch(() => {
+    var ends = pair("ann", "ct", "patch", 500_000, 111), mover = sign_in("ct")
+    change_timetable("{thin_link()}\nsession ct {at(100)} {at(150)}")
+    run(edit ends, 1)
+    set_disk_fault(:slow(3s))
+    mover.write("{move_patch(50, 111)}\n")
+    run(edit ends, 4)
+    for end in ends { expect end.notices.last() == "LOST timetable" }
+
+    run(edit ends, 111)
+    expect mover.read_line(111) == "PROMISED {at(111)}"
+    for end in ends {
+      expect end.notices.last_items(3) == ["LOST timetable", "PROMISED {at(111)}", "DONE"]
+      expect end.moved == List.filled_by(10, n => (50 + n, 50_000))
+    }
+  })
+}
+
+test "a move that can't be saved isn't promised, even when it's repeated" {
+  with_booked_patch(() => {
+    set_disk_fault(each(scenarios.DiskFault.full, scenarios.DiskFault.error))
+    expect ask("ann", move_patch(100, 111)) == "PROMISED {at(111)}"
+    expect ask("ann", move_patch(200, 210)) == "REFUSED {at(211)}"
+    for party in ["ann", "ct"] { expect ask(party, move_patch(200, 211)) == "ERR down" }
+  })
+}
+
+test "whatever fails, a booking has its old times or its new, and the new if that was promised" {
+  with_relay(() => {
+    expect ask("ann", booking("ann ct patch", 200, 5000, 9003)) == "PROMISED {at(9003)}"
+    expect hello("a", "ann") == "OK ann\n"
+    heard = simulate(() => send("a", "{move_patch(9000, 9003)}\n"))
+
+    power_loss()
+    start([])
+    var ends = pair("ann", "ct", "patch", 200, 9003)
+    run(edit ends, 9003)
+    expect ends[1].notices == ["PROMISED {at(9003)}", "DONE"]
+    is_unmoved = ends[0].moved == [(5000, 100), (5001, 100)] and heard != "PROMISED {at(9003)}\n"
+    expect ends[0].moved == [(9000, 100), (9001, 100)] or is_unmoved
+  })
+}
+
+// A slow disk may still be saving the first move when the second comes, or when it's repeated.
+test "however moves overlap, the last that was promised survives a power failure" (
+  disk_delay: Tenths,
+  pause: Tenths,
+  is_repeat: Bool,
+) {
+  with_booked_patch(() => {
+    var ann = sign_in("ann")
+    set_disk_fault(:slow(100ms * disk_delay), optional: true)
+    ann.write("{move_patch(200, 400)}\n")
+    scenarios.wait(100ms * pause)
+    last = if is_repeat { 200 } else { 300 }
+    expect ask("ct", move_patch(last, 400)) == "PROMISED {at(400)}"
+
+    power_loss()
+    close(ann.connection)
+    set_disk_fault(:ok)
+    start([])
+    expect list("ann") == [listed_patch(last, 400, "none promised")]
+  })
+}
+
 // ## Connections
 
 fn hello(connection: Str, party: Str) -> Text {
