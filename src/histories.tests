@@ -1,7 +1,7 @@
 // Plays three pairs of ends against the relay, a second at a time, and judges what they hear.
 import shared_state { Tx }
 import ./parties { Roster }
-import ./protocol { Booking, Notice, Request, Route, Terms }
+import ./protocol { Booking, Move, Notice, Request, Route, Terms }
 import ./relay { EndId, Relay, Snapshot }
 import ./seconds { Second }
 import ./timetable { Timetable }
@@ -37,6 +37,35 @@ fn Pair.book(edit self, edit relay: Relay) {
   start = @start else return
   answer = relay.book(Booking { route: @route(), terms: @terms, start, party: "ann" }, @scanner)
   expect answer is not :error(_) and not (answer is :promised(_) and @answer is some(:lost(_)))
+  @answer = answer
+}
+
+// Tries to move its booking as the second `now` begins. Ends that are sent away hang up.
+fn Pair.move(
+  edit self,
+  edit relay: Relay,
+  edit tx: Tx,
+  start: Second,
+  deadline: Second,
+  now: Second,
+) {
+  answer = relay.move(edit tx, Move { route: @route(), start, deadline }, now)
+  old_start = @start else {
+    expect answer == :error(:unknown)
+    return
+  }
+
+  expect (answer == :error(:started)) == (old_start <= now)
+  if answer is not :promised(_) { return }
+
+  terms = Terms { ..@terms, deadline }
+  if terms != @terms and @ends is some((sender, receiver)) {
+    for id in [sender, receiver] { expect relay.take_notices(id) == [:error(:mismatch(terms))] }
+    @hang_up(edit relay, edit tx)
+  }
+
+  @start = start
+  @terms = terms
   @answer = answer
 }
 
@@ -101,11 +130,13 @@ fn Pair.act(edit self, edit relay: Relay, edit tx: Tx, conduct: Conduct, now: Se
 type Deadline = Int where 0 <= it <= 20
 
 // The first pair always keeps up, though it may take both of its seconds to confirm a grant. If
-// it's booked, it does as it likes until its start.
+// it's booked, it does as it likes until its start. Any pair may try a move in the first seconds,
+// with a new deadline or its own.
 test "whatever the other pairs do, one that keeps up has its bytes by its deadline" (
   world: World,
   requests: [(FewScanners, Start?, Deadline, Bytes); 3],
   before_start: [Conduct; 8],
+  moves: [[(Start, Deadline?)?; 3]; 8],
   first_is_slow: Bool,
   dials_last: Bool,
   others: [[Conduct; 2]; 21],
@@ -120,6 +151,14 @@ test "whatever the other pairs do, one that keeps up has its bytes by its deadli
   }
 
   for now, [second, third] in others {
+    for edit pair in pairs {
+      if pair.answer is some(:promised(_) | :lost(_))
+          and moves.get(now) is some(row)
+          and row[pair.index] is some((start, deadline)) {
+        pair.move(edit relay, edit tx, start, deadline else pair.terms.deadline, now)
+      }
+    }
+
     keeping_up: Conduct = if first_is_slow { :slow_receipt } else { :prompt }
     first = if now < (pairs[0].start else 0) { before_start[now] } else { keeping_up }
     conducts = [first, second, third]

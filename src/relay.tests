@@ -851,6 +851,84 @@ test "a booking that the clock has gone back on can be moved, and stays on trial
   expect relay.is_on_trial("a") and relay.ledger.on_trial.size == 1
 }
 
+// The model keeps the bookings in the order of their latest promises.
+data Booked { name: Text, job: Job, size: Size, is_promised: Bool = true }
+
+fn Booked.route(self) -> Route {
+  Route { sender: "ct{@job.scanner}", receiver: "ann", name: @name }
+}
+
+fn promises_among(bookings: [Booked]) -> List<(Job, Size)> {
+  bookings.filter(it => it.is_promised).map(it => (it.job, it.size))
+}
+
+// Returns what the model answers to a move before any second has begun.
+fn move_in_model(edit bookings: List<Booked>, timetable: Timetable, at: Size, job: Job) -> Notice {
+  was = copy bookings[at]
+  if was.is_promised and job == was.job { return :promised(job.deadline) }
+
+  others = promises_among(bookings.filter(it => it.name != was.name))
+  if all_fit(timetable, 1, others + [(job, was.size)]) {
+    _ = bookings.remove(at)
+    bookings.push(Booked { ..was, job, is_promised: true })
+    return :promised(job.deadline)
+  }
+
+  for deadline in 0..100 {
+    if all_fit(timetable, 1, others + [(Job { ..job, deadline }, was.size)]) {
+      return :refused(deadline)
+    }
+  }
+
+  :refused(none)
+}
+
+type Revision = move(u8, Start, Time) | new_timetable(World) | restart
+
+test "a move is answered as the model says, and the promises are then kept in its order" (
+  world: World,
+  requests: [(FewScanners, Start, Bytes); 4],
+  revisions: [Revision; 10],
+) {
+  roster = Roster { scanners: ["ct0", "ct1", "ct2"], engineers: ["ann"] }
+  var timetable = world.timetable(), tx = Tx.for_test(), model = List<Booked>()
+  var relay = Relay { ledger: Ledger(copy timetable.value, 1) }
+  for n, (scanner, start, size) in requests {
+    job = Job { serial: 0, scanner, start: start + 1, deadline: 16 }
+    booked = Booked { name: "t{n}", job, size }
+    terms = Terms { size, deadline: job.deadline }
+    booking = Booking { route: booked.route(), terms, start: job.start, party: "ann" }
+    if relay.book(booking, scanner) is :promised(_) { model.push(booked) }
+  }
+
+  for revision in revisions {
+    match revision {
+      :move(choice, start, deadline) => if model.size > 0 {
+        at = choice % model.size
+        job = Job { ..model[at].job, start: start + 1, deadline: deadline + 2 }
+        request = Move { route: model[at].route(), start: job.start, deadline: job.deadline }
+        expect relay.move(edit tx, request, 0) == move_in_model(edit model, timetable, at, job)
+      }
+      :new_timetable(next) => {
+        timetable = next.timetable()
+        relay.change_timetable(edit tx, timetable)
+        for at in 0..model.size {
+          if not all_fit(timetable, 1, promises_among(model[..at + 1])) {
+            model[at].is_promised = false
+          }
+        }
+      }
+      :restart => relay = Relay.restore(relay.snapshot(), roster, copy timetable.value, 1)
+    }
+
+    for booked in model {
+      transfer = relay.ledger.transfers.at(booked.route())
+      expect Job { ..transfer.job, serial: 0 } == booked.job
+      expect (transfer.standing is :promised) == booked.is_promised
+    }
+  }
+}
+
 // ## Ending a transfer
 
 test "an end that missed the finish is told at once, unless it wants the bytes again" {
