@@ -6,66 +6,9 @@ Work takes no time in the simulated tests, so only the built program shows this.
 import asyncio
 import time
 
+from crowds import all_at_once, beside, crowded_relay, hang_up, ready_to_ask
+from crowds import requests_that_are_too_large
 from ends import SCANNERS, End, answer_to, booking, finish, request, run_checks, stamp, start, stop
-
-
-async def crowded_relay(data):
-    """Returns a relay with as much to plan as it can have, and its transfers that are away."""
-    now = int(time.time())
-    timetable = ["capacity 1000000"]
-    for n in range(10_000):
-        begins = now + 600 + n // 256 * 25_000 + n % 256 * 97
-        timetable.append(f"session {SCANNERS[n % 256]} {stamp(begins)} {stamp(begins + 22_000)}")
-    server = start(data, timetable)
-
-    away = [(SCANNERS[n], f"big{n}", 3 * 10**9, now + 10**6 - n * 1000) for n in range(1, 191)]
-    for transfer in away:
-        answer, ends = await request(*transfer)
-        assert answer[0] == "PROMISED", answer
-        for end in ends:
-            end.writer.close()
-    return server, away
-
-
-async def ready_to_ask(scanner, name, size, deadline, has=0):
-    """Has a sender wait. Returns its receiver, and the request that would make the relay plan."""
-    sender = await End().dial("ann", f"SEND {scanner} {name} {size} {stamp(deadline)}")
-    assert await sender.line() == ["WAITING"]
-    receiver = await End().dial(scanner)
-    receiver.partners.append(sender)
-    return receiver, f"RECEIVE ann {name} {size} {stamp(deadline)} {has}"
-
-
-async def requests_that_are_too_large():
-    deadline = int(time.time()) + 10**6
-    return [await ready_to_ask(scanner, "new", 10**12, deadline) for scanner in SCANNERS[1:61]]
-
-
-def hang_up(burst):
-    for end, _ in burst:
-        for it in [end, *end.partners]:
-            it.writer.close()
-
-
-async def all_at_once(burst):
-    """Has each end send its line just before a second begins. Returns the answers' first words."""
-    await asyncio.sleep(1.9 - time.time() % 1)
-    for end, line in burst:
-        end.writer.write(f"{line}\n".encode())
-    return {(await end.line())[0] for end, _ in burst}
-
-
-async def beside(burst, name):
-    """Runs a transfer with no time to spare through a burst, and returns the burst's answers."""
-    await asyncio.sleep(1.1 - time.time() % 1)
-    answer, ends = await request("scanner0", name, 3_000_000, int(time.time()) + 5)
-    assert answer[0] == "PROMISED", answer
-    answers, _ = await asyncio.gather(all_at_once(burst), finish(ends))
-
-    # A real link needs most of a grant's two seconds, so the relay mustn't use them up.
-    delay = max(when % 1 for when, _ in ends[1].arrivals)
-    assert delay < 0.5, f"{name} was held up for {delay:.2f} s"
-    return answers
 
 
 async def a_burst_of_requests_costs_nobody_a_promise():

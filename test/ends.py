@@ -1,4 +1,4 @@
-"""Starts the built relay, and plays the ends of its transfers, for run.py and bursts.py.
+"""Starts the built relay, and plays the ends of its transfers, for the scripts here.
 
 The test runner sets PROGRAM and PORT, and starts each script in an empty folder.
 """
@@ -93,6 +93,10 @@ async def request(scanner, name, size, deadline):
 
 def booking(scanner, name, size, start, deadline):
     return f"BOOK ann {scanner} {name} {size} {stamp(start)} {stamp(deadline)}"
+
+
+def move(scanner, name, start, deadline):
+    return f"MOVE ann {scanner} {name} {stamp(start)} {stamp(deadline)}"
 
 
 async def answer_to(line, party="ann"):

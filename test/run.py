@@ -6,8 +6,8 @@ import os
 import random
 import time
 
-from ends import PORT, SCANNERS, End, answer_to, booking, finish, request, run_checks, stamp
-from ends import start, stop, token
+from ends import PORT, SCANNERS, End, answer_to, booking, finish, move, request, run_checks
+from ends import stamp, start, stop, token
 
 
 async def a_promise_survives_a_kill_and_waits_for_a_session():
@@ -121,7 +121,7 @@ async def the_most_cancels_and_arrivals_survive_a_kill():
     stop(server)
 
 
-async def the_most_bookings_survive_a_kill_and_are_listed():
+async def the_most_bookings_are_moved_survive_a_kill_and_are_listed():
     now = int(time.time())
     timetable = ["capacity 125000000"]
     for n in range(10_000):
@@ -140,6 +140,18 @@ async def the_most_bookings_survive_a_kill_and_are_listed():
         assert answer == (["PROMISED", line.split()[-1]] if n < 200 else ["ERR", "full"]), answer
         lines.append(["TRANSFER", *line.split()[1:], "0", "none", "promised"])
     print(f"the slowest booking took {slowest:.3f} s")
+
+    # Every fourth is refused a second, and then slips by an hour, which keeps the listing's order.
+    slowest = 0
+    for n in range(0, 200, 4):
+        scanner, begins = SCANNERS[n // 50], now + 10**6 - n * 5000 + 3600
+        for deadline, word in [(begins + 1, "REFUSED"), (begins + 500_000, "PROMISED")]:
+            began = time.time()
+            answer = await answer_to(move(scanner, f"{n:0128}", begins, deadline))
+            slowest = max(slowest, time.time() - began)
+            assert answer[0] == word, answer
+        lines[n][5:7] = stamp(begins), stamp(deadline)
+    print(f"the slowest move took {slowest:.3f} s")
 
     server.kill()
     server.wait()
@@ -168,6 +180,6 @@ run_checks(
     the_most_transfers_fit_around_the_longest_timetable,
     the_fastest_link_is_carried,
     the_most_cancels_and_arrivals_survive_a_kill,
-    the_most_bookings_survive_a_kill_and_are_listed,
+    the_most_bookings_are_moved_survive_a_kill_and_are_listed,
     a_party_has_500_connections,
 )
