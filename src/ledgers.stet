@@ -244,6 +244,16 @@ pub fn Ledger.move(edit self, route: Route, start: Second, deadline: Second) -> 
   proved require @transfers.get(route) is some(transfer)
     and not @is_canceled(route, Terms { size: transfer.size, deadline })
 
+  spec before = (old @transfers).at(route)
+  spec moved = Job { serial: old @last_serial + 1, scanner: before.job.scanner, start, deadline }
+  claim @leaves_others_as_in(old self, route) and @need_of(route) == (old self).need_of(route)
+  claim match result {
+    none => @transfers.get(route) == Transfer { ..before, job: moved, standing: :promised }
+    some(:refused(_)) =>
+      identical(self, old self) and @schedule.has_no_time_to_move(before.job, moved)
+    some(_) => false
+  }
+
   was = copy @transfers.at(route)
   job = Job { serial: @last_serial + 1, scanner: was.job.scanner, start, deadline }
   need = @schedule.needs.of(was.job)

@@ -491,6 +491,52 @@ spec fn Relay.holds(self, booking: Booking, standing: Standing) -> Bool {
 // Gives a booking new times, or says why not. The caller has to save a promise before it passes
 // that on.
 pub fn Relay.move(edit self, edit tx: Tx, request: Move, now: Second) -> Notice {
+  spec its_route = request.route
+
+  // **Earlier promises.** It changes no other transfer, and cuts nobody.
+  claim @leaves_others_as_in(old self, its_route) and every id: EndId {
+    if (old @ends).get(id) is some(before) { @ends.get(id)?.is_cut == before.is_cut }
+  }
+
+  // **Refusals.** Unless it's promised, nothing changes at all.
+  claim result is :promised(_) or identical(self, old self)
+
+  // **Answers.** Each is given just when it's true of the booking.
+  claim if (old @ledger).transfers.get(its_route) is some(before) and before.booked_by is not none {
+    if before.job.start <= now or before.job.start < old @ledger.schedule.plan.start() {
+      result == :error(:started)
+    } else if (old @ledger).is_canceled(its_route, Terms {
+      size: before.size,
+      deadline: request.deadline,
+    }) {
+      result == :error(:canceled)
+    } else if result is :refused(_) {
+      any serial: Int {
+        @ledger.schedule.has_no_time_to_move(before.job, Job {
+          ..before.job,
+          serial,
+          start: request.start,
+          deadline: request.deadline,
+        })
+      }
+    } else {
+      result == :promised(request.deadline) and @has_moved(before, request)
+    }
+  } else {
+    result == :error(:unknown)
+  }
+
+  // **Repeats.** Nor does anything change if it's already promised with those times.
+  claim if (old self).stands_promised_as(request) { identical(self, old self) }
+
+  // **Ends.** They stay dialed in just if the deadline is the same.
+  claim if @ledger.transfers.get(its_route)?.terms()
+      == (old @ledger).transfers.get(its_route)?.terms() {
+    identical(@lines, old @lines) and identical(@waiting, old @waiting)
+  } else {
+    not @lines.has(its_route) and not @waiting.has(its_route)
+  }
+
   Move { route, start, deadline } = request
   was = copy (@ledger.transfers.get(route) else return :error(:unknown))
   old_start = was.booked_start() else return :error(:unknown)
@@ -517,6 +563,23 @@ pub fn Relay.move(edit self, edit tx: Tx, request: Move, now: Second) -> Notice 
   }
 
   :promised(deadline)
+}
+
+spec fn Relay.stands_promised_as(self, request: Move) -> Bool {
+  @ledger.transfers.get(request.route) is some(transfer)
+    and transfer.standing is :promised
+    and transfer.job.start == request.start
+    and transfer.job.deadline == request.deadline
+}
+
+// Whether it's promised with the new times, and is otherwise the transfer that it was.
+spec fn Relay.has_moved(self, was: Transfer, request: Move) -> Bool {
+  @stands_promised_as(request)
+    and @ledger.transfers.get(request.route) is some(transfer)
+    and transfer.job.scanner == was.job.scanner
+    and transfer.size == was.size
+    and transfer.confirmed == was.confirmed
+    and transfer.booked_by == was.booked_by
 }
 
 fn Relay.ends_on(self, route: Route) -> List<EndId> {

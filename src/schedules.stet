@@ -58,6 +58,15 @@ pub spec fn Schedule.has_no_time_for(self, job: Job, bytes: Int) -> Bool {
   }
 }
 
+// Whether no plan could give `job` what `was` needs and keep the other promises, even with the time
+// that `was` holds.
+pub spec fn Schedule.has_no_time_to_move(self, was: Job, job: Job) -> Bool {
+  any rivals: Set<Job> {
+    (every rival in rivals { rival != was and @promised.has(rival) })
+      and crowd_out(rivals, job, @needs.of(was), @needs, @plan.timetable, @plan.start())
+  }
+}
+
 pub fn Schedule.new(take timetable: Frozen<Timetable>, start: Second) -> Schedule {
   Schedule { plan: Plan(timetable, start) }
 }
