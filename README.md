@@ -4,7 +4,7 @@ A TCP relay for maintenance transfers between scanners and service engineers, wh
 link. Both ends dial in and state a size and a deadline. If that fits around the scanner's sessions,
 the link's capacity and every earlier promise, the relay promises it and paces the bytes to match.
 If not, it answers with the earliest deadline that would fit. A stalled transfer's time is lent to
-the others. Either party can also book a transfer ahead, before the ends dial in.
+the others. Either party can also book a transfer ahead, before the ends dial in, and move the booking.
 
 ## Running it
 
@@ -24,9 +24,9 @@ Where changes of capacity overlap, the lowest holds. Give the rate that's left f
 network's overhead. To edit the timetable while the relay runs, rename a new file over it. That takes
 effect in about a second, or at once on SIGHUP. A file with a mistake is logged and ignored.
 
-Promises, bookings and cancels are saved in the data folder before they're answered, and survive a crash.
-`DONE` waits for its save too. If that fails, it's sent anyway, and the failure is logged. Progress
-and `LOST` are saved once a second, so a crash can undo the latest of those.
+Promises, bookings, moves and cancels are saved in the data folder before they're answered, and survive
+a crash. `DONE` waits for its save too. If that fails, it's sent anyway, and the failure is logged.
+Progress and `LOST` are saved once a second, so a crash can undo the latest of those.
 
 ## The protocol
 
@@ -52,6 +52,7 @@ Lines end in a newline, and times are RFC 3339 in whole seconds. Here ann sends 
 | `GOT total` | The receiver sends this after each `DATA`, with how many bytes it now holds. |
 | `CANCEL sender receiver name` | Either party may send this, on a connection that isn't in a transfer. The answer is `CANCELED`. From then on, a request with that transfer's parties, name, size and deadline hears `ERR canceled` at once. Other terms make a new transfer. |
 | `BOOK sender receiver name size start deadline` | Opens a transfer ahead of its ends. Either party may send this, wherever `CANCEL` is allowed. |
+| `MOVE sender receiver name start deadline` | Gives a booking new times. Either party may send this, wherever `CANCEL` is allowed. |
 | `LIST` | Shows this party's transfers. It's allowed wherever `CANCEL` is. |
 
 | The relay sends | |
@@ -94,13 +95,33 @@ only waiting for its other end, and then `END`:
 
     TRANSFER sender receiver name size start deadline confirmed dialed standing
 
-- `start` is as booked, or `-`.
+- `start` is as booked or last moved, or `-`.
 - `confirmed` is how many bytes the receiver has confirmed, or 0 if the transfer isn't open.
 - `dialed` says which ends are dialed in: `none`, `sender`, `receiver` or `both`.
 - `standing` is `promised`, `lost cause`, or `waiting` if it isn't open.
 
 Lines go by deadline, and then by sender, receiver and name, in byte order. `LIST` never waits for the
 disk, so it can show a promise that isn't saved yet.
+
+### Moving a booking
+
+`MOVE` gives a booking a new start and deadline, earlier or later, even if it has lost its promise.
+It's still the same transfer, with the same size, progress and booker.
+
+| The answer | |
+|-|-|
+| `PROMISED deadline` | The new times fit, counting its own old time as free, and are saved. Its promise now dates from the `MOVE`, unless it was already promised with those times. Then nothing changes. |
+| `REFUSED earliest` | They don't fit, and the booking is as it was. `earliest` is for the start that was asked for. |
+| `ERR unknown` | That name has no open transfer that was booked. |
+| `ERR started` | The second of the booking's present start has begun. |
+| `ERR canceled` | A transfer with that name, size and deadline was canceled. The booking is as it was. |
+| `ERR down` | It has moved, but that couldn't be saved, so a restart may bring back its old times. Until it's saved, ends that dial in hear `ERR down` too. |
+
+After `PROMISED` or `REFUSED`, the connection can take another request.
+
+If the deadline changes, ends that are dialed in hear `ERR mismatch size deadline`, and should dial in
+again with the new one. Otherwise they stay, and hear nothing, except that a pair that had heard `LOST`
+hears `PROMISED`.
 
 ### Cuts
 
@@ -145,6 +166,14 @@ those that weren't booked.
 **A receiver that takes up a booking with bytes in hand should dial in early.** If its `has` isn't
 what it had confirmed, the relay has to plan again, so the pair waits its turn behind others' cancels
 and resumptions. With 10,000 timetable entries, a burst of those can take a second or more.
+
+**Don't leave a move until the last seconds.** Moves wait in one line, and `ERR started` goes by when
+the turn comes. With 10,000 timetable entries, each takes about 30 ms and as long a rest, and we've
+measured a wait of 6 s behind 490 of them.
+
+**A crowd of new connections can delay those that come after it.** While the relay is busy planning,
+it admits them slowly. With 10,000 timetable entries, 400 that dialed in together, each with a `BOOK`
+or a `MOVE`, kept the next caller waiting for about two seconds.
 
 **A long `LIST` takes memory until it's read.** With 14,000 ends waiting for one party, its answer took
 about 25 ms to build, and 490 connections that didn't read theirs held 1.3 GB. If memory is short,
@@ -192,24 +221,36 @@ scanner an end belongs to. They're about calls that return.
   granted. `PROMISED` is only queued for such a transfer, and has the deadline that the end asked for.
 - A connected pair that still has its promise has been granted every byte two seconds before its
   deadline. Each pair is given its own transfer's grant, for the present second.
-- A request, a booking, a cancel, a hang-up or a receipt changes no other transfer's promise, progress
-  or bytes.
+- A request, a booking, a move, a cancel, a hang-up or a receipt changes no other transfer's promise,
+  progress or bytes.
 - A pair that's keeping up isn't cut, and keeps its promise, whoever else stalls and even if it's on
-  trial. Only a cancel, an outage or a new timetable can take that away.
-- A promise that has been lost stays lost, for the same cause, for as long as the relay runs.
+  trial. Only a cancel, an outage or a new timetable can take that away, or its own move replace it.
+- A promise that has been lost stays lost, for the same cause, for as long as the relay runs, unless
+  its booking is moved.
 
 **Bookings**
 
 - No byte is granted, asked for, taken in or handed on before its transfer's start. While the relay
-  runs, nothing changes an open transfer's start.
+  runs, only a move changes an open transfer's start, and nothing changes its booker.
 - Until its start, a booking keeps its promise whether its ends are away, dial in or hang up. Only a
   cancel, an outage, a new timetable or a receiver whose `has` isn't what it had confirmed can take it
-  away. From then on, the rule for a pair that's keeping up applies.
+  away, or its own move replace it. From then on, the rule for a pair that's keeping up applies.
 - `BOOK` disturbs no end, and changes nothing if that name's transfer is open. It's answered `PROMISED`
   or `LOST` only if a transfer with that size, start and deadline stands so, and `DONE` only if it has
   arrived or has nothing to move. Which `ERR` it hears, and when, is only tested.
-- A booking is parsed only if the party that sent it is one of its two ends. A party's listing has all
-  of its own open transfers and waiting requests, and nobody else's.
+- A booking or a move is parsed only if the party that sent it is one of its two ends. A party's
+  listing has all of its own open transfers and waiting requests, and nobody else's.
+
+**Moves**
+
+- A move that's refused, or that's answered `ERR unknown`, `started` or `canceled`, changes nothing at
+  all. Nor does a move to the times that are already promised. Each of those `ERR`s is given just when
+  it applies.
+- After any other move, the transfer stands as promised with the new start and deadline, and has the
+  size, the progress and the booker that it had. That this is saved before it's answered is only
+  tested.
+- A move cuts nobody. Its ends stay dialed in if the deadline is the same, and are taken out of the
+  transfer if it isn't. What they hear is only tested.
 
 **Cancels**
 
@@ -242,12 +283,13 @@ The planner's search isn't proved. What it finds is checked by code that is, so 
 panic, and not break one of these rules. A panic as a second begins ends the relay's process, which
 keeps its saved promises when it's started again.
 
-- Each move that the search proposes respects the sessions, the capacity and the deadlines, and gives
+- Each step that the search proposes respects the sessions, the capacity and the deadlines, and gives
   a stalled transfer nothing in the present second.
-- A request or a booking is refused only if it can't fit. A promise is withdrawn for bytes that were taken back
-  only if it doesn't fit beside the others at that step, and for a new timetable or an outage only if
-  it doesn't fit beside the older ones. Each time, src/bottlenecks.stet finds a group of transfers
-  that needs more than the link can carry for it.
+- A request or a booking is refused only if it can't fit, and a move only if it can't fit even with
+  its own old time. A promise is withdrawn for bytes that were taken back only if it doesn't fit
+  beside the others at that step, and for a new timetable or an outage only if it doesn't fit beside
+  the older ones. Each time, src/bottlenecks.stet finds a group of transfers that needs more than the
+  link can carry for it.
 
 ## What's only tested
 
@@ -259,17 +301,18 @@ keeps its saved promises when it's started again.
 - When a trial begins and ends, and that a transfer on trial is planned no more of a second than its
   promise can't do without. Given those, it's proved that spare time takes it past a hundredth only
   after everybody's turn. The order of the turns is only tested.
-- The limit of 50 bookings, and the order and the columns of a listing.
+- The limit of 50 bookings, that a moved promise counts as the newest, and the order and the columns
+  of a listing.
 - That ends are woken, and hear `LOST`, `DONE` and each `ERR` when they should, and that what an end
   sends or confirms after its pair has broken up counts against what it owes.
 - Reading the timetable, signing in, counting a party's connections, telling which party is the
   scanner, starting each second on time, and moving the bytes between the sockets and the relay's
   state.
-- That a burst of requests or of `LIST`s doesn't hold up the transfers that are running, or the ends
-  that take up a booking. The proofs would count that as an outage or a stall.
+- That a burst of requests, `MOVE`s or `LIST`s doesn't hold up the transfers that are running, or the
+  ends that take up a booking. The proofs would count that as an outage or a stall.
 - The resets themselves, and that a transfer resumes exactly after one. test/cuts.py ends a stalled
   end's connection in each way, on real sockets.
 - Saving and restarts, under simulated crashes and disk faults, and the limits, on the built program.
   That includes that a crash undoes no `PROMISED`, `CANCELED` or `DONE` that an end has heard,
-  and that a booking keeps its start and its booker.
+  and that a booking keeps its booker, and the start that it was last promised.
   That a snapshot never replaces a later one is checked at each save.
