@@ -503,21 +503,15 @@ pub fn Relay.move(edit self, edit tx: Tx, request: Move, now: Second) -> Notice 
 
   // **Answers.** Each is given just when it's true of the booking.
   claim if (old @ledger).transfers.get(its_route) is some(before) and before.booked_by is not none {
+    new_terms = Terms { size: before.size, deadline: request.deadline }
+    new_job = Job { ..before.job, start: request.start, deadline: request.deadline }
     if before.job.start <= now or before.job.start < old @ledger.schedule.plan.start() {
       result == :error(:started)
-    } else if (old @ledger).is_canceled(its_route, Terms {
-      size: before.size,
-      deadline: request.deadline,
-    }) {
+    } else if (old @ledger).is_canceled(its_route, new_terms) {
       result == :error(:canceled)
     } else if result is :refused(_) {
       any serial: Int {
-        @ledger.schedule.has_no_time_to_move(before.job, Job {
-          ..before.job,
-          serial,
-          start: request.start,
-          deadline: request.deadline,
-        })
+        @ledger.schedule.has_no_time_to_move(before.job, Job { ..new_job, serial })
       }
     } else {
       result == :promised(request.deadline) and @has_moved(before, request)
