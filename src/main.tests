@@ -1016,7 +1016,11 @@ test "whatever fails, a booking has its old times or its new, and the new if tha
     power_loss()
     start([])
     var ends = pair("ann", "ct", "patch", 200, 9003)
-    run(edit ends, 9003)
+    for second in [5000, 9000] {
+      set_clock(second - 3)
+      run(edit ends, second + 3)
+    }
+
     expect ends[1].notices == ["PROMISED {at(9003)}", "DONE"]
     is_unmoved = ends[0].moved == [(5000, 100), (5001, 100)] and heard != "PROMISED {at(9003)}\n"
     expect ends[0].moved == [(9000, 100), (9001, 100)] or is_unmoved
