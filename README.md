@@ -199,10 +199,22 @@ overlapped. A stop of over a second can be an outage for everyone.
 
 ## What's proved
 
-The proofs cover the relay's state and each change that a connection, the clock or a new timetable
-makes to it (src/relay.stet, src/pacing.stet and all that they use). They stop where that meets the
-sockets, the clock and the disk. They take on trust the time that a change is given, and which
-scanner an end belongs to. They're about calls that return.
+The proofs cover what a running relay decides as requests come, seconds pass and the timetable changes
+(src/relay.stet, src/pacing.stet and all that they use). Below, a *pair* is a transfer's two connected
+ends, and a *grant* is the bytes that it's given for one second. An *outage* is when the relay misses
+a second, or its clock jumps.
+
+These gaps apply to all of the rules. REVIEWS.md has cases of the first three.
+
+- **Restarts aren't covered.** A restart plans afresh from what was saved. After a crash, a booking or
+  a pair that kept up can lose its promise to an older transfer, even one that had stalled.
+- **The relay isn't proved to keep up itself.** If it's slow, the proofs count that as an outage or as
+  the pair's stall. With a large timetable, one outage can lead to the next, so that nothing moves.
+- **A request is judged by the plan, which can be behind the clock.** Just after an outage, it can be
+  promised time that has passed, and then loses that promise at once.
+- **The sockets, the clock and the disk are left out.** The proofs say what an end is to be told and
+  when it's to be cut, and not that this reaches it. They take on trust the time, who has signed in
+  and which party is the scanner, and they don't rule out a panic.
 
 **Sessions and capacity**
 
@@ -218,28 +230,25 @@ scanner an end belongs to. They're about calls that return.
 - The promises can all be kept together: no group of them needs more than the link can carry in the
   seconds that the group may use.
 - A transfer stands as promised exactly when the plan holds time for all that it has yet to be
-  granted. `PROMISED` is only queued for such a transfer, and has the deadline that the end asked for.
+  granted. `PROMISED` is only given for such a transfer, and has the deadline that the end asked for.
 - A connected pair that still has its promise has been granted every byte two seconds before its
-  deadline. Each pair is given its own transfer's grant, for the present second.
-- A request, a booking, a move, a cancel, a hang-up or a receipt changes no other transfer's promise,
+  deadline, and no pair gets another's grant. That its sender is then asked in time is only tested.
+- A request, a booking, a move, a cancel, a hang-up or a `GOT` changes no other open transfer's promise,
   progress or bytes.
 - A pair that's keeping up isn't cut, and keeps its promise, whoever else stalls and even if it's on
   trial. Only a cancel, an outage or a new timetable can take that away, or its own move replace it.
-- A promise that has been lost stays lost, for the same cause, for as long as the relay runs, unless
-  its booking is moved.
+- A promise that has been lost stays lost, for the same cause, unless its booking is moved.
 
 **Bookings**
 
-- No byte is granted, asked for, taken in or handed on before its transfer's start. While the relay
-  runs, only a move changes an open transfer's start, and nothing changes its booker.
+- No byte is granted, asked for, taken in or handed on before its transfer's start. Only a move
+  changes an open transfer's start, and nothing changes who booked it.
 - Until its start, a booking keeps its promise whether its ends are away, dial in or hang up. Only a
   cancel, an outage, a new timetable or a receiver whose `has` isn't what it had confirmed can take it
   away, or its own move replace it. From then on, the rule for a pair that's keeping up applies.
 - `BOOK` disturbs no end, and changes nothing if that name's transfer is open. It's answered `PROMISED`
   or `LOST` only if a transfer with that size, start and deadline stands so, and `DONE` only if it has
   arrived or has nothing to move. Which `ERR` it hears, and when, is only tested.
-- A booking or a move is parsed only if the party that sent it is one of its two ends. A party's
-  listing has all of its own open transfers and waiting requests, and nobody else's.
 
 **Moves**
 
@@ -254,34 +263,39 @@ scanner an end belongs to. They're about calls that return.
 
 **Cancels**
 
-- No transfer is open while a cancel of it is remembered. A request for one has just `ERR canceled`
-  queued for it, and changes no transfer.
-- While the relay runs, each cancel is remembered until later ones have taken all of the places.
+- While a cancel is remembered, no transfer with its parties, name, size and deadline is open. A
+  request for one gets just `ERR canceled`, and changes no transfer. This doesn't cover the deadlines
+  that a booking had before it was moved.
+- A cancel is forgotten only when later ones have filled the relay's list of them.
+
+**Parties**
+
+- A party can ask for, book, move or cancel a transfer only if it's the sender or the receiver.
+- A party's `LIST` has all of its own open transfers and waiting requests, and nobody else's.
+- Two ends are paired only if they asked for the same sender, receiver, name, size and deadline.
 
 **Bytes**
 
-- A pair is a sender and a receiver who asked for the same route and terms. A request or a cancel is
-  parsed only if the party that sent it is one of the route's two ends.
 - The receiver is handed exactly the bytes that were taken in from its own sender, once each and in
-  order, beginning at its `has`. A receipt finishes a transfer only if its last byte was handed on.
-- `DONE` is only queued for a transfer that's recorded as arrived, with the terms that the end asked
-  for. That it then waits for the save is only tested.
+  order, beginning at its `has`. A `GOT` finishes a transfer only if its last byte was handed on.
+  That dialing in finishes one only if `has` is the whole size is only tested.
+- `DONE` is only given for a finished transfer, with the size and deadline that the end asked for.
+  That it waits for the save, and is given again to an end that missed it, is only tested. A finished
+  transfer is forgotten once its name is used again.
 - Each byte is asked for, taken in and handed on only within the two seconds of its own grant.
 
 **Cuts**
 
-- As each second begins, both ends of a pair are marked to be cut if it's late with bytes in flight.
-  That also happens to a pair with bytes in flight after an outage, or when a new session overlaps
-  its latest grant.
-- An end whose pair has broken up owes just the bytes that it had in flight, each with its own
-  deadline. It's marked to be cut if one of those runs out or meets a new session, and to be reset if
-  it leaves before they're paid.
+- A pair with bytes in flight is cut when their two seconds run out, after an outage, or when a new
+  session overlaps its latest grant.
+- When a pair breaks up, each end still has to send or confirm just the bytes that it had in flight.
+  It's cut if their two seconds run out, if a new session overlaps them, or if it leaves first.
 
 ## What's checked on every call
 
 The planner's search isn't proved. What it finds is checked by code that is, so a mistake in it would
 panic, and not break one of these rules. A panic as a second begins ends the relay's process, which
-keeps its saved promises when it's started again.
+then has to be started again, as after a crash.
 
 - Each step that the search proposes respects the sessions, the capacity and the deadlines, and gives
   a stalled transfer nothing in the present second.
@@ -305,14 +319,14 @@ keeps its saved promises when it's started again.
   of a listing.
 - That ends are woken, and hear `LOST`, `DONE` and each `ERR` when they should, and that what an end
   sends or confirms after its pair has broken up counts against what it owes.
-- Reading the timetable, signing in, counting a party's connections, telling which party is the
-  scanner, starting each second on time, and moving the bytes between the sockets and the relay's
-  state.
+- Reading the timetable and a request's sizes and times, signing in, counting a party's connections,
+  telling which party is the scanner, starting each second on time, and moving the bytes between the
+  sockets and the relay's state.
 - That a burst of requests, `MOVE`s or `LIST`s doesn't hold up the transfers that are running, or the
-  ends that take up a booking. The proofs would count that as an outage or a stall.
+  ends that take up a booking.
 - The resets themselves, and that a transfer resumes exactly after one. test/cuts.py ends a stalled
   end's connection in each way, on real sockets.
 - Saving and restarts, under simulated crashes and disk faults, and the limits, on the built program.
-  That includes that a crash undoes no `PROMISED`, `CANCELED` or `DONE` that an end has heard,
+  That includes that each `PROMISED`, `CANCELED` or `DONE` that an end has heard is on the disk,
   and that a booking keeps its booker, and the start that it was last promised.
   That a snapshot never replaces a later one is checked at each save.
