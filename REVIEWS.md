@@ -105,3 +105,92 @@ user.
   booking or move took over 0.2 s.
 
 I didn't try a change of the clock, a failing disk, or a flood of connections or of `LIST`s.
+
+## 2027-01-09, at ea4ff9a
+
+A second review of the same code. It looks where the first didn't: bytes on the move, the clock, a
+failing disk, floods and the timetable's file. It found two more bugs, each seen on the built program.
+The four above are still open.
+
+### 5. When many transfers end together, pairs that keep up are cut and lose their promises
+
+**Input.** The capacity is 1,000,000. For each n from 0 to 9,999, scanner s(n % 254) has a session of
+22,000 s that begins at T + 600 + (n / 254) × 25,000 + (n % 254) × 97, with whole-number division. So
+none is near the seconds below, and ct1 has none. Each of s0 to s198 books a `log` to bo, 1,000 bytes
+from T+13 and due T+15, and their ends dial in early. At T+10.1, ann and ct1 open `patch`, 5,500,000
+bytes due T+18. All 200 are promised. Then one of these happens:
+
+- **(a)** The logs are sent at once, and each `GOT` is sent at T+14.7, inside its two seconds.
+- **(b)** The logs' senders don't answer `GO`, and all hang up at T+13.95. ann answers each `GO` after
+  1.5 s, and ct1 confirms at once.
+- **(c)** As (b), but the logs are sent at once, and each `GOT` is sent at T+13.95.
+
+**Right answer.** In (a) and (c) everybody hears `DONE`, and in (b) `patch` does. README.md says that
+ends that keep up aren't cut. SPEC.md says that a sender that stalls can forfeit only its own promise,
+and so do NOTES.md's rules 4 and 13. With no sessions in the timetable, (b) came out right, as did (a)
+even at T+14.8. `patch` alone finishes with this timetable too.
+
+**What it did,** in three runs out of three of each:
+
+- In (a), 134 of the 199 logs were cut and listed as `lost stalled`, though every byte had arrived and
+  been confirmed in time. With each `GOT` at T+14.6 it was 69, and at T+14.5 it was 2.
+- In (b) and (c), `patch` was cut and listed as `lost stalled`.
+
+It needs no edit, restart or outage. With sessions of 45 minutes and each `GOT` at T+14.8, about 70
+logs were lost. With the logs confirmed at T+13.1, `patch` was lost in two runs out of four. When ann
+answered at once, `patch` was kept, but a `GO` came up to 0.7 s into its second. README.md says that the
+relay isn't proved to keep up, but its Limits don't give this case.
+
+### 6. Setting the clock back one second cuts a pair that keeps up, and blames it
+
+**Input.** The capacity is 50,000. ann and ct1 open 200,000 bytes due T+6. ann answers each `GO` after
+1.6 s, and ct1 confirms at once. At T+2.5, the relay's clock is set back by one second, as for a leap
+second or a correction. (I shifted the time that this one process reads.)
+
+**Right answer.** `DONE`, as with no jump. ann's first bytes came at T+1.6 by the relay's new clock, and
+had until T+3. Or else an outage, since NOTES.md says that a jump counts as one. Jumps of 2 s and 5 s
+back were logged as outages, and after the one of 5 s the promise stood.
+
+**What it did.** No byte was passed on. Both ends were cut, and the transfer was listed and logged as
+`lost stalled`, with no word of an outage. It did so in both runs. A sender that took 0.8 s got through.
+
+### For the owner to decide
+
+I tried each of these, and they could hurt a user. All but the last two follow from a rule in README.md
+or NOTES.md.
+
+- **An end can hear `ERR canceled` when nobody canceled.** A lost transfer was still moving a day after
+  its deadline, and its receiver hung up. The sender dialed in again at once, and within a second heard
+  `ERR canceled`, which README.md says to stop at. The receiver came back just after, and heard `WAITING`.
+- **A clock that's wrong for a moment deletes bookings.** Two days ahead for 1.5 s, and then right
+  again: today's booking was gone from `LIST`, and tomorrow's was `lost outage`.
+- **A move on a failing disk spoils a good booking.** It hears `ERR down`, and so does moving it back.
+  Its ends then heard `ERR down` at its first times, and it was `lost stalled`. A booking that was left
+  alone ran as promised.
+- **Any party can wipe out another's cancel.** bo booked and canceled 1,000 transfers of his own in
+  1.5 s. The ends of one that ann had just canceled then sent all of it.
+- **An ignored timetable stops the next start.** The relay runs on with a file that has a mistake, but
+  after a crash it exits with 2, so no booking runs until somebody mends the file. One Latin-1 letter in
+  a comment counts as a mistake.
+- **A receiver that repeats its very first request undoes `DONE`.** After a finished transfer, a
+  `RECEIVE` with the same terms and a `has` of 0 hears `WAITING`. So, from then on, do the sender and a
+  receiver that has it all. The code means this for a receiver that wants the bytes again, but README.md
+  says to "send the same request again", and NOTES.md gives no such exception.
+
+### What else I tried, and found right
+
+- 1,555 random transfers on real sockets, around sessions, changes of capacity and edits. Many were
+  booked or moved, and about half stalled, reset or half closed. Every byte matched, and all finished.
+  No pair that kept up was cut, late, or asked in a session or before its start, and those pairs
+  together were never asked for more than the capacity.
+- A disk that refused every write for 40 s. Promised transfers went on, new requests heard `ERR down`,
+  and all of it survived a crash once the disk worked again.
+- Jumps of the clock from an hour back to 3 s ahead, with ends that answer within a second.
+- A transfer with no slack beside 40,000 idle connections, 50,000 wrong tokens, floods of repeated
+  `GOT`s, and bursts of cancels, moves and empty bookings with 1,000 arrivals and cancels remembered.
+  Each `GO` was on time. These had a short timetable.
+- A timetable with CRLF or a byte-order mark, written in place, removed and put back, mended after a
+  bad one, or reached through links that are swapped.
+- A half close after the last `GOT`, and after a long `LIST` that's read slowly. 200 bookings of 1 TB.
+
+I didn't try a slow disk, a flood of `LIST`s, or the limit on sign-ins, which needs a public address.
