@@ -1091,3 +1091,67 @@ test "whatever else happens, an end hears ERR canceled at once just if its trans
     for (it, terms) in canceled { expect relay.ledger.transfers.get(it)?.terms() != terms }
   }
 }
+
+// Ways to use one name. Each choice picks one of two sizes or deadlines.
+type Reuse =
+  | send(Choice, Choice)
+  | receive(Choice, Choice, has_all: Bool)
+  | deliver(Choice, Choice)
+  | book(Choice, Choice)
+  | move(Choice)
+  | cancel
+  | run
+  | drop_ends
+  | restart
+
+fn Relay.reuse_name(edit self, reuse: Reuse) {
+  var tx = Tx.for_test()
+  now = @ledger.schedule.plan.start()
+  match reuse {
+    :send(size, deadline) => _ = @dial("a", 5 + size, 50 + deadline, :sender)
+    :receive(size, deadline, has_all) =>
+      _ = @dial("a", 5 + size, 50 + deadline, :receiver(if has_all { 5 + size } else { 0 }))
+    :deliver(size, deadline) => for role in [protocol.Role.sender, :receiver(5 + size)] {
+      _ = @dial("a", 5 + size, 50 + deadline, role)
+    }
+    :book(size, deadline) => _ = @book_for("a", 5 + size, now + 2, 50 + deadline)
+    :move(deadline) => _ = @move_to("a", now + 2, 50 + deadline)
+    :cancel => _ = @cancel(edit tx, route("a"))
+    :run => _ = @run_second(now, if @lines.is_empty() { [] } else { ["a"] })
+    :drop_ends => @drop_ends()
+    :restart => self = @restarted()
+  }
+}
+
+// Expects each way of asking after a transfer to hear DONE, and to disturb nobody.
+fn Relay.expect_arrival(self, terms: Terms) {
+  var relay = copy self
+  for role in [protocol.Role.sender, :receiver(terms.size)] {
+    id = relay.dial("a", terms.size, terms.deadline, role)
+    expect relay.take_notices(id) == [:done]
+  }
+
+  expect relay.book_for("a", terms.size, 0, terms.deadline) == :done
+  expect relay.list("ann") == @list("ann")
+  for id in @ends.keys() { expect relay.ends.at(id) == @ends.at(id) }
+}
+
+test "however its name is used, a transfer stays done until its receiver asks for it again" (
+  reuses: [Reuse; 16],
+) {
+  var relay = quiet_relay(), done = Set<Terms>()
+  for reuse in reuses {
+    relay.reuse_name(reuse)
+    for id in relay.ends.keys() {
+      terms = relay.ends.at(id).request.terms
+      notices = relay.take_notices(id)
+      if notices.has(:done) { done.add(terms) }
+      if reuse is :receive(_, _, false) and notices == [:waiting] { done.swap_remove(terms) }
+    }
+
+    for terms in done {
+      relay.expect_arrival(terms)
+      expect relay.ledger.transfers.get(route("a"))?.terms() != terms
+    }
+  }
+}
