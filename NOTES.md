@@ -21,6 +21,7 @@
 14. I can book, move and list only transfers that I'm a party to.
 15. A refused move leaves my booking exactly as it was.
 16. Once my move is promised, no byte is asked for before its new start, even after a crash.
+17. Using a name again with other terms never makes the relay forget an arrival.
 
 ## Other rules
 - The timetable is always obeyed. If a new session, a cut in capacity or an outage leaves too little time, promises are kept in the order in which they were made, and the ends of one that no longer fits are told that it's lost.
@@ -35,8 +36,8 @@
 - `MOVE`s take turns among themselves too, so they neither wait behind other requests nor hold them up.
 - A transfer that's accepted can first move in the next whole second, or at its booked start if that's later.
 - A booking's promise dates from its `BOOK`, or from the last `MOVE` that changed it. It counts against the 50 of whoever first sent the `BOOK`, for as long as it's open, even once it's lost or moved.
-- A `BOOK` is judged in this order: a remembered cancel, the open transfer of that name, a remembered arrival, a waiting end, a size of 0, the limits, and then whether it fits.
-- A `MOVE` is judged when its turn comes, in this order: no such booking, a start that has begun, the times that it's already promised, a remembered cancel, and then whether it fits. So even a repeat hears `ERR started` once the new start has begun.
+- A `BOOK` is judged in this order: a remembered cancel, a remembered arrival, the open transfer of that name, a waiting end, a size of 0, the limits, and then whether it fits.
+- A `MOVE` is judged when its turn comes, in this order: no such booking, a start that has begun, the times that it's already promised, a remembered cancel, a remembered arrival, and then whether it fits. So even a repeat hears `ERR started` once the new start has begun.
 - A `MOVE` between parties that aren't a scanner and an engineer hears `ERR unknown`, as a cancel does.
 - A move needs time only for the bytes that aren't confirmed, and doesn't end a trial.
 - A move takes effect before it's saved, so its ends may hear `ERR mismatch`, or a `GO` for an earlier start, before the mover hears `PROMISED`.
@@ -51,7 +52,7 @@
 - A jump of the relay's clock counts as an outage.
 - A transfer whose ends aren't both connected is dropped a day after its deadline. That isn't remembered as a cancel.
 - Only an open transfer can be canceled, so a second cancel hears `ERR unknown`.
-- The last 1,000 transfers to finish are remembered, so an end that missed `DONE` hears it as soon as it asks again.
+- A receiver that asks for a remembered arrival with less than every byte wants it again, so that arrival is forgotten. But if it hears `ERR mismatch`, because the name is in use on other terms, nothing changes.
 - A transfer with nothing to move is done at once, whatever its deadline.
 - A second connection for the same end of a transfer replaces the first. It needs one of its party's 500 places to do that.
 - A grant's two seconds count from the start of its second, even if a slow disk holds up the first `GO`. One that's taken back before its `GO` cuts nobody.
@@ -61,4 +62,4 @@
 - Bytes that a session or an outage takes back after their `GO`, but before their `GOT`, can cost only their own transfer its promise.
 - While the disk fails, promised transfers go on, and a new request, a move that fits or a cancel gets `ERR down`, even a request with the name of an earlier one. So does a receiver that resumes with less than it had confirmed, since that's a request for more time. It has still taken effect, but may not survive a restart.
 - `DONE` waits for as long as a save takes, even past the deadline, and even for an end that's asking again. A shutdown meanwhile hangs up without it.
-- A saved transfer is dropped at startup if its parties are no longer a scanner and an engineer.
+- An open transfer is dropped at startup if its parties are no longer a scanner and an engineer.

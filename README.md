@@ -74,6 +74,10 @@ If either end drops, the other gets `ERR peer_left`. The promise stands for as l
 so both should send the same request again until they hear `DONE` or `ERR canceled`. `End` in
 test/ends.py shows one connection's part in 30 lines.
 
+Each of the last 1,000 transfers to arrive is remembered by its parties, name, size and last deadline,
+across restarts and however that name is used later. Its `SEND`, its `BOOK`, and its `RECEIVE` with
+every byte hear `DONE`, and disturb nobody. A `RECEIVE` with a smaller `has` asks for it afresh.
+
 ### Booking ahead
 
 A booked transfer can first move in the second `start`, or in the next second if that's later.
@@ -115,6 +119,7 @@ It's still the same transfer, with the same size, progress and booker.
 | `ERR unknown` | That name has no open transfer that was booked. |
 | `ERR started` | The second of the booking's present start has begun. |
 | `ERR canceled` | A transfer with that name, size and deadline was canceled. The booking is as it was. |
+| `ERR mismatch size deadline` | A transfer with that name, size and deadline has arrived. The booking is as it was, and these are its terms. |
 | `ERR down` | It has moved, but that couldn't be saved, so a restart may bring back its old times. Until it's saved, ends that dial in hear `ERR down` too. |
 
 After `PROMISED` or `REFUSED`, the connection can take another request.
@@ -280,8 +285,7 @@ These gaps apply to all of the rules. REVIEWS.md has cases of the first three.
   order, beginning at its `has`. A `GOT` finishes a transfer only if its last byte was handed on.
   That dialing in finishes one only if `has` is the whole size is only tested.
 - `DONE` is only given for a finished transfer, with the size and deadline that the end asked for.
-  That it waits for the save, and is given again to an end that missed it, is only tested. A finished
-  transfer is forgotten once its name is used again.
+  That it waits for the save, and is given again to an end that missed it, is only tested.
 - Each byte is asked for, taken in and handed on only within the two seconds of its own grant.
 
 **Cuts**

@@ -22,7 +22,7 @@ pub data Transfer {
   confirmed: Offset,
   standing: Standing = :promised,
   booked_by: Name? = none,
-  // An earlier snapshot would hold too little time for it, or miss its arrival.
+  // An earlier snapshot would hold too little time for it.
   first_snapshot: Int = 0,
 }
 
@@ -40,13 +40,19 @@ pub fn Transfer.notice(self) -> Notice {
   }
 }
 
+// A transfer that has finished. Serial numbers rise in that order.
+pub data Arrival {
+  serial: Int,
+  first_snapshot: Int = 0,  // An earlier snapshot would miss it.
+}
+
 // The latest transfers to be canceled, numbered in that order.
 pub type Cancels = Map<(Route, Terms), Int>
 
 pub type Ledger {
   pub readonly schedule: Frozen<Schedule>,  // This is large, and most changes leave it alone.
   pub readonly transfers: Table<Route, Transfer> = Table(),
-  pub readonly arrived: Table<Route, Transfer> = Table(),  // for an end that missed its DONE
+  pub readonly arrived: Table<(Route, Terms), Arrival> = Table(),  // for an end that missed DONE
   pub readonly cancels: Frozen<Cancels>,
   pub readonly on_trial: Set<Job> = Set(),  // These have been cut, and haven't kept up since.
   last_serial: Int = 0,
@@ -75,11 +81,9 @@ pub type Ledger {
       transfer.job.serial <= @last_serial and transfer.confirmed < transfer.size
     }
   }
-  // A restart tells the finished transfers from the open ones by this.
+  // **Arrivals.** No transfer is open on the terms of one that's remembered as done.
   claim every route: Route {
-    if @arrived.get(route) is some(transfer) {
-      transfer.confirmed == transfer.size and not @transfers.has(route)
-    }
+    if @transfers.get(route) is some(transfer) { not @arrived.has((route, transfer.terms())) }
   }
   // **Cancels.** No transfer is open while a cancel of it is remembered.
   claim every route: Route {
@@ -167,9 +171,7 @@ pub fn Ledger.new(
   take cancels: Frozen<Cancels> = Frozen.of(Map()),
 ) -> Ledger {
   claim identical(result.cancels, cancels)
-  claim every route: Route {
-    not result.transfers.has(route) and not result.arrived.has(route)
-  }
+  claim every route: Route { not result.transfers.has(route) }
 
   Ledger { schedule: Frozen.of(Schedule(Frozen.of(timetable), start)), cancels }
 }
@@ -185,6 +187,8 @@ pub fn Ledger.visit_tables(edit self, edit visitor: Visitor) {
 pub fn Ledger.job_of(self, route: Route) -> Job { @transfers.at(route).job }
 
 pub fn Ledger.is_canceled(self, route: Route, terms: Terms) -> Bool { @cancels.has((route, terms)) }
+
+pub fn Ledger.has_arrived(self, route: Route, terms: Terms) -> Bool { @arrived.has((route, terms)) }
 
 pub fn Ledger.count_bookings(self, party: Name) -> Int {
   @transfers.count((_, transfer) => transfer.booked_by == party)
@@ -203,7 +207,7 @@ pub fn Ledger.admit(
   booked_by: Name? = none,
 ) -> Notice? {
   require not @transfers.has(route) and has < terms.size
-  proved require not @is_canceled(route, terms)
+  proved require not @is_canceled(route, terms) and not @has_arrived(route, terms)
   claim @leaves_others_as_in(old self, route)
   claim match result {
     none => @transfers.get(route) is some(transfer)
@@ -233,7 +237,6 @@ pub fn Ledger.admit(
   }
 
   @last_serial = job.serial
-  @arrived.remove(route)
   @transfers.put(route, Transfer { job, size: terms.size, confirmed: has, booked_by })
   none
 }
@@ -243,6 +246,7 @@ pub fn Ledger.admit(
 pub fn Ledger.move(edit self, route: Route, start: Second, deadline: Second) -> Notice? {
   proved require @transfers.get(route) is some(transfer)
     and not @is_canceled(route, Terms { size: transfer.size, deadline })
+    and not @has_arrived(route, Terms { size: transfer.size, deadline })
 
   spec before = (old @transfers).at(route)
   spec moved = Job { serial: old @last_serial + 1, scanner: before.job.scanner, start, deadline }
@@ -270,31 +274,23 @@ pub fn Ledger.move(edit self, route: Route, start: Second, deadline: Second) -> 
   none
 }
 
-// Takes up a transfer that was saved, and keeps its promise if that still fits. Call this in the
-// order of their serials.
+// Takes up an open transfer that was saved, and keeps its promise if that still fits. Call this in
+// the order of their serials.
 pub fn Ledger.restore(edit self, route: Route, take transfer: Transfer) {
   require transfer.job.serial > @last_serial
+    and transfer.confirmed < transfer.size
     and not @transfers.has(route)
-    and not @arrived.has(route)
+    and not @has_arrived(route, transfer.terms())
     and not @is_canceled(route, transfer.terms())
   claim @leaves_others_as_in(old self, route)
-  claim every other: Route {
-    other == route or @arrived.get(other) == (old @arrived).get(other)
-  }
-
-  claim if @transfers.get(route) is some(restored) {
-    restored == Transfer { ..transfer, standing: restored.standing }
-      and @need_of(route) == transfer.size - transfer.confirmed
-      and (restored.standing == transfer.standing
-        or (old @schedule).has_no_time_for(transfer.job, @need_of(route)))
-  } else {
-    @arrived.get(route) == transfer
-  }
+  claim @transfers.get(route) is some(restored)
+    and restored == Transfer { ..transfer, standing: restored.standing }
+    and @need_of(route) == transfer.size - transfer.confirmed
+    and (restored.standing == transfer.standing
+      or (old @schedule).has_no_time_for(transfer.job, @need_of(route)))
 
   job = transfer.job
   @last_serial = job.serial
-  if transfer.confirmed == transfer.size { return @arrived.put(route, transfer) }
-
   need: Size = transfer.size - transfer.confirmed
   var standing = transfer.standing
   if standing is :promised and not @schedule.edit_value(schedule => schedule.admit(job, need)) {
@@ -304,6 +300,15 @@ pub fn Ledger.restore(edit self, route: Route, take transfer: Transfer) {
 
   @schedule.edit_value(schedule => schedule.set_need(job, need))
   @transfers.put(route, Transfer { ..transfer, standing })
+}
+
+// Call this once the open transfers have been restored.
+pub fn Ledger.restore_arrival(edit self, route: Route, terms: Terms, serial: Int) {
+  require @transfers.get(route)?.terms() != terms
+  claim identical(@schedule, old @schedule) and identical(@transfers, old @transfers)
+
+  @last_serial = max(@last_serial, serial)
+  @arrived.put((route, terms), Arrival { serial })
 }
 
 // The receiver has the transfer's first `total` bytes, and there are more to come.
@@ -359,23 +364,20 @@ pub fn Ledger.rewind(edit self, route: Route, cause: Cause) -> Bool {
 }
 
 // The receiver has every byte. The transfer needn't be open, since it may have had nothing to move.
-pub fn Ledger.finish(edit self, route: Route, terms: Terms, scanner: Scanner, first_snapshot: Int) {
+pub fn Ledger.finish(edit self, route: Route, terms: Terms, first_snapshot: Int) {
   claim @leaves_others_as_in(old self, route) and not @transfers.has(route)
-  claim @arrived.get(route)?.terms() == terms
-  claim @arrived.get(route)?.first_snapshot == first_snapshot
+  claim @arrived.get((route, terms))?.first_snapshot == first_snapshot
 
   if @transfers.has(route) { @forget(route) }
-  @arrived.remove(route)
   if @arrived.size() >= max_remembered_arrivals {
-    routes = @arrived.keys()
-    oldest = routes.min_by(it => @arrived.at(it).job.serial) else panic("the limit isn't zero")
+    keys = @arrived.keys()
+    oldest = keys.min_by(key => @arrived.at(key).serial) else panic("the limit isn't zero")
     @arrived.remove(oldest)
   }
 
   // A new serial puts it after those that finished before it, whenever they were accepted.
   @last_serial += 1
-  job = Job { serial: @last_serial, scanner, deadline: terms.deadline }
-  @arrived.put(route, Transfer { job, size: terms.size, confirmed: terms.size, first_snapshot })
+  @arrived.put((route, terms), Arrival { serial: @last_serial, first_snapshot })
 }
 
 pub fn Ledger.forget(edit self, route: Route) {
@@ -413,10 +415,10 @@ pub spec fn adds_cancel(after: Cancels, before: Cancels, route: Route, terms: Te
     }
 }
 
-pub fn Ledger.forget_arrival(edit self, route: Route) {
+pub fn Ledger.forget_arrival(edit self, route: Route, terms: Terms) {
   claim identical(@schedule, old @schedule) and identical(@transfers, old @transfers)
 
-  @arrived.remove(route)
+  @arrived.remove((route, terms))
 }
 
 // ## All of the transfers

@@ -1102,6 +1102,16 @@ test "each arrival of a name is remembered, and asking after one disturbs no wai
   })
 }
 
+test "an earlier arrival's DONE doesn't wait for the save of its name's next booking" {
+  with_thin_link(() => {
+    deliver_log(1000, 100)
+    var booker = sign_in("ct")
+    set_disk_fault(:slow(20s))
+    booker.write("{booking("ct ann log", 1000, 500, 600)}\n")
+    expect ask("ann", "RECEIVE ct log 1000 {at(100)} 1000") == "DONE" and clients.now() < 10
+  })
+}
+
 // ## Connections
 
 fn hello(connection: Str, party: Str) -> Text {

@@ -585,7 +585,7 @@ pub fn Relay.confirm(edit self, edit tx: Tx, id: EndId, total: Offset) {
       and total == transfer.size
       and total == line.pipe.forwarded
     if is_last {
-      @ledger.arrived.has(its_route)
+      @ledger.has_arrived(its_route, transfer.terms())
     } else {
       @ledger.transfers.get(its_route)?.standing == transfer.standing
     }
@@ -614,6 +614,6 @@ pub fn Relay.confirm(edit self, edit tx: Tx, id: EndId, total: Offset) {
   }
 
   prove are_matched(@lines, @waiting, @ends)
-  @ledger.finish(route, transfer.terms(), transfer.job.scanner, @last_snapshot + 1)
+  @ledger.finish(route, transfer.terms(), @last_snapshot + 1)
   @tell(edit tx, both, :done)
 }

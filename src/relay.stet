@@ -227,8 +227,7 @@ fn Relay.tell(edit self, edit tx: Tx, ids: [EndId], notice: Notice) {
   // Nobody is told that a transfer is done unless that's remembered, for an end that misses it.
   proved require if notice is :done {
     every id in ids {
-      @ends.get(id) is some(end)
-        and @ledger.arrived.get(end.request.route)?.terms() == end.request.terms
+      @ends.get(id) is some(end) and @ledger.has_arrived(end.request.route, end.request.terms)
     }
   }
 
@@ -321,26 +320,25 @@ pub fn Relay.join(edit self, edit tx: Tx, request: Request, scanner: Scanner) ->
     return id
   }
 
-  if @ledger.transfers.get(route) is some(transfer) and transfer.terms() != request.terms {
-    @tell(edit tx, [id], :error(:mismatch(transfer.terms())))
+  wants_bytes = request.role is :receiver(has) and has < request.terms.size
+  if @ledger.has_arrived(route, request.terms) and not wants_bytes {
+    // Its partner may have been waiting since before a booking that had nothing to move.
+    if @waiting.get(route) is some(other) and @ends.at(other).request.terms == request.terms {
+      @waiting.remove(route)
+      @tell(edit tx, [other], :done)
+    }
+
+    @tell(edit tx, [id], :done)
     return id
   }
 
-  if @ledger.arrived.get(route)?.terms() == request.terms {
-    wants_it_again = request.role is :receiver(has) and has < request.terms.size
-    if not wants_it_again {
-      // Its partner may have been waiting since before a booking that had nothing to move.
-      if @waiting.get(route) is some(other) and @ends.at(other).request.terms == request.terms {
-        @waiting.remove(route)
-        @tell(edit tx, [other], :done)
-      }
-
-      @tell(edit tx, [id], :done)
-      return id
-    }
-
-    @ledger.forget_arrival(route)
+  if @terms_in_the_way_of(request) is some(theirs) {
+    @tell(edit tx, [id], :error(:mismatch(theirs)))
+    return id
   }
+
+  // If the transfer has arrived, its receiver wants it again.
+  @ledger.forget_arrival(route, request.terms)
 
   // An end's old connection may be dead without anyone knowing, so the new one takes over.
   is_sender = request.role is :sender
@@ -350,12 +348,8 @@ pub fn Relay.join(edit self, edit tx: Tx, request: Request, scanner: Scanner) ->
   }
 
   if @waiting.get(route) is some(other) {
-    theirs = @ends.at(other).request
-    if (theirs.role is :sender) == is_sender {
+    if (@ends.at(other).request.role is :sender) == is_sender {
       @tell(edit tx, [other], :error(:replaced))
-    } else if theirs.terms != request.terms {
-      @tell(edit tx, [id], :error(:mismatch(theirs.terms)))
-      return id
     } else {
       @waiting.remove(route)
       (sender, receiver) = if is_sender { (id, other) } else { (other, id) }
@@ -367,6 +361,17 @@ pub fn Relay.join(edit self, edit tx: Tx, request: Request, scanner: Scanner) ->
   @waiting.put(route, id)
   @tell(edit tx, [id], :waiting)
   id
+}
+
+// Returns the terms of that name's open transfer, or of a waiting partner, if they're different.
+fn Relay.terms_in_the_way_of(self, request: Request) -> Terms? {
+  if @ledger.transfers.get(request.route) is some(transfer) and transfer.terms() != request.terms {
+    return transfer.terms()
+  }
+
+  theirs = @ends.at(try @waiting.get(request.route)).request
+  is_partner = (theirs.role is :sender) != (request.role is :sender)
+  if is_partner and theirs.terms != request.terms { theirs.terms } else { none }
 }
 
 // Whether this end, or one that's waiting for it, is a receiver whose `has` isn't `confirmed`.
@@ -388,6 +393,7 @@ fn Relay.connect(edit self, edit tx: Tx, sender: EndId, receiver: EndId, scanner
     and not @lines.has(theirs.request.route)
     and not @waiting.has(theirs.request.route)
     and not @ledger.is_canceled(theirs.request.route, theirs.request.terms)
+    and not @ledger.has_arrived(theirs.request.route, theirs.request.terms)
     and if @ledger.transfers.get(theirs.request.route) is some(transfer) {
       transfer.terms() == theirs.request.terms
     }
@@ -409,7 +415,7 @@ fn Relay.connect(edit self, edit tx: Tx, sender: EndId, receiver: EndId, scanner
   Request { route, terms, role } = copy @ends.at(receiver).request
   :receiver(has) = role else panic("the two ends have different roles")
   if has == terms.size {
-    @ledger.finish(route, terms, scanner, @last_snapshot + 1)
+    @ledger.finish(route, terms, @last_snapshot + 1)
     return @tell(edit tx, both, :done)
   }
 
@@ -445,7 +451,7 @@ pub fn Relay.book(edit self, booking: Booking, scanner: Scanner) -> Notice {
   claim match result {
     :promised(deadline) => deadline == booking.terms.deadline and @holds(booking, :promised)
     :lost(cause) => @holds(booking, :lost(cause))
-    :done => @ledger.arrived.get(booking.route)?.terms() == booking.terms
+    :done => @ledger.has_arrived(booking.route, booking.terms)
       and (booking.terms.size == 0 or identical(self, old self))
     :refused(_) => not @is_open(booking.route) and any serial: Int {
       @ledger.schedule.has_no_time_for(
@@ -459,19 +465,19 @@ pub fn Relay.book(edit self, booking: Booking, scanner: Scanner) -> Notice {
 
   Booking { route, terms, start, party } = booking
   if @ledger.is_canceled(route, terms) { return :error(:canceled) }
+  if @ledger.has_arrived(route, terms) { return :done }
   if @ledger.transfers.get(route) is some(transfer) {
     is_repeat = transfer.terms() == terms and transfer.booked_start() == start
     return if is_repeat { transfer.notice() } else { :error(:mismatch(transfer.terms())) }
   }
 
-  if @ledger.arrived.get(route)?.terms() == terms { return :done }
   if @waiting.get(route) is some(id) {
     theirs = @ends.at(id).request.terms
     if theirs != terms { return :error(:mismatch(theirs)) }
   }
 
   if terms.size == 0 {
-    @ledger.finish(route, terms, scanner, @last_snapshot + 1)
+    @ledger.finish(route, terms, @last_snapshot + 1)
     return :done
   }
 
@@ -509,6 +515,8 @@ pub fn Relay.move(edit self, edit tx: Tx, request: Move, now: Second) -> Notice 
       result == :error(:started)
     } else if (old @ledger).is_canceled(its_route, new_terms) {
       result == :error(:canceled)
+    } else if (old @ledger).has_arrived(its_route, new_terms) {
+      result == :error(:mismatch(before.terms()))
     } else if result is :refused(_) {
       any serial: Int {
         @ledger.schedule.has_no_time_to_move(before.job, Job { ..new_job, serial })
@@ -543,6 +551,7 @@ pub fn Relay.move(edit self, edit tx: Tx, request: Move, now: Second) -> Notice 
 
   terms = Terms { size: was.size, deadline }
   if @ledger.is_canceled(route, terms) { return :error(:canceled) }
+  if @ledger.has_arrived(route, terms) { return :error(:mismatch(was.terms())) }
 
   dialed_in = @ends_on(route)
   if @ledger.move(route, start, deadline) is some(refusal) { return refusal }

@@ -958,6 +958,24 @@ test "a name can be used again with other terms, once its transfer is done" {
   expect relay.ask("a", 5, 10) == :promised(10)
 }
 
+fn Relay.has_arrived(self, name: Str, size: Offset, deadline: Second) -> Bool {
+  @ledger.has_arrived(route(name), Terms { size, deadline })
+}
+
+test "a receiver that wants an arrival again is turned away while its name is in other use" {
+  var relay = quiet_relay()
+  expect relay.ask("a", 5, 9, has: 5) == :done
+  if each(false, true) {
+    _ = relay.book_for("a", 5, 20, 30)
+  } else {
+    _ = relay.dial("a", 5, 30, :sender)
+  }
+
+  again = relay.dial("a", 5, 9, :receiver(4))
+  expect relay.take_notices(again) == [:error(:mismatch(Terms { size: 5, deadline: 30 }))]
+  expect relay.has_arrived("a", 5, 9)
+}
+
 test "only the latest arrivals are remembered" {
   var relay = quiet_relay()
   for n in 0..=max_remembered_arrivals {
@@ -966,7 +984,7 @@ test "only the latest arrivals are remembered" {
   }
 
   expect relay.ledger.arrived.size() == max_remembered_arrivals
-    and not relay.ledger.arrived.has(route("t0"))
+    and not relay.has_arrived("t0", 1, 5000)
 }
 
 test "an arrival is remembered by when it finished, and not by when it was accepted" {
@@ -986,7 +1004,7 @@ test "an arrival is remembered by when it finished, and not by when it was accep
 
   again = relay.dial("long", 1, 5000, :sender)
   expect relay.take_notices(again) == [:done]
-  expect not relay.ledger.arrived.has(route("t1")) and relay.ledger.arrived.has(route("t2"))
+  expect not relay.has_arrived("t1", 1, 5000) and relay.has_arrived("t2", 1, 5000)
 }
 
 test "only the latest cancels are remembered" {
@@ -1022,10 +1040,27 @@ test "a transfer is dropped a day after its deadline, unless its ends are connec
 
 // ## Restarts
 
-fn Relay.restarted(edit self) -> Relay {
+fn restored(snapshot: Snapshot, start: Second) -> Relay {
   roster = Roster { scanners: ["ct"], engineers: ["ann"] }
-  timetable = Timetable { usual_rate: 10, changes: [], sessions: [] }
-  Relay.restore(@snapshot(), roster, timetable, @ledger.schedule.plan.start())
+  Relay.restore(snapshot, roster, Timetable { usual_rate: 10, changes: [], sessions: [] }, start)
+}
+
+fn Relay.restarted(edit self) -> Relay { restored(@snapshot(), @ledger.schedule.plan.start()) }
+
+test "an arrival that was saved among the open transfers is still remembered, in its order" {
+  terms = Terms { size: 5, deadline: 9 }
+  record = Record { serial: 7, terms, confirmed: 5, standing: :promised }
+  saved = Snapshot {
+    number: 1,
+    records: Map.of_pairs([(route("a"), record)]),
+    cancels: Frozen.of(Map()),
+  }
+
+  var relay = restored(saved, 0)
+  expect relay.ask("a", 0, 9) == :done
+  expect relay.snapshot().arrivals
+    == Map.of_pairs([((route("a"), terms), 7), ((route("a"), Terms { ..terms, size: 0 }), 8)])
+  expect relay.snapshot().records.is_empty()
 }
 
 type Progress = Int where 0 <= it <= 3
@@ -1047,9 +1082,9 @@ test "whatever has happened, a restart keeps open transfers open and finished on
       :cancel => _ = relay.cancel(edit tx, route("a"))
     }
 
-    restored = relay.restarted()
-    expect restored.ledger.transfers.keys() == relay.ledger.transfers.keys()
-    expect restored.ledger.arrived.keys() == relay.ledger.arrived.keys()
+    again = relay.restarted()
+    expect again.ledger.transfers.keys() == relay.ledger.transfers.keys()
+    expect again.ledger.arrived.keys() == relay.ledger.arrived.keys()
   }
 }
 

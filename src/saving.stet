@@ -12,6 +12,7 @@ import ./relay { Record, Shared, Snapshot }
 pub type State {
   snapshot_number: Int = 0,
   records: store.Table<Route, Record> = store.Table(),
+  arrivals: store.Table<(Route, Terms), Int> = store.Table(),
   cancels: store.Table<(Route, Terms), Int> = store.Table(),
 }
 
@@ -30,6 +31,7 @@ fn State.snapshot(self) -> Snapshot {
   Snapshot {
     number: @snapshot_number,
     records: @records.all().to_map(),
+    arrivals: @arrivals.all().to_map(),
     cancels: Frozen.of(@cancels.all().to_map()),
   }
 }
@@ -40,6 +42,7 @@ fn State.update(edit self, snapshot: Snapshot) {
 
   @snapshot_number = snapshot.number
   match_rows(edit @records, snapshot.records)
+  match_rows(edit @arrivals, snapshot.arrivals)
   match_rows(edit @cancels, snapshot.cancels)
 }
 
@@ -67,9 +70,14 @@ pub fn save() {
   database.change(rules.no_caller(), (state, _) => state.update(snapshot))
 }
 
-// Returns once the latest promise or arrival on this route is on disk.
+// Returns once the latest promise on this route is on disk.
 pub fn save_transfer(route: Route) {
-  needed = shared_state.read(Shared, state => state.first_snapshot_of(route)) else return save()
+  save_up_to(shared_state.read(Shared, state => state.first_snapshot_of(route)))
+}
+
+// Returns once a snapshot with at least this number is on disk. Without one, it saves everything.
+fn save_up_to(number: Int?) {
+  needed = number else return save()
   if database.state().snapshot_number >= needed { return }
 
   // If the other end's save is under way, this changes nothing, and only waits for that one.
@@ -83,10 +91,10 @@ pub shared port ArrivalSaves = Semaphore
 
 // Hundreds of transfers can finish in one second, and a snapshot for each end would hold up the
 // others. So they take turns, and most find that the save before theirs has covered them.
-pub fn save_arrival(route: Route) {
-  needed = shared_state.read(Shared, state => state.first_snapshot_of(route))
+pub fn save_arrival(route: Route, terms: Terms) {
+  needed = shared_state.read(Shared, state => state.first_snapshot_of_arrival(route, terms))
   if needed is some(number) and database.state().snapshot_number >= number { return }
-  semaphore.with_permit(ArrivalSaves, () => save_transfer(route))
+  semaphore.with_permit(ArrivalSaves, () => save_up_to(needed))
 }
 
 // A failure here is only logged, since the next save makes up for it.

@@ -6,9 +6,11 @@ import ./timetable { Timetable }
 
 with scenarios
 
+const terms = Terms { size: 5, deadline: 9 }
+
 fn dial_both_ends(route: Route, has: Offset) {
   for role in [Role.sender, :receiver(has)] {
-    request = Request { route, terms: Terms { size: 5, deadline: 9 }, role }
+    request = Request { route, terms, role }
     _ = shared_state.change(Shared, (state, tx) => state.join(edit tx, request, 0))
   }
 }
@@ -59,8 +61,8 @@ fn save_arrivals(count: Size) -> u8 {
           _ = tasks.sleep(1ms * n)
           route = Route { sender: "ct", receiver: "ann", name: "log{n}" }
           dial_both_ends(route, has: 5)
-          save_arrival(route)
-          expect last_saved().records.has(route)
+          save_arrival(route, terms)
+          expect last_saved().arrivals.has((route, terms))
         })
 
         Console.print("{last_saved().number}")

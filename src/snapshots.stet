@@ -2,7 +2,7 @@
 // out again from the promises.
 part of relay
 
-// A transfer has arrived if all of its bytes are confirmed.
+// An open transfer. Earlier versions also saved an arrival as one, with every byte confirmed.
 pub data Record {
   serial: Int,
   terms: Terms,
@@ -13,7 +13,12 @@ pub data Record {
 }
 
 // A later snapshot has a higher number.
-pub data Snapshot { number: Int, records: Map<Route, Record>, cancels: Frozen<Cancels> }
+pub data Snapshot {
+  number: Int,
+  records: Map<Route, Record>,
+  arrivals: Map<(Route, Terms), Int> = Map(),  // each with its serial
+  cancels: Frozen<Cancels>,
+}
 
 fn Record.of(transfer: Transfer) -> Record {
   Transfer { job, confirmed, standing, booked_by, .. } = transfer
@@ -38,17 +43,21 @@ fn Record.transfer(self, scanner: Scanner) -> Transfer {
   }
 }
 
-// The number of the first snapshot that holds all of an open transfer's time, or else its arrival.
+// The number of the first snapshot that holds all of an open transfer's time.
 pub fn Relay.first_snapshot_of(self, route: Route) -> Int? {
-  @ledger.transfers.get(route)?.first_snapshot else @ledger.arrived.get(route)?.first_snapshot
+  @ledger.transfers.get(route)?.first_snapshot
+}
+
+pub fn Relay.first_snapshot_of_arrival(self, route: Route, terms: Terms) -> Int? {
+  @ledger.arrived.get((route, terms))?.first_snapshot
 }
 
 pub fn Relay.snapshot(edit self) -> Snapshot {
-  var records = Map<Route, Record>()
-  for route in @ledger.arrived.keys() { records[route] = Record.of(@ledger.arrived.at(route)) }
+  var records = Map<Route, Record>(), arrivals = Map<(Route, Terms), Int>()
   for route in @ledger.transfers.keys() { records[route] = Record.of(@ledger.transfers.at(route)) }
+  for key in @ledger.arrived.keys() { arrivals[key] = @ledger.arrived.at(key).serial }
   @last_snapshot += 1
-  Snapshot { number: @last_snapshot, records, cancels: @ledger.cancels }
+  Snapshot { number: @last_snapshot, records, arrivals, cancels: @ledger.cancels }
 }
 
 // Keeps the promises that still fit, oldest first.
@@ -58,7 +67,7 @@ pub fn Relay.restore(
   take timetable: Timetable,
   start: Second,
 ) -> Relay {
-  var ledger = Ledger(timetable, start, snapshot.cancels)
+  var ledger = Ledger(timetable, start, snapshot.cancels), arrivals = copy snapshot.arrivals
   for route in snapshot.records.keys().sorted_by(it => snapshot.records[it].serial) {
     invariant every it: Route {
       if ledger.transfers.get(it) is some(transfer) {
@@ -66,12 +75,16 @@ pub fn Relay.restore(
       }
     }
 
-    if roster.scanner_between(route.sender, route.receiver) is some(scanner) {
-      ledger.restore(route, snapshot.records[route].transfer(scanner))
+    record = snapshot.records[route]
+    if record.confirmed == record.terms.size {
+      arrivals[(route, record.terms)] = record.serial
+    } else if roster.scanner_between(route.sender, route.receiver) is some(scanner) {
+      ledger.restore(route, record.transfer(scanner))
     } else {
       Log.line("{route} is dropped, since its parties have changed")
     }
   }
 
+  for (route, terms), serial in arrivals { ledger.restore_arrival(route, terms, serial) }
   Relay { ledger, last_snapshot: snapshot.number }
 }

@@ -6,7 +6,7 @@ import tasks
 import server/listener
 import ./parties { Directory, Name, Scanner }
 import ./pipes { Chunk }
-import ./protocol { Booking, Move, Notice, Problem, Request, Role, Route }
+import ./protocol { Booking, Move, Notice, Problem, Request, Role, Route, Terms }
 import ./quotas { Places }
 import ./relay { EndId, Shared }
 import ./saving
@@ -83,7 +83,8 @@ fn book(edit connection: listener.Connection, booking: Booking, scanner: Scanner
     shared_state.change(Shared, (state, _) => state.book(booking, scanner))
   })
 
-  send_once_saved(edit connection, route, answer)
+  if answer is :done { wait_until_saved(edit connection, route, booking.terms) }
+  send_answer(edit connection, route, answer)
 }
 
 fn move(edit connection: listener.Connection, request: Move) {
@@ -91,15 +92,15 @@ fn move(edit connection: listener.Connection, request: Move) {
     shared_state.change(Shared, (state, tx) => state.move(edit tx, request, seconds.now()))
   })
 
-  send_once_saved(edit connection, request.route, answer)
+  send_answer(edit connection, request.route, answer)
 }
 
-fn send_once_saved(edit connection: listener.Connection, route: Route, answer: Notice) {
+// A promise is saved first.
+fn send_answer(edit connection: listener.Connection, route: Route, answer: Notice) {
   match answer {
     :promised(_) => saving.save_transfer(route)
-    :done => wait_until_saved(edit connection, route)
     :error(problem) => fail problem
-    :waiting | :refused(_) | :lost(_) => {}
+    :waiting | :refused(_) | :lost(_) | :done => {}
   }
 
   connection.send(answer.line())
@@ -195,7 +196,7 @@ fn serve(edit connection: listener.Connection, id: EndId, request: Request) {
         }
         :refused(_) => return connection.send(notice.line())
         :done => {
-          wait_until_saved(edit connection, request.route)
+          wait_until_saved(edit connection, request.route, request.terms)
           return connection.send(notice.line())
         }
         :error(problem) => fail problem
@@ -210,9 +211,9 @@ fn serve(edit connection: listener.Connection, id: EndId, request: Request) {
 }
 
 // The bytes have arrived whether or not that can be saved, so a failure is only logged.
-fn wait_until_saved(edit connection: listener.Connection, route: Route) {
+fn wait_until_saved(edit connection: listener.Connection, route: Route, terms: Terms) {
   connection.flush()  // so that a LOST doesn't wait for the disk too
-  saving.save_arrival(route) catch e {
+  saving.save_arrival(route, terms) catch e {
     if tasks.is_canceled() { fail listener.EndReason.draining }  // The disk isn't at fault.
     Log.line("can't save the arrival of {route}: {e}")
   }
