@@ -1529,3 +1529,41 @@ test "whatever fails, a cancel that has been heard is remembered" {
     if heard == "CANCELED\n" { expect_patch_is_canceled(600) }
   })
 }
+
+// ann's patch needs every second until bo's log begins, and that needs the rest.
+fn open_patch_before_log() -> List<Client> {
+  ends = pair("ann", "ct", "patch", 500_000, 22)
+  expect ask("bo", booking("bo mri log", 500_000, 11, 22)) == "PROMISED {at(22)}"
+  ends
+}
+
+fn listed_log(standing: Str) -> List<Text> {
+  ["TRANSFER bo mri log 500000 {at(11)} {at(22)} 0 none {standing}"]
+}
+
+test "bytes that a crash takes back cost only their own promise, whether or not they'd stalled" {
+  with_thin_link(() => {
+    var ends = open_patch_before_log()
+    keeps_up = each(false, true)
+    if keeps_up { run(edit ends, 2) }
+    wait_until(2)
+    while keeps_up and ends[1].received.size < 100_000 {
+      for edit end in ends { end.step() }
+    }
+
+    scenarios.wait(each(300ms, 0ms, 900ms))
+    kill()
+    start([])
+    expect clients.now() == 2
+
+    wait_until(4)
+    expect list("ann") is [patch] and patch.contains(" lost ")
+    expect list("bo") == listed_log("promised")
+    wait_until(9)
+    ends = pair("bo", "mri", "log", 500_000, 22)
+    run(edit ends, 22)
+    for end in ends {
+      expect end.notices.last_items(2) == ["PROMISED {at(22)}", "DONE"]
+    }
+  })
+}
