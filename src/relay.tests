@@ -1088,6 +1088,43 @@ test "whatever has happened, a restart keeps open transfers open and finished on
   }
 }
 
+// The last snapshot is from the second of the crash or the one before, and may miss that second's
+// receipts. In a second that isn't saved, a pair that has stalled may have had its time lent.
+test "if a crash misses no second, a promise that it takes no bytes back from is kept" (
+  world: World,
+  requests: [(Bytes, Slack, Start?); 4],
+  turns: [([Stage; 4], Bool); 5],
+) {
+  timetable: Timetable = copy world.timetable().value
+  roster = Roster { scanners: ["ct"], engineers: ["ann"] }
+  var relay = Relay { ledger: Ledger(timetable, 0) }, tx = Tx.for_test()
+  for n, (size, slack, start) in requests { relay.ask_for_earliest("t{n}", 0, size, slack, start) }
+
+  var latest = relay.snapshot()
+  for now, (stages, saves_receipts) in turns {
+    earlier = copy latest
+    stalled = relay.ledger.transfers.keys_where((it, transfer) => {
+      relay.ledger.on_trial.has(transfer.job) or relay.lines.get(it)?.pipe.is_on_time(now) != true
+    })
+
+    relay.tick(edit tx, now)
+    latest = relay.snapshot()
+    for n, stage in stages { relay.catch_up_to(now, "t{n}", stage) }
+    if saves_receipts { latest = relay.snapshot() }
+
+    for (saved, excused) in [(latest, List<Route>()), (earlier, stalled)] {
+      restarted = Relay.restore(saved, roster, timetable, now + 1)
+      for it in relay.ledger.transfers.keys() {
+        Transfer { job, size, standing, .. } = copy relay.ledger.transfers.at(it)
+        taken_back = size - relay.ledger.schedule.needs.of(job) - saved.records[it].confirmed
+        if standing is :promised and taken_back == 0 and not excused.has(it) {
+          expect restarted.ledger.transfers.at(it).standing == :promised
+        }
+      }
+    }
+  }
+}
+
 type Choice = Int where 0 <= it <= 1
 
 // Each choice picks one of two names, sizes or deadlines.
