@@ -8,7 +8,7 @@
 1. Nothing moves to or from my scanner during its booked sessions.
 2. The relay never plans more for a second than the link can carry in it.
 3. Once I have a promise, no later request can take away the time that it needs. Moving my booking trades that promise for a new one.
-4. If I keep up, somebody else's stall can't cost me my promise, even when they wake up.
+4. If I keep up, somebody else's stall can't cost me my promise, even when they wake up, and even across a crash.
 5. I'm refused only if my transfer can't fit, and I'm then told the earliest deadline that would.
 6. The link doesn't sit idle for a stalled transfer while mine could use it.
 7. However often I'm cut, what arrives is exactly what was sent, and it goes only to the party that the sender named.
@@ -59,7 +59,7 @@
 - An end that hangs up with bytes in flight, even by a half close, or that sends a line that's too long, is cut at once.
 - An end that goes on sending after an `ERR` is cut within a second.
 - A new session counts as booked for right now if it overlaps the two seconds of a transfer's latest grant.
-- Bytes that a session or an outage takes back after their `GO`, but before their `GOT`, can cost only their own transfer its promise.
+- Bytes that a session or an outage takes back after their `GO`, but before their `GOT`, can cost only their own transfer its promise. One that's lost to the bytes that a crash takes back has the cause `outage`, even if it had stalled.
 - While the disk fails, promised transfers go on, and a new request, a move that fits or a cancel gets `ERR down`, even a request with the name of an earlier one. So does a receiver that resumes with less than it had confirmed, since that's a request for more time. It has still taken effect, but may not survive a restart.
 - `DONE` waits for as long as a save takes, even past the deadline, and even for an end that's asking again. A shutdown meanwhile hangs up without it.
 - An open transfer is dropped at startup if its parties are no longer a scanner and an engineer.

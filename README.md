@@ -28,6 +28,12 @@ Promises, bookings, moves and cancels are saved in the data folder before they'r
 a crash. `DONE` waits for its save too. If that fails, it's sent anyway, and the failure is logged.
 Progress and `LOST` are saved once a second, so a crash can undo the latest of those.
 
+Bytes that a crash takes back, confirmed or not, can cost only their own transfer its promise. Seconds
+that the relay misses are an outage, after which the oldest promises are kept first. It can't tell just
+when it crashed, so **it takes the second after its last save to have run as planned, and any later
+ones to have been missed.** That second's bytes are taken back like the others. So if the disk is
+failing, or takes most of a second over a save, a crash can count as a longer outage than it was.
+
 ## The protocol
 
 Lines end in a newline, and times are RFC 3339 in whole seconds. Here ann sends ct1 five bytes:
@@ -211,8 +217,8 @@ a second, or its clock jumps.
 
 These gaps apply to all of the rules. REVIEWS.md has cases of the first three.
 
-- **Restarts aren't covered.** A restart plans afresh from what was saved. After a crash, a booking or
-  a pair that kept up can lose its promise to an older transfer, even one that had stalled.
+- **Restarts aren't covered.** A restart plans afresh from what was saved. Which promises it keeps is
+  only tested.
 - **The relay isn't proved to keep up itself.** If it's slow, the proofs count that as an outage or as
   the pair's stall. With a large timetable, one outage can lead to the next, so that nothing moves.
 - **A request is judged by the plan, which can be behind the clock.** Just after an outage, it can be

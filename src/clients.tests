@@ -10,7 +10,7 @@ fn elapsed() -> Duration { Duration.from_ms(checkpoint().at - start_of_test * 10
 
 pub fn now() -> Int { elapsed().ms().floor_div(1000) }
 
-pub fn wait_until(second: Int) { wait(1s * second - elapsed()) }
+pub fn wait_until(second: Int, plus: Duration = 0s) { wait(1s * second + plus - elapsed()) }
 
 pub fn set_clock(second: Int) { scenarios.move_clock(1s * second - elapsed()) }
 

@@ -274,9 +274,9 @@ pub fn Ledger.move(edit self, route: Route, start: Second, deadline: Second) -> 
   none
 }
 
-// Takes up an open transfer that was saved, and keeps its promise if that still fits. Call this in
-// the order of their serials.
-pub fn Ledger.restore(edit self, route: Route, take transfer: Transfer) {
+// Takes up an open transfer that was saved, and keeps its promise if there's time for `need` bytes.
+// Call this in the order of their serials.
+pub fn Ledger.restore(edit self, route: Route, take transfer: Transfer, need: Size) {
   require transfer.job.serial > @last_serial
     and transfer.confirmed < transfer.size
     and not @transfers.has(route)
@@ -285,16 +285,14 @@ pub fn Ledger.restore(edit self, route: Route, take transfer: Transfer) {
   claim @leaves_others_as_in(old self, route)
   claim @transfers.get(route) is some(restored)
     and restored == Transfer { ..transfer, standing: restored.standing }
-    and @need_of(route) == transfer.size - transfer.confirmed
+    and @need_of(route) == need
     and (restored.standing == transfer.standing
-      or (old @schedule).has_no_time_for(transfer.job, @need_of(route)))
+      or (old @schedule).has_no_time_for(transfer.job, need))
 
   job = transfer.job
   @last_serial = job.serial
-  need: Size = transfer.size - transfer.confirmed
   var standing = transfer.standing
   if standing is :promised and not @schedule.edit_value(schedule => schedule.admit(job, need)) {
-    Log.line("{route} lost its promise: outage")
     standing = :lost(:outage)
   }
 

@@ -66,7 +66,7 @@ fn serve(address: net.Address, directory: Directory, timetable_path: Path) {
     },
   )
   if not has_listened { tasks.quit(1) }
-  saving.save_progress()
+  saving.save_progress(is_last: true)
 }
 
 // The exit code is 2 for a bad setting, 3 if the data is in use, 4 if it's damaged, and 1 for any

@@ -1551,7 +1551,7 @@ test "bytes that a crash takes back cost only their own promise, whether or not 
       for edit end in ends { end.step() }
     }
 
-    scenarios.wait(each(300ms, 0ms, 900ms))
+    wait_until(2, plus: each(300ms, 0ms, 900ms))
     kill()
     start([])
     expect clients.now() == 2
@@ -1565,5 +1565,38 @@ test "bytes that a crash takes back cost only their own promise, whether or not 
     for end in ends {
       expect end.notices.last_items(2) == ["PROMISED {at(22)}", "DONE"]
     }
+  })
+}
+
+// Second 3 is the first to be missed, but after a crash the relay can't tell that it was.
+test "seconds that the relay knows it has missed are an outage, and the older promise is kept" {
+  with_thin_link(() => {
+    var ends = open_patch_before_log()
+    wait_until(1)
+    while ends[1].received.size < 100_000 {
+      for edit end in ends { end.step() }
+    }
+
+    wait_until(2, plus: 500ms)
+    (is_crash, back_in, is_outage) = each((false, 3, true), (true, 3, false), (true, 4, true))
+    if is_crash { kill() } else { send_sigterm() }
+    wait_until(back_in)
+    start([])
+    expect list("bo") == listed_log(if is_outage { "lost outage" } else { "promised" })
+    expect list("ann") is [patch] and patch.ends_with(" promised") == is_outage
+  })
+}
+
+test "a booking that's left untaken costs nobody else a promise, however often the relay crashes" {
+  with_thin_link(() => {
+    expect ask("ann", booking("ann ct patch", 450_000, 1, 22)) == "PROMISED {at(22)}"
+    expect ask("bo", booking("bo mri log", 500_000, 11, 22)) == "PROMISED {at(22)}"
+    for second in each(1, 2)..4 {
+      wait_until(second, plus: 50ms)
+      kill()
+      start([])
+    }
+
+    expect list("bo") == listed_log("promised")
   })
 }

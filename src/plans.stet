@@ -2,7 +2,7 @@
 // It's the evidence that the promises can all be kept together.
 import ./chains { Move, Search }
 import ./seconds { end_of_time, Second, turnaround }
-import ./spans { Job, Span }
+import ./spans { Job, Shares, Span }
 import ./timetable { Period, Timetable }
 
 pub type Plan { pub readonly timetable: Frozen<Timetable>, pub readonly spans: List<Span> }
@@ -161,6 +161,12 @@ pub fn Plan.release_last(edit self, job: Job, bytes: Size) {
     if amount > 0 { @subtract(at, job, amount) }
     left -= amount
   }
+}
+
+// Returns what's planned for the first second.
+pub fn Plan.peek_second(self) -> Shares {
+  span = @spans.first() else return Shares.new()
+  if span.period.end == @start() + 1 { span.shares } else { span.split_at(@start() + 1).0.shares }
 }
 
 // Removes the first second from the plan, and returns it.

@@ -1088,6 +1088,14 @@ test "whatever has happened, a restart keeps open transfers open and finished on
   }
 }
 
+test "a promise isn't lost to an older one that the same restart ends" {
+  var relay = quiet_relay(10)
+  expect relay.ask("a", 30, 15) == :promised(15) and relay.ask("b", 10, 15) == :promised(15)
+  _ = relay.run_up_to(10, "a", :asked)
+  relay = restored(relay.snapshot(is_last: true), 12)
+  expect relay.standing("a") == :lost(:outage) and relay.standing("b") == :promised
+}
+
 // The last snapshot is from the second of the crash or the one before, and may miss that second's
 // receipts. In a second that isn't saved, a pair that has stalled may have had its time lent.
 test "if a crash misses no second, a promise that it takes no bytes back from is kept" (

@@ -8,9 +8,14 @@ import server/saved_state
 import server/store
 import ./protocol { Route, Terms }
 import ./relay { Record, Shared, Snapshot }
+import ./seconds { Second }
+
+// Progress is saved this far into each second, so that the save doesn't hold up that second's GOs.
+const progress_delay = 100ms
 
 pub type State {
   snapshot_number: Int = 0,
+  next_second: Second = 0,
   records: store.Table<Route, Record> = store.Table(),
   arrivals: store.Table<(Route, Terms), Int> = store.Table(),
   cancels: store.Table<(Route, Terms), Int> = store.Table(),
@@ -30,6 +35,7 @@ pub State is saved_state.Stored {
 fn State.snapshot(self) -> Snapshot {
   Snapshot {
     number: @snapshot_number,
+    next_second: @next_second,
     records: @records.all().to_map(),
     arrivals: @arrivals.all().to_map(),
     cancels: Frozen.of(@cancels.all().to_map()),
@@ -41,6 +47,7 @@ fn State.update(edit self, snapshot: Snapshot) {
   if snapshot.number < @snapshot_number { return }
 
   @snapshot_number = snapshot.number
+  @next_second = snapshot.next_second
   match_rows(edit @records, snapshot.records)
   match_rows(edit @arrivals, snapshot.arrivals)
   match_rows(edit @cancels, snapshot.cancels)
@@ -62,13 +69,16 @@ fn match_rows<K: store.SavedKey + Key, V: Copy + Owned + Equal>(
 
 pub fn last_saved() -> Snapshot { database.state().snapshot() }
 
-fn take_snapshot() -> Snapshot { shared_state.change(Shared, (state, _) => state.snapshot()) }
+fn take_snapshot(is_last: Bool = false) -> Snapshot {
+  shared_state.change(Shared, (state, _) => state.snapshot(is_last))
+}
 
-// Returns once everything that the relay has done so far is on disk.
-pub fn save() {
-  snapshot = take_snapshot()
+fn write(snapshot: Snapshot) {
   database.change(rules.no_caller(), (state, _) => state.update(snapshot))
 }
+
+// Returns once everything that the relay has done so far is on disk.
+pub fn save() { write(take_snapshot()) }
 
 // Returns once the latest promise on this route is on disk.
 pub fn save_transfer(route: Route) {
@@ -97,13 +107,24 @@ pub fn save_arrival(route: Route, terms: Terms) {
   semaphore.with_permit(ArrivalSaves, () => save_up_to(needed))
 }
 
-// A failure here is only logged, since the next save makes up for it.
-pub fn save_progress() {
+// A failure here is only logged, since the next save makes up for it. The passing of time alone
+// isn't written.
+pub fn save_progress(is_last: Bool = false) {
   saved = last_saved()
-  if Snapshot { ..take_snapshot(), number: saved.number } == saved { return }
-  save() catch e { Log.line("can't save the transfers' progress: {e}") }
+  snapshot = take_snapshot(is_last)
+  if Snapshot { ..snapshot, number: saved.number, next_second: saved.next_second } == saved {
+    return
+  }
+
+  write(snapshot) catch e { Log.line("can't save the transfers' progress: {e}") }
 }
 
+// A restart can do without one second's save, and takes any more for an outage. So none is skipped.
 pub fn keep_saving_progress() {
-  while tasks.sleep(1s) is :woke { save_progress() }
+  loop {
+    save_progress()
+    if tasks.sleep(min(seconds.time_until(seconds.now() + 1), 1s) + progress_delay) is not :woke {
+      return
+    }
+  }
 }

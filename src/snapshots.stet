@@ -10,18 +10,21 @@ pub data Record {
   standing: Standing,
   start: Second = 0,
   booked_by: Name? = none,
+  unconfirmed: Size = 0,  // granted, and not yet confirmed
+  next_grant: Size = 0,   // planned for the snapshot's next second
 }
 
 // A later snapshot has a higher number.
 pub data Snapshot {
   number: Int,
+  next_second: Second = 0,  // the first that hadn't been granted
   records: Map<Route, Record>,
   arrivals: Map<(Route, Terms), Int> = Map(),  // each with its serial
   cancels: Frozen<Cancels>,
 }
 
-fn Record.of(transfer: Transfer) -> Record {
-  Transfer { job, confirmed, standing, booked_by, .. } = transfer
+fn Record.of(transfer: Transfer, needs: Shares, next_grants: Shares) -> Record {
+  Transfer { job, size, confirmed, standing, booked_by, .. } = transfer
   Record {
     serial: job.serial,
     terms: transfer.terms(),
@@ -29,6 +32,8 @@ fn Record.of(transfer: Transfer) -> Record {
     standing,
     start: job.start,
     booked_by,
+    unconfirmed: size - confirmed - needs.of(job),
+    next_grant: next_grants.of(job),
   }
 }
 
@@ -52,15 +57,28 @@ pub fn Relay.first_snapshot_of_arrival(self, route: Route, terms: Terms) -> Int?
   @ledger.arrived.get((route, terms))?.first_snapshot
 }
 
-pub fn Relay.snapshot(edit self) -> Snapshot {
+// If it `is_last` before the relay stops, no more seconds will be granted.
+pub fn Relay.snapshot(edit self, is_last: Bool = false) -> Snapshot {
+  schedule = @ledger.schedule
+  next_grants = if is_last { Shares.new() } else { schedule.plan.peek_second() }
   var records = Map<Route, Record>(), arrivals = Map<(Route, Terms), Int>()
-  for route in @ledger.transfers.keys() { records[route] = Record.of(@ledger.transfers.at(route)) }
+  for route in @ledger.transfers.keys() {
+    records[route] = Record.of(@ledger.transfers.at(route), schedule.needs, next_grants)
+  }
+
   for key in @ledger.arrived.keys() { arrivals[key] = @ledger.arrived.at(key).serial }
   @last_snapshot += 1
-  Snapshot { number: @last_snapshot, records, arrivals, cancels: @ledger.cancels }
+  Snapshot {
+    number: @last_snapshot,
+    next_second: schedule.plan.start(),
+    records,
+    arrivals,
+    cancels: @ledger.cancels,
+  }
 }
 
-// Keeps the promises that still fit, oldest first.
+// Keeps the promises that still fit, oldest first. As in any outage, the bytes that are taken back
+// are left out of that, so that they can cost only their own transfer its promise.
 pub fn Relay.restore(
   snapshot: Snapshot,
   roster: Roster,
@@ -68,23 +86,30 @@ pub fn Relay.restore(
   start: Second,
 ) -> Relay {
   var ledger = Ledger(timetable, start, snapshot.cancels), arrivals = copy snapshot.arrivals
+  var open = List<Route>(), held = Set<Job>()
   for route in snapshot.records.keys().sorted_by(it => snapshot.records[it].serial) {
-    invariant every it: Route {
-      if ledger.transfers.get(it) is some(transfer) {
-        ledger.need_of(it) == transfer.size - transfer.confirmed
-      }
-    }
-
     record = snapshot.records[route]
     if record.confirmed == record.terms.size {
       arrivals[(route, record.terms)] = record.serial
     } else if roster.scanner_between(route.sender, route.receiver) is some(scanner) {
-      ledger.restore(route, record.transfer(scanner))
+      // A crash can come before a second's grants are saved, so that second is taken to have run.
+      unsaved = if start > snapshot.next_second { record.next_grant } else { 0 }
+      need: Size = record.terms.size - record.confirmed - record.unconfirmed - unsaved
+      ledger.restore(route, record.transfer(scanner), need)
+      open.push(route)
+      if record.standing is :promised { held.add(ledger.job_of(route)) }
     } else {
       Log.line("{route} is dropped, since its parties have changed")
     }
   }
 
   for (route, terms), serial in arrivals { ledger.restore_arrival(route, terms, serial) }
+  for route in open { _ = ledger.rewind(route, :outage) }
+  ledger.reinstate(held, :outage)
+  for route in open {
+    Transfer { job, standing, .. } = copy ledger.transfers.at(route)
+    if standing is :lost(cause) and held.has(job) { Log.line("{route} lost its promise: {cause}") }
+  }
+
   Relay { ledger, last_snapshot: snapshot.number }
 }
