@@ -10,6 +10,7 @@ import time
 
 PORT = int(os.environ["PORT"])
 SCANNERS = [f"scanner{n}" for n in range(256)]
+ENGINEERS = ["ann", "bo", "cy", "di"]
 PATTERN = random.Random(1).randbytes(1_000_003)
 servers = []
 
@@ -31,12 +32,17 @@ def contents(offset, count):
         yield piece
 
 
-def start(data, timetable):
-    with open("timetable", "w") as file:
+def put_timetable(timetable):
+    with open("timetable.new", "w") as file:
         file.write("\n".join(timetable))
+    os.rename("timetable.new", "timetable")
+
+
+def start(data, timetable):
+    put_timetable(timetable)
     settings = {
         "SCANNERS": ",".join(f"{name}:{token(name)}" for name in SCANNERS),
-        "ENGINEERS": f"ann:{token('ann')}",
+        "ENGINEERS": ",".join(f"{name}:{token(name)}" for name in ENGINEERS),
     }
     flags = ["--listen", f"127.0.0.1:{PORT}", "--timetable", "timetable", "--data", data]
     server = subprocess.Popen(

@@ -2,12 +2,11 @@
 """Runs the built relay on real sockets and the real clock, at the largest sizes that it allows."""
 import asyncio
 import calendar
-import os
 import random
 import time
 
 from ends import PORT, SCANNERS, End, answer_to, booking, finish, move, request, run_checks
-from ends import stamp, start, stop, token
+from ends import put_timetable, stamp, start, stop, token
 
 
 async def a_promise_survives_a_kill_and_waits_for_a_session():
@@ -67,9 +66,7 @@ async def the_most_transfers_fit_around_the_longest_timetable():
     assert all(answer[0] == "PROMISED" for answer, _ in small)
     assert (await request("scanner0", "extra", 1, now + 500))[0] == ["ERR", "full"]
 
-    with open("timetable.new", "w") as file:
-        file.write("\n".join(timetable))
-    os.rename("timetable.new", "timetable")
+    put_timetable(timetable)
     await finish([end for _, ends in small for end in ends])
     stop(server)
 
@@ -102,9 +99,7 @@ async def the_most_cancels_and_arrivals_survive_a_kill():
 
     # A session holds these back, so that they finish together and all wait for the disk at once.
     last = [await request("scanner0", name, 2, deadline) for name in names[:200]]
-    with open("timetable.new", "w") as file:
-        file.write(timetable[0])
-    os.rename("timetable.new", "timetable")
+    put_timetable(timetable[:1])
     await finish([end for _, ends in last for end in ends])
     server.kill()
     server.wait()

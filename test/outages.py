@@ -1,0 +1,68 @@
+#!/usr/bin/env python3
+"""Checks that the built relay gets going again after an outage, however much it has to plan.
+
+Work takes no time in the simulated tests, so only the built program shows this.
+"""
+import asyncio
+import time
+
+from ends import ENGINEERS, SCANNERS, End, answer_to, finish, put_timetable, request, run_checks
+from ends import stamp, start, stop
+
+RATE = 50_000
+FREE = SCANNERS[255]  # It has no sessions.
+
+
+def session(scanner, begins, length):
+    return f"session {scanner} {stamp(begins)} {stamp(begins + length)}"
+
+
+def rarely_free_scanners(now):
+    begins = [now + 1000 + n // 255 * 25_000 + n % 255 * 97 for n in range(9945)]
+    sessions = [session(SCANNERS[n % 255], it, 24_000) for n, it in enumerate(begins)]
+    return [f"capacity {RATE}", *sessions]
+
+
+async def book(numbers, size, now):
+    times = f"{stamp(now + 26_000)} {stamp(now + 970_000)}"
+    for n in numbers:
+        engineer = ENGINEERS[n % 4]
+        answer = await answer_to(f"BOOK {engineer} {SCANNERS[n]} log {size} {times}", engineer)
+        assert answer[0] == "PROMISED", answer
+
+
+async def standings():
+    """Returns the last word of each line of the engineers' listings."""
+    words = []
+    for engineer in ENGINEERS:
+        end = await End().dial(engineer, "LIST")
+        while (line := await end.line()) != ["END"]:
+            words.append(line[-1])
+        end.writer.close()
+    return words
+
+
+async def an_edit_of_a_large_timetable_stops_a_transfer_only_for_a_while():
+    now = int(time.time())
+    timetable = rarely_free_scanners(now)
+    server = start("edit", timetable)
+    await book(range(199), 190_000_000, now)
+
+    await asyncio.sleep(1.1 - time.time() % 1)
+    began = int(time.time())
+    answer, ends = await request(FREE, "patch", 500_000, began + 100)
+    assert answer[0] == "PROMISED", answer
+    running = asyncio.ensure_future(finish(ends))
+    await asyncio.sleep(began + 3 - time.time())
+    put_timetable(timetable + [session(FREE, now + 500_000, 3600)])
+    await asyncio.wait_for(running, 30)
+
+    times = [when for when, _ in ends[1].arrivals]
+    longest = max(later - earlier for earlier, later in zip(times, times[1:]))
+    print(f"the edit stopped the transfer for {longest:.1f} s")
+    assert longest <= 10
+    assert await standings() == ["promised"] * 199
+    stop(server)
+
+
+run_checks(an_edit_of_a_large_timetable_stops_a_transfer_only_for_a_while)
