@@ -4,6 +4,8 @@
 Work takes no time in the simulated tests, so only the built program shows this.
 """
 import asyncio
+import contextlib
+import signal
 import time
 
 from ends import ENGINEERS, SCANNERS, End, answer_to, finish, put_timetable, request, run_checks
@@ -52,10 +54,10 @@ async def an_edit_of_a_large_timetable_stops_a_transfer_only_for_a_while():
     began = int(time.time())
     answer, ends = await request(FREE, "patch", 500_000, began + 100)
     assert answer[0] == "PROMISED", answer
-    running = asyncio.ensure_future(finish(ends))
+    done = asyncio.ensure_future(finish(ends))
     await asyncio.sleep(began + 3 - time.time())
     put_timetable(timetable + [session(FREE, now + 500_000, 3600)])
-    await asyncio.wait_for(running, 30)
+    await asyncio.wait_for(done, 30)
 
     times = [when for when, _ in ends[1].arrivals]
     longest = max(later - earlier for earlier, later in zip(times, times[1:]))
@@ -65,4 +67,59 @@ async def an_edit_of_a_large_timetable_stops_a_transfer_only_for_a_while():
     stop(server)
 
 
-run_checks(an_edit_of_a_large_timetable_stops_a_transfer_only_for_a_while)
+@contextlib.asynccontextmanager
+async def running(ends):
+    task = asyncio.ensure_future(finish(ends))
+    yield
+    assert not task.done()
+    task.cancel()
+    await asyncio.gather(task, return_exceptions=True)
+
+
+async def expect_every_second_after_a_stop(server, receiver):
+    """Stops the relay twice. From two seconds after each, its transfer has to move in every one."""
+    for missed in [1, 4]:
+        await asyncio.sleep(1.5 - time.time() % 1)
+        server.send_signal(signal.SIGSTOP)
+        await asyncio.sleep(missed + 1.2)
+        server.send_signal(signal.SIGCONT)
+        woke = int(time.time())
+        await asyncio.sleep(6)
+        seconds = {int(when) - woke for when, _ in receiver.arrivals}
+        assert seconds >= {2, 3, 4, 5}, f"after missing {missed} s, it moved in {sorted(seconds)}"
+
+
+async def a_stop_is_one_outage_when_the_timetable_takes_long_to_read():
+    now = int(time.time())
+    sessions = [session(SCANNERS[n % 255], now + 1000 + n * 10, 100_005) for n in range(10_000)]
+    server = start("overlaps", [f"capacity {RATE}", *sessions])
+    _, ends = await request(FREE, "bulk", 10**9, now + 10**6)
+    async with running(ends):
+        await expect_every_second_after_a_stop(server, ends[1])
+    stop(server)
+
+
+async def a_stop_is_one_outage_when_promises_take_long_to_fit_and_each_second_costs_one():
+    now = int(time.time())
+    server = start("full", rarely_free_scanners(now))
+    await book(range(149), 190_000_000, now)
+
+    # This takes every second that's left, but for one for each of fifty newer bookings.
+    await asyncio.sleep(1.1 - time.time() % 1)
+    supply = (now + 970_000 - int(time.time()) - 2) * RATE
+    answer, ends = await request(FREE, "bulk", supply - 149 * 190_000_000 - 50 * RATE, now + 970_000)
+    assert answer[0] == "PROMISED", answer
+    async with running(ends):
+        await book(range(149, 199), RATE, now)
+        await expect_every_second_after_a_stop(server, ends[1])
+        lost = (await standings()).count("outage")
+    print(f"two stops cost {lost} promises")
+    assert 5 <= lost <= 7  # Each recovery may miss one more second.
+    stop(server)
+
+
+run_checks(
+    an_edit_of_a_large_timetable_stops_a_transfer_only_for_a_while,
+    a_stop_is_one_outage_when_the_timetable_takes_long_to_read,
+    a_stop_is_one_outage_when_promises_take_long_to_fit_and_each_second_costs_one,
+)
