@@ -22,6 +22,7 @@
 15. A refused move leaves my booking exactly as it was.
 16. Once my move is promised, no byte is asked for before its new start, even after a crash.
 17. Using a name again with other terms never makes the relay forget an arrival.
+18. The relay's recovery from one outage doesn't keep causing another.
 
 ## Other rules
 - The timetable is always obeyed. If a new session, a cut in capacity or an outage leaves too little time, promises are kept in the order in which they were made, and the ends of one that no longer fits are told that it's lost.

@@ -163,6 +163,25 @@ pub fn Plan.release_last(edit self, job: Job, bytes: Size) {
   }
 }
 
+// Removes the time before `second` from the plan, and returns what was planned in it.
+pub fn Plan.skip_to(edit self, second: Second) -> Shares {
+  require @start() <= second
+  claim @start() == second and identical(@timetable, old @timetable)
+  claim every job: Job {
+    @bytes_for(job) + result.of(job) == (old self).bytes_for(job)
+  }
+
+  @split_at(second)
+  var skipped = Shares.new(), count: Size = 0
+  while count < @spans.size and @spans[count].period.start < second {
+    skipped.add_all(@spans[count].shares)
+    count += 1
+  }
+
+  @spans.remove_range(0, count)
+  skipped
+}
+
 // Returns what's planned for the first second.
 pub fn Plan.peek_second(self) -> Shares {
   span = @spans.first() else return Shares.new()

@@ -138,7 +138,7 @@ pub fn Schedule.remove(edit self, job: Job) {
   withdraw(edit @plan, edit @promised, job)
 }
 
-// Plans afresh, for a new timetable or after time has been lost. The oldest promises go first, and
+// Plans again, for a new timetable or after time has been lost. The oldest promises go first, and
 // any that no longer fits is withdrawn. `returned` has grants that were taken back unused.
 pub fn Schedule.replan(
   edit self,
@@ -156,39 +156,50 @@ pub fn Schedule.replan(
   }
 
   @needs.add_all(returned)
-  var plan = Plan(timetable, start), kept = Set<Job>()
-  jobs = oldest_first(@promised)
-  for at, job in jobs {
-    invariant identical(plan.timetable, old timetable) and plan.start() == start
-    invariant every it: Job {
-      plan.bytes_for(it) == (if kept.has(it) { @needs.of(it) } else { 0 })
-    }
 
-    invariant every it in kept { jobs[..at].has(it) }
-    invariant every it in jobs[..at] {
-      kept.has(it) or is_crowded_out_by_older(it, kept, @needs, plan.timetable, start)
-    }
-
-    // Only older jobs are in the plan so far, so only they can be this one's rivals.
-    prove every it in kept { it.serial <= job.serial }
-    spec older = kept
-    need = @needs.of(job)
-    if not kept.add(job) { panic("a set has each job once") }
-    if not plan_in_full(edit plan, job, need, proof_only(@needs)) {
-      prove is_crowded_out_by_older(job, older, @needs, plan.timetable, start)
-      withdraw(edit plan, edit kept, job)
-    }
-
-    prove every it in older { kept.has(it) }
-    prove every it: Job {
-      if is_crowded_out_by_older(it, older, @needs, plan.timetable, start) {
-        is_crowded_out_by_older(it, kept, @needs, plan.timetable, start)
-      }
-    }
+  // Planning afresh can take seconds, which are an outage. So after one, the plan is only mended.
+  var missing = returned
+  if timetable == @plan.timetable and start >= @plan.start() {
+    missing.add_all(@plan.skip_to(start))
+  } else {
+    @plan = Plan(timetable, start)
+    missing = copy @needs
   }
 
-  @plan = plan
-  @promised = kept
+  jobs = oldest_first(@promised)
+  for at, job in jobs {
+    if not plan_before(edit @plan, job, jobs[at + 1..], edit missing, @needs) {
+      withdraw(edit @plan, edit @promised, job)
+    }
+  }
+}
+
+// Plans all of the job's `missing` bytes, if that can be done at the cost of the `newer` jobs.
+// Those that are in its way give up their time, newest first, and their bytes are then missing too.
+fn plan_before(
+  edit plan: Plan,
+  job: Job,
+  newer: [Job],
+  edit missing: Shares,
+  needs: Shares,
+) -> Bool {
+  loop {
+    missing.subtract(job, plan.fit(job, missing.of(job)))
+    if missing.of(job) == 0 { return true }
+
+    rivals = bottlenecks.rivals_of(plan, job)
+    in_the_way = newer.filter(it => rivals.has(it))
+    if in_the_way.is_empty() { return false }
+
+    var freed = 0
+    for rival in reverse in_the_way {
+      if freed >= missing.of(job) { break }
+      planned: Size = needs.of(rival) - missing.of(rival)
+      plan.release(rival)
+      missing.add(rival, planned)
+      freed += planned
+    }
+  }
 }
 
 pub spec fn is_crowded_out_by_older(

@@ -1,6 +1,8 @@
 import random
 import ./timetable { RateChange, Session }
-import ./worlds { all_fit, Bytes, can_move, FewScanners, rate_at, Start, steady, Time, World }
+import ./worlds {
+  Length, SmallRate, all_fit, Bytes, can_move, FewScanners, rate_at, Start, steady, Time, World,
+}
 
 const first = Job { serial: 1, scanner: 0, deadline: 11 }
 const second = Job { serial: 2, scanner: 1, deadline: 11 }
@@ -173,6 +175,7 @@ type Step =
   | set_need(u8, Bytes)
   | remove(u8)
   | replan(World)
+  | outage(missed: Length, returned: [SmallRate; 4])
   | tick(stalls: [Bool; 4], trials: [Bool; 4])
 
 // Grants a second, and checks it against the spec's words. Returns the promises that are left.
@@ -217,6 +220,19 @@ fn Schedule.promises(self) -> List<(Job, Size)> {
   oldest_first(@promised).map(job => (job, @needs.of(job)))
 }
 
+fn oldest_that_fit(
+  promises: [(Job, Size)],
+  timetable: Timetable,
+  now: Second,
+) -> List<(Job, Size)> {
+  var kept = List<(Job, Size)>()
+  for promise in promises {
+    if all_fit(timetable, now, kept + [promise]) { kept.push(promise) }
+  }
+
+  kept
+}
+
 test "a promise is made or kept exactly when the model says that it fits" (
   world: World,
   steps: [Step; 12],
@@ -244,9 +260,17 @@ test "a promise is made or kept exactly when the model says that it fits" (
       :replan(next) => {
         timetable = next.timetable()
         schedule.replan(timetable, now)
-        for promise in replace(edit model, []) {
-          if all_fit(timetable, now, model + [promise]) { model.push(promise) }
+        model = oldest_that_fit(model, timetable, now)
+      }
+      :outage(missed, returned) => {
+        var grants = Shares.new()
+        for edit promise in model {
+          grants.add(promise.0, returned[promise.0.serial % 4])
+          promise.1 += grants.of(promise.0)
         }
+
+        schedule.replan(timetable, now + missed, grants)
+        model = oldest_that_fit(model, timetable, now + missed)
       }
     }
 
@@ -295,13 +319,21 @@ test "the search misses no room among dozens of jobs" (seed: u64, has_starts: Bo
   for serial in 0..300 {
     now = schedule.plan.start()
     promised = schedule.promised.keys()
-    match rng.below(12) {
+    match rng.below(13) {
       0 => schedule.replan(crowded_timetable(edit rng), now)
       1 => if rng.choice(promised) is some(job) { schedule.remove(job) }
       2 | 3 => if rng.choice(promised) is some(job) { schedule.set_need(job, rng.below(150)) }
       4 | 5 => {
         ready = Set.of(promised.filter(_ => rng.below(3) > 0))
         _ = schedule.grant_second(ready, on_trial: Set.of(promised.filter(_ => rng.below(3) == 0)))
+      }
+      6 => {
+        // Mending the plan keeps the same promises as planning afresh.
+        later = now + rng.below(4)
+        var afresh = Schedule(schedule.plan.timetable, later)
+        for (job, need) in schedule.promises() { _ = afresh.admit(job, need) }
+        schedule.replan(copy schedule.plan.timetable, later)
+        expect schedule.promised == afresh.promised
       }
       else => {
         start = if has_starts and rng.below(2) == 0 { now + rng.below(60) } else { 0 }
