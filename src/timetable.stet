@@ -1,4 +1,5 @@
 // When each scanner is in use, and how much the link can carry at each time.
+import bitset { BitSet }
 import ./parties { Scanner }
 import ./seconds { end_of_time, Second, turnaround }
 
@@ -40,7 +41,7 @@ pub spec fn Timetable.rate_at(self, second: Int) -> Int {
 
 // A run of seconds that are all alike. In each, up to `rate` bytes may be granted, but none to the
 // scanners that are `busy`.
-pub data Period { start: Second, end: Second, rate: Rate, busy: List<Scanner> } where start < end
+pub data Period { start: Second, end: Second, rate: Rate, busy: BitSet } where start < end
 
 // Whether the period's rate and its busy scanners respect the timetable from its start to its end.
 pub spec fn Timetable.allows(self, period: Period) -> Bool {
@@ -59,7 +60,9 @@ pub spec fn Timetable.allows(self, period: Period) -> Bool {
 // Whether the period has all of the link's rate, and holds no scanner back without a session.
 pub spec fn Timetable.is_fully_offered_by(self, period: Period) -> Bool {
   every second in period.start..period.end {
-    @rate_at(second) <= period.rate and every scanner in period.busy { @is_closed(scanner, second) }
+    @rate_at(second) <= period.rate and every scanner: Scanner {
+      if period.busy.has(scanner) { @is_closed(scanner, second) }
+    }
   }
 }
 
@@ -110,29 +113,29 @@ fn Timetable.rate_from(self, start: Second) -> (Rate, Second) {
 }
 
 // Returns the scanners that can't have a grant at `start`, and when that may next change.
-fn Timetable.busy_from(self, start: Second) -> (List<Scanner>, Second) {
+fn Timetable.busy_from(self, start: Second) -> (BitSet, Second) {
   claim every session in @sessions {
     if session.start - turnaround + 1 < result.1 and start < session.end {
       result.0.has(session.scanner)
     }
   }
 
-  claim every scanner in result.0 {
-    any session in @sessions {
+  claim every scanner: Scanner {
+    not result.0.has(scanner) or any session in @sessions {
       session.scanner == scanner
         and session.start - turnaround + 1 <= start
         and result.1 <= session.end
     }
   }
 
-  var busy = List<Scanner>(), end: Second = end_of_time
+  var busy = BitSet(), end: Second = end_of_time
   for session in @sessions {
     closes = session.start - turnaround + 1
     if start < closes {
       end = min(end, closes)
     } else if start < session.end {
       end = min(end, session.end)
-      busy.push_unique(session.scanner)
+      busy.add(session.scanner)
     }
   }
 

@@ -21,11 +21,11 @@ test "a period is exactly what the timetable says of each of its seconds" (
 
     // A grant may be in use for this second and the next.
     booked = timetable.sessions.filter(it => it.start <= second + 1 and second < it.end)
-    expect Set.of(period.busy) == Set.of(booked.map(it => it.scanner))
+    expect period.busy == BitSet.of(booked.map(it => Size(it.scanner)))
   }
 }
 
 test "an empty timetable is one period" {
   period = Timetable { usual_rate: 7, changes: [], sessions: [] }.period_from(5)
-  expect period == Period { start: 5, end: end_of_time, rate: 7, busy: [] }
+  expect period == Period { start: 5, end: end_of_time, rate: 7, busy: BitSet() }
 }
