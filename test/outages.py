@@ -8,8 +8,8 @@ import contextlib
 import signal
 import time
 
-from ends import ENGINEERS, SCANNERS, End, answer_to, finish, put_timetable, request, run_checks
-from ends import stamp, start, stop
+from ends import ENGINEERS, SCANNERS, End, answer_to, booking, finish, move, put_timetable, request
+from ends import run_checks, stamp, start, stop
 
 RATE = 50_000
 FREE = SCANNERS[255]  # It has no sessions.
@@ -118,8 +118,35 @@ async def a_stop_is_one_outage_when_promises_take_long_to_fit_and_each_second_co
     stop(server)
 
 
+async def requests_that_waited_through_a_stop_are_judged_by_the_clock():
+    server = start("judged", [f"capacity {RATE}"])
+    ann, bo, receiver = [await End().dial(party) for party in ["ann", "bo", "scanner2"]]
+    await asyncio.sleep(1.05 - time.time() % 1)
+    now = int(time.time())
+    patch = booking("scanner0", "patch", 50_000, now + 100, now + 111)
+    assert await answer_to(patch) == ["PROMISED", stamp(now + 111)]
+    sender = await End().dial("bo", f"SEND scanner2 log 100000 {stamp(now + 8)}")
+    assert await sender.line() == ["WAITING"]
+
+    await asyncio.sleep(now + 0.5 - time.time())
+    server.send_signal(signal.SIGSTOP)
+    await asyncio.sleep(now + 5.2 - time.time())
+    ann.writer.write(f"{move('scanner0', 'patch', now + 1, now + 3)}\nLIST\n".encode())
+    bo.writer.write(f"BOOK bo scanner1 log 1000 {stamp(now)} {stamp(now + 4)}\n".encode())
+    receiver.writer.write(f"RECEIVE bo log 100000 {stamp(now + 8)} 0\n".encode())
+    await asyncio.sleep(0.1)
+    server.send_signal(signal.SIGCONT)
+
+    for end, earliest in [(ann, 8), (bo, 8), (sender, 9), (receiver, 9)]:
+        answer = await end.line()
+        assert answer == ["REFUSED", stamp(now + earliest)], answer
+    assert await ann.line() == ["TRANSFER", *patch.split()[1:], "0", "none", "promised"]
+    stop(server)
+
+
 run_checks(
     an_edit_of_a_large_timetable_stops_a_transfer_only_for_a_while,
     a_stop_is_one_outage_when_the_timetable_takes_long_to_read,
     a_stop_is_one_outage_when_promises_take_long_to_fit_and_each_second_costs_one,
+    requests_that_waited_through_a_stop_are_judged_by_the_clock,
 )
