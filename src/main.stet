@@ -20,6 +20,13 @@ import ./talk
 import ./timetable_file
 import ./turns { Inquiries, Moves, NewTransfers, OpenTransfers }
 
+// **The clock.** Each request for a promise is judged from the next whole second.
+claim before Relay.join(state) inside shared_state.change { is_current(state) }
+claim before Relay.book(state) inside shared_state.change { is_current(state) }
+claim before Relay.move(state) inside shared_state.change { is_current(state) }
+
+spec fn is_current(state: Relay) -> Bool { last seconds.now returned now and state.is_up_to(now) }
+
 data Options is cli.Cli {
   listen: net.Address,  // where scanners and engineers connect
   timetable: cli.File,  // the scanners' sessions and the link's capacity

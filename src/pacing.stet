@@ -1,6 +1,9 @@
 // Hands out each second's grants, and moves the bytes between the ends of each line.
 part of relay
 
+// Whether the plan begins with the second after `now`, so that it offers no time that has passed.
+pub spec fn Relay.is_up_to(self, now: Second) -> Bool { @ledger.schedule.plan.start() == now + 1 }
+
 // Call this as each second begins.
 pub fn Relay.tick(edit self, edit tx: Tx, now: Second) {
   spec timetable = old @ledger.schedule.plan.timetable
