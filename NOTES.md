@@ -23,6 +23,7 @@
 16. Once my move is promised, no byte is asked for before its new start, even after a crash.
 17. Using a name again with other terms never makes the relay forget an arrival.
 18. The relay's recovery from one outage doesn't keep causing another.
+19. I'm never promised time that had passed when my request was judged.
 
 ## Other rules
 - The timetable is always obeyed. If a new session, a cut in capacity or an outage leaves too little time, promises are kept in the order in which they were made, and the ends of one that no longer fits are told that it's lost.

@@ -221,8 +221,6 @@ These gaps apply to all of the rules. REVIEWS.md has cases of the first three.
   only tested.
 - **The relay isn't proved to keep up itself.** If it's slow, the proofs count that as an outage or as
   the pair's stall. With a large timetable, one outage can lead to the next, so that nothing moves.
-- **A request is judged by the plan, which can be behind the clock.** Just after an outage, it can be
-  promised time that has passed, and then loses that promise at once.
 - **The sockets, the clock and the disk are left out.** The proofs say what an end is to be told and
   when it's to be cut, and not that this reaches it. They take on trust the time, who has signed in
   and which party is the scanner, and they don't rule out a panic.
@@ -240,6 +238,8 @@ These gaps apply to all of the rules. REVIEWS.md has cases of the first three.
 
 - The promises can all be kept together: no group of them needs more than the link can carry in the
   seconds that the group may use.
+- A `SEND`, `RECEIVE`, `BOOK` or `MOVE` is judged by a plan that begins with the next whole second by
+  the clock, even just after an outage. So it's never promised time that had passed by then.
 - A transfer stands as promised exactly when the plan holds time for all that it has yet to be
   granted. `PROMISED` is only given for such a transfer, and has the deadline that the end asked for.
 - A connected pair that still has its promise has been granted every byte two seconds before its

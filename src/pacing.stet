@@ -4,13 +4,12 @@ part of relay
 // Whether the plan begins with the second after `now`, so that it offers no time that has passed.
 pub spec fn Relay.is_up_to(self, now: Second) -> Bool { @ledger.schedule.plan.start() == now + 1 }
 
-// Call this as each second begins.
+// Call this as each second begins, and before a request for a promise.
 pub fn Relay.tick(edit self, edit tx: Tx, now: Second) {
   spec timetable = old @ledger.schedule.plan.timetable
   spec is_repeat = now == old @ledger.schedule.plan.start() - 1
   spec is_next = now == old @ledger.schedule.plan.start()
-  claim @ledger.schedule.plan.start() == now + 1
-    and identical(@ledger.schedule.plan.timetable, timetable)
+  claim @is_up_to(now) and identical(@ledger.schedule.plan.timetable, timetable)
   claim if is_repeat { identical(self, old self) }
 
   // **Stalls.** A line that's keeping up keeps its ends, its bytes and its promise, whatever the

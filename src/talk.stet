@@ -1,16 +1,16 @@
 // Handles one connection: it signs in, and then takes part in one transfer at a time.
 import error
 import net
-import shared_state
+import shared_state { Tx }
 import tasks
 import server/listener
 import ./parties { Directory, Name, Scanner }
 import ./pipes { Chunk }
 import ./protocol { Booking, Move, Notice, Problem, Request, Role, Route, Terms }
 import ./quotas { Places }
-import ./relay { EndId, Shared }
+import ./relay { EndId, Relay, Shared }
 import ./saving
-import ./seconds
+import ./seconds { Second }
 import ./turns { in_inquiry_turn, in_turn, in_turn_to_book, in_turn_to_join, in_turn_to_move }
 
 const max_line_size = 1_024
@@ -77,21 +77,30 @@ fn scanner_on(route: Route, directory: Directory) -> Scanner {
   directory.roster.scanner_between(route.sender, route.receiver) else fail Problem.peer
 }
 
+// Decides a request for a promise once the plan has caught up with the clock, since the request may
+// have been read before the pacer woke. Catching up can itself take until another second.
+fn judge<R: Owned>(decide: pure fn(edit Relay, edit Tx, Second) -> R) -> R {
+  loop {
+    outcome = shared_state.change(Shared, (state, tx) => {
+      now = seconds.now()
+      state.tick(edit tx, now)
+      if seconds.now() == now { some(decide(edit state, edit tx, now)) } else { none }
+    })
+
+    if take outcome is some(answer) { return answer }
+    _ = tasks.yield_now()
+  }
+}
+
 fn book(edit connection: listener.Connection, booking: Booking, scanner: Scanner) {
   route = booking.route
-  answer = in_turn_to_book(route, () => {
-    shared_state.change(Shared, (state, _) => state.book(booking, scanner))
-  })
-
+  answer = in_turn_to_book(route, () => judge((state, _, _) => state.book(booking, scanner)))
   if answer is :done { wait_until_saved(edit connection, route, booking.terms) }
   send_answer(edit connection, route, answer)
 }
 
 fn move(edit connection: listener.Connection, request: Move) {
-  answer = in_turn_to_move(() => {
-    shared_state.change(Shared, (state, tx) => state.move(edit tx, request, seconds.now()))
-  })
-
+  answer = in_turn_to_move(() => judge((state, tx, now) => state.move(edit tx, request, now)))
   send_answer(edit connection, request.route, answer)
 }
 
@@ -142,7 +151,7 @@ fn is_cut(id: EndId) -> Bool { shared_state.read(Shared, state => state.is_cut(i
 fn take_part(edit connection: listener.Connection, request: Request, scanner: Scanner) {
   Net.reset_on_close(connection.socket)  // so that a crash leaves no bytes on their way either
   seat = in_turn_to_join(request, () => Seat {
-    id: shared_state.change(Shared, (state, tx) => state.join(edit tx, request, scanner)),
+    id: judge((state, tx, _) => state.join(edit tx, request, scanner)),
     socket: connection.socket,
   })
 
