@@ -166,38 +166,108 @@ pub fn Schedule.replan(
     missing = copy @needs
   }
 
+  var kept = Set<Job>()
   jobs = oldest_first(@promised)
   for at, job in jobs {
-    if not plan_before(edit @plan, job, jobs[at + 1..], edit missing, @needs) {
+    invariant identical(@plan.timetable, old timetable) and @plan.start() == start
+    invariant every it: Job { @promised.has(it) == (kept.has(it) or jobs[at..].has(it)) }
+    invariant is_short_by(@plan, missing, @promised, kept, @needs)
+    invariant every it in kept { jobs[..at].has(it) }
+    invariant every it in jobs[..at] {
+      kept.has(it) or is_crowded_out_by_older(it, kept, @needs, @plan.timetable, start)
+    }
+
+    prove every it in kept { it.serial <= job.serial }
+    spec older = kept
+    if plan_next(edit @plan, job, edit missing, proof_only(@promised), kept, @needs) {
+      kept.add(job)
+    } else {
+      prove is_crowded_out_by_older(job, older, @needs, @plan.timetable, start)
       withdraw(edit @plan, edit @promised, job)
+    }
+
+    prove every it in older { kept.has(it) }
+    prove every it: Job {
+      if is_crowded_out_by_older(it, older, @needs, @plan.timetable, start) {
+        is_crowded_out_by_older(it, kept, @needs, @plan.timetable, start)
+      }
+    }
+  }
+
+  prove every it: Job {
+    if is_crowded_out_by_older(it, kept, @needs, @plan.timetable, start) {
+      is_crowded_out_by_older(it, @promised, @needs, @plan.timetable, start)
     }
   }
 }
 
-// Plans all of the job's `missing` bytes, if that can be done at the cost of the `newer` jobs.
-// Those that are in its way give up their time, newest first, and their bytes are then missing too.
-fn plan_before(
+// Plans all of the job's `missing` bytes, if they fit beside the jobs that are `kept`. Any others
+// that are in its way give up their time, newest first, and their bytes are then missing too.
+fn plan_next(
   edit plan: Plan,
   job: Job,
-  newer: [Job],
   edit missing: Shares,
+  promised: ProofOnly<Set<Job>>,
+  kept: Set<Job>,
   needs: Shares,
 ) -> Bool {
+  proved require promised.has(job) and not kept.has(job)
+  proved require is_short_by(plan, missing, promised, kept, needs)
+  claim plan.start() == (old plan).start() and identical(plan.timetable, (old plan).timetable)
+  claim is_short_by(plan, missing, promised, kept, needs)
+  claim if result {
+    missing.of(job) == 0
+  } else {
+    any rivals: Set<Job> {
+      (every rival in rivals { kept.has(rival) })
+        and crowd_out(rivals, job, needs.of(job), needs, plan.timetable, plan.start())
+    }
+  }
+
   loop {
+    invariant plan.start() == (old plan).start() and identical(plan.timetable, (old plan).timetable)
+    invariant is_short_by(plan, missing, promised, kept, needs)
+
     missing.subtract(job, plan.fit(job, missing.of(job)))
     if missing.of(job) == 0 { return true }
 
     rivals = bottlenecks.rivals_of(plan, job)
-    in_the_way = newer.filter(it => rivals.has(it))
-    if in_the_way.is_empty() { return false }
+    newer = oldest_first(rivals.difference(kept))
+    if newer.is_empty() {
+      prove every rival in rivals { kept.has(rival) }
+      proof sum_same(rivals.keys(), rival => plan.bytes_for(rival), rival => needs.of(rival))
+      return false
+    }
 
     var freed = 0
-    for rival in reverse in_the_way {
+    for rival in reverse newer {
+      invariant plan.start() == (old plan).start()
+        and identical(plan.timetable, (old plan).timetable)
+      invariant is_short_by(plan, missing, promised, kept, needs)
+
       if freed >= missing.of(job) { break }
       planned: Size = needs.of(rival) - missing.of(rival)
       plan.release(rival)
       missing.add(rival, planned)
       freed += planned
+    }
+  }
+}
+
+// Whether the plan has all that the promised jobs need, but for what's `missing` of those not
+// `kept`.
+spec fn is_short_by(
+  plan: Plan,
+  missing: Shares,
+  promised: Set<Job>,
+  kept: Set<Job>,
+  needs: Shares,
+) -> Bool {
+  every job: Job {
+    if promised.has(job) {
+      plan.bytes_for(job) == needs.of(job) - (if kept.has(job) { 0 } else { missing.of(job) })
+    } else {
+      plan.bytes_for(job) == 0
     }
   }
 }

@@ -86,7 +86,7 @@ pub fn Relay.restore(
   start: Second,
 ) -> Relay {
   var ledger = Ledger(timetable, start, snapshot.cancels), arrivals = copy snapshot.arrivals
-  var open = List<Route>(), held = Set<Job>()
+  var held = Set<Job>()
   for route in snapshot.records.keys().sorted_by(it => snapshot.records[it].serial) {
     record = snapshot.records[route]
     if record.confirmed == record.terms.size {
@@ -96,7 +96,6 @@ pub fn Relay.restore(
       unsaved = if start > snapshot.next_second { record.next_grant } else { 0 }
       need: Size = record.terms.size - record.confirmed - record.unconfirmed - unsaved
       ledger.restore(route, record.transfer(scanner), need)
-      open.push(route)
       if record.standing is :promised { held.add(ledger.job_of(route)) }
     } else {
       Log.line("{route} is dropped, since its parties have changed")
@@ -104,7 +103,18 @@ pub fn Relay.restore(
   }
 
   for (route, terms), serial in arrivals { ledger.restore_arrival(route, terms, serial) }
-  for route in open { _ = ledger.rewind(route, :outage) }
+
+  open = tables.keys(ledger.transfers).sorted_by(route => ledger.job_of(route).serial)
+  for at, route in open {
+    invariant every it: Route {
+      if ledger.transfers.get(it) is some(transfer) {
+        open[at..].has(it) or ledger.need_of(it) == transfer.size - transfer.confirmed
+      }
+    }
+
+    _ = ledger.rewind(route, :outage)
+  }
+
   ledger.reinstate(held, :outage)
   for route in open {
     Transfer { job, standing, .. } = copy ledger.transfers.at(route)
