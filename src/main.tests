@@ -1049,6 +1049,43 @@ test "however moves overlap, the last that was promised survives a power failure
   })
 }
 
+test "a cancel also shuts out a booking's deadline from before a move, across crashes" {
+  with_thin_link(() => {
+    first = booking("ann ct patch", 1000, 100, 111)
+    expect ask("ann", first) == "PROMISED {at(111)}"
+    expect ask("ann", move_patch(100, 120)) == "PROMISED {at(120)}"
+    kill()
+    start([])
+    cancel("ann", "ann ct patch")
+    for _ in 0..2 {
+      expect ask("ann", "SEND ct patch 1000 {at(111)}") == "ERR canceled"
+      expect ask("ct", "RECEIVE ann patch 1000 {at(111)} 0") == "ERR canceled"
+      expect ask("ann", first) == "ERR canceled"
+      kill()
+      start([])
+    }
+
+    expect ask("ann", booking("ann ct patch", 1000, 100, 130)) == "PROMISED {at(130)}"
+    expect ask("ann", move_patch(100, 111)) == "ERR canceled"
+  })
+}
+
+test "a cancel covers a booking's ten most recent different deadlines" {
+  with_thin_link(() => {
+    expect ask("ann", booking("ann ct patch", 1000, 100, 200)) == "PROMISED {at(200)}"
+    for deadline in List.filled_by(10, n => 201 + n) + [205] {
+      expect ask("ann", move_patch(100, deadline)) == "PROMISED {at(deadline)}"
+    }
+
+    cancel("ann", "ann ct patch")
+    for deadline in 201..=210 {
+      expect ask("ann", booking("ann ct patch", 1000, 100, deadline)) == "ERR canceled"
+    }
+
+    expect ask("ann", booking("ann ct patch", 1000, 100, 200)) == "PROMISED {at(200)}"
+  })
+}
+
 // ## Names that are used again
 
 fn deliver_log(size: Int, deadline: Int) {
