@@ -1172,6 +1172,43 @@ test "whatever else happens, an end hears ERR canceled at once just if its trans
   }
 }
 
+type Deadline = Int where 50 <= it <= 64
+type Slips = Int where 0 <= it <= 12
+
+// A booking slips by a second so many times, and is then moved about. Each `true` is a restart.
+data Life { first: Deadline, slips: Slips, moves: [(Deadline, Bool); 5], restarts_after: Bool }
+
+test "once a booking is canceled, just its last ten deadlines are shut out" (lives: [Life; 3]) {
+  var relay = quiet_relay(), tx = Tx.for_test(), canceled = Set<Int>()
+  for Life { first, slips, moves, restarts_after } in lives {
+    if relay.book_for("a", 5, 10, first) is not :promised(_) { continue }
+
+    var history: List<Int> = [first]
+    for deadline in first + 1..=first + slips {
+      if relay.move_to("a", 10, deadline) is :promised(_) { history.push(deadline) }
+    }
+
+    for (deadline, restarts) in moves {
+      if relay.move_to("a", 10, deadline) is :promised(_) { history.push(deadline) }
+      if restarts { relay = relay.restarted() }
+    }
+
+    // A move that's refused gives it no deadline.
+    expect relay.move_to("a", 90, 80) is :refused(_) and relay.cancel(edit tx, route("a"))
+    if restarts_after { relay = relay.restarted() }
+    canceled.extend(Set.of(history.reversed()).keys().first_items(10))
+    for deadline in 50..=80 {
+      var late = copy relay
+      is_canceled = canceled.has(deadline)
+      expect (late.book_for("a", 5, 10, deadline) == :error(:canceled)) == is_canceled
+      for role in [protocol.Role.sender, :receiver(0)] {
+        id = late.dial("a", 5, deadline, role)
+        expect (late.take_notices(id) == [:error(:canceled)]) == is_canceled
+      }
+    }
+  }
+}
+
 // Ways to use one name. Each choice picks one of two sizes or deadlines.
 type Reuse =
   | send(Choice, Choice)
