@@ -1,8 +1,7 @@
 # Notes
 
 ## Open questions
-1. **Should a move to a canceled transfer's terms be allowed?** Say that `patch` was canceled when it was due at noon, and booked again with the same size for one o'clock. Today a `MOVE` back to noon hears `ERR canceled` and changes nothing, even if it fits. Otherwise the canceled transfer's ends could start it again, against rule 9. Any other deadline works.
-2. **Should canceling a moved booking also shut out its earlier deadlines?** Today a cancel, like an arrival, is remembered only by the last one. So if both ends missed the move, and first dial in with the old deadline once the booking has gone, they open a new transfer.
+None.
 
 ## Rules that must always hold
 1. Nothing moves to or from my scanner during its booked sessions.

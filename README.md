@@ -56,7 +56,7 @@ Lines end in a newline, and times are RFC 3339 in whole seconds. Here ann sends 
 | `SEND peer name size deadline` | One of the two parties has to be a scanner, and the other an engineer. |
 | `RECEIVE peer name size deadline has` | `has` is how many bytes it already holds, which is 0 unless it's resuming. |
 | `GOT total` | The receiver sends this after each `DATA`, with how many bytes it now holds. |
-| `CANCEL sender receiver name` | Either party may send this, on a connection that isn't in a transfer. The answer is `CANCELED`. From then on, a request with that transfer's parties, name, size and deadline hears `ERR canceled` at once. Other terms make a new transfer. |
+| `CANCEL sender receiver name` | Either party may send this, on a connection that isn't in a transfer. The answer is `CANCELED`. From then on, a request with that transfer's parties, name, size and deadline hears `ERR canceled` at once. If it was moved, that goes for its ten most recent different deadlines, including its present one. Other terms make a new transfer. |
 | `BOOK sender receiver name size start deadline` | Opens a transfer ahead of its ends. Either party may send this, wherever `CANCEL` is allowed. |
 | `MOVE sender receiver name start deadline` | Gives a booking new times. Either party may send this, wherever `CANCEL` is allowed. |
 | `LIST` | Shows this party's transfers. It's allowed wherever `CANCEL` is. |
@@ -124,7 +124,7 @@ It's still the same transfer, with the same size, progress and booker.
 | `REFUSED earliest` | They don't fit, and the booking is as it was. `earliest` is for the start that was asked for. |
 | `ERR unknown` | That name has no open transfer that was booked. |
 | `ERR started` | The second of the booking's present start has begun. |
-| `ERR canceled` | A transfer with that name, size and deadline was canceled. The booking is as it was. |
+| `ERR canceled` | A cancel covers that name, size and deadline. The booking is as it was. |
 | `ERR mismatch size deadline` | A transfer with that name, size and deadline has arrived. The booking is as it was, and these are its terms. |
 | `ERR down` | It has moved, but that couldn't be saved, so a restart may bring back its old times. Until it's saved, ends that dial in hear `ERR down` too. |
 
@@ -168,7 +168,7 @@ held. While the relay's process is frozen, its cuts wait too.
 ### Limits
 
 The limits are 200 open transfers of up to 1 TB, 256 scanners, 10,000 timetable entries and
-125 MB a second. The last 1,000 cancels are remembered.
+125 MB a second. The last 1,000 cancels are remembered, however many deadlines each covers.
 
 A party may have 500 signed-in connections at once, and one more hears `ERR busy` in place of `OK`.
 A party may have booked 50 of the open transfers, and one more hears `ERR full`. There's no quota on
@@ -275,8 +275,8 @@ These gaps apply to all of the rules. REVIEWS.md has cases of the first three.
 **Cancels**
 
 - While a cancel is remembered, no transfer with its parties, name, size and deadline is open. A
-  request for one gets just `ERR canceled`, and changes no transfer. This doesn't cover the deadlines
-  that a booking had before it was moved.
+  request for one gets just `ERR canceled`, and changes no transfer. That goes for each earlier deadline
+  that's kept with a booking too. That those are its most recent ones is only tested.
 - A cancel is forgotten only when later ones have filled the relay's list of them.
 
 **Parties**

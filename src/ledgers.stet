@@ -13,6 +13,7 @@ pub const max_open_transfers = 200
 pub const max_bookings = 50  // of those, by one party
 pub const max_remembered_arrivals = 1_000
 pub const max_remembered_cancels = 1_000
+const max_earlier_deadlines = 9  // so that a cancel covers ten
 
 pub type Standing = promised | lost(Cause)
 
@@ -22,11 +23,15 @@ pub data Transfer {
   confirmed: Offset,
   standing: Standing = :promised,
   booked_by: Name? = none,
+  earlier_deadlines: List<Second> = [],  // the others that it had before its moves, latest first
   // An earlier snapshot would hold too little time for it.
   first_snapshot: Int = 0,
 }
 
 pub fn Transfer.terms(self) -> Terms { Terms { size: @size, deadline: @job.deadline } }
+
+// The deadlines that a cancel covers, since an end may have missed a move.
+pub fn Transfer.deadlines(self) -> List<Second> { [@job.deadline] + @earlier_deadlines }
 
 pub fn Transfer.booked_start(self) -> Second? {
   if @booked_by is none { none } else { @job.start }
@@ -46,7 +51,8 @@ pub data Arrival {
   first_snapshot: Int = 0,  // An earlier snapshot would miss it.
 }
 
-// The latest transfers to be canceled, numbered in that order.
+// The latest transfers to be canceled, numbered in that order. Each is there once for each of its
+// deadlines.
 pub type Cancels = Map<(Route, Terms), Int>
 
 pub type Ledger {
@@ -130,11 +136,13 @@ pub spec fn Ledger.keeps_the_losses_of(self, before: Ledger) -> Bool {
   }
 }
 
-// Whether each transfer that's still open has the start, the age and the booker that it had.
+// Whether each transfer that's still open has the times, the age and the booker that it had.
 pub spec fn Ledger.keeps_the_bookings_of(self, before: Ledger) -> Bool {
   every route: Route {
     if before.transfers.get(route) is some(was) and @transfers.get(route) is some(transfer) {
-      transfer.job == was.job and transfer.booked_by == was.booked_by
+      transfer.job == was.job
+        and transfer.booked_by == was.booked_by
+        and transfer.earlier_deadlines == was.earlier_deadlines
     }
   }
 }
@@ -252,7 +260,13 @@ pub fn Ledger.move(edit self, route: Route, start: Second, deadline: Second) -> 
   spec moved = Job { serial: old @last_serial + 1, scanner: before.job.scanner, start, deadline }
   claim @leaves_others_as_in(old self, route) and @need_of(route) == (old self).need_of(route)
   claim match result {
-    none => @transfers.get(route) == Transfer { ..before, job: moved, standing: :promised }
+    none => @transfers.get(route) is some(transfer)
+      and transfer == Transfer {
+        ..before,
+        job: moved,
+        standing: :promised,
+        earlier_deadlines: transfer.earlier_deadlines,
+      }
     some(:refused(_)) =>
       identical(self, old self) and @schedule.has_no_time_to_move(before.job, moved)
     some(_) => false
@@ -270,7 +284,9 @@ pub fn Ledger.move(edit self, route: Route, start: Second, deadline: Second) -> 
   @schedule = draft
   @last_serial = job.serial
   if @on_trial.swap_remove(was.job) { @on_trial.add(job) }
-  @transfers.put(route, Transfer { ..was, job, standing: :promised })
+  var earlier_deadlines = was.deadlines().filter(it => it != deadline)
+  earlier_deadlines.truncate(max_earlier_deadlines)
+  @transfers.put(route, Transfer { ..was, job, standing: :promised, earlier_deadlines })
   none
 }
 
@@ -387,30 +403,37 @@ pub fn Ledger.forget(edit self, route: Route) {
   @transfers.remove(route)
 }
 
-pub fn Ledger.remember_cancel(edit self, route: Route, terms: Terms) {
+pub fn Ledger.remember_cancel(edit self, route: Route, transfer: Transfer) {
   require not @transfers.has(route)
   claim identical(self, Ledger { ..old self, cancels: @cancels })
-  claim adds_cancel(@cancels, old @cancels, route, terms)
+  claim adds_cancel(@cancels, old @cancels, route, transfer)
 
   number = (@cancels.values().max() else 0) + 1
   @cancels.edit_value(cancels => {
     cancels.retain((_, earlier) => number - earlier < max_remembered_cancels)
-    cancels[(route, terms)] = number
+    for deadline in transfer.deadlines() {
+      cancels[(route, Terms { size: transfer.size, deadline })] = number
+    }
   })
 }
 
-// Whether this cancel is the newest, and just those that are too many cancels ago are forgotten.
-pub spec fn adds_cancel(after: Cancels, before: Cancels, route: Route, terms: Terms) -> Bool {
-  after.get((route, terms)) is some(newest)
-    and newest == (before.values().max() else 0) + 1
-    and every other: (Route, Terms) {
-      other == (route, terms)
-        or if before.get(other) is some(number) and newest - number < max_remembered_cancels {
-          after.get(other) == number
-        } else {
-          not after.has(other)
-        }
+// Whether this transfer is the newest cancel, under each of its deadlines, and just those that are
+// too many cancels ago are forgotten.
+pub spec fn adds_cancel(after: Cancels, before: Cancels, route: Route, transfer: Transfer) -> Bool {
+  newest = (before.values().max() else 0) + 1
+  every key: (Route, Terms) {
+    Terms { size, deadline } = key.1
+    is_its_own = key.0 == route
+      and size == transfer.size
+      and (deadline == transfer.job.deadline or transfer.earlier_deadlines.has(deadline))
+    if is_its_own {
+      after.get(key) == newest
+    } else if before.get(key) is some(number) and newest - number < max_remembered_cancels {
+      after.get(key) == number
+    } else {
+      not after.has(key)
     }
+  }
 }
 
 pub fn Ledger.forget_arrival(edit self, route: Route, terms: Terms) {

@@ -113,7 +113,8 @@ pub type Relay {
   // **Losses.** A promise that was lost before a change began isn't given back by it. Only a
   // move makes a new one.
   claim every pub method except [move] { @ledger.keeps_the_losses_of(old @ledger) }
-  // **Bookings.** Nothing else changes an open transfer's start, or whose booking it is.
+  // **Bookings.** Nothing else changes an open transfer's times, past or present, or whose booking
+  // it is.
   claim every pub method except [move] { @ledger.keeps_the_bookings_of(old @ledger) }
   // **Cancels.** Only later cancels can make the relay forget one.
   claim every pub method except [cancel] { identical(@ledger.cancels, old @ledger.cancels) }
@@ -722,14 +723,14 @@ pub fn Relay.cancel(edit self, edit tx: Tx, route: Route) -> Bool {
     and not @ledger.transfers.has(route)
     and not @lines.has(route)
   claim if (old @ledger).transfers.get(route) is some(transfer) {
-    ledgers.adds_cancel(@ledger.cancels, old @ledger.cancels, route, transfer.terms())
+    ledgers.adds_cancel(@ledger.cancels, old @ledger.cancels, route, transfer)
   } else {
     identical(self, old self)
   }
 
-  terms = @ledger.transfers.get(route)?.terms() else return false
+  canceled = copy (@ledger.transfers.get(route) else return false)
   @drop_transfer(edit tx, route)
-  @ledger.remember_cancel(route, terms)
+  @ledger.remember_cancel(route, canceled)
   true
 }
 

@@ -1024,6 +1024,19 @@ test "only the latest cancels are remembered" {
   expect relay.ask("a", 1, 5000) == :promised(5000)
 }
 
+test "a cancel counts once, however many deadlines it covers" {
+  var relay = quiet_relay(), tx = Tx.for_test()
+  for n in 0..=max_remembered_cancels {
+    expect relay.book_for("t{n}", 1, 10, 20) == :promised(20)
+    if n < 3 { expect relay.move_to("t{n}", 10, 21) == :promised(21) }
+    expect relay.cancel(edit tx, route("t{n}"))
+  }
+
+  deadline = each(20, 21)
+  expect relay.book_for("t1", 1, 10, deadline) == :error(:canceled)
+  expect relay.book_for("t0", 1, 10, deadline) == :promised(deadline)
+}
+
 test "a transfer is dropped a day after its deadline, unless its ends are connected" {
   var relay = quiet_relay()
   expect relay.ask("gone", 50, 20) == :promised(20)

@@ -50,7 +50,11 @@ fn State.update(edit self, snapshot: Snapshot) {
   @next_second = snapshot.next_second
   match_rows(edit @records, snapshot.records)
   match_rows(edit @arrivals, snapshot.arrivals)
-  match_rows(edit @cancels, snapshot.cancels)
+
+  // There can be ten rows for each cancel, and none changes unless there's a newer cancel.
+  if @cancels.all().values().max() != snapshot.cancels.values().max() {
+    match_rows(edit @cancels, snapshot.cancels)
+  }
 }
 
 // Leaves alone the rows that are already right, since each one that's put is written to the disk.

@@ -10,6 +10,7 @@ pub data Record {
   standing: Standing,
   start: Second = 0,
   booked_by: Name? = none,
+  earlier_deadlines: List<Second> = [],
   unconfirmed: Size = 0,  // granted, and not yet confirmed
   next_grant: Size = 0,   // planned for the snapshot's next second
 }
@@ -24,7 +25,7 @@ pub data Snapshot {
 }
 
 fn Record.of(transfer: Transfer, needs: Shares, next_grants: Shares) -> Record {
-  Transfer { job, size, confirmed, standing, booked_by, .. } = transfer
+  Transfer { job, size, confirmed, standing, booked_by, earlier_deadlines, .. } = transfer
   Record {
     serial: job.serial,
     terms: transfer.terms(),
@@ -32,6 +33,7 @@ fn Record.of(transfer: Transfer, needs: Shares, next_grants: Shares) -> Record {
     standing,
     start: job.start,
     booked_by,
+    earlier_deadlines,
     unconfirmed: size - confirmed - needs.of(job),
     next_grant: next_grants.of(job),
   }
@@ -45,6 +47,7 @@ fn Record.transfer(self, scanner: Scanner) -> Transfer {
     confirmed: @confirmed,
     standing: @standing,
     booked_by: @booked_by,
+    earlier_deadlines: @earlier_deadlines,
   }
 }
 

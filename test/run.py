@@ -86,11 +86,15 @@ async def the_most_cancels_and_arrivals_survive_a_kill():
     names, deadline = [f"{n:0128}" for n in range(1001)], now + 2000
 
     async def cancel_and_reuse(name):
+        moves = [move("scanner0", name, now + 1000, deadline - n) for n in range(8, -1, -1)]
+        first = booking("scanner0", name, 1, now + 1000, deadline - 9)
+        booker = await End().dial("ann", first, *moves)
+        assert [(await booker.line())[0] for _ in range(10)] == ["PROMISED"] * 10
         _, canceled = await request("scanner0", name, 1, deadline)
         assert await answer_to(f"CANCEL ann scanner0 {name}") == ["CANCELED"]
         answer, arrived = await request("scanner0", name, 0, deadline)
         assert answer == ["DONE"], answer
-        for end in canceled + arrived:
+        for end in [booker, *canceled, *arrived]:
             end.writer.close()
 
     await cancel_and_reuse(names[0])
@@ -109,8 +113,9 @@ async def the_most_cancels_and_arrivals_survive_a_kill():
 
     server = start("remembered", timetable)
     for name in names:
-        answer = await answer_to(f"SEND scanner0 {name} 1 {stamp(deadline)}")
-        assert answer == (["WAITING"] if name == names[0] else ["ERR", "canceled"]), answer
+        for it in [deadline, deadline - 9]:
+            answer = await answer_to(f"SEND scanner0 {name} 1 {stamp(it)}")
+            assert answer == (["WAITING"] if name == names[0] else ["ERR", "canceled"]), answer
     for name in names[:200]:
         assert await answer_to(f"SEND scanner0 {name} 2 {stamp(deadline)}") == ["DONE"]
     stop(server)
