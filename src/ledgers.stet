@@ -51,6 +51,9 @@ pub data Arrival {
   first_snapshot: Int = 0,  // An earlier snapshot would miss it.
 }
 
+// The latest transfers to finish, for an end that missed its DONE.
+pub type Arrivals = Table<(Route, Terms), Arrival>
+
 // The latest transfers to be canceled, numbered in that order. Each is there once for each of its
 // deadlines.
 pub type Cancels = Map<(Route, Terms), Int>
@@ -58,7 +61,7 @@ pub type Cancels = Map<(Route, Terms), Int>
 pub type Ledger {
   pub readonly schedule: Frozen<Schedule>,  // This is large, and most changes leave it alone.
   pub readonly transfers: Table<Route, Transfer> = Table(),
-  pub readonly arrived: Table<(Route, Terms), Arrival> = Table(),  // for an end that missed DONE
+  pub readonly arrived: Arrivals = Table(),
   pub readonly cancels: Frozen<Cancels>,
   pub readonly on_trial: Set<Job> = Set(),  // These have been cut, and haven't kept up since.
   last_serial: Int = 0,
@@ -145,6 +148,19 @@ pub spec fn Ledger.keeps_the_bookings_of(self, before: Ledger) -> Bool {
         and transfer.earlier_deadlines == was.earlier_deadlines
     }
   }
+}
+
+// Whether this arrival is still remembered, if it was, unless it was the oldest of a full list.
+pub spec fn keeps_arrival(after: Arrivals, before: Arrivals, key: (Route, Terms)) -> Bool {
+  was = before.get(key) else return true
+  after.has(key)
+    or (before.size() >= max_remembered_arrivals and every other: (Route, Terms) {
+      if before.get(other) is some(arrival) { was.serial <= arrival.serial }
+    })
+}
+
+pub spec fn Ledger.keeps_the_arrivals_of(self, before: Ledger) -> Bool {
+  every key: (Route, Terms) { keeps_arrival(@arrived, before.arrived, key) }
 }
 
 pub spec fn Ledger.differs_only_in_trials(self, before: Ledger) -> Bool {
@@ -381,10 +397,11 @@ pub fn Ledger.rewind(edit self, route: Route, cause: Cause) -> Bool {
 pub fn Ledger.finish(edit self, route: Route, terms: Terms, first_snapshot: Int) {
   claim @leaves_others_as_in(old self, route) and not @transfers.has(route)
   claim @arrived.get((route, terms))?.first_snapshot == first_snapshot
+  claim @keeps_the_arrivals_of(old self)
 
   if @transfers.has(route) { @forget(route) }
   if @arrived.size() >= max_remembered_arrivals {
-    keys = @arrived.keys()
+    keys = tables.keys(@arrived)
     oldest = keys.min_by(key => @arrived.at(key).serial) else panic("the limit isn't zero")
     @arrived.remove(oldest)
   }
@@ -409,10 +426,16 @@ pub fn Ledger.remember_cancel(edit self, route: Route, transfer: Transfer) {
   claim adds_cancel(@cancels, old @cancels, route, transfer)
 
   number = (@cancels.values().max() else 0) + 1
+  keys = transfer.deadlines().map(deadline => (route, Terms { size: transfer.size, deadline }))
   @cancels.edit_value(cancels => {
     cancels.retain((_, earlier) => number - earlier < max_remembered_cancels)
-    for deadline in transfer.deadlines() {
-      cancels[(route, Terms { size: transfer.size, deadline })] = number
+    spec retained = cancels
+    for at, key in keys {
+      invariant every it: (Route, Terms) {
+        cancels.get(it) == if keys[..at].has(it) { some(number) } else { retained.get(it) }
+      }
+
+      cancels[key] = number
     }
   })
 }
@@ -438,6 +461,9 @@ pub spec fn adds_cancel(after: Cancels, before: Cancels, route: Route, transfer:
 
 pub fn Ledger.forget_arrival(edit self, route: Route, terms: Terms) {
   claim identical(@schedule, old @schedule) and identical(@transfers, old @transfers)
+  claim every key: (Route, Terms) {
+    @arrived.has(key) == (key != (route, terms) and (old @arrived).has(key))
+  }
 
   @arrived.remove((route, terms))
 }

@@ -116,6 +116,8 @@ pub type Relay {
   // **Bookings.** Nothing else changes an open transfer's times, past or present, or whose booking
   // it is.
   claim every pub method except [move] { @ledger.keeps_the_bookings_of(old @ledger) }
+  // **Arrivals.** Only later arrivals can make the relay forget one, apart from what `join` says.
+  claim every pub method except [join] { @ledger.keeps_the_arrivals_of(old @ledger) }
   // **Cancels.** Only later cancels can make the relay forget one.
   claim every pub method except [cancel] { identical(@ledger.cancels, old @ledger.cancels) }
 
@@ -311,6 +313,23 @@ pub fn Relay.join(edit self, edit tx: Tx, request: Request, scanner: Scanner) ->
       and identical(self, Relay { ..old self, ends: @ends, last_end: result })
   }
 
+  // **Arrivals.** An end that asks after one is told DONE, unless it wants the bytes again. That's
+  // the only request that makes the relay forget an arrival before its time.
+  spec wants_it_again = request.role is :receiver(offset) and offset < request.terms.size
+  spec asked = (request.route, request.terms)
+  claim every key: (Route, Terms) {
+    (key == asked and wants_it_again)
+      or ledgers.keeps_arrival(@ledger.arrived, old @ledger.arrived, key)
+  }
+
+  claim if (old @ledger).arrived.has(asked)
+      and not wants_it_again
+      and not (old @ledger).cancels.has(asked) {
+    @ends.get(result)?.notices.last() == :done
+      and identical(@ledger, old @ledger)
+      and identical(@lines, old @lines)
+  }
+
   @last_end += 1
   id = @last_end
   @ends.put(id, End { request, scanner })
@@ -338,8 +357,7 @@ pub fn Relay.join(edit self, edit tx: Tx, request: Request, scanner: Scanner) ->
     return id
   }
 
-  // If the transfer has arrived, its receiver wants it again.
-  @ledger.forget_arrival(route, request.terms)
+  if wants_bytes { @ledger.forget_arrival(route, request.terms) }
 
   // An end's old connection may be dead without anyone knowing, so the new one takes over.
   is_sender = request.role is :sender
@@ -354,7 +372,10 @@ pub fn Relay.join(edit self, edit tx: Tx, request: Request, scanner: Scanner) ->
     } else {
       @waiting.remove(route)
       (sender, receiver) = if is_sender { (id, other) } else { (other, id) }
+      spec arrived = @ledger.arrived
+      prove wants_bytes or identical(arrived, old @ledger.arrived)
       @connect(edit tx, sender, receiver, scanner)
+      prove if wants_bytes { identical(@ledger.arrived, arrived) }
       return id
     }
   }
@@ -402,6 +423,12 @@ fn Relay.connect(edit self, edit tx: Tx, sender: EndId, receiver: EndId, scanner
   spec asked = (old @ends).at(receiver).request
   claim @leaves_others_as_in(old self, asked.route) and only_notices_differ(@ends, old @ends)
   claim @ledger.keeps_the_losses_of(old @ledger) and @ledger.keeps_the_bookings_of(old @ledger)
+  claim if asked.role == :receiver(asked.terms.size) {
+    @ledger.keeps_the_arrivals_of(old @ledger)
+  } else {
+    identical(@ledger.arrived, old @ledger.arrived)
+  }
+
   claim if (old @ledger).transfers.get(asked.route) is some(was)
       and asked.role == :receiver(was.confirmed) {
     @ledger.transfers.get(asked.route) == was
@@ -442,10 +469,12 @@ pub fn Relay.book(edit self, booking: Booking, scanner: Scanner) -> Notice {
   claim @leaves_others_as_in(old self, booking.route)
   claim identical(self, Relay { ..old self, ledger: @ledger })
 
-  // **Repeats.** If a transfer of that name is open, or this one was canceled, nothing changes.
+  // **Repeats.** If a transfer of that name is open, or this one has ended, nothing changes.
   claim if (old self).is_open(booking.route) { identical(self, old self) }
   claim if (old @ledger).is_canceled(booking.route, booking.terms) {
     result == :error(:canceled) and identical(self, old self)
+  } else if (old @ledger).has_arrived(booking.route, booking.terms) {
+    result == :done and identical(self, old self)
   }
 
   // **Answers.** Each one is true of the transfer that was asked for.
