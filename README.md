@@ -197,6 +197,11 @@ with bytes in flight also costs its transfer a second at a hundredth.
 earlier deadlines can take all of the spare time. A sender that confirms its hundredth and then
 freezes again has two whole seconds each time. Neither costs anyone else a promise.
 
+**A sender that wakes inside its two seconds can crowd out others.** Its late bytes share the link with
+those of the next second, and the relay can't hold back packets that it has asked for. So on a link
+that's shared packet by packet, steady senders can be cut and lose their promises. Headroom, by giving
+a capacity below the link's real rate, and slack in the deadlines both make that less likely.
+
 **A slow disk can harm a new pair.** Its transfer is planned from the next second, but it hears
 nothing until its promise is saved, so that wait can come out of its first grant's two seconds. A
 save that takes about two seconds can cut even ends that answer at once, or cost them a promise that
@@ -204,9 +209,10 @@ has no slack. A save may have to wait for one that's under way, so keep the disk
 second.
 
 **An edit of a large timetable stops the relay** while it plans afresh, and that comes out of the
-running transfers' two seconds. With 10,000 entries, it takes 0.2 to 0.6 s. We've measured 4 s when
-dozens of promises were lost at once with 256 busy scanners, and when thousands of sessions
-overlapped. A stop of over a second can be an outage for everyone.
+running transfers' two seconds. With 10,000 entries, it takes about 0.3 s, and we've measured 1.3 s
+when 199 bookings took nearly all of their scanners' free time. A stop of over a second can be an
+outage for everyone. After an outage, the relay only finds new time for what was missed, so it doesn't
+stop that long again.
 
 ## What's proved
 
@@ -215,12 +221,12 @@ The proofs cover what a running relay decides as requests come, seconds pass and
 ends, and a *grant* is the bytes that it's given for one second. An *outage* is when the relay misses
 a second, or its clock jumps.
 
-These gaps apply to all of the rules. REVIEWS.md has cases of the first three.
+These gaps apply to all of the rules.
 
 - **Restarts aren't covered.** A restart plans afresh from what was saved. Which promises it keeps is
   only tested.
 - **The relay isn't proved to keep up itself.** If it's slow, the proofs count that as an outage or as
-  the pair's stall. With a large timetable, one outage can lead to the next, so that nothing moves.
+  the pair's stall. REVIEWS.md's bug 5 is a case of that.
 - **The sockets, the clock and the disk are left out.** The proofs say what an end is to be told and
   when it's to be cut, and not that this reaches it. They take on trust the time, who has signed in
   and which party is the scanner, and they don't rule out a panic.
@@ -239,7 +245,8 @@ These gaps apply to all of the rules. REVIEWS.md has cases of the first three.
 - The promises can all be kept together: no group of them needs more than the link can carry in the
   seconds that the group may use.
 - A `SEND`, `RECEIVE`, `BOOK` or `MOVE` is judged by a plan that begins with the next whole second by
-  the clock, even just after an outage. So it's never promised time that had passed by then.
+  the clock, even just after an outage. So a promise never counts on a second that had begun by then,
+  unless that second was already granted to it.
 - A transfer stands as promised exactly when the plan holds time for all that it has yet to be
   granted. `PROMISED` is only given for such a transfer, and has the deadline that the end asked for.
 - A connected pair that still has its promise has been granted every byte two seconds before its
@@ -263,9 +270,9 @@ These gaps apply to all of the rules. REVIEWS.md has cases of the first three.
 
 **Moves**
 
-- A move that's refused, or that's answered `ERR unknown`, `started` or `canceled`, changes nothing at
-  all. Nor does a move to the times that are already promised. Each of those `ERR`s is given just when
-  it applies.
+- A move that's refused, or that's answered `ERR unknown`, `started`, `canceled` or `mismatch`, changes
+  nothing at all. Nor does a move to the times that are already promised. Each of those `ERR`s is given
+  just when it applies.
 - After any other move, the transfer stands as promised with the new start and deadline, and has the
   size, the progress and the booker that it had. That this is saved before it's answered is only
   tested.
@@ -279,6 +286,14 @@ These gaps apply to all of the rules. REVIEWS.md has cases of the first three.
   that's kept with a booking too. That those are its most recent ones is only tested.
 - A cancel is forgotten only when later ones have filled the relay's list of them.
 
+**Arrivals**
+
+- An arrival is forgotten only if it's the oldest of 1,000, or a receiver asks for it with less than
+  every byte. That arrivals are aged in the order in which they finished is only tested.
+- While it's remembered, no transfer with its parties, name, size and deadline is open. Its `SEND`, its
+  `BOOK`, and its `RECEIVE` with every byte are answered `DONE`, unless a cancel covers them, and change
+  no transfer and no pair. That they leave a waiting end alone is only tested.
+
 **Parties**
 
 - A party can ask for, book, move or cancel a transfer only if it's the sender or the receiver.
@@ -291,7 +306,7 @@ These gaps apply to all of the rules. REVIEWS.md has cases of the first three.
   order, beginning at its `has`. A `GOT` finishes a transfer only if its last byte was handed on.
   That dialing in finishes one only if `has` is the whole size is only tested.
 - `DONE` is only given for a finished transfer, with the size and deadline that the end asked for.
-  That it waits for the save, and is given again to an end that missed it, is only tested.
+  That it waits for the save is only tested.
 - Each byte is asked for, taken in and handed on only within the two seconds of its own grant.
 
 **Cuts**
@@ -320,8 +335,10 @@ then has to be started again, as after a crash.
 - That the deadline offered is the earliest, and that no promise that's lost to a stall, an outage or
   a new timetable would fit beside those that are kept. These are compared with a brute-force model.
   That the search passes its checks is also tried on dozens of transfers at once.
-- That the right number of bytes is given back to the schedule before it plans afresh for a new
-  timetable or an outage, which decides whose promise goes.
+- That the right number of bytes is given back to the schedule before it plans again for a new
+  timetable, an outage or a restart, which decides whose promise goes.
+- That the relay gets going again after an outage or an edit. test/outages.py tries that on the built
+  program, with the largest timetables.
 - When a trial begins and ends, and that a transfer on trial is planned no more of a second than its
   promise can't do without. Given those, it's proved that spare time takes it past a hundredth only
   after everybody's turn. The order of the turns is only tested.

@@ -318,7 +318,7 @@ pub fn Relay.change_timetable(edit self, edit tx: Tx, timetable: Frozen<Timetabl
   @report_lost_promises(edit tx, held)
 }
 
-// Plans afresh from `start`, and takes back the `interrupted` lines' grants.
+// Plans again from `start`, and takes back the `interrupted` lines' grants.
 fn Relay.replan(
   edit self,
   edit tx: Tx,
