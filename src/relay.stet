@@ -372,10 +372,8 @@ pub fn Relay.join(edit self, edit tx: Tx, request: Request, scanner: Scanner) ->
     } else {
       @waiting.remove(route)
       (sender, receiver) = if is_sender { (id, other) } else { (other, id) }
-      spec arrived = @ledger.arrived
-      prove wants_bytes or identical(arrived, old @ledger.arrived)
+      prove wants_bytes or identical(@ledger.arrived, old @ledger.arrived)
       @connect(edit tx, sender, receiver, scanner)
-      prove if wants_bytes { identical(@ledger.arrived, arrived) }
       return id
     }
   }

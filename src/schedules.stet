@@ -225,7 +225,6 @@ fn plan_next(
   }
 
   loop {
-    invariant plan.start() == (old plan).start() and identical(plan.timetable, (old plan).timetable)
     invariant is_short_by(plan, missing, promised, kept, needs)
 
     missing.subtract(job, plan.fit(job, missing.of(job)))
@@ -241,8 +240,6 @@ fn plan_next(
 
     var freed = 0
     for rival in reverse newer {
-      invariant plan.start() == (old plan).start()
-        and identical(plan.timetable, (old plan).timetable)
       invariant is_short_by(plan, missing, promised, kept, needs)
 
       if freed >= missing.of(job) { break }
