@@ -337,8 +337,8 @@ then has to be started again, as after a crash.
   That the search passes its checks is also tried on dozens of transfers at once.
 - That the right number of bytes is given back to the schedule before it plans again for a new
   timetable, an outage or a restart, which decides whose promise goes.
-- That the relay gets going again after an outage or an edit. test/outages.py tries that on the built
-  program, with the largest timetables.
+- That the relay gets going again after an outage or an edit. test/outages.py and test/recoveries.py
+  try that on the built program, with the largest timetables.
 - When a trial begins and ends, and that a transfer on trial is planned no more of a second than its
   promise can't do without. Given those, it's proved that spare time takes it past a hundredth only
   after everybody's turn. The order of the turns is only tested.

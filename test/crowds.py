@@ -2,7 +2,10 @@
 import asyncio
 import time
 
-from ends import SCANNERS, End, finish, request, stamp, start
+from ends import ENGINEERS, SCANNERS, End, answer_to, finish, request, stamp, start
+
+RATE = 50_000
+FREE = SCANNERS[255]  # It has no sessions among the rarely free scanners.
 
 
 async def crowded_relay(data):
@@ -62,3 +65,32 @@ async def beside(burst, name):
     delay = max(when % 1 for when, _ in ends[1].arrivals)
     assert delay < 0.5, f"{name} was held up for {delay:.2f} s"
     return answers
+
+
+def session(scanner, begins, length):
+    return f"session {scanner} {stamp(begins)} {stamp(begins + length)}"
+
+
+def rarely_free_scanners(now):
+    begins = [now + 1000 + n // 255 * 25_000 + n % 255 * 97 for n in range(9945)]
+    sessions = [session(SCANNERS[n % 255], it, 24_000) for n, it in enumerate(begins)]
+    return [f"capacity {RATE}", *sessions]
+
+
+async def book(numbers, size, now):
+    times = f"{stamp(now + 26_000)} {stamp(now + 970_000)}"
+    for n in numbers:
+        engineer = ENGINEERS[n % 4]
+        answer = await answer_to(f"BOOK {engineer} {SCANNERS[n]} log {size} {times}", engineer)
+        assert answer[0] == "PROMISED", answer
+
+
+async def standings():
+    """Returns the last word of each line of the engineers' listings."""
+    words = []
+    for engineer in ENGINEERS:
+        end = await End().dial(engineer, "LIST")
+        while (line := await end.line()) != ["END"]:
+            words.append(line[-1])
+        end.writer.close()
+    return words
