@@ -1109,6 +1109,14 @@ test "a promise isn't lost to an older one that the same restart ends" {
   expect relay.standing("a") == :lost(:outage) and relay.standing("b") == :promised
 }
 
+test "after a crash, the time that's left goes to a pair that kept up before one that stalled" {
+  var relay = quiet_relay(10)
+  expect relay.ask("stalled", 10, 14) == :promised(14) and relay.ask("b", 10, 14) == :promised(14)
+  _ = relay.run_up_to(10, "stalled", :asked)
+  relay = restored(relay.snapshot(), 12)
+  expect relay.standing("stalled") == :lost(:outage) and relay.standing("b") == :promised
+}
+
 // The last snapshot is from the second of the crash or the one before, and may miss that second's
 // receipts. In a second that isn't saved, a pair that has stalled may have had its time lent.
 test "if a crash misses no second, a promise that it takes no bytes back from is kept" (

@@ -107,7 +107,12 @@ pub fn Relay.restore(
 
   for (route, terms), serial in arrivals { ledger.restore_arrival(route, terms, serial) }
 
-  open = tables.keys(ledger.transfers).sorted_by(route => ledger.job_of(route).serial)
+  // If there isn't time for all, it goes first to those with the least unconfirmed. The unsaved
+  // second may have been taken from one of them, to make up for another's stall.
+  open = tables.keys(ledger.transfers).sorted_by(route => {
+    (snapshot.records[route].unconfirmed, snapshot.records[route].serial)
+  })
+
   for at, route in open {
     invariant every it: Route {
       if ledger.transfers.get(it) is some(transfer) {
