@@ -1,7 +1,7 @@
 # Notes
 
 ## Open questions
-None.
+1. **Should a `GO` wait until its second's grants are on the disk?** Today it doesn't, so that a slow or failing disk holds up no transfer. The price is that a crash can leave seconds unsaved, and README.md's simple rule then stands in for what happened in them. Where that differs, a transfer with no slack can lose its promise to another's bytes, even a stalled sender's, against rule 4. With a quick disk, that takes a crash in about the first tenth of a second.
 
 ## Rules that must always hold
 1. Nothing moves to or from my scanner during its booked sessions.

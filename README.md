@@ -31,8 +31,9 @@ Progress and `LOST` are saved once a second, so a crash can undo the latest of t
 Bytes that a crash takes back, confirmed or not, can cost only their own transfer its promise. Seconds
 that the relay misses are an outage, after which the oldest promises are kept first. It can't tell just
 when it crashed, so **it takes the second after its last save to have run as planned, and any later
-ones to have been missed.** That second's bytes are taken back like the others. So if the disk is
-failing, or takes most of a second over a save, a crash can count as a longer outage than it was.
+ones to have been missed.** That second's bytes are taken back from those that they were planned for,
+even if another had moved in their place. Each second is saved about a tenth of the way in. If the disk
+is failing, or takes most of a second over a save, a crash can count as a longer outage than it was.
 
 ## The protocol
 

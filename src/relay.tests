@@ -1118,7 +1118,8 @@ test "after a crash, the time that's left goes to a pair that kept up before one
 }
 
 // The last snapshot is from the second of the crash or the one before, and may miss that second's
-// receipts. In a second that isn't saved, a pair that has stalled may have had its time lent.
+// receipts. A second that isn't saved is taken back from those that it was planned for, and
+// so are the grants that ran out as it began.
 test "if a crash misses no second, a promise that it takes no bytes back from is kept" (
   world: World,
   requests: [(Bytes, Slack, Start?); 4],
@@ -1129,19 +1130,21 @@ test "if a crash misses no second, a promise that it takes no bytes back from is
   var relay = Relay { ledger: Ledger(timetable, 0) }, tx = Tx.for_test()
   for n, (size, slack, start) in requests { relay.ask_for_earliest("t{n}", 0, size, slack, start) }
 
+  jobs = Map.of(relay.ledger.transfers.keys(), it => (it, relay.ledger.job_of(it)))
   var latest = relay.snapshot()
   for now, (stages, saves_receipts) in turns {
     earlier = copy latest
-    stalled = relay.ledger.transfers.keys_where((it, transfer) => {
-      relay.ledger.on_trial.has(transfer.job) or relay.lines.get(it)?.pipe.is_on_time(now) != true
-    })
+    planned = earlier.records.keys().filter(it => earlier.records[it].next_grant > 0)
+    late = relay.lines.keys_where((_, line) => not line.pipe.is_on_time(now))
+    expect planned.sum(it => earlier.records[it].next_grant) <= rate_at(timetable, now)
+    expect planned.all(it => can_move(timetable, jobs[it], now))
 
     relay.tick(edit tx, now)
     latest = relay.snapshot()
     for n, stage in stages { relay.catch_up_to(now, "t{n}", stage) }
     if saves_receipts { latest = relay.snapshot() }
 
-    for (saved, excused) in [(latest, List<Route>()), (earlier, stalled)] {
+    for (saved, excused) in [(latest, List<Route>()), (earlier, planned + late)] {
       restarted = Relay.restore(saved, roster, timetable, now + 1)
       for it in relay.ledger.transfers.keys() {
         Transfer { job, size, standing, .. } = copy relay.ledger.transfers.at(it)
