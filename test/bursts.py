@@ -73,9 +73,9 @@ async def ends_that_take_up_a_booking_dont_wait_behind_other_requests():
     stop(server)
 
 
-async def repeat(party, line, reads):
+async def repeat(end, line, reads):
     """Sends the line over and over, without waiting for its answers."""
-    end = await End().dial(party, *[line] * 1000)
+    end.writer.write(f"{line}\n".encode() * 1000)
     try:
         while reads:
             assert await end.reader.read(1 << 20)
@@ -96,8 +96,9 @@ async def callers_that_repeat_a_request_or_dont_read_hold_up_no_transfer():
         assert await end.line() == ["WAITING"]
         waiting.append(end)
 
-    callers = [repeat("ann", "LIST", reads=n % 2 == 0) for n in range(480)]
-    callers += [repeat(line.split()[2], line, reads=True) for line in booked * 9]
+    # They all sign in first, since the listener is slow to admit a crowd while the relay is busy.
+    callers = [repeat(await End().dial("ann"), "LIST", reads=n % 2 == 0) for n in range(480)]
+    callers += [repeat(await End().dial(it.split()[2]), it, reads=True) for it in booked * 9]
     flood = asyncio.gather(*callers)
     await asyncio.sleep(2)
     await beside([], "beside-repeats")
