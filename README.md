@@ -209,6 +209,12 @@ save that takes about two seconds can cut even ends that answer at once, or cost
 has no slack. A save may have to wait for one that's under way, so keep the disk's syncs well under a
 second.
 
+**A crash before a second is saved can cost a transfer with no slack its promise.** A `GO` doesn't wait
+for the disk, so that a slow or failing disk holds up no transfer. The price is that a restart takes an
+unsaved second to have run as planned. If it didn't, a pair that kept up can lose its promise to
+another's bytes, even a stalled sender's. With a quick disk, that takes a crash in about the first
+tenth of a second.
+
 **An edit of a large timetable stops the relay** while it plans afresh, and that comes out of the
 running transfers' two seconds. With 10,000 entries, it takes about 0.3 s, and we've measured 1.3 s
 when 199 bookings took nearly all of their scanners' free time. A stop of over a second can be an
