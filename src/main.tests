@@ -547,6 +547,29 @@ test "a canceled transfer can't be started again, though its name can be used wi
   })
 }
 
+test "a request that's only waiting can't be canceled, and isn't disturbed by the attempt" {
+  with_thin_link(() => {
+    var sender = dial("ann", "SEND ct patch 5 {at(100)}")
+    expect sender.read_line(1) == "WAITING"
+    expect ask("ct", "CANCEL ann ct patch") == "ERR unknown"
+    expect sender.read_line(2) is none and sender.closed_in is none
+
+    var receiver = dial("ct", "RECEIVE ann patch 5 {at(100)} 0")
+    expect receiver.read_line(3) == "PROMISED {at(100)}"
+    expect sender.read_line(3) == "PROMISED {at(100)}"
+  })
+}
+
+test "the deadline that's offered can be one that a cancel covers" {
+  with_thin_link(() => {
+    expect ask("ann", booking("ann ct patch", 5, 100, 102)) == "PROMISED {at(102)}"
+    cancel("ann", "ann ct patch")
+    expect ask("ann", booking("ann ct patch", 5, 100, 101)) == "REFUSED {at(102)}"
+    expect ask("ann", booking("ann ct patch", 5, 100, 102)) == "ERR canceled"
+    expect ask("ann", booking("ann ct patch", 5, 100, 103)) == "PROMISED {at(103)}"
+  })
+}
+
 // ## Bookings
 
 fn booking(route: Str, size: Int, start: Int, deadline: Int) -> Text {
@@ -610,6 +633,17 @@ test "a booking that won't fit is told the earliest deadline for its own start" 
     expect ann.ask(booking("ann ct patch", 500_000, 20, 31)) == "REFUSED {at(42)}"
     expect ann.ask(booking("ann ct patch", 50_000, 60, 50)) == "REFUSED {at(62)}"
     expect ann.ask(booking("ann ct patch", 50_000, -100, 2)) == "REFUSED {at(3)}"
+  })
+}
+
+test "times with offsets are answered and listed in UTC, and the same in UTC are a repeat" {
+  with_thin_link(() => {
+    in_utc = "2100-03-04T12:00:00Z 2100-03-04T12:30:00Z"
+    for times in ["2100-03-04T13:00:00+01:00 2100-03-04T07:30:00-05:00", in_utc] {
+      expect ask("ann", "BOOK ann ct patch 5 {times}") == "PROMISED 2100-03-04T12:30:00Z"
+    }
+
+    expect list("ann") == ["TRANSFER ann ct patch 5 {in_utc} 0 none promised"]
   })
 }
 
@@ -923,6 +957,15 @@ test "only its parties can move a booking, and only until its start" {
     var ends = pair("bo", "mri", "update", 500_000, 100)
     expect ends[1].read_line(9) == "PROMISED {at(100)}"
     expect ask("bo", move("bo mri update", 50, 100)) == "ERR unknown"
+  })
+}
+
+test "a move to a start in the past is promised, and can't be taken back" {
+  with_thin_link(() => {
+    expect ask("ann", booking("ann ct patch", 5, 100, 111)) == "PROMISED {at(111)}"
+    expect ask("ann", move_patch(-86_400, 111)) == "PROMISED {at(111)}"
+    expect ask("ann", move_patch(100, 111)) == "ERR started"
+    expect list("ann") == ["TRANSFER ann ct patch 5 {at(-86_400)} {at(111)} 0 none promised"]
   })
 }
 
@@ -1293,6 +1336,25 @@ test "a restart remembers what has arrived, and forgets what was canceled" {
 
     var sender = dial("ct", "SEND ann log 50 {at(10)}"), others = pair("mri", "bo", "new", 100, 52)
     expect sender.read_line(20) == "DONE" and others[1].read_line(20) == "PROMISED {at(52)}"
+  })
+}
+
+test "a start without one of the scanners drops its bookings for good, and keeps the others" {
+  with_thin_link(() => {
+    for scanner in ["ct", "mri"] {
+      expect ask("ann", booking("ann {scanner} patch", 5, 100, 200)) == "PROMISED {at(200)}"
+    }
+
+    kept = "TRANSFER ann mri patch 5 {at(100)} {at(200)} 0 none promised"
+    since = checkpoint()
+    send_sigterm()
+    start(["SCANNERS=mri:mri-0123456789abcdef"])
+    expect since.was_logged(`"patch" from ann to ct is dropped`) and list("ann") == [kept]
+
+    send_sigterm()
+    start([copy tokens[0]])
+    expect list("ann") == [kept]
+    expect ask("ann", booking("ann ct patch", 5, 100, 200)) == "PROMISED {at(200)}"
   })
 }
 
