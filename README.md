@@ -138,7 +138,7 @@ hears `PROMISED`.
 ### Cuts
 
 If a second's bytes aren't confirmed within their two seconds, the relay **cuts** both ends'
-connections, whichever was late. It does the same when a session that's booked for right now, or an
+connections, whichever was late. It does the same when a session that's added for right now, or an
 outage, takes back bytes that were asked for and haven't been confirmed.
 
 A cut is a TCP reset, with no last line. A read or a write fails with "connection reset" or "broken

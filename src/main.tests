@@ -229,7 +229,7 @@ fn change_timetable(entries: Str) {
   reload_config([("timetable", "capacity 100\n{entries}".bytes)])
 }
 
-test "a session that's booked for right now stops the bytes that have been asked for" {
+test "a session that's added for right now stops the bytes that have been asked for" {
   with_relay(() => {
     var ends = pair("ann", "ct", "update", 200, 30)
     wait_until(1)

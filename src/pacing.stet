@@ -464,9 +464,9 @@ fn Relay.route_of(self, id: EndId) -> Route? {
 fn Relay.pipe_of(self, id: EndId) -> read Pipe? { @lines.at(try @route_of(id)).pipe }
 
 // Whether the scanner on this route has no session in any second from `start` until `end`.
-spec fn Relay.is_unbooked(self, route: Route, start: Int, end: Int) -> Bool {
+spec fn Relay.has_no_session(self, route: Route, start: Int, end: Int) -> Bool {
   @ledger.transfers.get(route) is some(transfer) and every second in start..end {
-    not @ledger.schedule.plan.timetable.is_booked(transfer.job.scanner, second)
+    not @ledger.schedule.plan.timetable.has_session(transfer.job.scanner, second)
   }
 }
 
@@ -478,7 +478,7 @@ spec fn Relay.may_move(self, route: Route, start: Int, end: Int, now: Second) ->
       and @ledger.transfers.get(route) is some(transfer)
       and transfer.job.start <= now
       and pipes.second_of(line.pipe.grants, offset) is some(second)
-      and @is_unbooked(route, now, second + turnaround)
+      and @has_no_session(route, now, second + turnaround)
   }
 }
 
@@ -563,7 +563,7 @@ pub fn Relay.next_chunk(edit self, edit tx: Tx, id: EndId, now: Second) -> Chunk
       and line.pipe.origin == was.pipe.origin
       and line.pipe.sent == was.pipe.sent
       and @may_move(route, chunk.offset, chunk.offset + chunk.bytes.size, now)
-      and @is_unbooked(route, now, chunk.expires)
+      and @has_no_session(route, now, chunk.expires)
   } else {
     identical(@lines.get(route), (old @lines).get(route))
   }

@@ -1,6 +1,6 @@
 // A plan says how many bytes each job moves in each span, from the next second to the end of time.
 // It's the evidence that the promises can all be kept together.
-import ./chains { Move, Search }
+import ./chains { Search, Shift }
 import ./seconds { end_of_time, Second, turnaround }
 import ./spans { Job, Shares, Span }
 import ./timetable { Period, Timetable }
@@ -79,16 +79,16 @@ pub fn Plan.earliest_deadline(self, job: Job, bytes: Size) -> Second? {
 
   // Taking all that each span can be made to give, in order, gets the most by every time.
   patient = Job { ..job, deadline: end_of_time }
-  var trial = self, left = bytes
-  trial.split_around(patient)
-  var search = Search(trial.spans, patient, Set())
-  for at in 0..trial.spans.size {
-    if not patient.may_use(trial.spans[at].period) { continue }
-    taken = trial.push_in(at, patient, left, Set(), edit search)
+  var draft = self, left = bytes
+  draft.split_around(patient)
+  var search = Search(draft.spans, patient, Set())
+  for at in 0..draft.spans.size {
+    if not patient.may_use(draft.spans[at].period) { continue }
+    taken = draft.push_in(at, patient, left, Set(), edit search)
     left -= taken
     if left == 0 {
       // The others can have any of the span's seconds, so this job can have the first.
-      period = trial.spans[at].period
+      period = draft.spans[at].period
       last_grant = period.start + taken.ceil_div(period.rate) - 1
       return Second(last_grant + turnaround)
     }
@@ -235,9 +235,9 @@ fn Plan.push_in(
 
     chain = search.chain_from(@spans, at) else break
     amount: Size = min(chain.bytes, bytes - taken)
-    for move in chain.moves {
-      if move.to == 0 and stalled.has(move.job) { panic("the search has moved a stalled job up") }
-      @shift(move, amount)
+    for shift in chain.shifts {
+      if shift.to == 0 and stalled.has(shift.job) { panic("the search has moved a stalled job up") }
+      @apply(shift, amount)
     }
 
     taken += @fill(at, job, amount)
@@ -246,16 +246,16 @@ fn Plan.push_in(
   taken
 }
 
-fn Plan.shift(edit self, move: Move, bytes: Size) {
+fn Plan.apply(edit self, shift: Shift, bytes: Size) {
   claim @start() == (old self).start() and identical(@timetable, old @timetable)
   claim every job: Job { @bytes_for(job) == (old self).bytes_for(job) }
 
   claim every job: Job {
-    if (old self).is_postponed(job) and (job != move.job or move.to > 0) { @is_postponed(job) }
+    if (old self).is_postponed(job) and (job != shift.job or shift.to > 0) { @is_postponed(job) }
   }
 
-  @spans[move.from].subtract(move.job, bytes)
-  @spans[move.to].add(move.job, bytes)
+  @spans[shift.from].subtract(shift.job, bytes)
+  @spans[shift.to].add(shift.job, bytes)
 }
 
 // Gives the job up to `bytes` of a span's free room, and returns how many that is.

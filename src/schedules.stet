@@ -87,9 +87,9 @@ pub fn Schedule.admit(edit self, job: Job, bytes: Size) -> Bool {
   // **Refusals.** It's refused only if it can't fit.
   claim result or @has_no_time_for(job, bytes)
 
-  var trial = @plan
-  if not plan_in_full(edit trial, job, bytes, proof_only(@needs)) { return false }
-  @plan = trial
+  var draft = @plan
+  if not plan_in_full(edit draft, job, bytes, proof_only(@needs)) { return false }
+  @plan = draft
   @needs.add(job, bytes)
   @promised.add(job)
   true
@@ -337,8 +337,8 @@ pub fn Schedule.grant_second(
   // **Sessions.** Nothing is granted that could still be moving in its scanner's session.
   claim every job: Job {
     if result.of(job) > 0 {
-      not @plan.timetable.is_booked(job.scanner, second)
-        and not @plan.timetable.is_booked(job.scanner, second + 1)
+      not @plan.timetable.has_session(job.scanner, second)
+        and not @plan.timetable.has_session(job.scanner, second + 1)
     }
   }
 

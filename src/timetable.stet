@@ -15,7 +15,7 @@ pub data RateChange { rate: Rate, start: Second, end: Second } where start < end
 // The link has its usual rate whenever no change applies. Where changes overlap, the lowest holds.
 pub data Timetable { usual_rate: Rate, changes: List<RateChange>, sessions: List<Session> }
 
-pub spec fn Timetable.is_booked(self, scanner: Scanner, second: Int) -> Bool {
+pub spec fn Timetable.has_session(self, scanner: Scanner, second: Int) -> Bool {
   any session in @sessions {
     session.scanner == scanner and session.start <= second < session.end
   }
@@ -23,7 +23,7 @@ pub spec fn Timetable.is_booked(self, scanner: Scanner, second: Int) -> Bool {
 
 // Whether a grant in this second could still be moving in one of the scanner's sessions.
 pub spec fn Timetable.is_closed(self, scanner: Scanner, second: Int) -> Bool {
-  @is_booked(scanner, second) or @is_booked(scanner, second + 1)
+  @has_session(scanner, second) or @has_session(scanner, second + 1)
 }
 
 pub spec fn Timetable.can_carry(self, second: Int, bytes: Int) -> Bool {

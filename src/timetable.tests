@@ -20,8 +20,8 @@ test "a period is exactly what the timetable says of each of its seconds" (
     expect period.rate == (rates.min() else 3)
 
     // A grant may be in use for this second and the next.
-    booked = timetable.sessions.filter(it => it.start <= second + 1 and second < it.end)
-    expect period.busy == BitSet.of(booked.map(it => Size(it.scanner)))
+    overlapping = timetable.sessions.filter(it => it.start <= second + 1 and second < it.end)
+    expect period.busy == BitSet.of(overlapping.map(it => Size(it.scanner)))
   }
 }
 

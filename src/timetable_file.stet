@@ -2,7 +2,7 @@
 //
 //     capacity RATE              the link's usual rate, exactly once
 //     capacity RATE FROM TO      its rate for a while
-//     session SCANNER FROM TO    a booked session
+//     session SCANNER FROM TO    a time when that scanner is in use
 import io
 import settings
 import ./parties { Roster }

@@ -83,7 +83,7 @@ class Relay:
         self.rate = rate
         self.t = int(time.time()) + 4
         self.folder = tempfile.mkdtemp(dir=".")
-        self.book(4)
+        self.put_session_at(4)
         tokens = {"SCANNERS": "ct1:ct1-0123456789abcdef", "ENGINEERS": "ann:ann-0123456789abcdef"}
         flags = ["--listen", "127.0.0.1:0", "--timetable", "timetable"]
         self.process = subprocess.Popen(
@@ -95,7 +95,7 @@ class Relay:
         )
         self.port = int(self.process.stdout.readline().split(b":")[-1])
 
-    def book(self, session_start):
+    def put_session_at(self, session_start):
         with open(f"{self.folder}/new", "w") as file:
             print("capacity", self.rate, file=file)
             print("capacity 0", stamp(0), stamp(self.t), file=file)
@@ -204,8 +204,8 @@ def an_end_that_wont_stop_sending_is_cut(relay, request):
     assert MISSTEPS[request] in [ct1.line(), ct1.line()]
 
 
-def book_a_session_for_now(relay):
-    relay.book(0)
+def add_a_session_for_now(relay):
+    relay.put_session_at(0)
     relay.process.send_signal(signal.SIGHUP)
 
 
@@ -222,7 +222,7 @@ ENDINGS = {
     "bad receipt": lambda relay, stalled, other: stalled.socket.sendall(b"GOT 300000\n"),
     "shutdown": lambda relay, stalled, other: relay.process.terminate(),
     "crash": lambda relay, stalled, other: relay.process.kill(),
-    "session": lambda relay, stalled, other: book_a_session_for_now(relay),
+    "session": lambda relay, stalled, other: add_a_session_for_now(relay),
 }
 AFTER_A_CANCEL = ["shutdown", "crash", "session"]
 
