@@ -2,7 +2,7 @@
 // outlives its connections, so that its ends can dial in again and resume.
 import shared_state { Table, Visitor }
 import ./parties { Name, Scanner }
-import ./protocol { Cause, Notice, Offset, Route, Terms }
+import ./protocol { Cause, Notice, Offset, Route, Standing, Terms }
 import ./schedules { Schedule }
 import ./seconds { Second }
 import ./spans { Job, Shares }
@@ -14,8 +14,6 @@ pub const max_bookings = 50  // of those, by one party
 pub const max_remembered_arrivals = 1_000
 pub const max_remembered_cancels = 1_000
 const max_earlier_deadlines = 9  // so that a cancel covers ten
-
-pub type Standing = promised | lost(Cause)
 
 pub data Transfer {
   job: Job,

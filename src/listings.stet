@@ -39,16 +39,15 @@ fn Relay.entry_for(self, route: Route) -> Entry {
 
   transfer = @ledger.transfers.get(route) else {
     terms = waiter?.terms else panic("a listed route is open or has a waiting end")
-    return Entry { route, terms, start: none, confirmed: 0, dialed, status: :waiting }
+    return Entry { route, terms, start: none, confirmed: 0, dialed, standing: none }
   }
 
-  status: Status = if transfer.standing is :lost(cause) { :lost(cause) } else { :promised }
   Entry {
     route,
     terms: transfer.terms(),
     start: transfer.booked_start(),
     confirmed: transfer.confirmed,
     dialed,
-    status,
+    standing: transfer.standing,
   }
 }

@@ -129,6 +129,9 @@ pub type Problem =
 // Why a promise was lost.
 pub type Cause = stalled | timetable | outage
 
+// Whether an open transfer still has its promise.
+pub type Standing = promised | lost(Cause)
+
 pub type Notice =
   | waiting
   | promised(deadline: Second)
@@ -158,24 +161,27 @@ pub table Dialed | word: Str {
   both           | "both"
 }
 
-pub type Status = waiting | promised | lost(Cause)
-
-// One line of the answer to LIST. `start` is none unless the transfer was booked.
+// One line of the answer to LIST.
 pub data Entry {
   route: Route,
   terms: Terms,
-  start: Second?,
+  start: Second?,  // none unless it was booked
   confirmed: Offset,
   dialed: Dialed,
-  status: Status,
+  standing: Standing?,  // none if it isn't open, and only has an end waiting
 }
 
 fn Entry.line(self) -> Text {
   Route { sender, receiver, name } = @route
   start: Text = if @start is some(second) { seconds.format(second) } else { "-" }
   terms = "{@terms.size} {start} {seconds.format(@terms.deadline)}"
-  status: Text = if @status is :lost(cause) { "lost {cause}" } else { "{@status}" }
-  "TRANSFER {sender} {receiver} {name} {terms} {@confirmed} {@dialed.word} {status}\n"
+  standing: Text = match @standing {
+    some(:promised) => "promised"
+    some(:lost(cause)) => "lost {cause}"
+    none => "waiting"
+  }
+
+  "TRANSFER {sender} {receiver} {name} {terms} {@confirmed} {@dialed.word} {standing}\n"
 }
 
 pub fn listing(entries: [Entry]) -> Text { entries.map(entry => entry.line()).join("") + "END\n" }

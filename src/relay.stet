@@ -4,11 +4,11 @@ part listings, pacing, snapshots, proofs/relay
 
 import shared_state { SharedState, Table, Tx, Visitor }
 import tasks
-import ./ledgers { Cancels, Ledger, Standing, Transfer }
+import ./ledgers { Cancels, Ledger, Transfer }
 import ./parties { Name, Roster, Scanner }
 import ./pipes { Ask, Chunk, Debt, Pipe }
 import ./protocol {
-  Booking, Cause, Dialed, Entry, Move, Notice, Offset, Request, Route, Status, Terms,
+  Booking, Cause, Dialed, Entry, Move, Notice, Offset, Request, Route, Standing, Terms,
 }
 import ./schedules
 import ./seconds { Second, turnaround }
