@@ -43,9 +43,12 @@ pub fn Transfer.notice(self) -> Notice {
   }
 }
 
-// A transfer that has finished. Serial numbers rise in that order.
+// These rise in the order in which transfers finish.
+pub type ArrivalNumber = Int
+
+// A transfer that has finished.
 pub data Arrival {
-  serial: Int,
+  number: ArrivalNumber,
   first_snapshot: Int = 0,  // An earlier snapshot would miss it.
 }
 
@@ -63,6 +66,7 @@ pub type Ledger {
   pub readonly cancels: Frozen<Cancels>,
   pub readonly on_trial: Set<Job> = Set(),  // These have been cut, and haven't kept up since.
   last_serial: Int = 0,
+  last_arrival: ArrivalNumber = 0,
 }
   // **Standing.** A transfer stands as promised exactly when the schedule holds time for it.
   claim every route: Route {
@@ -153,7 +157,7 @@ pub spec fn keeps_arrival(after: Arrivals, before: Arrivals, key: (Route, Terms)
   was = before.get(key) else return true
   after.has(key)
     or (before.size() >= max_remembered_arrivals and every other: (Route, Terms) {
-      if before.get(other) is some(arrival) { was.serial <= arrival.serial }
+      if before.get(other) is some(arrival) { was.number <= arrival.number }
     })
 }
 
@@ -331,12 +335,12 @@ pub fn Ledger.restore(edit self, route: Route, take transfer: Transfer, need: Si
 }
 
 // Call this once the open transfers have been restored.
-pub fn Ledger.restore_arrival(edit self, route: Route, terms: Terms, serial: Int) {
+pub fn Ledger.restore_arrival(edit self, route: Route, terms: Terms, number: ArrivalNumber) {
   require @transfers.get(route)?.terms() != terms
   claim identical(@schedule, old @schedule) and identical(@transfers, old @transfers)
 
-  @last_serial = max(@last_serial, serial)
-  @arrived.put((route, terms), Arrival { serial })
+  @last_arrival = max(@last_arrival, number)
+  @arrived.put((route, terms), Arrival { number })
 }
 
 // The receiver has the transfer's first `total` bytes, and there are more to come.
@@ -400,13 +404,12 @@ pub fn Ledger.finish(edit self, route: Route, terms: Terms, first_snapshot: Int)
   if @transfers.has(route) { @forget(route) }
   if @arrived.size() >= max_remembered_arrivals {
     keys = tables.keys(@arrived)
-    oldest = keys.min_by(key => @arrived.at(key).serial) else panic("the limit isn't zero")
+    oldest = keys.min_by(key => @arrived.at(key).number) else panic("the limit isn't zero")
     @arrived.remove(oldest)
   }
 
-  // A new serial puts it after those that finished before it, whenever they were accepted.
-  @last_serial += 1
-  @arrived.put((route, terms), Arrival { serial: @last_serial, first_snapshot })
+  @last_arrival += 1
+  @arrived.put((route, terms), Arrival { number: @last_arrival, first_snapshot })
 }
 
 pub fn Ledger.forget(edit self, route: Route) {

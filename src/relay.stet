@@ -4,7 +4,7 @@ part listings, pacing, snapshots, proofs/relay
 
 import shared_state { SharedState, Table, Tx, Visitor }
 import tasks
-import ./ledgers { Cancels, Ledger, Transfer }
+import ./ledgers { ArrivalNumber, Cancels, Ledger, Transfer }
 import ./parties { Name, Roster, Scanner }
 import ./pipes { Ask, Chunk, Debt, Pipe }
 import ./protocol {

@@ -20,7 +20,7 @@ pub data Snapshot {
   number: Int,
   next_second: Second = 0,  // the first that hadn't been granted
   records: Map<Route, Record>,
-  arrivals: Map<(Route, Terms), Int> = Map(),  // each with its serial
+  arrivals: Map<(Route, Terms), ArrivalNumber> = Map(),
   cancels: Frozen<Cancels>,
 }
 
@@ -64,12 +64,12 @@ pub fn Relay.first_snapshot_of_arrival(self, route: Route, terms: Terms) -> Int?
 pub fn Relay.snapshot(edit self, is_last: Bool = false) -> Snapshot {
   schedule = @ledger.schedule
   next_grants = if is_last { Shares.new() } else { schedule.plan.peek_second() }
-  var records = Map<Route, Record>(), arrivals = Map<(Route, Terms), Int>()
+  var records = Map<Route, Record>(), arrivals = Map<(Route, Terms), ArrivalNumber>()
   for route in @ledger.transfers.keys() {
     records[route] = Record.of(@ledger.transfers.at(route), schedule.needs, next_grants)
   }
 
-  for key in @ledger.arrived.keys() { arrivals[key] = @ledger.arrived.at(key).serial }
+  for key in @ledger.arrived.keys() { arrivals[key] = @ledger.arrived.at(key).number }
   @last_snapshot += 1
   Snapshot {
     number: @last_snapshot,
@@ -105,7 +105,7 @@ pub fn Relay.restore(
     }
   }
 
-  for (route, terms), serial in arrivals { ledger.restore_arrival(route, terms, serial) }
+  for (route, terms), number in arrivals { ledger.restore_arrival(route, terms, number) }
 
   // If there isn't time for all, it goes first to those with the least unconfirmed. The unsaved
   // second may have been taken from one of them, to make up for another's stall.

@@ -4,8 +4,8 @@ import ./parties { Scanner }
 import ./seconds { Second, turnaround }
 import ./timetable { Period }
 
-// What the planner knows of a transfer. Serial numbers rise in the order of acceptance. It can't be
-// granted anything before the second `start`.
+// What the planner knows of a transfer. Serials rise in the order in which promises are made, so a
+// booking that's moved becomes a new job. It can't be granted anything before the second `start`.
 pub data Job { serial: Int, scanner: Scanner, start: Second = 0, deadline: Second }
 
 // The job's grants have to come before this second, to be confirmed by its deadline.
