@@ -1,4 +1,6 @@
 // The promises that the relay has made, and the plan that keeps them.
+part proofs/schedules
+
 import ./bottlenecks { supply }
 import ./plans { Plan }
 import ./seconds { Second, turnaround }
@@ -88,7 +90,7 @@ pub fn Schedule.admit(edit self, job: Job, bytes: Size) -> Bool {
   claim result or @has_no_time_for(job, bytes)
 
   var draft = @plan
-  if not plan_in_full(edit draft, job, bytes, proof_only(@needs)) { return false }
+  if not plan_beside_others(edit draft, job, bytes, proof_only(@needs)) { return false }
   @plan = draft
   @needs.add(job, bytes)
   @promised.add(job)
@@ -124,7 +126,7 @@ pub fn Schedule.set_need(edit self, job: Job, bytes: Size) {
 
   if bytes < before { @plan.release(job) }
   missing: Size = if bytes < before { bytes } else { bytes - before }
-  if not plan_in_full(edit @plan, job, missing, proof_only(old @needs)) {
+  if not plan_beside_others(edit @plan, job, missing, proof_only(old @needs)) {
     withdraw(edit @plan, edit @promised, job)
   }
 }
@@ -158,52 +160,86 @@ pub fn Schedule.replan(
   @needs.add_all(returned)
 
   // Planning afresh can take seconds, which are an outage. So after one, the plan is only mended.
-  var missing = returned
-  if timetable == @plan.timetable and start >= @plan.start() {
-    missing.add_all(@plan.skip_to(start))
+  can_mend = timetable == @plan.timetable and start >= @plan.start()
+  missing = if can_mend {
+    mend(edit @plan, start, returned)
   } else {
-    @plan = Plan(timetable, start)
-    missing = copy @needs
+    start_afresh(edit @plan, timetable, start, @needs)
   }
 
+  plan_oldest_first(edit @plan, edit @promised, missing, @needs)
+}
+
+// Keeps all that's planned from `start` on. Returns the bytes that this leaves without time: those
+// that were planned before then, and those that were `returned`.
+fn mend(edit plan: Plan, start: Second, returned: Shares) -> Shares {
+  var missing = returned
+  missing.add_all(plan.skip_to(start))
+  missing
+}
+
+// Empties the plan. Returns the bytes that this leaves without time, which is all of them.
+fn start_afresh(
+  edit plan: Plan,
+  take timetable: Frozen<Timetable>,
+  start: Second,
+  needs: Shares,
+) -> Shares {
+  plan = Plan(timetable, start)
+  needs
+}
+
+// Finds time for the bytes that are `missing` from the plan, for each promised job in turn. A job
+// whose turn has come is either `kept`, with all of its bytes planned, or is no longer `promised`.
+// The rest are still promised, but may be short until their own turns.
+fn plan_oldest_first(
+  edit plan: Plan,
+  edit promised: Set<Job>,
+  take missing: Shares,
+  needs: Shares,
+) {
+  proved require is_short_by(plan, missing, promised, Set(), needs)
+  claim plan.start() == (old plan).start() and identical(plan.timetable, (old plan).timetable)
+  claim every job: Job {
+    plan.bytes_for(job) == (if promised.has(job) { needs.of(job) } else { 0 })
+  }
+
+  claim every job in promised { (old promised).has(job) }
+  claim every job in old promised {
+    promised.has(job) or is_crowded_out_by_older(job, promised, needs, plan.timetable, plan.start())
+  }
+
+  spec (timetable, start) = ((old plan).timetable, (old plan).start())
   var kept = Set<Job>()
-  jobs = oldest_first(@promised)
+  jobs = oldest_first(promised)
   for at, job in jobs {
-    invariant identical(@plan.timetable, old timetable) and @plan.start() == start
-    invariant every it: Job { @promised.has(it) == (kept.has(it) or jobs[at..].has(it)) }
-    invariant is_short_by(@plan, missing, @promised, kept, @needs)
+    invariant identical(plan.timetable, timetable) and plan.start() == start
+    invariant every it: Job { promised.has(it) == (kept.has(it) or jobs[at..].has(it)) }
+    invariant is_short_by(plan, missing, promised, kept, needs)
     invariant every it in kept { jobs[..at].has(it) }
     invariant every it in jobs[..at] {
-      kept.has(it) or is_crowded_out_by_older(it, kept, @needs, @plan.timetable, start)
+      kept.has(it) or is_crowded_out_by_older(it, kept, needs, timetable, start)
     }
 
     prove every it in kept { it.serial <= job.serial }
     spec older = kept
-    if plan_next(edit @plan, job, edit missing, proof_only(@promised), kept, @needs) {
+    if plan_ahead_of_newer(edit plan, job, edit missing, proof_only(promised), kept, needs) {
       kept.add(job)
     } else {
-      prove is_crowded_out_by_older(job, older, @needs, @plan.timetable, start)
-      withdraw(edit @plan, edit @promised, job)
+      prove is_crowded_out_by_older(job, older, needs, timetable, start)
+      withdraw(edit plan, edit promised, job)
     }
 
-    prove every it in older { kept.has(it) }
-    prove every it: Job {
-      if is_crowded_out_by_older(it, older, @needs, @plan.timetable, start) {
-        is_crowded_out_by_older(it, kept, @needs, @plan.timetable, start)
-      }
-    }
+    proof more_promises_leave_no_more_room(older, kept, needs, timetable, start)
   }
 
-  prove every it: Job {
-    if is_crowded_out_by_older(it, kept, @needs, @plan.timetable, start) {
-      is_crowded_out_by_older(it, @promised, @needs, @plan.timetable, start)
-    }
-  }
+  proof more_promises_leave_no_more_room(kept, promised, needs, timetable, start)
 }
 
-// Plans all of the job's `missing` bytes, if they fit beside the jobs that are `kept`. Any others
-// that are in its way give up their time, newest first, and their bytes are then missing too.
-fn plan_next(
+// Plans all of the job's `missing` bytes, if they fit beside the older jobs, which are `kept`.
+// Unlike in `plan_beside_others`, newer jobs that are in its way give up their time, newest first,
+// and their bytes are then missing too.
+fn plan_ahead_of_newer(
   edit plan: Plan,
   job: Job,
   edit missing: Shares,
@@ -247,24 +283,6 @@ fn plan_next(
       plan.release(rival)
       missing.add(rival, planned)
       freed += planned
-    }
-  }
-}
-
-// Whether the plan has all that the promised jobs need, but for what's `missing` of those not
-// `kept`.
-spec fn is_short_by(
-  plan: Plan,
-  missing: Shares,
-  promised: Set<Job>,
-  kept: Set<Job>,
-  needs: Shares,
-) -> Bool {
-  every job: Job {
-    if promised.has(job) {
-      plan.bytes_for(job) == needs.of(job) - (if kept.has(job) { 0 } else { missing.of(job) })
-    } else {
-      plan.bytes_for(job) == 0
     }
   }
 }
@@ -528,9 +546,9 @@ fn Schedule.hold_back(edit self, ready: Set<Job>, on_trial: Set<Job>) {
   for job in reverse jobs { _ = @plan.postpone(job, kept_out) }
 }
 
-// Plans `bytes` more for the job. If they can't all fit, it returns false, and the job is left
-// short.
-fn plan_in_full(edit plan: Plan, job: Job, bytes: Size, needs: ProofOnly<Shares>) -> Bool {
+// Plans `bytes` more for the job, and leaves every other job all of its own. If they can't all fit,
+// it returns false, and the job is left short.
+fn plan_beside_others(edit plan: Plan, job: Job, bytes: Size, needs: ProofOnly<Shares>) -> Bool {
   proved require every other: Job {
     other == job or plan.bytes_for(other) == 0 or plan.bytes_for(other) == needs.of(other)
   }
