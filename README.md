@@ -224,7 +224,7 @@ stop that long again.
 ## What's proved
 
 The proofs cover what a running relay decides as requests come, seconds pass and the timetable changes
-(src/relay.stet, src/pacing.stet and all that they use). Below, a *pair* is a transfer's two connected
+(src/relay.stet, its parts and all that they use). Below, a *pair* is a transfer's two connected
 ends, and a *grant* is the bytes that it's given for one second. An *outage* is when the relay misses
 a second, or its clock jumps.
 

@@ -1,6 +1,8 @@
 // The state that all connections share: who is dialed in, and which transfers have been accepted.
 // Nothing here waits. A change runs on a draft, so if it fails, the state stays as it was.
-part listings, pacing, snapshots, proofs/relay
+//
+// This file has the state and its claims, and each part has one kind of change or question.
+part dialing, bookings, moves, cancels, leaving, notices, listings, pacing, snapshots, proofs/relay
 
 import shared_state { SharedState, Table, Tx, Visitor }
 import tasks
@@ -213,590 +215,4 @@ fn Relay.visit_tables(edit self, edit visitor: Visitor) {
   @lines.visit(edit visitor)
 }
 
-// ## Notices
-
-fn Relay.tell(edit self, edit tx: Tx, ids: [EndId], notice: Notice) {
-  // Nobody is told of a promise that the ledger doesn't hold.
-  proved require if notice is :promised(deadline) {
-    every id in ids {
-      @ends.get(id) is some(end)
-        and @ledger.transfers.get(end.request.route) is some(transfer)
-        and transfer.standing is :promised
-        and transfer.terms() == end.request.terms
-        and deadline == end.request.terms.deadline
-    }
-  }
-
-  // Nobody is told that a transfer is done unless that's remembered, for an end that misses it.
-  proved require if notice is :done {
-    every id in ids {
-      @ends.get(id) is some(end) and @ledger.has_arrived(end.request.route, end.request.terms)
-    }
-  }
-
-  claim identical(self, Relay { ..old self, ends: @ends }) and only_notices_differ(@ends, old @ends)
-  claim if ids is [id] and (old @ends).get(id) is some(was) {
-    @ends.get(id)?.notices == was.notices + [notice]
-  }
-
-  for at, id in ids {
-    invariant only_notices_differ(@ends, old @ends)
-    invariant if ids is [only] and (old @ends).get(only) is some(was) {
-      @ends.get(only)?.notices == if at == 0 { was.notices } else { was.notices + [notice] }
-    }
-
-    @ends.at_to_edit(id).notices.push(notice)
-    tx.wake_all(news_for(id))
-  }
-}
-
-// Call this last, with the promises that were `held` before the change. Until then, one that has
-// been withdrawn may be given back.
-fn Relay.report_lost_promises(edit self, edit tx: Tx, held: Set<Job>) {
-  claim identical(self, Relay { ..old self, ends: @ends }) and only_notices_differ(@ends, old @ends)
-
-  for route in @ledger.transfers.keys() {
-    Transfer { job, standing, .. } = copy @ledger.transfers.at(route)
-    if standing is :lost(cause) and held.has(job) {
-      log_loss(edit tx, route, cause)
-      if @lines.get(route) is some(line) { @tell(edit tx, line.ends(), :lost(cause)) }
-    }
-  }
-}
-
-fn log_loss(edit tx: Tx, route: Route, cause: Cause) {
-  tx.log_after_commit("{route} lost its promise: {cause}")
-}
-
-pub fn Relay.has_notices(self, id: EndId) -> Bool { not @ends.at(id).notices.is_empty() }
-
-pub fn Relay.take_notices(edit self, id: EndId) -> List<Notice> {
-  replace(edit @ends.at_to_edit(id).notices, [])
-}
-
-// Has these ends' connections reset at once, with no last line, and puts their transfer on trial.
-fn cut(edit ends: Table<EndId, End>, edit ledger: Ledger, edit tx: Tx, ids: [EndId]) {
-  claim has_cut(ends, old ends, ids) and ledger.differs_only_in_trials(old ledger)
-
-  for at, id in ids {
-    invariant has_cut(ends, old ends, ids[..at]) and ledger.differs_only_in_trials(old ledger)
-
-    edit end = ends.at_to_edit(id)
-    if not end.is_cut { ledger.begin_trial(end.request.route, end.request.terms) }
-    end.is_cut = true
-    tx.wake_all(cut_of(id))
-  }
-}
-
-pub fn Relay.is_cut(self, id: EndId) -> Bool { @ends.at(id).is_cut }
-
-// ## Dialing in
-
 pub fn Relay.is_open(self, route: Route) -> Bool { @ledger.transfers.has(route) }
-
-// Adds an end. `scanner` is whichever party of the route is one.
-pub fn Relay.join(edit self, edit tx: Tx, request: Request, scanner: Scanner) -> EndId {
-  // **Earlier promises.** Whatever becomes of a request, it changes no other transfer.
-  claim @leaves_others_as_in(old self, request.route)
-  claim not (old @ends).has(result) and @ends.get(result)?.request == request
-
-  // **Bookings.** Dialing in before the start costs nothing, unless the receiver's `has` is new.
-  claim if (old @ledger).transfers.get(request.route) is some(was) {
-    (old self).brings_new_offset(request, was.confirmed)
-      or @spares_unstarted(old self, request.route)
-  }
-
-  // **Cancels.** A request for a canceled transfer is told just that, and disturbs nobody.
-  claim if (old @ledger).is_canceled(request.route, request.terms) {
-    @ends.get(result) is some(end)
-      and end.notices == [:error(:canceled)]
-      and identical(self, Relay { ..old self, ends: @ends, last_end: result })
-  }
-
-  // **Arrivals.** An end that asks after one is told DONE, unless it wants the bytes again. That's
-  // the only request that makes the relay forget an arrival before its time.
-  spec wants_it_again = request.role is :receiver(offset) and offset < request.terms.size
-  spec asked = (request.route, request.terms)
-  claim every key: (Route, Terms) {
-    (key == asked and wants_it_again)
-      or ledgers.keeps_arrival(@ledger.arrived, old @ledger.arrived, key)
-  }
-
-  claim if (old @ledger).arrived.has(asked)
-      and not wants_it_again
-      and not (old @ledger).cancels.has(asked) {
-    @ends.get(result)?.notices.last() == :done
-      and identical(@ledger, old @ledger)
-      and identical(@lines, old @lines)
-  }
-
-  @last_end += 1
-  id = @last_end
-  @ends.put(id, End { request, scanner })
-
-  route = request.route
-  if @ledger.is_canceled(route, request.terms) {
-    @tell(edit tx, [id], :error(:canceled))
-    return id
-  }
-
-  wants_bytes = request.role is :receiver(has) and has < request.terms.size
-  if @ledger.has_arrived(route, request.terms) and not wants_bytes {
-    // Its partner may have been waiting since before a booking that had nothing to move.
-    if @waiting.get(route) is some(other) and @ends.at(other).request.terms == request.terms {
-      @waiting.remove(route)
-      @tell(edit tx, [other], :done)
-    }
-
-    @tell(edit tx, [id], :done)
-    return id
-  }
-
-  if @terms_in_the_way_of(request) is some(theirs) {
-    @tell(edit tx, [id], :error(:mismatch(theirs)))
-    return id
-  }
-
-  if wants_bytes { @ledger.forget_arrival(route, request.terms) }
-
-  // An end's old connection may be dead without anyone knowing, so the new one takes over.
-  is_sender = request.role is :sender
-  if @lines.get(route) is some(line) {
-    @tell(edit tx, [if is_sender { line.sender } else { line.receiver }], :error(:replaced))
-    @hang_up(edit tx, route)
-  }
-
-  if @waiting.get(route) is some(other) {
-    if (@ends.at(other).request.role is :sender) == is_sender {
-      @tell(edit tx, [other], :error(:replaced))
-    } else {
-      @waiting.remove(route)
-      (sender, receiver) = if is_sender { (id, other) } else { (other, id) }
-      prove wants_bytes or identical(@ledger.arrived, old @ledger.arrived)
-      @connect(edit tx, sender, receiver, scanner)
-      return id
-    }
-  }
-
-  @waiting.put(route, id)
-  @tell(edit tx, [id], :waiting)
-  id
-}
-
-// Returns the terms of that name's open transfer, or of a waiting partner, if they're different.
-fn Relay.terms_in_the_way_of(self, request: Request) -> Terms? {
-  if @ledger.transfers.get(request.route) is some(transfer) and transfer.terms() != request.terms {
-    return transfer.terms()
-  }
-
-  theirs = @ends.at(try @waiting.get(request.route)).request
-  is_partner = (theirs.role is :sender) != (request.role is :sender)
-  if is_partner and theirs.terms != request.terms { theirs.terms } else { none }
-}
-
-// Whether this end, or one that's waiting for it, is a receiver whose `has` isn't `confirmed`.
-spec fn Relay.brings_new_offset(self, request: Request, confirmed: Offset) -> Bool {
-  (request.role is :receiver(has) and has != confirmed)
-    or (@waiting.get(request.route) is some(id)
-      and @ends.get(id)?.request.role is some(:receiver(theirs))
-      and theirs != confirmed)
-}
-
-// Starts or resumes the transfer that two ends agree on, or tells them why not.
-fn Relay.connect(edit self, edit tx: Tx, sender: EndId, receiver: EndId, scanner: Scanner) {
-  proved require @ends.get(receiver) is some(theirs)
-    and @ends.get(sender) is some(mine)
-    and is_seated(@ends, sender, theirs.request.route)
-    and is_seated(@ends, receiver, theirs.request.route)
-    and mine.request.role is :sender
-    and mine.request.terms == theirs.request.terms
-    and not @lines.has(theirs.request.route)
-    and not @waiting.has(theirs.request.route)
-    and not @ledger.is_canceled(theirs.request.route, theirs.request.terms)
-    and not @ledger.has_arrived(theirs.request.route, theirs.request.terms)
-    and if @ledger.transfers.get(theirs.request.route) is some(transfer) {
-      transfer.terms() == theirs.request.terms
-    }
-
-  spec asked = (old @ends).at(receiver).request
-  claim @leaves_others_as_in(old self, asked.route) and only_notices_differ(@ends, old @ends)
-  claim @ledger.keeps_the_losses_of(old @ledger) and @ledger.keeps_the_bookings_of(old @ledger)
-  claim if asked.role == :receiver(asked.terms.size) {
-    @ledger.keeps_the_arrivals_of(old @ledger)
-  } else {
-    identical(@ledger.arrived, old @ledger.arrived)
-  }
-
-  claim if (old @ledger).transfers.get(asked.route) is some(was)
-      and asked.role == :receiver(was.confirmed) {
-    @ledger.transfers.get(asked.route) == was
-  }
-
-  // The bytes resume from what the receiver says that it has.
-  claim if @lines.get(asked.route) is some(line) {
-    asked.role is :receiver(offset) and line.pipe.origin == offset and line.pipe.granted == offset
-  }
-
-  both = [sender, receiver]
-  Request { route, terms, role } = copy @ends.at(receiver).request
-  :receiver(has) = role else panic("the two ends have different roles")
-  if has == terms.size {
-    @ledger.finish(route, terms, @last_snapshot + 1)
-    return @tell(edit tx, both, :done)
-  }
-
-  needs_more_time = has < (@ledger.transfers.get(route)?.confirmed else terms.size)
-  if @ledger.transfers.has(route) {
-    @ledger.confirm(route, has)
-    if @ledger.rewind(route, :stalled) { log_loss(edit tx, route, :stalled) }
-  } else if @ledger.admit(route, terms, has, scanner) is some(refusal) {
-    return @tell(edit tx, both, refusal)
-  }
-
-  if needs_more_time { @ledger.set_first_snapshot(route, @last_snapshot + 1) }
-  @lines.put(route, Line { sender, receiver, pipe: Pipe(has) })
-  @tell(edit tx, both, @ledger.transfers.at(route).notice())
-}
-
-// ## Booking ahead
-
-// Opens a transfer without its ends, or says how it stands or why not. The caller has to save a
-// promise or an arrival before it passes that on.
-pub fn Relay.book(edit self, booking: Booking, scanner: Scanner) -> Notice {
-  // **Earlier promises.** It changes no other transfer, and disturbs no end.
-  claim @leaves_others_as_in(old self, booking.route)
-  claim identical(self, Relay { ..old self, ledger: @ledger })
-
-  // **Repeats.** If a transfer of that name is open, or this one has ended, nothing changes.
-  claim if (old self).is_open(booking.route) { identical(self, old self) }
-  claim if (old @ledger).is_canceled(booking.route, booking.terms) {
-    result == :error(:canceled) and identical(self, old self)
-  } else if (old @ledger).has_arrived(booking.route, booking.terms) {
-    result == :done and identical(self, old self)
-  }
-
-  // **Answers.** Each one is true of the transfer that was asked for.
-  claim match result {
-    :promised(deadline) => deadline == booking.terms.deadline and @holds(booking, :promised)
-    :lost(cause) => @holds(booking, :lost(cause))
-    :done => @ledger.has_arrived(booking.route, booking.terms)
-      and (booking.terms.size == 0 or identical(self, old self))
-    :refused(_) => not @is_open(booking.route) and any serial: Int {
-      @ledger.schedule.has_no_time_for(
-        Job { serial, scanner, start: booking.start, deadline: booking.terms.deadline },
-        booking.terms.size,
-      )
-    }
-    :error(_) => @is_open(booking.route) == (old self).is_open(booking.route)
-    :waiting => false
-  }
-
-  Booking { route, terms, start, party } = booking
-  if @ledger.is_canceled(route, terms) { return :error(:canceled) }
-  if @ledger.has_arrived(route, terms) { return :done }
-  if @ledger.transfers.get(route) is some(transfer) {
-    is_repeat = transfer.terms() == terms and transfer.booked_start() == start
-    return if is_repeat { transfer.notice() } else { :error(:mismatch(transfer.terms())) }
-  }
-
-  if @waiting.get(route) is some(id) {
-    theirs = @ends.at(id).request.terms
-    if theirs != terms { return :error(:mismatch(theirs)) }
-  }
-
-  if terms.size == 0 {
-    @ledger.finish(route, terms, @last_snapshot + 1)
-    return :done
-  }
-
-  if @ledger.count_bookings(party) >= ledgers.max_bookings { return :error(:full) }
-  if @ledger.admit(route, terms, 0, scanner, start, party) is some(refusal) { return refusal }
-  @ledger.set_first_snapshot(route, @last_snapshot + 1)
-  :promised(terms.deadline)
-}
-
-spec fn Relay.holds(self, booking: Booking, standing: Standing) -> Bool {
-  @ledger.transfers.get(booking.route) is some(transfer)
-    and transfer.terms() == booking.terms
-    and transfer.job.start == booking.start
-    and transfer.standing == standing
-}
-
-// Gives a booking new times, or says why not. The caller has to save a promise before it passes
-// that on.
-pub fn Relay.move(edit self, edit tx: Tx, request: Move, now: Second) -> Notice {
-  spec its_route = request.route
-
-  // **Earlier promises.** It changes no other transfer, and cuts nobody.
-  claim @leaves_others_as_in(old self, its_route) and every id: EndId {
-    if (old @ends).get(id) is some(before) { @ends.get(id)?.is_cut == before.is_cut }
-  }
-
-  // **Refusals.** Unless it's promised, nothing changes at all.
-  claim result is :promised(_) or identical(self, old self)
-
-  // **Answers.** Each is given just when it's true of the booking.
-  claim if (old @ledger).transfers.get(its_route) is some(before) and before.booked_by is not none {
-    new_terms = Terms { size: before.size, deadline: request.deadline }
-    new_job = Job { ..before.job, start: request.start, deadline: request.deadline }
-    if before.job.start <= now or before.job.start < old @ledger.schedule.plan.start() {
-      result == :error(:started)
-    } else if (old @ledger).is_canceled(its_route, new_terms) {
-      result == :error(:canceled)
-    } else if (old @ledger).has_arrived(its_route, new_terms) {
-      result == :error(:mismatch(before.terms()))
-    } else if result is :refused(_) {
-      any serial: Int {
-        @ledger.schedule.has_no_time_to_move(before.job, Job { ..new_job, serial })
-      }
-    } else {
-      result == :promised(request.deadline) and @has_moved(before, request)
-    }
-  } else {
-    result == :error(:unknown)
-  }
-
-  // **Repeats.** Nor does anything change if it's already promised with those times.
-  claim if (old self).stands_promised_as(request) { identical(self, old self) }
-
-  // **Ends.** They stay dialed in just if the deadline is the same.
-  claim if @ledger.transfers.get(its_route)?.terms()
-      == (old @ledger).transfers.get(its_route)?.terms() {
-    identical(@lines, old @lines) and identical(@waiting, old @waiting)
-  } else {
-    not @lines.has(its_route) and not @waiting.has(its_route)
-  }
-
-  Move { route, start, deadline } = request
-  was = copy (@ledger.transfers.get(route) else return :error(:unknown))
-  old_start = was.booked_start() else return :error(:unknown)
-
-  // The plan is ahead of the clock if that has just been set back.
-  if old_start <= now or old_start < @ledger.schedule.plan.start() { return :error(:started) }
-
-  has_same_deadline = deadline == was.job.deadline
-  if was.standing is :promised and start == old_start and has_same_deadline { return was.notice() }
-
-  terms = Terms { size: was.size, deadline }
-  if @ledger.is_canceled(route, terms) { return :error(:canceled) }
-  if @ledger.has_arrived(route, terms) { return :error(:mismatch(was.terms())) }
-
-  dialed_in = @ends_on(route)
-  if @ledger.move(route, start, deadline) is some(refusal) { return refusal }
-  @ledger.set_first_snapshot(route, @last_snapshot + 1)
-
-  if not has_same_deadline {
-    @waiting.remove(route)
-    remove_line(edit @lines, edit @ends, route)
-    @tell(edit tx, dialed_in, :error(:mismatch(terms)))
-  } else if was.standing is :lost(_) and @lines.has(route) {
-    @tell(edit tx, dialed_in, :promised(deadline))
-  }
-
-  :promised(deadline)
-}
-
-spec fn Relay.stands_promised_as(self, request: Move) -> Bool {
-  @ledger.transfers.get(request.route) is some(transfer)
-    and transfer.standing is :promised
-    and transfer.job.start == request.start
-    and transfer.job.deadline == request.deadline
-}
-
-// Whether it's promised with the new times, and is otherwise the transfer that it was.
-spec fn Relay.has_moved(self, was: Transfer, request: Move) -> Bool {
-  @stands_promised_as(request)
-    and @ledger.transfers.get(request.route) is some(transfer)
-    and transfer.job.scanner == was.job.scanner
-    and transfer.size == was.size
-    and transfer.confirmed == was.confirmed
-    and transfer.booked_by == was.booked_by
-}
-
-fn Relay.ends_on(self, route: Route) -> List<EndId> {
-  if @lines.get(route) is some(line) { return [line.sender, line.receiver] }
-  if @waiting.get(route) is some(id) { [id] } else { [] }
-}
-
-// Whether this request is for a booked transfer, and leaves it needing just what's planned for it.
-pub fn Relay.takes_up_booking_as_planned(self, request: Request) -> Bool {
-  Transfer { job, size, confirmed, booked_by, .. } =
-    @ledger.transfers.get(request.route) else return false
-  if booked_by is none or @ledger.schedule.needs.of(job) != size - confirmed { return false }
-  if request.role is :receiver(has) { return has == confirmed }
-
-  other = @waiting.get(request.route) else return true
-  if @ends.at(other).request.role is :receiver(has) { has == confirmed } else { true }
-}
-
-// ## Leaving
-
-// Takes an end out of its transfer, though it's still connected.
-pub fn Relay.step_out(edit self, edit tx: Tx, id: EndId) {
-  spec its_route = (old @ends).at(id).request.route
-  claim @leaves_others_as_in(old self, its_route) and has_the_ends_of(@ends, old @ends)
-  claim @waiting.get(its_route) != id and @spares_unstarted(old self, its_route)
-  claim if @lines.get(its_route) is some(line) { line.sender != id and line.receiver != id }
-
-  claim if (old @lines).get(its_route) is some(line) and line.ends().has(id) {
-    @ends.get(id) is some(end) and not end.is_cut and end.debt.is_paid() != line.has_in_flight(id)
-  } else {
-    identical(@ends, old @ends)
-  }
-
-  route = @ends.at(id).request.route
-  if @waiting.get(route) == id { @waiting.remove(route) }
-  if @route_of(id) is not none { @hang_up(edit tx, route) }
-}
-
-// Forgets an end, and returns whether its connection has to be reset. It's safe to repeat.
-pub fn Relay.leave(edit self, edit tx: Tx, id: EndId) -> ignorable Bool {
-  claim not @ends.has(id)
-  claim if (old @ends).get(id) is some(end) {
-    @leaves_others_as_in(old self, end.request.route)
-      and @spares_unstarted(old self, end.request.route)
-  } else {
-    identical(self, old self)
-  }
-
-  // **Cuts.** An end that was cut, or that leaves with bytes in flight, is reset.
-  claim if (old @ends).get(id) is some(end) {
-    result
-      == (end.is_cut
-        or not end.debt.is_paid()
-        or ((old @lines).get(end.request.route) is some(line) and line.has_in_flight(id)))
-  }
-
-  if not @ends.has(id) { return false }
-  @step_out(edit tx, id)
-  if @is_in_debt(id) { cut(edit @ends, edit @ledger, edit tx, [id]) }
-  needs_reset = @is_cut(id)
-  @ends.remove(id)
-  needs_reset
-}
-
-// Ends a line, and plans again for whatever it had been granted but hadn't confirmed.
-fn Relay.hang_up(edit self, edit tx: Tx, route: Route) {
-  claim @leaves_others_as_in(old self, route) and has_the_ends_of(@ends, old @ends)
-  claim not @lines.has(route) and identical(@waiting, old @waiting) and @last_end == old @last_end
-  claim @ledger.transfers.get(route)?.terms() == (old @ledger).transfers.get(route)?.terms()
-  claim @ledger.keeps_the_losses_of(old @ledger) and @ledger.keeps_the_bookings_of(old @ledger)
-  claim @spares_unstarted(old self, route)
-  claim every id: EndId {
-    if is_seated(old @ends, id, route) and not (old @lines).at(route).ends().has(id) {
-      is_seated(@ends, id, route)
-    }
-  }
-
-  claim if (old @lines).get(route) is some(line) {
-    has_left_its_debts(@ends, line) and every id in line.ends() {
-      @ends.get(id) is some(end) and not end.is_cut and end.debt.is_paid() != line.has_in_flight(id)
-    }
-  }
-
-  both = @lines.at(route).ends()
-  remove_line(edit @lines, edit @ends, route)
-  prove every id: EndId {
-    if (old @ends).get(id) is some(end) and end.request.route != route {
-      identical(@ends.get(id), some(end))
-    }
-  }
-
-  prove are_matched(@lines, @waiting, @ends)
-  if @ledger.rewind(route, :stalled) {
-    log_loss(edit tx, route, :stalled)
-    @tell(edit tx, both, :lost(:stalled))
-  }
-
-  @tell(edit tx, both, :error(:peer_left))
-}
-
-fn remove_line(edit lines: Table<Route, Line>, edit ends: Table<EndId, End>, route: Route) {
-  claim not lines.has(route) and every other: Route {
-    other == route or identical(lines.get(other), (old lines).get(other))
-  }
-
-  claim every id: EndId {
-    if (old lines).get(route) is some(line) and (id == line.sender or id == line.receiver) {
-      (old ends).get(id) is some(was)
-        and ends.get(id) is some(end)
-        and identical(end, End { ..was, debt: end.debt })
-    } else {
-      identical(ends.get(id), (old ends).get(id))
-    }
-  }
-
-  claim if (old lines).get(route) is some(line) and line.sender != line.receiver {
-    ends.get(line.sender) is some(sender)
-      and sender.debt.is_for(line.pipe, line.pipe.taken_in(), line.pipe.requested)
-      and ends.get(line.receiver) is some(receiver)
-      and receiver.debt.is_for(line.pipe, line.pipe.confirmed, line.pipe.forwarded)
-  }
-
-  line = lines.get(route) else return
-  ends.at_to_edit(line.sender).debt = line.pipe.senders_debt()
-  ends.at_to_edit(line.receiver).debt = line.pipe.receivers_debt()
-  lines.remove(route)
-}
-
-pub fn Relay.is_in_debt(self, id: EndId) -> Bool { not @ends.at(id).debt.seconds().is_empty() }
-
-// ## Ending a transfer
-
-// Returns false if there's no such transfer.
-pub fn Relay.cancel(edit self, edit tx: Tx, route: Route) -> Bool {
-  claim @leaves_others_as_in(old self, route) and has_the_ends_of(@ends, old @ends)
-  claim result == (old @ledger).transfers.has(route)
-    and not @ledger.transfers.has(route)
-    and not @lines.has(route)
-  claim if (old @ledger).transfers.get(route) is some(transfer) {
-    ledgers.adds_cancel(@ledger.cancels, old @ledger.cancels, route, transfer)
-  } else {
-    identical(self, old self)
-  }
-
-  canceled = copy (@ledger.transfers.get(route) else return false)
-  @drop_transfer(edit tx, route)
-  @ledger.remember_cancel(route, canceled)
-  true
-}
-
-// Forgets an open transfer, and sends its ends away.
-fn Relay.drop_transfer(edit self, edit tx: Tx, route: Route) {
-  claim @leaves_others_as_in(old self, route) and has_the_ends_of(@ends, old @ends)
-  claim not @ledger.transfers.has(route) and not @lines.has(route)
-  claim if (old @lines).get(route) is some(line) { has_left_its_debts(@ends, line) }
-
-  if @waiting.get(route) is some(id) { @tell(edit tx, [id], :error(:canceled)) }
-  if @lines.get(route) is some(line) { @tell(edit tx, line.ends(), :error(:canceled)) }
-
-  @waiting.remove(route)
-  remove_line(edit @lines, edit @ends, route)
-  @ledger.forget(route)
-}
-
-// Without this, transfers whose ends never come back would use up all the places.
-fn Relay.drop_abandoned(edit self, edit tx: Tx, now: Second) {
-  claim @ledger.has_the_time_of(old @ledger) and has_the_ends_of(@ends, old @ends)
-  claim every route: Route {
-    identical(@lines.get(route), (old @lines).get(route))
-      and (@ledger.transfers.get(route) == (old @ledger).transfers.get(route)
-        or ((old self).is_abandoned(route, now) and not @ledger.transfers.has(route)))
-  }
-
-  abandoned = tables.keys_where(@ledger.transfers, (route, transfer) => {
-    now >= transfer.job.deadline + abandoned_after and not @lines.has(route)
-  })
-
-  for route in abandoned {
-    invariant @ledger.has_the_time_of(old @ledger) and has_the_ends_of(@ends, old @ends)
-    invariant every it: Route {
-      identical(@lines.get(it), (old @lines).get(it))
-        and (@ledger.transfers.get(it) == (old @ledger).transfers.get(it)
-          or (abandoned.has(it) and not @ledger.transfers.has(it)))
-    }
-
-    tx.log_after_commit("{route} was abandoned")
-    @drop_transfer(edit tx, route)
-  }
-}
