@@ -41,53 +41,31 @@ pub fn Relay.join(edit self, edit tx: Tx, request: Request, scanner: Scanner) ->
   id = @last_end
   @ends.put(id, End { request, scanner })
 
-  route = request.route
-  if @ledger.is_canceled(route, request.terms) {
-    @tell(edit tx, [id], :error(:canceled))
+  if @answer_without_partner(request) is some(answer) {
+    if answer is :done { @release_waiting_end(edit tx, request.route, request.terms) }
+    @tell(edit tx, [id], answer)
     return id
   }
 
-  wants_bytes = request.role is :receiver(has) and has < request.terms.size
-  if @ledger.has_arrived(route, request.terms) and not wants_bytes {
-    // Its partner may have been waiting since before a booking that had nothing to move.
-    if @waiting.get(route) is some(other) and @ends.at(other).request.terms == request.terms {
-      @waiting.remove(route)
-      @tell(edit tx, [other], :done)
-    }
-
-    @tell(edit tx, [id], :done)
-    return id
-  }
-
-  if @terms_in_the_way_of(request) is some(theirs) {
-    @tell(edit tx, [id], :error(:mismatch(theirs)))
-    return id
-  }
-
-  if wants_bytes { @ledger.forget_arrival(route, request.terms) }
-
-  // An end's old connection may be dead without anyone knowing, so the new one takes over.
-  is_sender = request.role is :sender
-  if @lines.get(route) is some(line) {
-    @tell(edit tx, [if is_sender { line.sender } else { line.receiver }], :error(:replaced))
-    @hang_up(edit tx, route)
-  }
-
-  if @waiting.get(route) is some(other) {
-    if (@ends.at(other).request.role is :sender) == is_sender {
-      @tell(edit tx, [other], :error(:replaced))
-    } else {
-      @waiting.remove(route)
-      (sender, receiver) = if is_sender { (id, other) } else { (other, id) }
-      prove wants_bytes or identical(@ledger.arrived, old @ledger.arrived)
-      @connect(edit tx, sender, receiver, scanner)
-      return id
-    }
-  }
-
-  @waiting.put(route, id)
-  @tell(edit tx, [id], :waiting)
+  if wants_bytes(request) { @ledger.forget_arrival(request.route, request.terms) }
+  @replace_old_connection(edit tx, request)
+  @pair_or_wait(edit tx, id, scanner)
   id
+}
+
+fn wants_bytes(request: Request) -> Bool {
+  request.role is :receiver(has) and has < request.terms.size
+}
+
+fn have_same_role(first: Request, second: Request) -> Bool {
+  (first.role is :sender) == (second.role is :sender)
+}
+
+// Returns what an end is told at once, if a cancel, an arrival or other terms settle its request.
+fn Relay.answer_without_partner(self, request: Request) -> Notice? {
+  if @ledger.is_canceled(request.route, request.terms) { return :error(:canceled) }
+  if @ledger.has_arrived(request.route, request.terms) and not wants_bytes(request) { return :done }
+  :error(:mismatch(try @terms_in_the_way_of(request)))
 }
 
 // Returns the terms of that name's open transfer, or of a waiting partner, if they're different.
@@ -97,8 +75,86 @@ fn Relay.terms_in_the_way_of(self, request: Request) -> Terms? {
   }
 
   theirs = @ends.at(try @waiting.get(request.route)).request
-  is_partner = (theirs.role is :sender) != (request.role is :sender)
+  is_partner = not have_same_role(theirs, request)
   if is_partner and theirs.terms != request.terms { theirs.terms } else { none }
+}
+
+// An end can be waiting for a transfer that has arrived, if it has been waiting since before a
+// booking that had nothing to move.
+fn Relay.release_waiting_end(edit self, edit tx: Tx, route: Route, terms: Terms) {
+  proved require @ledger.has_arrived(route, terms)
+  claim identical(self, Relay { ..old self, ends: @ends, waiting: @waiting })
+  claim only_notices_differ(@ends, old @ends)
+
+  if @waiting.get(route) is some(id) and @ends.at(id).request.terms == terms {
+    @waiting.remove(route)
+    @tell(edit tx, [id], :done)
+  }
+}
+
+// An end's old connection may be dead without anyone knowing, so the new one takes over.
+fn Relay.replace_old_connection(edit self, edit tx: Tx, request: Request) {
+  spec its_route = request.route
+  claim @leaves_others_as_in(old self, its_route) and @spares_unstarted(old self, its_route)
+  claim @ledger.keeps_the_losses_of(old @ledger) and @ledger.keeps_the_bookings_of(old @ledger)
+  claim @ledger.transfers.get(its_route)?.terms() == (old @ledger).transfers.get(its_route)?.terms()
+  claim if (old @lines).get(its_route) is some(line) { has_left_its_debts(@ends, line) }
+  claim identical(@ledger.arrived, old @ledger.arrived) and has_the_ends_of(@ends, old @ends)
+  claim not @lines.has(its_route)
+    and if @waiting.get(its_route) is some(id) {
+      (old @waiting).get(its_route) == id and not have_same_role(@ends.at(id).request, request)
+    }
+
+  claim every id: EndId {
+    was_paired = (old @lines).get(its_route) is some(line) and line.ends().has(id)
+    if is_seated(old @ends, id, its_route) and not was_paired { is_seated(@ends, id, its_route) }
+  }
+
+  route = request.route
+  if @lines.get(route) is some(line) {
+    replaced = if request.role is :sender { line.sender } else { line.receiver }
+    @tell(edit tx, [replaced], :error(:replaced))
+    @hang_up(edit tx, route)
+  } else if @waiting.get(route) is some(id) and have_same_role(@ends.at(id).request, request) {
+    @waiting.remove(route)
+    @tell(edit tx, [id], :error(:replaced))
+  }
+}
+
+// Call this once the end's old connection is gone, so that any end that's waiting is its partner.
+fn Relay.pair_or_wait(edit self, edit tx: Tx, id: EndId, scanner: Scanner) {
+  proved require @ends.get(id) is some(end)
+    and is_seated(@ends, id, end.request.route)
+    and @is_ready_for_a_line(end.request)
+    and if @waiting.get(end.request.route) is some(other) {
+      @ends.get(other) is some(theirs)
+        and not have_same_role(theirs.request, end.request)
+        and theirs.request.terms == end.request.terms
+    }
+
+  spec asked = (old @ends).at(id).request
+  claim @leaves_others_as_in(old self, asked.route) and only_notices_differ(@ends, old @ends)
+  claim @ledger.keeps_the_losses_of(old @ledger) and @ledger.keeps_the_bookings_of(old @ledger)
+  claim (old @waiting).has(asked.route) or not @lines.has(asked.route)
+  claim if asked.role is :receiver(has) and has < asked.terms.size {
+    identical(@ledger.arrived, old @ledger.arrived)
+  } else {
+    @ledger.keeps_the_arrivals_of(old @ledger)
+  }
+
+  claim if (old @ledger).transfers.get(asked.route) is some(was) {
+    (old self).brings_new_offset(asked, was.confirmed) or @ledger.transfers.get(asked.route) == was
+  }
+
+  Request { route, role, .. } = copy @ends.at(id).request
+  partner = @waiting.get(route) else {
+    @waiting.put(route, id)
+    return @tell(edit tx, [id], :waiting)
+  }
+
+  @waiting.remove(route)
+  (sender, receiver) = if role is :sender { (id, partner) } else { (partner, id) }
+  @connect(edit tx, sender, receiver, scanner)
 }
 
 // Whether this end, or one that's waiting for it, is a receiver whose `has` isn't `confirmed`.
@@ -117,13 +173,8 @@ fn Relay.connect(edit self, edit tx: Tx, sender: EndId, receiver: EndId, scanner
     and is_seated(@ends, receiver, theirs.request.route)
     and mine.request.role is :sender
     and mine.request.terms == theirs.request.terms
-    and not @lines.has(theirs.request.route)
     and not @waiting.has(theirs.request.route)
-    and not @ledger.is_canceled(theirs.request.route, theirs.request.terms)
-    and not @ledger.has_arrived(theirs.request.route, theirs.request.terms)
-    and if @ledger.transfers.get(theirs.request.route) is some(transfer) {
-      transfer.terms() == theirs.request.terms
-    }
+    and @is_ready_for_a_line(theirs.request)
 
   spec asked = (old @ends).at(receiver).request
   claim @leaves_others_as_in(old self, asked.route) and only_notices_differ(@ends, old @ends)

@@ -37,6 +37,16 @@ spec fn has_cut(after: Table<EndId, End>, before: Table<EndId, End>, ids: [EndId
   }
 }
 
+// Whether the route has no line, and nothing in the ledger stands in the way of this request.
+spec fn Relay.is_ready_for_a_line(self, request: Request) -> Bool {
+  not @lines.has(request.route)
+    and not @ledger.is_canceled(request.route, request.terms)
+    and not @ledger.has_arrived(request.route, request.terms)
+    and if @ledger.transfers.get(request.route) is some(transfer) {
+      transfer.terms() == request.terms
+    }
+}
+
 spec fn Relay.is_abandoned(self, route: Route, now: Second) -> Bool {
   @ledger.transfers.get(route) is some(transfer)
     and now >= transfer.job.deadline + abandoned_after
