@@ -25,12 +25,9 @@ fn Relay.drop_transfer(edit self, edit tx: Tx, route: Route) {
   claim not @ledger.transfers.has(route) and not @lines.has(route)
   claim if (old @lines).get(route) is some(line) { has_left_its_debts(@ends, line) }
 
-  if @waiting.get(route) is some(id) { @tell(edit tx, [id], :error(:canceled)) }
-  if @lines.get(route) is some(line) { @tell(edit tx, line.ends(), :error(:canceled)) }
-
-  @waiting.remove(route)
-  remove_line(edit @lines, edit @ends, route)
+  dialed_in = take_out_ends(edit @waiting, edit @lines, edit @ends, route)
   @ledger.forget(route)
+  @tell(edit tx, dialed_in, :error(:canceled))
 }
 
 // Without this, transfers whose ends never come back would use up all the places.

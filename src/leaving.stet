@@ -81,6 +81,30 @@ fn Relay.hang_up(edit self, edit tx: Tx, route: Route) {
   @tell(edit tx, both, :error(:peer_left))
 }
 
+// Takes out whichever ends are dialed in on a route, and returns them so that they can be told why.
+fn take_out_ends(
+  edit waiting: Table<Route, EndId>,
+  edit lines: Table<Route, Line>,
+  edit ends: Table<EndId, End>,
+  route: Route,
+) -> List<EndId> {
+  proved require are_matched(lines, waiting, ends)
+  claim are_matched(lines, waiting, ends) and has_the_ends_of(ends, old ends)
+  claim not lines.has(route) and not waiting.has(route) and every other: Route {
+    other == route or identical(lines.get(other), (old lines).get(other))
+  }
+
+  claim if (old lines).get(route) is some(line) { has_left_its_debts(ends, line) }
+  claim every id: EndId { ends.get(id)?.is_cut == (old ends).get(id)?.is_cut }
+
+  var ids = List<EndId>()
+  if waiting.get(route) is some(id) { ids.push(id) }
+  if lines.get(route) is some(line) { ids.extend(line.ends()) }
+  waiting.remove(route)
+  remove_line(edit lines, edit ends, route)
+  ids
+}
+
 fn remove_line(edit lines: Table<Route, Line>, edit ends: Table<EndId, End>, route: Route) {
   claim not lines.has(route) and every other: Route {
     other == route or identical(lines.get(other), (old lines).get(other))

@@ -60,16 +60,16 @@ pub fn Relay.move(edit self, edit tx: Tx, request: Move, now: Second) -> Notice 
   if @ledger.is_canceled(route, terms) { return :error(:canceled) }
   if @ledger.has_arrived(route, terms) { return :error(:mismatch(was.terms())) }
 
-  dialed_in = @ends_on(route)
+  // Nothing has been granted before the start, so its line can go without any bytes taken back.
+  prove @ledger.need_of(route) == was.size - was.confirmed
   if @ledger.move(route, start, deadline) is some(refusal) { return refusal }
   @ledger.set_first_snapshot(route, @last_snapshot + 1)
 
   if not has_same_deadline {
-    @waiting.remove(route)
-    remove_line(edit @lines, edit @ends, route)
+    dialed_in = take_out_ends(edit @waiting, edit @lines, edit @ends, route)
     @tell(edit tx, dialed_in, :error(:mismatch(terms)))
-  } else if was.standing is :lost(_) and @lines.has(route) {
-    @tell(edit tx, dialed_in, :promised(deadline))
+  } else if was.standing is :lost(_) and @lines.get(route) is some(line) {
+    @tell(edit tx, line.ends(), :promised(deadline))
   }
 
   :promised(deadline)
@@ -90,9 +90,4 @@ spec fn Relay.has_moved(self, was: Transfer, request: Move) -> Bool {
     and transfer.size == was.size
     and transfer.confirmed == was.confirmed
     and transfer.booked_by == was.booked_by
-}
-
-fn Relay.ends_on(self, route: Route) -> List<EndId> {
-  if @lines.get(route) is some(line) { return [line.sender, line.receiver] }
-  if @waiting.get(route) is some(id) { [id] } else { [] }
 }
