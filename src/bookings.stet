@@ -46,13 +46,12 @@ pub fn Relay.book(edit self, booking: Booking, scanner: Scanner) -> Notice {
   }
 
   if terms.size == 0 {
-    @ledger.finish(route, terms, @last_snapshot + 1)
+    @ledger.finish(route, terms)
     return :done
   }
 
   if @ledger.count_bookings(party) >= ledgers.max_bookings { return :error(:full) }
   if @ledger.admit(route, terms, 0, scanner, start, party) is some(refusal) { return refusal }
-  @ledger.set_first_snapshot(route, @last_snapshot + 1)
   :promised(terms.deadline)
 }
 

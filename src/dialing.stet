@@ -199,11 +199,10 @@ fn Relay.connect(edit self, edit tx: Tx, sender: EndId, receiver: EndId, scanner
   Request { route, terms, role } = copy @ends.at(receiver).request
   :receiver(has) = role else panic("the two ends have different roles")
   if has == terms.size {
-    @ledger.finish(route, terms, @last_snapshot + 1)
+    @ledger.finish(route, terms)
     return @tell(edit tx, both, :done)
   }
 
-  needs_more_time = has < (@ledger.transfers.get(route)?.confirmed else terms.size)
   if @ledger.transfers.has(route) {
     @ledger.confirm(route, has)
     if @ledger.rewind(route, :stalled) { log_loss(edit tx, route, :stalled) }
@@ -211,7 +210,6 @@ fn Relay.connect(edit self, edit tx: Tx, sender: EndId, receiver: EndId, scanner
     return @tell(edit tx, both, refusal)
   }
 
-  if needs_more_time { @ledger.set_first_snapshot(route, @last_snapshot + 1) }
   @lines.put(route, Line { sender, receiver, pipe: Pipe(has) })
   @tell(edit tx, both, @ledger.transfers.at(route).notice())
 }

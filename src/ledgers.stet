@@ -15,6 +15,10 @@ pub const max_remembered_arrivals = 1_000
 pub const max_remembered_cancels = 1_000
 const max_earlier_deadlines = 9  // so that a cancel covers ten
 
+// These rise in the order in which snapshots are taken. What can't be told until it's on the disk
+// has the number of the first snapshot to hold it.
+pub type SnapshotNumber = Int
+
 pub data Transfer {
   job: Job,
   size: Offset,
@@ -22,8 +26,7 @@ pub data Transfer {
   standing: Standing = :promised,
   booked_by: Name? = none,
   earlier_deadlines: List<Second> = [],  // the others that it had before its moves, latest first
-  // An earlier snapshot would hold too little time for it.
-  first_snapshot: Int = 0,
+  first_snapshot: SnapshotNumber = 0,    // An earlier one would hold too little time for it.
 }
 
 pub fn Transfer.terms(self) -> Terms { Terms { size: @size, deadline: @job.deadline } }
@@ -49,7 +52,7 @@ pub type ArrivalNumber = Int
 // A transfer that has finished.
 pub data Arrival {
   number: ArrivalNumber,
-  first_snapshot: Int = 0,  // An earlier snapshot would miss it.
+  first_snapshot: SnapshotNumber = 0,  // An earlier one would miss it.
 }
 
 // The latest transfers to finish, for an end that missed its DONE.
@@ -65,6 +68,7 @@ pub type Ledger {
   pub readonly arrived: Arrivals = Table(),
   pub readonly cancels: Frozen<Cancels>,
   pub readonly on_trial: Set<Job> = Set(),  // These have been cut, and haven't kept up since.
+  pub readonly next_snapshot: SnapshotNumber,
   last_serial: Int = 0,
   last_arrival: ArrivalNumber = 0,
 }
@@ -100,6 +104,8 @@ pub type Ledger {
   claim every route: Route {
     if @transfers.get(route) is some(transfer) { not @cancels.has((route, transfer.terms())) }
   }
+  // **Snapshots.** Only taking one uses up its number.
+  claim every method except [number_snapshot] { @next_snapshot == old @next_snapshot }
 
 // How many bytes the transfer on this route has yet to be granted.
 pub spec fn Ledger.need_of(self, route: Route) -> Int {
@@ -195,11 +201,13 @@ pub fn Ledger.new(
   take timetable: Timetable,
   start: Second,
   take cancels: Frozen<Cancels> = Frozen.of(Map()),
+  last_snapshot: SnapshotNumber = 0,
 ) -> Ledger {
   claim identical(result.cancels, cancels)
   claim every route: Route { not result.transfers.has(route) }
 
-  Ledger { schedule: Frozen.of(Schedule(Frozen.of(timetable), start)), cancels }
+  schedule = Frozen.of(Schedule(Frozen.of(timetable), start))
+  Ledger { schedule, cancels, next_snapshot: last_snapshot + 1 }
 }
 
 pub fn Ledger.visit_tables(edit self, edit visitor: Visitor) {
@@ -218,6 +226,15 @@ pub fn Ledger.has_arrived(self, route: Route, terms: Terms) -> Bool { @arrived.h
 
 pub fn Ledger.count_bookings(self, party: Name) -> Int {
   @transfers.count((_, transfer) => transfer.booked_by == party)
+}
+
+// Returns the number for a snapshot of the ledger as it is now.
+pub fn Ledger.number_snapshot(edit self) -> SnapshotNumber {
+  claim result == old @next_snapshot
+  claim identical(self, Ledger { ..old self, next_snapshot: result + 1 })
+
+  @next_snapshot += 1
+  @next_snapshot - 1
 }
 
 // ## One transfer
@@ -243,6 +260,7 @@ pub fn Ledger.admit(
       and transfer.booked_by == booked_by
       and transfer.confirmed == has
       and transfer.standing is :promised
+      and transfer.first_snapshot == @next_snapshot
       and @need_of(route) == terms.size - has
     some(:refused(_)) => not @transfers.has(route)
       and @schedule.has_no_time_for(
@@ -263,7 +281,14 @@ pub fn Ledger.admit(
   }
 
   @last_serial = job.serial
-  @transfers.put(route, Transfer { job, size: terms.size, confirmed: has, booked_by })
+  @transfers.put(route, Transfer {
+    job,
+    size: terms.size,
+    confirmed: has,
+    booked_by,
+    first_snapshot: @next_snapshot,
+  })
+
   none
 }
 
@@ -284,6 +309,7 @@ pub fn Ledger.move(edit self, route: Route, start: Second, deadline: Second) -> 
         job: moved,
         standing: :promised,
         earlier_deadlines: transfer.earlier_deadlines,
+        first_snapshot: @next_snapshot,
       }
     some(:refused(_)) =>
       identical(self, old self) and @schedule.has_no_time_to_move(before.job, moved)
@@ -304,7 +330,14 @@ pub fn Ledger.move(edit self, route: Route, start: Second, deadline: Second) -> 
   if @on_trial.swap_remove(was.job) { @on_trial.add(job) }
   var earlier_deadlines = was.deadlines().filter(it => it != deadline)
   earlier_deadlines.truncate(max_earlier_deadlines)
-  @transfers.put(route, Transfer { ..was, job, standing: :promised, earlier_deadlines })
+  @transfers.put(route, Transfer {
+    ..was,
+    job,
+    standing: :promised,
+    earlier_deadlines,
+    first_snapshot: @next_snapshot,
+  })
+
   none
 }
 
@@ -343,20 +376,21 @@ pub fn Ledger.restore_arrival(edit self, route: Route, terms: Terms, number: Arr
   @arrived.put((route, terms), Arrival { number })
 }
 
-// The receiver has the transfer's first `total` bytes, and there are more to come.
+// The receiver has the transfer's first `total` bytes, and there are more to come. If that's fewer
+// than it had confirmed, the transfer needs more time than has been saved for it.
 pub fn Ledger.confirm(edit self, route: Route, total: Offset) {
   require total < @transfers.at(route).size
+  spec before = (old @transfers).at(route)
   claim @leaves_others_as_in(old self, route) and @need_of(route) == (old self).need_of(route)
-  claim @transfers.get(route) == Transfer { ..(old @transfers).at(route), confirmed: total }
+  claim @transfers.get(route) == Transfer {
+    ..before,
+    confirmed: total,
+    first_snapshot: if total < before.confirmed { @next_snapshot } else { before.first_snapshot },
+  }
 
-  @transfers.at_to_edit(route).confirmed = total
-}
-
-pub fn Ledger.set_first_snapshot(edit self, route: Route, number: Int) {
-  claim @leaves_others_as_in(old self, route) and @need_of(route) == (old self).need_of(route)
-  claim @transfers.get(route) == Transfer { ..(old @transfers).at(route), first_snapshot: number }
-
-  @transfers.at_to_edit(route).first_snapshot = number
+  edit transfer = @transfers.at_to_edit(route)
+  if total < transfer.confirmed { transfer.first_snapshot = @next_snapshot }
+  transfer.confirmed = total
 }
 
 // An end that asked for this route on these terms has been cut. Its transfer may be gone by now.
@@ -396,9 +430,9 @@ pub fn Ledger.rewind(edit self, route: Route, cause: Cause) -> Bool {
 }
 
 // The receiver has every byte. The transfer needn't be open, since it may have had nothing to move.
-pub fn Ledger.finish(edit self, route: Route, terms: Terms, first_snapshot: Int) {
+pub fn Ledger.finish(edit self, route: Route, terms: Terms) {
   claim @leaves_others_as_in(old self, route) and not @transfers.has(route)
-  claim @arrived.get((route, terms))?.first_snapshot == first_snapshot
+  claim @arrived.get((route, terms))?.first_snapshot == @next_snapshot
   claim @keeps_the_arrivals_of(old self)
 
   if @transfers.has(route) { @forget(route) }
@@ -409,7 +443,7 @@ pub fn Ledger.finish(edit self, route: Route, terms: Terms, first_snapshot: Int)
   }
 
   @last_arrival += 1
-  @arrived.put((route, terms), Arrival { number: @last_arrival, first_snapshot })
+  @arrived.put((route, terms), Arrival { number: @last_arrival, first_snapshot: @next_snapshot })
 }
 
 pub fn Ledger.forget(edit self, route: Route) {

@@ -63,7 +63,6 @@ pub fn Relay.move(edit self, edit tx: Tx, request: Move, now: Second) -> Notice 
   // Nothing has been granted before the start, so its line can go without any bytes taken back.
   prove @ledger.need_of(route) == was.size - was.confirmed
   if @ledger.move(route, start, deadline) is some(refusal) { return refusal }
-  @ledger.set_first_snapshot(route, @last_snapshot + 1)
 
   if not has_same_deadline {
     dialed_in = take_out_ends(edit @waiting, edit @lines, edit @ends, route)

@@ -616,6 +616,6 @@ pub fn Relay.confirm(edit self, edit tx: Tx, id: EndId, total: Offset) {
   }
 
   prove are_matched(@lines, @waiting, @ends)
-  @ledger.finish(route, transfer.terms(), @last_snapshot + 1)
+  @ledger.finish(route, transfer.terms())
   @tell(edit tx, both, :done)
 }

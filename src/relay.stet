@@ -6,7 +6,7 @@ part dialing, bookings, moves, cancels, leaving, notices, listings, pacing, snap
 
 import shared_state { SharedState, Table, Tx, Visitor }
 import tasks
-import ./ledgers { ArrivalNumber, Cancels, Ledger, Transfer }
+import ./ledgers { ArrivalNumber, Cancels, Ledger, SnapshotNumber, Transfer }
 import ./parties { Name, Roster, Scanner }
 import ./pipes { Ask, Chunk, Debt, Pipe }
 import ./protocol {
@@ -67,7 +67,6 @@ pub type Relay {
   waiting: Table<Route, EndId> = Table(),  // an end whose partner hasn't dialed in
   lines: Table<Route, Line> = Table(),
   last_end: EndId = 0,
-  last_snapshot: Int = 0,
 }
   // **Parties.** A line joins a sender and a receiver who both asked for its route, on its terms.
   claim are_matched(@lines, @waiting, @ends)

@@ -6,6 +6,7 @@ import tasks
 import server/rules
 import server/saved_state
 import server/store
+import ./ledgers { SnapshotNumber }
 import ./protocol { Route, Terms }
 import ./relay { Record, Shared, Snapshot }
 import ./seconds { Second }
@@ -14,7 +15,7 @@ import ./seconds { Second }
 const progress_delay = 100ms
 
 pub type State {
-  snapshot_number: Int = 0,
+  snapshot_number: SnapshotNumber = 0,
   next_second: Second = 0,
   records: store.Table<Route, Record> = store.Table(),
   arrivals: store.Table<(Route, Terms), Int> = store.Table(),
@@ -41,6 +42,9 @@ fn State.snapshot(self) -> Snapshot {
     cancels: Frozen.of(@cancels.all().to_map()),
   }
 }
+
+// Whether it holds this snapshot, or a later one.
+fn State.covers(self, number: SnapshotNumber) -> Bool { @snapshot_number >= number }
 
 fn State.update(edit self, snapshot: Snapshot) {
   // Two saves that overlap may run in either order.
@@ -89,26 +93,31 @@ pub fn save_transfer(route: Route) {
   save_up_to(shared_state.read(Shared, state => state.first_snapshot_of(route)))
 }
 
-// Returns once a snapshot with at least this number is on disk. Without one, it saves everything.
-fn save_up_to(number: Int?) {
-  needed = number else return save()
-  if database.state().snapshot_number >= needed { return }
-
-  // If the other end's save is under way, this changes nothing, and only waits for that one.
-  snapshot = take_snapshot()
-  database.change(rules.no_caller(), (state, _) => {
-    if state.snapshot_number < needed { state.update(snapshot) }
-  })
-}
-
 pub shared port ArrivalSaves = Semaphore
 
 // Hundreds of transfers can finish in one second, and a snapshot for each end would hold up the
 // others. So they take turns, and most find that the save before theirs has covered them.
 pub fn save_arrival(route: Route, terms: Terms) {
   needed = shared_state.read(Shared, state => state.first_snapshot_of_arrival(route, terms))
-  if needed is some(number) and database.state().snapshot_number >= number { return }
+  if is_on_disk(needed) { return }  // It needn't wait for a turn behind later arrivals.
   semaphore.with_permit(ArrivalSaves, () => save_up_to(needed))
+}
+
+// There's no number if the relay has since forgotten the transfer or the arrival.
+fn is_on_disk(needed: SnapshotNumber?) -> Bool {
+  needed is some(number) and database.state().covers(number)
+}
+
+// Returns once a snapshot with at least this number is on disk. Without one, it saves everything.
+fn save_up_to(needed: SnapshotNumber?) {
+  if is_on_disk(needed) { return }
+  number = needed else return save()
+
+  // If the other end's save is under way, this changes nothing, and only waits for that one.
+  snapshot = take_snapshot()
+  database.change(rules.no_caller(), (state, _) => {
+    if not state.covers(number) { state.update(snapshot) }
+  })
 }
 
 // A failure here is only logged, since the next save makes up for it. The passing of time alone

@@ -15,9 +15,8 @@ pub data Record {
   next_grant: Size = 0,   // planned for the snapshot's next second
 }
 
-// A later snapshot has a higher number.
 pub data Snapshot {
-  number: Int,
+  number: SnapshotNumber,
   next_second: Second = 0,  // the first that hadn't been granted
   records: Map<Route, Record>,
   arrivals: Map<(Route, Terms), ArrivalNumber> = Map(),
@@ -52,11 +51,11 @@ fn Record.transfer(self, scanner: Scanner) -> Transfer {
 }
 
 // The number of the first snapshot that holds all of an open transfer's time.
-pub fn Relay.first_snapshot_of(self, route: Route) -> Int? {
+pub fn Relay.first_snapshot_of(self, route: Route) -> SnapshotNumber? {
   @ledger.transfers.get(route)?.first_snapshot
 }
 
-pub fn Relay.first_snapshot_of_arrival(self, route: Route, terms: Terms) -> Int? {
+pub fn Relay.first_snapshot_of_arrival(self, route: Route, terms: Terms) -> SnapshotNumber? {
   @ledger.arrived.get((route, terms))?.first_snapshot
 }
 
@@ -70,14 +69,9 @@ pub fn Relay.snapshot(edit self, is_last: Bool = false) -> Snapshot {
   }
 
   for key in @ledger.arrived.keys() { arrivals[key] = @ledger.arrived.at(key).number }
-  @last_snapshot += 1
-  Snapshot {
-    number: @last_snapshot,
-    next_second: schedule.plan.start(),
-    records,
-    arrivals,
-    cancels: @ledger.cancels,
-  }
+  next_second = schedule.plan.start()
+  number = @ledger.number_snapshot()
+  Snapshot { number, next_second, records, arrivals, cancels: @ledger.cancels }
 }
 
 // Keeps the promises that still fit, oldest first. As in any outage, the bytes that are taken back
@@ -88,8 +82,8 @@ pub fn Relay.restore(
   take timetable: Timetable,
   start: Second,
 ) -> Relay {
-  var ledger = Ledger(timetable, start, snapshot.cancels), arrivals = copy snapshot.arrivals
-  var held = Set<Job>()
+  var ledger = Ledger(timetable, start, snapshot.cancels, snapshot.number)
+  var arrivals = copy snapshot.arrivals, held = Set<Job>()
   for route in snapshot.records.keys().sorted_by(it => snapshot.records[it].serial) {
     record = snapshot.records[route]
     if record.confirmed == record.terms.size {
@@ -129,5 +123,5 @@ pub fn Relay.restore(
     if standing is :lost(cause) and held.has(job) { Log.line("{route} lost its promise: {cause}") }
   }
 
-  Relay { ledger, last_snapshot: snapshot.number }
+  Relay { ledger }
 }
