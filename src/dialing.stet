@@ -24,7 +24,7 @@ pub fn Relay.join(edit self, edit tx: Tx, request: Request, scanner: Scanner) ->
   // the only request that makes the relay forget an arrival before its time.
   spec wants_it_again = request.role is :receiver(offset) and offset < request.terms.size
   spec asked = (request.route, request.terms)
-  claim every key: (Route, Terms) {
+  claim every key: TransferKey {
     (key == asked and wants_it_again)
       or ledgers.keeps_arrival(@ledger.arrived, old @ledger.arrived, key)
   }

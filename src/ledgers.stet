@@ -2,7 +2,7 @@
 // outlives its connections, so that its ends can dial in again and resume.
 import shared_state { Table, Visitor }
 import ./parties { Name, Scanner }
-import ./protocol { Cause, Notice, Offset, Route, Standing, Terms }
+import ./protocol { Cause, Notice, Offset, Route, Standing, Terms, TransferKey }
 import ./schedules { Schedule }
 import ./seconds { Second }
 import ./spans { Job, Shares }
@@ -56,11 +56,13 @@ pub data Arrival {
 }
 
 // The latest transfers to finish, for an end that missed its DONE.
-pub type Arrivals = Table<(Route, Terms), Arrival>
+pub type Arrivals = Table<TransferKey, Arrival>
 
-// The latest transfers to be canceled, numbered in that order. Each is there once for each of its
-// deadlines.
-pub type Cancels = Map<(Route, Terms), Int>
+// These rise by one with each cancel.
+pub type CancelNumber = Int
+
+// The latest transfers to be canceled. Each is there once for each of its deadlines.
+pub type Cancels = Map<TransferKey, CancelNumber>
 
 pub type Ledger {
   pub readonly schedule: Frozen<Schedule>,  // This is large, and most changes leave it alone.
@@ -159,16 +161,16 @@ pub spec fn Ledger.keeps_the_bookings_of(self, before: Ledger) -> Bool {
 }
 
 // Whether this arrival is still remembered, if it was, unless it was the oldest of a full list.
-pub spec fn keeps_arrival(after: Arrivals, before: Arrivals, key: (Route, Terms)) -> Bool {
+pub spec fn keeps_arrival(after: Arrivals, before: Arrivals, key: TransferKey) -> Bool {
   was = before.get(key) else return true
   after.has(key)
-    or (before.size() >= max_remembered_arrivals and every other: (Route, Terms) {
+    or (before.size() >= max_remembered_arrivals and every other: TransferKey {
       if before.get(other) is some(arrival) { was.number <= arrival.number }
     })
 }
 
 pub spec fn Ledger.keeps_the_arrivals_of(self, before: Ledger) -> Bool {
-  every key: (Route, Terms) { keeps_arrival(@arrived, before.arrived, key) }
+  every key: TransferKey { keeps_arrival(@arrived, before.arrived, key) }
 }
 
 pub spec fn Ledger.differs_only_in_trials(self, before: Ledger) -> Bool {
@@ -466,7 +468,7 @@ pub fn Ledger.remember_cancel(edit self, route: Route, transfer: Transfer) {
     cancels.retain((_, earlier) => number - earlier < max_remembered_cancels)
     spec retained = cancels
     for at, key in keys {
-      invariant every it: (Route, Terms) {
+      invariant every it: TransferKey {
         cancels.get(it) == if keys[..at].has(it) { some(number) } else { retained.get(it) }
       }
 
@@ -479,9 +481,9 @@ pub fn Ledger.remember_cancel(edit self, route: Route, transfer: Transfer) {
 // too many cancels ago are forgotten.
 pub spec fn adds_cancel(after: Cancels, before: Cancels, route: Route, transfer: Transfer) -> Bool {
   newest = (before.values().max() else 0) + 1
-  every key: (Route, Terms) {
-    Terms { size, deadline } = key.1
-    is_its_own = key.0 == route
+  every key: TransferKey {
+    (its_route, Terms { size, deadline }) = key
+    is_its_own = its_route == route
       and size == transfer.size
       and (deadline == transfer.job.deadline or transfer.earlier_deadlines.has(deadline))
     if is_its_own {
@@ -496,7 +498,7 @@ pub spec fn adds_cancel(after: Cancels, before: Cancels, route: Route, transfer:
 
 pub fn Ledger.forget_arrival(edit self, route: Route, terms: Terms) {
   claim identical(@schedule, old @schedule) and identical(@transfers, old @transfers)
-  claim every key: (Route, Terms) {
+  claim every key: TransferKey {
     @arrived.has(key) == (key != (route, terms) and (old @arrived).has(key))
   }
 

@@ -24,6 +24,10 @@ pub data Terms { size: Offset, deadline: Second }
 
 pub Terms is Bytes, Ordered
 
+// What an arrival or a cancel is remembered by, since a route can be used again with other terms.
+// It's saved as a pair, so a record in its place would need the data folders converted.
+pub type TransferKey = (Route, Terms)
+
 // A receiver says how many bytes it already has.
 pub type Role = sender | receiver(has: Offset)
 

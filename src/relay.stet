@@ -10,7 +10,7 @@ import ./ledgers { ArrivalNumber, Cancels, Ledger, SnapshotNumber, Transfer }
 import ./parties { Name, Roster, Scanner }
 import ./pipes { Ask, Chunk, Debt, Pipe }
 import ./protocol {
-  Booking, Cause, Dialed, Entry, Move, Notice, Offset, Request, Route, Standing, Terms,
+  Booking, Cause, Dialed, Entry, Move, Notice, Offset, Request, Route, Standing, Terms, TransferKey,
 }
 import ./schedules
 import ./seconds { Second, turnaround }

@@ -6,8 +6,8 @@ import tasks
 import server/rules
 import server/saved_state
 import server/store
-import ./ledgers { SnapshotNumber }
-import ./protocol { Route, Terms }
+import ./ledgers { ArrivalNumber, CancelNumber, SnapshotNumber }
+import ./protocol { Route, Terms, TransferKey }
 import ./relay { Record, Shared, Snapshot }
 import ./seconds { Second }
 
@@ -18,8 +18,8 @@ pub type State {
   snapshot_number: SnapshotNumber = 0,
   next_second: Second = 0,
   records: store.Table<Route, Record> = store.Table(),
-  arrivals: store.Table<(Route, Terms), Int> = store.Table(),
-  cancels: store.Table<(Route, Terms), Int> = store.Table(),
+  arrivals: store.Table<TransferKey, ArrivalNumber> = store.Table(),
+  cancels: store.Table<TransferKey, CancelNumber> = store.Table(),
 }
 
 pub State is store.Tables

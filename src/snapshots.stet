@@ -19,7 +19,7 @@ pub data Snapshot {
   number: SnapshotNumber,
   next_second: Second = 0,  // the first that hadn't been granted
   records: Map<Route, Record>,
-  arrivals: Map<(Route, Terms), ArrivalNumber> = Map(),
+  arrivals: Map<TransferKey, ArrivalNumber> = Map(),
   cancels: Frozen<Cancels>,
 }
 
@@ -63,7 +63,7 @@ pub fn Relay.first_snapshot_of_arrival(self, route: Route, terms: Terms) -> Snap
 pub fn Relay.snapshot(edit self, is_last: Bool = false) -> Snapshot {
   schedule = @ledger.schedule
   next_grants = if is_last { Shares.new() } else { schedule.plan.peek_second() }
-  var records = Map<Route, Record>(), arrivals = Map<(Route, Terms), ArrivalNumber>()
+  var records = Map<Route, Record>(), arrivals = Map<TransferKey, ArrivalNumber>()
   for route in @ledger.transfers.keys() {
     records[route] = Record.of(@ledger.transfers.at(route), schedule.needs, next_grants)
   }
