@@ -226,6 +226,12 @@ pub fn Ledger.is_canceled(self, route: Route, terms: Terms) -> Bool { @cancels.h
 
 pub fn Ledger.has_arrived(self, route: Route, terms: Terms) -> Bool { @arrived.has((route, terms)) }
 
+// Returns why an open transfer has lost its promise, if that's one of those that were `held`.
+pub fn Ledger.loss_since(self, held: Set<Job>, route: Route) -> Cause? {
+  Transfer { job, standing, .. } = @transfers.at(route)
+  if standing is :lost(cause) and held.has(job) { cause } else { none }
+}
+
 pub fn Ledger.count_bookings(self, party: Name) -> Int {
   @transfers.count((_, transfer) => transfer.booked_by == party)
 }

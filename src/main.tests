@@ -1316,7 +1316,9 @@ test "a promise that an outage has made impossible is reported as lost" {
     send_sigterm()
     for end in ends { close(end.connection) }
     wait_until(8)
+    since = checkpoint()
     start([])
+    expect since.was_logged(`"log" from ct to ann lost its promise: outage`)
 
     var resumed = pair("ct", "ann", "log", 500, 10, has: 200)
     run(edit resumed, 20)

@@ -42,8 +42,7 @@ fn Relay.report_lost_promises(edit self, edit tx: Tx, held: Set<Job>) {
   claim identical(self, Relay { ..old self, ends: @ends }) and only_notices_differ(@ends, old @ends)
 
   for route in @ledger.transfers.keys() {
-    Transfer { job, standing, .. } = copy @ledger.transfers.at(route)
-    if standing is :lost(cause) and held.has(job) {
+    if @ledger.loss_since(held, route) is some(cause) {
       log_loss(edit tx, route, cause)
       if @lines.get(route) is some(line) { @tell(edit tx, line.ends(), :lost(cause)) }
     }
@@ -51,8 +50,10 @@ fn Relay.report_lost_promises(edit self, edit tx: Tx, held: Set<Job>) {
 }
 
 fn log_loss(edit tx: Tx, route: Route, cause: Cause) {
-  tx.log_after_commit("{route} lost its promise: {cause}")
+  tx.log_after_commit(loss_line(route, cause))
 }
+
+fn loss_line(route: Route, cause: Cause) -> LogLine { "{route} lost its promise: {cause}" }
 
 pub fn Relay.has_notices(self, id: EndId) -> Bool { not @ends.at(id).notices.is_empty() }
 

@@ -2,7 +2,8 @@
 // Nothing here waits. A change runs on a draft, so if it fails, the state stays as it was.
 //
 // This file has the state and its claims, and each part has one kind of change or question.
-part dialing, bookings, moves, cancels, leaving, notices, listings, pacing, snapshots, proofs/relay
+part dialing, bookings, moves, cancels, leaving, notices, listings, pacing
+part snapshots, restarts, proofs/relay
 
 import shared_state { SharedState, Table, Tx, Visitor }
 import tasks
