@@ -19,7 +19,7 @@ pub fn send(connection: Str, text: Str) -> Text {
   write_bytes(connection, text, 500ms).bytes().utf8_lossy()
 }
 
-// One end of a transfer, whose connection is named for its party and the transfer.
+// A signed-in connection, which is usually named for its party and its transfer.
 pub type Client {
   pub readonly connection: Text,
   party: Text,
@@ -31,19 +31,24 @@ pub type Client {
   pub readonly closed_in: Int? = none,  // the second in which it found its connection ended
 }
 
-// Signs in and sends a request, such as `SEND ann log 50 …`.
-pub fn dial(party: Str, request: Str) -> Client {
-  var client = Client { connection: "{party} {request.words().get(2) else ""}", party, request }
-  client.write("HELLO {party}-0123456789abcdef\n{request}\n")
+pub fn token(party: Str) -> Text { "{party}-0123456789abcdef" }
+
+fn opening(party: Str, request: Str) -> Text {
+  "HELLO {token(party)}\n" + if request.is_empty() { "" } else { "{request}\n" }
+}
+
+// Signs in, and sends any first request along with that, such as `SEND ann log 50 …`.
+pub fn dial(party: Str, request: Str = "", connection: Str? = none) -> Client {
+  name: Text = connection else "{party} {request.words().get(2) else ""}"
+  var client = Client { connection: name, party, request }
+  client.write(opening(party, request))
   expect client.read_line(now() + 30) == "OK {party}"
   client
 }
 
-// Signs in, for requests that aren't about being an end.
-pub fn sign_in(party: Str) -> Client {
-  var client = Client { connection: party, party, request: "" }
-  expect client.ask("HELLO {party}-0123456789abcdef") == "OK {party}"
-  client
+// For a test that looks at the answer to HELLO itself. Returns the first thing to arrive.
+pub fn try_dial(party: Str, request: Str = "", connection: Str = "new") -> Reply {
+  write_bytes(connection, opening(party, request), 500ms)
 }
 
 // Hangs up and sends the same request again. A receiver says how much it now `has`.

@@ -5,20 +5,29 @@ import server/scenarios {
   checkpoint, close, kill, power_loss, reload_config, send_sigterm, set_disk_fault, start,
   write_bytes,
 }
-import ./clients { at, Client, contents, dial, Pace, send, set_clock, sign_in, wait_until }
+import ./clients { at, Client, contents, dial, Pace, send, set_clock, token, try_dial, wait_until }
 
 with scenarios
 
-const tokens: [Str] = [
-  "SCANNERS=ct:ct-0123456789abcdef,mri:mri-0123456789abcdef,pet:pet-0123456789abcdef",
-  "ENGINEERS=ann:ann-0123456789abcdef,bo:bo-0123456789abcdef",
-]
-
 const arguments = "--listen 127.0.0.1:8090 --timetable timetable"
+
+const scanners: [Str] = ["ct", "mri", "pet"]
+
+// The setting SCANNERS or ENGINEERS, with these parties in it.
+fn roster(setting: Str, parties: [Str]) -> Text {
+  "{setting}={parties.map(party => "{party}:{token(party)}").join(",")}"
+}
 
 fn with_files(timetable: Str, scenario: fn()) {
   files: List<(Str, [u8])> = [("timetable", timetable.bytes)]
-  scenarios.run(main, autostart: false, settings: tokens, files: files, scenario)
+  rosters = [roster("SCANNERS", scanners), roster("ENGINEERS", ["ann", "bo"])]
+  scenarios.run(
+    main,
+    autostart: false,
+    settings: [rosters[0][..], rosters[1][..]],
+    files: files,
+    scenario,
+  )
 }
 
 // The link carries 100 bytes a second, unless `entries` says otherwise. The scenario begins at
@@ -30,6 +39,27 @@ fn with_relay(entries: Str = "", scenario: fn()) {
     wait_until(0)
     scenario()
   })
+}
+
+type Stop = shutdown | crash | power_failure
+
+fn stop(how: Stop) {
+  match how {
+    :shutdown => send_sigterm()
+    :crash => kill()
+    :power_failure => power_loss()
+  }
+}
+
+// Starts the relay on the same data, with a disk that works, and with any new settings.
+fn start_again(settings: [Text] = []) {
+  set_disk_fault(:ok)
+  start(settings)
+}
+
+fn restart(how: Stop, settings: [Text] = []) {
+  stop(how)
+  start_again(settings)
 }
 
 // Dials in with both ends of a transfer.
@@ -56,22 +86,23 @@ fn run(edit ends: [Client], until: Int, pace: Pace = :prompt) {
 
 test "scanners and engineers sign in by their tokens" {
   with_relay(() => {
-    expect send("a", "HELLO ct-0123456789abcdef\n") == "OK ct\n"
-    expect send("b", "HELLO bo-0123456789abcdef\n") == "OK bo\n"
+    for party in ["ct", "bo"] {
+      expect try_dial(party, connection: party).bytes() == "OK {party}\n"
+    }
   })
 }
 
 test "a wrong token or a stray line closes the connection" {
   with_relay(() => {
     (line, answer) = each(("HELLO guess", "token"), ("SEND ct", "syntax"), ("", "syntax"))
-    reply = write_bytes("a", "{line}\nHELLO ct-0123456789abcdef\n", 1s)
+    reply = write_bytes("a", "{line}\nHELLO {token("ct")}\n", 1s)
     expect reply.bytes() == "ERR {answer}\n" and reply.is_closed()
   })
 }
 
 test "nobody can be both a scanner and an engineer" {
   with_files("capacity 100", () => {
-    engineer = each("ct:other-0123456789abcdef", "ann:ct-0123456789abcdef")
+    engineer = each("ct:{token("other")}", "ann:{token("ct")}")
     expect scenarios.run_command("ENGINEERS={engineer} {arguments}").exit_code == 2
   })
 }
@@ -211,12 +242,11 @@ test "of two requests that arrive together for the same time, exactly one is pro
 test "either party can cancel a transfer and free its time, but nobody else can" {
   with_relay("session ct {at(0)} {at(10)}", () => {
     var ends = pair("ct", "ann", "log", 200, 13)
-    expect send("bo", "HELLO bo-0123456789abcdef\nCANCEL ct ann log\n") == "OK bo\nERR syntax\n"
+    expect try_dial("bo", "CANCEL ct ann log").bytes() == "OK bo\nERR syntax\n"
 
-    party = each("ct", "ann")
-    expect send(party, "HELLO {party}-0123456789abcdef\n") == "OK {party}\n"
-    expect send(party, "CANCEL ct ann log\n") == "CANCELED\n"
-    expect send(party, "CANCEL ct ann log\n") == "ERR unknown\n"
+    party = dial(each("ct", "ann"))
+    expect send(party.connection, "CANCEL ct ann log\n") == "CANCELED\n"
+    expect send(party.connection, "CANCEL ct ann log\n") == "ERR unknown\n"
     run(edit ends, 5)
     for end in ends { expect end.notices.last() == "ERR canceled" }
 
@@ -271,7 +301,7 @@ test "a shutdown doesn't wait for idle clients or open transfers" {
     run(edit ends, 3)
     expect send("a", "") == ""
     since = checkpoint()
-    send_sigterm()
+    stop(:shutdown)
     expect since.exit_codes() == [0]
     expect checkpoint().at - since.at < 1000
   })
@@ -517,8 +547,7 @@ fn cancel(party: Str, route: Str) {
 fn expect_patch_is_canceled(deadline: Int) {
   terms = "patch 200000 {at(deadline)}"
   for (party, request) in [("ann", "SEND ct {terms}"), ("ct", "RECEIVE ann {terms} 0")] {
-    reply = write_bytes("late", "HELLO {party}-0123456789abcdef\n{request}\n", 500ms)
-    expect reply.bytes() == "OK {party}\nERR canceled\n"
+    expect try_dial(party, request, "late").bytes() == "OK {party}\nERR canceled\n"
     close("late")
   }
 }
@@ -530,8 +559,7 @@ test "a canceled transfer can't be started again, though its name can be used wi
     for end in ends { expect end.closed_in == 3 }
     cancel("ann", "ann ct patch")
     expect_patch_is_canceled(600)
-    kill()
-    start([])
+    restart(:crash)
     expect_patch_is_canceled(600)
 
     for end in ends { close(end.connection) }
@@ -578,7 +606,7 @@ fn booking(route: Str, size: Int, start: Int, deadline: Int) -> Text {
 
 // Sends one request on a connection of its own, and returns the answer.
 fn ask(party: Str, request: Str) -> Text? {
-  var client = sign_in(party)
+  var client = dial(party)
   answer = client.ask(request)
   close(client.connection)
   answer
@@ -586,13 +614,12 @@ fn ask(party: Str, request: Str) -> Text? {
 
 test "a booking outlives its connection and a crash, and its ends take it up before the start" {
   with_thin_link(() => {
-    var ann = sign_in("ann")
+    var ann = dial("ann")
     patch = booking("ann ct patch", 500_000, 20, 31)
     expect ann.ask(booking("ann ct patch", 500_000, 20, 30)) == "REFUSED {at(31)}"
     expect ann.ask(patch) == "PROMISED {at(31)}"
     close(ann.connection)
-    kill()
-    start([])
+    restart(:crash)
 
     wait_until(10)
     var ends: List<Client> = [
@@ -629,7 +656,7 @@ test "a booking is kept from later requests and from a pair that stalls" {
 
 test "a booking that won't fit is told the earliest deadline for its own start" {
   with_thin_link("session ct {at(25)} {at(35)}", () => {
-    var ann = sign_in("ann")
+    var ann = dial("ann")
     expect ann.ask(booking("ann ct patch", 500_000, 20, 31)) == "REFUSED {at(42)}"
     expect ann.ask(booking("ann ct patch", 50_000, 60, 50)) == "REFUSED {at(62)}"
     expect ann.ask(booking("ann ct patch", 50_000, -100, 2)) == "REFUSED {at(3)}"
@@ -681,8 +708,7 @@ test "a party can have booked 50 of the open transfers, even across a crash" {
     promised = "PROMISED {at(200)}"
     for request in bookings[1..=50] { expect ask("ann", request) == promised }
     expect ask("ann", bookings[51]) == "ERR full"
-    kill()
-    start([])
+    restart(:crash)
     expect ask("ann", bookings[51]) == "ERR full" and ask("ann", bookings[1]) == promised
     expect ask("ct", bookings[51]) == promised
 
@@ -726,11 +752,10 @@ test "a booking that can't be saved isn't promised, even when it's repeated" {
 
 test "whatever fails, a booking that has been promised keeps its time and its start" {
   with_relay(() => {
-    expect hello("a", "ann") == "OK ann\n"
-    heard = simulate(() => send("a", "{booking("ann ct patch", 200, 9000, 9003)}\n"))
+    ann = dial("ann")
+    heard = simulate(() => send(ann.connection, "{booking("ann ct patch", 200, 9000, 9003)}\n"))
 
-    power_loss()
-    start([])
+    restart(:power_failure)
     if heard == "PROMISED {at(9003)}\n" {
       expect ask("bo", booking("bo mri update", 1, 9000, 9003)) == "REFUSED {at(9004)}"
     }
@@ -741,9 +766,7 @@ test "a booking with nothing to move is done, and that survives a power failure"
   with_relay(() => {
     set_disk_fault(:slow(2s), optional: true)
     expect ask("ann", booking("ann ct patch", 0, 60, 50)) == "DONE"
-    power_loss()
-    set_disk_fault(:ok)
-    start([])
+    restart(:power_failure)
     expect ask("ann", "SEND ct patch 0 {at(50)}") == "DONE"
   })
 }
@@ -752,7 +775,7 @@ test "a booking with nothing to move is done, and that survives a power failure"
 
 // Returns the lines before END.
 fn list(party: Str) -> List<Text> {
-  var client = sign_in(party), lines = List<Text>()
+  var client = dial(party), lines = List<Text>()
   client.write("LIST\n")
   loop {
     line = client.read_line(clients.now() + 1) else panic("the answer comes at once")
@@ -822,7 +845,7 @@ test "a listing shows who is dialed in and what's confirmed, until the transfer 
 
 test "a listing doesn't wait for the disk, even for the request that comes after it" {
   with_relay(() => {
-    var ann = sign_in("ann")
+    var ann = dial("ann")
     set_disk_fault(:slow(5s))
     expect ann.ask("LIST\n{booking("ann ct patch", 100, 100, 200)}") == "END"
     expect list("ct") == ["TRANSFER ann ct patch 100 {at(100)} {at(200)} 0 none promised"]
@@ -852,13 +875,12 @@ fn with_booked_patch(scenario: fn()) {
 
 test "a refused move changes nothing, and one that's promised outlives a crash" {
   with_booked_patch(() => {
-    var ann = sign_in("ann")
+    var ann = dial("ann")
     expect ann.ask(move_patch(10, 20)) == "REFUSED {at(21)}"
     expect ann.ask("LIST") == listed_patch(100, 111, "none promised")
     close(ann.connection)
     expect ask("ct", move_patch(10, 21)) == "PROMISED {at(21)}"
-    kill()
-    start([])
+    restart(:crash)
 
     wait_until(8)
     var ends = pair("ann", "ct", "patch", 500_000, 21)
@@ -872,7 +894,7 @@ test "a refused move changes nothing, and one that's promised outlives a crash" 
 
 test "a move frees the booking's old time, and can be repeated" {
   with_booked_patch(() => {
-    var ann = sign_in("ann")
+    var ann = dial("ann")
     for _ in 0..2 { expect ann.ask(move_patch(105, 116)) == "PROMISED {at(116)}" }
     expect ask("bo", booking("bo mri log", 250_000, 100, 106)) == "PROMISED {at(106)}"
     expect ann.ask(booking("ann ct patch", 500_000, 105, 116)) == "PROMISED {at(116)}"
@@ -932,8 +954,7 @@ test "a moved booking's promise dates from the move, but not from one that chang
     expect ask("ann", move_patch(100, 111)) == "PROMISED {at(111)}"
     if each(false, true) {
       expect ask("bo", move("bo mri patch", 100, 111)) == "PROMISED {at(111)}"
-      kill()
-      start([])
+      restart(:crash)
     }
 
     change_timetable("{thin_link()}\ncapacity 25000 {at(100)} {at(200)}")
@@ -1007,7 +1028,7 @@ test "of a move and a booking that ask for the same time together, exactly one i
 test "a move that meets its booking's start is either too late, or stops every byte" {
   with_relay(() => {
     expect ask("ann", booking("ann ct patch", 100, 3, 20)) == "PROMISED {at(20)}"
-    var ends = pair("ann", "ct", "patch", 100, 20), mover = sign_in("ann")
+    var ends = pair("ann", "ct", "patch", 100, 20), mover = dial("ann")
     wait_until(2)
     scenarios.wait(each(900ms, 999ms, 1s))
     sim.set_max_delay(100ms)
@@ -1024,7 +1045,7 @@ test "a move that meets its booking's start is either too late, or stops every b
 
 test "a pair that had heard LOST hears PROMISED once a move is saved, and keeps to it" {
   with_booked_patch(() => {
-    var ends = pair("ann", "ct", "patch", 500_000, 111), mover = sign_in("ct")
+    var ends = pair("ann", "ct", "patch", 500_000, 111), mover = dial("ct")
     change_timetable("{thin_link()}\nsession ct {at(100)} {at(150)}")
     run(edit ends, 1)
     set_disk_fault(:slow(3s))
@@ -1053,11 +1074,10 @@ test "a move that can't be saved isn't promised, even when it's repeated" {
 test "whatever fails, a booking has its old times or its new, and the new if that was promised" {
   with_relay(() => {
     expect ask("ann", booking("ann ct patch", 200, 5000, 9003)) == "PROMISED {at(9003)}"
-    expect hello("a", "ann") == "OK ann\n"
-    heard = simulate(() => send("a", "{move_patch(9000, 9003)}\n"))
+    ann = dial("ann")
+    heard = simulate(() => send(ann.connection, "{move_patch(9000, 9003)}\n"))
 
-    power_loss()
-    start([])
+    restart(:power_failure)
     var ends = pair("ann", "ct", "patch", 200, 9003)
     for second in [5000, 9000] {
       set_clock(second - 3)
@@ -1077,17 +1097,15 @@ test "however moves overlap, the last that was promised survives a power failure
   is_repeat: Bool,
 ) {
   with_booked_patch(() => {
-    var ann = sign_in("ann")
+    var ann = dial("ann")
     set_disk_fault(:slow(100ms * disk_delay), optional: true)
     ann.write("{move_patch(200, 400)}\n")
     scenarios.wait(100ms * pause)
     last = if is_repeat { 200 } else { 300 }
     expect ask("ct", move_patch(last, 400)) == "PROMISED {at(400)}"
 
-    power_loss()
+    restart(:power_failure)
     close(ann.connection)
-    set_disk_fault(:ok)
-    start([])
     expect list("ann") == [listed_patch(last, 400, "none promised")]
   })
 }
@@ -1097,15 +1115,13 @@ test "a cancel also shuts out a booking's deadline from before a move, across cr
     first = booking("ann ct patch", 1000, 100, 111)
     expect ask("ann", first) == "PROMISED {at(111)}"
     expect ask("ann", move_patch(100, 120)) == "PROMISED {at(120)}"
-    kill()
-    start([])
+    restart(:crash)
     cancel("ann", "ann ct patch")
     for _ in 0..2 {
       expect ask("ann", "SEND ct patch 1000 {at(111)}") == "ERR canceled"
       expect ask("ct", "RECEIVE ann patch 1000 {at(111)} 0") == "ERR canceled"
       expect ask("ann", first) == "ERR canceled"
-      kill()
-      start([])
+      restart(:crash)
     }
 
     expect ask("ann", booking("ann ct patch", 1000, 100, 130)) == "PROMISED {at(130)}"
@@ -1154,8 +1170,7 @@ test "an arrival is remembered when its name is booked again, and when that's ca
       expect_first_log_is_done()
       expect ask("ct", move("ct ann log", 50, 100)) == "ERR mismatch 1000 {at(86_500)}"
       expect list("ann") == ["TRANSFER ct ann log 1000 {at(86_400)} {at(86_500)} 0 none promised"]
-      kill()
-      start([])
+      restart(:crash)
     }
 
     cancel("ct", "ct ann log")
@@ -1167,8 +1182,7 @@ test "each arrival of a name is remembered, and asking after one disturbs no wai
   with_thin_link(() => {
     deliver_log(1000, 100)
     deliver_log(2000, 200)
-    kill()
-    start([])
+    restart(:crash)
 
     var sender = dial("ct", "SEND ann log 3000 {at(300)}")
     expect sender.read_line(20) == "WAITING"
@@ -1185,7 +1199,7 @@ test "each arrival of a name is remembered, and asking after one disturbs no wai
 test "an earlier arrival's DONE doesn't wait for the save of its name's next booking" {
   with_thin_link(() => {
     deliver_log(1000, 100)
-    var booker = sign_in("ct")
+    var booker = dial("ct")
     set_disk_fault(:slow(20s))
     booker.write("{booking("ct ann log", 1000, 500, 600)}\n")
     expect ask("ann", "RECEIVE ct log 1000 {at(100)} 1000") == "DONE" and clients.now() < 10
@@ -1202,7 +1216,7 @@ fn lose_five_seconds() {
 
 test "a move or a booking just after an outage isn't promised time that has passed" {
   with_thin_link(() => {
-    var ann = sign_in("ann"), bo = sign_in("bo")
+    var ann = dial("ann"), bo = dial("bo")
     expect ann.ask(booking("ann ct patch", 50_000, 100, 111)) == "PROMISED {at(111)}"
     lose_five_seconds()
     if each(true, false) { expect ann.ask(move_patch(1, 3)) == "REFUSED {at(8)}" }
@@ -1214,7 +1228,7 @@ test "a move or a booking just after an outage isn't promised time that has pass
 
 test "a pair that meets just after an outage is offered a deadline by the clock" {
   with_thin_link(() => {
-    var sender = dial("bo", "SEND mri log 100000 {at(8)}"), receiver = sign_in("mri")
+    var sender = dial("bo", "SEND mri log 100000 {at(8)}"), receiver = dial("mri")
     expect sender.read_line(1) == "WAITING"
     lose_five_seconds()
     expect receiver.ask("RECEIVE bo log 100000 {at(8)} 0") == "REFUSED {at(9)}"
@@ -1224,19 +1238,20 @@ test "a pair that meets just after an outage is offered a deadline by the clock"
 
 // ## Connections
 
-fn hello(connection: Str, party: Str) -> Text {
-  send(connection, "HELLO {party}-0123456789abcdef\n")
+fn expect_busy(party: Str, connection: Str, request: Str = "") {
+  reply = try_dial(party, request, connection)
+  expect reply.bytes() == "ERR busy\n" and reply.is_closed()
 }
 
 test "a party can't have more than 500 connections, and that doesn't keep another out" {
   with_relay(() => {
-    for answer in tasks.map_index(500, n => hello("ct {n}", "ct")) { expect answer == "OK ct\n" }
-    reply = write_bytes("extra", "HELLO ct-0123456789abcdef\n", 1s)
-    expect reply.bytes() == "ERR busy\n" and reply.is_closed()
-    expect hello("mri", "mri") == "OK mri\n"
+    _ = tasks.map_index(500, n => dial("ct", connection: "ct {n}"))
+    expect_busy("ct", "extra")
+    _ = dial("mri")
 
     close("ct 7")
-    expect hello("next", "ct") == "OK ct\n" and hello("last", "ct") == "ERR busy\n"
+    _ = dial("ct", connection: "next")
+    expect_busy("ct", "last")
   })
 }
 
@@ -1245,10 +1260,10 @@ type Fate = hangs_up | falls_silent | bad_line | long_line | waits | dials_again
 
 // Takes the party's last place, and expects it to be held until the connection has met its fate.
 fn use_last_place(party: Str, peer: Str, name: Str, fate: Fate) {
-  request = "SEND {peer} {name} 100 {at(9000)}\n"
-  expect hello(name, party) == "OK {party}\n"
+  request = "SEND {peer} {name} 100 {at(9000)}"
+  _ = dial(party, connection: name)
   if fate is :waits | :dials_again | :is_cut | :finishes {
-    expect send(name, request) == "WAITING\n"
+    expect send(name, "{request}\n") == "WAITING\n"
   }
 
   if fate is :finishes {
@@ -1256,7 +1271,7 @@ fn use_last_place(party: Str, peer: Str, name: Str, fate: Fate) {
     expect receiver.read_line(clients.now() + 5) == "DONE"
   }
 
-  expect hello("{name} extra", party) == "ERR busy\n"
+  expect_busy(party, "{name} extra")
   match fate {
     :hangs_up | :waits | :finishes => close(name)
     :falls_silent => scenarios.wait(61s)
@@ -1264,7 +1279,7 @@ fn use_last_place(party: Str, peer: Str, name: Str, fate: Fate) {
     :long_line => expect send(name, "x".repeat(2000)) == "ERR syntax\n"
     :dials_again => {
       // An end that's turned away replaces nobody.
-      expect send("{name} again", "HELLO {party}-0123456789abcdef\n{request}") == "ERR busy\n"
+      expect_busy(party, "{name} again", request)
       expect send(name, "") == ""
       close(name)
     }
@@ -1283,7 +1298,7 @@ test "whatever a party's connections do, each has one of its 500 places until it
   with_relay(() => {
     (party, peer) = if is_scanner { ("ct", "ann") } else { ("ann", "ct") }
     _ = tasks.map_index(499, n => {
-      send("{n}", "HELLO {party}-0123456789abcdef\nSEND {peer} waiting{n} 1 {at(9000)}\n")
+      try_dial(party, "SEND {peer} waiting{n} 1 {at(9000)}", "{n}")
     })
 
     for n, fate in fates[..] + [Fate.hangs_up] { use_last_place(party, peer, "log{n}", fate) }
@@ -1296,9 +1311,8 @@ test "a promise survives a power failure, and its transfer resumes" {
   with_relay("session ct {at(4)} {at(20)}", () => {
     var ends = pair("ct", "ann", "log", 400, 23)
     run(edit ends, 5)
-    power_loss()
+    restart(:power_failure)
     for end in ends { close(end.connection) }
-    start([])
 
     // Only the 200 bytes that hadn't arrived still hold time.
     var rivals = pair("ct", "bo", "other", 100, 23)
@@ -1313,11 +1327,11 @@ test "a promise that an outage has made impossible is reported as lost" {
   with_relay(() => {
     var ends = pair("ct", "ann", "log", 500, 10)
     run(edit ends, 3)
-    send_sigterm()
+    stop(:shutdown)
     for end in ends { close(end.connection) }
     wait_until(8)
     since = checkpoint()
-    start([])
+    start_again()
     expect since.was_logged(`"log" from ct to ann lost its promise: outage`)
 
     var resumed = pair("ct", "ann", "log", 500, 10, has: 200)
@@ -1330,11 +1344,9 @@ test "a restart remembers what has arrived, and forgets what was canceled" {
   with_relay("session mri {at(0)} {at(50)}", () => {
     var ends = pair("ct", "ann", "log", 50, 10) + pair("mri", "ann", "trace", 100, 52)
     run(edit ends, 3)
-    expect send("a", "HELLO ann-0123456789abcdef\n") == "OK ann\n"
-    expect send("a", "CANCEL mri ann trace\n") == "CANCELED\n"
-    power_loss()
+    expect send(dial("ann").connection, "CANCEL mri ann trace\n") == "CANCELED\n"
+    restart(:power_failure)
     close(ends[0].connection)
-    start([])
 
     var sender = dial("ct", "SEND ann log 50 {at(10)}"), others = pair("mri", "bo", "new", 100, 52)
     expect sender.read_line(20) == "DONE" and others[1].read_line(20) == "PROMISED {at(52)}"
@@ -1349,12 +1361,10 @@ test "a start without one of the scanners drops its bookings for good, and keeps
 
     kept = "TRANSFER ann mri patch 5 {at(100)} {at(200)} 0 none promised"
     since = checkpoint()
-    send_sigterm()
-    start(["SCANNERS=mri:mri-0123456789abcdef"])
+    restart(:shutdown, [roster("SCANNERS", ["mri"])])
     expect since.was_logged(`"patch" from ann to ct is dropped`) and list("ann") == [kept]
 
-    send_sigterm()
-    start([copy tokens[0]])
+    restart(:shutdown, [roster("SCANNERS", scanners)])
     expect list("ann") == [kept]
     expect ask("ann", booking("ann ct patch", 5, 100, 200)) == "PROMISED {at(200)}"
   })
@@ -1372,8 +1382,7 @@ test "a crash doesn't undo a DONE that an end has heard" {
   with_thin_link(() => {
     var ends = pair("ct", "ann", "log", 50_000, 600)
     run_until_done(edit ends, 5)
-    kill()
-    start([])
+    restart(:crash)
 
     var sender = ends[0].redial()
     expect sender.read_line(20) == "DONE"
@@ -1390,8 +1399,7 @@ test "a transfer whose last receipt was cut off is still done after a restart" {
     run(edit ends, 6)
     for end in ends { expect end.notices.last() == "DONE" }
 
-    send_sigterm()
-    start([])
+    restart(:shutdown)
     var sender = ends[0].redial()
     expect sender.read_line(20) == "DONE"
   })
@@ -1433,8 +1441,7 @@ test "a new promise isn't taken for saved because a canceled one had its name" {
     var ends = pair("ct", "ann", "log", 200, 103)
     expect ends[1].read_line(5) == "PROMISED {at(103)}"
     set_disk_fault(:full)
-    expect send("a", "HELLO ann-0123456789abcdef\n") == "OK ann\n"
-    expect send("a", "CANCEL ct ann log\n") == "ERR down\n"
+    expect send(dial("ann").connection, "CANCEL ct ann log\n") == "ERR down\n"
 
     ends = redial(ends, has: 0)
     expect ends[1].read_line(30) == "ERR canceled"
@@ -1454,8 +1461,7 @@ test "a cancel that couldn't be saved is saved once the disk works again" {
 
     set_disk_fault(:ok)
     wait_until(60)
-    power_loss()
-    start([])
+    restart(:power_failure)
     expect_patch_is_canceled(600)
   })
 }
@@ -1464,10 +1470,7 @@ test "ends that dial in again while the disk is full still hear their promise" {
   with_relay("session ct {at(0)} {at(100)}", () => {
     var ends = pair("ct", "ann", "log", 200, 103)
     expect ends[1].read_line(5) == "PROMISED {at(103)}"
-    if each(false, true) {
-      power_loss()
-      start([])
-    }
+    if each(false, true) { restart(:power_failure) }
 
     set_disk_fault(:full, optional: true)
     ends = redial(ends, has: 50)
@@ -1493,8 +1496,7 @@ test "a promise to a receiver that has lost its bytes survives a power failure" 
     wait_until(5)
     ends = redial(ends, has: 0)
     expect ends[1].read_line(30) == "PROMISED {at(103)}"
-    power_loss()
-    start([])
+    restart(:power_failure)
 
     var rivals = pair("ct", "bo", "other", 100, 103)
     expect rivals[1].read_line(60) == "REFUSED {at(104)}"
@@ -1528,9 +1530,7 @@ test "however its ends have resumed, the last promise that they heard survives a
       expect ends[1].read_line(200) == "PROMISED {at(1004)}"
     }
 
-    power_loss()
-    set_disk_fault(:ok)
-    start([])
+    restart(:power_failure)
     has = resumptions[2].hundreds * 100
     var rivals = pair("ct", "bo", "other", 300 - (size - has) + 1, 1004)
     expect rivals[1].read_line(300) is some(line) and line.starts_with("REFUSED")
@@ -1580,9 +1580,7 @@ test "however a transfer finishes, and whoever hears DONE first, that survives a
     var ends = finish_log(finish, 200ms * disk_delay)
     if sender_asks_again { ends[0] = ends[0].redial() }
     run_until_done(edit ends, 30)
-    power_loss()
-    set_disk_fault(:ok)
-    start([])
+    restart(:power_failure)
 
     var sender = ends[0].redial()
     expect sender.read_line(60) == "DONE"
@@ -1592,13 +1590,15 @@ test "however a transfer finishes, and whoever hears DONE first, that survives a
 test "a shutdown doesn't let out a DONE that's still waiting for the disk" {
   with_relay(() => {
     var ends = finish_log(:last_receipt, each(1s, 3s, 20s))
-    _ = tasks.all(() => {
-      ends[0].run(60)
-      if ends[0].notices.has("DONE") { power_loss() }
-    }, send_sigterm)
+    _ = tasks.all(
+      () => {
+        ends[0].run(60)
+        if ends[0].notices.has("DONE") { stop(:power_failure) }
+      },
+      () => stop(:shutdown),
+    )
 
-    set_disk_fault(:ok)
-    start([])
+    start_again()
     var sender = ends[0].redial()
     expect sender.read_line(90) == "DONE" or not ends[0].notices.has("DONE")
   })
@@ -1635,12 +1635,11 @@ test "if an arrival can't be saved, that's logged, and its ends still hear DONE"
 test "whatever fails, a promise that an end has heard keeps its time" {
   with_relay("session ct {at(0)} {at(9000)}", () => {
     heard = simulate(() => {
-      _ = send("a", "HELLO ct-0123456789abcdef\nSEND ann log 200 {at(9003)}\n")
-      send("b", "HELLO ann-0123456789abcdef\nRECEIVE ct log 200 {at(9003)} 0\n")
+      _ = try_dial("ct", "SEND ann log 200 {at(9003)}", "sender")
+      try_dial("ann", "RECEIVE ct log 200 {at(9003)} 0", "receiver").bytes().utf8_lossy()
     })
 
-    power_loss()
-    start([])
+    restart(:power_failure)
     var rivals = pair("ct", "bo", "other", 200, 9003)
     answer = rivals[1].read_line(clients.now() + 5)
     was_dropped = answer == "PROMISED {at(9003)}" and not heard.contains("PROMISED")
@@ -1652,11 +1651,10 @@ test "whatever fails, a cancel that has been heard is remembered" {
   with_thin_link("session ct {at(0)} {at(100)}", () => {
     var ends = pair("ann", "ct", "patch", 200_000, 600)
     expect ends[1].read_line(5) == "PROMISED {at(600)}"
-    expect send("a", "HELLO ann-0123456789abcdef\n") == "OK ann\n"
-    heard = simulate(() => send("a", "CANCEL ann ct patch\n"))
+    ann = dial("ann")
+    heard = simulate(() => send(ann.connection, "CANCEL ann ct patch\n"))
 
-    power_loss()
-    start([])
+    restart(:power_failure)
     if heard == "CANCELED\n" { expect_patch_is_canceled(600) }
   })
 }
@@ -1683,8 +1681,7 @@ test "bytes that a crash takes back cost only their own promise, whether or not 
     }
 
     wait_until(2, plus: each(300ms, 0ms, 900ms))
-    kill()
-    start([])
+    restart(:crash)
     expect clients.now() == 2
 
     wait_until(4)
@@ -1709,10 +1706,11 @@ test "seconds that the relay knows it has missed are an outage, and the older pr
     }
 
     wait_until(2, plus: 500ms)
-    (is_crash, back_in, is_outage) = each((false, 3, true), (true, 3, false), (true, 4, true))
-    if is_crash { kill() } else { send_sigterm() }
+    (how, back_in, is_outage) =
+      each((Stop.shutdown, 3, true), (Stop.crash, 3, false), (Stop.crash, 4, true))
+    stop(how)
     wait_until(back_in)
-    start([])
+    start_again()
     expect list("bo") == listed_log(if is_outage { "lost outage" } else { "promised" })
     expect list("ann") is [patch] and patch.ends_with(" promised") == is_outage
   })
@@ -1724,8 +1722,7 @@ test "a booking that's left untaken costs nobody else a promise, however often t
     expect ask("bo", booking("bo mri log", 500_000, 11, 22)) == "PROMISED {at(22)}"
     for second in each(1, 2)..4 {
       wait_until(second, plus: 50ms)
-      kill()
-      start([])
+      restart(:crash)
     }
 
     expect list("bo") == listed_log("promised")
