@@ -1,5 +1,6 @@
 // Clients for the tests that run the real main. They count seconds from `start_of_test`.
-import server/scenarios { checkpoint, Reply, wait, write_bytes, write_bytes_until }
+import tasks
+import server/scenarios { checkpoint, close, Reply, wait, write_bytes, write_bytes_until }
 import ./seconds
 
 const start_of_test = 1_800_000_000
@@ -53,7 +54,7 @@ pub fn try_dial(party: Str, request: Str = "", connection: Str = "new") -> Reply
 
 // Hangs up and sends the same request again. A receiver says how much it now `has`.
 pub fn Client.redial(self, has: Int? = none) -> Client {
-  scenarios.close(@connection)
+  close(@connection)
   dial(@party, if has is some(size) { "{@request.cut_last(' ').0} {size}" } else { @request })
 }
 
@@ -154,3 +155,82 @@ fn Client.receive(edit self, offset: Int, count: Int) {
 }
 
 fn number(word: Str) -> Int { word.to_int() else panic("{word} isn't a number") }
+
+// ## Both ends of a transfer
+
+// Dials in with both ends of a transfer.
+pub fn pair(
+  sender: Str,
+  receiver: Str,
+  name: Str,
+  size: Int,
+  deadline: Int,
+  has: Int = 0,
+) -> List<Client> {
+  [
+    dial(sender, "SEND {receiver} {name} {size} {at(deadline)}"),
+    dial(receiver, "RECEIVE {sender} {name} {size} {at(deadline)} {has}"),
+  ]
+}
+
+// Hangs up both ends of a transfer, and sends their requests again.
+pub fn redial(ends: [Client], has: Int) -> List<Client> { [ends[0].redial(), ends[1].redial(has)] }
+
+pub fn run(edit ends: [Client], until: Int, pace: Pace = :prompt) {
+  tasks.each(edit ends, (_, end) => end.run(until, pace))
+}
+
+// Runs the ends until one of them has heard DONE.
+pub fn run_until_done(edit ends: [Client], until: Int) {
+  while not ends.any(end => end.notices.has("DONE")) {
+    expect now() < until
+    for edit end in ends { end.step() }
+  }
+}
+
+// Returns the rivals' ends, which keep up while `scenario` runs.
+pub fn beside_rivals(take rivals: List<Client>, until: Int, scenario: fn()) -> List<Client> {
+  tasks.all(scenario, () => {
+    var ends = rivals
+    run(edit ends, until)
+    ends
+  }).1
+}
+
+// ## Other requests
+
+pub fn booking(route: Str, size: Int, start: Int, deadline: Int) -> Text {
+  "BOOK {route} {size} {at(start)} {at(deadline)}"
+}
+
+pub fn move(route: Str, start: Int, deadline: Int) -> Text {
+  "MOVE {route} {at(start)} {at(deadline)}"
+}
+
+// Sends one request on a connection of its own, and returns the answer.
+pub fn ask(party: Str, request: Str) -> Text? {
+  var client = dial(party)
+  answer = client.ask(request)
+  close(client.connection)
+  answer
+}
+
+pub fn cancel(party: Str, route: Str) {
+  var canceler = dial(party, "CANCEL {route}")
+  expect canceler.read_line(now() + 30) == "CANCELED"
+  close(canceler.connection)
+}
+
+// Returns the lines before END.
+pub fn list(party: Str) -> List<Text> {
+  var client = dial(party), lines = List<Text>()
+  client.write("LIST\n")
+  loop {
+    line = client.read_line(now() + 1) else panic("the answer comes at once")
+    if line == "END" { break }
+    lines.push(line)
+  }
+
+  close(client.connection)
+  lines
+}

@@ -5,13 +5,20 @@ import server/scenarios {
   checkpoint, close, kill, power_loss, reload_config, send_sigterm, set_disk_fault, start,
   write_bytes,
 }
-import ./clients { at, Client, contents, dial, Pace, send, set_clock, token, try_dial, wait_until }
+import ./clients {
+  ask, at, beside_rivals, booking, cancel, Client, contents, dial, list, move, pair, redial, run,
+  run_until_done, send, set_clock, token, try_dial, wait_until,
+}
 
 with scenarios
 
 const arguments = "--listen 127.0.0.1:8090 --timetable timetable"
 
 const scanners: [Str] = ["ct", "mri", "pet"]
+
+type Tenths = Int where 0 <= it <= 15
+
+// ## Running the relay
 
 // The setting SCANNERS or ENGINEERS, with these parties in it.
 fn roster(setting: Str, parties: [Str]) -> Text {
@@ -41,6 +48,16 @@ fn with_relay(entries: Str = "", scenario: fn()) {
   })
 }
 
+fn thin_link() -> Text { "capacity 50000 {at(0)} {at(3600)}" }
+
+fn with_thin_link(entries: Str = "", scenario: fn()) {
+  with_relay("{thin_link()}\n{entries}", scenario)
+}
+
+fn change_timetable(entries: Str) {
+  reload_config([("timetable", "capacity 100\n{entries}".bytes)])
+}
+
 type Stop = shutdown | crash | power_failure
 
 fn stop(how: Stop) {
@@ -62,27 +79,32 @@ fn restart(how: Stop, settings: [Text] = []) {
   start_again(settings)
 }
 
-// Dials in with both ends of a transfer.
-fn pair(
-  sender: Str,
-  receiver: Str,
-  name: Str,
-  size: Int,
-  deadline: Int,
-  has: Int = 0,
-) -> List<Client> {
-  [
-    dial(sender, "SEND {receiver} {name} {size} {at(deadline)}"),
-    dial(receiver, "RECEIVE {sender} {name} {size} {at(deadline)} {has}"),
-  ]
+// ## ann's patch
+
+// The scenario begins with ann's patch booked from second 100, with no time to spare.
+fn with_booked_patch(scenario: fn()) {
+  with_thin_link(() => {
+    expect ask("ann", booking("ann ct patch", 500_000, 100, 111)) == "PROMISED {at(111)}"
+    scenario()
+  })
 }
 
-// Hangs up both ends of a transfer, and sends their requests again.
-fn redial(ends: [Client], has: Int) -> List<Client> { [ends[0].redial(), ends[1].redial(has)] }
+fn move_patch(start: Int, deadline: Int) -> Text { move("ann ct patch", start, deadline) }
 
-fn run(edit ends: [Client], until: Int, pace: Pace = :prompt) {
-  tasks.each(edit ends, (_, end) => end.run(until, pace))
+fn listed_patch(start: Int, deadline: Int, rest: Str) -> Text {
+  "TRANSFER ann ct patch 500000 {at(start)} {at(deadline)} 0 {rest}"
 }
+
+// Each end of ann's patch asks on a connection of its own, and is sent away at once.
+fn expect_patch_is_canceled(deadline: Int) {
+  terms = "patch 200000 {at(deadline)}"
+  for (party, request) in [("ann", "SEND ct {terms}"), ("ct", "RECEIVE ann {terms} 0")] {
+    expect try_dial(party, request, "late").bytes() == "OK {party}\nERR canceled\n"
+    close("late")
+  }
+}
+
+// ## Transfers
 
 test "scanners and engineers sign in by their tokens" {
   with_relay(() => {
@@ -255,10 +277,6 @@ test "either party can cancel a transfer and free its time, but nobody else can"
   })
 }
 
-fn change_timetable(entries: Str) {
-  reload_config([("timetable", "capacity 100\n{entries}".bytes)])
-}
-
 test "a session that's added for right now stops the bytes that have been asked for" {
   with_relay(() => {
     var ends = pair("ann", "ct", "update", 200, 30)
@@ -308,21 +326,6 @@ test "a shutdown doesn't wait for idle clients or open transfers" {
 }
 
 // ## Cuts
-
-fn thin_link() -> Text { "capacity 50000 {at(0)} {at(3600)}" }
-
-fn with_thin_link(entries: Str = "", scenario: fn()) {
-  with_relay("{thin_link()}\n{entries}", scenario)
-}
-
-// Returns mri's and bo's ends, which keep up while `scenario` runs.
-fn beside_rivals(take rivals: List<Client>, until: Int, scenario: fn()) -> List<Client> {
-  tasks.all(scenario, () => {
-    var ends = rivals
-    run(edit ends, until)
-    ends
-  }).1
-}
 
 test "a sender that freezes is cut before its session, and resumes after it" {
   with_thin_link("session ct {at(5)} {at(13)}", () => {
@@ -537,21 +540,6 @@ test "a pair that was cut still gets all that its promise can't do without" {
 
 // ## Cancels
 
-fn cancel(party: Str, route: Str) {
-  var canceler = dial(party, "CANCEL {route}")
-  expect canceler.read_line(clients.now() + 30) == "CANCELED"
-  close(canceler.connection)
-}
-
-// Each end of ann's patch asks on a connection of its own, and is sent away at once.
-fn expect_patch_is_canceled(deadline: Int) {
-  terms = "patch 200000 {at(deadline)}"
-  for (party, request) in [("ann", "SEND ct {terms}"), ("ct", "RECEIVE ann {terms} 0")] {
-    expect try_dial(party, request, "late").bytes() == "OK {party}\nERR canceled\n"
-    close("late")
-  }
-}
-
 test "a canceled transfer can't be started again, though its name can be used with other terms" {
   with_thin_link(() => {
     var ends = pair("ann", "ct", "patch", 200_000, 600)
@@ -599,18 +587,6 @@ test "the deadline that's offered can be one that a cancel covers" {
 }
 
 // ## Bookings
-
-fn booking(route: Str, size: Int, start: Int, deadline: Int) -> Text {
-  "BOOK {route} {size} {at(start)} {at(deadline)}"
-}
-
-// Sends one request on a connection of its own, and returns the answer.
-fn ask(party: Str, request: Str) -> Text? {
-  var client = dial(party)
-  answer = client.ask(request)
-  close(client.connection)
-  answer
-}
 
 test "a booking outlives its connection and a crash, and its ends take it up before the start" {
   with_thin_link(() => {
@@ -773,20 +749,6 @@ test "a booking with nothing to move is done, and that survives a power failure"
 
 // ## Listings
 
-// Returns the lines before END.
-fn list(party: Str) -> List<Text> {
-  var client = dial(party), lines = List<Text>()
-  client.write("LIST\n")
-  loop {
-    line = client.read_line(clients.now() + 1) else panic("the answer comes at once")
-    if line == "END" { break }
-    lines.push(line)
-  }
-
-  close(client.connection)
-  lines
-}
-
 test "each party lists just its own transfers and waiting requests" {
   with_thin_link(() => {
     expect ask("ann", booking("ann ct patch", 100_000, 100, 200)) == "PROMISED {at(200)}"
@@ -856,22 +818,6 @@ test "a listing doesn't wait for the disk, even for the request that comes after
 }
 
 // ## Moves
-
-fn move(route: Str, start: Int, deadline: Int) -> Text { "MOVE {route} {at(start)} {at(deadline)}" }
-
-fn move_patch(start: Int, deadline: Int) -> Text { move("ann ct patch", start, deadline) }
-
-fn listed_patch(start: Int, deadline: Int, rest: Str) -> Text {
-  "TRANSFER ann ct patch 500000 {at(start)} {at(deadline)} 0 {rest}"
-}
-
-// The scenario begins with ann's patch booked from second 100, with no time to spare.
-fn with_booked_patch(scenario: fn()) {
-  with_thin_link(() => {
-    expect ask("ann", booking("ann ct patch", 500_000, 100, 111)) == "PROMISED {at(111)}"
-    scenario()
-  })
-}
 
 test "a refused move changes nothing, and one that's promised outlives a crash" {
   with_booked_patch(() => {
@@ -1370,14 +1316,6 @@ test "a start without one of the scanners drops its bookings for good, and keeps
   })
 }
 
-// Runs the ends until one of them has heard DONE.
-fn run_until_done(edit ends: [Client], until: Int) {
-  while not ends.any(end => end.notices.has("DONE")) {
-    expect clients.now() < until
-    for edit end in ends { end.step() }
-  }
-}
-
 test "a crash doesn't undo a DONE that an end has heard" {
   with_thin_link(() => {
     var ends = pair("ct", "ann", "log", 50_000, 600)
@@ -1504,7 +1442,6 @@ test "a promise to a receiver that has lost its bytes survives a power failure" 
 }
 
 type Held = Int where 0 <= it < 3
-type Tenths = Int where 0 <= it <= 15
 
 // After a pause, the ends dial in again, with so many hundreds of bytes held.
 data Resumption { pause: Tenths, hundreds: Held, cancels_first: Bool }
