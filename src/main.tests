@@ -3,7 +3,6 @@ import sim
 import tasks
 import server/scenarios {
   checkpoint, close, kill, power_loss, reload_config, send_sigterm, set_disk_fault, start,
-  write_bytes,
 }
 import ./clients {
   ask, at, beside_rivals, booking, cancel, Client, contents, dial, list, move, pair, redial, run,
@@ -14,14 +13,14 @@ with scenarios
 
 const arguments = "--listen 127.0.0.1:8090 --timetable timetable"
 
-const scanners: [Str] = ["ct", "mri", "pet"]
+pub const scanners: [Str] = ["ct", "mri", "pet"]
 
-type Tenths = Int where 0 <= it <= 15
+pub type Tenths = Int where 0 <= it <= 15
 
 // ## Running the relay
 
 // The setting SCANNERS or ENGINEERS, with these parties in it.
-fn roster(setting: Str, parties: [Str]) -> Text {
+pub fn roster(setting: Str, parties: [Str]) -> Text {
   "{setting}={parties.map(party => "{party}:{token(party)}").join(",")}"
 }
 
@@ -39,7 +38,7 @@ fn with_files(timetable: Str, scenario: fn()) {
 
 // The link carries 100 bytes a second, unless `entries` says otherwise. The scenario begins at
 // second 0, so second 1 is the first in which anything can move.
-fn with_relay(entries: Str = "", scenario: fn()) {
+pub fn with_relay(entries: Str = "", scenario: fn()) {
   with_files("capacity 100\n{entries}", () => {
     set_clock(-5)
     start(arguments.words().map(word => copy word))
@@ -48,19 +47,19 @@ fn with_relay(entries: Str = "", scenario: fn()) {
   })
 }
 
-fn thin_link() -> Text { "capacity 50000 {at(0)} {at(3600)}" }
+pub fn thin_link() -> Text { "capacity 50000 {at(0)} {at(3600)}" }
 
-fn with_thin_link(entries: Str = "", scenario: fn()) {
+pub fn with_thin_link(entries: Str = "", scenario: fn()) {
   with_relay("{thin_link()}\n{entries}", scenario)
 }
 
-fn change_timetable(entries: Str) {
+pub fn change_timetable(entries: Str) {
   reload_config([("timetable", "capacity 100\n{entries}".bytes)])
 }
 
-type Stop = shutdown | crash | power_failure
+pub type Stop = shutdown | crash | power_failure
 
-fn stop(how: Stop) {
+pub fn stop(how: Stop) {
   match how {
     :shutdown => send_sigterm()
     :crash => kill()
@@ -69,12 +68,12 @@ fn stop(how: Stop) {
 }
 
 // Starts the relay on the same data, with a disk that works, and with any new settings.
-fn start_again(settings: [Text] = []) {
+pub fn start_again(settings: [Text] = []) {
   set_disk_fault(:ok)
   start(settings)
 }
 
-fn restart(how: Stop, settings: [Text] = []) {
+pub fn restart(how: Stop, settings: [Text] = []) {
   stop(how)
   start_again(settings)
 }
@@ -82,21 +81,21 @@ fn restart(how: Stop, settings: [Text] = []) {
 // ## ann's patch
 
 // The scenario begins with ann's patch booked from second 100, with no time to spare.
-fn with_booked_patch(scenario: fn()) {
+pub fn with_booked_patch(scenario: fn()) {
   with_thin_link(() => {
     expect ask("ann", booking("ann ct patch", 500_000, 100, 111)) == "PROMISED {at(111)}"
     scenario()
   })
 }
 
-fn move_patch(start: Int, deadline: Int) -> Text { move("ann ct patch", start, deadline) }
+pub fn move_patch(start: Int, deadline: Int) -> Text { move("ann ct patch", start, deadline) }
 
-fn listed_patch(start: Int, deadline: Int, rest: Str) -> Text {
+pub fn listed_patch(start: Int, deadline: Int, rest: Str) -> Text {
   "TRANSFER ann ct patch 500000 {at(start)} {at(deadline)} 0 {rest}"
 }
 
 // Each end of ann's patch asks on a connection of its own, and is sent away at once.
-fn expect_patch_is_canceled(deadline: Int) {
+pub fn expect_patch_is_canceled(deadline: Int) {
   terms = "patch 200000 {at(deadline)}"
   for (party, request) in [("ann", "SEND ct {terms}"), ("ct", "RECEIVE ann {terms} 0")] {
     expect try_dial(party, request, "late").bytes() == "OK {party}\nERR canceled\n"
@@ -105,22 +104,6 @@ fn expect_patch_is_canceled(deadline: Int) {
 }
 
 // ## Transfers
-
-test "scanners and engineers sign in by their tokens" {
-  with_relay(() => {
-    for party in ["ct", "bo"] {
-      expect try_dial(party, connection: party).bytes() == "OK {party}\n"
-    }
-  })
-}
-
-test "a wrong token or a stray line closes the connection" {
-  with_relay(() => {
-    (line, answer) = each(("HELLO guess", "token"), ("SEND ct", "syntax"), ("", "syntax"))
-    reply = write_bytes("a", "{line}\nHELLO {token("ct")}\n", 1s)
-    expect reply.bytes() == "ERR {answer}\n" and reply.is_closed()
-  })
-}
 
 test "nobody can be both a scanner and an engineer" {
   with_files("capacity 100", () => {
@@ -133,131 +116,6 @@ test "the relay doesn't start with a bad timetable" {
   with_files("capacity 100\nsession cat {at(0)} {at(9)}", () => {
     outcome = scenarios.run_command(arguments)
     expect outcome.exit_code == 2 and outcome.stderr.contains("line 2: that name isn't in SCANNERS")
-  })
-}
-
-test "a transfer has to be between a scanner and an engineer" {
-  with_relay(() => {
-    var client = dial("ct", "SEND {each("mri", "ct", "stranger")} log 5 {at(9)}")
-    expect client.read_line(1) == "ERR peer"
-  })
-}
-
-test "a transfer is paced around a session and a dip in capacity, and arrives in time" {
-  with_relay("session ct {at(4)} {at(8)}\ncapacity 30 {at(9)} {at(11)}", () => {
-    var ends = pair("ann", "ct", "update", 400, 13)
-    run(edit ends, 13)
-    for end in ends {
-      expect end.moved == [(1, 100), (2, 100), (8, 100), (9, 30), (10, 30), (11, 40)]
-    }
-
-    expect ends[0].notices == ["WAITING", "PROMISED {at(13)}", "DONE"]
-    expect ends[1].notices == ["PROMISED {at(13)}", "DONE"] and ends[1].received == contents(0, 400)
-  })
-}
-
-test "ends that are refused can take the deadline that they're offered, and it's met" {
-  with_relay(() => {
-    var ends = pair("ct", "ann", "log", 250, 4)
-    run(edit ends, 1)
-    for end in ends { expect end.notices.last() == "REFUSED {at(5)}" }
-
-    ends[0].write("SEND ann log 250 {at(5)}\n")
-    ends[1].write("RECEIVE ct log 250 {at(5)} 0\n")
-    run(edit ends, 5)
-    for end in ends {
-      expect end.notices.last_items(2) == ["PROMISED {at(5)}", "DONE"]
-    }
-  })
-}
-
-test "an engineer can't receive what's meant for another" {
-  with_relay(() => {
-    var ends: List<Client> = [
-      dial("ct", "SEND ann log 50 {at(9)}"),
-      dial("bo", "RECEIVE ct log 50 {at(9)} 0"),
-    ]
-    run(edit ends, 9)
-    for end in ends { expect end.notices == ["WAITING"] and end.moved == [] }
-  })
-}
-
-test "a stalled end's time is lent, and only its own promise is lost" {
-  with_relay(() => {
-    var ends = pair("ct", "ann", "log", 500, 7) + pair("bo", "mri", "update", 500, 12)
-    stalled = each(0, 1)
-    tasks.each(edit ends, (index, end) => if index != stalled { end.run(9) })
-    expect ends[3].moved == [(3, 100), (4, 100), (5, 100), (6, 100), (7, 100)]
-    expect ends[3].notices == ["PROMISED {at(12)}", "DONE"]
-
-    // When it wakes up, it finishes in time that nobody else needs.
-    run(edit ends[..2], 20)
-    var resumed = redial(ends[..2], has: ends[1].received.size)
-    run(edit resumed, 20)
-    expect ends[1].notices + resumed[1].notices == ["PROMISED {at(7)}", "LOST stalled", "DONE"]
-    expect ends[1].received + resumed[1].received == contents(0, 500)
-  })
-}
-
-test "bytes that a sender delays into a session aren't passed on until it's over" {
-  with_relay("session ct {at(3)} {at(10)}", () => {
-    var ends = pair("ann", "ct", "update", 100, 30)
-    ends[1].run(4)
-    run(edit ends, 30)
-    expect ends.all(end => end.moved == [])
-    ends = redial(ends, has: 0)
-    run(edit ends, 30)
-    expect ends[1].moved == [(10, 100)] and ends[1].notices == ["PROMISED {at(30)}", "DONE"]
-  })
-}
-
-test "a write that a receiver holds up is cut off before a session" {
-  with_relay("capacity 500000 {at(0)} {at(30)}\nsession ct {at(3)} {at(10)}", () => {
-    var ends = pair("ann", "ct", "update", 500_000, 30)
-    ends[0].run(4)
-    expect ends[0].closed_in == 3
-  })
-}
-
-test "ends that hang up can dial in again, and resume under the same promise" {
-  with_relay(() => {
-    var ends = pair("ct", "ann", "log", 500, 20)
-    run(edit ends, 3)
-    gone = each(0, 1)
-    close(ends[gone].connection)
-    ends[1 - gone].run(10)
-    expect ends[1 - gone].notices.last() == "ERR peer_left"
-
-    close(ends[1 - gone].connection)
-    var resumed = pair("ct", "ann", "log", 500, 20, has: ends[1].received.size)
-    run(edit resumed, 20)
-    expect resumed[1].notices == ["PROMISED {at(20)}", "DONE"]
-    expect ends[1].received + resumed[1].received == contents(0, 500)
-  })
-}
-
-test "a sender that doesn't wait to be asked is sent away" {
-  with_relay("session ct {at(0)} {at(10)}", () => {
-    var ends = pair("ct", "ann", "log", 5, 20)
-    ends[0].write("hello")
-    run(edit ends, 5)
-    expect ends[0].notices.last() == "ERR unasked" and ends[1].received == []
-  })
-}
-
-test "of two requests that arrive together for the same time, exactly one is promised" {
-  with_relay("session ct {at(0)} {at(10)}", () => {
-    // A pacer that's woken a whole second late has had an outage, which rightly costs a promise.
-    sim.set_max_delay(100ms)
-    pairs = simulate(only: [], () => {
-      tasks.map(["ann", "bo"], engineer => {
-        var ends = pair("ct", engineer, "for-{engineer}", 200, 13)
-        run(edit ends, 13)
-        ends[1].notices
-      })
-    })
-
-    expect pairs.sorted() == [["PROMISED {at(13)}", "DONE"], ["REFUSED {at(15)}"]]
   })
 }
 
@@ -277,42 +135,6 @@ test "either party can cancel a transfer and free its time, but nobody else can"
   })
 }
 
-test "a session that's added for right now stops the bytes that have been asked for" {
-  with_relay(() => {
-    var ends = pair("ann", "ct", "update", 200, 30)
-    wait_until(1)
-    change_timetable("session ct {at(1)} {at(10)}")
-    run(edit ends, 30)
-    expect ends.all(end => end.moved == [] and end.closed_in == 1)
-    ends = redial(ends, has: 0)
-    run(edit ends, 30)
-    expect ends[1].moved == [(10, 100), (11, 100)]
-    expect ends[1].notices == ["PROMISED {at(30)}", "DONE"]
-  })
-}
-
-test "when the link's capacity is cut, the newer promise is the one that's lost" {
-  with_relay("capacity 0 {at(0)} {at(5)}", () => {
-    var ends = pair("ct", "ann", "log", 200, 10) + pair("bo", "mri", "update", 200, 10)
-    change_timetable("capacity 0 {at(0)} {at(5)}\ncapacity 50 {at(5)} {at(20)}")
-    run(edit ends, 30)
-    expect ends[1].notices == ["PROMISED {at(10)}", "DONE"] and ends[1].moved.last() == (8, 50)
-    expect ends[3].notices == ["PROMISED {at(10)}", "LOST timetable", "DONE"]
-    expect ends[3].moved == [(9, 50), (10, 50), (11, 50), (12, 50)]
-  })
-}
-
-test "an edit to the timetable is noticed without a signal, and a bad one is ignored" {
-  with_relay("session ct {at(0)} {at(20)}", () => {
-    var ends = pair("ann", "ct", "update", 100, 30)
-    change_timetable("session ct never")
-    run(edit ends, 5)
-    scenarios.write_file("timetable", "capacity 100\nsession ct {at(0)} {at(15)}")
-    run(edit ends, 30)
-    expect ends[1].moved == [(15, 100)]
-  })
-}
-
 test "a shutdown doesn't wait for idle clients or open transfers" {
   with_relay(() => {
     var ends = pair("ct", "ann", "log", 5000, 100)
@@ -327,83 +149,6 @@ test "a shutdown doesn't wait for idle clients or open transfers" {
 
 // ## Cuts
 
-test "a sender that freezes is cut before its session, and resumes after it" {
-  with_thin_link("session ct {at(5)} {at(13)}", () => {
-    var ends = pair("ct", "ann", "log", 300_000, 31)
-    tasks.each(edit ends, (index, end) => {
-      end.run(2)
-      if index == 0 { end.freeze(7) } else { end.run(7) }
-    })
-
-    wait_until(7)
-    run(edit ends, 8)
-    for end in ends { expect end.moved == [(1, 50_000)] and end.closed_in == 4 }
-
-    var resumed = redial(ends, has: 50_000)
-    run(edit resumed, 31)
-    expect resumed[0].moved == List.filled_by(5, n => (13 + n, 50_000))
-    for end in resumed {
-      expect end.notices.last_items(2) == ["PROMISED {at(31)}", "DONE"]
-    }
-
-    expect ends[1].received + resumed[1].received == contents(0, 300_000)
-  })
-}
-
-test "a sender that wakes up late takes nothing from another's time" {
-  with_thin_link(() => {
-    var ends = pair("ct", "ann", "log", 100_000, 4)
-    rivals = beside_rivals(pair("mri", "bo", "trace", 800_000, 20), 20, () => {
-      tasks.each(edit ends, (_, end) => end.freeze(11))
-      wait_until(11)
-      run(edit ends, 12)
-      for end in ends { expect end.moved == [] and end.closed_in == 3 }
-
-      ends = redial(ends, has: 0)
-      run(edit ends, 30)
-    })
-
-    expect rivals[0].moved == List.filled_by(16, n => (3 + n, 50_000))
-    expect rivals[0].notices == ["WAITING", "PROMISED {at(20)}", "DONE"]
-    expect ends[0].moved == [(19, 50_000), (20, 50_000)]
-    for end in ends { expect end.notices.last_items(2) == ["LOST stalled", "DONE"] }
-  })
-}
-
-test "a sender that takes a second and a half over each grant isn't cut" {
-  with_thin_link(() => {
-    var ends = pair("ann", "ct", "update", 150_000, 5)
-    run(edit ends, 5, :late(1500ms))
-
-    for end in ends {
-      expect end.notices.last_items(2) == ["PROMISED {at(5)}", "DONE"]
-    }
-
-    expect ends[1].received == contents(0, 150_000)
-  })
-}
-
-test "a sender that's too slow gets there by dialing in again after each cut" {
-  with_thin_link(() => {
-    var ends = pair("ann", "ct", "update", 100_000, 61), received = List<u8>()
-    loop {
-      run(edit ends, 26, :trickle(10_000))
-
-      // A cut may come just before the last receipt, and then there's nothing left to promise.
-      for end in ends {
-        expect end.notices.has("PROMISED {at(61)}") == (received.size < 100_000)
-      }
-
-      received += ends[1].received
-      if ends.all(end => end.notices.last() == "DONE") { break }
-      expect clients.now() < 26
-      ends = redial(ends, has: received.size)
-    }
-
-    expect received == contents(0, 100_000)
-  })
-}
-
 test "ends aren't cut for the grants that ran out while a slow disk held up their promise" {
   with_relay(() => {
     set_disk_fault(:slow(250ms * each(1..16)))
@@ -411,130 +156,6 @@ test "ends aren't cut for the grants that ran out while a slow disk held up thei
     expect ends[1].read_line(60) == "PROMISED {at(60)}"
     for line in ["WAITING", "PROMISED {at(60)}"] { expect ends[0].read_line(60) == line }
     expect ends[0].read_line(60) is some(line) and line.starts_with("GO 0 ")
-  })
-}
-
-type Seconds = Int where 1 <= it <= 6
-data Stall { is_sender: Bool, after: Seconds, length: Seconds }
-
-// What crosses the link is what the senders write to open connections, whatever the relay then does
-// with it. The two transfers need every second until the rivals' deadline.
-test "however an end stalls, its bytes stay out of sessions and out of others' time" (
-  stalls: [Stall; 3],
-  session_start: Seconds,
-  slack: Seconds,
-) {
-  session = 2 + session_start
-  with_relay("session ct {at(session)} {at(session + 4)}", () => {
-    deadline = 12 + slack
-    var ends = pair("ct", "ann", "log", 600, deadline)
-    var sent = List<(Int, Int)>(), received = List<u8>()
-    rivals = beside_rivals(pair("mri", "bo", "trace", 1200, 20), 20, () => {
-      for stall in stalls {
-        run(edit ends, clients.now() + stall.after)
-        wakes = clients.now() + stall.length
-        tasks.each(edit ends, (index, end) => {
-          if (index == 0) != stall.is_sender { end.run(wakes) }
-        })
-
-        wait_until(wakes)
-        run(edit ends, wakes + 1)
-        if ends.any(end => end.closed_in is not none) {
-          sent += ends[0].moved
-          received += ends[1].received
-          ends = redial(ends, has: received.size)
-        }
-      }
-
-      run(edit ends, 70)
-    })
-
-    sent += ends[0].moved
-    expect sent.all(((second, _)) => not (session <= second < session + 4))
-
-    // A second has at most its own bytes, and those of the one before.
-    sent += rivals[0].moved
-    for second in 0..70 {
-      expect sent.filter(it => it.0 == second).sum(it => it.1) <= 200
-    }
-
-    expect rivals[1].notices == ["PROMISED {at(20)}", "DONE"]
-    expect ends[1].notices.last() == "DONE" and received + ends[1].received == contents(0, 600)
-  })
-}
-
-test "a promise that one timetable has ended isn't given back by the next" {
-  with_thin_link(() => {
-    var ends = pair("ann", "ct", "update", 500_000, 30) + pair("bo", "mri", "patch", 500_000, 600)
-    change_timetable("{thin_link()}\nsession ct {at(0)} {at(60)}")
-    run(edit ends[..2], 1)
-    for end in ends[..2] { expect end.notices.last() == "LOST timetable" }
-
-    for line in ["WAITING", "PROMISED {at(600)}", "GO 0 50000"] {
-      expect ends[2].read_line(2) == line
-    }
-
-    change_timetable("{thin_link()}\nsession mri {at(0)} {at(60)}")
-    ends[2].freeze(2)
-    expect ends[2].closed_in == 1
-
-    var resumed = redial(ends[..2], has: 0)
-    run(edit resumed, 30)
-    for end in resumed {
-      expect end.notices.last_items(2) == ["LOST timetable", "DONE"]
-    }
-  })
-}
-
-// ## Trials
-
-// Answers nothing until both ends have been cut, and then dials in again.
-fn freeze_and_redial(edit ends: List<Client>, until: Int) {
-  tasks.each(edit ends, (_, end) => end.freeze(until))
-  ends = redial(ends, has: 0)
-}
-
-test "frozen senders that keep dialing in don't starve one that works" {
-  with_thin_link(() => {
-    var frozen =
-      ["ct", "pet"].map(scanner => pair(scanner, "ann", "{scanner}-log", 5_000_000, 1800))
-    rivals = beside_rivals(pair("mri", "bo", "trace", 1_000_000, 3600), 30, () => {
-      tasks.each(edit frozen, (_, ends) => {
-        while clients.now() < 30 { freeze_and_redial(edit ends, 30) }
-      })
-    })
-
-    for end in rivals {
-      expect end.notices.last() == "DONE" and end.closed_in is none
-    }
-  })
-}
-
-test "a pair that was cut has a hundredth of the link until it confirms that, or all that's idle" {
-  with_thin_link(() => {
-    has_rival = each(true, false)
-    var ends = pair("ct", "ann", "log", 500_000, 600)
-    others = if has_rival { pair("mri", "bo", "trace", 5_000_000, 3600) } else { [] }
-    rivals = beside_rivals(others, 6, () => {
-      freeze_and_redial(edit ends, 6)
-      run(edit ends, 6)
-    })
-
-    expect ends[0].moved[..2] == [(4, if has_rival { 500 } else { 50_000 }), (5, 50_000)]
-    if has_rival { expect rivals[0].moved == [(3, 50_000), (4, 49_500)] }
-  })
-}
-
-test "a pair that was cut still gets all that its promise can't do without" {
-  with_thin_link(() => {
-    var ends = pair("ct", "ann", "log", 200_000, 9)
-    _ = beside_rivals(pair("mri", "bo", "trace", 5_000_000, 3600), 9, () => {
-      freeze_and_redial(edit ends, 9)
-      run(edit ends, 9)
-    })
-
-    expect ends[0].moved == List.filled_by(4, n => (4 + n, 50_000))
-    expect ends[0].notices == ["WAITING", "PROMISED {at(9)}", "DONE"]
   })
 }
 
@@ -647,19 +268,6 @@ test "times with offsets are answered and listed in UTC, and the same in UTC are
     }
 
     expect list("ann") == ["TRANSFER ann ct patch 5 {in_utc} 0 none promised"]
-  })
-}
-
-test "when a timetable leaves too little time, the earlier booking is kept" {
-  with_thin_link(() => {
-    first = booking("ann ct patch", 250_000, 100, 111)
-    second = booking("bo mri patch", 250_000, 100, 111)
-    expect ask("ann", first) == "PROMISED {at(111)}" and ask("bo", second) == "PROMISED {at(111)}"
-
-    // It dates from its BOOK, and not from when its ends took it up.
-    if each(false, true) { _ = pair("bo", "mri", "patch", 250_000, 111) }
-    change_timetable("{thin_link()}\ncapacity 25000 {at(100)} {at(200)}")
-    expect ask("ann", first) == "PROMISED {at(111)}" and ask("bo", second) == "LOST timetable"
   })
 }
 
@@ -1179,75 +787,6 @@ test "a pair that meets just after an outage is offered a deadline by the clock"
     lose_five_seconds()
     expect receiver.ask("RECEIVE bo log 100000 {at(8)} 0") == "REFUSED {at(9)}"
     expect sender.read_line(6) == "REFUSED {at(9)}"
-  })
-}
-
-// ## Connections
-
-fn expect_busy(party: Str, connection: Str, request: Str = "") {
-  reply = try_dial(party, request, connection)
-  expect reply.bytes() == "ERR busy\n" and reply.is_closed()
-}
-
-test "a party can't have more than 500 connections, and that doesn't keep another out" {
-  with_relay(() => {
-    _ = tasks.map_index(500, n => dial("ct", connection: "ct {n}"))
-    expect_busy("ct", "extra")
-    _ = dial("mri")
-
-    close("ct 7")
-    _ = dial("ct", connection: "next")
-    expect_busy("ct", "last")
-  })
-}
-
-// What becomes of a connection after it has signed in.
-type Fate = hangs_up | falls_silent | bad_line | long_line | waits | dials_again | is_cut | finishes
-
-// Takes the party's last place, and expects it to be held until the connection has met its fate.
-fn use_last_place(party: Str, peer: Str, name: Str, fate: Fate) {
-  request = "SEND {peer} {name} 100 {at(9000)}"
-  _ = dial(party, connection: name)
-  if fate is :waits | :dials_again | :is_cut | :finishes {
-    expect send(name, "{request}\n") == "WAITING\n"
-  }
-
-  if fate is :finishes {
-    var receiver = dial(peer, "RECEIVE {party} {name} 100 {at(9000)} 100")
-    expect receiver.read_line(clients.now() + 5) == "DONE"
-  }
-
-  expect_busy(party, "{name} extra")
-  match fate {
-    :hangs_up | :waits | :finishes => close(name)
-    :falls_silent => scenarios.wait(61s)
-    :bad_line => expect send(name, "nonsense\n") == "ERR syntax\n"
-    :long_line => expect send(name, "x".repeat(2000)) == "ERR syntax\n"
-    :dials_again => {
-      // An end that's turned away replaces nobody.
-      expect_busy(party, "{name} again", request)
-      expect send(name, "") == ""
-      close(name)
-    }
-    :is_cut => {
-      var receiver = dial(peer, "RECEIVE {party} {name} 100 {at(9000)} 0")
-      receiver.freeze(clients.now() + 5)
-      expect receiver.closed_in is not none
-    }
-  }
-}
-
-test "whatever a party's connections do, each has one of its 500 places until it ends" (
-  is_scanner: Bool,
-  fates: [Fate; 8],
-) {
-  with_relay(() => {
-    (party, peer) = if is_scanner { ("ct", "ann") } else { ("ann", "ct") }
-    _ = tasks.map_index(499, n => {
-      try_dial(party, "SEND {peer} waiting{n} 1 {at(9000)}", "{n}")
-    })
-
-    for n, fate in fates[..] + [Fate.hangs_up] { use_last_place(party, peer, "log{n}", fate) }
   })
 }
 
