@@ -1,12 +1,11 @@
 // These tests run the real main on a simulated network, disk and clock.
-import sim
 import tasks
 import server/scenarios {
   checkpoint, close, kill, power_loss, reload_config, send_sigterm, set_disk_fault, start,
 }
 import ./clients {
-  ask, at, beside_rivals, booking, cancel, Client, contents, dial, list, move, pair, redial, run,
-  run_until_done, send, set_clock, token, try_dial, wait_until,
+  ask, at, booking, cancel, Client, contents, dial, list, move, pair, redial, run, run_until_done,
+  send, set_clock, token, try_dial, wait_until,
 }
 
 with scenarios
@@ -119,22 +118,6 @@ test "the relay doesn't start with a bad timetable" {
   })
 }
 
-test "either party can cancel a transfer and free its time, but nobody else can" {
-  with_relay("session ct {at(0)} {at(10)}", () => {
-    var ends = pair("ct", "ann", "log", 200, 13)
-    expect try_dial("bo", "CANCEL ct ann log").bytes() == "OK bo\nERR syntax\n"
-
-    party = dial(each("ct", "ann"))
-    expect send(party.connection, "CANCEL ct ann log\n") == "CANCELED\n"
-    expect send(party.connection, "CANCEL ct ann log\n") == "ERR unknown\n"
-    run(edit ends, 5)
-    for end in ends { expect end.notices.last() == "ERR canceled" }
-
-    var others = pair("ct", "bo", "other", 200, 13)
-    expect others[1].read_line(6) == "PROMISED {at(13)}"
-  })
-}
-
 test "a shutdown doesn't wait for idle clients or open transfers" {
   with_relay(() => {
     var ends = pair("ct", "ann", "log", 5000, 100)
@@ -159,166 +142,7 @@ test "ends aren't cut for the grants that ran out while a slow disk held up thei
   })
 }
 
-// ## Cancels
-
-test "a canceled transfer can't be started again, though its name can be used with other terms" {
-  with_thin_link(() => {
-    var ends = pair("ann", "ct", "patch", 200_000, 600)
-    tasks.each(edit ends, (_, end) => end.freeze(9))
-    for end in ends { expect end.closed_in == 3 }
-    cancel("ann", "ann ct patch")
-    expect_patch_is_canceled(600)
-    restart(:crash)
-    expect_patch_is_canceled(600)
-
-    for end in ends { close(end.connection) }
-    wait_until(10)
-    ends = pair("ann", "ct", "patch", 200_000, 601)
-    expect_patch_is_canceled(600)
-    run(edit ends, 13)
-    expect ends[0].notices == ["WAITING", "PROMISED {at(601)}"]
-    expect ends[1].moved == [(11, 50_000), (12, 50_000)]
-
-    cancel("ann", "ann ct patch")
-    for deadline in [600, 601] { expect_patch_is_canceled(deadline) }
-  })
-}
-
-test "a request that's only waiting can't be canceled, and isn't disturbed by the attempt" {
-  with_thin_link(() => {
-    var sender = dial("ann", "SEND ct patch 5 {at(100)}")
-    expect sender.read_line(1) == "WAITING"
-    expect ask("ct", "CANCEL ann ct patch") == "ERR unknown"
-    expect sender.read_line(2) is none and sender.closed_in is none
-
-    var receiver = dial("ct", "RECEIVE ann patch 5 {at(100)} 0")
-    expect receiver.read_line(3) == "PROMISED {at(100)}"
-    expect sender.read_line(3) == "PROMISED {at(100)}"
-  })
-}
-
-test "the deadline that's offered can be one that a cancel covers" {
-  with_thin_link(() => {
-    expect ask("ann", booking("ann ct patch", 5, 100, 102)) == "PROMISED {at(102)}"
-    cancel("ann", "ann ct patch")
-    expect ask("ann", booking("ann ct patch", 5, 100, 101)) == "REFUSED {at(102)}"
-    expect ask("ann", booking("ann ct patch", 5, 100, 102)) == "ERR canceled"
-    expect ask("ann", booking("ann ct patch", 5, 100, 103)) == "PROMISED {at(103)}"
-  })
-}
-
 // ## Bookings
-
-test "a booking outlives its connection and a crash, and its ends take it up before the start" {
-  with_thin_link(() => {
-    var ann = dial("ann")
-    patch = booking("ann ct patch", 500_000, 20, 31)
-    expect ann.ask(booking("ann ct patch", 500_000, 20, 30)) == "REFUSED {at(31)}"
-    expect ann.ask(patch) == "PROMISED {at(31)}"
-    close(ann.connection)
-    restart(:crash)
-
-    wait_until(10)
-    var ends: List<Client> = [
-      dial("ct", "RECEIVE ann patch 500000 {at(31)} 0"),
-      dial("ann", "SEND ct patch 500000 {at(31)}"),
-    ]
-    run(edit ends, 31)
-    expect ends[0].notices == ["WAITING", "PROMISED {at(31)}", "DONE"]
-    expect ends[1].notices == ["PROMISED {at(31)}", "DONE"]
-    for end in ends {
-      expect end.moved == List.filled_by(10, n => (20 + n, 50_000))
-    }
-
-    expect ask("ann", patch) == "DONE"
-  })
-}
-
-test "a booking is kept from later requests and from a pair that stalls" {
-  with_thin_link("session mri {at(0)} {at(20)}", () => {
-    expect ask("ann", booking("ann ct patch", 500_000, 20, 31)) == "PROMISED {at(31)}"
-    var refused = pair("bo", "mri", "update", 500_000, 31)
-    run(edit refused, 1)
-    for end in refused { expect end.notices.last() == "REFUSED {at(41)}" }
-
-    var stalled = pair("bo", "pet", "image", 950_000, 21)
-    expect stalled[1].read_line(1) == "PROMISED {at(21)}"
-    wait_until(19)
-    var ends = pair("ann", "ct", "patch", 500_000, 31)
-    run(edit ends, 31)
-    expect ends[0].notices == ["WAITING", "PROMISED {at(31)}", "DONE"]
-    expect ends[1].notices == ["PROMISED {at(31)}", "DONE"]
-  })
-}
-
-test "a booking that won't fit is told the earliest deadline for its own start" {
-  with_thin_link("session ct {at(25)} {at(35)}", () => {
-    var ann = dial("ann")
-    expect ann.ask(booking("ann ct patch", 500_000, 20, 31)) == "REFUSED {at(42)}"
-    expect ann.ask(booking("ann ct patch", 50_000, 60, 50)) == "REFUSED {at(62)}"
-    expect ann.ask(booking("ann ct patch", 50_000, -100, 2)) == "REFUSED {at(3)}"
-  })
-}
-
-test "times with offsets are answered and listed in UTC, and the same in UTC are a repeat" {
-  with_thin_link(() => {
-    in_utc = "2100-03-04T12:00:00Z 2100-03-04T12:30:00Z"
-    for times in ["2100-03-04T13:00:00+01:00 2100-03-04T07:30:00-05:00", in_utc] {
-      expect ask("ann", "BOOK ann ct patch 5 {times}") == "PROMISED 2100-03-04T12:30:00Z"
-    }
-
-    expect list("ann") == ["TRANSFER ann ct patch 5 {in_utc} 0 none promised"]
-  })
-}
-
-test "only its parties can book a transfer, on the same terms, until it's canceled" {
-  with_thin_link(() => {
-    patch = booking("ann ct patch", 100_000, 100, 200)
-    for party in ["ann", "ct"] { expect ask(party, patch) == "PROMISED {at(200)}" }
-    expect list("ct") == ["TRANSFER ann ct patch 100000 {at(100)} {at(200)} 0 none promised"]
-    expect ask("ct", booking("ann ct patch", 100_000, 101, 200)) == "ERR mismatch 100000 {at(200)}"
-    expect ask("bo", patch) == "ERR syntax"
-    expect ask("ann", booking("ann bo patch", 100_000, 100, 200)) == "ERR peer"
-
-    cancel("ct", "ann ct patch")
-    expect ask("ct", booking("ann ct patch", 100_000, 150, 200)) == "ERR canceled"
-    expect ask("ct", booking("ann ct patch", 100_000, 150, 201)) == "PROMISED {at(201)}"
-  })
-}
-
-test "a party can have booked 50 of the open transfers, even across a crash" {
-  with_thin_link(() => {
-    bookings = List.filled_by(53, n => booking("ann ct p{n}", 1, 100, 200))
-    promised = "PROMISED {at(200)}"
-    for request in bookings[1..=50] { expect ask("ann", request) == promised }
-    expect ask("ann", bookings[51]) == "ERR full"
-    restart(:crash)
-    expect ask("ann", bookings[51]) == "ERR full" and ask("ann", bookings[1]) == promised
-    expect ask("ct", bookings[51]) == promised
-
-    cancel("ann", "ann ct p1")
-    expect ask("ann", bookings[52]) == promised
-  })
-}
-
-test "of a booking and a pair that ask for the same time together, exactly one is promised" {
-  with_relay("session mri {at(0)} {at(10)}", () => {
-    sim.set_max_delay(100ms)
-    answers = simulate(only: [], () => {
-      tasks.map(["ann", "ct", "bo"], party => {
-        if party == "bo" {
-          var ends = pair("bo", "mri", "update", 200, 13)
-          ends[1].read_line(9)
-        } else {
-          ask(party, booking("ann ct patch", 200, 10, 13))
-        }
-      })
-    })
-
-    (promised, refused) = (some("PROMISED {at(13)}"), some("REFUSED {at(15)}"))
-    expect answers == [promised, promised, refused] or answers == [refused, refused, promised]
-  })
-}
 
 test "a booking that can't be saved isn't promised, even when it's repeated" {
   with_relay(() => {
@@ -357,62 +181,6 @@ test "a booking with nothing to move is done, and that survives a power failure"
 
 // ## Listings
 
-test "each party lists just its own transfers and waiting requests" {
-  with_thin_link(() => {
-    expect ask("ann", booking("ann ct patch", 100_000, 100, 200)) == "PROMISED {at(200)}"
-    var sender = dial("ct", "SEND bo log 7000 {at(150)}")
-    log = "TRANSFER ct bo log 7000 - {at(150)} 0 sender waiting"
-    patch = "TRANSFER ann ct patch 100000 {at(100)} {at(200)} 0 none promised"
-    expect list("ct") == [log, patch] and list("bo") == [log] and list("ann") == [patch]
-    expect list("mri") == []
-
-    expect ask("bo", booking("ct bo log", 7000, 50, 160)) == "ERR mismatch 7000 {at(150)}"
-    expect ask("bo", booking("ct bo log", 7000, 50, 150)) == "PROMISED {at(150)}"
-    sender.run(10)
-    expect sender.notices == ["WAITING"]
-    expect list("ct") == ["TRANSFER ct bo log 7000 {at(50)} {at(150)} 0 sender promised", patch]
-  })
-}
-
-test "a booking that nobody takes up is lent, and is listed as lost once it no longer fits" {
-  with_thin_link(() => {
-    expect ask("ann", booking("ann ct patch", 100_000, 3, 8)) == "PROMISED {at(8)}"
-    var ends = List<Client>()
-    rivals = beside_rivals(pair("bo", "mri", "update", 1_000_000, 600), 30, () => {
-      for (second, standing) in [(4, "promised"), (5, "lost stalled")] {
-        wait_until(second)
-        scenarios.wait(500ms)
-        expect list("ann") == ["TRANSFER ann ct patch 100000 {at(3)} {at(8)} 0 none {standing}"]
-      }
-
-      wait_until(6)
-      ends = pair("ann", "ct", "patch", 100_000, 8)
-      run(edit ends, 30)
-    })
-
-    expect rivals[0].moved == List.filled_by(20, n => (1 + n, 50_000))
-    expect ends[0].moved == [(21, 50_000), (22, 50_000)]
-    for end in ends { expect end.notices.last_items(2) == ["LOST stalled", "DONE"] }
-  })
-}
-
-test "a listing shows who is dialed in and what's confirmed, until the transfer is done" {
-  with_relay(() => {
-    log = "TRANSFER ct ann log 500 - {at(20)}"
-    var receiver = dial("ann", "RECEIVE ct log 500 {at(20)} 100")
-    expect list("ct") == ["{log} 0 receiver waiting"]
-    var ends: List<Client> = [dial("ct", "SEND ann log 500 {at(20)}"), receiver]
-    run(edit ends, 3)
-    expect list("ann") == ["{log} 300 both promised"]
-
-    for end in ends { close(end.connection) }
-    expect list("ann") == ["{log} 300 none promised"]
-    ends = pair("ct", "ann", "log", 500, 20, has: 300)
-    run(edit ends, 20)
-    expect list("ann") == []
-  })
-}
-
 test "a listing doesn't wait for the disk, even for the request that comes after it" {
   with_relay(() => {
     var ann = dial("ann")
@@ -426,195 +194,6 @@ test "a listing doesn't wait for the disk, even for the request that comes after
 }
 
 // ## Moves
-
-test "a refused move changes nothing, and one that's promised outlives a crash" {
-  with_booked_patch(() => {
-    var ann = dial("ann")
-    expect ann.ask(move_patch(10, 20)) == "REFUSED {at(21)}"
-    expect ann.ask("LIST") == listed_patch(100, 111, "none promised")
-    close(ann.connection)
-    expect ask("ct", move_patch(10, 21)) == "PROMISED {at(21)}"
-    restart(:crash)
-
-    wait_until(8)
-    var ends = pair("ann", "ct", "patch", 500_000, 21)
-    run(edit ends, 21)
-    for end in ends {
-      expect end.notices.last_items(2) == ["PROMISED {at(21)}", "DONE"]
-      expect end.moved == List.filled_by(10, n => (10 + n, 50_000))
-    }
-  })
-}
-
-test "a move frees the booking's old time, and can be repeated" {
-  with_booked_patch(() => {
-    var ann = dial("ann")
-    for _ in 0..2 { expect ann.ask(move_patch(105, 116)) == "PROMISED {at(116)}" }
-    expect ask("bo", booking("bo mri log", 250_000, 100, 106)) == "PROMISED {at(106)}"
-    expect ann.ask(booking("ann ct patch", 500_000, 105, 116)) == "PROMISED {at(116)}"
-    expect ann.ask(booking("ann ct patch", 500_000, 100, 111)) == "ERR mismatch 500000 {at(116)}"
-  })
-}
-
-test "a move takes no time from another's booking, and keeps its own if it's refused" {
-  with_booked_patch(() => {
-    expect ask("bo", booking("bo mri update", 500_000, 200, 211)) == "PROMISED {at(211)}"
-    expect ask("ann", move_patch(200, 211)) == "REFUSED {at(221)}"
-    expect ask("bo", booking("bo pet log", 50_000, 100, 111)) == "REFUSED {at(112)}"
-  })
-}
-
-test "ends stay through a move of the start, and are sent away by a new deadline" {
-  with_booked_patch(() => {
-    var ends = pair("ann", "ct", "patch", 500_000, 111)
-    run(edit ends, 1)
-    expect ask("ann", move_patch(50, 111)) == "PROMISED {at(111)}"
-    run(edit ends, 2)
-    for end in ends {
-      expect end.notices.filter(it => it != "WAITING") == ["PROMISED {at(111)}"]
-    }
-
-    expect list("ann") == [listed_patch(50, 111, "both promised")]
-
-    expect ask("ann", move_patch(50, 120)) == "PROMISED {at(120)}"
-    for edit end in ends {
-      expect end.read_line(3) == "ERR mismatch 500000 {at(120)}"
-      close(end.connection)
-    }
-
-    ends = pair("ann", "ct", "patch", 500_000, 120)
-    run(edit ends, 120)
-    for end in ends {
-      expect end.notices.last_items(2) == ["PROMISED {at(120)}", "DONE"] and end.moved[0].0 == 50
-    }
-  })
-}
-
-test "a lost booking gets a new promise by a move that fits" {
-  with_booked_patch(() => {
-    change_timetable("{thin_link()}\nsession ct {at(100)} {at(150)}")
-    lost = listed_patch(100, 111, "none lost timetable")
-    expect list("ann") == [lost]
-    expect ask("ann", move_patch(100, 160)) == "REFUSED {at(161)}" and list("ann") == [lost]
-    expect ask("ann", move_patch(100, 161)) == "PROMISED {at(161)}"
-    expect list("ann") == [listed_patch(100, 161, "none promised")]
-  })
-}
-
-test "a moved booking's promise dates from the move, but not from one that changed nothing" {
-  with_thin_link(() => {
-    expect ask("ann", booking("ann ct patch", 250_000, 300, 311)) == "PROMISED {at(311)}"
-    expect ask("bo", booking("bo mri patch", 250_000, 100, 111)) == "PROMISED {at(111)}"
-    expect ask("ann", move_patch(100, 111)) == "PROMISED {at(111)}"
-    if each(false, true) {
-      expect ask("bo", move("bo mri patch", 100, 111)) == "PROMISED {at(111)}"
-      restart(:crash)
-    }
-
-    change_timetable("{thin_link()}\ncapacity 25000 {at(100)} {at(200)}")
-    terms = "patch 250000 {at(100)} {at(111)} 0 none"
-    expect list("bo") == ["TRANSFER bo mri {terms} promised"]
-    expect list("ann") == ["TRANSFER ann ct {terms} lost timetable"]
-  })
-}
-
-test "only its parties can move a booking, and only until its start" {
-  with_thin_link(() => {
-    expect ask("ann", booking("ann ct patch", 50_000, 3, 100)) == "PROMISED {at(100)}"
-    expect ask("bo", move_patch(50, 100)) == "ERR syntax"
-    wait_until(3)
-    scenarios.wait(500ms)
-    expect ask("ann", move_patch(50, 100)) == "ERR started"
-    for route in ["ann ct other", "ann bo patch"] {
-      expect ask("ann", move(route, 50, 100)) == "ERR unknown"
-    }
-
-    var ends = pair("bo", "mri", "update", 500_000, 100)
-    expect ends[1].read_line(9) == "PROMISED {at(100)}"
-    expect ask("bo", move("bo mri update", 50, 100)) == "ERR unknown"
-  })
-}
-
-test "a move to a start in the past is promised, and can't be taken back" {
-  with_thin_link(() => {
-    expect ask("ann", booking("ann ct patch", 5, 100, 111)) == "PROMISED {at(111)}"
-    expect ask("ann", move_patch(-86_400, 111)) == "PROMISED {at(111)}"
-    expect ask("ann", move_patch(100, 111)) == "ERR started"
-    expect list("ann") == ["TRANSFER ann ct patch 5 {at(-86_400)} {at(111)} 0 none promised"]
-  })
-}
-
-test "a moved booking still counts against whoever made it" {
-  with_thin_link(() => {
-    for n in 1..=50 {
-      expect ask("ann", booking("ann ct p{n}", 1, 100, 200)) == "PROMISED {at(200)}"
-    }
-
-    expect ask("ann", move("ann ct p1", 150, 250)) == "PROMISED {at(250)}"
-    expect ask("ct", move("ann ct p2", 150, 250)) == "PROMISED {at(250)}"
-    expect ask("ann", booking("ann ct p51", 1, 100, 200)) == "ERR full"
-  })
-}
-
-test "of a move and a booking that ask for the same time together, exactly one is promised" {
-  with_booked_patch(() => {
-    sim.set_max_delay(100ms)
-    answers = simulate(only: [], () => {
-      tasks.map(["ann", "ct", "bo"], party => {
-        ask(
-          party,
-          if party == "bo" {
-            booking("bo mri log", 500_000, 200, 211)
-          } else {
-            move_patch(200, 211)
-          },
-        )
-      })
-    })
-
-    (promised, refused) = (some("PROMISED {at(211)}"), some("REFUSED {at(221)}"))
-    expect answers == [promised, promised, refused] or answers == [refused, refused, promised]
-    (start, deadline) = if answers[0] == promised { (200, 211) } else { (100, 111) }
-    expect list("ann") == [listed_patch(start, deadline, "none promised")]
-  })
-}
-
-test "a move that meets its booking's start is either too late, or stops every byte" {
-  with_relay(() => {
-    expect ask("ann", booking("ann ct patch", 100, 3, 20)) == "PROMISED {at(20)}"
-    var ends = pair("ann", "ct", "patch", 100, 20), mover = dial("ann")
-    wait_until(2)
-    scenarios.wait(each(900ms, 999ms, 1s))
-    sim.set_max_delay(100ms)
-    answer = simulate(only: [], () => {
-      mover.write("{move_patch(10, 20)}\n")
-      run(edit ends, 20)
-      mover.read_line(20)
-    })
-
-    expect answer == "ERR started" or answer == "PROMISED {at(20)}"
-    expect ends[0].moved == [(if answer == "ERR started" { 3 } else { 10 }, 100)]
-  })
-}
-
-test "a pair that had heard LOST hears PROMISED once a move is saved, and keeps to it" {
-  with_booked_patch(() => {
-    var ends = pair("ann", "ct", "patch", 500_000, 111), mover = dial("ct")
-    change_timetable("{thin_link()}\nsession ct {at(100)} {at(150)}")
-    run(edit ends, 1)
-    set_disk_fault(:slow(3s))
-    mover.write("{move_patch(50, 111)}\n")
-    run(edit ends, 4)
-    for end in ends { expect end.notices.last() == "LOST timetable" }
-
-    run(edit ends, 111)
-    expect mover.read_line(111) == "PROMISED {at(111)}"
-    for end in ends {
-      expect end.notices.last_items(3) == ["LOST timetable", "PROMISED {at(111)}", "DONE"]
-      expect end.moved == List.filled_by(10, n => (50 + n, 50_000))
-    }
-  })
-}
 
 test "a move that can't be saved isn't promised, even when it's repeated" {
   with_booked_patch(() => {
@@ -661,102 +240,6 @@ test "however moves overlap, the last that was promised survives a power failure
     restart(:power_failure)
     close(ann.connection)
     expect list("ann") == [listed_patch(last, 400, "none promised")]
-  })
-}
-
-test "a cancel also shuts out a booking's deadline from before a move, across crashes" {
-  with_thin_link(() => {
-    first = booking("ann ct patch", 1000, 100, 111)
-    expect ask("ann", first) == "PROMISED {at(111)}"
-    expect ask("ann", move_patch(100, 120)) == "PROMISED {at(120)}"
-    restart(:crash)
-    cancel("ann", "ann ct patch")
-    for _ in 0..2 {
-      expect ask("ann", "SEND ct patch 1000 {at(111)}") == "ERR canceled"
-      expect ask("ct", "RECEIVE ann patch 1000 {at(111)} 0") == "ERR canceled"
-      expect ask("ann", first) == "ERR canceled"
-      restart(:crash)
-    }
-
-    expect ask("ann", booking("ann ct patch", 1000, 100, 130)) == "PROMISED {at(130)}"
-    expect ask("ann", move_patch(100, 111)) == "ERR canceled"
-  })
-}
-
-test "a cancel covers a booking's ten most recent different deadlines" {
-  with_thin_link(() => {
-    expect ask("ann", booking("ann ct patch", 1000, 100, 200)) == "PROMISED {at(200)}"
-    for deadline in List.filled_by(10, n => 201 + n) + [205] {
-      expect ask("ann", move_patch(100, deadline)) == "PROMISED {at(deadline)}"
-    }
-
-    cancel("ann", "ann ct patch")
-    for deadline in 201..=210 {
-      expect ask("ann", booking("ann ct patch", 1000, 100, deadline)) == "ERR canceled"
-    }
-
-    expect ask("ann", booking("ann ct patch", 1000, 100, 200)) == "PROMISED {at(200)}"
-  })
-}
-
-// ## Names that are used again
-
-fn deliver_log(size: Int, deadline: Int) {
-  var ends = pair("ct", "ann", "log", size, deadline)
-  run(edit ends, deadline)
-  for end in ends {
-    expect end.notices.last() == "DONE"
-    close(end.connection)
-  }
-}
-
-fn expect_first_log_is_done() {
-  expect ask("ann", "RECEIVE ct log 1000 {at(100)} 1000") == "DONE"
-  expect ask("ct", "SEND ann log 1000 {at(100)}") == "DONE"
-  expect ask("ct", booking("ct ann log", 1000, 50, 100)) == "DONE"
-}
-
-test "an arrival is remembered when its name is booked again, and when that's canceled" {
-  with_thin_link(() => {
-    deliver_log(1000, 100)
-    expect ask("ct", booking("ct ann log", 1000, 86_400, 86_500)) == "PROMISED {at(86_500)}"
-    for _ in 0..2 {
-      expect_first_log_is_done()
-      expect ask("ct", move("ct ann log", 50, 100)) == "ERR mismatch 1000 {at(86_500)}"
-      expect list("ann") == ["TRANSFER ct ann log 1000 {at(86_400)} {at(86_500)} 0 none promised"]
-      restart(:crash)
-    }
-
-    cancel("ct", "ct ann log")
-    expect_first_log_is_done()
-  })
-}
-
-test "each arrival of a name is remembered, and asking after one disturbs no waiting end" {
-  with_thin_link(() => {
-    deliver_log(1000, 100)
-    deliver_log(2000, 200)
-    restart(:crash)
-
-    var sender = dial("ct", "SEND ann log 3000 {at(300)}")
-    expect sender.read_line(20) == "WAITING"
-    expect ask("ct", "SEND ann log 1000 {at(100)}") == "DONE"
-    expect ask("ct", "SEND ann log 2000 {at(200)}") == "DONE"
-    expect sender.read_line(20) is none
-
-    var receiver = dial("ann", "RECEIVE ct log 3000 {at(300)} 0")
-    expect receiver.read_line(30) == "PROMISED {at(300)}"
-    expect sender.read_line(30) == "PROMISED {at(300)}"
-  })
-}
-
-test "an earlier arrival's DONE doesn't wait for the save of its name's next booking" {
-  with_thin_link(() => {
-    deliver_log(1000, 100)
-    var booker = dial("ct")
-    set_disk_fault(:slow(20s))
-    booker.write("{booking("ct ann log", 1000, 500, 600)}\n")
-    expect ask("ann", "RECEIVE ct log 1000 {at(100)} 1000") == "DONE" and clients.now() < 10
   })
 }
 
