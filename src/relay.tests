@@ -3,10 +3,12 @@ import ./worlds {
   all_fit, Bytes, can_move, FewScanners, rate_at, shortfall, Start, steady, Time, World,
 }
 
-// A link of ten bytes a second, with no sessions, just before the second `start`.
-fn quiet_relay(start: Second = 0) -> Relay {
-  Relay { ledger: Ledger(Timetable { usual_rate: 10, changes: [], sessions: [] }, start) }
+// A relay with no transfers, just before the second `start`.
+fn relay_on(timetable: Timetable, start: Second = 0) -> Relay {
+  Relay { ledger: Ledger(timetable, start) }
 }
+
+fn quiet_relay(start: Second = 0) -> Relay { relay_on(steady([]), start) }
 
 fn route(name: Str) -> Route { Route { sender: "ct", receiver: "ann", name: copy name } }
 
@@ -99,23 +101,46 @@ test "the number of open transfers is limited" {
 
 // ## Pacing
 
+type Stage = granted | asked | forwarded | confirmed
+
+// Has all of the bytes that a pair has been granted get as far as `stage`. Returns how many more
+// its sender was asked for.
+fn Relay.push_bytes(edit self, now: Second, name: Str, stage: Stage) -> ignorable Size {
+  var tx = Tx.for_test()
+  Line { sender, receiver, pipe } = copy @lines.at(route(name))
+  if stage is :granted { return 0 }
+
+  asked = @next_ask(sender, now)?.count else 0
+  if stage is :asked { return asked }
+
+  owed = List.filled(pipe.granted - pipe.forwarded, u8(0))
+  expect @accept(edit tx, sender, owed, now) == owed.size
+  while @next_chunk(edit tx, receiver, now) is not none {}
+  if stage is :confirmed { @confirm(edit tx, receiver, pipe.granted) }
+  asked
+}
+
 // Runs one second, in which the named transfers' ends do all that they're asked. Returns how many
 // bytes each of them moved.
 fn Relay.run_second(edit self, now: Second, names: [Str]) -> List<Size> {
-  var tx = Tx.for_test(), moved = List<Size>()
+  var tx = Tx.for_test()
   @tick(edit tx, now)
-  for name in names {
-    Line { sender, receiver, .. } = copy @lines.at(route(name))
-    count = @next_ask(sender, now)?.count else 0
-    expect @accept(edit tx, sender, List.filled(count, u8(0)), now) == count
-    if @next_chunk(edit tx, receiver, now) is some(chunk) {
-      @confirm(edit tx, receiver, chunk.offset + chunk.bytes.size)
-    }
+  names.map(name => @push_bytes(now, name, :confirmed))
+}
 
-    moved.push(count)
-  }
+// Runs one second, in which the named transfer has a grant that gets as far as `stage`. Returns its
+// ends.
+fn Relay.run_up_to(edit self, now: Second, name: Str, stage: Stage) -> [EndId; 2] {
+  var tx = Tx.for_test()
+  ends = @lines.at(route(name)).ends()
+  @tick(edit tx, now)
+  expect @push_bytes(now, name, stage) > 0 or stage is :granted
+  ends
+}
 
-  moved
+// In a drawn test, a pair may have been refused or cut, or have finished.
+fn Relay.push_if_paired(edit self, now: Second, name: Str, stage: Stage) {
+  if @lines.has(route(name)) { @push_bytes(now, name, stage) }
 }
 
 fn Relay.standing(self, name: Str) -> Standing { @ledger.transfers.at(route(name)).standing }
@@ -147,24 +172,6 @@ test "a silent sender's time is lent after two seconds, and it loses only its ow
   expect relay.standing("b") == :promised
 }
 
-// Grants a second, and has the named transfer's bytes get as far as `stage`. Returns its ends.
-fn Relay.run_up_to(edit self, now: Second, name: Str, stage: Stage) -> List<EndId> {
-  var tx = Tx.for_test()
-  Line { sender, receiver, .. } = copy @lines.at(route(name))
-  @tick(edit tx, now)
-  if stage is not :granted {
-    ask = @next_ask(sender, now) else panic("it has a grant")
-    if stage is not :asked {
-      _ = @accept(edit tx, sender, List.filled(ask.count, u8(0)), now)
-      _ = @next_chunk(edit tx, receiver, now)
-      if stage is :confirmed { @confirm(edit tx, receiver, ask.offset + ask.count) }
-    }
-  }
-
-  [sender, receiver]
-}
-
-type Stage = granted | asked | forwarded | confirmed
 type Interruption = expiry | session | outage | clock_set_back
 
 // Ends the time of the grants of second 10.
@@ -172,10 +179,8 @@ fn Relay.interrupt(edit self, interruption: Interruption) {
   var tx = Tx.for_test()
   match interruption {
     :expiry => for now in [11, 12] { @tick(edit tx, now) }
-    :session => {
-      sessions: List<timetable.Session> = [timetable.Session { scanner: 0, start: 10, end: 12 }]
-      @change_timetable(edit tx, Frozen.of(Timetable { usual_rate: 10, changes: [], sessions }))
-    }
+    :session =>
+      @change_timetable(edit tx, steady([timetable.Session { scanner: 0, start: 10, end: 12 }]))
     :outage => @tick(edit tx, 12)
     :clock_set_back => @tick(edit tx, 9)
   }
@@ -365,18 +370,6 @@ fn Relay.expect_no_needless_loss(self, before: Relay, start: Second, absent: [Ro
   }
 }
 
-// Has all of the bytes that a pair has been granted get as far as `stage`, if it's connected.
-fn Relay.catch_up_to(edit self, now: Second, name: Str, stage: Stage) {
-  var tx = Tx.for_test()
-  Line { sender, receiver, pipe } = copy (@lines.get(route(name)) else return)
-  if stage is :granted { return }
-  _ = @next_ask(sender, now)
-  if stage is :asked { return }
-  _ = @accept(edit tx, sender, List.filled(pipe.granted - pipe.forwarded, u8(0)), now)
-  while @next_chunk(edit tx, receiver, now) is not none {}
-  if stage is :confirmed { @confirm(edit tx, receiver, pipe.granted) }
-}
-
 type Slack = Int where 0 <= it <= 2
 
 // After the relay has lost so many seconds, each pair's bytes get as far as its stage.
@@ -387,7 +380,7 @@ test "whatever takes a promise away, it doesn't fit beside those that are kept" 
   requests: [(FewScanners, Bytes, Slack, Start?); 4],
   turns: [Turn; 6],
 ) {
-  var relay = Relay { ledger: Ledger(copy world.timetable().value, 0) }, tx = Tx.for_test()
+  var relay = relay_on(world.timetable()), tx = Tx.for_test()
   for n, (scanner, size, slack, start) in requests {
     relay.ask_for_earliest("t{n}", scanner, size, slack, start)
   }
@@ -402,7 +395,7 @@ test "whatever takes a promise away, it doesn't fit beside those that are kept" 
     })
 
     relay.expect_no_needless_loss(before, now, absent)
-    for n, stage in turn.stages { relay.catch_up_to(now, "t{n}", stage) }
+    for n, stage in turn.stages { relay.push_if_paired(now, "t{n}", stage) }
 
     if turn.new_world is some(next) {
       before = relay
@@ -418,19 +411,19 @@ test "a promise that would outlast a change if the others kept up, outlasts it i
   stages: [Stage; 4],
   new_world: World?,
 ) {
-  var relay = Relay { ledger: Ledger(copy world.timetable().value, 0) }, tx = Tx.for_test()
+  var relay = relay_on(world.timetable()), tx = Tx.for_test()
   for n, (scanner, size, slack, start) in requests {
     relay.ask_for_earliest("t{n}", scanner, size, slack, start)
   }
 
   for now in 0..2 {
     relay.tick(edit tx, now)
-    for n, stage in stages { relay.catch_up_to(now, "t{n}", stage) }
+    for n, stage in stages { relay.push_if_paired(now, "t{n}", stage) }
   }
 
   var unstalled = copy relay
   for n, stage in stages {
-    if stage is :asked | :forwarded { unstalled.catch_up_to(1, "t{n}", :confirmed) }
+    if stage is :asked | :forwarded { unstalled.push_if_paired(1, "t{n}", :confirmed) }
   }
 
   if new_world is some(next) {
@@ -506,7 +499,7 @@ test "however a pair was cut, it takes no more than it must from others until it
   requests: [(FewScanners, Bytes, Time, Start?); 4],
   conducts: [[Conduct; 4]; 10],
 ) {
-  var relay = Relay { ledger: Ledger(copy world.timetable().value, 0) }, on_trial = Set<Route>()
+  var relay = relay_on(world.timetable()), on_trial = Set<Route>()
   for n, (scanner, size, slack, start) in requests {
     relay.ask_for_earliest("t{n}", scanner, 2 * size, slack, start)
   }
@@ -516,7 +509,7 @@ test "however a pair was cut, it takes no more than it must from others until it
     for n, Conduct { stage, hangs_up } in pairs {
       it = route("t{n}")
       has_grant = relay.lines.get(it) is some(line) and not line.pipe.grants.is_empty()
-      relay.catch_up_to(now, "t{n}", stage)
+      relay.push_if_paired(now, "t{n}", stage)
       if has_grant and stage is :confirmed { on_trial.swap_remove(it) }
       if relay.is_open(it) and (hangs_up or not relay.lines.has(it)) and relay.redial(it) {
         on_trial.add(it)
@@ -892,7 +885,7 @@ test "a move is answered as the model says, and the promises are then kept in it
 ) {
   roster = Roster { scanners: ["ct0", "ct1", "ct2"], engineers: ["ann"] }
   var timetable = world.timetable(), tx = Tx.for_test(), model = List<Booked>()
-  var relay = Relay { ledger: Ledger(copy timetable.value, 1) }
+  var relay = relay_on(timetable, 1)
   for n, (scanner, start, size) in requests {
     job = Job { serial: 0, scanner, start: start + 1, deadline: 16 }
     booked = Booked { name: "t{n}", job, size }
@@ -1055,7 +1048,7 @@ test "a transfer is dropped a day after its deadline, unless its ends are connec
 
 fn restored(snapshot: Snapshot, start: Second) -> Relay {
   roster = Roster { scanners: ["ct"], engineers: ["ann"] }
-  Relay.restore(snapshot, roster, Timetable { usual_rate: 10, changes: [], sessions: [] }, start)
+  Relay.restore(snapshot, roster, copy steady([]).value, start)
 }
 
 fn Relay.restarted(edit self) -> Relay { restored(@snapshot(), @ledger.schedule.plan.start()) }
@@ -1127,7 +1120,7 @@ test "if a crash misses no second, a promise that it takes no bytes back from is
 ) {
   timetable: Timetable = copy world.timetable().value
   roster = Roster { scanners: ["ct"], engineers: ["ann"] }
-  var relay = Relay { ledger: Ledger(timetable, 0) }, tx = Tx.for_test()
+  var relay = relay_on(timetable), tx = Tx.for_test()
   for n, (size, slack, start) in requests { relay.ask_for_earliest("t{n}", 0, size, slack, start) }
 
   jobs = Map.of(relay.ledger.transfers.keys(), it => (it, relay.ledger.job_of(it)))
@@ -1141,7 +1134,7 @@ test "if a crash misses no second, a promise that it takes no bytes back from is
 
     relay.tick(edit tx, now)
     latest = relay.snapshot()
-    for n, stage in stages { relay.catch_up_to(now, "t{n}", stage) }
+    for n, stage in stages { relay.push_if_paired(now, "t{n}", stage) }
     if saves_receipts { latest = relay.snapshot() }
 
     for (saved, excused) in [(latest, List<Route>()), (earlier, planned + late)] {

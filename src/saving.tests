@@ -2,11 +2,16 @@ import server/scenarios
 import ./parties { Roster }
 import ./protocol { Offset, Request, Role, Terms }
 import ./relay { Relay }
-import ./timetable { Timetable }
+import ./worlds { steady }
 
 with scenarios
 
 const terms = Terms { size: 5, deadline: 9 }
+
+fn restored_relay() -> Relay {
+  roster = Roster { scanners: ["ct"], engineers: ["ann"] }
+  Relay.restore(last_saved(), roster, copy steady([]).value, 0)
+}
 
 fn dial_both_ends(route: Route, has: Offset) {
   for role in [Role.sender, :receiver(has)] {
@@ -18,11 +23,9 @@ fn dial_both_ends(route: Route, has: Offset) {
 // Makes a promise, which its two ends save `gap` apart. Prints how far apart they're done.
 fn save_for_both_ends(gap: Duration) -> u8 {
   route = Route { sender: "ct", receiver: "ann", name: "log" }
-  roster = Roster { scanners: ["ct"], engineers: ["ann"] }
-  timetable = Timetable { usual_rate: 10, changes: [], sessions: [] }
   {
     with saved_state.Store = database.open_in("data") {
-      with Shared = relay.share(Relay.restore(last_saved(), roster, timetable, 0)) {
+      with Shared = relay.share(restored_relay()) {
         dial_both_ends(route, has: 0)
         done_at = tasks.map([0s, gap], delay => {
           _ = tasks.sleep(delay)
@@ -52,11 +55,9 @@ test "however slow the disk, a promise is saved for both of its ends at the same
 
 // Has transfers finish while earlier ones are being saved. Prints how many snapshots that took.
 fn save_arrivals(count: Size) -> u8 {
-  roster = Roster { scanners: ["ct"], engineers: ["ann"] }
-  timetable = Timetable { usual_rate: 10, changes: [], sessions: [] }
   {
     with saved_state.Store = database.open_in("data"), ArrivalSaves = Semaphore(1) {
-      with Shared = relay.share(Relay.restore(last_saved(), roster, timetable, 0)) {
+      with Shared = relay.share(restored_relay()) {
         _ = tasks.map_index(count, n => {
           _ = tasks.sleep(1ms * n)
           route = Route { sender: "ct", receiver: "ann", name: "log{n}" }
