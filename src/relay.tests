@@ -651,32 +651,17 @@ test "bookings share the limit on open transfers" {
     and relay.ask("extra", 1, 100) == :error(:full)
 }
 
-type Visit = send | receive(Progress) | grant | drop_ends
-
-test "an end that takes up a booking as planned leaves the schedule alone" (visits: [Visit; 8]) {
-  var relay = quiet_relay(), tx = Tx.for_test()
-  terms = Terms { size: 30, deadline: 50 }
+test "an end that takes up a booking as planned leaves the schedule alone" (actions: [Action; 16]) {
+  var relay = quiet_relay()
   expect relay.book_for("a", 30, 1, 50) == :promised(50)
-  for visit in visits {
-    role: protocol.Role = match visit {
-      :send => :sender
-      :receive(tens) => :receiver(tens * 10)
-      :grant => {
-        relay.tick(edit tx, relay.ledger.schedule.plan.start())
-        continue
-      }
-      :drop_ends => {
-        relay.drop_ends()
-        continue
-      }
-    }
 
-    request = Request { route: route("a"), terms, role }
-    before = copy relay
-    _ = relay.join(edit tx, request, 0)
-    if before.takes_up_booking_as_planned(request) {
-      expect relay.ledger.schedule.needs.by_job == before.ledger.schedule.needs.by_job
-    }
+  // A cancel would leave nothing to take up.
+  for action in actions.filter(it => it is not :cancel(_)) {
+    relay.play(action, Scope {}, (before, after, id) => {
+      if before.takes_up_booking_as_planned(after.ends.at(id).request) {
+        expect after.ledger.schedule.needs.by_job == before.ledger.schedule.needs.by_job
+      }
+    })
   }
 }
 
@@ -911,7 +896,7 @@ test "a move is answered as the model says, and the promises are then kept in it
           }
         }
       }
-      :restart => relay = Relay.restore(relay.snapshot(), roster, copy timetable.value, 1)
+      :restart => relay = Relay.restore(relay.snapshot(), roster, timetable, 1)
     }
 
     for booked in model {
@@ -1048,7 +1033,7 @@ test "a transfer is dropped a day after its deadline, unless its ends are connec
 
 fn restored(snapshot: Snapshot, start: Second) -> Relay {
   roster = Roster { scanners: ["ct"], engineers: ["ann"] }
-  Relay.restore(snapshot, roster, copy steady([]).value, start)
+  Relay.restore(snapshot, roster, steady([]), start)
 }
 
 fn Relay.restarted(edit self) -> Relay { restored(@snapshot(), @ledger.schedule.plan.start()) }
@@ -1069,25 +1054,86 @@ test "an arrival that was saved among the open transfers is still remembered, in
   expect relay.snapshot().records.is_empty()
 }
 
-type Progress = Int where 0 <= it <= 3
-type Step = dial(Progress) | run | drop_ends | cancel
+// ## Drawn actions
+
+// The transfers that a test's actions can be about. There are few, so that the actions collide.
+data Scope { names: List<Text> = ["a"], sizes: List<Offset> = [30], deadlines: List<Second> = [50] }
+
+type Choice = Int where 0 <= it <= 1
+
+// One of a scope's transfers.
+data Pick { name: Choice, size: Choice, deadline: Choice }
+
+// How much of it a receiver has.
+type Thirds = Int where 0 <= it <= 3
+
+type Action =
+  | send(Pick)
+  | receive(Pick, Thirds)
+  | pair(Pick, Thirds, sender_first: Bool)
+  | deliver(Pick)  // a pair whose receiver has it all
+  | book(Pick)
+  | move(Pick)
+  | cancel(Pick)
+  | grant  // a second in which no end answers
+  | run    // a second in which every pair keeps up
+  | drop_ends
+  | restart
+
+fn Scope.name(self, pick: Pick) -> Text { @names[pick.name % @names.size] }
+
+fn Scope.terms(self, pick: Pick) -> Terms {
+  Terms {
+    size: @sizes[pick.size % @sizes.size],
+    deadline: @deadlines[pick.deadline % @deadlines.size],
+  }
+}
+
+fn Scope.sender(self, pick: Pick) -> Request {
+  Request { route: route(@name(pick)), terms: @terms(pick), role: :sender }
+}
+
+fn Scope.receiver(self, pick: Pick, thirds: Thirds) -> Request {
+  Request { ..@sender(pick), role: :receiver(@terms(pick).size * thirds / 3) }
+}
+
+// As each end dials in, `on_dial` is given the relay before and after that, and the end.
+fn Relay.play(edit self, action: Action, scope: Scope, on_dial: fn(Relay, edit Relay, EndId)) {
+  var tx = Tx.for_test(), requests = List<Request>()
+  now = @ledger.schedule.plan.start()
+  match action {
+    :send(pick) => requests = [scope.sender(pick)]
+    :receive(pick, thirds) => requests = [scope.receiver(pick, thirds)]
+    :pair(pick, thirds, sender_first) => {
+      requests = [scope.receiver(pick, thirds), scope.sender(pick)]
+      if sender_first { requests.reverse() }
+    }
+    :deliver(pick) => requests = [scope.sender(pick), scope.receiver(pick, 3)]
+    :book(pick) => {
+      Terms { size, deadline } = scope.terms(pick)
+      _ = @book_for(scope.name(pick), size, now + 2, deadline)
+    }
+    :move(pick) => _ = @move_to(scope.name(pick), now + 2, scope.terms(pick).deadline)
+    :cancel(pick) => _ = @cancel(edit tx, route(scope.name(pick)))
+    :grant => @tick(edit tx, now)
+    :run => _ = @run_second(now, @lines.keys().map(it => it.name))
+    :drop_ends => @drop_ends()
+    :restart => self = @restarted()
+  }
+
+  for request in requests {
+    before = copy self
+    id = @join(edit tx, request, 0)
+    on_dial(before, edit self, id)
+  }
+}
 
 test "whatever has happened, a restart keeps open transfers open and finished ones finished" (
-  steps: [Step; 8],
+  actions: [Action; 24],
 ) {
-  var relay = quiet_relay(), tx = Tx.for_test()
-  for step in steps {
-    now = relay.ledger.schedule.plan.start()
-    match step {
-      :dial(tens) => {
-        _ = relay.dial("a", 30, 50, :receiver(tens * 10))
-        _ = relay.dial("a", 30, 50, :sender)
-      }
-      :run => _ = relay.run_second(now, if relay.lines.is_empty() { [] } else { ["a"] })
-      :drop_ends => relay.drop_ends()
-      :cancel => _ = relay.cancel(edit tx, route("a"))
-    }
-
+  var relay = quiet_relay()
+  for action in actions {
+    relay.play(action, Scope {}, (_, _, _) => {})
     again = relay.restarted()
     expect again.ledger.transfers.keys() == relay.ledger.transfers.keys()
     expect again.ledger.arrived.keys() == relay.ledger.arrived.keys()
@@ -1150,40 +1196,28 @@ test "if a crash misses no second, a promise that it takes no bytes back from is
   }
 }
 
-type Choice = Int where 0 <= it <= 1
-
-// Each choice picks one of two names, sizes or deadlines.
-type Event = ask(Choice, Choice, Choice, has: Progress) | cancel(Choice) | run | drop_ends | restart
-
 test "whatever else happens, an end hears ERR canceled at once just if its transfer was canceled" (
-  events: [Event; 16],
+  actions: [Action; 40],
 ) {
-  var relay = quiet_relay(), tx = Tx.for_test(), canceled = List<(Route, Terms)>()
-  for event in events {
-    match event {
-      :ask(name, size, deadline, tens) => for role in [protocol.Role.sender, :receiver(tens * 10)] {
-        terms = Terms { size: 30 + size, deadline: 50 + deadline }
-        before = copy relay
-        id = relay.dial("t{name}", terms.size, terms.deadline, role)
-        is_canceled = canceled.has((route("t{name}"), terms))
-        expect (relay.take_notices(id) == [:error(:canceled)]) == is_canceled
-        if is_canceled {
-          expect relay.lines.keys() == before.lines.keys()
-          for other in before.ends.keys() { expect relay.ends.at(other) == before.ends.at(other) }
-        }
-      }
-      :cancel(name) => {
-        it = route("t{name}")
-        if relay.ledger.transfers.get(it) is some(open) { canceled.push((it, open.terms())) }
-        _ = relay.cancel(edit tx, it)
-      }
-      :run => {
-        now = relay.ledger.schedule.plan.start()
-        _ = relay.run_second(now, relay.lines.keys().map(it => it.name))
-      }
-      :drop_ends => relay.drop_ends()
-      :restart => relay = relay.restarted()
+  scope = Scope { names: ["a", "b"], sizes: [30, 31], deadlines: [50, 51] }
+  var relay = quiet_relay(), canceled = List<TransferKey>()
+
+  // The next test has the cancels of bookings that were moved.
+  for action in actions.filter(it => it is not :move(_)) {
+    if action is :cancel(pick) {
+      it = route(scope.name(pick))
+      if relay.ledger.transfers.get(it) is some(open) { canceled.push((it, open.terms())) }
     }
+
+    relay.play(action, scope, (before, after, id) => {
+      request = copy after.ends.at(id).request
+      is_canceled = canceled.has((request.route, request.terms))
+      expect (after.take_notices(id) == [:error(:canceled)]) == is_canceled
+      if is_canceled {
+        expect after.lines.keys() == before.lines.keys()
+        for other in before.ends.keys() { expect after.ends.at(other) == before.ends.at(other) }
+      }
+    })
 
     for (it, terms) in canceled { expect relay.ledger.transfers.get(it)?.terms() != terms }
   }
@@ -1226,34 +1260,15 @@ test "once a booking is canceled, just its last ten deadlines are shut out" (liv
   }
 }
 
-// Ways to use one name. Each choice picks one of two sizes or deadlines.
-type Reuse =
-  | send(Choice, Choice)
-  | receive(Choice, Choice, has_all: Bool)
-  | deliver(Choice, Choice)
-  | book(Choice, Choice)
-  | move(Choice)
-  | cancel
-  | run
-  | drop_ends
-  | restart
-
-fn Relay.reuse_name(edit self, reuse: Reuse) {
-  var tx = Tx.for_test()
-  now = @ledger.schedule.plan.start()
-  match reuse {
-    :send(size, deadline) => _ = @dial("a", 5 + size, 50 + deadline, :sender)
-    :receive(size, deadline, has_all) =>
-      _ = @dial("a", 5 + size, 50 + deadline, :receiver(if has_all { 5 + size } else { 0 }))
-    :deliver(size, deadline) => for role in [protocol.Role.sender, :receiver(5 + size)] {
-      _ = @dial("a", 5 + size, 50 + deadline, role)
+// Notes each transfer that an end has heard is done, and forgets one that's been asked for again.
+fn Relay.listen_for_arrivals(edit self, edit done: Set<Terms>) {
+  for id in @ends.keys() {
+    Request { terms, role, .. } = copy @ends.at(id).request
+    notices = @take_notices(id)
+    if notices.has(:done) { done.add(terms) }
+    if role is :receiver(has) and has < terms.size and notices == [:waiting] {
+      done.swap_remove(terms)
     }
-    :book(size, deadline) => _ = @book_for("a", 5 + size, now + 2, 50 + deadline)
-    :move(deadline) => _ = @move_to("a", now + 2, 50 + deadline)
-    :cancel => _ = @cancel(edit tx, route("a"))
-    :run => _ = @run_second(now, if @lines.is_empty() { [] } else { ["a"] })
-    :drop_ends => @drop_ends()
-    :restart => self = @restarted()
   }
 }
 
@@ -1271,18 +1286,13 @@ fn Relay.expect_arrival(self, terms: Terms) {
 }
 
 test "however its name is used, a transfer stays done until its receiver asks for it again" (
-  reuses: [Reuse; 16],
+  actions: [Action; 24],
 ) {
+  scope = Scope { sizes: [5, 6], deadlines: [50, 51] }
   var relay = quiet_relay(), done = Set<Terms>()
-  for reuse in reuses {
-    relay.reuse_name(reuse)
-    for id in relay.ends.keys() {
-      terms = relay.ends.at(id).request.terms
-      notices = relay.take_notices(id)
-      if notices.has(:done) { done.add(terms) }
-      if reuse is :receive(_, _, false) and notices == [:waiting] { done.swap_remove(terms) }
-    }
-
+  for action in actions {
+    relay.play(action, scope, (_, after, _) => after.listen_for_arrivals(edit done))
+    relay.listen_for_arrivals(edit done)
     for terms in done {
       relay.expect_arrival(terms)
       expect relay.ledger.transfers.get(route("a"))?.terms() != terms

@@ -10,7 +10,7 @@ const terms = Terms { size: 5, deadline: 9 }
 
 fn restored_relay() -> Relay {
   roster = Roster { scanners: ["ct"], engineers: ["ann"] }
-  Relay.restore(last_saved(), roster, copy steady([]).value, 0)
+  Relay.restore(last_saved(), roster, steady([]), 0)
 }
 
 fn dial_both_ends(route: Route, has: Offset) {
