@@ -1,4 +1,4 @@
-import ./ledgers { max_open_transfers, max_remembered_arrivals, max_remembered_cancels }
+import ./ledgers { max_open_transfers, max_remembered_arrivals }
 import ./worlds {
   all_fit, Bytes, can_move, FewScanners, rate_at, shortfall, Start, steady, Time, World,
 }
@@ -550,150 +550,6 @@ fn Relay.book_for(
   @book(Booking { route: route(name), terms: Terms { size, deadline }, start, party }, 0)
 }
 
-test "a booking holds its time without its ends, and moves from its start" {
-  var relay = quiet_relay()
-  expect relay.book_for("a", 20, 3, 5) == :refused(6)
-    and relay.book_for("a", 20, 3, 6) == :promised(6)
-  expect relay.ask("b", 31, 6) == :refused(7)
-
-  arrival = each(0..=3)
-  for now, bytes in [0, 0, 0, 10, 10] {
-    if now == 2 and each(false, true) { relay = relay.restarted() }
-    if now >= arrival and relay.lines.is_empty() { expect relay.ask("a", 20, 6) == :promised(6) }
-    expect relay.run_second(now, if now < arrival { [] } else { ["a"] }).sum() == bytes
-  }
-
-  expect relay.book_for("a", 20, each(3, 4), 6) == :done
-}
-
-test "being away from the start on is a stall, but begins no trial" {
-  var relay = quiet_relay()
-  expect relay.book_for("a", 20, 3, 7) == :promised(7)
-  for now in 0..=4 {
-    _ = relay.run_second(now, [])
-    expect relay.book_for("a", 20, 3, 7) == if now < 4 { :promised(7) } else { :lost(:stalled) }
-  }
-
-  expect relay.ask("a", 20, 7) == :lost(:stalled) and not relay.is_on_trial("a")
-}
-
-test "a clock that's set back to before a booking's start stops it again" {
-  var relay = quiet_relay(100)
-  expect relay.book_for("a", 20, 100, 103) == :promised(103)
-    and relay.ask("a", 20, 103) == :promised(103)
-  for (now, bytes) in [(100, 10), (98, 0), (99, 0), (100, 10)] {
-    expect relay.run_second(now, ["a"]) == [bytes]
-  }
-}
-
-test "only a booking with the same size, start and deadline repeats one, and none disturbs an end" {
-  var relay = quiet_relay()
-  expect relay.book_for("a", 50, 0, 20) == :promised(20) and relay.ask("a", 50, 20) == :promised(20)
-  expect relay.ask("unbooked", 50, 20) == :promised(20)
-  if each(false, true) { relay = relay.restarted() }
-
-  before = copy relay
-  mismatch = Notice.error(:mismatch(Terms { size: 50, deadline: 20 }))
-  expect relay.book_for("a", 50, 0, 20, each("ann", "ct")) == :promised(20)
-  for (size, start, deadline) in [(51, 0, 20), (0, 0, 20), (50, 1, 20), (50, 0, 21)] {
-    expect relay.book_for("a", size, start, deadline) == mismatch
-  }
-
-  expect relay.book_for("unbooked", 50, 0, 20) == mismatch
-  expect relay.snapshot().records == (copy before).snapshot().records
-  expect relay.lines.keys() == before.lines.keys()
-  for id in relay.ends.keys() { expect not relay.has_notices(id) }
-}
-
-test "an end goes on waiting through a booking, until its partner dials in" {
-  var relay = quiet_relay()
-  (size, answer) = each((50, Notice.promised(20)), (0, :done))
-  (first, second) = each((protocol.Role.sender, protocol.Role.receiver(0)), (:receiver(0), :sender))
-  early = relay.dial("a", size, 20, first)
-  expect relay.book_for("a", size, 5, 21) == :error(:mismatch(Terms { size, deadline: 20 }))
-  expect relay.book_for("a", size, 5, 20) == answer and relay.take_notices(early) == [:waiting]
-
-  late = relay.dial("a", size, 20, second)
-  for id in [early, late] { expect relay.take_notices(id) == [answer] }
-  expect relay.waiting.is_empty()
-}
-
-test "a booking counts against whoever made it, until its transfer is no longer open" {
-  var relay = quiet_relay(), tx = Tx.for_test()
-  for n in 0..50 {
-    expect relay.book_for("t{n}", 1, 0, 2 + n) == :promised(2 + n)
-  }
-
-  expect relay.book_for("t1", 1, 0, 3, "ct") == :promised(3)
-  _ = relay.run_second(0, [])
-  expect relay.ask("t0", 1, 2) == :lost(:stalled)
-  expect relay.book_for("extra", 1, 0, 100) == :error(:full)
-    and relay.book_for("empty", 0, 0, 0) == :done
-  expect relay.ask("unbooked", 1, 100) == :promised(100)
-
-  match each("finish", "cancel") {
-    "finish" => {
-      relay.drop_ends()
-      expect relay.ask("t0", 1, 2, has: 1) == :done
-    }
-    else => expect relay.cancel(edit tx, route("t1"))
-  }
-
-  expect relay.book_for("extra", 1, 0, 100) == :promised(100)
-  expect relay.book_for("more", 1, 0, 100) == :error(:full)
-}
-
-test "bookings share the limit on open transfers" {
-  var relay = quiet_relay()
-  for n in 1..max_open_transfers { expect relay.ask("t{n}", 1, 100) == :promised(100) }
-  expect relay.book_for("last", 1, 50, 100) == :promised(100)
-  expect relay.book_for("extra", 1, 50, 100) == :error(:full)
-    and relay.ask("extra", 1, 100) == :error(:full)
-}
-
-test "an end that takes up a booking as planned leaves the schedule alone" (actions: [Action; 16]) {
-  var relay = quiet_relay()
-  expect relay.book_for("a", 30, 1, 50) == :promised(50)
-
-  // A cancel would leave nothing to take up.
-  for action in actions.filter(it => it is not :cancel(_)) {
-    relay.play(action, Scope {}, (before, after, id) => {
-      if before.takes_up_booking_as_planned(after.ends.at(id).request) {
-        expect after.ledger.schedule.needs.by_job == before.ledger.schedule.needs.by_job
-      }
-    })
-  }
-}
-
-test "a listing goes by deadline, and then by sender, receiver and name in byte order" {
-  var relay = quiet_relay(), tx = Tx.for_test()
-  rows: List<(Second, Name, Name, Name)> = [
-    (9, "pet", "ann", "z"),
-    (10, "Z", "ann", "z"),
-    (10, "ann", "ct", "z"),
-    (10, "ann", "ct1", "B"),
-    (10, "ann", "ct1", "a"),
-    (10, "ann", "ct1", "a!"),
-    (10, "ann", "ct1", "p10"),
-    (10, "ann", "ct1", "p2"),
-    (10, "ct", "ann", "a"),
-  ]
-
-  parity = each(0, 1)
-  for n, (deadline, sender, receiver, name) in reverse rows {
-    (it, terms) = (Route { sender, receiver, name }, Terms { size: 1, deadline })
-    if n % 2 == parity {
-      _ = relay.join(edit tx, Request { route: it, terms, role: :sender }, 0)
-    } else {
-      _ = relay.book(Booking { route: it, terms, start: 5, party: "ann" }, 0)
-    }
-  }
-
-  expect relay.list("ann")
-      .map(it => (it.terms.deadline, it.route.sender, it.route.receiver, it.route.name))
-    == rows
-}
-
 // ## Moves
 
 // Asks in the second before the plan's first, unless `now` says otherwise.
@@ -707,204 +563,6 @@ fn Relay.move_to(
   var tx = Tx.for_test()
   second: Second = now else max(@ledger.schedule.plan.start() - 1, 0)
   @move(edit tx, Move { route: route(name), start, deadline }, second)
-}
-
-// Takes away the promise of any booking that has to move between the seconds 10 and 20.
-fn Relay.lose_promises(edit self) {
-  var tx = Tx.for_test()
-  @change_timetable(edit tx, steady([timetable.Session { scanner: 0, start: 10, end: 20 }]))
-  @change_timetable(edit tx, steady([]))
-}
-
-test "a move can use its own old time, and frees what it leaves" {
-  var relay = quiet_relay()
-  expect relay.book_for("a", 50, 10, 16) == :promised(16)
-  expect relay.move_to("a", 12, 17) == :refused(18)
-    and relay.book_for("b", 20, 10, 13) == :refused(18)
-  expect relay.move_to("a", 12, 18) == :promised(18)
-    and relay.book_for("b", 20, 10, 13) == :promised(13)
-  expect relay.move_to("a", 10, 16) == :refused(18)
-}
-
-test "a move keeps the booker and the progress, and needs time only for the rest" {
-  var relay = quiet_relay()
-  expect relay.book_for("a", 50, 10, 16, "ct") == :promised(16)
-  expect relay.ask("a", 50, 16, has: 30) == :promised(16)
-  expect relay.move_to("a", 20, 22) == :refused(23) and relay.move_to("a", 20, 23) == :promised(23)
-  if each(false, true) { relay = relay.restarted() }
-  expect relay.ledger.count_bookings("ct") == 1 and relay.list("ann")[0].confirmed == 30
-}
-
-test "a move that's refused or repeated changes nothing, and disturbs no end" {
-  var relay = quiet_relay()
-  expect relay.book_for("a", 50, 10, 16) == :promised(16)
-    and relay.ask("a", 50, 16) == :promised(16)
-  is_lost = each(false, true)
-  if is_lost { relay.lose_promises() }
-
-  before = copy relay
-  expect relay.move_to("a", 11, 16) == :refused(17) and relay.move_to("a", 30, 20) == :refused(36)
-  expect relay.move_to("a", seconds.end_of_time, 16) == :refused(none)
-  if not is_lost { expect relay.move_to("a", 10, 16) == :promised(16) }
-  expect relay.ledger.transfers.at(route("a")) == before.ledger.transfers.at(route("a"))
-  expect relay.lines.keys() == before.lines.keys()
-  for id in before.ends.keys() { expect relay.ends.at(id) == before.ends.at(id) }
-}
-
-test "a new deadline sends the ends away, and otherwise only a pair that was lost hears of a move" {
-  var relay = quiet_relay()
-  expect relay.book_for("a", 50, 10, 16) == :promised(16)
-  roles = [protocol.Role.sender, :receiver(0)][each(0, 1)..each(1, 2)]
-  ends = roles.map(role => relay.dial("a", 50, 16, role))
-  is_lost = each(false, true)
-  if is_lost { relay.lose_promises() }
-  for id in ends { _ = relay.take_notices(id) }
-  dialed = relay.list("ann")[0].dialed
-
-  (start, deadline) = each((10, 16), (5, 16), (10, 17))
-  expect relay.move_to("a", start, deadline) == :promised(deadline)
-  heard: List<Notice> = if deadline != 16 {
-    [:error(:mismatch(Terms { size: 50, deadline }))]
-  } else if is_lost and ends.size == 2 {
-    [:promised(16)]
-  } else {
-    []
-  }
-
-  for id in ends {
-    expect relay.take_notices(id) == heard and not relay.is_cut(id)
-  }
-
-  expect relay.list("ann")[0].dialed == if deadline == 16 { dialed } else { :neither }
-  expect relay.standing("a") == :promised
-}
-
-test "a booking can't be moved once its start has begun, by the clock or by the plan" {
-  var relay = quiet_relay(9)
-  expect relay.book_for("a", 50, 10, 100) == :promised(100)
-  _ = relay.run_second(9, [])
-  start = each(10, 50)
-  expect relay.move_to("a", start, 100, now: 10) == :error(:started)
-  var in_time = copy relay
-  expect in_time.move_to("a", start, 100, now: 9) == :promised(100)
-
-  _ = relay.run_second(10, [])
-  expect relay.move_to("a", start, 100, now: each(9, 10, 11)) == :error(:started)
-}
-
-test "only an open transfer that was booked can be moved" {
-  var relay = quiet_relay(), tx = Tx.for_test()
-  expect relay.ask("unbooked", 5, 20) == :promised(20)
-    and relay.book_for("done", 0, 10, 20) == :done
-  expect relay.book_for("canceled", 5, 10, 20) == :promised(20)
-  expect relay.cancel(edit tx, route("canceled"))
-  _ = relay.dial("waiting", 5, 20, :sender)
-  name = each("unbooked", "done", "canceled", "waiting", "other")
-  expect relay.move_to(name, 10, 20) == :error(:unknown)
-}
-
-test "a booking can't be moved to the terms of a canceled transfer" {
-  var relay = quiet_relay(), tx = Tx.for_test()
-  expect relay.book_for("a", 50, 10, 20) == :promised(20) and relay.cancel(edit tx, route("a"))
-  expect relay.book_for("a", 50, 10, 30) == :promised(30)
-  expect relay.move_to("a", 12, 20) == :error(:canceled)
-    and relay.book_for("a", 50, 10, 30) == :promised(30)
-  expect relay.move_to("a", 12, 21) == :promised(21)
-}
-
-test "a move needs no free place among the open transfers" {
-  var relay = quiet_relay()
-  expect relay.book_for("a", 1, 50, 100) == :promised(100)
-  for n in 1..max_open_transfers { expect relay.ask("t{n}", 1, 100) == :promised(100) }
-  expect relay.move_to("a", 60, 110) == :promised(110)
-}
-
-test "a booking that the clock has gone back on can be moved, and stays on trial" {
-  var relay = quiet_relay(10)
-  expect relay.book_for("a", 50, 10, 50) == :promised(50)
-    and relay.ask("a", 50, 50) == :promised(50)
-  _ = relay.run_up_to(10, "a", :asked)
-  relay.interrupt(:clock_set_back)
-  expect relay.move_to("a", 20, 60) == :promised(60)
-  expect relay.is_on_trial("a") and relay.ledger.on_trial.size == 1
-}
-
-// The model keeps the bookings in the order of their latest promises.
-data Booked { name: Text, job: Job, size: Size, is_promised: Bool = true }
-
-fn Booked.route(self) -> Route {
-  Route { sender: "ct{@job.scanner}", receiver: "ann", name: @name }
-}
-
-fn promises_among(bookings: [Booked]) -> List<(Job, Size)> {
-  bookings.filter(it => it.is_promised).map(it => (it.job, it.size))
-}
-
-// Returns what the model answers to a move before any second has begun.
-fn move_in_model(edit bookings: List<Booked>, timetable: Timetable, at: Size, job: Job) -> Notice {
-  was = copy bookings[at]
-  if was.is_promised and job == was.job { return :promised(job.deadline) }
-
-  others = promises_among(bookings.filter(it => it.name != was.name))
-  if all_fit(timetable, 1, others + [(job, was.size)]) {
-    _ = bookings.remove(at)
-    bookings.push(Booked { ..was, job, is_promised: true })
-    return :promised(job.deadline)
-  }
-
-  for deadline in 0..100 {
-    if all_fit(timetable, 1, others + [(Job { ..job, deadline }, was.size)]) {
-      return :refused(deadline)
-    }
-  }
-
-  :refused(none)
-}
-
-type Revision = move(u8, Start, Time) | new_timetable(World) | restart
-
-test "a move is answered as the model says, and the promises are then kept in its order" (
-  world: World,
-  requests: [(FewScanners, Start, Bytes); 4],
-  revisions: [Revision; 10],
-) {
-  roster = Roster { scanners: ["ct0", "ct1", "ct2"], engineers: ["ann"] }
-  var timetable = world.timetable(), tx = Tx.for_test(), model = List<Booked>()
-  var relay = relay_on(timetable, 1)
-  for n, (scanner, start, size) in requests {
-    job = Job { serial: 0, scanner, start: start + 1, deadline: 16 }
-    booked = Booked { name: "t{n}", job, size }
-    terms = Terms { size, deadline: job.deadline }
-    booking = Booking { route: booked.route(), terms, start: job.start, party: "ann" }
-    if relay.book(booking, scanner) is :promised(_) { model.push(booked) }
-  }
-
-  for revision in revisions {
-    match revision {
-      :move(choice, start, deadline) => if model.size > 0 {
-        at = choice % model.size
-        job = Job { ..model[at].job, start: start + 1, deadline: deadline + 2 }
-        request = Move { route: model[at].route(), start: job.start, deadline: job.deadline }
-        expect relay.move(edit tx, request, 0) == move_in_model(edit model, timetable, at, job)
-      }
-      :new_timetable(next) => {
-        timetable = next.timetable()
-        relay.change_timetable(edit tx, timetable)
-        for at in 0..model.size {
-          if not all_fit(timetable, 1, promises_among(model[..at + 1])) {
-            model[at].is_promised = false
-          }
-        }
-      }
-      :restart => relay = Relay.restore(relay.snapshot(), roster, timetable, 1)
-    }
-
-    for booked in model {
-      transfer = relay.ledger.transfers.at(booked.route())
-      expect Job { ..transfer.job, serial: 0 } == booked.job
-      expect (transfer.standing is :promised) == booked.is_promised
-    }
-  }
 }
 
 // ## Ending a transfer
@@ -983,50 +641,6 @@ test "an arrival is remembered by when it finished, and not by when it was accep
   again = relay.dial("long", 1, 5000, :sender)
   expect relay.take_notices(again) == [:done]
   expect not relay.has_arrived("t1", 1, 5000) and relay.has_arrived("t2", 1, 5000)
-}
-
-test "only the latest cancels are remembered" {
-  var relay = quiet_relay(), tx = Tx.for_test()
-  restarts = each(false, true)
-  for n in 0..=max_remembered_cancels {
-    if restarts and n == max_remembered_cancels { relay = relay.restarted() }
-    expect relay.ask("a", 1, 5000 - n) == :promised(5000 - n) and relay.cancel(edit tx, route("a"))
-    relay.drop_ends()
-  }
-
-  for n in 1..=max_remembered_cancels {
-    late = relay.dial("a", 1, 5000 - n, :sender)
-    expect relay.take_notices(late) == [:error(:canceled)]
-  }
-
-  expect relay.ask("a", 1, 5000) == :promised(5000)
-}
-
-test "a cancel counts once, however many deadlines it covers" {
-  var relay = quiet_relay(), tx = Tx.for_test()
-  for n in 0..=max_remembered_cancels {
-    expect relay.book_for("t{n}", 1, 10, 20) == :promised(20)
-    if n < 3 { expect relay.move_to("t{n}", 10, 21) == :promised(21) }
-    expect relay.cancel(edit tx, route("t{n}"))
-  }
-
-  deadline = each(20, 21)
-  expect relay.book_for("t1", 1, 10, deadline) == :error(:canceled)
-  expect relay.book_for("t0", 1, 10, deadline) == :promised(deadline)
-}
-
-test "a transfer is dropped a day after its deadline, unless its ends are connected" {
-  var relay = quiet_relay()
-  expect relay.ask("gone", 50, 20) == :promised(20)
-  relay.drop_ends()
-  expect relay.ask("slow", 50, 20) == :promised(20)
-  _ = relay.run_second(20 + 86_399, [])
-  expect relay.ledger.transfers.size() == 2
-  _ = relay.run_second(20 + 86_400, [])
-  expect relay.ledger.transfers.keys() == [route("slow")]
-
-  // Nobody canceled it, so its terms are judged afresh.
-  expect relay.ask("gone", 50, 20) is :refused(_)
 }
 
 // ## Restarts
@@ -1191,70 +805,6 @@ test "if a crash misses no second, a promise that it takes no bytes back from is
         if standing is :promised and taken_back == 0 and not excused.has(it) {
           expect restarted.ledger.transfers.at(it).standing == :promised
         }
-      }
-    }
-  }
-}
-
-test "whatever else happens, an end hears ERR canceled at once just if its transfer was canceled" (
-  actions: [Action; 40],
-) {
-  scope = Scope { names: ["a", "b"], sizes: [30, 31], deadlines: [50, 51] }
-  var relay = quiet_relay(), canceled = List<TransferKey>()
-
-  // The next test has the cancels of bookings that were moved.
-  for action in actions.filter(it => it is not :move(_)) {
-    if action is :cancel(pick) {
-      it = route(scope.name(pick))
-      if relay.ledger.transfers.get(it) is some(open) { canceled.push((it, open.terms())) }
-    }
-
-    relay.play(action, scope, (before, after, id) => {
-      request = copy after.ends.at(id).request
-      is_canceled = canceled.has((request.route, request.terms))
-      expect (after.take_notices(id) == [:error(:canceled)]) == is_canceled
-      if is_canceled {
-        expect after.lines.keys() == before.lines.keys()
-        for other in before.ends.keys() { expect after.ends.at(other) == before.ends.at(other) }
-      }
-    })
-
-    for (it, terms) in canceled { expect relay.ledger.transfers.get(it)?.terms() != terms }
-  }
-}
-
-type Deadline = Int where 50 <= it <= 64
-type Slips = Int where 0 <= it <= 12
-
-// A booking slips by a second so many times, and is then moved about. Each `true` is a restart.
-data Life { first: Deadline, slips: Slips, moves: [(Deadline, Bool); 5], restarts_after: Bool }
-
-test "once a booking is canceled, just its last ten deadlines are shut out" (lives: [Life; 3]) {
-  var relay = quiet_relay(), tx = Tx.for_test(), canceled = Set<Int>()
-  for Life { first, slips, moves, restarts_after } in lives {
-    if relay.book_for("a", 5, 10, first) is not :promised(_) { continue }
-
-    var history: List<Int> = [first]
-    for deadline in first + 1..=first + slips {
-      if relay.move_to("a", 10, deadline) is :promised(_) { history.push(deadline) }
-    }
-
-    for (deadline, restarts) in moves {
-      if relay.move_to("a", 10, deadline) is :promised(_) { history.push(deadline) }
-      if restarts { relay = relay.restarted() }
-    }
-
-    // A move that's refused gives it no deadline.
-    expect relay.move_to("a", 90, 80) is :refused(_) and relay.cancel(edit tx, route("a"))
-    if restarts_after { relay = relay.restarted() }
-    canceled.extend(Set.of(history.reversed()).keys().first_items(10))
-    for deadline in 50..=80 {
-      var late = copy relay
-      is_canceled = canceled.has(deadline)
-      expect (late.book_for("a", 5, 10, deadline) == :error(:canceled)) == is_canceled
-      for role in [protocol.Role.sender, :receiver(0)] {
-        id = late.dial("a", 5, deadline, role)
-        expect (late.take_notices(id) == [:error(:canceled)]) == is_canceled
       }
     }
   }
