@@ -6,9 +6,10 @@ Work takes no time in the simulated tests, so only the built program shows this.
 import asyncio
 import time
 
-from crowds import all_at_once, beside, crowded_relay, hang_up, ready_to_ask
-from crowds import requests_that_are_too_large
-from ends import SCANNERS, End, answer_to, booking, finish, request, run_checks, stamp, start, stop
+from crowds import all_at_once, beside, crowded_relay, dial_in_again_with_little_time, hang_up
+from crowds import promise_and_hang_up, ready_to_ask, requests_that_are_too_large, take_up
+from ends import EARLY, MIDWAY, SCANNERS, End, answer_to, booking, run_checks, stamp, start, stop
+from ends import wait_until
 
 
 async def a_burst_of_requests_costs_nobody_a_promise():
@@ -40,17 +41,12 @@ async def a_burst_of_requests_costs_nobody_a_promise():
 async def a_promised_pair_that_dials_in_again_doesnt_wait_behind_new_requests():
     server, _ = await crowded_relay("redial")
     burst = await requests_that_are_too_large()
-    await asyncio.sleep(1.1 - time.time() % 1)
-    transfer = ("scanner0", "urgent", 1_000_000, int(time.time()) + 5)
-    promised, ends = await request(*transfer)
-    for end in ends:
-        end.writer.close()
+    transfer = await promise_and_hang_up("urgent", slack=2)
+    last_chance = transfer[-1] - 3  # It has to be back in this second, for a grant in the next.
 
     async def come_back():
-        await asyncio.sleep(2.1 - time.time() % 1)
-        answer, ends = await request(*transfer)
-        assert answer == promised and answer[0] == "PROMISED", answer
-        await finish(ends)
+        await wait_until(last_chance + EARLY)
+        await take_up(transfer)
 
     await asyncio.gather(all_at_once(burst), come_back())
     stop(server)
@@ -63,13 +59,11 @@ async def ends_that_take_up_a_booking_dont_wait_behind_other_requests():
     promised = await answer_to(booking("scanner0", "urgent", 1_000_000, begins, begins + 2))
     assert promised[0] == "PROMISED", promised
 
-    await asyncio.sleep(begins - 0.5 - time.time())
+    await wait_until(begins - 1 + MIDWAY)
     for end, line in burst:
         end.writer.write(f"{line}\n".encode())
-    await asyncio.sleep(0.05)
-    answer, ends = await request("scanner0", "urgent", 1_000_000, begins + 2)
-    assert answer == promised, answer
-    await finish(ends)
+    await asyncio.sleep(0.05)  # so that the burst is ahead of them
+    await take_up(("scanner0", "urgent", 1_000_000, begins + 2))
     stop(server)
 
 
@@ -100,19 +94,11 @@ async def callers_that_repeat_a_request_or_dont_read_hold_up_no_transfer():
     callers = [repeat(await End().dial("ann"), "LIST", reads=n % 2 == 0) for n in range(480)]
     callers += [repeat(await End().dial(it.split()[2]), it, reads=True) for it in booked * 9]
     flood = asyncio.gather(*callers)
-    await asyncio.sleep(2)
+    await asyncio.sleep(2)  # so that the flood is under way
     await beside([], "beside-repeats")
 
     # A pair that dials in again has no time to wait behind them either.
-    await asyncio.sleep(1.1 - time.time() % 1)
-    transfer = ("scanner0", "urgent", 1_000_000, int(time.time()) + 3)
-    promised, ends = await request(*transfer)
-    for end in ends:
-        end.writer.close()
-    await asyncio.sleep(0.1)
-    answer, ends = await request(*transfer)
-    assert answer == promised and answer[0] == "PROMISED", answer
-    await finish(ends)
+    await dial_in_again_with_little_time("urgent", slack=0)
 
     assert not flood.done()
     flood.cancel()

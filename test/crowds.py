@@ -2,7 +2,8 @@
 import asyncio
 import time
 
-from ends import ENGINEERS, SCANNERS, End, answer_to, finish, request, stamp, start
+from ends import EARLY, ENGINEERS, LATE, SCANNERS, End, answer_to, finish, next_second, request
+from ends import stamp, start
 
 RATE = 50_000
 FREE = SCANNERS[255]  # It has no sessions among the rarely free scanners.
@@ -48,7 +49,7 @@ def hang_up(burst):
 
 async def all_at_once(burst):
     """Has each end send its line just before a second begins. Returns the answers' first words."""
-    await asyncio.sleep(1.9 - time.time() % 1)
+    await next_second(LATE)
     for end, line in burst:
         end.writer.write(f"{line}\n".encode())
     return {(await end.line())[0] for end, _ in burst}
@@ -56,8 +57,8 @@ async def all_at_once(burst):
 
 async def beside(burst, name):
     """Runs a transfer with no time to spare through a burst, and returns the burst's answers."""
-    await asyncio.sleep(1.1 - time.time() % 1)
-    answer, ends = await request("scanner0", name, 3_000_000, int(time.time()) + 5)
+    now = await next_second(EARLY)
+    answer, ends = await request("scanner0", name, 3_000_000, now + 5)
     assert answer[0] == "PROMISED", answer
     answers, _ = await asyncio.gather(all_at_once(burst), finish(ends))
 
@@ -65,6 +66,30 @@ async def beside(burst, name):
     delay = max(when % 1 for when, _ in ends[1].arrivals)
     assert delay < 0.5, f"{name} was held up for {delay:.2f} s"
     return answers
+
+
+async def promise_and_hang_up(name, slack):
+    """Opens one second's bytes, with `slack` seconds to spare. Returns the transfer's terms."""
+    now = await next_second(EARLY)
+    transfer = ("scanner0", name, 1_000_000, now + 3 + slack)
+    answer, ends = await request(*transfer)
+    assert answer == ["PROMISED", stamp(transfer[-1])], answer
+    for end in ends:
+        end.writer.close()
+    return transfer
+
+
+async def take_up(transfer):
+    """Dials in for a transfer that has been promised, which has to finish under that promise."""
+    answer, ends = await request(*transfer)
+    assert answer == ["PROMISED", stamp(transfer[-1])], answer
+    await finish(ends)
+
+
+async def dial_in_again_with_little_time(name, slack):
+    transfer = await promise_and_hang_up(name, slack)
+    await asyncio.sleep(0.1)  # so that the relay has seen the ends leave
+    await take_up(transfer)
 
 
 def session(scanner, begins, length):

@@ -14,9 +14,25 @@ ENGINEERS = ["ann", "bo", "cy", "di"]
 PATTERN = random.Random(1).randbytes(1_000_003)
 servers = []
 
+# Points in a second. The relay hands out a second's grants as it begins.
+EARLY = 0.1  # The grants are out, and there's time for a request to be judged in the same second.
+MIDWAY = 0.5  # It's as far as can be from one second's grants and from the next's.
+LATE = 0.9  # Work that begins now is still going on when the next grants are due.
+
 
 def stamp(second):
     return time.strftime("%Y-%m-%dT%H:%M:%SZ", time.gmtime(second))
+
+
+async def wait_until(moment):
+    await asyncio.sleep(moment - time.time())
+
+
+async def next_second(point):
+    """Waits until this point in the next second, and returns that second."""
+    second = int(time.time()) + 1
+    await wait_until(second + point)
+    return second
 
 
 def token(party):

@@ -4,8 +4,8 @@ import asyncio
 import contextlib
 import time
 
-from crowds import beside, crowded_relay, requests_that_are_too_large
-from ends import End, answer_to, booking, finish, move, request, run_checks, stamp, start, stop
+from crowds import beside, crowded_relay, dial_in_again_with_little_time, requests_that_are_too_large
+from ends import End, answer_to, booking, move, run_checks, stamp, start, stop
 
 
 @contextlib.asynccontextmanager
@@ -23,18 +23,6 @@ async def flood_of_moves(name, *times):
         assert (await end.line())[0] in ("PROMISED", "REFUSED")
     for end in movers:
         end.writer.transport.abort()
-
-
-async def dial_in_again_with_little_time(name):
-    await asyncio.sleep(1.1 - time.time() % 1)
-    transfer = ("scanner0", name, 1_000_000, int(time.time()) + 4)
-    promised, ends = await request(*transfer)
-    for end in ends:
-        end.writer.close()
-    await asyncio.sleep(0.1)
-    answer, ends = await request(*transfer)
-    assert answer == promised and answer[0] == "PROMISED", answer
-    await finish(ends)
 
 
 async def moves_that_take_long_to_plan_have_their_own_line():
@@ -55,7 +43,7 @@ async def moves_that_take_long_to_plan_have_their_own_line():
     refused, fitting = (later, later + 1), [(later + n, later + 10**6) for n in range(2)]
     async with flood_of_moves("big", refused, *fitting):
         await beside([], "beside-moves")
-        await dial_in_again_with_little_time("urgent")
+        await dial_in_again_with_little_time("urgent", slack=1)
     stop(server)
 
 
@@ -69,7 +57,7 @@ async def moves_that_take_long_to_save_hold_up_no_transfer():
 
     async with flood_of_moves("small", *[(later + n, later + 9) for n in range(7)]):
         await beside([], "beside-saves")
-        await dial_in_again_with_little_time("urgent")
+        await dial_in_again_with_little_time("urgent", slack=1)
     stop(server)
 
 

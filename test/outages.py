@@ -8,8 +8,8 @@ import signal
 import time
 
 from crowds import FREE, RATE, book, rarely_free_scanners, session, standings
-from ends import End, answer_to, booking, finish, move, put_timetable, request, run_checks, stamp
-from ends import start, stop
+from ends import EARLY, MIDWAY, End, answer_to, booking, finish, move, next_second, put_timetable
+from ends import request, run_checks, stamp, start, stop, wait_until
 
 
 async def an_edit_of_a_large_timetable_stops_a_transfer_only_for_a_while():
@@ -18,12 +18,11 @@ async def an_edit_of_a_large_timetable_stops_a_transfer_only_for_a_while():
     server = start("edit", timetable)
     await book(range(199), 190_000_000, now)
 
-    await asyncio.sleep(1.1 - time.time() % 1)
-    began = int(time.time())
+    began = await next_second(EARLY)
     answer, ends = await request(FREE, "patch", 500_000, began + 100)
     assert answer[0] == "PROMISED", answer
     done = asyncio.ensure_future(finish(ends))
-    await asyncio.sleep(began + 3 - time.time())
+    await wait_until(began + 3)
     put_timetable(timetable + [session(FREE, now + 500_000, 3600)])
     await asyncio.wait_for(done, 30)
 
@@ -38,20 +37,19 @@ async def an_edit_of_a_large_timetable_stops_a_transfer_only_for_a_while():
 async def requests_that_waited_through_a_stop_are_judged_by_the_clock():
     server = start("judged", [f"capacity {RATE}"])
     ann, bo, receiver = [await End().dial(party) for party in ["ann", "bo", "scanner2"]]
-    await asyncio.sleep(1.05 - time.time() % 1)
-    now = int(time.time())
+    now = await next_second(EARLY)
     patch = booking("scanner0", "patch", 50_000, now + 100, now + 111)
     assert await answer_to(patch) == ["PROMISED", stamp(now + 111)]
     sender = await End().dial("bo", f"SEND scanner2 log 100000 {stamp(now + 8)}")
     assert await sender.line() == ["WAITING"]
 
-    await asyncio.sleep(now + 0.5 - time.time())
+    await wait_until(now + MIDWAY)
     server.send_signal(signal.SIGSTOP)
-    await asyncio.sleep(now + 5.2 - time.time())
+    await wait_until(now + 5 + EARLY)
     ann.writer.write(f"{move('scanner0', 'patch', now + 1, now + 3)}\nLIST\n".encode())
     bo.writer.write(f"BOOK bo scanner1 log 1000 {stamp(now)} {stamp(now + 4)}\n".encode())
     receiver.writer.write(f"RECEIVE bo log 100000 {stamp(now + 8)} 0\n".encode())
-    await asyncio.sleep(0.1)
+    await asyncio.sleep(0.1)  # so that all three requests are waiting when it wakes
     server.send_signal(signal.SIGCONT)
 
     for end, earliest in [(ann, 8), (bo, 8), (sender, 9), (receiver, 9)]:

@@ -6,7 +6,7 @@ import signal
 import time
 
 from crowds import FREE, RATE, book, rarely_free_scanners, session, standings
-from ends import SCANNERS, finish, request, run_checks, start, stop
+from ends import EARLY, MIDWAY, SCANNERS, finish, next_second, request, run_checks, start, stop
 
 
 @contextlib.asynccontextmanager
@@ -21,9 +21,9 @@ async def running(ends):
 async def expect_every_second_after_a_stop(server, receiver):
     """Stops the relay twice. From two seconds after each, its transfer has to move in every one."""
     for missed in [1, 4]:
-        await asyncio.sleep(1.5 - time.time() % 1)
+        await next_second(MIDWAY)
         server.send_signal(signal.SIGSTOP)
-        await asyncio.sleep(missed + 1.2)
+        await asyncio.sleep(missed + 1.2)  # It wakes with 0.3 s of a second left.
         server.send_signal(signal.SIGCONT)
         woke = int(time.time())
         await asyncio.sleep(6)
@@ -47,8 +47,8 @@ async def a_stop_is_one_outage_when_promises_take_long_to_fit_and_each_second_co
     await book(range(149), 190_000_000, now)
 
     # This takes every second that's left, but for one for each of fifty newer bookings.
-    await asyncio.sleep(1.1 - time.time() % 1)
-    supply = (now + 970_000 - int(time.time()) - 2) * RATE
+    began = await next_second(EARLY)
+    supply = (now + 970_000 - began - 2) * RATE
     size = supply - 149 * 190_000_000 - 50 * RATE
     answer, ends = await request(FREE, "bulk", size, now + 970_000)
     assert answer[0] == "PROMISED", answer
