@@ -2,21 +2,29 @@
 import asyncio
 import time
 
-from ends import EARLY, ENGINEERS, LATE, SCANNERS, End, answer_to, finish, next_second, request
-from ends import stamp, start
+from ends import EARLY, ENGINEERS, LATE, SCANNERS, End, answer_to, booking, finish, next_second
+from ends import request, session, stamp, start
 
 RATE = 50_000
 FREE = SCANNERS[255]  # It has no sessions among the rarely free scanners.
 
 
+def staggered_sessions(scanners, count, first, length):
+    """Each scanner has one every 25,000 s, and no two begin together, so each splits the plan."""
+    rounds = (divmod(n, len(scanners)) for n in range(count))
+    return [session(scanners[at], first + turn * 25_000 + at * 97, length) for turn, at in rounds]
+
+
+def rarely_free_scanners(now):
+    sessions = staggered_sessions(SCANNERS[:255], 9945, now + 1000, length=24_000)
+    return [f"capacity {RATE}", *sessions]
+
+
 async def crowded_relay(data):
     """Returns a relay with as much to plan as it can have, and its transfers that are away."""
     now = int(time.time())
-    timetable = ["capacity 1000000"]
-    for n in range(10_000):
-        begins = now + 600 + n // 256 * 25_000 + n % 256 * 97
-        timetable.append(f"session {SCANNERS[n % 256]} {stamp(begins)} {stamp(begins + 22_000)}")
-    server = start(data, timetable)
+    sessions = staggered_sessions(SCANNERS, 10_000, now + 600, length=22_000)
+    server = start(data, ["capacity 1000000", *sessions])
 
     away = [(SCANNERS[n], f"big{n}", 3 * 10**9, now + 10**6 - n * 1000) for n in range(1, 191)]
     for transfer in away:
@@ -92,21 +100,12 @@ async def dial_in_again_with_little_time(name, slack):
     await take_up(transfer)
 
 
-def session(scanner, begins, length):
-    return f"session {scanner} {stamp(begins)} {stamp(begins + length)}"
-
-
-def rarely_free_scanners(now):
-    begins = [now + 1000 + n // 255 * 25_000 + n % 255 * 97 for n in range(9945)]
-    sessions = [session(SCANNERS[n % 255], it, 24_000) for n, it in enumerate(begins)]
-    return [f"capacity {RATE}", *sessions]
-
-
-async def book(numbers, size, now):
-    times = f"{stamp(now + 26_000)} {stamp(now + 970_000)}"
+async def book_logs(numbers, size, now):
+    """The engineers take turns, since each can book only 50."""
     for n in numbers:
         engineer = ENGINEERS[n % 4]
-        answer = await answer_to(f"BOOK {engineer} {SCANNERS[n]} log {size} {times}", engineer)
+        line = booking(SCANNERS[n], "log", size, now + 26_000, now + 970_000, engineer)
+        answer = await answer_to(line, engineer)
         assert answer[0] == "PROMISED", answer
 
 

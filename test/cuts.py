@@ -18,9 +18,7 @@ import termios
 import time
 from concurrent.futures import ThreadPoolExecutor
 
-
-def stamp(second):
-    return time.strftime("%Y-%m-%dT%H:%M:%SZ", time.gmtime(second))
+from ends import environment, put_timetable, session, stamp, token
 
 
 class End:
@@ -31,7 +29,7 @@ class End:
         self.socket.setsockopt(socket.SOL_SOCKET, socket.SO_RCVBUF, 8192)
         self.socket.settimeout(15)
         self.socket.connect(("127.0.0.1", port))
-        self.socket.sendall(f"HELLO {party}-0123456789abcdef\n{request}\n".encode())
+        self.socket.sendall(f"HELLO {token(party)}\n{request}\n".encode())
         assert self.line() == ["OK", party]
 
     def line(self):
@@ -84,11 +82,10 @@ class Relay:
         self.t = int(time.time()) + 4
         self.folder = tempfile.mkdtemp(dir=".")
         self.put_session_at(4)
-        tokens = {"SCANNERS": "ct1:ct1-0123456789abcdef", "ENGINEERS": "ann:ann-0123456789abcdef"}
         flags = ["--listen", "127.0.0.1:0", "--timetable", "timetable"]
         self.process = subprocess.Popen(
             [os.environ["PROGRAM"], *flags],
-            env=os.environ | tokens,
+            env=environment(["ct1"], ["ann"]),
             cwd=self.folder,
             stdout=subprocess.PIPE,
             stderr=subprocess.DEVNULL,
@@ -96,11 +93,9 @@ class Relay:
         self.port = int(self.process.stdout.readline().split(b":")[-1])
 
     def put_session_at(self, session_start):
-        with open(f"{self.folder}/new", "w") as file:
-            print("capacity", self.rate, file=file)
-            print("capacity 0", stamp(0), stamp(self.t), file=file)
-            print("session ct1", stamp(self.t + session_start), stamp(self.t + 12), file=file)
-        os.rename(f"{self.folder}/new", f"{self.folder}/timetable")
+        link = [f"capacity {self.rate}", f"capacity 0 {stamp(0)} {stamp(self.t)}"]
+        in_use = session("ct1", self.t + session_start, 12 - session_start)
+        put_timetable([*link, in_use], self.folder)
 
     def wait_until(self, seconds):
         time.sleep(max(self.t + seconds - time.time(), 0))

@@ -48,21 +48,30 @@ def contents(offset, count):
         yield piece
 
 
-def put_timetable(timetable):
-    with open("timetable.new", "w") as file:
+def session(scanner, begins, length):
+    return f"session {scanner} {stamp(begins)} {stamp(begins + length)}"
+
+
+def put_timetable(timetable, folder="."):
+    with open(f"{folder}/timetable.new", "w") as file:
         file.write("\n".join(timetable))
-    os.rename("timetable.new", "timetable")
+    os.rename(f"{folder}/timetable.new", f"{folder}/timetable")
+
+
+def environment(scanners, engineers):
+    return os.environ | {
+        "SCANNERS": ",".join(f"{name}:{token(name)}" for name in scanners),
+        "ENGINEERS": ",".join(f"{name}:{token(name)}" for name in engineers),
+    }
 
 
 def start(data, timetable):
     put_timetable(timetable)
-    settings = {
-        "SCANNERS": ",".join(f"{name}:{token(name)}" for name in SCANNERS),
-        "ENGINEERS": ",".join(f"{name}:{token(name)}" for name in ENGINEERS),
-    }
     flags = ["--listen", f"127.0.0.1:{PORT}", "--timetable", "timetable", "--data", data]
     server = subprocess.Popen(
-        [os.environ["PROGRAM"], *flags], env=os.environ | settings, stdout=subprocess.PIPE
+        [os.environ["PROGRAM"], *flags],
+        env=environment(SCANNERS, ENGINEERS),
+        stdout=subprocess.PIPE,
     )
     servers.append(server)
     assert server.stdout.readline().startswith(b"listening")
@@ -113,8 +122,8 @@ async def request(scanner, name, size, deadline):
     return answer, [sender, receiver]
 
 
-def booking(scanner, name, size, start, deadline):
-    return f"BOOK ann {scanner} {name} {size} {stamp(start)} {stamp(deadline)}"
+def booking(scanner, name, size, start, deadline, engineer="ann"):
+    return f"BOOK {engineer} {scanner} {name} {size} {stamp(start)} {stamp(deadline)}"
 
 
 def move(scanner, name, start, deadline):

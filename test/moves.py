@@ -4,7 +4,8 @@ import asyncio
 import contextlib
 import time
 
-from crowds import beside, crowded_relay, dial_in_again_with_little_time, requests_that_are_too_large
+from crowds import beside, crowded_relay, dial_in_again_with_little_time
+from crowds import requests_that_are_too_large
 from ends import End, answer_to, booking, move, run_checks, stamp, start, stop
 
 

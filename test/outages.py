@@ -7,16 +7,16 @@ import asyncio
 import signal
 import time
 
-from crowds import FREE, RATE, book, rarely_free_scanners, session, standings
+from crowds import FREE, RATE, book_logs, rarely_free_scanners, standings
 from ends import EARLY, MIDWAY, End, answer_to, booking, finish, move, next_second, put_timetable
-from ends import request, run_checks, stamp, start, stop, wait_until
+from ends import request, run_checks, session, stamp, start, stop, wait_until
 
 
 async def an_edit_of_a_large_timetable_stops_a_transfer_only_for_a_while():
     now = int(time.time())
     timetable = rarely_free_scanners(now)
     server = start("edit", timetable)
-    await book(range(199), 190_000_000, now)
+    await book_logs(range(199), 190_000_000, now)
 
     began = await next_second(EARLY)
     answer, ends = await request(FREE, "patch", 500_000, began + 100)
@@ -47,7 +47,7 @@ async def requests_that_waited_through_a_stop_are_judged_by_the_clock():
     server.send_signal(signal.SIGSTOP)
     await wait_until(now + 5 + EARLY)
     ann.writer.write(f"{move('scanner0', 'patch', now + 1, now + 3)}\nLIST\n".encode())
-    bo.writer.write(f"BOOK bo scanner1 log 1000 {stamp(now)} {stamp(now + 4)}\n".encode())
+    bo.writer.write(f"{booking('scanner1', 'log', 1000, now, now + 4, 'bo')}\n".encode())
     receiver.writer.write(f"RECEIVE bo log 100000 {stamp(now + 8)} 0\n".encode())
     await asyncio.sleep(0.1)  # so that all three requests are waiting when it wakes
     server.send_signal(signal.SIGCONT)

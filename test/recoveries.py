@@ -5,8 +5,9 @@ import contextlib
 import signal
 import time
 
-from crowds import FREE, RATE, book, rarely_free_scanners, session, standings
-from ends import EARLY, MIDWAY, SCANNERS, finish, next_second, request, run_checks, start, stop
+from crowds import FREE, RATE, book_logs, rarely_free_scanners, standings
+from ends import EARLY, MIDWAY, SCANNERS, finish, next_second, request, run_checks, session
+from ends import start, stop
 
 
 @contextlib.asynccontextmanager
@@ -44,7 +45,7 @@ async def a_stop_is_one_outage_when_the_timetable_takes_long_to_read():
 async def a_stop_is_one_outage_when_promises_take_long_to_fit_and_each_second_costs_one():
     now = int(time.time())
     server = start("full", rarely_free_scanners(now))
-    await book(range(149), 190_000_000, now)
+    await book_logs(range(149), 190_000_000, now)
 
     # This takes every second that's left, but for one for each of fifty newer bookings.
     began = await next_second(EARLY)
@@ -53,7 +54,7 @@ async def a_stop_is_one_outage_when_promises_take_long_to_fit_and_each_second_co
     answer, ends = await request(FREE, "bulk", size, now + 970_000)
     assert answer[0] == "PROMISED", answer
     async with running(ends):
-        await book(range(149, 199), RATE, now)
+        await book_logs(range(149, 199), RATE, now)
         await expect_every_second_after_a_stop(server, ends[1])
         lost = (await standings()).count("outage")
     print(f"two stops cost {lost} promises")

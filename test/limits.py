@@ -6,12 +6,12 @@ import random
 import time
 
 from ends import PORT, SCANNERS, End, answer_to, booking, finish, move, request, run_checks
-from ends import put_timetable, stamp, start, stop, token
+from ends import put_timetable, session, stamp, start, stop, token
 
 
 async def a_promise_survives_a_kill_and_waits_for_a_session():
     now = int(time.time())
-    timetable = ["capacity 100000", f"session scanner0 {stamp(now)} {stamp(now + 5)}"]
+    timetable = ["capacity 100000", session("scanner0", now, 5)]
     server = start("kill", timetable)
     promised = ["PROMISED", stamp(now + 40)]
     assert (await request("scanner0", "update", 300_000, now + 40))[0] == promised
@@ -81,7 +81,7 @@ async def the_fastest_link_is_carried():
 
 async def the_most_cancels_and_arrivals_survive_a_kill():
     now = int(time.time())
-    timetable = ["capacity 1000000", f"session scanner0 {stamp(now)} {stamp(now + 1000)}"]
+    timetable = ["capacity 1000000", session("scanner0", now, 1000)]
     server = start("remembered", timetable)
     names, deadline = [f"{n:0128}" for n in range(1001)], now + 2000
 
@@ -123,10 +123,8 @@ async def the_most_cancels_and_arrivals_survive_a_kill():
 
 async def the_most_bookings_are_moved_survive_a_kill_and_are_listed():
     now = int(time.time())
-    timetable = ["capacity 125000000"]
-    for n in range(10_000):
-        begins = now + 600 + n * 100
-        timetable.append(f"session {SCANNERS[n % 23]} {stamp(begins)} {stamp(begins + 1000)}")
+    sessions = [session(SCANNERS[n % 23], now + 600 + n * 100, 1000) for n in range(10_000)]
+    timetable = ["capacity 125000000", *sessions]
     server = start("booked", timetable)
 
     # Each overlaps a hundred others, and the later ones are due sooner.
