@@ -42,8 +42,6 @@
 - An end that hangs up with bytes in flight, even by a half close, or that sends a line that's too long, is cut at once. One that goes on sending after an `ERR` is cut within a second.
 - Only a `GOT` from a pair that's still connected ends a trial. Resuming with a higher `has` doesn't.
 
-### The disk, and transfers that are dropped
+### The disk
 - While the disk fails, promised transfers go on, and a new request or a cancel gets `ERR down`, even a request with the name of an earlier one. So does a receiver that resumes with less than it had confirmed, since that's a request for more time. It has still taken effect, but may not survive a restart.
 - `DONE` waits for as long as a save takes, even past the deadline, and even for an end that's asking again. A shutdown meanwhile hangs up without it.
-- A transfer whose ends aren't both connected is dropped a day after its deadline. That isn't remembered as a cancel.
-- An open transfer is dropped at startup if its parties are no longer a scanner and an engineer.

@@ -78,8 +78,8 @@ seconds, counted from the start of that second. So the last `GO` comes two secon
 or a deadline. Ends that keep up aren't cut for waiting, however long their turn takes.
 
 If either end drops, the other gets `ERR peer_left`. The promise stands for as long as it still fits,
-so both should send the same request again until they hear `DONE` or `ERR canceled`. `End` in
-test/ends.py shows one connection's part in 30 lines.
+so both should ask again, with the receiver's `has` up to date, until they hear `DONE` or
+`ERR canceled`. `End` in test/ends.py shows one connection's part in 30 lines.
 
 Each of the last 1,000 transfers to arrive is remembered by its parties, name, size and last deadline,
 across restarts and however that name is used later. Its `SEND`, its `BOOK`, and its `RECEIVE` with
@@ -175,13 +175,22 @@ A party may have 500 signed-in connections at once, and one more hears `ERR busy
 A party may have booked 50 of the open transfers, and one more hears `ERR full`. There's no quota on
 those that weren't booked.
 
+#### One party can get in the way of another
+
+**One pair can take all 200 places,** with a byte each and a deadline decades away, and then hang up.
+Everybody else hears `ERR full` until one of those two parties cancels them.
+
+**Any party can make the relay forget another's cancel,** by booking and canceling 1,000 transfers of
+its own, which takes a few seconds. The canceled transfer's ends can then start it again.
+
+**One party's moves can make another's too late,** so don't leave a move until the last seconds. All
+moves wait in one queue, and `ERR started` goes by when the turn comes. With 10,000 timetable entries,
+each takes about 30 ms and as long a rest, and we've measured a wait of 6 s behind 490 of them. A fuller
+plan can make that far longer: an earlier build took 32 s with 199 large bookings.
+
 **A receiver that takes up a booking with bytes in hand should dial in early.** If its `has` isn't
 what it had confirmed, the relay has to plan again, so the pair waits its turn behind others' cancels
 and resumptions. With 10,000 timetable entries, a burst of those can take a second or more.
-
-**Don't leave a move until the last seconds.** Moves wait in one line, and `ERR started` goes by when
-the turn comes. With 10,000 timetable entries, each takes about 30 ms and as long a rest, and we've
-measured a wait of 6 s behind 490 of them.
 
 **A crowd of new connections can delay those that come after it.** While the relay is busy planning,
 it admits them slowly. With 10,000 timetable entries, 400 that dialed in together, each with a `BOOK`
@@ -190,9 +199,6 @@ or a `MOVE`, kept the next caller waiting for about two seconds.
 **A long `LIST` takes memory until it's read.** With 14,000 ends waiting for one party, its answer took
 about 25 ms to build, and 490 connections that didn't read theirs held 1.3 GB. If memory is short,
 `LIST` waits for some, and may hear `ERR busy`.
-
-**A cut of either end begins a trial,** even if the pair had already broken up. So an end that drops
-with bytes in flight also costs its transfer a second at a hundredth.
 
 **Those on trial have no joint limit.** Each has its own hundredth, so a hundred frozen senders with
 earlier deadlines can take all of the spare time. A sender that confirms its hundredth and then
@@ -203,11 +209,52 @@ those of the next second, and the relay can't hold back packets that it has aske
 that's shared packet by packet, steady senders can be cut and lose their promises. Headroom, by giving
 a capacity below the link's real rate, and slack in the deadlines both make that less likely.
 
+#### When the relay is held up
+
+**When many transfers end together, pairs that keep up can be cut and lose their promises,** because
+the relay takes too long over their last `GOT`s or their hang-ups. With 10,000 timetable entries and
+199 transfers ending in the same second, 6, 70 and 134 of them were lost when each `GOT` came 0.3, 0.2
+and 0.1 s inside its limit, and a transfer that's running beside them can be lost too.
+
+**An edit of a large timetable stops the relay** while it plans afresh, and that comes out of the
+running transfers' two seconds. With 10,000 entries, it takes about 0.3 s, and we've measured 1.3 s
+when 199 bookings took nearly all of their scanners' free time. A stop of over a second can be an
+outage for everyone. After an outage, the relay only finds new time for what was missed, so it doesn't
+stop that long again.
+
+#### Answers that may surprise you
+
+**The deadline that's offered can be one that a cancel covers.** Asking for it then hears
+`ERR canceled`, so ask for a later one.
+
+**A cancel doesn't cover a booking's eleventh most recent deadline, or any before that.** An end or a
+late `BOOK` that still has one of those opens a new transfer.
+
+**A start in the past can't be taken back.** A `MOVE` with yesterday's date by mistake is promised, so
+the booking starts at once, and the correction hears `ERR started`.
+
+**An end can hear `ERR canceled` when nobody canceled.** From a day after its deadline, a transfer is
+dropped whenever its ends aren't both connected, and an end that's waiting for its partner is told
+that. It isn't remembered as a cancel, so the same request can be made again.
+
+**A receiver that repeats its very first request undoes `DONE`.** Its `has` of 0 asks for the bytes
+again, so it hears `WAITING`, and the relay no longer tells either end that they had arrived. Always
+set `has` to what the receiver holds now.
+
+**A cut of either end begins a trial,** even if the pair had already broken up. So an end that drops
+with bytes in flight also costs its transfer a second at a hundredth.
+
+#### The disk and restarts
+
 **A slow disk can harm a new pair.** Its transfer is planned from the next second, but it hears
 nothing until its promise is saved, so that wait can come out of its first grant's two seconds. A
 save that takes about two seconds can cut even ends that answer at once, or cost them a promise that
 has no slack. A save may have to wait for one that's under way, so keep the disk's syncs well under a
 second.
+
+**A move on a failing disk spoils a good booking.** It hears `ERR down`, and so does moving it back.
+Until the disk works again, its ends hear `ERR down` too, so it can lose a promise that it would have
+kept if it had been left alone.
 
 **A crash before a second is saved can cost a transfer with no slack its promise.** A `GO` doesn't wait
 for the disk, so that a slow or failing disk holds up no transfer. The price is that a restart takes an
@@ -215,11 +262,21 @@ unsaved second to have run as planned. If it didn't, a pair that kept up can los
 another's bytes, even a stalled sender's. With a quick disk, that takes a crash in about the first
 tenth of a second.
 
-**An edit of a large timetable stops the relay** while it plans afresh, and that comes out of the
-running transfers' two seconds. With 10,000 entries, it takes about 0.3 s, and we've measured 1.3 s
-when 199 bookings took nearly all of their scanners' free time. A stop of over a second can be an
-outage for everyone. After an outage, the relay only finds new time for what was missed, so it doesn't
-stop that long again.
+**One start with a party left out of SCANNERS or ENGINEERS loses its open transfers for good,**
+bookings included. That's logged, and they're still gone once the setting is put right.
+
+**A timetable that's being ignored stops the next start.** The relay runs on when the file has a
+mistake, even one as small as a Latin-1 letter in a comment. But after a crash or a shutdown it won't
+start, so no booking runs until somebody mends the file.
+
+#### The clock
+
+**Setting the clock back by one second can cut a pair that keeps up.** The relay doesn't take so small
+a jump for an outage. So a pair that uses over a second for each grant can be cut, and be listed and
+logged as `lost stalled`.
+
+**A clock that's wrong for a moment can delete bookings.** If it's two days ahead for just a second,
+today's bookings are dropped and tomorrow's are `lost outage`, and putting it right brings neither back.
 
 ## What's proved
 
@@ -233,7 +290,7 @@ These gaps apply to all of the rules.
 - **Restarts aren't covered.** A restart plans afresh from what was saved. Which promises it keeps is
   only tested.
 - **The relay isn't proved to keep up itself.** If it's slow, the proofs count that as an outage or as
-  the pair's stall. REVIEWS.md's bug 5 is a case of that.
+  the pair's stall. [Limits](#when-the-relay-is-held-up) gives a case of that.
 - **The sockets, the clock and the disk are left out.** The proofs say what an end is to be told and
   when it's to be cut, and not that this reaches it. They take on trust the time, who has signed in
   and which party is the scanner, and they don't rule out a panic.
