@@ -28,12 +28,12 @@
 - A booking counts against the 50 of whoever first sent its `BOOK`, even once it's lost.
 - A `MOVE` is judged in this order: no such booking, a start that has begun, the times that it's already promised, a remembered cancel, a remembered arrival, and then whether its unconfirmed bytes fit. So even a repeat hears `ERR started` once the new start has begun.
 - A move takes effect before it's saved, so its ends may hear `ERR mismatch`, or a `GO` for an earlier start, before the mover hears `PROMISED`.
-- A `CANCEL` of anything but an open transfer hears `ERR unknown`, and disturbs nobody. That includes a second cancel, and a request that's only waiting for its other end. Neither it nor a `MOVE` hears `ERR peer`.
+- A `CANCEL` of anything but an open transfer hears `ERR unknown`, and disturbs nobody. That includes a second cancel, and a request that's only waiting for its other end. A `CANCEL` or a `MOVE` between parties that aren't a scanner and an engineer hears that too.
 - To change a transfer's terms, or to get a new promise for a lost one, where `MOVE` can't, cancel it and ask again with other terms. The receiver's `has` keeps its progress.
 
 ### When time is short or spare
 - The timetable is always obeyed. If a new one or an outage leaves too little time, promises are kept in the order in which they were made, and a booking's was made at its `BOOK` or at the last `MOVE` that changed it. But a promise that would be lost to another that's lost at the same moment is kept, if it fits beside all that are left.
-- A receiver that stalls, or an end that hangs up or is cut, counts as a stalled sender does. So does the time that ends take to come back after a restart. If two transfers stall and there's time to save only one, either may be the one that's lost.
+- A receiver that stalls, or an end that hangs up or is cut, counts as a stalled sender does. So does the time that ends take to come back after a restart, unless it's before their booked start. If two transfers stall and there's time to save only one, either may be the one that's lost.
 - Bytes that a session or an outage takes back after their `GO`, but before their `GOT`, can cost only their own transfer its promise. One that's lost to the bytes that a crash takes back has the cause `outage`, even if it had stalled.
 - Time that the plan leaves spare goes first to promised transfers, and then to those that have lost their promises, each by earliest deadline. If transfers on trial can't all do without a second, the one with the latest deadline gives way first.
 

@@ -1,39 +1,78 @@
 # Transfers that arrive in time
 
-A TCP relay for maintenance transfers between scanners and service engineers, who share one thin
-link. Both ends dial in and state a size and a deadline. If that fits around the scanner's sessions,
-the link's capacity and every earlier promise, the relay promises it and paces the bytes to match.
-If not, it answers with the earliest deadline that would fit. A stalled transfer's time is lent to
-the others. Either party can also book a transfer ahead, before the ends dial in, and move the booking.
+A radiology department's scanners exchange updates and fault logs with service engineers over one thin
+link, and only between scanning sessions. This TCP relay stands between them, and promises when each
+transfer will finish.
 
-## Running it
+The sender and the receiver both dial in, and state the transfer's size and deadline. If that fits
+around the scanner's sessions, the link's capacity and every earlier promise, the relay promises it, and
+paces the bytes to match. If not, it answers with the earliest deadline that would fit. When a transfer
+stalls, its time is lent to the others. Either party can also book a transfer ahead, and move the
+booking or cancel it.
 
-    stet build
-    cat > timetable.txt <<END
+## Sending a file
+
+In this example, the engineer ann sends the scanner ct1 a file of 300,000 bytes, which is due in a
+minute. You need Stet, and Python 3.10 or later for the client. Paste it into a shell in this folder.
+
+```sh
+stet build
+echo "capacity 100000" > tmp/timetable
+export SCANNERS=ct1:example-token-for-ct1 ENGINEERS=ann:example-token-for-ann
+tmp/main --listen 127.0.0.1:7000 --timetable tmp/timetable --data tmp/data &
+relay=$!
+
+head -c 300000 /dev/urandom > tmp/patch
+due=$(python3 -c 'import time; print(time.strftime("%FT%TZ", time.gmtime(time.time() + 60)))')
+python3 example/client.py 127.0.0.1:7000 example-token-for-ann tmp/patch \
+  SEND ct1 patch 300000 "$due" &
+python3 example/client.py 127.0.0.1:7000 example-token-for-ct1 tmp/received \
+  RECEIVE ann patch 300000 "$due"
+wait $!
+
+cmp tmp/patch tmp/received && echo "The patch has arrived."
+kill $relay
+```
+
+Each end prints `PROMISED` with the deadline, and then `DONE` within about three seconds, since the link
+carries 100,000 bytes a second. The first start also warns that the data folder is new and has no
+backup. [example/client.py](example/client.py) is short, and is a good start for a client of your own.
+
+## Setting it up
+
+SCANNERS and ENGINEERS say who may sign in. Each is a list of `name:token`, with commas between. Make
+real tokens from 16 random bytes. Nothing is encrypted, so carry the connections over a VPN or a TLS
+tunnel. The relay saves its promises in the `--data` folder, so that they survive a restart.
+
+The timetable says what the link can carry, and when each scanner is in use:
+
     capacity 250000                                            # the usual bytes a second
     capacity 40000 2030-03-04T08:00:00Z 2030-03-04T18:00:00Z   # the rate for a while
     session ct1 2030-03-04T09:00:00Z 2030-03-04T09:45:00Z      # ct1 is scanning
-    END
-    export SCANNERS=ct1:example-token-for-ct1 ENGINEERS=ann:example-token-for-ann
-    tmp/main --listen 127.0.0.1:7000 --timetable timetable.txt --data data
-
-SCANNERS and ENGINEERS are lists of `name:token`, with commas between. Make real tokens from 16
-random bytes. Nothing is encrypted, so carry the connections over a VPN or a TLS tunnel.
 
 Where changes of capacity overlap, the lowest holds. Give the rate that's left for payload, after the
 network's overhead. To edit the timetable while the relay runs, rename a new file over it. That takes
 effect in about a second, or at once on SIGHUP. A file with a mistake is logged and ignored.
 
-Promises, bookings, moves and cancels are saved in the data folder before they're answered, and survive
-a crash. `DONE` waits for its save too. If that fails, it's sent anyway, and the failure is logged.
-Progress and `LOST` are saved once a second, so a crash can undo the latest of those.
+## What you can rely on
 
-Bytes that a crash takes back, confirmed or not, can cost only their own transfer its promise. Seconds
-that the relay misses are an outage, after which the oldest promises are kept first. It can't tell just
-when it crashed, so **it takes the second after its last save to have run as planned, and any later
-ones to have been missed.** That second's bytes are taken back from those that they were planned for,
-even if another had moved in their place. Each second is saved about a tenth of the way in. If the disk
-is failing, or takes most of a second over a save, a crash can count as a longer outage than it was.
+These rules are **proved** of what a running relay decides:
+
+- It gives a transfer no time in its scanner's sessions, or before its booked start.
+- It never hands out more of a second than the link can carry.
+- Its promises can all be kept together, and accepting a new transfer takes none of them away.
+- A transfer whose ends keep up keeps its promise, whoever else stalls. Only a cancel, a new timetable
+  or an outage of the relay can take that away, or its own move replace it.
+- A receiver is handed exactly the bytes that were taken in from its own sender, in order.
+
+The relay **checks on every call** that it refuses a request for lack of time only if it can't fit.
+
+The rest is **only tested**. That includes the sockets, the clock, signing in, saving and restarts, that
+the deadline that's offered is the earliest, and that the relay itself keeps up. [Limits](#limits) has
+the cases that are known to go wrong, and [What's proved](#whats-proved) has each rule in full. To run
+all of the checks, use `stet prove --thorough` and `stet test --thorough --scripts`.
+
+The rest of this page is for someone who writes a client, or who runs the relay in earnest.
 
 ## The protocol
 
@@ -73,13 +112,17 @@ Lines end in a newline, and times are RFC 3339 in whole seconds. Here ann sends 
 | `DONE` | The receiver has confirmed every byte. The connection can take another request. |
 | `ERR word` | The connection closes. `Problem` in src/protocol.stet lists the words. |
 
+A *pair* is a transfer's two connected ends, and a *grant* is the bytes that it's given for one second.
+A transfer's first grant is in the next whole second at the earliest. An *outage* is when the relay
+misses a second, or its clock jumps.
+
 **Keeping up** means staying connected, and getting each second's bytes from `GO` to `GOT` within two
 seconds, counted from the start of that second. So the last `GO` comes two seconds before a session
 or a deadline. Ends that keep up aren't cut for waiting, however long their turn takes.
 
 If either end drops, the other gets `ERR peer_left`. The promise stands for as long as it still fits,
 so both should ask again, with the receiver's `has` up to date, until they hear `DONE` or
-`ERR canceled`. `End` in test/ends.py shows one connection's part in 30 lines.
+`ERR canceled`.
 
 Each of the last 1,000 transfers to arrive is remembered by its parties, name, size and last deadline,
 across restarts and however that name is used later. Its `SEND`, its `BOOK`, and its `RECEIVE` with
@@ -138,8 +181,9 @@ hears `PROMISED`.
 ### Cuts
 
 If a second's bytes aren't confirmed within their two seconds, the relay **cuts** both ends'
-connections, whichever was late. It does the same when a session that's added for right now, or an
-outage, takes back bytes that were asked for and haven't been confirmed.
+connections, whichever was late. It does the same when an outage, or a new session that overlaps the
+two seconds of the transfer's latest grant, takes back bytes that were asked for and haven't been
+confirmed.
 
 A cut is a TCP reset, with no last line. A read or a write fails with "connection reset" or "broken
 pipe", though through a tunnel it may look like an ordinary close. It can come partway through a line
@@ -166,7 +210,20 @@ still arrive late, even in a session, and an end can send until the reset reache
 tunnel's buffers small, and have it pass resets on. An end can also still read what its own buffer
 held. While the relay's process is frozen, its cuts wait too.
 
-### Limits
+## Crashes and restarts
+
+Promises, bookings, moves and cancels are saved in the data folder before they're answered, and survive
+a crash. `DONE` waits for its save too. If that fails, it's sent anyway, and the failure is logged.
+Progress and `LOST` are saved once a second, so a crash can undo the latest of those.
+
+Bytes that a crash takes back, confirmed or not, can cost only their own transfer its promise. Seconds
+that the relay misses are an outage, after which the oldest promises are kept first. It can't tell just
+when it crashed, so **it takes the second after its last save to have run as planned, and any later
+ones to have been missed.** That second's bytes are taken back from those that they were planned for,
+even if another had moved in their place. Each second is saved about a tenth of the way in. If the disk
+is failing, or takes most of a second over a save, a crash can count as a longer outage than it was.
+
+## Limits
 
 The limits are 200 open transfers of up to 1 TB, 256 scanners, 10,000 timetable entries and
 125 MB a second. The last 1,000 cancels are remembered, however many deadlines each covers.
@@ -175,7 +232,7 @@ A party may have 500 signed-in connections at once, and one more hears `ERR busy
 A party may have booked 50 of the open transfers, and one more hears `ERR full`. There's no quota on
 those that weren't booked.
 
-#### One party can get in the way of another
+### One party can get in the way of another
 
 **One pair can take all 200 places,** with a byte each and a deadline decades away, and then hang up.
 Everybody else hears `ERR full` until one of those two parties cancels them.
@@ -185,8 +242,8 @@ its own, which takes a few seconds. The canceled transfer's ends can then start 
 
 **One party's moves can make another's too late,** so don't leave a move until the last seconds. All
 moves wait in one queue, and `ERR started` goes by when the turn comes. With 10,000 timetable entries,
-each takes about 30 ms and as long a rest, and we've measured a wait of 6 s behind 490 of them. A fuller
-plan can make that far longer: an earlier build took 32 s with 199 large bookings.
+each takes about 30 ms and as long a rest, and we've measured a wait of 6 s behind 490 of them. With
+199 large bookings as well, an earlier build once took 32 s.
 
 **A receiver that takes up a booking with bytes in hand should dial in early.** If its `has` isn't
 what it had confirmed, the relay has to plan again, so the pair waits its turn behind others' cancels
@@ -209,7 +266,7 @@ those of the next second, and the relay can't hold back packets that it has aske
 that's shared packet by packet, steady senders can be cut and lose their promises. Headroom, by giving
 a capacity below the link's real rate, and slack in the deadlines both make that less likely.
 
-#### When the relay is held up
+### When the relay is held up
 
 **When many transfers end together, pairs that keep up can be cut and lose their promises,** because
 the relay takes too long over their last `GOT`s or their hang-ups. With 10,000 timetable entries and
@@ -222,7 +279,7 @@ when 199 bookings took nearly all of their scanners' free time. A stop of over a
 outage for everyone. After an outage, the relay only finds new time for what was missed, so it doesn't
 stop that long again.
 
-#### Answers that may surprise you
+### Answers that may surprise you
 
 **The deadline that's offered can be one that a cancel covers.** Asking for it then hears
 `ERR canceled`, so ask for a later one.
@@ -244,7 +301,7 @@ set `has` to what the receiver holds now.
 **A cut of either end begins a trial,** even if the pair had already broken up. So an end that drops
 with bytes in flight also costs its transfer a second at a hundredth.
 
-#### The disk and restarts
+### The disk and restarts
 
 **A slow disk can harm a new pair.** Its transfer is planned from the next second, but it hears
 nothing until its promise is saved, so that wait can come out of its first grant's two seconds. A
@@ -269,21 +326,20 @@ bookings included. That's logged, and they're still gone once the setting is put
 mistake, even one as small as a Latin-1 letter in a comment. But after a crash or a shutdown it won't
 start, so no booking runs until somebody mends the file.
 
-#### The clock
+### The clock
 
 **Setting the clock back by one second can cut a pair that keeps up.** The relay doesn't take so small
 a jump for an outage. So a pair that uses over a second for each grant can be cut, and be listed and
 logged as `lost stalled`.
 
 **A clock that's wrong for a moment can delete bookings.** If it's two days ahead for just a second,
-today's bookings are dropped and tomorrow's are `lost outage`, and putting it right brings neither back.
+today's bookings are dropped unless both ends are dialed in, and tomorrow's are `lost outage`. Putting
+the clock right brings neither back.
 
 ## What's proved
 
 The proofs cover what a running relay decides as requests come, seconds pass and the timetable changes
-(src/relay.stet, its parts and all that they use). Below, a *pair* is a transfer's two connected
-ends, and a *grant* is the bytes that it's given for one second. An *outage* is when the relay misses
-a second, or its clock jumps.
+(src/relay.stet, its parts and all that they use).
 
 These gaps apply to all of the rules.
 
@@ -396,28 +452,31 @@ then has to be started again, as after a crash.
 
 ## What's only tested
 
-- That the deadline offered is the earliest, and that no promise that's lost to a stall, an outage or
-  a new timetable would fit beside those that are kept. These are compared with a brute-force model.
-  That the search passes its checks is also tried on dozens of transfers at once.
-- That the right number of bytes is given back to the schedule before it plans again for a new
-  timetable, an outage or a restart, which decides whose promise goes.
-- That the relay gets going again after an outage or an edit. test/outages.py and test/recoveries.py
-  try that on the built program, with the largest timetables.
-- When a trial begins and ends, and that a transfer on trial is planned no more of a second than its
-  promise can't do without. Given those, it's proved that spare time takes it past a hundredth only
+Each of these is tested, and not proved.
+
+- The deadline that's offered is the earliest, and no promise that's lost to a stall, an outage or a
+  new timetable would fit beside those that are kept. These are compared with a brute-force model. The
+  search is also tried on dozens of transfers at once, and passes its checks.
+- The right number of bytes is given back to the schedule before it plans again for a new timetable,
+  an outage or a restart, which decides whose promise goes.
+- The relay gets going again after an outage or an edit. test/outages.py and test/recoveries.py try
+  that on the built program, with the largest timetables.
+- A trial begins and ends when it should, and a transfer on trial is planned no more of a second than
+  its promise can't do without. Given those, it's proved that spare time takes it past a hundredth only
   after everybody's turn. The order of the turns is only tested.
-- The limit of 50 bookings, that a moved promise counts as the newest, and the order and the columns
-  of a listing.
-- That ends are woken, and hear `LOST`, `DONE` and each `ERR` when they should, and that what an end
-  sends or confirms after its pair has broken up counts against what it owes.
-- Reading the timetable and a request's sizes and times, signing in, counting a party's connections,
-  telling which party is the scanner, starting each second on time, and moving the bytes between the
-  sockets and the relay's state.
-- That a burst of requests, `MOVE`s or `LIST`s doesn't hold up the transfers that are running, or the
-  ends that take up a booking.
-- The resets themselves, and that a transfer resumes exactly after one. test/cuts.py ends a stalled
+- A party can book only 50 transfers, a moved promise counts as the newest, and a listing has the right
+  order and columns.
+- Ends are woken, and hear `LOST`, `DONE` and each `ERR` when they should. What an end sends or confirms
+  after its pair has broken up counts against what it owes.
+- The relay reads the timetable and a request's sizes and times correctly, signs parties in, counts
+  their connections and tells which is the scanner. It starts each second on time, and moves the bytes
+  between the sockets and its state.
+- A burst of requests, `MOVE`s or `LIST`s doesn't hold up the transfers that are running, or the ends
+  that take up a booking.
+- A cut resets the connections, and the transfer then resumes exactly. test/cuts.py ends a stalled
   end's connection in each way, on real sockets.
-- Saving and restarts, under simulated crashes and disk faults, and the limits, on the built program.
-  That includes that each `PROMISED`, `CANCELED` or `DONE` that an end has heard is on the disk,
-  and that a booking keeps its booker, and the start that it was last promised.
-  That a snapshot never replaces a later one is checked at each save.
+- Saving and restarts work under simulated crashes and disk faults. Each `PROMISED`, `CANCELED` or
+  `DONE` that an end has heard is on the disk, and a booking keeps its booker and the start that it was
+  last promised. The relay also checks at each save that a snapshot never replaces a later one.
+- The built program works at its limits, which test/limits.py tries, and test/readme.py runs the
+  example at the top of this page.
