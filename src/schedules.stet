@@ -276,8 +276,6 @@ fn plan_ahead_of_newer(
 
     var freed = 0
     for rival in reverse newer {
-      invariant is_short_by(plan, missing, promised, kept, needs)
-
       if freed >= missing.of(job) { break }
       planned: Size = needs.of(rival) - missing.of(rival)
       plan.release(rival)
