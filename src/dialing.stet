@@ -102,7 +102,7 @@ fn Relay.replace_old_connection(edit self, edit tx: Tx, request: Request) {
   claim identical(@ledger.arrived, old @ledger.arrived) and has_the_ends_of(@ends, old @ends)
   claim not @lines.has(its_route)
     and if @waiting.get(its_route) is some(id) {
-      (old @waiting).get(its_route) == id and not have_same_role(@ends.at(id).request, request)
+      (old @waiting).get(its_route) == id and are_opposite_ends(@ends.at(id).request, request)
     }
 
   claim every id: EndId {
@@ -128,7 +128,7 @@ fn Relay.pair_or_wait(edit self, edit tx: Tx, id: EndId, scanner: Scanner) {
     and @is_ready_for_a_line(end.request)
     and if @waiting.get(end.request.route) is some(other) {
       @ends.get(other) is some(theirs)
-        and not have_same_role(theirs.request, end.request)
+        and are_opposite_ends(theirs.request, end.request)
         and theirs.request.terms == end.request.terms
     }
 

@@ -37,6 +37,11 @@ spec fn has_cut(after: Table<EndId, End>, before: Table<EndId, End>, ids: [EndId
   }
 }
 
+spec fn are_opposite_ends(first: Request, second: Request) -> Bool {
+  (first.role is :sender and second.role is :receiver(_))
+    or (first.role is :receiver(_) and second.role is :sender)
+}
+
 // Whether the route has no line, and nothing in the ledger stands in the way of this request.
 spec fn Relay.is_ready_for_a_line(self, request: Request) -> Bool {
   not @lines.has(request.route)
