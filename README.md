@@ -56,7 +56,7 @@ effect in about a second, or at once on SIGHUP. A file with a mistake is logged 
 
 ## What you can rely on
 
-These rules are **proved** of what a running relay decides:
+These are the main rules that are **proved** of what a running relay decides:
 
 - It gives a transfer no time in its scanner's sessions, or before its booked start.
 - It never hands out more of a second than the link can carry.
@@ -67,10 +67,12 @@ These rules are **proved** of what a running relay decides:
 
 The relay **checks on every call** that it refuses a request for lack of time only if it can't fit.
 
-The rest is **only tested**. That includes the sockets, the clock, signing in, saving and restarts, that
-the deadline that's offered is the earliest, and that the relay itself keeps up. [Limits](#limits) has
-the cases that are known to go wrong, and [What's proved](#whats-proved) has each rule in full. To run
-all of the checks, use `stet prove --thorough` and `stet test --thorough --scripts`.
+The sockets, the clock, signing in, saving and restarts are **only tested**. So is the rule that the
+deadline that's offered is the earliest, and that the relay itself keeps up.
+
+[What's proved](#whats-proved) has each rule in full, with those on bookings, moves and cancels, and
+[Limits](#limits) has the cases that are known to go wrong. To run all of the checks, use
+`stet prove --thorough` and `stet test --thorough --scripts`.
 
 The rest of this page is for someone who writes a client, or who runs the relay in earnest.
 
